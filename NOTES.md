@@ -1,0 +1,24 @@
+# Notes
+
+## Open questions about the spec
+SPEC.md is a brief, so these were decided here. The owner may want another answer.
+
+- **Does `retain` also stop recursion from being folded?** Yes. A retained frame is never removed,
+  so a retained function that calls itself makes a group for each depth. To keep a function and
+  still fold it, leave it out of the `ignore` ranges instead.
+- **What if only one of several equivalent functions is ignored or retained?** Then all of them
+  are, or they wouldn't be equivalent. `retain` beats `ignore`, whatever the order of the rules.
+- **How short is a short cycle?** Up to 8 frames, counted once the ignored frames are gone.
+- **How large is a function number?** 0 to 4,294,967,295. A larger one is an error, and is never
+  cut down to fit.
+
+## Rules that must always hold
+1. Every report is in exactly one group. Input that can't be read stops the run, and is never
+   skipped.
+2. The groups are the ones that a plain, slow version finds, on any number of cores.
+3. The frames that stay are in their original order.
+4. A stack that the rules would empty keeps its original frames, so unrelated crashes aren't lumped
+   together.
+5. A frame that the rules retain is never removed, and folding recursion never makes a function
+   vanish from a stack.
+6. A preview shows the merges and splits that running with the new rules would really make.
