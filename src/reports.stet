@@ -1,0 +1,40 @@
+// The format of the input: one report on each line, as in `crash-17: 40 41 7`.
+import printf
+
+// A call of a function, known by that function's number.
+pub type Frame = u32
+
+// `line` counts from 1.
+pub data BadLine { line: Int, problem: Text }
+
+pub type NotAFrame { word: Text }
+
+const separators = ascii_set(" \t,")
+
+// Makes other people's bytes safe to show on a terminal.
+pub fn printable(bytes: [u8]) -> Text {
+  printf.replace_control_chars(bytes.replace("\t", " ").utf8_lossy())
+}
+
+pub fn NotAFrame.problem(self) -> Text {
+  "'{@word}' isn't a function number from 0 to {u32.max_value()}"
+}
+
+pub fn parse_frame(word: [u8]) -> Frame {
+  number = word.parse_digits(10) else fail NotAFrame { word: printable(word) }
+  u32.of(number) else fail NotAFrame { word: printable(word) }
+}
+
+// Returns the parts of `text` between spaces, tabs and commas.
+pub fn words(text: [u8]) -> List<[u8]> {
+  text.split_in(separators).filter(word => not word.is_empty())
+}
+
+// Returns the stack on a line, or none if the line is blank or a comment.
+pub fn parse_stack(line: [u8]) -> List<Frame>? {
+  text = line.trim()
+  if text.is_empty() or text.starts_with("#") { return none }
+
+  (before_colon, after_colon) = text.cut(':')
+  words(after_colon else before_colon).map(word => parse_frame(word))
+}

@@ -1,0 +1,20 @@
+test "a line holds an optional name and then a stack" {
+  expect parse_stack("1 2 3") == [1, 2, 3]
+  expect parse_stack("crash 17: 1,2,\t007 \r") == [1, 2, 7]
+  expect parse_stack("99999999999:0 4294967295") == [0, 4_294_967_295]
+}
+
+test "a name alone is a report with no frames" {
+  expect parse_stack("lost:") is some(stack) and stack.is_empty()
+}
+
+test "blank lines and comments aren't reports" {
+  expect parse_stack(each("", " \t\r", "# 1 2", "  # note: 1")) is none
+}
+
+test "anything else in a stack is refused" {
+  word = each("4294967296", "99999999999999999999999", "-1", "+1", "0x10", "1.5", "b:", "#", "\r")
+  expect parse_stack("a: 1 {word} 2") fails NotAFrame { .. }
+}
+
+test "control characters aren't shown" { expect printable("a\tb\u{1b}[0m") == "a b\u{fffd}[0m" }
