@@ -2,37 +2,66 @@
 import cli
 import io
 import system
+import ./batches
+import ./printing
 import ./reports { BadLine }
+import ./tally { Tally }
 
-// Counts crash reports.
-data Options { stacks: cli.FileOrDash? }
-
-Options is cli.Cli { stacks as "STACKS" }
-
-fn count_reports(stacks: cli.FileOrDash?) -> Int {
-  var count = 0, line = 0
-  io.reader_or_stdin(stacks?.path()).each_line(text => {
-    line += 1
-    stack = reports.parse_stack(text) catch e { fail BadLine { line, problem: e.problem() } }
-    if stack is not none { count += 1 }
-  })
-
-  count
+// Squeezes wrapper frames and recursion out of call stacks, and groups the crashes.
+data Options {
+  command: Command,
+  top: Size = 20,      // how many entries of each list to show
+  examples: Size = 3,  // how many original reports to show for each
 }
 
+type Command =
+  | group(stacks: cli.FileOrDash?)  // print the groups, largest first
+
+Options is cli.Cli { command as "COMMAND" }
+
+// The ways that a run can fail. Each one holds the message for the user.
+type Failure = bad_input(Text) | read_failed(Text) | write_failed(Text)
+
+fn bad_input(file_name: Str, bad: BadLine) -> Failure {
+  :bad_input("{file_name}, line {bad.line}: {bad.problem}")
+}
+
+fn tally_stacks(stacks: cli.FileOrDash?, options: Options) -> Tally {
+  file = stacks?.file()
+  seed = u64(Random.below(Int.max_value()))
+  settings = batches.Settings { seed, max_examples: options.examples }
+  batches.tally_input(io.reader_or_stdin(file?.path()), settings) catch e {
+    match e {
+      BadLine(bad) => fail bad_input(file?.text() else "standard input", bad)
+      io.Error(reason) => fail Failure.read_failed("{reason}")
+    }
+  }
+}
+
+fn run(options: Options) {
+  text = match options.command {
+    :group(stacks) => printing.groups_text(tally_stacks(stacks, options), options.top)
+  }
+
+  io.with_stdout(add => add(text)) catch e {
+    fail Failure.write_failed("the output is incomplete: {e.text()}")
+  }
+}
+
+// Prints the message on standard error, with any control characters escaped, and returns the code.
 fn report_error(exit_code: u8, message: Str) -> u8 {
   io.report(exit_code, "squeeze: {system.unquoted_line(message)}")
 }
 
 fn main() -> u8 {
   options = cli.read<Options>("squeeze") catch e { return cli.report(e) }
-  count = count_reports(options.stacks) catch e {
-    return match e {
-      BadLine(bad) => report_error(1, "line {bad.line}: {bad.problem}")
-      io.Error(reason) => report_error(2, "{reason}")
+  run(options) catch failure {
+    return match failure {
+      :bad_input(message) => report_error(1, message)
+      :read_failed(message) => report_error(2, message)
+      :write_failed(message) => report_error(3, message)
     }
   }
 
-  Console.print(count.with_noun("report"))
   0
 }

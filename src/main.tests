@@ -1,16 +1,74 @@
 // These tests run the real main on a simulated machine.
-import server/scenarios { CommandResult, run_command }
+import server/scenarios { CommandResult, run_command, start_command }
+
+const stacks = "# Monday\na: 5 6\r\n\n1,2\n  b: 1\t2\nlost:\n7"
 
 fn with_tool(scene: fn()) {
-  scenarios.run(main, autostart: false, files: [("stacks", "a: 1 2\n\n3\n")], scene)
+  scenarios.run(main, autostart: false, files: [("stacks", stacks)], scene)
 }
 
-test "counts reports, and stops at a bad line" with scenarios {
+test "groups are ranked by size and then by their first report" with scenarios {
+  expected = """
+    5 reports in 4 groups
+
+    #1  2 reports (40.0%): 1 2
+        line 4: 1,2
+        line 5: b: 1 2
+
+    #2  1 report (20.0%): 5 6
+        line 2: a: 5 6
+
+    #3  1 report (20.0%): (no frames)
+        line 6: lost:
+
+    #4  1 report (20.0%): 7
+        line 7: 7
+
+    """
   with_tool(() => {
-    expect run_command("stacks") == CommandResult { stdout: "2 reports\n" }
-    expect run_command("", input: "1\nx\n") == CommandResult {
-      exit_code: 1,
-      stderr: "squeeze: line 2: 'x' isn't a function number from 0 to 4294967295\n",
-    }
+    expect run_command("group stacks") == CommandResult { stdout: expected }
+    expect run_command("group", input: stacks) == CommandResult { stdout: expected }
+    expect run_command("group -", input: stacks) == CommandResult { stdout: expected }
+  })
+}
+
+test "groups that aren't shown are still counted" with scenarios {
+  expected = """
+    5 reports in 4 groups
+
+    #1  2 reports (40.0%): 1 2
+        line 4: 1,2
+
+    and 3 more groups with 3 reports
+
+    """
+  with_tool(() => {
+    expect run_command("group stacks --top 1 --examples 1") == CommandResult { stdout: expected }
+    expect run_command("group", input: "") == CommandResult { stdout: "0 reports in 0 groups\n" }
+  })
+}
+
+test "a bad report stops the run, with no groups printed" with scenarios {
+  problem = "'x' isn't a function number from 0 to 4294967295"
+  with_tool(() => {
+    expect run_command("group", input: "1\n\n2 x\n3 y\n")
+      == CommandResult { exit_code: 1, stderr: "squeeze: standard input, line 3: {problem}\n" }
+  })
+}
+
+test "a missing file or a wrong option exits with 2" with scenarios {
+  with_tool(() => {
+    expect run_command("group x")
+      == CommandResult { exit_code: 2, stderr: "squeeze: \"x\": no such file or folder\n" }
+    expect run_command("group stacks --top -1").exit_code == 2
+    expect run_command("--help").stdout.contains("usage")
+  })
+}
+
+test "a reader that goes away ends the tool with 141" with scenarios {
+  with_tool(() => {
+    process = start_command("group stacks")
+    process.close_output()
+    expect process.wait_for_exit(1m) == 141
   })
 }

@@ -19,11 +19,11 @@ expect_text() {
 }
 
 printf '1 2\n3\n' > in
-printf '2 reports\n' > expected
-expect_exit 0 "$PROGRAM" in
+printf '2 reports in 2 groups\n\nand 2 more groups with 2 reports\n' > expected
+expect_exit 0 "$PROGRAM" group in --top 0
 diff expected out
 
-expect_exit 2 "$PROGRAM" missing
+expect_exit 2 "$PROGRAM" group missing
 expect_text err 'no such file or folder'
 
 expect_exit 0 "$PROGRAM" --help

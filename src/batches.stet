@@ -1,0 +1,64 @@
+// Tallies a long input on all cores, a batch of lines at a time.
+import cores
+import io
+import streams
+import system
+import ./reports { BadLine }
+import ./tally { Example, Tally }
+
+pub data Settings { seed: u64, max_examples: Size, batch_bytes: Size = 1 << 20 }
+
+type Input { reader: io.Reader, lines: streams.LineReader }
+
+// What some lines came to. A batch doesn't know where in the input it is, so it holds a bad line
+// until its turn comes, when that line's number is known.
+type Batch { tally: Tally, line_count: Int = 0, bad_line: BadLine? = none }
+
+fn Batch.new(settings: Settings) -> Batch {
+  Batch { tally: Tally(settings.seed, settings.max_examples) }
+}
+
+fn Input.next(edit self) -> List<u8>? {
+  has_more = @lines.next(() => @reader.next()) catch streams.LineTooLong(_) {
+    panic("lines have no limit")
+  }
+
+  if has_more { @lines.take_line_with_ending() } else { none }
+}
+
+fn tally_batch(text: [u8], settings: Settings) -> Batch {
+  var batch = Batch(settings)
+  for line in text.lines() {
+    batch.line_count += 1
+    parsed = reports.parse_stack(line) catch e {
+      batch.bad_line = BadLine { line: batch.line_count, problem: e.problem() }
+      break
+    }
+
+    stack = parsed else continue
+    batch.tally.add(stack, Example { line: batch.line_count, text: line.trim() })
+  }
+
+  batch
+}
+
+fn Batch.absorb(edit self, take later: Batch) {
+  if later.bad_line is some(bad) { fail BadLine { ..bad, line: @line_count + bad.line } }
+  @tally.absorb(later.tally, @line_count)
+  @line_count += later.line_count
+}
+
+// Batches are added in the order of the input, so the number of cores doesn't change the result.
+pub fn tally_input(take reader: io.Reader, settings: Settings) -> Tally {
+  lines = streams.LineReader.new_batching(system.no_limit, settings.batch_bytes)
+  (whole, _) = cores.fold_stream(
+    Input { reader, lines },
+    Input.next,
+    :in_order,
+    Batch(settings),
+    text => tally_batch(text, settings),
+    (edit so_far, take later) => so_far.absorb(later),
+  )
+
+  whole.tally
+}
