@@ -7,7 +7,7 @@ pub type Frame = u32
 // `line` counts from 1.
 pub data BadLine { line: Int, problem: Text }
 
-pub type NotAFrame { word: Text }
+pub data NotAFrame { word: Text }
 
 const separators = ascii_set(" \t,")
 

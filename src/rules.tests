@@ -1,0 +1,42 @@
+import ./model
+
+test "each function is treated as the model says" (rule_set: model.RuleSet) {
+  // The last base puts the end of a range on the largest function number.
+  base = each(0, 2_147_483_640, 4_294_967_295 - 13)
+  rules = parse(rule_set.file_text(base))
+  expect rules.cycle_limit == (rule_set.cycles else 8)
+  for function in 0..model.function_count + 2 {
+    treatment = rules.treat(u32(base + function))
+    expect treatment.name == base + rule_set.name(function)
+    expect (treatment.fate is :ignored) == rule_set.ignores(function)
+    expect (treatment.fate is :retained) == rule_set.retains(function)
+  }
+}
+
+test "retain beats ignore, in either order" {
+  rules = parse(each("ignore 0-4294967295\nretain 5", "retain 5 # why\r\n\n ignore\t0-4294967295"))
+  expect rules.treat(5) == Treatment { name: 5, fate: :retained }
+  expect rules.treat(each(u32(0), 4, 6, u32.max_value())).fate == :ignored
+}
+
+test "equivalence carries through a chain, and so does a rule about one member" {
+  rules = parse("same 30-39 50\nsame 20, 35\nsame 40-49\nignore 50")
+  expect rules.treat(each(u32(20), 30, 39, 50)) == Treatment { name: 20, fate: :ignored }
+  expect rules.treat(49) == Treatment { name: 40, fate: :ordinary }
+  expect rules.treat(21) == Treatment { name: 21, fate: :ordinary }
+}
+
+fn problem_in(text: Str) -> Text {
+  _ = parse(text) catch bad { return "{bad.line}: {bad.problem}" }
+  "none"
+}
+
+test problem_in {
+  "# a\n\nskip 1"      => "3: 'skip' isn't ignore, retain, same or cycles"
+  "ignore # 1"         => "1: the rule names no function"
+  "same 9-3"           => "1: the range 9-3 is backward"
+  "retain 1-"          => "1: '1-' isn't a function number from 0 to 4294967295, or a range of them"
+  "cycles 9"           => "1: cycles takes one length from 0 to 8"
+  "cycles 1 2"         => "1: cycles takes one length from 0 to 8"
+  "cycles 1\ncycles 1" => "2: cycles is set twice"
+}
