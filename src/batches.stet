@@ -3,10 +3,12 @@ import cores
 import io
 import streams
 import system
+import ./plain
 import ./reports { BadLine }
+import ./rules { Rules }
 import ./tally { Example, Tally }
 
-pub data Settings { seed: u64, max_examples: Size, batch_bytes: Size = 1 << 20 }
+pub data Settings { rules: Rules, seed: u64, max_examples: Size, batch_bytes: Size = 1 << 20 }
 
 type Input { reader: io.Reader, lines: streams.LineReader }
 
@@ -36,7 +38,8 @@ fn tally_batch(text: [u8], settings: Settings) -> Batch {
     }
 
     stack = parsed else continue
-    batch.tally.add(stack, Example { line: batch.line_count, text: line.trim() })
+    signature = plain.squeeze(stack, settings.rules)
+    batch.tally.add(signature, Example { line: batch.line_count, text: line.trim() })
   }
 
   batch

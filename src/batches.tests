@@ -1,11 +1,17 @@
 import system { FakeDisk }
 import ./printing
+import ./rules
 
 with Fs, Disk, FileInfo, FileControl = FakeDisk.new()
 
 fn tally_text(text: Str, batch_bytes: Size) -> Tally {
   io.save("stacks", text)
-  tally_input(io.reader("stacks"), Settings { seed: 1, max_examples: 2, batch_bytes })
+  tally_input(io.reader("stacks"), Settings {
+    rules: rules.defaults(),
+    seed: 1,
+    max_examples: 2,
+    batch_bytes,
+  })
 }
 
 test "neither the size of a batch nor the order in which cores finish changes the result" {

@@ -5,11 +5,13 @@ import system
 import ./batches
 import ./printing
 import ./reports { BadLine }
+import ./rules { Rules }
 import ./tally { Tally }
 
 // Squeezes wrapper frames and recursion out of call stacks, and groups the crashes.
 data Options {
   command: Command,
+  rules: cli.File?,    // the frames to ignore, retain or treat as the same
   top: Size = 20,      // how many entries of each list to show
   examples: Size = 3,  // how many original reports to show for each
 }
@@ -26,10 +28,21 @@ fn bad_input(file_name: Str, bad: BadLine) -> Failure {
   :bad_input("{file_name}, line {bad.line}: {bad.problem}")
 }
 
+fn read_rules(named: cli.File?) -> Rules {
+  file = named else return rules.defaults()
+  text = io.read(file.path()) catch e { fail Failure.read_failed("{e}") }
+  rules.parse(text) catch bad { fail bad_input(file.text(), bad) }
+}
+
 fn tally_stacks(stacks: cli.FileOrDash?, options: Options) -> Tally {
   file = stacks?.file()
   seed = u64(Random.below(Int.max_value()))
-  settings = batches.Settings { seed, max_examples: options.examples }
+  settings = batches.Settings {
+    rules: read_rules(options.rules),
+    seed,
+    max_examples: options.examples,
+  }
+
   batches.tally_input(io.reader_or_stdin(file?.path()), settings) catch e {
     match e {
       BadLine(bad) => fail bad_input(file?.text() else "standard input", bad)

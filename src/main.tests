@@ -1,10 +1,11 @@
 // These tests run the real main on a simulated machine.
-import server/scenarios { CommandResult, run_command, start_command }
+import server/scenarios { CommandResult, run_command, start_command, write_file }
+import ./model
 
-const stacks = "# Monday\na: 5 6\r\n\n1,2\n  b: 1\t2\nlost:\n7"
+const sample = "# Monday\na: 5 6\r\n\n1,2\n  b: 1\t2\nlost:\n7"
 
 fn with_tool(scene: fn()) {
-  scenarios.run(main, autostart: false, files: [("stacks", stacks)], scene)
+  scenarios.run(main, autostart: false, files: [("stacks", sample)], scene)
 }
 
 test "groups are ranked by size and then by their first report" with scenarios {
@@ -27,8 +28,8 @@ test "groups are ranked by size and then by their first report" with scenarios {
     """
   with_tool(() => {
     expect run_command("group stacks") == CommandResult { stdout: expected }
-    expect run_command("group", input: stacks) == CommandResult { stdout: expected }
-    expect run_command("group -", input: stacks) == CommandResult { stdout: expected }
+    expect run_command("group", input: sample) == CommandResult { stdout: expected }
+    expect run_command("group -", input: sample) == CommandResult { stdout: expected }
   })
 }
 
@@ -53,6 +54,28 @@ test "a bad report stops the run, with no groups printed" with scenarios {
   with_tool(() => {
     expect run_command("group", input: "1\n\n2 x\n3 y\n")
       == CommandResult { exit_code: 1, stderr: "squeeze: standard input, line 3: {problem}\n" }
+  })
+}
+
+test "group prints what the model does" (drawn: model.Stacks, rule_set: model.RuleSet)
+    with scenarios {
+  stacks = model.numbers(drawn)
+  with_tool(() => {
+    write_file("rules", rule_set.file_text())
+    expect run_command("group --rules rules --examples 99", input: model.input_text(stacks))
+      == CommandResult { stdout: model.group_output(stacks, rule_set) }
+  })
+}
+
+test "a bad rule stops the run" with scenarios {
+  with_tool(() => {
+    write_file("rules", "ignore 1\nsame 9-3\n")
+    expect run_command("group stacks --rules rules") == CommandResult {
+      exit_code: 1,
+      stderr: "squeeze: rules, line 2: the range 9-3 is backward\n",
+    }
+
+    expect run_command("group stacks --rules missing").exit_code == 2
   })
 }
 

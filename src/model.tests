@@ -60,3 +60,75 @@ pub fn RuleSet.retains(self, function: Int) -> Bool { @says(:retain, function) }
 pub fn RuleSet.ignores(self, function: Int) -> Bool {
   @says(:ignore, function) and not @retains(function)
 }
+
+pub type Stack = List<Function> where it.size <= 12
+pub type Stacks = List<Stack> where it.size <= 12
+
+pub fn numbers(stacks: Stacks) -> List<List<Int>> {
+  stacks.map(stack => stack.map(function => Int(function)))
+}
+
+pub fn RuleSet.signature(self, stack: [Int]) -> List<Int> {
+  var frames = stack.filter(function => not @ignores(function)).map(function => @name(function))
+  if frames.is_empty() { return copy stack }
+  while @first_repeat(frames) is some((start, end)) { frames.remove_range(start, end) }
+  frames
+}
+
+// Finds the repeat that ends first, and of those the shortest.
+fn RuleSet.first_repeat(self, frames: [Int]) -> (Int, Int)? {
+  for end in 1..=frames.size {
+    for length in 1..=min(@cycles else 8, end / 2) {
+      repeat = frames[end - length..end]
+      is_repeat = repeat == frames[end - 2 * length..end - length]
+      if is_repeat and not repeat.any(frame => @retains(frame)) { return (end - length, end) }
+    }
+  }
+
+  none
+}
+
+fn spelled(stack: [Int]) -> Text { stack.map(frame => "{frame}").join(" ") }
+
+fn line_text(stack: [Int]) -> Text { "r: {spelled(stack)}".trim() }
+
+pub fn input_text(stacks: [List<Int>]) -> Text {
+  stacks.map(stack => "{line_text(stack)}\n").join("")
+}
+
+// `members` are positions in the input.
+data Group { signature: List<Int>, members: List<Int> }
+
+fn Group.title(self) -> Text {
+  if @signature.is_empty() { "(no frames)" } else { spelled(@signature) }
+}
+
+fn RuleSet.ranked_groups(self, stacks: [List<Int>]) -> List<Group> {
+  var groups = List<Group>()
+  for at, stack in stacks {
+    signature = @signature(stack)
+    match groups.find_where(group => group.signature == signature) {
+      some(found) => groups[found].members.push(at)
+      none => groups.push(Group { signature, members: [at] })
+    }
+  }
+
+  groups.sorted_by(group => (-group.members.size, group.members[0]))
+}
+
+fn examples_text(stacks: [List<Int>], members: [Int]) -> Text {
+  members.map(at => "    line {at + 1}: {line_text(stacks[at])}\n").join("")
+}
+
+// What `group` prints when it shows every group, and every report as an example.
+pub fn group_output(stacks: [List<Int>], rule_set: RuleSet) -> Text {
+  groups = rule_set.ranked_groups(stacks)
+  var out = "{stacks.size.with_noun("report")} in {groups.size.with_noun("group")}\n"
+  for at, group in groups {
+    share = (100.0 * F64(group.members.size) / F64(stacks.size)).to_fixed(1)
+    out.add("\n#{at + 1}  {group.members.size.with_noun("report")} ({share}%): {group.title()}\n")
+    out.add(examples_text(stacks, group.members))
+  }
+
+  out
+}

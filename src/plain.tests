@@ -1,0 +1,36 @@
+import ./reports
+import ./rules { parse }
+
+fn squeezed(rules_text: Str, line: Str) -> Text {
+  stack = reports.parse_stack(line) else panic("the test's line is a report")
+  squeeze(stack, parse(rules_text)).map(frame => "{frame}").join(" ")
+}
+
+test squeezed {
+  "ignore 10-19", "10 3 19 2 15 1"            => "3 2 1"
+  "ignore 10-19\nretain 15", "10 3 19 2 15 1" => "3 2 15 1"
+  "same 7 4", "7 1 4"                         => "4 1 4"
+  "", "1 1 1 2 3 2 3 2 3 4"                   => "1 2 3 4"
+  "", "1 2 2 1 2 2 2 1 2 3"                   => "1 2 3"
+  "", "1 2 1 2 1"                             => "1 2 1"
+  "ignore 9\nsame 2 3", "1 9 2 1 3 9 9 4"     => "1 2 4"
+  "", "1 2 3 4 5 6 7 8 1 2 3 4 5 6 7 8"       => "1 2 3 4 5 6 7 8"
+  "", "1 2 3 4 5 6 7 8 9 1 2 3 4 5 6 7 8 9"   => "1 2 3 4 5 6 7 8 9 1 2 3 4 5 6 7 8 9"
+  "cycles 1", "1 1 2 1 2"                     => "1 2 1 2"
+  "cycles 0", "1 1"                           => "1 1"
+  "retain 2", "1 1 2 1 2 2"                   => "1 2 1 2 2"
+  "ignore 1-9\nsame 3 4", "4 4 3 9"           => "4 4 3 9"
+  "ignore 1-9", "lost:"                       => ""
+}
+
+type Depth = Int where 1 <= it <= 20
+type Outer = List<OuterFrame> where it.size <= 10
+type OuterFrame = u32 where it < 3
+
+test "the depth of a recursion doesn't matter" (above: Outer, below: Outer, depth: Depth) {
+  cycle = List.filled_by(each(1..9), at => u32(100 + at))
+  top = above.map(frame => u32(frame))
+  bottom = below.map(frame => u32(frame))
+  expect squeeze(top + cycle.repeat(depth) + bottom, parse(""))
+    == squeeze(top + cycle + bottom, parse(""))
+}
