@@ -4,11 +4,19 @@ import io
 import streams
 import system
 import ./plain
+import ./preview
 import ./reports { BadLine }
 import ./rules { Rules }
 import ./tally { Example, Tally }
 
-pub data Settings { rules: Rules, seed: u64, max_examples: Size, batch_bytes: Size = 1 << 20 }
+// With `new_rules`, the tally is of a preview's flows.
+pub data Settings {
+  rules: Rules,
+  new_rules: Rules? = none,
+  seed: u64,
+  max_examples: Size,
+  batch_bytes: Size = 1 << 20,
+}
 
 type Input { reader: io.Reader, lines: streams.LineReader }
 
@@ -38,8 +46,14 @@ fn tally_batch(text: [u8], settings: Settings) -> Batch {
     }
 
     stack = parsed else continue
-    signature = plain.squeeze(stack, settings.rules)
-    batch.tally.add(signature, Example { line: batch.line_count, text: line.trim() })
+    var key = plain.squeeze(stack, settings.rules)
+    if settings.new_rules is some(new_rules) {
+      old_size = key.size
+      key.extend(plain.squeeze(stack, new_rules))
+      preview.finish_key(edit key, old_size)
+    }
+
+    batch.tally.add(key, Example { line: batch.line_count, text: line.trim() })
   }
 
   batch

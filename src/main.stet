@@ -3,23 +3,33 @@ import cli
 import io
 import system
 import ./batches
+import ./preview { Preview }
 import ./printing
 import ./reports { BadLine }
 import ./rules { Rules }
 import ./tally { Tally }
 
 // Squeezes wrapper frames and recursion out of call stacks, and groups the crashes.
-data Options {
-  command: Command,
+type Command =
+  | group(stacks: cli.FileOrDash?, GroupOptions)      // print the groups, largest first
+  | preview(stacks: cli.FileOrDash?, PreviewOptions)  // show what new rules would merge or split
+
+data GroupOptions {
   rules: cli.File?,    // the frames to ignore, retain or treat as the same
-  top: Size = 20,      // how many entries of each list to show
+  top: Size = 20,      // how many groups to show
   examples: Size = 3,  // how many original reports to show for each
 }
 
-type Command =
-  | group(stacks: cli.FileOrDash?)  // print the groups, largest first
+data PreviewOptions {
+  rules: cli.File?,    // the rules in use now
+  new: cli.File,       // the rules that would replace them
+  top: Size = 5,       // how many merges and splits to show, and how many parts of each
+  examples: Size = 1,  // how many original reports to show for each part
+}
 
-Options is cli.Cli { command as "COMMAND" }
+Command is cli.Cli
+GroupOptions is cli.Cli
+PreviewOptions is cli.Cli
 
 // The ways that a run can fail. Each one holds the message for the user.
 type Failure = bad_input(Text) | read_failed(Text) | write_failed(Text)
@@ -34,15 +44,8 @@ fn read_rules(named: cli.File?) -> Rules {
   rules.parse(text) catch bad { fail bad_input(file.text(), bad) }
 }
 
-fn tally_stacks(stacks: cli.FileOrDash?, options: Options) -> Tally {
+fn tally_stacks(stacks: cli.FileOrDash?, settings: batches.Settings) -> Tally {
   file = stacks?.file()
-  seed = u64(Random.below(Int.max_value()))
-  settings = batches.Settings {
-    rules: read_rules(options.rules),
-    seed,
-    max_examples: options.examples,
-  }
-
   batches.tally_input(io.reader_or_stdin(file?.path()), settings) catch e {
     match e {
       BadLine(bad) => fail bad_input(file?.text() else "standard input", bad)
@@ -51,9 +54,28 @@ fn tally_stacks(stacks: cli.FileOrDash?, options: Options) -> Tally {
   }
 }
 
-fn run(options: Options) {
-  text = match options.command {
-    :group(stacks) => printing.groups_text(tally_stacks(stacks, options), options.top)
+fn run(command: Command) {
+  seed = u64(Random.below(Int.max_value()))
+  text = match command {
+    :group(stacks, options) => {
+      settings = batches.Settings {
+        rules: read_rules(options.rules),
+        seed,
+        max_examples: options.examples,
+      }
+
+      printing.groups_text(tally_stacks(stacks, settings), options.top)
+    }
+    :preview(stacks, options) => {
+      settings = batches.Settings {
+        rules: read_rules(options.rules),
+        new_rules: read_rules(options.new),
+        seed,
+        max_examples: options.examples,
+      }
+
+      printing.preview_text(Preview(tally_stacks(stacks, settings), seed), options.top)
+    }
   }
 
   io.with_stdout(add => add(text)) catch e {
@@ -67,8 +89,8 @@ fn report_error(exit_code: u8, message: Str) -> u8 {
 }
 
 fn main() -> u8 {
-  options = cli.read<Options>("squeeze") catch e { return cli.report(e) }
-  run(options) catch failure {
+  command = cli.read<Command>("squeeze") catch e { return cli.report(e) }
+  run(command) catch failure {
     return match failure {
       :bad_input(message) => report_error(1, message)
       :read_failed(message) => report_error(2, message)

@@ -67,6 +67,49 @@ test "group prints what the model does" (drawn: model.Stacks, rule_set: model.Ru
   })
 }
 
+test "preview prints what two runs of the model show" (
+  drawn: model.Stacks,
+  old_rules: model.RuleSet,
+  new_rules: model.RuleSet,
+) with scenarios {
+  stacks = model.numbers(drawn)
+  command = "preview --rules old --new new --top 99 --examples 99"
+  with_tool(() => {
+    write_file("old", old_rules.file_text())
+    write_file("new", new_rules.file_text())
+    expect run_command(command, input: model.input_text(stacks))
+      == CommandResult { stdout: model.preview_output(stacks, old_rules, new_rules) }
+  })
+}
+
+test "one group can take part in a merge and a split" with scenarios {
+  input = "1 8 2\n1 2\n1 9 2\n1 9 2\n5 9\n6 8\n6\n"
+  expected = """
+    7 reports in 4 groups under the old rules, and in 5 under the new
+    1 merge, 2 splits, 1 group with the same reports as before
+
+    Merge into new #1 (3 reports): 1 2
+      2 from old #2 (2 reports): 1 9 2
+        line 3: 1 9 2
+      and 1 more group with 1 report
+
+    Split of old #1 (2 reports): 1 2
+      1 to new #2 (1 report): 1 8 2
+        line 1: 1 8 2
+      and 1 more group with 1 report
+
+    and 1 more split
+
+    """
+  with_tool(() => {
+    write_file("old", "ignore 8")
+    write_file("new", "ignore 9")
+    expect run_command("preview --rules old --new new --top 1", input: input)
+      == CommandResult { stdout: expected }
+    expect run_command("preview --rules old", input: input).exit_code == 2
+  })
+}
+
 test "a bad rule stops the run" with scenarios {
   with_tool(() => {
     write_file("rules", "ignore 1\nsame 9-3\n")

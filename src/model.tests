@@ -132,3 +132,45 @@ pub fn group_output(stacks: [List<Int>], rule_set: RuleSet) -> Text {
 
   out
 }
+
+// Lists each of `own` that shares reports with several of `others`.
+fn changes(
+  stacks: [List<Int>],
+  own: [Group],
+  title: Str,
+  others: [Group],
+  link: Str,
+) -> List<Text> {
+  var found = List<Text>()
+  for at, group in own {
+    var parts = List<(List<Int>, Text)>()
+    for other_at, other in others {
+      common = group.members.filter(member => other.members.has(member))
+      if common.is_empty() { continue }
+      size = other.members.size.with_noun("report")
+      parts.push((common, "  {common.size} {link} #{other_at + 1} ({size}): {other.title()}\n"))
+    }
+
+    if parts.size < 2 { continue }
+    parts.sort_by(part => (-part.0.size, part.0[0]))
+    heading = "\n{title} #{at + 1} ({group.members.size.with_noun("report")}): {group.title()}\n"
+    found.push(heading + parts.map(part => part.1 + examples_text(stacks, part.0)).join(""))
+  }
+
+  found
+}
+
+// What `preview` prints when it shows everything. It compares two separate runs.
+pub fn preview_output(stacks: [List<Int>], old_rules: RuleSet, new_rules: RuleSet) -> Text {
+  before = old_rules.ranked_groups(stacks)
+  after = new_rules.ranked_groups(stacks)
+  merges = changes(stacks, after, "Merge into new", before, "from old")
+  splits = changes(stacks, before, "Split of old", after, "to new")
+  unchanged = before.count(group => after.any(other => other.members == group.members))
+  summary = """
+    {stacks.size.with_noun("report")} in {before.size.with_noun("group")} under the old rules, and in {after.size} under the new
+    {merges.size.with_noun("merge")}, {splits.size.with_noun("split")}, {unchanged.with_noun("group")} with the same reports as before
+
+    """
+  summary + merges.join("") + splits.join("")
+}
