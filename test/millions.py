@@ -1,0 +1,112 @@
+#!/usr/bin/env python3
+"""Runs the built program on large inputs whose groups are known, because they were planted.
+
+It writes the inputs to the current folder, and prints how long each run took.
+"""
+import collections
+import os
+import random
+import re
+import subprocess
+import time
+
+PROGRAM = os.environ["PROGRAM"]
+REPORTS = 3_000_000
+BUGS = 4_000
+LOOKS_PER_BUG = 40
+WRAPPERS = range(100_000, 102_000)
+CLONE_OFFSET = 200_000  # Each of the first 1,000 functions has a clone this far above it.
+
+rng = random.Random(1)
+
+
+def run(arguments, stdin=None):
+    start = time.monotonic()
+    done = subprocess.run(
+        [PROGRAM, *arguments.split()], input=stdin, stdout=subprocess.PIPE, check=True
+    )
+    print(f"{time.monotonic() - start:6.2f} s  {arguments}")
+    return done.stdout.decode()
+
+
+def write(name, lines):
+    with open(name, "w") as file:
+        file.writelines(f"{line}\n" for line in lines)
+
+
+def spelled(frames):
+    return " ".join(map(str, frames))
+
+
+def groups_in(output):
+    found = re.findall(r"^#\d+  ([\d,]+) reports? \(.*?\): (.*)$", output, re.MULTILINE)
+    return [(signature, int(count.replace(",", ""))) for count, signature in found]
+
+
+def cluttered(bug):
+    """Returns one way that a bug's stack may look, with recursion, clones and wrappers."""
+    frames = list(bug)
+    if rng.random() < 0.4:
+        length = rng.choice([1, 1, 1, 2, 2, 3, 5, 8])
+        at = rng.randrange(len(frames) - length + 1)
+        frames[at:at] = frames[at : at + length] * rng.choice([1, 1, 2, 3, 5, 20])
+    stack = []
+    for frame in frames:
+        while rng.random() < 0.35:
+            stack.append(rng.choice(WRAPPERS))
+        stack.append(frame + CLONE_OFFSET if frame < 1000 and rng.random() < 0.5 else frame)
+    return spelled(stack)
+
+
+def test_planted_bugs():
+    bugs = [rng.sample(range(50_000), rng.randint(8, 24)) for _ in range(BUGS)]
+    looks = [(spelled(bug), cluttered(bug)) for bug in bugs for _ in range(LOOKS_PER_BUG)]
+    weights = [1 / (1 + at // LOOKS_PER_BUG) for at in range(len(looks))]
+    reports = rng.choices(looks, weights, k=REPORTS)
+    write("stacks", (f"crash-{at}: {stack}" for at, (_, stack) in enumerate(reports)))
+    clones = [f"same {function} {function + CLONE_OFFSET}" for function in range(1000)]
+    write("rules", [f"ignore {WRAPPERS[0]}-{WRAPPERS[-1]}", *clones])
+
+    # Like the program, most_common breaks a tie by which came first.
+    expected = collections.Counter(signature for signature, _ in reports).most_common()
+    output = run(f"group stacks --rules rules --top {BUGS}")
+    assert output.startswith(f"{REPORTS:,} reports in {len(expected):,} groups\n")
+    assert groups_in(output) == expected
+    examples = re.findall(r"^    line (\d+): (.*)$", output, re.MULTILINE)
+    assert len(examples) == sum(min(count, 3) for _, count in expected)
+    for line, text in examples:
+        assert text == f"crash-{int(line) - 1}: {reports[int(line) - 1][1]}"
+
+    # Ignoring everything empties every stack, so each look of a bug gets a group of its own.
+    write("everything", ["ignore 0-4294967295"])
+    looks_seen = collections.Counter(signature for signature, _ in set(reports))
+    splits = sum(count > 1 for count in looks_seen.values())
+    assert run("preview stacks --rules rules --new everything").startswith(
+        f"{REPORTS:,} reports in {len(expected):,} groups under the old rules, "
+        f"and in {sum(looks_seen.values()):,} under the new\n0 merges, {splits:,} splits, "
+    )
+
+
+def test_a_group_for_each_report():
+    """The function numbers are scattered, as hashes would be, and 100,000 are wrappers."""
+    wrappers = [2 * half + 1 for half in rng.sample(range(1 << 31), 100_000)]
+    write("scattered-rules", (f"ignore {wrapper}" for wrapper in wrappers))
+    callers = [
+        spelled(frame for _ in range(6) for frame in (2 * rng.getrandbits(31), rng.choice(wrappers)))
+        for _ in range(50_000)
+    ]
+    write("unique", (f"{2 * at} {rng.choice(callers)}" for at in range(2_000_000)))
+    output = run("group unique --rules scattered-rules --top 1")
+    assert output.startswith("2,000,000 reports in 2,000,000 groups\n")
+    assert len(groups_in(output)[0][0].split()) == 7
+
+
+def test_a_very_deep_stack():
+    """It's longer than a batch, and comes through a pipe."""
+    stacks = f"1 {'2 3 4 ' * 3_000_000}5\n1 2 3 4 5"
+    assert groups_in(run("group --examples 0", stacks.encode())) == [("1 2 3 4 5", 2)]
+
+
+test_planted_bugs()
+test_a_group_for_each_report()
+test_a_very_deep_stack()
