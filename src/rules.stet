@@ -24,10 +24,14 @@ type Source {
 }
 
 // A run of function numbers that are all treated alike.
-type Span { alias: Frame?, fate: Fate }
+pub data Span { alias: Frame?, fate: Fate }
 
 // Span i has the functions from `starts[i]` up to the next start. The first starts at 0.
-pub type Rules { starts: List<Frame>, spans: List<Span>, pub readonly cycle_limit: CycleLimit }
+pub type Rules {
+  pub readonly starts: List<Frame>,
+  pub readonly spans: List<Span>,
+  pub readonly cycle_limit: CycleLimit,
+}
 
 type BadRule { problem: Text }
 
