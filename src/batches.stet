@@ -3,16 +3,16 @@ import cores
 import io
 import streams
 import system
-import ./plain
 import ./preview
 import ./reports { BadLine }
-import ./rules { Rules }
+import ./rows { Buffer }
+import ./squeezer { Squeezer }
 import ./tally { Example, Tally }
 
-// With `new_rules`, the tally is of a preview's flows.
+// With `new_squeezer`, the tally is of a preview's flows.
 pub data Settings {
-  rules: Rules,
-  new_rules: Rules? = none,
+  squeezer: Squeezer,
+  new_squeezer: Squeezer? = none,
   seed: u64,
   max_examples: Size,
   batch_bytes: Size = 1 << 20,
@@ -37,7 +37,7 @@ fn Input.next(edit self) -> List<u8>? {
 }
 
 fn tally_batch(text: [u8], settings: Settings) -> Batch {
-  var batch = Batch(settings)
+  var batch = Batch(settings), stack = Buffer {}, scratch = Buffer {}, key = Buffer {}
   for line in text.lines() {
     batch.line_count += 1
     parsed = reports.parse_stack(line) catch e {
@@ -45,15 +45,18 @@ fn tally_batch(text: [u8], settings: Settings) -> Batch {
       break
     }
 
-    stack = parsed else continue
-    var key = plain.squeeze(stack, settings.rules)
-    if settings.new_rules is some(new_rules) {
-      old_size = key.size
-      key.extend(plain.squeeze(stack, new_rules))
+    frames = parsed else continue
+    stack.clear()
+    stack.extend(frames)
+    key.clear()
+    settings.squeezer.squeeze(stack, edit scratch, edit key)
+    if settings.new_squeezer is some(new_squeezer) {
+      old_size = key.frames().size
+      new_squeezer.squeeze(stack, edit scratch, edit key)
       preview.finish_key(edit key, old_size)
     }
 
-    batch.tally.add(key, Example { line: batch.line_count, text: line.trim() })
+    batch.tally.add(key.frames(), Example { line: batch.line_count, text: line.trim() })
   }
 
   batch

@@ -7,7 +7,7 @@ with Fs, Disk, FileInfo, FileControl = FakeDisk.new()
 fn tally_text(text: Str, batch_bytes: Size) -> Tally {
   io.save("stacks", text)
   tally_input(io.reader("stacks"), Settings {
-    rules: rules.defaults(),
+    squeezer: Squeezer(rules.defaults()),
     seed: 1,
     max_examples: 2,
     batch_bytes,

@@ -7,6 +7,7 @@ import ./preview { Preview }
 import ./printing
 import ./reports { BadLine }
 import ./rules { Rules }
+import ./squeezer { Squeezer }
 import ./tally { Tally }
 
 // Squeezes wrapper frames and recursion out of call stacks, and groups the crashes.
@@ -59,7 +60,7 @@ fn run(command: Command) {
   text = match command {
     :group(stacks, options) => {
       settings = batches.Settings {
-        rules: read_rules(options.rules),
+        squeezer: Squeezer(read_rules(options.rules)),
         seed,
         max_examples: options.examples,
       }
@@ -68,8 +69,8 @@ fn run(command: Command) {
     }
     :preview(stacks, options) => {
       settings = batches.Settings {
-        rules: read_rules(options.rules),
-        new_rules: read_rules(options.new),
+        squeezer: Squeezer(read_rules(options.rules)),
+        new_squeezer: Squeezer(read_rules(options.new)),
         seed,
         max_examples: options.examples,
       }

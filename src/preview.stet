@@ -3,6 +3,7 @@
 // Reports are tallied by both of their signatures at once. A group of that tally is a *flow*: all
 // the reports that go from one old group to one new group.
 import ./reports { Frame }
+import ./rows { Buffer }
 import ./tally { GroupId, Tally }
 
 // The groups under one set of rules. For each flow, `group_of_flow` has the group at this end.
@@ -14,8 +15,8 @@ pub data Preview { flows: Tally, before: Side, after: Side }
 pub data Change { group: GroupId, flows: List<GroupId> }
 
 // Makes the two signatures that lie end to end in `key` into the key of their flow.
-pub fn finish_key(edit key: List<Frame>, old_signature_size: Size) {
-  key.push(u32(old_signature_size))
+pub fn finish_key(edit key: Buffer, old_signature_size: Size) {
+  key.extend([u32(old_signature_size)])
 }
 
 fn signatures_in(key: [Frame]) -> ([Frame], [Frame]) {
