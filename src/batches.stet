@@ -6,6 +6,7 @@ import system
 import ./preview
 import ./reports { BadLine }
 import ./rows { Buffer }
+import ./scanner
 import ./squeezer { Squeezer }
 import ./tally { Example, Tally }
 
@@ -38,16 +39,18 @@ fn Input.next(edit self) -> List<u8>? {
 
 fn tally_batch(text: [u8], settings: Settings) -> Batch {
   var batch = Batch(settings), stack = Buffer {}, scratch = Buffer {}, key = Buffer {}
-  for line in text.lines() {
+  var at: Size = 0
+  while at < text.size {
+    rest = text[at..]
+    line = rest[..rest.find_or_end('\n')]
+    at += line.size + 1
     batch.line_count += 1
-    parsed = reports.parse_stack(line) catch e {
+    is_report = scanner.read_stack(rest, line.size, edit stack) catch e {
       batch.bad_line = BadLine { line: batch.line_count, problem: e.problem() }
       break
     }
 
-    frames = parsed else continue
-    stack.clear()
-    stack.extend(frames)
+    if not is_report { continue }
     key.clear()
     settings.squeezer.squeeze(stack, edit scratch, edit key)
     if settings.new_squeezer is some(new_squeezer) {
