@@ -1,33 +1,83 @@
-// What it means to squeeze a stack, written to be read and not to be fast.
+// What it means to squeeze a stack, written to be read and not to be fast. The program runs
+// squeezer.stet instead, whose tests hold it to this.
 import ./reports { Frame }
 import ./rules { CycleLimit, Rules, Treatment }
 
 // Returns the stack's signature. Reports with the same signature make up a group.
 pub fn squeeze(stack: [Frame], rules: Rules) -> List<Frame> {
-  frames = stack.map(frame => rules.treat(frame))
-  kept = kept_positions(frames, rules.cycle_limit)
+  signature(stack, stack.map(frame => rules.treat(frame)), rules.cycle_limit)
+}
+
+// `frames` says how the rules treat each frame of `stack`.
+fn signature(stack: [Frame], frames: [Treatment], cycle_limit: CycleLimit) -> List<Frame> {
+  require frames.size == stack.size
+
+  // A stack that the rules would empty keeps its original frames.
+  claim if frames.all(frame => frame.fate is :ignored) {
+    result == stack
+  } else {
+    result == kept_positions(frames, cycle_limit).map(at => frames[at].name)
+  }
+
+  // No crash ends up among those that have no frames.
+  claim result.is_empty() == stack.is_empty()
+
+  kept = kept_positions(frames, cycle_limit)
   if kept.is_empty() { copy stack } else { kept.map(at => frames[at].name) }
 }
 
 // Takes the frames that aren't ignored one by one. Whenever the last few that were kept repeat the
 // ones just before them, it drops that repeat, trying the shortest first.
 fn kept_positions(frames: [Treatment], cycle_limit: CycleLimit) -> List<Size> {
+  // The frames that stay are in their original order, and none of them is ignored.
+  claim every i in 1..result.size { result[i - 1] < result[i] }
+  claim every at in result { at < frames.size and frames[at].fate is not :ignored }
+
+  // A retained frame is never removed, and folding never makes a function vanish.
+  claim keeps_retained(frames, frames.size, result)
+  claim keeps_functions(frames, frames.size, result)
+
+  // Nothing that could be folded is left.
+  claim is_folded(frames, result, cycle_limit)
+
   var kept = List<Size>()
   for at, frame in frames {
+    invariant every i in 1..kept.size { kept[i - 1] < kept[i] }
+    invariant every earlier in kept { earlier < at and frames[earlier].fate is not :ignored }
+    invariant keeps_retained(frames, at, kept)
+    invariant keeps_functions(frames, at, kept)
+    invariant is_folded(frames, kept, cycle_limit)
+
     if frame.fate is :ignored { continue }
     kept.push(at)
-    for length in 1..=cycle_limit {
-      if ends_in_repeat(frames, kept, length) {
-        kept.truncate(kept.size - length)
-        break
-      }
+    if shortest_repeat(frames, kept, cycle_limit) is some(length) {
+      kept.truncate(kept.size - length)
     }
   }
 
   kept
 }
 
+fn shortest_repeat(frames: [Treatment], kept: [Size], cycle_limit: CycleLimit) -> Int? {
+  proved require every at in kept { at < frames.size }
+  claim match result {
+    some(length) => 1 <= length <= cycle_limit and repeats(frames, kept, kept.size, length)
+    none => every length in 1..=cycle_limit { not repeats(frames, kept, kept.size, length) }
+  }
+
+  for length in 1..cycle_limit + 1 {
+    invariant every shorter in 1..length { not repeats(frames, kept, kept.size, shorter) }
+
+    if ends_in_repeat(frames, kept, length) { return length }
+  }
+
+  none
+}
+
 fn ends_in_repeat(frames: [Treatment], kept: [Size], length: CycleLimit) -> Bool {
+  proved require every at in kept { at < frames.size }
+  claim result == repeats(frames, kept, kept.size, length)
+
   if kept.size < 2 * length { return false }
   for i in kept.size - length..kept.size {
     frame = frames[kept[i]]
@@ -35,4 +85,30 @@ fn ends_in_repeat(frames: [Treatment], kept: [Size], length: CycleLimit) -> Bool
   }
 
   true
+}
+
+// Whether the `length` kept frames before `end` repeat those before them, and none is retained.
+spec fn repeats(frames: [Treatment], kept: [Size], end: Int, length: Int) -> Bool {
+  2 * length <= end and every i in end - length..end {
+    frames[kept[i]].fate is not :retained and frames[kept[i]].name == frames[kept[i - length]].name
+  }
+}
+
+spec fn is_folded(frames: [Treatment], kept: [Size], cycle_limit: Int) -> Bool {
+  every end in 0..=kept.size {
+    every length in 1..=cycle_limit { not repeats(frames, kept, end, length) }
+  }
+}
+
+// These two are about the first `count` frames.
+spec fn keeps_retained(frames: [Treatment], count: Int, kept: [Size]) -> Bool {
+  every at in 0..count {
+    if frames[at].fate is :retained { kept.has(at) }
+  }
+}
+
+spec fn keeps_functions(frames: [Treatment], count: Int, kept: [Size]) -> Bool {
+  every at in 0..count {
+    frames[at].fate is :ignored or any i in 0..kept.size { frames[kept[i]].name == frames[at].name }
+  }
 }
