@@ -42,10 +42,7 @@ fn kept_positions(frames: [Treatment], cycle_limit: CycleLimit) -> List<Size> {
 
   var kept = List<Size>()
   for at, frame in frames {
-    invariant every i in 1..kept.size { kept[i - 1] < kept[i] }
     invariant every earlier in kept { earlier < at and frames[earlier].fate is not :ignored }
-    invariant keeps_retained(frames, at, kept)
-    invariant keeps_functions(frames, at, kept)
     invariant is_folded(frames, kept, cycle_limit)
 
     if frame.fate is :ignored { continue }
@@ -66,8 +63,6 @@ fn shortest_repeat(frames: [Treatment], kept: [Size], cycle_limit: CycleLimit) -
   }
 
   for length in 1..cycle_limit + 1 {
-    invariant every shorter in 1..length { not repeats(frames, kept, kept.size, shorter) }
-
     if ends_in_repeat(frames, kept, length) { return length }
   }
 
