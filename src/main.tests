@@ -1,4 +1,5 @@
 // These tests run the real main on a simulated machine.
+import random
 import server/scenarios { CommandResult, run_command, start_command, write_file }
 import ./model
 
@@ -67,12 +68,7 @@ test "group prints what the model does" (drawn: model.Stacks, rule_set: model.Ru
   })
 }
 
-test "preview prints what two runs of the model show" (
-  drawn: model.Stacks,
-  old_rules: model.RuleSet,
-  new_rules: model.RuleSet,
-) with scenarios {
-  stacks = model.numbers(drawn)
+fn expect_models_preview(stacks: [List<Int>], old_rules: model.RuleSet, new_rules: model.RuleSet) {
   command = "preview --rules old --new new --top 99 --examples 99"
   with_tool(() => {
     write_file("old", old_rules.file_text())
@@ -80,6 +76,24 @@ test "preview prints what two runs of the model show" (
     expect run_command(command, input: model.input_text(stacks))
       == CommandResult { stdout: model.preview_output(stacks, old_rules, new_rules) }
   })
+}
+
+test "preview prints what two runs of the model show" (
+  drawn: model.Stacks,
+  old_rules: model.RuleSet,
+  new_rules: model.RuleSet,
+) with scenarios {
+  expect_models_preview(model.numbers(drawn), old_rules, new_rules)
+}
+
+test "so it does on many short stacks, where merges, splits and ties are common" (
+  old_rules: model.RuleSet,
+  new_rules: model.RuleSet,
+  seed: u64,
+) with scenarios {
+  var rng = random.new(seed)
+  stacks = List.filled_by(40, _ => List.filled_by(rng.below(4), _ => rng.below(6)))
+  expect_models_preview(stacks, old_rules, new_rules)
 }
 
 test "one group can take part in a merge and a split" with scenarios {

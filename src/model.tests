@@ -1,4 +1,5 @@
 // A plain, slow version of the program, written from README.md. It calls none of the real code.
+import random
 
 // With so few functions, rules overlap and stacks repeat themselves.
 pub const function_count = 12
@@ -66,6 +67,23 @@ pub type Stacks = List<Stack> where it.size <= 12
 
 pub fn numbers(stacks: Stacks) -> List<List<Int>> {
   stacks.map(stack => stack.map(function => Int(function)))
+}
+
+// Repeats parts of what it has so far, whole or not, so that cycles nest and overlap.
+pub fn recursive_stack(edit rng: random.Rng, base: Int) -> List<u32> {
+  size = rng.below(70)
+  functions = 2 + rng.below(function_count + 4)
+  var stack = List<u32>()
+  while stack.size < size {
+    if stack.is_empty() or rng.below(5) > 0 {
+      stack.push(u32(base + rng.below(functions)))
+    } else {
+      length = 1 + rng.below(min(stack.size, 10))
+      for _ in 0..rng.below(3 * length + 1) { stack.push(stack[stack.size - length]) }
+    }
+  }
+
+  stack
 }
 
 pub fn RuleSet.signature(self, stack: [Int]) -> List<Int> {

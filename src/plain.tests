@@ -1,3 +1,5 @@
+import random
+import ./model
 import ./reports
 import ./rules { parse }
 
@@ -33,4 +35,30 @@ test "the depth of a recursion doesn't matter" (above: Outer, below: Outer, dept
   bottom = below.map(frame => u32(frame))
   expect squeeze(top + cycle.repeat(depth) + bottom, parse(""))
     == squeeze(top + cycle + bottom, parse(""))
+}
+
+test "recursive stacks get the model's signatures" (rule_set: model.RuleSet, seed: u64) {
+  var rng = random.new(seed)
+  stack = model.recursive_stack(edit rng, 0)
+  expect squeeze(stack, parse(rule_set.file_text())).map(frame => Int(frame))
+    == rule_set.signature(stack.map(frame => Int(frame)))
+}
+
+test "an emptied stack shares its group only with its exact copies" (rule_set: model.RuleSet) {
+  rules = parse(rule_set.file_text())
+  var stacks_by_signature = Map<List<Frame>, List<List<Frame>>>()
+  for first in 0..model.function_count {
+    for second in 0..model.function_count {
+      stack: List<Frame> = [u32(first), u32(second)]
+      stacks_by_signature.get_or_insert(squeeze(stack, rules), []).push(stack)
+      if first == second {
+        stacks_by_signature.get_or_insert(squeeze(stack[..1], rules), []).push(copy stack[..1])
+      }
+    }
+  }
+
+  for _, stacks in stacks_by_signature {
+    has_emptied = stacks.any(stack => stack.all(frame => rule_set.ignores(frame)))
+    expect stacks.size == 1 or not has_emptied
+  }
 }

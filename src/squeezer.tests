@@ -19,29 +19,12 @@ fn expect_agreement(rules_text: Str, stacks: [List<Frame>]) {
   }
 }
 
-// Repeats parts of what it has so far, whole or not, so that cycles nest and overlap.
-fn recursive_stack(edit rng: random.Rng, base: Int) -> List<Frame> {
-  size = rng.below(70)
-  functions = 2 + rng.below(model.function_count + 4)
-  var stack = List<Frame>()
-  while stack.size < size {
-    if stack.is_empty() or rng.below(5) > 0 {
-      stack.push(u32(base + rng.below(functions)))
-    } else {
-      length = 1 + rng.below(min(stack.size, 10))
-      for _ in 0..rng.below(3 * length + 1) { stack.push(stack[stack.size - length]) }
-    }
-  }
-
-  stack
-}
-
 test "recursive stacks get the plain version's signatures" (rule_set: model.RuleSet, seed: u64) {
   var rng = random.new(seed)
   base = if rng.below(8) == 0 { 3_000_000_000 } else { 0 }
   expect_agreement(
     rule_set.file_text(base),
-    List.filled_by(40, _ => recursive_stack(edit rng, base)),
+    List.filled_by(40, _ => model.recursive_stack(edit rng, base)),
   )
 }
 
