@@ -4,7 +4,7 @@ import io
 import streams
 import system
 import ./preview
-import ./reports { BadLine }
+import ./reports { BadLine, byte_order_mark }
 import ./rows { Buffer }
 import ./scanner
 import ./squeezer { Squeezer }
@@ -30,11 +30,15 @@ fn Batch.new(settings: Settings) -> Batch {
 }
 
 fn Input.next(edit self) -> List<u8>? {
+  is_first = @lines.at == 0
   has_more = @lines.next(() => @reader.next()) catch streams.LineTooLong(_) {
     panic("lines have no limit")
   }
 
-  if has_more { @lines.take_line_with_ending() } else { none }
+  if not has_more { return none }
+  var text = @lines.take_line_with_ending()
+  if is_first and text.starts_with(byte_order_mark) { text.remove_range(0, byte_order_mark.size) }
+  text
 }
 
 fn tally_batch(text: [u8], settings: Settings) -> Batch {

@@ -124,6 +124,14 @@ test "one group can take part in a merge and a split" with scenarios {
   })
 }
 
+test "a byte-order mark isn't part of a file's first line" with scenarios {
+  with_tool(() => {
+    write_file("rules", "\u{feff}ignore 2")
+    expect run_command("group --rules rules", input: "\u{feff}1 2").stdout
+      == "1 report in 1 group\n\n#1  1 report (100.0%): 1\n    line 1: 1 2\n"
+  })
+}
+
 test "a bad rule stops the run" with scenarios {
   with_tool(() => {
     write_file("rules", "ignore 1\nsame 9-3\n")

@@ -9,6 +9,9 @@ pub data BadLine { line: Int, problem: Text }
 
 pub data NotAFrame { word: Text }
 
+// Some editors begin a file with this. It isn't part of the first line.
+pub const byte_order_mark = "\u{feff}"
+
 const separators = ascii_set(" \t,")
 
 // Makes other people's bytes safe to show on a terminal.

@@ -45,7 +45,8 @@ pub fn defaults() -> Rules { compile(Source {}) }
 
 pub fn parse(text: [u8]) -> Rules {
   var source = Source {}
-  for at, line in text.lines() {
+  content = text.strip_prefix(reports.byte_order_mark) else text
+  for at, line in content.lines() {
     source.add_line(line) catch bad { fail BadLine { line: at + 1, problem: bad.problem } }
   }
 
