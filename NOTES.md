@@ -22,3 +22,16 @@ SPEC.md is a brief, so these were decided here. The owner may want another answe
 5. A frame that the rules retain is never removed, and folding recursion never makes a function
    vanish from a stack.
 6. A preview shows the merges and splits that running with the new rules would really make.
+
+## Other rules
+- A report's name ends at the first colon of its line. Names needn't be unique, and a line that
+  occurs twice is two reports.
+- A name with no frames is a report. All such reports are in one group, shown as `(no frames)`.
+- Only whole repeats are folded, so `1 2 1 2 1` becomes `1 2 1`, which isn't grouped with `1 2`.
+- Without `--rules`, nothing is ignored, and cycles are still folded.
+- A rule that names no function, a backward range and a second `cycles` rule are errors.
+- In a preview, a group that keeps exactly its reports is neither a merge nor a split, even if its
+  signature changes. One group can take part in both a merge and a split.
+- Examples are printed without the blanks around them, with a space for each tab, and with U+FFFD
+  for each control character or invalid byte.
+- Lines may end in LF or CR LF, and a byte-order mark at the start of a file is dropped.

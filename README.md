@@ -1,3 +1,89 @@
 # Crash Stack Squeezer
 
-Compacts wrapper frames and recursion out of call stacks, and groups the crashes that are left alike.
+`squeeze` takes wrapper frames and recursion out of call stacks, groups the crashes that are then
+alike, and shows how new rules would merge or split those groups.
+
+Build it with `stet build`, which writes `tmp/main`.
+
+```console
+$ tmp/main group examples/stacks.txt --rules examples/rules.txt --top 2
+9 reports in 5 groups
+
+#1  3 reports (33.3%): 17 42 1
+    line 2: crash-1: 17 901 42 902 1
+    line 3: crash-2: 17 42 1
+    line 6: crash-5: 17 903 42 903 42 1
+
+#2  2 reports (22.2%): 17 42 43 1
+    line 4: crash-3: 17 42 43 42 43 42 43 1
+    line 7: crash-6: 17 42 43 1
+
+and 3 more groups with 4 reports
+$ tmp/main preview examples/stacks.txt --rules examples/rules.txt --new examples/new-rules.txt
+9 reports in 5 groups under the old rules, and in 5 under the new
+1 merge, 1 split, 2 groups with the same reports as before
+
+Merge into new #1 (5 reports): 17 42 1
+  3 from old #1 (3 reports): 17 42 1
+    line 2: crash-1: 17 901 42 902 1
+  2 from old #2 (2 reports): 17 42 43 1
+    line 4: crash-3: 17 42 43 42 43 42 43 1
+
+Split of old #3 (2 reports): 60 1
+  1 to new #3 (1 report): 60 950 1
+    line 8: crash-7: 60 950 1
+  1 to new #4 (1 report): 60 1
+    line 9: crash-8: 60 1
+```
+
+The largest group comes first, and of two that tie, the one seen first. A group's examples are its
+first reports. `--top` and `--examples` set how many are shown. The file after `--new` replaces the
+old rules, and doesn't add to them. With no file of stacks, or `-`, it reads standard input.
+
+It exits with 1 for a bad line of stacks or rules, which it names, with 2 for a wrong option or a
+file that it can't read, and with 3 if it couldn't write its output.
+
+## Stacks
+Each line is a report: an optional name and a colon, and then function numbers from 0 to
+4,294,967,295, with spaces, tabs or commas between them. Blank lines and lines that begin with `#`
+aren't reports.
+
+## Rules
+| Rule | Meaning |
+|-|-|
+| `ignore 900-999 12` | Remove these frames. |
+| `retain 950` | Never remove these, whether they're ignored or part of a cycle. |
+| `same 42 43 70-79` | Treat all these as one function, shown by its lowest number. A rule about one is about all. |
+| `cycles 4` | Fold cycles of up to 4 frames. The default and the most is 8, and 0 folds none. |
+
+Rules may come in any order, and `#` begins a comment. To squeeze a stack, its frames are taken from
+left to right, leaving out the ignored ones. Whenever the last few repeat the ones just before them,
+the shortest such repeat is dropped. A stack whose frames are all ignored stays exactly as it was.
+
+## Speed
+Lines are read 64 bytes at a time, and frames are handled eight at a time: ignored ones go by mask
+compaction, and cycles are found by vector comparisons. Batches of lines run on all cores. Memory
+grows with the groups and their examples, and not with the reports. On four cores of an AMD EPYC:
+
+| Input | Time | Memory |
+|-|-|-|
+| 3 million reports (680 MB) in 4,000 groups | 0.25 s, against 0.96 s without the vector code | 35 MB |
+| 2 million reports that all differ, with 100,000 rules | 0.35 s | 570 MB |
+| A preview of those 2 million | 1.5 s | 1 GB |
+
+## What's proved, and what's only tested
+**Proved of the plain squeezer** (src/plain.stet), for any stack and any treatment of its frames:
+- A stack that the rules would empty keeps its original frames, and no other stack becomes empty.
+- Otherwise, the frames that stay are in their original order, and none of them is ignored.
+- A retained frame is never removed, and folding never makes a function vanish from a stack.
+- No cycle that could be folded is left.
+
+**Only tested:**
+- That the vector code, which is what the program runs, gives the plain squeezer's results and reads
+  lines as the plain parser does.
+- Reading the rules, and finding how they treat each function.
+- That every report is in exactly one group, and the ranking, examples and previews. The whole output
+  is compared with a separate slow model (src/model.tests) on generated inputs, and
+  test/millions.py checks millions of reports whose groups are known.
+
+Indexes and arithmetic that the compiler couldn't prove safe are checked at run time.

@@ -18,10 +18,26 @@ expect_text() {
   grep -qF -- "$2" "$1" || { echo "expected '$2' in $1, but got: $(cat "$1")"; exit 1; }
 }
 
-printf '1 2\n3\n' > in
-printf '2 reports in 2 groups\n\nand 2 more groups with 2 reports\n' > expected
-expect_exit 0 "$PROGRAM" group in --top 0
-diff expected out
+examples=$(dirname "$0")/../examples
+
+expect_exit 0 "$PROGRAM" group "$examples/stacks.txt" --rules "$examples/rules.txt"
+expect_text out '9 reports in 5 groups'
+expect_text out '#1  3 reports (33.3%): 17 42 1'
+expect_text out '#5  1 report (11.1%): 901 902 902'
+
+expect_exit 0 "$PROGRAM" preview "$examples/stacks.txt" \
+  --rules "$examples/rules.txt" --new "$examples/new-rules.txt"
+expect_text out 'Merge into new #1 (5 reports): 17 42 1'
+expect_text out 'Split of old #3 (2 reports): 60 1'
+
+printf '1 2\n3 x\n' > bad
+expect_exit 1 "$PROGRAM" group bad
+expect_text err "bad, line 2: 'x' isn't a function number"
+
+if [ -w /dev/full ]; then
+  expect_exit 3 sh -c '"$PROGRAM" group "$1" > /dev/full' sh "$examples/stacks.txt"
+  expect_text err 'the output is incomplete'
+fi
 
 expect_exit 2 "$PROGRAM" group missing
 expect_text err 'no such file or folder'

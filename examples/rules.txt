@@ -1,0 +1,1 @@
+ignore 900-999  # wrappers
