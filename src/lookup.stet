@@ -22,8 +22,8 @@ pub type Lookup =
   // Serves rules whose numbers are too high for such a table, as hashes are.
   | search(Search)
 
-// `first_spans` has the span at the start of each bucket of 65,536 numbers. A binary search from
-// there, whose first stride is `first_stride`, reaches any span in the bucket.
+// For each bucket of 65,536 numbers, `first_spans` has the span of the number just before it, or
+// span 0. A binary search from there that begins with `first_stride` reaches any in the bucket.
 type Search { first_spans: List<u32>, first_stride: u32, starts: List<Frame>, spans: List<Effect> }
 
 // A frame's name is `(frame & keep) | alias`.
@@ -53,7 +53,6 @@ fn direct_table(rules: Rules) -> List<u32> {
 fn Search.new(rules: Rules) -> Search {
   var first_spans = List<u32>(), widest = 0, span = 0
   for bucket in 0..1 << (32 - bucket_shift) {
-    if rules.starts.get(span + 1) is some(start) and start == bucket << bucket_shift { span += 1 }
     first = span
     while rules.starts.get(span + 1) is some(start) and start >> bucket_shift == bucket {
       span += 1
