@@ -73,7 +73,7 @@ grows with the groups and their examples, and not with the reports. On four core
 
 ## What's proved, and what's only tested
 **Proved of the plain squeezer** (src/plain.stet), for any stack and any treatment of its frames:
-- A stack that the rules would empty keeps its original frames, and no other stack becomes empty.
+- A stack that the rules would empty keeps its original frames, so no stack loses them all.
 - Otherwise, the frames that stay are in their original order, and none of them is ignored.
 - A retained frame is never removed, and folding never makes a function vanish from a stack.
 - No cycle that could be folded is left.

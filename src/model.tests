@@ -185,10 +185,9 @@ pub fn preview_output(stacks: [List<Int>], old_rules: RuleSet, new_rules: RuleSe
   merges = changes(stacks, after, "Merge into new", before, "from old")
   splits = changes(stacks, before, "Split of old", after, "to new")
   unchanged = before.count(group => after.any(other => other.members == group.members))
-  summary = """
-    {stacks.size.with_noun("report")} in {before.size.with_noun("group")} under the old rules, and in {after.size} under the new
-    {merges.size.with_noun("merge")}, {splits.size.with_noun("split")}, {unchanged.with_noun("group")} with the same reports as before
-
-    """
+  summary = "{stacks.size.with_noun("report")} in {before.size.with_noun("group")} "
+    + "under the old rules, and in {after.size} under the new\n"
+    + "{merges.size.with_noun("merge")}, {splits.size.with_noun("split")}, "
+    + "{unchanged.with_noun("group")} with the same reports as before\n"
   summary + merges.join("") + splits.join("")
 }

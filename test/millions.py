@@ -91,10 +91,8 @@ def test_a_group_for_each_report():
     """The function numbers are scattered, as hashes would be, and 100,000 are wrappers."""
     wrappers = [2 * half + 1 for half in rng.sample(range(1 << 31), 100_000)]
     write("scattered-rules", (f"ignore {wrapper}" for wrapper in wrappers))
-    callers = [
-        spelled(frame for _ in range(6) for frame in (2 * rng.getrandbits(31), rng.choice(wrappers)))
-        for _ in range(50_000)
-    ]
+    calls = [f"{2 * rng.getrandbits(31)} {wrapper}" for wrapper in wrappers]
+    callers = [" ".join(rng.sample(calls, 6)) for _ in range(50_000)]
     write("unique", (f"{2 * at} {rng.choice(callers)}" for at in range(2_000_000)))
     output = run("group unique --rules scattered-rules --top 1")
     assert output.startswith("2,000,000 reports in 2,000,000 groups\n")
