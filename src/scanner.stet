@@ -14,6 +14,8 @@ const max_frame_digits = 10
 // Reads the line in the first `line_size` bytes of `text` into `stack`, and returns whether it's a
 // report. The rest of `text` only lets whole blocks be loaded, and doesn't change the result.
 pub fn read_stack(text: [u8], line_size: Size, edit stack: Buffer) -> Bool {
+  require line_size <= text.size
+
   line = text[..line_size]
   if line.first() is some(first) and first != '#' and not first.is_space() {
     start = if line.find(':') is some(colon) { colon + 1 } else { 0 }
