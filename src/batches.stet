@@ -7,7 +7,8 @@ import ./preview
 import ./reports { BadLine, byte_order_mark }
 import ./rows { Buffer }
 import ./scanner
-import ./squeezer { Squeezer }
+import ./squeezer { Signatures, Squeezer }
+import ./strips { Cursor, Strip }
 import ./tally { Example, Tally }
 
 // With `new_squeezer`, the tally is of a preview's flows.
@@ -42,28 +43,39 @@ fn Input.next(edit self) -> List<u8>? {
 }
 
 fn tally_batch(text: [u8], settings: Settings) -> Batch {
-  var batch = Batch(settings), stack = Buffer {}, scratch = Buffer {}, key = Buffer {}
-  var at: Size = 0
+  var batch = Batch(settings), strip = Strip {}, stack = Buffer {}, key = Buffer {}
+  var signatures = Signatures(), new_signatures = Signatures(), at: Size = 0
   while at < text.size {
-    rest = text[at..]
-    line = rest[..rest.find_or_end('\n')]
-    at += line.size + 1
-    batch.line_count += 1
-    is_report = scanner.read_stack(rest, line.size, edit stack) catch e {
-      batch.bad_line = BadLine { line: batch.line_count, problem: e.problem() }
-      break
+    strip.clear()
+    while at < text.size and not strip.is_full() {
+      rest = text[at..]
+      line_size = rest.find_or_end('\n')
+      batch.line_count += 1
+      is_report = scanner.read_stack(rest, line_size, edit stack) catch e {
+        batch.bad_line = BadLine { line: batch.line_count, problem: e.problem() }
+        return batch
+      }
+
+      if is_report {
+        strip.add(stack.frames(), Cursor { at, line: batch.line_count })
+      }
+
+      at += line_size + 1
     }
 
-    if not is_report { continue }
-    key.clear()
-    settings.squeezer.squeeze(stack, edit scratch, edit key)
-    if settings.new_squeezer is some(new_squeezer) {
-      old_size = key.frames().size
-      new_squeezer.squeeze(stack, edit scratch, edit key)
-      preview.finish_key(edit key, old_size)
-    }
+    settings.squeezer.squeeze(strip, edit signatures)
+    if settings.new_squeezer is some(squeezer) { squeezer.squeeze(strip, edit new_signatures) }
+    for index, report in strip.reports {
+      key.clear()
+      key.extend(signatures.get(index))
+      if settings.new_squeezer is not none {
+        key.extend(new_signatures.get(index))
+        preview.finish_key(edit key, signatures.get(index).size)
+      }
 
-    batch.tally.add(key.frames(), Example { line: batch.line_count, text: line.trim() })
+      line = text[report.cursor.at..].cut('\n').0
+      batch.tally.add(key.frames(), Example { line: report.cursor.line, text: line.trim() })
+    }
   }
 
   batch

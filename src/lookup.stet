@@ -1,110 +1,116 @@
-// The rules, laid out to look up a row of frames at once.
+// The rules, laid out to rename many frames at once. Equivalent functions get the lowest of their
+// numbers, and all the ignored ones share one name, so one comparison then finds those.
 import ./reports { Frame }
 import ./rows { Row, row_of, width }
-import ./rules { Fate, Rules }
+import ./rules { Rules, Span }
 
-// Each lane of `fates` is one of the codes below.
-pub data TreatedRow { names: Row, fates: Row }
-
-pub const ignored = u32(Int(Fate.ignored))
-pub const retained = u32(Int(Fate.retained))
-
-// A table of this many entries takes 16 MB, and a few milliseconds to fill.
+// A table of this many names takes 16 MB, and a few milliseconds to fill.
 const max_table_size = 1 << 22
 
-const fate_bits = 2
 const bucket_shift = 16
 
-pub type Lookup =
-  // Has an entry for each function up to the last that the rules name. The final entry serves all
-  // higher numbers. An entry holds the fate, and above it how far the name is below the number.
-  | direct(List<u32>)
-  // Serves rules whose numbers are too high for such a table, as hashes are.
-  | search(Search)
+pub type Lookup { layout: Layout, pub readonly ignored_name: Frame? }
+
+type Layout =
+  | unchanged       // No function is renamed.
+  | direct(Direct)  // The rules only name low numbers.
+  | search(Search)  // Any rules at all.
+
+// A frame's name is `(frame & keep) | alias`.
+type Effect { keep: u32, alias: u32 }
+
+// `names` has an entry for each function before the last span, and a spare one.
+type Direct { names: List<Frame>, last_span: Effect }
 
 // For each bucket of 65,536 numbers, `first_spans` has the span of the number just before it, or
 // span 0. A binary search from there that begins with `first_stride` reaches any in the bucket.
 type Search { first_spans: List<u32>, first_stride: u32, starts: List<Frame>, spans: List<Effect> }
 
-// A frame's name is `(frame & keep) | alias`.
-type Effect { keep: u32, alias: u32, fate: u32 }
-
 pub fn Lookup.new(rules: Rules) -> Lookup {
-  last = rules.starts.size - 1
-  if rules.starts[last] < max_table_size and rules.spans[last].alias is none {
-    :direct(direct_table(rules))
-  } else {
-    :search(Search(rules))
+  ignored_name = rules.spans.find_where(span => span.fate is :ignored).map(at => rules.starts[at])
+  effects = rules.spans.map(span => effect_of(span, ignored_name))
+  Lookup { layout: fastest_layout(rules.starts, effects), ignored_name }
+}
+
+fn effect_of(span: Span, ignored_name: Frame?) -> Effect {
+  match if span.fate is :ignored { ignored_name } else { span.alias } {
+    some(alias) => Effect { keep: 0, alias }
+    none => Effect { keep: u32.max_value(), alias: 0 }
   }
 }
 
-fn direct_table(rules: Rules) -> List<u32> {
-  var entries = List<u32>()
-  for at, span in rules.spans {
-    start = rules.starts[at]
-    for frame in start..(rules.starts.get(at + 1) else start + 1) {
-      entries.push(((frame - (span.alias else frame)) << fate_bits) | u32(Int(span.fate)))
-    }
-  }
+inline fn Effect.name(self, frame: Frame) -> Frame { (frame & @keep) | @alias }
 
-  entries
+fn fastest_layout(starts: [Frame], effects: [Effect]) -> Layout {
+  if effects.all(effect => effect.keep != 0) { return :unchanged }
+
+  table_size = starts[starts.size - 1]
+  if table_size < max_table_size { return :direct(Direct(starts, effects)) }
+  :search(Search(starts, effects))
 }
 
-fn Search.new(rules: Rules) -> Search {
+fn Direct.new(starts: [Frame], effects: [Effect]) -> Direct {
+  last = starts.size - 1
+  var names = List<Frame>()
+  for at in 0..last {
+    for frame in starts[at]..starts[at + 1] { names.push(effects[at].name(frame)) }
+  }
+
+  names.push(0)
+  Direct { names, last_span: effects[last] }
+}
+
+fn Search.new(starts: [Frame], effects: [Effect]) -> Search {
   var first_spans = List<u32>(), widest = 0, span = 0
   for bucket in 0..1 << (32 - bucket_shift) {
     first = span
-    while rules.starts.get(span + 1) is some(start) and start >> bucket_shift == bucket {
-      span += 1
-    }
-
+    while starts.get(span + 1) is some(start) and start >> bucket_shift == bucket { span += 1 }
     first_spans.push(u32(first))
     widest = max(widest, span - first)
   }
 
-  spans = rules.spans.map(each => Effect {
-    keep: if each.alias is none { u32.max_value() } else { 0 },
-    alias: each.alias else 0,
-    fate: u32(Int(each.fate)),
-  })
-
   first_stride = u32((1 << u64(widest).bit_width()) / 2)
-  Search { first_spans, first_stride, starts: rules.starts, spans }
+  Search { first_spans, first_stride, starts: copy starts, spans: copy effects }
 }
 
-pub inline fn Lookup.treat(self, frames: Row) -> TreatedRow {
-  match self {
-    :direct(entries) => treat_directly(entries, frames)
-    :search(search) => search.treat(frames)
+// Works on whole rows.
+pub fn Lookup.rename(self, frames: [Frame], edit names: [Frame]) {
+  require names.size == frames.size, frames.size % width == 0
+
+  match @layout {
+    :unchanged => names.copy_from(frames)
+    :direct(direct) => direct.rename(frames, edit names)
+    :search(search) => search.rename(frames, edit names)
   }
 }
 
-inline fn treat_directly(entries: [u32], frames: Row) -> TreatedRow {
-  last = u32(entries.size - 1)
-  indexes = row_of(k => min(frames[k], last))
-  found = row_of(k => entries[indexes[k]])
-  TreatedRow {
-    names: row_of(k => frames[k] - (found[k] >> fate_bits)),
-    fates: row_of(k => found[k] & ((1 << fate_bits) - 1)),
+simd fn Direct.rename(self, frames: [Frame], edit names: [Frame]) {
+  last = u32(@names.size - 1)
+  for at in 0..frames.size by width {
+    row = rows.load(frames, at)
+    indexes = row_of(k => min(row[k], last))
+    found = row_of(k => @names[indexes[k]])
+    renamed = row_of(k => if row[k] < last { found[k] } else { @last_span.name(row[k]) })
+    rows.store(edit names, at, renamed)
   }
 }
 
 // All the lanes search in step, so that no branch depends on a frame.
-inline fn Search.treat(self, frames: Row) -> TreatedRow {
+simd fn Search.rename(self, frames: [Frame], edit names: [Frame]) {
   last = u32(@starts.size - 1)
-  var found = row_of(k => @first_spans[frames[k] >> bucket_shift]), stride = @first_stride
-  while stride > 0 {
-    tried = row_of(k => min(found[k] + stride, last))
-    starts = row_of(k => @starts[tried[k]])
-    for k in 0..width {
-      found[k] = if starts[k] <= frames[k] { tried[k] } else { found[k] }
+  for at in 0..frames.size by width {
+    row = rows.load(frames, at)
+    var found = row_of(k => @first_spans[row[k] >> bucket_shift]), stride = @first_stride
+    while stride > 0 {
+      tried = row_of(k => min(found[k] + stride, last))
+      starts = row_of(k => @starts[tried[k]])
+      for k in 0..width {
+        found[k] = if starts[k] <= row[k] { tried[k] } else { found[k] }
+      }
+
+      stride /= 2
     }
 
-    stride /= 2
-  }
-
-  TreatedRow {
-    names: row_of(k => (frames[k] & @spans[found[k]].keep) | @spans[found[k]].alias),
-    fates: row_of(k => @spans[found[k]].fate),
+    rows.store(edit names, at, row_of(k => @spans[found[k]].name(row[k])))
   }
 }

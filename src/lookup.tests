@@ -3,12 +3,13 @@ import ./rules { parse }
 
 fn expect_agreement(rules: Rules, frames: [Frame]) {
   lookup = Lookup(rules)
-  for part in frames.chunks(width) {
-    treated = lookup.treat(row_of(k => part[k % part.size]))
-    for k, frame in part {
-      expect treated.names[k] == rules.treat(frame).name
-      expect treated.fates[k] == Int(rules.treat(frame).fate)
-    }
+  whole_rows = List.filled_by(frames.size.round_up(width), at => frames[at % frames.size])
+  var names = List.filled(whole_rows.size, u32(0))
+  lookup.rename(whole_rows, edit names)
+  for at, frame in whole_rows {
+    treatment = rules.treat(frame)
+    expect (names[at] == lookup.ignored_name) == (treatment.fate is :ignored)
+    expect names[at] == treatment.name or treatment.fate is :ignored
   }
 }
 
@@ -27,9 +28,10 @@ test "the largest table, and the rules that just miss it" {
   (text, is_direct) = each(
     ("same 0 4194302\nignore 4194303-4294967295", true),
     ("same 0 4194303", false),
-    ("same 5-4294967295", false),
+    ("same 5-4294967295", true),
+    ("same 5 4194304-4294967295", false),
   )
-  expect (Lookup(parse(text)) is :direct(_)) == is_direct
+  expect (Lookup(parse(text)).layout is :direct(_)) == is_direct
   expect_agreement(parse(text), around(0) + around(max_table_size) + around(1 << 32))
 }
 

@@ -1,20 +1,22 @@
-// Eight frames at a time. In a `simd fn`, each loop here becomes a vector instruction or two.
+// Sixteen frames at a time. In a `simd fn`, each loop here becomes a vector instruction or two.
+import masks
 import ./reports { Frame }
 
-pub const width = 8
+pub const width = 16
+const half = width / 2
 
 pub type Row = [u32; width]
-pub type Lane = Int where 0 <= it < width
+pub type Lane = masks.Lane16
 
 // Bit k stands for lane k.
-pub type Mask = u32 where it < 1 << width
+pub type Mask = u16
 
-// For each mask, the lanes that it selects, in order.
-const selected_lanes: List<Row> = List.filled_by(1 << width, mask => lanes_of(mask))
+// For each mask of half a row, the lanes that it selects, in order.
+const selected_lanes: List<[u32; half]> = List.filled_by(1 << half, mask => lanes_of(mask))
 
-fn lanes_of(mask: Int) -> Row {
-  var lanes = [u32(0); width], count = 0
-  for lane in 0..width {
+fn lanes_of(mask: Int) -> [u32; half] {
+  var lanes = [u32(0); half], count = 0
+  for lane in 0..half {
     if (mask >> lane) & 1 == 0 { continue }
     lanes[count] = u32(lane)
     count += 1
@@ -29,22 +31,45 @@ pub inline fn row_of(value: fn(Lane) -> u32) -> Row {
   row
 }
 
-pub inline fn mask_of(is_set: fn(Lane) -> Bool) -> Mask {
-  var mask: u32 = 0
-  for k in 0..width {
-    mask |= if is_set(k) { u32(1) << k } else { 0 }
-  }
-
-  mask
-}
+pub inline fn mask_of(is_set: fn(Lane) -> Bool) -> Mask { masks.bitmask_x16(is_set) }
 
 // Selects the first `count` lanes, or all of them if there are fewer.
-pub inline fn first_lanes(count: Size) -> Mask { (u32(1) << min(count, width)) - 1 }
+pub inline fn first_lanes(count: Size) -> Mask { u16((u32(1) << min(count, width)) - 1) }
 
-// Moves the selected lanes to the front, in order. What follows them means nothing.
-pub inline fn compact(row: Row, mask: Mask) -> Row {
+// Moves `row` up by `distance` lanes, and fills the gap with the last lanes of `before`.
+pub inline fn shifted(before: Row, row: Row, distance: Lane) -> Row {
+  var both = [u32(0); 2 * width]
+  for k in 0..width { both[k] = before[k] }
+  for k in 0..width { both[width + k] = row[k] }
+  row_of(k => both[width + k - distance])
+}
+
+pub inline fn load(slots: [Frame], at: Size) -> Row {
+  part = slots[at..at + width]
+  row_of(k => part[k])
+}
+
+pub inline fn store(edit slots: [Frame], at: Size, row: Row) {
+  edit part = slots[at..at + width]
+  for k in 0..width { part[k] = row[k] }
+}
+
+// Mask compaction: stores the selected lanes in order. The rest of the row at `at` gets leftovers.
+pub inline fn store_selected(edit slots: [Frame], at: Size, row: Row, mask: Mask) {
+  edit part = slots[at..at + width]
+  low = compact_half(row, 0, u8.wrap(mask))
+  high = compact_half(row, half, u8(mask >> half))
+  low_count = u8.wrap(mask).count_ones()
+  for k in 0..half { part[k] = low[k] }
+  for k in 0..half { part[low_count + k] = high[k] }
+}
+
+inline fn compact_half(row: Row, first: Lane, mask: u8) -> [u32; half] {
   lanes = selected_lanes[mask]
-  row_of(k => row[lanes[k] & (width - 1)])
+  var source = [u32(0); half], packed = [u32(0); half]
+  for k in 0..half { source[k] = row[first + k] }
+  for k in 0..half { packed[k] = source[lanes[k] & (half - 1)] }
+  packed
 }
 
 // A list of frames with spare slots at both ends, so that whole rows can be read and written at its
@@ -66,14 +91,4 @@ pub fn Buffer.extend(edit self, frames: [Frame]) {
   @make_room(frames.size)
   @slots[@end..@end + frames.size].copy_from(frames)
   @end += frames.size
-}
-
-pub inline fn load(slots: [Frame], at: Size) -> Row {
-  part = slots[at..at + width]
-  row_of(k => part[k])
-}
-
-pub inline fn store(edit slots: [Frame], at: Size, row: Row) {
-  edit part = slots[at..at + width]
-  for k in 0..width { part[k] = row[k] }
 }

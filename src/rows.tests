@@ -1,9 +1,14 @@
-test "compaction keeps the selected lanes in order, for every mask" {
-  row: Row = [10, 11, 12, 13, 14, 15, 16, 17]
-  for mask in 0..256 {
-    expected = row[..].filter(value => (mask >> (Int(value) - 10)) & 1 == 1)
-    expect compact(row, u32(mask))[..expected.size] == expected
-    expect mask_of(k => expected.has(row[k])) == mask
+test "compaction keeps the selected lanes in order, for every mask of either half" {
+  row = row_of(k => u32(10 + k))
+  var slots = List.filled(1 + width, u32(0))
+  other_half = each(0, 0b0110_1001, 255)
+  for bits in 0..256 {
+    for mask in [bits * 256 + other_half, other_half * 256 + bits] {
+      expected = row[..].filter(value => (mask >> (Int(value) - 10)) & 1 == 1)
+      store_selected(edit slots, 1, row, u16(mask))
+      expect slots[1..1 + expected.size] == expected
+      expect mask_of(k => expected.has(row[k])) == mask
+    }
   }
 }
 

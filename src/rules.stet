@@ -40,6 +40,11 @@ pub fn Rules.treat(self, frame: Frame) -> Treatment {
   Treatment { name: span.alias else frame, fate: span.fate }
 }
 
+// Returns the first number after the span, which for the last one is 2^32.
+pub fn Rules.end_of_span(self, at: Size) -> Int {
+  if @starts.get(at + 1) is some(next) { Int(next) } else { 1 << 32 }
+}
+
 // With no rules, recursion is still folded.
 pub fn defaults() -> Rules { compile(Source {}) }
 

@@ -1,115 +1,116 @@
-// Squeezes stacks a row of frames at a time. It gives the same signatures as plain.stet.
+// Squeezes a strip of stacks, a row of frames at a time. It gives the same signatures as
+// plain.stet.
+import ./cycles { Folder }
 import ./lookup { Lookup }
-import ./plain
 import ./reports { Frame }
-import ./rows { Buffer, Mask, Row, first_lanes, load, margin, mask_of, row_of, store, width }
-import ./rules { CycleLimit, Rules }
+import ./rows { Buffer, Mask, first_lanes, load, margin, mask_of, width }
+import ./rules { Rules }
+import ./strips { Strip }
 
-pub type Squeezer { lookup: Lookup, cycle_limit: CycleLimit }
+pub type Squeezer { lookup: Lookup, folder: Folder }
 
 pub fn Squeezer.new(rules: Rules) -> Squeezer {
-  Squeezer { lookup: Lookup(rules), cycle_limit: rules.cycle_limit }
+  Squeezer { lookup: Lookup(rules), folder: Folder(rules) }
 }
 
-// Appends the stack's signature to `out`. `scratch` is only there so that it can be reused.
-pub simd fn Squeezer.squeeze(self, stack: Buffer, edit scratch: Buffer, edit out: Buffer) {
-  @remove_ignored(stack, edit scratch)
-  if scratch.end == margin { out.extend(stack.frames()) } else { @fold_cycles(scratch, edit out) }
+pub data Span { start: Size, end: Size }
+
+// Which frames of a row were kept, and where the first of those went.
+type KeptRow { mask: Mask, start: Size }
+
+// The signature of each report of a strip. The other fields are only here to be reused.
+pub type Signatures {
+  pub readonly frames: Buffer = Buffer {},
+  pub readonly spans: List<Span> = [],
+  names: List<Frame> = [],
+  kept_rows: List<KeptRow> = [],
+  suspects: List<u8> = [],  // A bit for each slot of `frames`, set if a repeat may end there.
+  unfinished: List<Size> = [],
 }
 
-// Fills `survivors` with the names of the frames that aren't ignored.
-inline fn Squeezer.remove_ignored(self, stack: Buffer, edit survivors: Buffer) {
-  survivors.clear()
-  survivors.make_room(stack.end - margin)
+pub fn Signatures.new() -> Signatures { Signatures {} }
+
+pub inline fn Signatures.get(self, index: Size) -> [Frame] {
+  @frames.slots[@spans[index].start..@spans[index].end]
+}
+
+pub fn Squeezer.squeeze(self, strip: Strip, edit out: Signatures) {
+  out.remove_ignored(strip, @lookup)
+  cycles.mark_suspects(out.frames, edit out.suspects)
+
+  // Most signatures are finished by now. The others are written again, after them.
+  count = out.list_unfinished()
+  for at in 0..count {
+    index = out.unfinished[at]
+    span = out.spans[index]
+    start = out.frames.end
+    if span.start == span.end {
+      out.frames.extend(strip.stack(index))
+    } else {
+      @folder.append_folded(edit out.frames, span.start, span.end)
+    }
+
+    out.spans[index] = Span { start, end: out.frames.end }
+  }
+}
+
+// Sets each signature to the names of the stack's frames that aren't ignored.
+fn Signatures.remove_ignored(edit self, strip: Strip, lookup: Lookup) {
+  whole_rows = strip.frames.slots[margin..(strip.frames.end + 1).round_up(width)]
+  @frames.clear()
+  @frames.make_room(whole_rows.size)
+  @spans.grow_to(strip.reports.size, Span { start: 0, end: 0 })
+  @spans.truncate(strip.reports.size)
+  ignored_name = lookup.ignored_name else {
+    lookup.rename(whole_rows, edit @frames.slots[margin..margin + whole_rows.size])
+    for index, report in strip.reports {
+      @spans[index] = Span { start: @frames.end, end: report.end }
+      @frames.end = report.end
+    }
+
+    return
+  }
+
+  @names.grow_to(whole_rows.size, 0)
+  @kept_rows.grow_to(whole_rows.size / width, KeptRow { mask: 0, start: 0 })
+  lookup.rename(whole_rows, edit @names[..whole_rows.size])
+  compact(@names[..whole_rows.size], ignored_name, edit @frames.slots, edit @kept_rows)
+  @frames.end = find_spans(strip, @kept_rows, edit @spans)
+}
+
+simd fn compact(names: [Frame], ignored_name: Frame, edit slots: [Frame], edit kept: [KeptRow]) {
   var end: Size = margin
-  for at in margin..stack.end by width {
-    treated = @lookup.treat(load(stack.slots, at))
-    kept = mask_of(k => treated.fates[k] != lookup.ignored) & first_lanes(stack.end - at)
-    store(edit survivors.slots, end, rows.compact(treated.names, kept))
-    end += kept.count_ones()
+  for index in 0..names.size / width {
+    row = load(names, index * width)
+    mask = mask_of(k => row[k] != ignored_name)
+    rows.store_selected(edit slots, end, row, mask)
+    kept[index] = KeptRow { mask, start: end }
+    end += mask.count_ones()
+  }
+}
+
+// Returns where the last span ends.
+simd fn find_spans(strip: Strip, kept_rows: [KeptRow], edit spans: [Span]) -> Size {
+  var start: Size = margin
+  for index, report in strip.reports {
+    position = report.end - margin
+    row = kept_rows[position / width]
+    end = row.start + (row.mask & first_lanes(position % width)).count_ones()
+    spans[index] = Span { start, end }
+    start = end
   }
 
-  survivors.end = end
+  start
 }
 
-// Copies a row to `out`, and keeps it up to the first frame that completes a repeat. Most rows have
-// no frame that even occurs nearby, and are kept whole.
-inline fn Squeezer.fold_cycles(self, names: Buffer, edit out: Buffer) {
-  out.make_room(names.end - margin)
-  start = out.end
-  var at: Size = margin, end = start
-  while at < names.end {
-    store(edit out.slots, end, load(names.slots, at))
-    var suspects = seen_nearby(out.slots, end) & first_lanes(names.end - at)
-    var taken = min(width, names.end - at), length = 0
-    while suspects != 0 {
-      through = suspects.trailing_zeros() + 1
-      length = @repeat_length(out.slots, start, end + through)
-      if length > 0 {
-        taken = through
-        break
-      }
-
-      suspects &= suspects - 1
-    }
-
-    at += taken
-    end += taken - length
-
-    // Each further turn of the same cycle would be dropped too, so it needn't be copied.
-    while length > 0
-        and at + length <= names.end
-        and are_equal(load(names.slots, at), load(out.slots, end - length), length) {
-      at += length
-    }
+// Lists the stacks that were emptied or may have a cycle, and returns how many there are.
+simd fn Signatures.list_unfinished(edit self) -> Size {
+  @unfinished.grow_to(@spans.size, 0)
+  var count: Size = 0
+  for index, span in @spans {
+    @unfinished[count] = index
+    count += Int((span.start == span.end) | cycles.has_suspect(@suspects, span.start, span.end))
   }
 
-  out.end = end
-}
-
-// Selects each frame of the row at `at` that equals one of the eight before it.
-inline fn seen_nearby(slots: [Frame], at: Size) -> Mask {
-  near = slots[at - width..at + width]
-  var matches = [u32(0); width]
-  for distance in 1..=width {
-    for k in 0..width {
-      matches[k] |= if near[width + k] == near[width + k - distance] { u32.max_value() } else { 0 }
-    }
-  }
-
-  mask_of(k => matches[k] != 0)
-}
-
-// Returns the length of the shortest repeat that may be dropped from the end of
-// `slots[start..end]`, or 0 if there's none.
-inline fn Squeezer.repeat_length(self, slots: [Frame], start: Size, end: Size) -> Int {
-  longest = min(@cycle_limit, (end - start) / 2)
-  last = slots[end - 1]
-  before = load(slots, end - 1 - width)
-
-  // The highest lane is the nearest, and stands for a length of 1.
-  var lengths = mask_of(k => before[k] == last) & ~first_lanes(width - longest)
-  while lengths != 0 {
-    lane = 31 - lengths.leading_zeros()
-    length = width - lane
-    repeat = load(slots, end - length)
-    if are_equal(repeat, load(slots, end - 2 * length), length) {
-      // A longer repeat would hold the same retained frame.
-      return if @retains_any(repeat, length) { 0 } else { length }
-    }
-
-    lengths ^= u32(1) << lane
-  }
-
-  0
-}
-
-// A name has the same fate as the frames that it stands for.
-inline fn Squeezer.retains_any(self, names: Row, count: Size) -> Bool {
-  fates = @lookup.treat(names).fates
-  (mask_of(k => fates[k] == lookup.retained) & first_lanes(count)) != 0
-}
-
-inline fn are_equal(a: Row, b: Row, count: Size) -> Bool {
-  (mask_of(k => a[k] != b[k]) & first_lanes(count)) == 0
+  count
 }

@@ -2,20 +2,19 @@ import random
 import ./model
 import ./plain
 import ./rules { parse }
+import ./strips
 
-// The buffers are reused from stack to stack, as they are in a batch, so they hold leftovers.
+// The buffers are reused from strip to strip, as they are in a run, so they hold leftovers. And
+// each stack follows one that it mustn't be folded into.
 fn expect_agreement(rules_text: Str, stacks: [List<Frame>]) {
   rules = parse(rules_text)
   squeezer = Squeezer(rules)
-  var input = Buffer {}, scratch = Buffer {}, out = Buffer {}
-  for at, stack in stacks {
-    // Every other signature follows one that it mustn't be folded into, as in a preview.
-    if at % 2 == 0 { out.clear() }
-    expected = out.frames() + plain.squeeze(stack, rules)
-    input.clear()
-    input.extend(stack)
-    squeezer.squeeze(input, edit scratch, edit out)
-    expect out.frames() == expected
+  var strip = Strip {}, signatures = Signatures()
+  for some_stacks in stacks.chunks(7) {
+    strip.clear()
+    for stack in some_stacks { strip.add(stack, strips.Cursor {}) }
+    squeezer.squeeze(strip, edit signatures)
+    for at, stack in some_stacks { expect signatures.get(at) == plain.squeeze(stack, rules) }
   }
 }
 
@@ -52,4 +51,15 @@ test "so does a cycle of each length, in each lane, under each limit" {
   }
 
   expect_agreement("cycles {each(0..9)}", stacks)
+}
+
+test "so does a cycle that's far into a long stack, or that goes on for many rows" {
+  var stacks = List<List<Frame>>()
+  for lead in 40..75 {
+    distinct = List.filled_by(lead, step => u32(step))
+    stacks.push(distinct + [100, 100])
+    stacks.push(distinct[..lead - 40] + List.filled_by(lead, step => u32(100 + step % 3)) + [200])
+  }
+
+  expect_agreement(each("", "ignore 7", "retain 100", "retain 4196"), stacks)
 }

@@ -1,0 +1,35 @@
+// A strip is the stacks of a few reports, end to end. Each step of the work runs over a whole
+// strip, so that its loop doesn't stop and start at every stack.
+import ./reports { Frame }
+import ./rows { Buffer, margin }
+
+// A strip ends once it has this many frames or reports, so that it stays in the fastest cache.
+const max_frames = 2048
+const max_reports = 128
+
+// The start of a line in a text. `line` counts from 1.
+pub data Cursor { at: Size = 0, line: Int = 1 }
+
+// A report's frames end at `end`, and begin where those of the one before it end.
+pub data Report { end: Size, cursor: Cursor }
+
+pub data Strip { frames: Buffer = Buffer {}, reports: List<Report> = [] }
+
+pub fn Strip.stack(self, index: Size) -> [Frame] {
+  start = if index == 0 { margin } else { @reports[index - 1].end }
+  @frames.slots[start..@reports[index].end]
+}
+
+pub fn Strip.clear(edit self) {
+  @frames.clear()
+  @reports.clear()
+}
+
+pub fn Strip.add(edit self, stack: [Frame], cursor: Cursor) {
+  @frames.extend(stack)
+  @reports.push(Report { end: @frames.end, cursor })
+}
+
+pub inline fn Strip.is_full(self) -> Bool {
+  @frames.end >= max_frames or @reports.size >= max_reports
+}
