@@ -1,8 +1,12 @@
 // The rules, laid out to rename many frames at once. Equivalent functions get the lowest of their
 // numbers, and all the ignored ones share one name, so one comparison then finds those.
+import ./perfect_hash { Renaming }
 import ./reports { Frame }
-import ./rows { Row, row_of, width }
+import ./rows { row_of, width }
 import ./rules { Rules, Span }
+
+// A table of names that's this small stays in the cache, and is faster than hashing.
+const small_table_size = 1 << 16
 
 // A table of this many names takes 16 MB, and a few milliseconds to fill.
 const max_table_size = 1 << 22
@@ -12,9 +16,10 @@ const bucket_shift = 16
 pub type Lookup { layout: Layout, pub readonly ignored_name: Frame? }
 
 type Layout =
-  | unchanged       // No function is renamed.
-  | direct(Direct)  // The rules only name low numbers.
-  | search(Search)  // Any rules at all.
+  | unchanged                   // No function is renamed.
+  | direct(Direct)              // The rules only name low numbers.
+  | hashed(perfect_hash.Table)  // They rename few functions, however scattered.
+  | search(Search)              // Any rules at all.
 
 // A frame's name is `(frame & keep) | alias`.
 type Effect { keep: u32, alias: u32 }
@@ -29,7 +34,7 @@ type Search { first_spans: List<u32>, first_stride: u32, starts: List<Frame>, sp
 pub fn Lookup.new(rules: Rules) -> Lookup {
   ignored_name = rules.spans.find_where(span => span.fate is :ignored).map(at => rules.starts[at])
   effects = rules.spans.map(span => effect_of(span, ignored_name))
-  Lookup { layout: fastest_layout(rules.starts, effects), ignored_name }
+  Lookup { layout: fastest_layout(rules, effects), ignored_name }
 }
 
 fn effect_of(span: Span, ignored_name: Frame?) -> Effect {
@@ -41,12 +46,29 @@ fn effect_of(span: Span, ignored_name: Frame?) -> Effect {
 
 inline fn Effect.name(self, frame: Frame) -> Frame { (frame & @keep) | @alias }
 
-fn fastest_layout(starts: [Frame], effects: [Effect]) -> Layout {
+fn fastest_layout(rules: Rules, effects: [Effect]) -> Layout {
   if effects.all(effect => effect.keep != 0) { return :unchanged }
 
+  starts = rules.starts
   table_size = starts[starts.size - 1]
+  if table_size < small_table_size { return :direct(Direct(starts, effects)) }
+  if hashed_table(rules, effects) is some(table) { return :hashed(table) }
   if table_size < max_table_size { return :direct(Direct(starts, effects)) }
   :search(Search(starts, effects))
+}
+
+fn hashed_table(rules: Rules, effects: [Effect]) -> perfect_hash.Table? {
+  var renamings = List<Renaming>()
+  for at, effect in effects {
+    if effect.keep != 0 { continue }
+    (start, end) = (Int(rules.starts[at]), rules.end_of_span(at))
+    if renamings.size + (end - start) > perfect_hash.max_renamings { return none }
+    for frame in start..end {
+      renamings.push(Renaming { frame: u32(frame), name: effect.alias })
+    }
+  }
+
+  perfect_hash.build(renamings)
 }
 
 fn Direct.new(starts: [Frame], effects: [Effect]) -> Direct {
@@ -80,6 +102,7 @@ pub fn Lookup.rename(self, frames: [Frame], edit names: [Frame]) {
   match @layout {
     :unchanged => names.copy_from(frames)
     :direct(direct) => direct.rename(frames, edit names)
+    :hashed(table) => table.rename(frames, edit names)
     :search(search) => search.rename(frames, edit names)
   }
 }
