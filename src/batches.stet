@@ -39,30 +39,21 @@ fn Input.next(edit self) -> List<u8>? {
   if not has_more { return none }
   var text = @lines.take_line_with_ending()
   if is_first and text.starts_with(byte_order_mark) { text.remove_range(0, byte_order_mark.size) }
+  if not text.ends_with("\n") { text.push('\n') }
+  text.grow_by(scanner.padding, 0)
   text
 }
 
 fn tally_batch(text: [u8], settings: Settings) -> Batch {
-  var batch = Batch(settings), strip = Strip {}, stack = Buffer {}, key = Buffer {}
-  var signatures = Signatures(), new_signatures = Signatures(), at: Size = 0
-  while at < text.size {
-    strip.clear()
-    while at < text.size and not strip.is_full() {
-      rest = text[at..]
-      line_size = rest.find_or_end('\n')
-      batch.line_count += 1
-      is_report = scanner.read_stack(rest, line_size, edit stack) catch e {
-        batch.bad_line = BadLine { line: batch.line_count, problem: e.problem() }
-        return batch
-      }
-
-      if is_report {
-        strip.add(stack.frames(), Cursor { at, line: batch.line_count })
-      }
-
-      at += line_size + 1
+  var batch = Batch(settings), cursor = Cursor {}, strip = Strip {}, key = Buffer {}
+  var signatures = Signatures(), new_signatures = Signatures()
+  while cursor.at < text.size - scanner.padding {
+    scanner.read_strip(text, edit cursor, edit strip) catch bad {
+      batch.bad_line = bad
+      break
     }
 
+    batch.line_count = cursor.line - 1
     settings.squeezer.squeeze(strip, edit signatures)
     if settings.new_squeezer is some(squeezer) { squeezer.squeeze(strip, edit new_signatures) }
     for index, report in strip.reports {

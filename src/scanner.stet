@@ -1,85 +1,109 @@
 // Reads lines of reports 64 bytes at a time. Whatever is unusual, which includes every mistake, is
 // left to `reports.parse_stack`.
 import masks
-import ./reports
-import ./rows { Buffer }
+import ./numbers { Carry, block }
+import ./reports { BadLine, Frame }
+import ./rows { first_lanes }
+import ./strips { Cursor, Report, Strip }
 
-const block = 64
+// How many bytes have to follow the last line, so that whole blocks can be loaded. What they hold
+// doesn't change the result.
+pub const padding = block
 
-// A block, and room to load eight bytes from any place in it.
-const window_size = block + 8
+// Replaces the strip with the next reports, and moves the cursor past them. Apart from its padding,
+// `text` is whole lines that each end in LF.
+pub fn read_strip(text: [u8], edit cursor: Cursor, edit strip: Strip) {
+  end = text.size - padding
+  strip.clear()
+  while cursor.at < end and not strip.is_full() {
+    strip.frames.make_room((end - cursor.at) / 2)
+    if scan_lines(text, edit cursor, edit strip) { return }
 
-const max_frame_digits = 10
-
-// Reads the line in the first `line_size` bytes of `text` into `stack`, and returns whether it's a
-// report. The rest of `text` only lets whole blocks be loaded, and doesn't change the result.
-pub fn read_stack(text: [u8], line_size: Size, edit stack: Buffer) -> Bool {
-  require line_size <= text.size
-
-  line = text[..line_size]
-  if line.first() is some(first) and first != '#' and not first.is_space() {
-    start = if line.find(':') is some(colon) { colon + 1 } else { 0 }
-    end = if line.ends_with("\r") { line_size - 1 } else { line_size }
-    if scan_frames(text, start, end, edit stack) { return true }
-  }
-
-  frames = reports.parse_stack(line) else return false
-  stack.clear()
-  stack.extend(frames)
-  true
-}
-
-// Returns false if `text[start..end]` has anything but plain function numbers and separators, or is
-// too near the end of `text`.
-simd fn scan_frames(text: [u8], start: Size, end: Size, edit stack: Buffer) -> Bool {
-  if end + window_size > text.size { return false }
-
-  stack.clear()
-  stack.make_room((end - start + 1) / 2)
-  edit slots = stack.slots[..]
-  var at = start, filled: Size = rows.margin
-  while at < end {
-    window = text[at..at + window_size]
-    inside = u64.max_value() >> (block - min(end - at, block))
-    digits = masks.bitmask_x64(k => window[k].is_digit()) & inside
-    separators =
-      masks.bitmask_x64(k => (window[k] == ' ') | (window[k] == ',') | (window[k] == '\t'))
-    if (inside & ~(digits | separators)) != 0 { return false }
-
-    var firsts = digits & ~(digits <<% 1), afters = ~digits & (digits <<% 1)
-    while afters != 0 {
-      first = firsts.trailing_zeros()
-      size = afters.trailing_zeros() - first
-      var number: u64 = 0
-      if size <= 8 {
-        number = up_to_eight_digits(window, first, size)
-      } else {
-        if size > max_frame_digits { return false }
-        high = up_to_eight_digits(window, first, size - 8)
-        number = high * 100_000_000 + up_to_eight_digits(window, first + size - 8, 8)
-        if number > u32.max_value() { return false }
-      }
-
-      slots[filled] = u32(number)
-      filled += 1
-      firsts = masks.clear_first_set_bit(firsts)
-      afters = masks.clear_first_set_bit(afters)
+    line = text[cursor.at..].cut('\n').0
+    stack = reports.parse_stack(line) catch e {
+      fail BadLine { line: cursor.line, problem: e.problem() }
     }
 
-    // If a number reaches the end of this block, the next block begins with it.
-    step = firsts.trailing_zeros()
-    if step == 0 { return false }
-    at += step
+    if stack is some(frames) { strip.add(frames, cursor) }
+    cursor = Cursor { at: cursor.at + line.size + 1, line: cursor.line + 1 }
   }
-
-  stack.end = filled
-  true
 }
 
-// Shifts out what follows the digits, and then adds neighbors in pairs, in fours and in eights.
-inline fn up_to_eight_digits(window: [u8], at: Size, size: Int) -> u32 {
-  digits = (window.load_le64(at) <<% (64 - 8 * size)) & 0x0f0f_0f0f_0f0f_0f0f
-  pairs = ((digits *% (10 * 0x100 + 1)) >> 8) & 0x00ff_00ff_00ff_00ff
-  fours = ((pairs *% (100 * 0x1_0000 + 1)) >> 16) & 0x0000_ffff_0000_ffff
-  u32((fours *% (10_000 * 0x1_0000_0000 + 1)) >> 32)
+// Adds reports until the strip is full or the text ends. Returns false if it stopped at an unusual
+// line instead.
+simd fn scan_lines(text: [u8], edit cursor: Cursor, edit strip: Strip) -> Bool {
+  var at = cursor.at, line = cursor.line
+  while at < text.size - padding and not strip.is_full() {
+    if text[at] <= ' ' or text[at] == '#' { break }
+    start = start_of_frames(text, at)
+    (stop, end) = scan_frames(text, start, edit strip.frames.slots, strip.frames.end) else break
+
+    var next = stop + 1
+    if text[stop] != '\n' {
+      if text[stop] != '\r' or text[next] != '\n' { break }
+      next += 1
+    }
+
+    strip.frames.end = end
+    strip.reports.push(Report { end, cursor: Cursor { at, line } })
+    at = next
+    line += 1
+  }
+
+  cursor = Cursor { at, line }
+  at >= text.size - padding or strip.is_full()
+}
+
+// Skips the name of the report at `at`, if it has one.
+inline fn start_of_frames(text: [u8], at: Size) -> Size {
+  var from = at
+  loop {
+    part = text[from..from + 32]
+    colons = masks.bitmask_x32(k => part[k] == ':')
+    line_ends = masks.bitmask_x32(k => part[k] == '\n')
+    if colons.trailing_zeros() < line_ends.trailing_zeros() {
+      return from + colons.trailing_zeros() + 1
+    }
+
+    if line_ends != 0 { return at }
+    from += 32
+  }
+}
+
+// Has each separator at the index of its low four bits.
+const separators: [u8; 16] = [' ', 0, 0, 0, 0, 0, 0, 0, 0, '\t', 0, 0, ',', 0, 0, 0]
+
+// Stores numbers from `slots[first]` on, until it comes to a byte that's neither a digit nor a
+// separator. Returns where that byte is and where the numbers end, or none if one is too long.
+inline fn scan_frames(text: [u8], start: Size, edit slots: [Frame], first: Size) -> (Size, Size)? {
+  var at = start, end = first, carry = Carry {}
+  loop {
+    window = text[at..at + block]
+    var bytes = [u8(0); block], if_separator = [u8(0); block]
+    for k in 0..block { bytes[k] = window[k] }
+    for k in 0..block { if_separator[k] = separators[bytes[k] & 15] }
+    stops = masks.bitmask_x64(k => (bytes[k] -% '0' >= 10) & (bytes[k] != if_separator[k]))
+    found = carry.advance(bytes)
+    rows.store_selected(edit slots, end, found.values, found.ends)
+    if stops == 0 {
+      end = if found.doubts == 0 {
+        end + found.ends.count_ones()
+      } else {
+        try numbers.read_singly(text, at, block, edit slots, end)
+      }
+
+      at += block
+      continue
+    }
+
+    size = stops.trailing_zeros() + 1
+    inside = first_lanes(size.ceil_div(4))
+    end = if (found.doubts & inside) == 0 {
+      end + (found.ends & inside).count_ones()
+    } else {
+      try numbers.read_singly(text, at, size, edit slots, end)
+    }
+
+    return (at + size - 1, end)
+  }
 }

@@ -1,19 +1,24 @@
 import random
 
-// Digits and a colon after the line would show up in a stack that was read too far.
-const following = "\n12: 34 ".repeat(12)
+// Digits and a colon around the line would show up in a stack that was read too far.
+const preceding = "12: 34 56 78 90 12\n"
+const following = "12: 34 ".repeat(12)[..padding]
 
 fn expect_agreement(line: Str) {
-  var stack = Buffer {}
-  stack.extend([9, 9])
-  expected = reports.parse_stack(line) catch _ {
-    expect read_stack(line + following, line.size, edit stack) fails reports.NotAFrame { .. }
-    return
-  }
+  var strip = Strip {}
+  strip.add([9, 9], Cursor {})
+  for before in ["", preceding] {
+    text = "{before}{line}\n{following}"
+    var cursor = Cursor { at: before.size, line: 5 }
+    expected = reports.parse_stack(line) catch _ {
+      expect read_strip(text, edit cursor, edit strip) fails BadLine { line: 5, .. }
+      continue
+    }
 
-  for text in [line + following, line + ""] {
-    expect read_stack(text, line.size, edit stack) == (expected is not none)
-    if expected is some(frames) { expect stack.frames() == frames }
+    read_strip(text, edit cursor, edit strip)
+    expect cursor == Cursor { at: text.size - padding, line: 6 }
+    expect strip.reports.size == Int(expected is not none)
+    if expected is some(frames) { expect strip.stack(0) == frames }
   }
 }
 
@@ -22,6 +27,9 @@ const odd_words: List<Text> = [
   "4294967296",
   "9999999999",
   "10000000000",
+  "1000000000000005",
+  "429496000000000",
+  "000000000000007",
   "00000000000000000007",
   "18446744073709551617",
   "/",
@@ -35,7 +43,19 @@ const odd_words: List<Text> = [
 ]
 
 const gaps: List<Text> = [" ", " ", " ", ",", "\t", ", "]
-const beginnings: List<Text> = ["", "", "crash-1: ", "12:", ":", " ", "#", ","]
+
+const beginnings: List<Text> = [
+  "",
+  "",
+  "crash-1: ",
+  "12:",
+  ":",
+  " ",
+  "#",
+  ",",
+  "a long name ".repeat(7) + "1:",
+]
+
 const endings: List<Text> = ["", "", "\r", " ", "\r\r"]
 
 fn pick(edit rng: random.Rng, choices: [Text]) -> Text { choices[rng.below(choices.size)] }
@@ -58,15 +78,42 @@ test "generated lines are read as the plain parser reads them" (seed: u64) {
 }
 
 test "a number of each length, at each place in a block, is read without the plain parser" {
-  var stack = Buffer {}
+  var strip = Strip {}
+  strip.frames.make_room(2 * block)
+  longest = each("4294967295", "1234567890")
   for digits in 1..=10 {
-    number = "4294967295"[..digits]
+    number = longest[..digits]
     for lead in 0..2 * block {
-      line = " ".repeat(lead) + number
-      expect scan_frames(line + following, 0, line.size, edit stack)
-      expect stack.frames() == [reports.parse_frame(number)]
+      strip.clear()
+      var cursor = Cursor { at: preceding.size }
+      text = "{preceding}a:{" ".repeat(lead)}{number}\n{following}"
+      expect scan_lines(text, edit cursor, edit strip)
+      expect strip.stack(0) == [reports.parse_frame(number)]
     }
   }
+}
+
+test "a number that's too large is refused at each place in a block" {
+  number = each("4294967296", "42949672950", "10000000000005", "1{"0".repeat(31)}5")
+  for lead in 0..block + 4 { expect_agreement("a:{" ".repeat(lead)}{number} 123") }
+}
+
+test "strips hold every report once, and say where its line is" {
+  lines =
+    List.filled_by(400, at => if at % 7 == 3 { "# {at}" } else { "{at} ".repeat(1 + at % 50) })
+  text = lines.join("\n") + "\n" + following
+  var cursor = Cursor {}, strip = Strip {}, seen = List<Text>()
+  while cursor.at < text.size - padding {
+    read_strip(text, edit cursor, edit strip)
+    for index, report in strip.reports {
+      line = text[report.cursor.at..].cut('\n').0
+      expect line == lines[report.cursor.line - 1]
+      expect reports.parse_stack(line) is some(frames) and strip.stack(index) == frames
+      seen.push(line)
+    }
+  }
+
+  expect seen == lines.filter(line => not line.starts_with("#"))
 }
 
 test "a number that fills a block, and a line with as many frames as will fit" {

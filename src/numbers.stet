@@ -1,0 +1,152 @@
+// Turns a block of digits and separators into numbers, without a step for each number.
+//
+// A block is cut into sixteen lanes of four bytes. A lane's *head* is the digits that it begins
+// with, and its *tail* those that it ends with. A number is the tail of one lane, then any lanes
+// that are all digits, and then the head of the lane in which it ends:
+//
+//     |7 42|9496|729 |   is   (42 * 10,000 + 9496) * 1,000 + 729
+import masks
+import ./reports { Frame }
+import ./rows { Mask, Row, mask_of, row_of, shifted, width }
+
+pub const block = 4 * width
+
+pub type Block = [u8; block]
+
+// The tables are indexed by a lane's *pattern*, in which bit i is set if byte i is a digit.
+const all_digits = 0b1111
+
+const head_weights: Row =
+  row_of(pattern => [u32(0), 0x01, 0x010a, 0x01_0a64, 0][head_size(pattern)])
+
+const head_scales: Row = row_of(pattern => u32(10.pow(head_size(pattern))))
+const tail_masks: Row = row_of(pattern => ~u32(Int(u32.max_value()) >> (8 * tail_size(pattern))))
+
+// A lane is in doubt if the digits before it come to this much, as the number may then overflow.
+// One that holds a whole number after a separator is always in doubt, since that number is missed.
+const limits: Row = row_of(pattern => {
+  inner_digits = Int(pattern).count_ones() - head_size(pattern) - tail_size(pattern)
+  if inner_digits > 0 { 0 } else { u32.max_value() / head_scales[pattern] }
+})
+
+fn head_size(pattern: Int) -> Int { (~u8(pattern)).trailing_zeros() }
+
+fn tail_size(pattern: Int) -> Int { (~u8(pattern << 4)).leading_zeros() }
+
+// `ends` selects the lanes in which a number ends, and `values` has those numbers. From the first
+// lane in `doubts` on, they can't be trusted.
+pub data Found { values: Row, ends: Mask, doubts: Mask }
+
+// What a block needs from the one before it. For each lane, `up_to_8` is the value of the digits
+// that end with it, as far as two lanes hold them, and `up_to_12` looks at three.
+pub data Carry {
+  patterns: Row = [0; width],
+  tails: Row = [0; width],
+  up_to_8: Row = [0; width],
+  up_to_12: Row = [0; width],
+}
+
+pub inline fn Carry.advance(edit self, bytes: Block) -> Found {
+  var digits = [u8(0); block], flags = [u8(0); block]
+  for k in 0..block { digits[k] = bytes[k] -% '0' }
+  for k in 0..block {
+    flags[k] = if digits[k] < 10 { 1 } else { 0 }
+  }
+
+  patterns = weighted_sums(flags, [0x0804_0201; width])
+  heads = weighted_sums(digits, row_of(k => head_weights[patterns[k] & 15]))
+  tails = four_digits(digits, row_of(k => tail_masks[patterns[k] & 15]))
+
+  // These wrap only in or after a lane that's in doubt.
+  scales = row_of(k => if patterns[k] == all_digits { 10_000 } else { 0 })
+  up_to_8 = multiply_add(shifted(@tails, tails, 1), scales, tails)
+  up_to_12 = multiply_add(shifted(@up_to_8, up_to_8, 1), scales, tails)
+  before = shifted(@up_to_12, up_to_12, 1)
+  values = multiply_add(before, row_of(k => head_scales[patterns[k] & 15]), heads)
+
+  earlier = shifted(@patterns, patterns, 1)
+  self = Carry { patterns, tails, up_to_8, up_to_12 }
+  Found {
+    values,
+    ends: mask_of(k => (((patterns[k] & 1) | (earlier[k] & 8)) != 0) & (patterns[k] != all_digits)),
+    doubts: mask_of(k => before[k] >= limits[patterns[k] & 15]),
+  }
+}
+
+inline fn multiply_add(a: Row, b: Row, c: Row) -> Row { row_of(k => a[k] *% b[k] +% c[k]) }
+
+inline fn bytes_of(row: Row) -> Block {
+  var bytes = [u8(0); block]
+  for k in 0..block { bytes[k] = u8.wrap(row[k / 4] >> (8 * (k % 4))) }
+  bytes
+}
+
+// Multiplies each byte by its weight, which is below 128, and adds up each lane.
+inline fn weighted_sums(bytes: Block, weights: Row) -> Row {
+  by = bytes_of(weights)
+  row_of(
+    k => u32.wrap(
+      i32(bytes[4 * k]) * i32(i8.wrap(by[4 * k]))
+        + i32(bytes[4 * k + 1]) * i32(i8.wrap(by[4 * k + 1]))
+        + i32(bytes[4 * k + 2]) * i32(i8.wrap(by[4 * k + 2]))
+        + i32(bytes[4 * k + 3]) * i32(i8.wrap(by[4 * k + 3]))
+    )
+  )
+}
+
+// Reads the bytes that `keep` selects in each lane as a number, by pairs and then by fours.
+inline fn four_digits(digits: Block, keep: Row) -> Row {
+  by = bytes_of(keep)
+  var kept = [u8(0); block], pairs = [u16(0); 2 * width]
+  for k in 0..block { kept[k] = digits[k] & by[k] }
+  for k in 0..2 * width { pairs[k] = u16(kept[2 * k]) | (u16(kept[2 * k + 1]) << 8) }
+  for k in 0..2 * width { pairs[k] = (pairs[k] *% (10 * 0x100 + 1)) >> 8 }
+  row_of(k => u32.wrap(i32(i16.wrap(pairs[2 * k])) * 100 + i32(i16.wrap(pairs[2 * k + 1]))))
+}
+
+// Serves a block that's in doubt. It stores the numbers that a byte of `text[at..at + size]` ends,
+// from `slots[first]` on, and returns where they end. It returns none if it can't read one.
+pub inline fn read_singly(
+  text: [u8],
+  at: Size,
+  size: Int,
+  edit slots: [Frame],
+  first: Size,
+) -> Size? {
+  require 1 <= size <= block
+
+  window = text[at..at + block]
+  digits = masks.bitmask_x64(k => window[k].is_digit())
+  follow_digits = (digits <<% 1) | u64(Int(at > 0 and text[at - 1].is_digit()))
+  var ends = ~digits & follow_digits & (u64.max_value() >> (block - size)), end = first
+  while ends != 0 {
+    slots[end] = try number_before(text, at + ends.trailing_zeros())
+    end += 1
+    ends = masks.clear_first_set_bit(ends)
+  }
+
+  // A number that goes on in the next block may have overflowed already.
+  if size == block { _ = try number_before(text, at + block) }
+  end
+}
+
+// Returns none if the number is too large, has 16 digits or is too near the start of the text.
+inline fn number_before(text: [u8], end: Size) -> Frame? {
+  if end < 16 { return none }
+  (low, low_size) = last_digits(text.load_le64(end - 8))
+  if low_size < 8 { return low }
+  (high, high_size) = last_digits(text.load_le64(end - 16))
+  if high_size < 8 { u32.of(u64(high) * 100_000_000 + low) } else { none }
+}
+
+// Returns the value of the digits that end these eight bytes, and how many there are.
+inline fn last_digits(word: u64) -> (u32, Int) {
+  offsets = word ^ 0x3030_3030_3030_3030
+  others =
+    (((offsets & 0x7f7f_7f7f_7f7f_7f7f) + 0x7676_7676_7676_7676) | offsets) & 0x8080_8080_8080_8080
+  zeros = (others | 1).leading_zeros()
+  digits = offsets & 0x0f0f_0f0f_0f0f_0f0f & ~(u64(0x7fff_ffff_ffff_ffff) >> zeros)
+  pairs = ((digits *% (10 * 0x100 + 1)) >> 8) & 0x00ff_00ff_00ff_00ff
+  fours = ((pairs *% (100 * 0x1_0000 + 1)) >> 16) & 0x0000_ffff_0000_ffff
+  (u32((fours *% (10_000 * 0x1_0000_0000 + 1)) >> 32), (zeros + 1) / 8)
+}
