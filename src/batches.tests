@@ -16,11 +16,11 @@ fn tally_text(text: Str, batch_bytes: Size) -> Tally {
 
 test "neither the size of a batch nor the order in which cores finish changes the result" {
   text = "1 2\n\n3\n# 4\nlong name: 1 2\r\n3\n5\n1 2\n5"
-  expected = printing.groups_text(tally_text(text, 1000), 9)
+  expected = printing.groups_text(tally_text(text, 1000).listing(9))
   expect expected.starts_with("7 reports in 3 groups\n")
   batch_bytes = each(1, 5, 12)
   simulate(only: [], () => {
-    expect printing.groups_text(tally_text(text, batch_bytes), 9) == expected
+    expect printing.groups_text(tally_text(text, batch_bytes).listing(9)) == expected
   })
 }
 

@@ -65,7 +65,7 @@ fn run(command: Command) {
         max_examples: options.examples,
       }
 
-      printing.groups_text(tally_stacks(stacks, settings), options.top)
+      printing.groups_text(tally_stacks(stacks, settings).listing(options.top))
     }
     :preview(stacks, options) => {
       settings = batches.Settings {
@@ -75,7 +75,7 @@ fn run(command: Command) {
         max_examples: options.examples,
       }
 
-      printing.preview_text(Preview(tally_stacks(stacks, settings), seed), options.top)
+      printing.preview_text(Preview(tally_stacks(stacks, settings), seed).listing(options.top))
     }
   }
 

@@ -2,6 +2,8 @@
 //
 // There may be millions of groups, so their keys and examples lie end to end in a few long lists,
 // and no group has an allocation of its own.
+import ./listing
+import ./ranking { Leaders, Standing }
 import ./reports { Frame }
 
 // Groups are numbered from 0, in the order of their first reports.
@@ -54,11 +56,22 @@ pub fn Tally.examples_of(self, id: GroupId) -> List<Example> {
   found
 }
 
-// Returns every group, the largest first. Of two that tie, the one that was seen first leads.
-pub fn Tally.ranking(self) -> List<GroupId> {
-  var ids = List.filled_by(@groups.size, id => u32(id))
-  ids.sort_by_int(id => -@groups[id].count)
-  ids
+pub fn Tally.standing(self, id: GroupId) -> Standing { Standing { count: @count(id), first: id } }
+
+pub fn Tally.shown_examples(self, id: GroupId) -> List<listing.Example> {
+  @examples_of(id).map(each => listing.Example { line: each.line, text: each.text })
+}
+
+pub fn Tally.listing(self, top: Size) -> listing.Parts {
+  var leaders = Leaders<GroupId>.new(top), shown = List<listing.Part>()
+  for id in 0..@groups.size { leaders.offer(@standing(u32(id)), u32(id)) }
+  for at, leader in leaders.finish() {
+    count = leader.standing.count
+    group = listing.Group { rank: at + 1, count, signature: @key(leader.item) }
+    shown.push(listing.Part { group, count, examples: @shown_examples(leader.item) })
+  }
+
+  listing.Parts { count: @report_count, part_count: @groups.size, shown }
 }
 
 pub fn Tally.add(edit self, key: [Frame], report: Example) {

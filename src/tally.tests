@@ -22,12 +22,12 @@ test "tallies of the parts add up to a plain count of the whole" (
   expect whole.report_count == lines
   expect whole.group_count() == lines_by_key.size
   expected = lines_by_key.entry_list().sorted_by(entry => (-entry.value.size, entry.value[0]))
-  for rank, id in whole.ranking() {
+  for rank, part in whole.listing(expected.size).shown {
     members = expected[rank].value
-    expect whole.key(id) == expected[rank].key
-    expect whole.count(id) == members.size
-    expect whole.examples_of(id).map(example => example.line) == members.first_items(max_examples)
-    expect whole.examples_of(id).all(example => example.text == "report {example.line}".bytes)
+    expect part.group.signature == expected[rank].key
+    expect part.count == members.size
+    expect part.examples.map(example => example.line) == members.first_items(max_examples)
+    expect part.examples.all(example => example.text == "report {example.line}".bytes)
   }
 }
 
@@ -40,7 +40,7 @@ test "keys with the same hash stay apart, as the table wraps around and grows" {
   }
 
   expect tally.group_count() == 50
-  expect tally.ranking().all(id => tally.count(id) == 2)
+  expect tally.listing(50).shown.all(part => part.count == 2)
 }
 
 test "every frame and the length count in the hash" {

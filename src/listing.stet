@@ -1,0 +1,28 @@
+// What the commands have to show, which is a small part of what they counted.
+import ./reports { Frame }
+
+// A report as it was written.
+pub data Example { line: Int, text: List<u8> }
+
+pub data Group { rank: Int, count: Int, signature: List<Frame> }
+
+// Some reports of `group`: all of them in a listing, and in a preview those that it shares with a
+// group under the other rules.
+pub data Part { group: Group, count: Int, examples: List<Example> }
+
+// The largest of `part_count` parts, which have `count` reports in all.
+pub data Parts { count: Int, part_count: Int, shown: List<Part> }
+
+// A new group that merges several old ones, or an old one that splits.
+pub data Change { group: Group, parts: Parts }
+
+pub data Changes { count: Int, shown: List<Change> }
+
+pub data Preview {
+  report_count: Int,
+  old_group_count: Int,
+  new_group_count: Int,
+  unchanged_count: Int,
+  merges: Changes,
+  splits: Changes,
+}
