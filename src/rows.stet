@@ -77,7 +77,7 @@ inline fn compact_half(row: Row, first: Lane, mask: u8) -> [u32; half] {
 // `slots[margin..end]`, and `Buffer.make_room` keeps another margin after them.
 pub data Buffer { slots: List<Frame> = List.filled(2 * margin, 0), end: Size = margin }
 
-pub const margin = 2 * width
+pub const margin = 3 * width
 
 pub fn Buffer.frames(self) -> [Frame] { @slots[margin..@end] }
 

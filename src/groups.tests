@@ -1,0 +1,52 @@
+import random
+import ./rows { Buffer }
+
+fn queue_of(signatures: [List<Frame>], hash: fn(Int) -> u32) -> Queue {
+  var queue = Queue {}, source = Buffer {}
+  for at, signature in signatures {
+    start = source.end
+    source.extend(signature)
+    queue.push(source.slots, Entry { hash: hash(at), size: u32(signature.size), start, place: at })
+  }
+
+  queue
+}
+
+// Each signature is given twice, and has a different one before it the second time.
+fn expect_kept_apart(signatures: [List<Frame>]) {
+  var groups = Groups(), likely = List<u32>()
+  queue = queue_of(signatures + signatures.reversed(), _ => u32.max_value())
+  groups.prefetch(queue, edit likely)
+  ids = queue.entries.map(entry => Int(groups.find_or_insert(queue, entry)))
+  groups.prefetch(queue, edit likely)
+
+  expected = List.filled_by(signatures.size, id => id)
+  expect ids == expected + expected.reversed()
+  for id, signature in signatures { expect groups.signature(u32(id)) == signature }
+}
+
+test "signatures with the same hash stay apart, as the table wraps around and grows" {
+  expect_kept_apart(List.filled_by(50, size => List.filled(size, u32(7))))
+}
+
+test "so do those that differ in any one frame" {
+  size = each(1, 15, 16, 17, 32, 33, 48, 49, 64, 65)
+  expect_kept_apart(
+    List.filled_by(size + 1, odd => List.filled_by(size, at => u32(Int(at == odd))))
+  )
+}
+
+test "in whatever order members come, the first few are among those picked" (seed: u64) {
+  var rng = random.new(seed), places = List.filled_by(1 + rng.below(12), place => place)
+  rng.shuffle(edit places)
+  few = each(0, 1, 3)
+  var members = Members(places[0])
+  picked = places.filter(place => members.add(place, few))
+  expect members.standing() == Standing { count: places.size, first: 0 }
+  for place in 0..min(few, places.size) { expect picked.has(place) }
+}
+
+test "members that come in order are only picked while they're needed" {
+  var members = Members(0)
+  expect List.filled_by(9, place => place).filter(place => members.add(place, 3)) == [0, 1, 2]
+}
