@@ -2,7 +2,8 @@
 //
 // There may be millions of groups, so their signatures lie end to end in one long list, and no
 // group has an allocation of its own.
-import ./queues { Entry, Place, Queue }
+import ./lines { Place }
+import ./queues { Entry, Queue }
 import ./ranking { Standing }
 import ./reports { Frame }
 import ./rows { load, mask_of, width }

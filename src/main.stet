@@ -1,14 +1,18 @@
 // The command line, the files and the exit codes.
 import cli
+import cores
 import io
 import system
 import ./batches
+import ./input
 import ./preview { Preview }
 import ./printing
+import ./queues { Hasher }
 import ./reports { BadLine }
+import ./results
 import ./rules { Rules }
 import ./squeezer { Squeezer }
-import ./tally { Tally }
+import ./workers
 
 // Squeezes wrapper frames and recursion out of call stacks, and groups the crashes.
 type Command =
@@ -45,9 +49,12 @@ fn read_rules(named: cli.File?) -> Rules {
   rules.parse(text) catch bad { fail bad_input(file.text(), bad) }
 }
 
-fn tally_stacks(stacks: cli.FileOrDash?, settings: batches.Settings) -> Tally {
+fn read_stacks<T>(
+  stacks: cli.FileOrDash?,
+  count: fn(take io.Reader) -> T fails BadLine | io.Error,
+) -> T {
   file = stacks?.file()
-  batches.tally_input(io.reader_or_stdin(file?.path()), settings) catch e {
+  count(io.reader_or_stdin(file?.path())) catch e {
     match e {
       BadLine(bad) => fail bad_input(file?.text() else "standard input", bad)
       io.Error(reason) => fail Failure.read_failed("{reason}")
@@ -59,13 +66,15 @@ fn run(command: Command) {
   seed = u64(Random.below(Int.max_value()))
   text = match command {
     :group(stacks, options) => {
-      settings = batches.Settings {
+      settings = workers.Settings {
         squeezer: Squeezer(read_rules(options.rules)),
-        seed,
+        hasher: Hasher(seed),
         max_examples: options.examples,
+        shard_count: min(2 * cores.count(), 256),
       }
 
-      printing.groups_text(tally_stacks(stacks, settings).listing(options.top))
+      shards = read_stacks(stacks, (take reader) => input.tally(reader, settings))
+      printing.groups_text(results.largest_groups(shards, options.top))
     }
     :preview(stacks, options) => {
       settings = batches.Settings {
@@ -75,7 +84,8 @@ fn run(command: Command) {
         max_examples: options.examples,
       }
 
-      printing.preview_text(Preview(tally_stacks(stacks, settings), seed).listing(options.top))
+      flows = read_stacks(stacks, (take reader) => batches.tally_input(reader, settings))
+      printing.preview_text(Preview(flows, seed).listing(options.top))
     }
   }
 

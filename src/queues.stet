@@ -1,10 +1,8 @@
 // Hashes signatures, and collects them until there are enough to look up together.
 import random
+import ./lines { Lines, Place }
 import ./reports { Frame }
 import ./rows { Buffer, Row, load, row_of, store, width }
-
-// Says where in the input a report is. A later report has a larger place.
-pub type Place = Int
 
 // Signatures are hashed and copied this many frames at a time. Most fit in one stride, so the loops
 // over them are easy to predict.
@@ -49,7 +47,7 @@ inline fn mix(a: u64, b: u64) -> u64 { (a *% b) ^ a.mul_high(b) }
 // A report whose signature is the `size` frames from `start` on, in its queue's frames.
 pub data Entry { hash: u32, size: u32, start: Size, place: Place }
 
-pub data Queue { entries: List<Entry> = [], frames: Buffer = Buffer {} }
+pub data Queue { entries: List<Entry> = [], frames: Buffer = Buffer {}, lines: Lines = Lines() }
 
 pub inline fn Queue.signature(self, entry: Entry) -> [Frame] {
   @frames.slots[entry.start..entry.start + entry.size]
@@ -75,4 +73,5 @@ pub inline fn Queue.push(edit self, slots: [Frame], entry: Entry) {
 pub fn Queue.clear(edit self) {
   @entries.clear()
   @frames.clear()
+  @lines.clear()
 }

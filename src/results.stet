@@ -1,0 +1,64 @@
+// Lists the largest groups of a finished count.
+import parallel
+import ./groups { GroupId }
+import ./listing { Example, Part, Parts }
+import ./ranking { Leaders }
+import ./shards { Shard }
+
+// Names a group among those of all the shards.
+pub data Address { shard: u8, id: GroupId }
+
+pub fn largest_groups(shards: [Shard], top: Size) -> Parts {
+  by_shard = parallel.filled_by(shards.size, shard => {
+    var leaders = Leaders<Address>.new(top), count = 0
+    for id, group in shards[shard].groups.all {
+      leaders.offer(group.members.standing(), Address { shard: u8(shard), id: u32(id) })
+      count += group.members.count
+    }
+
+    (leaders, count)
+  })
+
+  var leaders = Leaders<Address>.new(top), count = 0
+  for (part, part_count) in take by_shard {
+    leaders.absorb(part)
+    count += part_count
+  }
+
+  part_count = leaders.offered
+  largest = leaders.finish()
+  var examples = examples_of(shards, largest.map(leader => leader.item))
+  shown = List.filled_by(largest.size, at => {
+    Address { shard, id } = largest[at].item
+    size = largest[at].standing.count
+    group = listing.Group {
+      rank: at + 1,
+      count: size,
+      signature: shards[shard].groups.signature(id),
+    }
+
+    Part { group, count: size, examples: examples[at].take() }
+  })
+
+  Parts { count, part_count, shown }
+}
+
+// Returns the first few reports of each of these groups.
+fn examples_of(shards: [Shard], wanted: [Address]) -> List<List<Example>> {
+  places_by_shard = parallel.filled_by(shards.size, shard => {
+    shards[shard].examples_of(wanted.filter(each => each.shard == shard).map(each => each.id))
+  })
+
+  places =
+    wanted.map(each => places_by_shard[each.shard].get(each.id) else panic("it was asked for"))
+  var texts = Map.of(places.flatten(), place => (place, List<u8>()))
+  for shard in shards {
+    shard.lines.for_each((place, text) => {
+      if edit texts.get(place) is some(found) { found.extend(text.trim()) }
+    })
+  }
+
+  places.map(some_places => some_places.map(line => {
+    Example { line, text: texts.swap_remove(line) else panic("a report is in one group") }
+  }))
+}
