@@ -3,10 +3,13 @@ import cores
 import io
 import streams
 import system
-import ./reports { byte_order_mark }
+import ./files { ReportFile }
+import ./lines { Place }
+import ./listing { Example }
+import ./reports { BadLine, byte_order_mark }
 import ./scanner
 import ./shards { Shard }
-import ./workers { Depot, Settings, Shelf }
+import ./workers { Depot, Settings, Shelf, Worker }
 
 type Stream { reader: io.Reader, lines: streams.LineReader, line_count: Int = 0 }
 
@@ -29,25 +32,124 @@ fn Stream.next(edit self) -> Piece? {
   Piece { text, lines_before }
 }
 
-// If several pieces have a bad line, the fold fails with the first.
-pub fn tally(
-  take reader: io.Reader,
-  settings: Settings,
-  piece_bytes: Size = 1 << 20,
-) -> List<Shard> {
-  lines = streams.LineReader.new_batching(system.no_limit, piece_bytes)
-  with Shelf = Depot(settings) {
-    _ = cores.fold_stream(
-      Stream { reader, lines },
-      Stream.next,
-      :in_order,
-      (),
-      piece => workers.with_worker(settings, (edit worker) => {
-        worker.add_lines(piece.text, piece.lines_before, settings)
-      }),
-      (edit _, take _) => {},
-    )
+pub unique type Input = file(ReportFile) | stream(io.Reader, piece_bytes: Size)
 
-    workers.finish(settings)
+// Opens a file, or with none standard input.
+pub fn open(path: Path?, piece_bytes: Size = 2 << 20) -> Input {
+  regular_file = match path {
+    some(named) => if is_regular(named) { io.open(named) } else { none }
+    none => io.open_stdin()
   }
+
+  file = take regular_file else return :stream(io.reader_or_stdin(path), piece_bytes)
+  size = file.size()
+
+  // Some files, such as those in /proc, have contents though their size is 0.
+  if size == 0 { return :stream(file.into_reader(), piece_bytes) }
+  :file(ReportFile { file, size, piece_bytes })
+}
+
+// Whatever goes wrong here is left for opening the file to report.
+fn is_regular(path: Path) -> Bool {
+  (io.stat(path) catch _ { none })?.kind == :file
+}
+
+// Where the text of the reports is, once they've been counted.
+pub unique type Texts = in_file(ReportFile, lines_before: List<Int>) | in_shards
+
+pub data Tally { shards: List<Shard>, texts: Texts }
+
+pub fn tally(take input: Input, settings: Settings) -> Tally {
+  with Shelf = Depot(settings) {
+    texts: Texts = match take input {
+      :file(file) => {
+        lines_before = add_file(file, settings)
+        :in_file(file, lines_before)
+      }
+      :stream(reader, piece_bytes) => {
+        add_stream(reader, piece_bytes, settings)
+        :in_shards
+      }
+    }
+
+    Tally { shards: workers.finish(settings), texts }
+  }
+}
+
+// If several pieces have a bad line, the fold fails with the first.
+fn add_stream(take reader: io.Reader, piece_bytes: Size, settings: Settings) {
+  lines = streams.LineReader.new_batching(system.no_limit, piece_bytes)
+  _ = cores.fold_stream(
+    Stream { reader, lines },
+    Stream.next,
+    :in_order,
+    (),
+    piece => workers.with_worker(settings, (edit worker) => {
+      _ = worker.add_lines(piece.text, piece.lines_before, :stream, settings)
+    }),
+    (edit _, take _) => {},
+  )
+}
+
+// A piece of a file doesn't know how many lines come before it. So it holds a bad line until its
+// turn comes, when that line's number is known.
+type Outcome = line_count(Int) | bad_line(BadLine)
+
+// Returns the number of lines before each piece.
+fn add_file(file: ReportFile, settings: Settings) -> List<Int> {
+  start: List<Int> = [0]
+  cores.fold(
+    List.filled_by(file.piece_count(), piece => piece),
+    :in_order,
+    start,
+    piece => workers.with_worker(settings, (edit worker) => {
+      add_piece(file, piece, edit worker, settings)
+    }),
+    (edit lines_before, take outcome) => {
+      so_far = lines_before[lines_before.size - 1]
+      match outcome {
+        :line_count(count) => lines_before.push(so_far + count)
+        :bad_line(bad) => fail BadLine { ..bad, line: so_far + bad.line }
+      }
+    },
+  )
+}
+
+fn add_piece(file: ReportFile, piece: Size, edit worker: Worker, settings: Settings) -> Outcome {
+  var text = worker.spare_text.take(), line_count = 0
+  var at = file.first_line_of(piece, edit text)
+  while at < file.end_of_piece(piece) {
+    size = file.read_lines(at, file.end_of_piece(piece), edit text)
+    line_count = worker.add_lines(
+      text[..size + scanner.padding],
+      line_count,
+      :file(at),
+      settings,
+    ) catch BadLine(bad) {
+      return :bad_line(bad)
+    }
+
+    at += size
+  }
+
+  worker.spare_text = text
+  :line_count(line_count)
+}
+
+// Returns the reports at these places.
+pub fn Tally.examples(self, places: [Place]) -> Map<Place, Example> {
+  var examples = Map.of(places.sorted(), place => (place, Example { line: place, text: [] }))
+  match @texts {
+    :in_file(file, lines_before) => {
+      sorted = examples.keys()
+      for at, example in take file.examples(sorted, lines_before) { examples[sorted[at]] = example }
+    }
+    :in_shards => for shard in @shards {
+      shard.lines.for_each((place, text) => {
+        if edit examples.get(place) is some(example) { example.text = text.trim() }
+      })
+    }
+  }
+
+  examples
 }

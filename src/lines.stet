@@ -1,6 +1,6 @@
-// Keeps the text of reports that may be shown as examples.
+// Keeps the text of reports that may be shown as examples, if the input can't be read again.
 
-// Says where in the input a report is. A later report has a larger place.
+// Says where in the input a report is: its offset in a file, or its line's number in a stream.
 pub type Place = Int
 
 type Line { place: Place, start: Size }
@@ -9,6 +9,8 @@ type Line { place: Place, start: Size }
 pub type Lines { lines: List<Line> = [], bytes: List<u8> = [] }
 
 pub fn Lines.new() -> Lines { Lines {} }
+
+pub fn Lines.is_empty(self) -> Bool { @lines.is_empty() }
 
 pub fn Lines.add(edit self, place: Place, text: [u8]) {
   @lines.push(Line { place, start: @bytes.size })

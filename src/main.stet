@@ -49,12 +49,12 @@ fn read_rules(named: cli.File?) -> Rules {
   rules.parse(text) catch bad { fail bad_input(file.text(), bad) }
 }
 
-fn read_stacks<T>(
+fn read_stacks<T: Owned>(
   stacks: cli.FileOrDash?,
-  count: fn(take io.Reader) -> T fails BadLine | io.Error,
+  count: fn(Path?) -> T fails BadLine | io.Error,
 ) -> T {
   file = stacks?.file()
-  count(io.reader_or_stdin(file?.path())) catch e {
+  count(file?.path()) catch e {
     match e {
       BadLine(bad) => fail bad_input(file?.text() else "standard input", bad)
       io.Error(reason) => fail Failure.read_failed("{reason}")
@@ -73,8 +73,9 @@ fn run(command: Command) {
         shard_count: min(2 * cores.count(), 256),
       }
 
-      shards = read_stacks(stacks, (take reader) => input.tally(reader, settings))
-      printing.groups_text(results.largest_groups(shards, options.top))
+      printing.groups_text(read_stacks(stacks, path => {
+        results.largest_groups(input.tally(input.open(path), settings), options.top)
+      }))
     }
     :preview(stacks, options) => {
       settings = batches.Settings {
@@ -84,7 +85,7 @@ fn run(command: Command) {
         max_examples: options.examples,
       }
 
-      flows = read_stacks(stacks, (take reader) => batches.tally_input(reader, settings))
+      flows = read_stacks(stacks, path => batches.tally_input(io.reader_or_stdin(path), settings))
       printing.preview_text(Preview(flows, seed).listing(options.top))
     }
   }

@@ -47,6 +47,7 @@ inline fn mix(a: u64, b: u64) -> u64 { (a *% b) ^ a.mul_high(b) }
 // A report whose signature is the `size` frames from `start` on, in its queue's frames.
 pub data Entry { hash: u32, size: u32, start: Size, place: Place }
 
+// `lines` has the text of every entry, or of none.
 pub data Queue { entries: List<Entry> = [], frames: Buffer = Buffer {}, lines: Lines = Lines() }
 
 pub inline fn Queue.signature(self, entry: Entry) -> [Frame] {

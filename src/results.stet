@@ -1,14 +1,15 @@
 // Lists the largest groups of a finished count.
 import parallel
 import ./groups { GroupId }
+import ./input { Tally }
 import ./listing { Example, Part, Parts }
 import ./ranking { Leaders }
-import ./shards { Shard }
 
 // Names a group among those of all the shards.
 pub data Address { shard: u8, id: GroupId }
 
-pub fn largest_groups(shards: [Shard], top: Size) -> Parts {
+pub fn largest_groups(tally: Tally, top: Size) -> Parts {
+  shards = tally.shards
   by_shard = parallel.filled_by(shards.size, shard => {
     var leaders = Leaders<Address>.new(top), count = 0
     for id, group in shards[shard].groups.all {
@@ -27,7 +28,7 @@ pub fn largest_groups(shards: [Shard], top: Size) -> Parts {
 
   part_count = leaders.offered
   largest = leaders.finish()
-  var examples = examples_of(shards, largest.map(leader => leader.item))
+  var examples = examples_of(tally, largest.map(leader => leader.item))
   shown = List.filled_by(largest.size, at => {
     Address { shard, id } = largest[at].item
     size = largest[at].standing.count
@@ -44,21 +45,16 @@ pub fn largest_groups(shards: [Shard], top: Size) -> Parts {
 }
 
 // Returns the first few reports of each of these groups.
-fn examples_of(shards: [Shard], wanted: [Address]) -> List<List<Example>> {
+fn examples_of(tally: Tally, wanted: [Address]) -> List<List<Example>> {
+  shards = tally.shards
   places_by_shard = parallel.filled_by(shards.size, shard => {
     shards[shard].examples_of(wanted.filter(each => each.shard == shard).map(each => each.id))
   })
 
   places =
     wanted.map(each => places_by_shard[each.shard].get(each.id) else panic("it was asked for"))
-  var texts = Map.of(places.flatten(), place => (place, List<u8>()))
-  for shard in shards {
-    shard.lines.for_each((place, text) => {
-      if edit texts.get(place) is some(found) { found.extend(text.trim()) }
-    })
-  }
-
-  places.map(some_places => some_places.map(line => {
-    Example { line, text: texts.swap_remove(line) else panic("a report is in one group") }
+  var examples = tally.examples(places.flatten())
+  places.map(some_places => some_places.map(place => {
+    examples.swap_remove(place) else panic("a report is in one group")
   }))
 }

@@ -32,7 +32,7 @@ pub simd fn Shard.add(edit self, queue: Queue) {
       @later_examples.push(LaterExample { group: id, place: max(first, entry.place) })
     }
 
-    if @max_examples > 0 { @lines.add(entry.place, queue.lines.text(index)) }
+    if not queue.lines.is_empty() { @lines.add(entry.place, queue.lines.text(index)) }
   }
 }
 

@@ -1,4 +1,5 @@
 // Turns lines into signatures, and hands those to the shards.
+import ./lines { Place }
 import ./queues { Entry, Hasher, Queue }
 import ./scanner
 import ./shards { Shard }
@@ -34,6 +35,7 @@ fn Depot.put_worker(edit self, take worker: Box<Worker>) { @workers.push(worker)
 // It has a queue for each shard. The other fields are only here to be reused.
 pub unique type Worker {
   queues: List<Queue>,
+  pub spare_text: List<u8> = [],
   strip: Strip = Strip {},
   signatures: Signatures = Signatures(),
 }
@@ -50,26 +52,41 @@ pub fn with_worker<T, E>(settings: Settings, work: fn(edit Worker) -> T fails E)
   result
 }
 
+// Where some text came from. In a file, that's its offset.
+pub type Origin = file(Place) | stream
+
 // Adds the reports of `text`, as `scanner.read_strip` wants it, which follows `lines_before` lines.
-pub fn Worker.add_lines(edit self, text: [u8], lines_before: Int, settings: Settings) {
+// Returns the number of its last line.
+pub fn Worker.add_lines(
+  edit self,
+  text: [u8],
+  lines_before: Int,
+  origin: Origin,
+  settings: Settings,
+) -> Int {
   var cursor = Cursor { line: lines_before + 1 }
   while cursor.at < text.size - scanner.padding {
     scanner.read_strip(text, edit cursor, edit @strip)
     settings.squeezer.squeeze(@strip, edit @signatures)
-    @queue_strip(text, settings.hasher)
+    @queue_strip(text, origin, settings)
     @deliver(settings.queue_size)
   }
+
+  cursor.line - 1
 }
 
-simd fn Worker.queue_strip(edit self, text: [u8], hasher: Hasher) {
+simd fn Worker.queue_strip(edit self, text: [u8], origin: Origin, settings: Settings) {
   for index, span in @signatures.spans {
     cursor = @strip.reports[index].cursor
     size = span.end - span.start
-    hash = hasher.hash(@signatures.frames.slots, span.start, size)
+    hash = settings.hasher.hash(@signatures.frames.slots, span.start, size)
     edit queue = @queues[((hash >> 32) * u64(@queues.size)) >> 32]
-    entry = Entry { hash: u32.wrap(hash), size: u32(size), start: span.start, place: cursor.line }
+    place = if origin is :file(offset) { offset + cursor.at } else { cursor.line }
+    entry = Entry { hash: u32.wrap(hash), size: u32(size), start: span.start, place }
     queue.push(@signatures.frames.slots, entry)
-    queue.lines.add(cursor.line, text[cursor.at..].cut('\n').0)
+    if origin is :stream and settings.max_examples > 0 {
+      queue.lines.add(place, text[cursor.at..].cut('\n').0)
+    }
   }
 }
 
