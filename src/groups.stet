@@ -2,13 +2,12 @@
 //
 // There may be millions of groups, so their signatures lie end to end in one long list, and no
 // group has an allocation of its own.
+import ./flows { GroupId, Target }
 import ./lines { Place }
 import ./queues { Entry, Queue }
 import ./ranking { Standing }
 import ./reports { Frame }
 import ./rows { load, mask_of, width }
-
-pub type GroupId = u32
 
 // Some reports, which may be added in any order. No report after `last_example` is one of the
 // first few, once there are that many.
@@ -27,8 +26,13 @@ pub inline fn Members.add(edit self, place: Place, few: Size) -> Bool {
   true
 }
 
+pub fn Members.absorb(edit self, other: Members) {
+  @count += other.count
+  @first = min(@first, other.first)
+}
+
 // The signature's size is at `key` in the table's frames, and the signature follows it.
-pub data Group { members: Members, key: Size }
+pub data Group { members: Members, key: Size, target: Target = Target {} }
 
 // It repeats the hash, so that a search seldom reads the wrong group. `number` is the id plus one,
 // or 0 in a slot that's free.

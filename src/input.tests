@@ -1,58 +1,80 @@
+import random
 import system { FakeDisk }
+import ./model
+import ./preview
 import ./printing
-import ./queues { Hasher }
-import ./reports { BadLine }
 import ./results
 import ./rules
-import ./squeezer { Squeezer }
 
 with Fs, Disk, FileInfo, FileControl = FakeDisk.new()
 
-fn groups_text(
-  text: Str,
-  is_file: Bool,
-  piece_bytes: Size,
-  shard_count: Int = 2,
-  queue_size: Size = 1,
-) -> Text {
-  settings = Settings {
-    squeezer: Squeezer(rules.defaults()),
-    hasher: Hasher(1),
-    max_examples: 2,
-    shard_count,
-    queue_size,
-  }
+// How the work is divided.
+type Division { is_file: Bool, piece_bytes: Size, shard_count: Int = 2, queue_size: Size = 1 }
 
+const undivided = Division { is_file: false, piece_bytes: 1 << 20, shard_count: 1 }
+
+fn tally_text(text: Str, division: Division, settings: Settings) -> Tally {
   io.save("stacks", text)
+  Division { is_file, piece_bytes, shard_count, queue_size } = division
   input: Input = if is_file {
     :file(ReportFile { file: io.open("stacks"), size: text.size, piece_bytes })
   } else {
     :stream(io.reader("stacks"), piece_bytes)
   }
 
-  printing.groups_text(results.largest_groups(tally(input, settings), 9))
+  tally(input, Settings { ..settings, shard_count, queue_size })
 }
 
-test "neither how the work is divided nor the order in which cores do it changes the result" {
-  text = "1 2\n\n3\n# 4\nlong name: 1 2\r\n3\n5\n1 2\n5\n1 2\n3"
-  expected = groups_text(text, false, 1000, shard_count: 1)
-  expect expected.starts_with("9 reports in 3 groups\n")
-  is_file = each(true, false)
-  piece_bytes = each(1, 5, 12)
+fn groups_text(text: Str, division: Division) -> Text {
+  counted = tally_text(text, division, Settings(rules.defaults(), none, 2))
+  printing.groups_text(results.largest_groups(counted, 9))
+}
+
+fn preview_text(text: Str, division: Division) -> Text {
+  settings = Settings(rules.parse("ignore 8"), rules.parse("ignore 9"), 2)
+  printing.preview_text(preview.preview(tally_text(text, division, settings), 9))
+}
+
+fn each_division() -> Division {
   (shard_count, queue_size) = each((1, 1), (3, 2))
-  simulate(only: [], () => {
-    expect groups_text(text, is_file, piece_bytes, shard_count, queue_size) == expected
-  })
+  Division { is_file: each(true, false), piece_bytes: each(1, 5, 12), shard_count, queue_size }
+}
+
+test "neither how the work is divided nor the order in which cores do it changes the groups" {
+  text = "1 2\n\n3\n# 4\nlong name: 1 2\r\n3\n5\n1 2\n5\n1 2\n3"
+  expected = groups_text(text, undivided)
+  expect expected.starts_with("9 reports in 3 groups\n")
+  division = each_division()
+  simulate(only: [], () => { expect groups_text(text, division) == expected })
+}
+
+test "nor a preview" {
+  text = "1 8\n1\n1 9\n1\n1 8\n1 9\n1\n1 8\n2 9\n1 9\n3\n"
+  expected = preview_text(text, undivided)
+  expect expected.contains("1 merge, 1 split, 2 groups with the same")
+  division = each_division()
+  simulate(only: [], () => { expect preview_text(text, division) == expected })
+}
+
+test "a count that's divided gives the model's output" (
+  old_rules: model.RuleSet,
+  new_rules: model.RuleSet,
+  is_file: Bool,
+  seed: u64,
+) {
+  var rng = random.new(seed)
+  stacks = List.filled_by(40, _ => List.filled_by(rng.below(4), _ => rng.below(6)))
+  division = Division { is_file, piece_bytes: 60, shard_count: 3, queue_size: 1 + rng.below(5) }
+  settings = Settings(rules.parse(old_rules.file_text()), rules.parse(new_rules.file_text()), 99)
+  counted = tally_text(model.input_text(stacks), division, settings)
+  expect printing.preview_text(preview.preview(counted, 99))
+    == model.preview_output(stacks, old_rules, new_rules)
 }
 
 test "the first bad line is reported, by its number in the whole input" {
-  is_file = each(true, false)
-  piece_bytes = each(1, 5, 1000)
+  division = Division { is_file: each(true, false), piece_bytes: each(1, 5, 1000) }
   simulate(only: [], () => {
-    expect groups_text("1\n\n2\n3\n4\nx\n5\ny\n", is_file, piece_bytes) fails BadLine {
-      line: 6,
-      ..,
-    }
+    expect groups_text("1\n\n2\n3\n4\nx\n5\ny\n", division) fails BadLine { line: 6, .. }
   })
 }
 
@@ -60,21 +82,16 @@ test "a file is read as a stream is, wherever its pieces are cut" {
   set_time_limit(120s)
   long_line = "long: {"1234 ".repeat(300)}"
   text = each("\u{feff}", "\u{feff}1\n\n2", "\n\n1\n", "1\n{long_line}\n1\n{long_line}")
-  expected = groups_text(text, false, 1000)
+  expected = groups_text(text, undivided)
   for piece_bytes in [2, 3, 4, 700, 1509, 4000] {
-    if text.size < 100 * piece_bytes { expect groups_text(text, true, piece_bytes) == expected }
+    if text.size >= 100 * piece_bytes { continue }
+    expect groups_text(text, Division { is_file: true, piece_bytes }) == expected
   }
 }
 
 test "what's added to a file once it's open is left out, and a file that shrinks is an error" {
   io.save("stacks", "1 2\n3 45\n")
-  settings = Settings {
-    squeezer: Squeezer(rules.defaults()),
-    hasher: Hasher(1),
-    max_examples: 1,
-    shard_count: 1,
-  }
-
+  settings = Settings(rules.defaults(), none, 1)
   grown = tally(:file(ReportFile { file: io.open("stacks"), size: 7, piece_bytes: 4 }), settings)
   expect results.largest_groups(grown, 9).shown[1].examples[0].text == "3 4"
   expect tally(

@@ -1,18 +1,14 @@
 // The command line, the files and the exit codes.
 import cli
-import cores
 import io
 import system
-import ./batches
 import ./input
-import ./preview { Preview }
+import ./preview
 import ./printing
-import ./queues { Hasher }
 import ./reports { BadLine }
 import ./results
 import ./rules { Rules }
-import ./squeezer { Squeezer }
-import ./workers
+import ./workers { Settings }
 
 // Squeezes wrapper frames and recursion out of call stacks, and groups the crashes.
 type Command =
@@ -49,44 +45,30 @@ fn read_rules(named: cli.File?) -> Rules {
   rules.parse(text) catch bad { fail bad_input(file.text(), bad) }
 }
 
-fn read_stacks<T: Owned>(
-  stacks: cli.FileOrDash?,
-  count: fn(Path?) -> T fails BadLine | io.Error,
-) -> T {
-  file = stacks?.file()
-  count(file?.path()) catch e {
-    match e {
-      BadLine(bad) => fail bad_input(file?.text() else "standard input", bad)
-      io.Error(reason) => fail Failure.read_failed("{reason}")
-    }
+// Returns the text to print.
+fn count_and_list(command: Command, path: Path?, settings: Settings) -> Text {
+  tally = input.tally(input.open(path), settings)
+  match command {
+    :group(_, options) => printing.groups_text(results.largest_groups(tally, options.top))
+    :preview(_, options) => printing.preview_text(preview.preview(tally, options.top))
   }
 }
 
 fn run(command: Command) {
-  seed = u64(Random.below(Int.max_value()))
-  text = match command {
+  (stacks, settings) = match command {
     :group(stacks, options) => {
-      settings = workers.Settings {
-        squeezer: Squeezer(read_rules(options.rules)),
-        hasher: Hasher(seed),
-        max_examples: options.examples,
-        shard_count: min(2 * cores.count(), 256),
-      }
-
-      printing.groups_text(read_stacks(stacks, path => {
-        results.largest_groups(input.tally(input.open(path), settings), options.top)
-      }))
+      (stacks, Settings(read_rules(options.rules), none, options.examples))
     }
     :preview(stacks, options) => {
-      settings = batches.Settings {
-        squeezer: Squeezer(read_rules(options.rules)),
-        new_squeezer: Squeezer(read_rules(options.new)),
-        seed,
-        max_examples: options.examples,
-      }
+      (stacks, Settings(read_rules(options.rules), read_rules(options.new), options.examples))
+    }
+  }
 
-      flows = read_stacks(stacks, path => batches.tally_input(io.reader_or_stdin(path), settings))
-      printing.preview_text(Preview(flows, seed).listing(options.top))
+  file = stacks?.file()
+  text = count_and_list(command, file?.path(), settings) catch e {
+    match e {
+      BadLine(bad) => fail bad_input(file?.text() else "standard input", bad)
+      io.Error(reason) => fail Failure.read_failed("{reason}")
     }
   }
 

@@ -1,111 +1,128 @@
-// Works out how a change of rules would merge or split groups.
-//
-// Reports are tallied by both of their signatures at once. A group of that tally is a *flow*: all
-// the reports that go from one old group to one new group.
-import ./listing
-import ./ranking { Leaders, Ranker, Standing }
-import ./reports { Frame }
-import ./rows { Buffer }
-import ./tally { GroupId, Tally }
+// Works out how a change of rules would merge or split groups, from the flows between them.
+import parallel
+import ./flows { Address }
+import ./input { Tally }
+import ./listing { Change, Changes, Parts, Preview }
+import ./ranking { Entrant, Leaders }
+import ./results { FlowAddress, Side, standing_of }
+import ./shards { Shard }
 
-// The groups under one set of rules. For each flow, `group_of_flow` has the group at this end.
-pub data Side { groups: Tally, group_of_flow: List<GroupId> = [] }
-
-pub data Preview { flows: Tally, before: Side, after: Side }
-
-// Makes the two signatures that lie end to end in `key` into the key of their flow.
-pub fn finish_key(edit key: Buffer, old_signature_size: Size) {
-  key.extend([u32(old_signature_size)])
-}
-
-fn signatures_in(key: [Frame]) -> ([Frame], [Frame]) {
-  end = key.size - 1
-  old_size = Int(key[end])
-  (key[..old_size], key[old_size..end])
-}
-
-// Flows are numbered in the order of their first reports, so each side's groups are too, and they
-// rank just as they would in a run with that side's rules alone.
-pub fn Preview.new(take flows: Tally, seed: u64) -> Preview {
-  var before = Side { groups: Tally(seed, 0) }, after = Side { groups: Tally(seed, 0) }
-  for flow in 0..flows.group_count() {
-    (old_signature, new_signature) = signatures_in(flows.key(u32(flow)))
-    before.add_flow(old_signature, flows.count(u32(flow)))
-    after.add_flow(new_signature, flows.count(u32(flow)))
+pub fn preview(tally: Tally, top: Size) -> Preview {
+  shards = tally.shards
+  surveys = parallel.filled_by(shards.size, shard => survey(shards, u8(shard)))
+  var is_merge = shards.map(shard => List.filled(shard.new_groups.all.size, true))
+  for each_survey in surveys {
+    for group in each_survey.unmerged { is_merge[group.shard][group.id] = false }
   }
 
-  Preview { flows, before, after }
-}
+  var merges = Leaders<Address>.new(top), splits = Leaders<Address>.new(top)
+  for shard, marks in is_merge {
+    for id, is_marked in marks {
+      group = Address { shard: u8(shard), id: u32(id) }
+      if is_marked { merges.offer(standing_of(shards, :after, group), group) }
+    }
 
-fn Side.add_flow(edit self, signature: [Frame], count: Int) {
-  @group_of_flow.push(@groups.add_count(signature, count))
-}
-
-// Whether the flow has all the reports of its group on this side.
-fn Side.is_whole(self, flows: Tally, flow: GroupId) -> Bool {
-  flows.count(flow) == @groups.count(@group_of_flow[flow])
-}
-
-fn Side.ranks(self, wanted: [GroupId]) -> Map<Standing, Int> {
-  var ranker = Ranker(wanted.map(id => @groups.standing(id)))
-  for id in 0..@groups.group_count() { ranker.count(@groups.standing(u32(id))) }
-  ranker.ranks()
-}
-
-fn Side.shown(self, id: GroupId, ranks: Map<Standing, Int>) -> listing.Group {
-  rank = ranks.get(@groups.standing(id)) else panic("every group that's shown was ranked")
-  listing.Group { rank, count: @groups.count(id), signature: @groups.key(id) }
-}
-
-// Lists the largest groups of this side that have more than one flow.
-fn Side.changes(self, other: Side, flows: Tally, top: Size) -> listing.Changes {
-  var flows_by_group = Map<GroupId, Leaders<GroupId>>(), leaders = Leaders<GroupId>.new(top)
-  for at, group in @group_of_flow {
-    if @is_whole(flows, u32(at)) { continue }
-    flows_by_group.get_or_insert(group, Leaders.new(top)).offer(flows.standing(u32(at)), u32(at))
+    for group in surveys[shard].splits { splits.offer(standing_of(shards, :before, group), group) }
   }
 
-  for group, _ in flows_by_group { leaders.offer(@groups.standing(group), group) }
-  changed = leaders.finish().map(leader => {
-    parts = flows_by_group.get(leader.item) else panic("a leader has flows")
-    (leader.item, parts.offered, parts.finish().map(part => part.item))
-  })
+  Preview {
+    report_count: surveys.sum(each_survey => each_survey.report_count),
+    old_group_count: shards.sum(shard => shard.groups.all.size),
+    new_group_count: shards.sum(shard => shard.new_groups.all.size),
+    unchanged_count: surveys.sum(each_survey => each_survey.unchanged_count),
+    merges: changes(tally, :after, :before, merges, top),
+    splits: changes(tally, :before, :after, splits, top),
+  }
+}
 
-  own_ranks = @ranks(changed.map(change => change.0))
-  other_ranks = other.ranks(changed.flat_map(change => change.2.map(id => other.group_of_flow[id])))
-  shown = changed.map(((id, part_count, largest)) => {
-    parts = largest.map(flow => listing.Part {
-      group: other.shown(other.group_of_flow[flow], other_ranks),
-      count: flows.count(flow),
-      examples: flows.shown_examples(flow),
-    })
+// What the flows of one shard show. A new group is `unmerged` if one flow has all its reports. An
+// unchanged one keeps exactly its reports, even if its signature changes.
+type Survey {
+  report_count: Int = 0,
+  unchanged_count: Int = 0,
+  unmerged: List<Address> = [],
+  splits: List<Address> = [],
+}
 
-    listing.Change {
-      group: @shown(id, own_ranks),
-      parts: listing.Parts { count: @groups.count(id), part_count, shown: parts },
+fn survey(shards: [Shard], shard: u8) -> Survey {
+  var found = Survey {}
+  groups = shards[shard].groups.all
+  shards[shard].for_each_flow((flow, members) => {
+    found.report_count += members.count
+    source = groups[flow.source].members
+    if members.count == standing_of(shards, :after, flow.target.address()).count {
+      found.unmerged.push(flow.target.address())
+      found.unchanged_count += Int(members.count == source.count)
+    }
+
+    // Only one of a group's flows has its first report.
+    if members.count < source.count and members.first == source.first {
+      found.splits.push(Address { shard, id: flow.source })
     }
   })
 
-  listing.Changes { count: flows_by_group.size, shown }
+  found
 }
 
-pub fn Preview.listing(self, top: Size) -> listing.Preview {
-  listing.Preview {
-    report_count: @flows.report_count,
-    old_group_count: @before.groups.group_count(),
-    new_group_count: @after.groups.group_count(),
-    unchanged_count: @unchanged_count(),
-    merges: @after.changes(@before, @flows, top),
-    splits: @before.changes(@after, @flows, top),
+// Lists the leading groups of the side `own`, each with its largest flows.
+fn changes(
+  tally: Tally,
+  own: Side,
+  other: Side,
+  take leaders: Leaders<Address>,
+  top: Size,
+) -> Changes {
+  shards = tally.shards
+  count = leaders.offered
+  groups = leaders.finish().map(leader => leader.item)
+  if groups.is_empty() { return Changes { count, shown: [] } }
+
+  var part_counts = List<Int>(), flows = List<Entrant<FlowAddress>>()
+  for group_flows in take flows_of(shards, own, groups, top) {
+    part_counts.push(group_flows.offered)
+    flows.append(group_flows.finish())
   }
+
+  own_ranks = results.ranks_of(shards, own, groups)
+  other_ranks = results.ranks_of(shards, other, flows.map(flow => flow.item.group(other)))
+  var parts = results.parts(tally, other, flows, other_ranks), shown = List<Change>()
+  for at, address in reverse groups {
+    group = results.shown_group(tally, own, address, own_ranks)
+    part_count = part_counts[at]
+    largest = parts.split_off(parts.size - min(part_count, top))
+    shown.push(Change { parts: Parts { count: group.count, part_count, shown: largest }, group })
+  }
+
+  shown.reverse()
+  Changes { count, shown }
 }
 
-// Counts the groups that keep exactly their reports, even if their signature changes.
-fn Preview.unchanged_count(self) -> Int {
-  var count = 0
-  for flow in 0..@flows.group_count() {
-    count += Int(@before.is_whole(@flows, u32(flow)) and @after.is_whole(@flows, u32(flow)))
+// Returns the leading flows of each of these groups, which are sorted by rank.
+fn flows_of(
+  shards: [Shard],
+  side: Side,
+  groups: [Address],
+  top: Size,
+) -> List<Leaders<FlowAddress>> {
+  positions = Map.of_pairs(List.filled_by(groups.size, at => (groups[at], at)))
+  smallest = standing_of(shards, side, groups[groups.size - 1]).count
+  by_shard = parallel.filled_by(shards.size, shard => {
+    var found = List.filled(groups.size, Leaders<FlowAddress>.new(top))
+    shards[shard].for_each_flow((flow, members) => {
+      address = FlowAddress { shard: u8(shard), flow }
+      group = address.group(side)
+      if standing_of(shards, side, group).count >= smallest and positions.get(group) is some(at) {
+        found[at].offer(members.standing(), address)
+      }
+    })
+
+    found
+  })
+
+  var found = List.filled(groups.size, Leaders<FlowAddress>.new(top))
+  for in_shard in take by_shard {
+    for at, part in take in_shard { found[at].absorb(part) }
   }
 
-  count
+  found
 }

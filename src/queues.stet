@@ -1,5 +1,6 @@
 // Hashes signatures, and collects them until there are enough to look up together.
 import random
+import ./flows { Target }
 import ./lines { Lines, Place }
 import ./reports { Frame }
 import ./rows { Buffer, Row, load, row_of, store, width }
@@ -19,7 +20,7 @@ pub fn Hasher.new(seed: u64) -> Hasher {
 
 // Hashes the `size` frames from `start` on, and reads up to a stride past them. Within a stride it
 // adds up the products of pairs of frames, as UMAC's NH does.
-pub inline fn Hasher.hash(self, slots: [Frame], start: Size, size: Size) -> u64 {
+pub inline fn Hasher.hash(self, slots: [Frame], start: Size, size: Size) -> u32 {
   var state = @start +% u64(size), done: Size = 0
   loop {
     part = slots[start + done..start + done + stride]
@@ -38,14 +39,14 @@ pub inline fn Hasher.hash(self, slots: [Frame], start: Size, size: Size) -> u64 
     for k in 0..width / 2 { sum = sum +% sums[k] }
     state = mix(state ^ sum, 0xa076_1d64_78bd_642f)
     done += stride
-    if done >= size { return state }
+    if done >= size { return u32.wrap(state) }
   }
 }
 
 inline fn mix(a: u64, b: u64) -> u64 { (a *% b) ^ a.mul_high(b) }
 
 // A report whose signature is the `size` frames from `start` on, in its queue's frames.
-pub data Entry { hash: u32, size: u32, start: Size, place: Place }
+pub data Entry { hash: u32, size: u32, start: Size, place: Place, target: Target = Target {} }
 
 // `lines` has the text of every entry, or of none.
 pub data Queue { entries: List<Entry> = [], frames: Buffer = Buffer {}, lines: Lines = Lines() }

@@ -1,4 +1,4 @@
-fn hash_of(signature: [Frame], following: Frame) -> u64 {
+fn hash_of(signature: [Frame], following: Frame) -> u32 {
   Hasher(1).hash(signature + List.filled(stride, following), 0, signature.size)
 }
 
@@ -6,10 +6,10 @@ test "every frame and the length count in the hash, and what follows doesn't" {
   var hashes = Set<u32>()
   for size in [0, 1, 2, 15, 16, 17, 47, 48, 49, 100] {
     zeros = List.filled(size, u32(0))
-    expect hashes.add(u32.wrap(hash_of(zeros, 0)))
+    expect hashes.add(hash_of(zeros, 0))
     expect hash_of(zeros, 9) == hash_of(zeros, 0)
     for at in 0..size {
-      expect hashes.add(u32.wrap(hash_of(List.filled_by(size, i => u32(Int(i == at))), 0)))
+      expect hashes.add(hash_of(List.filled_by(size, i => u32(Int(i == at))), 0))
     }
   }
 }

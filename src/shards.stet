@@ -1,47 +1,134 @@
 // The groups are divided among a few shards by their hashes, so that each core can be adding
 // reports to a different one.
-import ./groups { GroupId, Groups }
+import ./flows { Flow, GroupId, Target }
+import ./groups { Groups, Members }
 import ./lines { Lines, Place }
-import ./queues { Queue }
+import ./queues { Entry, Queue }
 
-// An example other than a group's first report.
-pub data LaterExample { group: GroupId, place: Place }
+// An example other than a flow's first report.
+type LaterExample { flow: Flow, place: Place }
 
 pub unique type Shard {
+  index: u8,
   max_examples: Size,
   pub readonly groups: Groups = Groups(),
+  pub readonly new_groups: Groups = Groups(),
 
-  // These may also hold reports that turned out not to be among their group's first few.
-  pub readonly later_examples: List<LaterExample> = [],
+  // Most groups are one flow, and hold its target themselves. These are the flows of the others.
+  split_flows: Map<Flow, Members> = Map(),
+
+  // These may also hold reports that turned out not to be among their flow's first few.
+  later_examples: List<LaterExample> = [],
   pub readonly lines: Lines = Lines(),
 
   likely: List<u32> = [],  // This is only here to be reused.
 }
 
-pub fn Shard.new(max_examples: Size) -> Shard { Shard { max_examples } }
+pub fn Shard.new(index: u8, max_examples: Size) -> Shard { Shard { index, max_examples } }
 
+// Counts reports by their new signatures, and sets each one's target.
+pub simd fn Shard.add_arrivals(edit self, edit queue: Queue) {
+  @new_groups.prefetch(queue, edit @likely)
+  for index in 0..queue.entries.size {
+    entry = queue.entries[index]
+    id = @new_groups.find_or_insert(queue, entry)
+    _ = @new_groups.all[id].members.add(entry.place, 0)
+    queue.entries[index].target = Target { kind: :changed, shard: @index, id }
+  }
+}
+
+// Counts reports by their signatures under the rules in use, and by their targets. Those whose
+// signatures change have been through `add_arrivals`. The target of one that keeps its signature
+// only has a kind, and `finish` counts it there.
 pub simd fn Shard.add(edit self, queue: Queue) {
   @groups.prefetch(queue, edit @likely)
   for index, entry in queue.entries {
     id = @groups.find_or_insert(queue, entry)
-    first = @groups.all[id].members.first
-    if not @groups.all[id].members.add(entry.place, @max_examples) { continue }
-
-    // This report either follows the group's first, or has just taken its place.
-    if first != entry.place and @max_examples > 1 {
-      @later_examples.push(LaterExample { group: id, place: max(first, entry.place) })
+    edit group = @groups.all[id]
+    first = group.members.first
+    if not is_same_flow(group.target, entry.target) {
+      @add_to_other_flow(id, queue, index)
+    } else if group.members.add(entry.place, @max_examples) {
+      @keep_example(Flow { source: id, target: group.target }, first, queue, index)
     }
-
-    if not queue.lines.is_empty() { @lines.add(entry.place, queue.lines.text(index)) }
   }
 }
 
-// Returns the places of the first few reports of each of these groups.
-pub fn Shard.examples_of(self, ids: [GroupId]) -> Map<GroupId, List<Place>> {
-  var examples = Map<GroupId, List<Place>>()
-  for id in ids { examples[id] = [@groups.all[id].members.first] }
+inline fn is_same_flow(known: Target, next: Target) -> Bool {
+  known.kind == next.kind and (next.kind is not :changed or known == next)
+}
+
+// Adds a report to a group that has no target yet, or that splits.
+fn Shard.add_to_other_flow(edit self, id: GroupId, queue: Queue, index: Size) {
+  entry = queue.entries[index]
+  flow = Flow { source: id, target: @full_target(queue, entry) }
+  edit group = @groups.all[id]
+  if group.members.count == 0 {
+    group.target = flow.target
+    _ = group.members.add(entry.place, @max_examples)
+    @keep_example(flow, entry.place, queue, index)
+    return
+  }
+
+  if group.target.kind is not :several {
+    @split_flows[Flow { source: id, target: group.target }] = group.members
+    group.target = Target { kind: :several }
+  }
+
+  _ = group.members.add(entry.place, 0)
+  edit members = @split_flows.get_or_insert(flow, Members(entry.place))
+  first = members.first
+  if members.add(entry.place, @max_examples) { @keep_example(flow, first, queue, index) }
+}
+
+// The same signature has the same hash, so a report that keeps it stays in this shard.
+fn Shard.full_target(edit self, queue: Queue, entry: Entry) -> Target {
+  if entry.target.kind is not :kept { return entry.target }
+  Target { kind: :kept, shard: @index, id: @new_groups.find_or_insert(queue, entry) }
+}
+
+// `first` was the flow's first report, until this one came.
+inline fn Shard.keep_example(edit self, flow: Flow, first: Place, queue: Queue, index: Size) {
+  place = queue.entries[index].place
+  if place != first and @max_examples > 1 {
+    @later_examples.push(LaterExample { flow, place: max(first, place) })
+  }
+
+  if not queue.lines.is_empty() { @lines.add(place, queue.lines.text(index)) }
+}
+
+// Call this after the last report. It counts those that kept their signatures in their new groups.
+pub fn Shard.finish(edit self) {
+  if @new_groups.all.is_empty() { return }
+  for_each_flow(@groups, @split_flows, (flow, members) => {
+    if flow.target.kind is :kept { @new_groups.all[flow.target.id].members.absorb(members) }
+  })
+}
+
+pub inline fn Shard.for_each_flow(self, visit: fn(Flow, Members)) {
+  for_each_flow(@groups, @split_flows, visit)
+}
+
+inline fn for_each_flow(groups: Groups, split_flows: Map<Flow, Members>, visit: fn(Flow, Members)) {
+  for id, group in groups.all {
+    if group.target.kind is not :several {
+      visit(Flow { source: u32(id), target: group.target }, group.members)
+    }
+  }
+
+  for flow, members in split_flows { visit(flow, members) }
+}
+
+// Returns the places of the first few reports of each of these flows.
+pub fn Shard.examples_of(self, flows: [Flow]) -> Map<Flow, List<Place>> {
+  var examples = Map<Flow, List<Place>>()
+  for flow in flows {
+    members = @split_flows.get(flow) else @groups.all[flow.source].members
+    examples[flow] = [members.first]
+  }
+
   for later in @later_examples {
-    if edit examples.get(later.group) is some(places) { places.push(later.place) }
+    if edit examples.get(later.flow) is some(places) { places.push(later.place) }
   }
 
   for _, edit places in examples {

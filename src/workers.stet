@@ -1,17 +1,31 @@
 // Turns lines into signatures, and hands those to the shards.
+import cores
+import ./flows { Kind, Target }
 import ./lines { Place }
 import ./queues { Entry, Hasher, Queue }
+import ./rules { Rules }
 import ./scanner
 import ./shards { Shard }
-import ./squeezer { Signatures, Squeezer }
+import ./squeezer { Signatures, Span, Squeezer }
 import ./strips { Cursor, Strip }
 
 pub data Settings {
   squeezer: Squeezer,
+  new_squeezer: Squeezer?,  // A preview has one.
   hasher: Hasher,
   max_examples: Size,
   shard_count: Int where 1 <= it <= 256,
   queue_size: Size = 256,  // A queue waits for this many reports.
+}
+
+pub fn Settings.new(rules: Rules, new_rules: Rules?, max_examples: Size) -> Settings {
+  Settings {
+    squeezer: Squeezer(rules),
+    new_squeezer: new_rules.map(each => Squeezer(each)),
+    hasher: Hasher(u64(Random.below(Int.max_value()))),
+    max_examples,
+    shard_count: min(2 * cores.count(), 256),
+  }
 }
 
 // Holds the shards and the workers that no core is using. A core takes one, uses it without a lock
@@ -21,7 +35,12 @@ pub unique type Depot { shards: List<Box<Shard>?>, workers: List<Box<Worker>> = 
 pub locked port Shelf = Depot { take_shard, put_shard, take_worker, put_worker }
 
 pub fn Depot.new(settings: Settings) -> Depot {
-  Depot { shards: List.filled_by(settings.shard_count, _ => Box.of(Shard(settings.max_examples))) }
+  Depot {
+    shards: List.filled_by(
+      settings.shard_count,
+      index => Box.of(Shard(u8(index), settings.max_examples)),
+    ),
+  }
 }
 
 fn Depot.take_shard(edit self, index: Size) -> Box<Shard>? { @shards[index].take() }
@@ -32,16 +51,22 @@ fn Depot.take_worker(edit self) -> Box<Worker>? { @workers.pop() }
 
 fn Depot.put_worker(edit self, take worker: Box<Worker>) { @workers.push(worker) }
 
-// It has a queue for each shard. The other fields are only here to be reused.
+// The reports that wait for one shard. One whose signature changes waits twice. It's first among
+// the `arrivals` of its new signature's shard, with its old one at the same index of `departures`.
+// Once it has a target, it joins the `reports` of its old signature's shard.
+type Queues { reports: Queue = Queue {}, arrivals: Queue = Queue {}, departures: Queue = Queue {} }
+
+// Only the queues hold anything between uses. The other fields are here to be reused.
 pub unique type Worker {
-  queues: List<Queue>,
+  queues: List<Queues>,
   pub spare_text: List<u8> = [],
   strip: Strip = Strip {},
   signatures: Signatures = Signatures(),
+  new_signatures: Signatures = Signatures(),
 }
 
 fn Worker.new(settings: Settings) -> Worker {
-  Worker { queues: List.filled(settings.shard_count, Queue {}) }
+  Worker { queues: List.filled(settings.shard_count, Queues {}) }
 }
 
 // Lends `work` a worker, which keeps its buffers and its queues from one use to the next.
@@ -64,41 +89,130 @@ pub fn Worker.add_lines(
   origin: Origin,
   settings: Settings,
 ) -> Int {
+  batch = Batch {
+    text,
+    origin,
+    hasher: settings.hasher,
+    keeps_text: origin is :stream and settings.max_examples > 0,
+  }
+
   var cursor = Cursor { line: lines_before + 1 }
   while cursor.at < text.size - scanner.padding {
     scanner.read_strip(text, edit cursor, edit @strip)
     settings.squeezer.squeeze(@strip, edit @signatures)
-    @queue_strip(text, origin, settings)
+    if settings.new_squeezer is some(new_squeezer) {
+      new_squeezer.squeeze(@strip, edit @new_signatures)
+      @queue_flows(batch)
+    } else {
+      @queue_reports(batch)
+    }
+
     @deliver(settings.queue_size)
   }
 
   cursor.line - 1
 }
 
-simd fn Worker.queue_strip(edit self, text: [u8], origin: Origin, settings: Settings) {
-  for index, span in @signatures.spans {
-    cursor = @strip.reports[index].cursor
-    size = span.end - span.start
-    hash = settings.hasher.hash(@signatures.frames.slots, span.start, size)
-    edit queue = @queues[((hash >> 32) * u64(@queues.size)) >> 32]
-    place = if origin is :file(offset) { offset + cursor.at } else { cursor.line }
-    entry = Entry { hash: u32.wrap(hash), size: u32(size), start: span.start, place }
-    queue.push(@signatures.frames.slots, entry)
-    if origin is :stream and settings.max_examples > 0 {
-      queue.lines.add(place, text[cursor.at..].cut('\n').0)
+// What it takes to queue the reports of one text.
+type Batch { text: [u8], origin: Origin, hasher: read Hasher, keeps_text: Bool }
+
+inline fn Batch.entry(
+  self,
+  signatures: Signatures,
+  index: Size,
+  cursor: Cursor,
+  kind: Kind,
+) -> Entry {
+  Span { start, end } = signatures.spans[index]
+  Entry {
+    hash: @hasher.hash(signatures.frames.slots, start, end - start),
+    size: u32(end - start),
+    start,
+    place: if @origin is :file(offset) { offset + cursor.at } else { cursor.line },
+    target: Target { kind },
+  }
+}
+
+inline fn Batch.push(
+  self,
+  edit queue: Queue,
+  signatures: Signatures,
+  entry: Entry,
+  cursor: Cursor,
+) {
+  queue.push(signatures.frames.slots, entry)
+  if @keeps_text { queue.lines.add(entry.place, @text[cursor.at..].cut('\n').0) }
+}
+
+// A table goes by the low bits of a hash, so this goes by the high ones.
+inline fn shard_of(entry: Entry, shard_count: Size) -> Size {
+  (Int(entry.hash) * shard_count) >> 32
+}
+
+simd fn Worker.queue_reports(edit self, batch: Batch) {
+  for index, report in @strip.reports {
+    entry = batch.entry(@signatures, index, report.cursor, :nowhere)
+    batch.push(
+      edit @queues[shard_of(entry, @queues.size)].reports,
+      @signatures,
+      entry,
+      report.cursor,
+    )
+  }
+}
+
+simd fn Worker.queue_flows(edit self, batch: Batch) {
+  for index, report in @strip.reports {
+    entry = batch.entry(@signatures, index, report.cursor, :kept)
+    if @signatures.get(index) == @new_signatures.get(index) {
+      batch.push(
+        edit @queues[shard_of(entry, @queues.size)].reports,
+        @signatures,
+        entry,
+        report.cursor,
+      )
+    } else {
+      arrival = batch.entry(@new_signatures, index, report.cursor, :changed)
+      edit queues = @queues[shard_of(arrival, @queues.size)]
+      queues.arrivals.push(@new_signatures.frames.slots, arrival)
+      batch.push(edit queues.departures, @signatures, entry, report.cursor)
     }
   }
 }
 
 // Empties each queue that has at least `size` reports, unless another core has its shard.
 fn Worker.deliver(edit self, size: Size) {
-  for index, edit queue in @queues {
-    if queue.entries.size < size { continue }
+  for index in 0..@queues.size {
+    if @queues[index].arrivals.entries.size < size { continue }
     var shard = Shelf.take_shard(index) else continue
-    shard.add(queue)
+    shard.add_arrivals(edit @queues[index].arrivals)
     Shelf.put_shard(index, shard)
-    queue.clear()
+    @forward_departures(index)
   }
+
+  for index, edit queues in @queues {
+    if queues.reports.entries.size < size { continue }
+    var shard = Shelf.take_shard(index) else continue
+    shard.add(queues.reports)
+    Shelf.put_shard(index, shard)
+    queues.reports.clear()
+  }
+}
+
+simd fn Worker.forward_departures(edit self, from: Size) {
+  var departures = replace(edit @queues[from].departures, Queue {})
+  for index, entry in departures.entries {
+    target = @queues[from].arrivals.entries[index].target
+    edit reports = @queues[shard_of(entry, @queues.size)].reports
+    reports.push(departures.frames.slots, Entry { ..entry, target })
+    if not departures.lines.is_empty() {
+      reports.lines.add(entry.place, departures.lines.text(index))
+    }
+  }
+
+  departures.clear()
+  @queues[from].departures = departures
+  @queues[from].arrivals.clear()
 }
 
 // Call this once every core has stopped. It delivers the reports that are still in queues.
@@ -108,8 +222,11 @@ pub fn finish(settings: Settings) -> List<Shard> {
     worker.deliver(1)
   }
 
-  List.filled_by(settings.shard_count, index => {
+  var shards = List.filled_by(settings.shard_count, index => {
     boxed = Shelf.take_shard(index) else panic("every shard has been put back")
     take boxed.value
   })
+
+  shards.parallel_each((_, edit shard) => shard.finish())
+  shards
 }
