@@ -1,6 +1,9 @@
 // A *flow* is all the reports that go from one group under the old rules to one under the new. When
 // there are no new rules, each group is one flow that goes nowhere.
 
+// Which rules a group is under.
+pub type Side = before | after
+
 // Numbers the groups of one table.
 pub type GroupId = u32
 

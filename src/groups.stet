@@ -1,7 +1,9 @@
 // A hash table that gives each signature a group.
 //
 // There may be millions of groups, so their signatures lie end to end in one long list, and no
-// group has an allocation of its own.
+// group has an allocation of its own. Where hardly any group gets a second report, the signatures
+// would fill most of the memory and never be read. So if the input can be read again, a table stops
+// storing them, and *recalls* one from the group's first report when it meets the same hash.
 import ./flows { GroupId, Target }
 import ./lines { Place }
 import ./queues { Entry, Queue }
@@ -31,8 +33,14 @@ pub fn Members.absorb(edit self, other: Members) {
   @first = min(@first, other.first)
 }
 
-// The signature's size is at `key` in the table's frames, and the signature follows it.
+// The signature's size is at `key` in the table's frames, and the signature follows it. `key` is
+// `not_stored` if it has to be recalled.
 pub data Group { members: Members, key: Size, target: Target = Target {} }
+
+const not_stored = 0
+
+// Recalling a signature takes about as long as storing this many.
+const recall_cost = 32
 
 // It repeats the hash, so that a search seldom reads the wrong group. `number` is the id plus one,
 // or 0 in a slot that's free.
@@ -44,15 +52,22 @@ pub type Groups {
   slots: List<Slot>,  // Open addressing. The size is a power of two, and a quarter are free.
   pub all: List<Group> = [],
   frames: List<Frame>,  // It begins with a spare row, so that a row can end at any signature's end.
+  trial_size: Size?,  // It stores the signatures of this many groups, or with none, of all.
+  repeated_count: Size = 0,  // About how many groups have had a second report.
 }
 
-pub fn Groups.new() -> Groups {
-  Groups { slots: List.filled(16, free_slot), frames: List.filled(width, 0) }
+pub fn Groups.new(trial_size: Size?) -> Groups {
+  Groups { trial_size, slots: List.filled(16, free_slot), frames: List.filled(width, 0) }
 }
 
-pub fn Groups.signature(self, id: GroupId) -> [Frame] {
+pub fn Groups.signature<E>(
+  self,
+  id: GroupId,
+  recall: fn(Place) -> List<Frame> fails E,
+) -> List<Frame> fails E {
   key = @all[id].key
-  @frames[key + 1..key + 1 + @frames[key]]
+  if key == not_stored { return recall(@all[id].members.first) }
+  copy @frames[key + 1..key + 1 + @frames[key]]
 }
 
 // Fetches into the cache what finding the queue's groups will read. Each loop asks for what the
@@ -85,11 +100,21 @@ inline fn Groups.next_slot(self, hash: u32, from: Size) -> Size {
 }
 
 // A new group has no members yet.
-pub inline fn Groups.find_or_insert(edit self, queue: Queue, entry: Entry) -> GroupId {
+pub inline fn Groups.find_or_insert<E>(
+  edit self,
+  queue: Queue,
+  entry: Entry,
+  recall: fn(Place) -> List<Frame> fails E,
+) -> GroupId fails E {
   var at = @next_slot(entry.hash, Int(entry.hash))
   while @slots[at].number != 0 {
     id = @slots[at].number - 1
-    if @has_signature(@all[id].key, queue, entry) { return id }
+    if @all[id].key == not_stored { @all[id].key = @store(recall(@all[id].members.first)) }
+    if @has_signature(@all[id].key, queue, entry) {
+      @repeated_count += Int(@all[id].members.count == 1)
+      return id
+    }
+
     at = @next_slot(entry.hash, at + 1)
   }
 
@@ -120,11 +145,23 @@ inline fn differences_at(ours: [Frame], theirs: [Frame], at: Size) -> rows.Mask 
 fn Groups.insert(edit self, slot: Size, queue: Queue, entry: Entry) -> GroupId {
   number = u32.of(@all.size + 1) else panic("there are more groups than a GroupId can number")
   @slots[slot] = Slot { hash: entry.hash, number }
-  @all.push(Group { members: Members(entry.place), key: @frames.size })
-  @frames.push(entry.size)
-  @frames.extend(queue.signature(entry))
+  key = if @is_worth_storing() { @store(queue.signature(entry)) } else { not_stored }
+  @all.push(Group { members: Members(entry.place), key })
   if 4 * @all.size > 3 * @slots.size { @slots = doubled(@slots) }
   number - 1
+}
+
+fn Groups.is_worth_storing(self) -> Bool {
+  trial_size = @trial_size else return true
+  @all.size < trial_size or @all.size < recall_cost * @repeated_count
+}
+
+// Returns the signature's key.
+fn Groups.store(edit self, signature: [Frame]) -> Size {
+  key = @frames.size
+  @frames.push(u32(signature.size))
+  @frames.extend(signature)
+  key
 }
 
 fn doubled(slots: [Slot]) -> List<Slot> {

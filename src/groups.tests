@@ -14,15 +14,36 @@ fn queue_of(signatures: [List<Frame>], hash: fn(Int) -> u32) -> Queue {
 
 // Each signature is given twice, and has a different one before it the second time.
 fn expect_kept_apart(signatures: [List<Frame>]) {
-  var groups = Groups(), likely = List<u32>()
-  queue = queue_of(signatures + signatures.reversed(), _ => u32.max_value())
+  var groups = Groups(each(none, some(0), some(20))), likely = List<u32>()
+  reports = signatures + signatures.reversed()
+  queue = queue_of(reports, _ => u32.max_value())
   groups.prefetch(queue, edit likely)
-  ids = queue.entries.map(entry => Int(groups.find_or_insert(queue, entry)))
+  ids = queue.entries.map(entry => Int(groups.find_or_insert(queue, entry, at => reports[at])))
   groups.prefetch(queue, edit likely)
 
   expected = List.filled_by(signatures.size, id => id)
   expect ids == expected + expected.reversed()
-  for id, signature in signatures { expect groups.signature(u32(id)) == signature }
+  for id, signature in signatures {
+    expect groups.signature(u32(id), at => reports[at]) == signature
+  }
+}
+
+test "signatures are only stored while enough of them come again" {
+  var groups = Groups(4), recalled = List<Place>()
+  frames = List.filled_by(40, at => u32(at)) + [38, 39, 40, 40]
+  queue = queue_of(frames.map(frame => [frame]), at => frames[at])
+  for entry in queue.entries {
+    id = groups.find_or_insert(queue, entry, at => {
+      recalled.push(at)
+      [frames[at]]
+    })
+
+    expect id == frames[entry.place]
+    _ = groups.all[id].members.add(entry.place, 0)
+  }
+
+  expect recalled == [38, 39]
+  expect groups.all.count(group => group.key != not_stored) == 4 + 3
 }
 
 test "signatures with the same hash stay apart, as the table wraps around and grows" {

@@ -4,12 +4,13 @@ import io
 import streams
 import system
 import ./files { ReportFile }
+import ./jobs { Job, Settings }
 import ./lines { Place }
 import ./listing { Example }
 import ./reports { BadLine, byte_order_mark }
 import ./scanner
 import ./shards { Shard }
-import ./workers { Depot, Settings, Shelf, Worker }
+import ./workers { Depot, Shelf, Worker }
 
 type Stream { reader: io.Reader, lines: streams.LineReader, line_count: Int = 0 }
 
@@ -54,38 +55,37 @@ fn is_regular(path: Path) -> Bool {
   (io.stat(path) catch _ { none })?.kind == :file
 }
 
-// Where the text of the reports is, once they've been counted.
-pub unique type Texts = in_file(ReportFile, lines_before: List<Int>) | in_shards
+// For a file, `lines_before` counts the lines that come before each piece.
+pub data Tally { shards: List<Shard>, job: Job, lines_before: List<Int> }
 
-pub data Tally { shards: List<Shard>, texts: Texts }
-
-pub fn tally(take input: Input, settings: Settings) -> Tally {
-  with Shelf = Depot(settings) {
-    texts: Texts = match take input {
-      :file(file) => {
-        lines_before = add_file(file, settings)
-        :in_file(file, lines_before)
-      }
-      :stream(reader, piece_bytes) => {
-        add_stream(reader, piece_bytes, settings)
-        :in_shards
-      }
+pub fn tally(take input: Input, take settings: Settings) -> Tally {
+  (file, stream): (ReportFile?, Stream?) = match take input {
+    :file(file) => (file, none)
+    :stream(reader, piece_bytes) => {
+      (
+        none,
+        Stream { reader, lines: streams.LineReader.new_batching(system.no_limit, piece_bytes) },
+      )
     }
+  }
 
-    Tally { shards: workers.finish(settings), texts }
+  job = Job { settings, file }
+  with Shelf = Depot(job) {
+    if take stream is some(source) { add_stream(source, job) }
+    lines_before = if job.file is some(source) { add_file(source, job) } else { [] }
+    Tally { shards: workers.finish(job), job, lines_before }
   }
 }
 
 // If several pieces have a bad line, the fold fails with the first.
-fn add_stream(take reader: io.Reader, piece_bytes: Size, settings: Settings) {
-  lines = streams.LineReader.new_batching(system.no_limit, piece_bytes)
+fn add_stream(take stream: Stream, job: Job) {
   _ = cores.fold_stream(
-    Stream { reader, lines },
+    stream,
     Stream.next,
     :in_order,
     (),
-    piece => workers.with_worker(settings, (edit worker) => {
-      _ = worker.add_lines(piece.text, piece.lines_before, :stream, settings)
+    piece => workers.with_worker(job.settings, (edit worker) => {
+      _ = worker.add_lines(piece.text, piece.lines_before, none, job)
     }),
     (edit _, take _) => {},
   )
@@ -96,14 +96,14 @@ fn add_stream(take reader: io.Reader, piece_bytes: Size, settings: Settings) {
 type Outcome = line_count(Int) | bad_line(BadLine)
 
 // Returns the number of lines before each piece.
-fn add_file(file: ReportFile, settings: Settings) -> List<Int> {
+fn add_file(file: ReportFile, job: Job) -> List<Int> {
   start: List<Int> = [0]
   cores.fold(
     List.filled_by(file.piece_count(), piece => piece),
     :in_order,
     start,
-    piece => workers.with_worker(settings, (edit worker) => {
-      add_piece(file, piece, edit worker, settings)
+    piece => workers.with_worker(job.settings, (edit worker) => {
+      add_piece(file, piece, edit worker, job)
     }),
     (edit lines_before, take outcome) => {
       so_far = lines_before[lines_before.size - 1]
@@ -115,7 +115,7 @@ fn add_file(file: ReportFile, settings: Settings) -> List<Int> {
   )
 }
 
-fn add_piece(file: ReportFile, piece: Size, edit worker: Worker, settings: Settings) -> Outcome {
+fn add_piece(file: ReportFile, piece: Size, edit worker: Worker, job: Job) -> Outcome {
   var text = worker.spare_text.take(), line_count = 0
   var at = file.first_line_of(piece, edit text)
   while at < file.end_of_piece(piece) {
@@ -123,8 +123,8 @@ fn add_piece(file: ReportFile, piece: Size, edit worker: Worker, settings: Setti
     line_count = worker.add_lines(
       text[..size + scanner.padding],
       line_count,
-      :file(at),
-      settings,
+      at,
+      job,
     ) catch BadLine(bad) {
       return :bad_line(bad)
     }
@@ -139,16 +139,15 @@ fn add_piece(file: ReportFile, piece: Size, edit worker: Worker, settings: Setti
 // Returns the reports at these places.
 pub fn Tally.examples(self, places: [Place]) -> Map<Place, Example> {
   var examples = Map.of(places.sorted(), place => (place, Example { line: place, text: [] }))
-  match @texts {
-    :in_file(file, lines_before) => {
-      sorted = examples.keys()
-      for at, example in take file.examples(sorted, lines_before) { examples[sorted[at]] = example }
-    }
-    :in_shards => for shard in @shards {
-      shard.lines.for_each((place, text) => {
-        if edit examples.get(place) is some(example) { example.text = text.trim() }
-      })
-    }
+  if @job.file is some(file) {
+    sorted = examples.keys()
+    for at, example in take file.examples(sorted, @lines_before) { examples[sorted[at]] = example }
+  }
+
+  for shard in @shards {
+    shard.lines.for_each((place, text) => {
+      if edit examples.get(place) is some(example) { example.text = text.trim() }
+    })
   }
 
   examples

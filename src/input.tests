@@ -22,7 +22,7 @@ fn tally_text(text: Str, division: Division, settings: Settings) -> Tally {
     :stream(io.reader("stacks"), piece_bytes)
   }
 
-  tally(input, Settings { ..settings, shard_count, queue_size })
+  tally(input, Settings { ..settings, shard_count, queue_size, trial_groups: 0 })
 }
 
 fn groups_text(text: Str, division: Division) -> Text {
@@ -98,4 +98,14 @@ test "what's added to a file once it's open is left out, and a file that shrinks
     :file(ReportFile { file: io.open("stacks"), size: 12, piece_bytes: 4 }),
     settings,
   ) fails io.Error { reason: :busy, .. }
+}
+
+test "a report that's gone by the time its signature is recalled is an error" {
+  counted = tally_text(
+    "1 2\n",
+    Division { is_file: true, piece_bytes: 9 },
+    Settings(rules.defaults(), none, 0),
+  )
+  io.open_to_write("stacks").write_at(0, each("x", "#"))
+  expect results.largest_groups(counted, 9) fails io.Error { reason: :changed, .. }
 }

@@ -3,12 +3,12 @@ import cli
 import io
 import system
 import ./input
+import ./jobs { Settings }
 import ./preview
 import ./printing
 import ./reports { BadLine }
 import ./results
 import ./rules { Rules }
-import ./workers { Settings }
 
 // Squeezes wrapper frames and recursion out of call stacks, and groups the crashes.
 type Command =
@@ -46,7 +46,7 @@ fn read_rules(named: cli.File?) -> Rules {
 }
 
 // Returns the text to print.
-fn count_and_list(command: Command, path: Path?, settings: Settings) -> Text {
+fn count_and_list(command: Command, path: Path?, take settings: Settings) -> Text {
   tally = input.tally(input.open(path), settings)
   match command {
     :group(_, options) => printing.groups_text(results.largest_groups(tally, options.top))

@@ -1,10 +1,10 @@
 // Works out how a change of rules would merge or split groups, from the flows between them.
 import parallel
-import ./flows { Address }
+import ./flows { Address, Side }
 import ./input { Tally }
 import ./listing { Change, Changes, Parts, Preview }
 import ./ranking { Entrant, Leaders }
-import ./results { FlowAddress, Side, standing_of }
+import ./results { FlowAddress, standing_of }
 import ./shards { Shard }
 
 pub fn preview(tally: Tally, top: Size) -> Preview {

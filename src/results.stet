@@ -1,18 +1,10 @@
 // Picks what to show from a finished count. Each pass over the groups runs on all cores.
 import parallel
-import ./flows { Address, Flow }
-import ./groups { Groups }
+import ./flows { Address, Flow, Side }
 import ./input { Tally }
 import ./listing { Example, Part, Parts }
 import ./ranking { Entrant, Leaders, Ranker, Standing }
 import ./shards { Shard }
-
-// Which rules a group is under.
-pub type Side = before | after
-
-pub inline fn Side.groups_in(self, shard: Shard) -> read Groups {
-  if self is :before { shard.groups } else { shard.new_groups }
-}
 
 // A flow, and the shard that has it.
 pub data FlowAddress { shard: u8, flow: Flow }
@@ -22,7 +14,7 @@ pub inline fn FlowAddress.group(self, side: Side) -> Address {
 }
 
 pub inline fn standing_of(shards: [Shard], side: Side, group: Address) -> Standing {
-  side.groups_in(shards[group.shard]).all[group.id].members.standing()
+  shards[group.shard].groups_of(side).all[group.id].members.standing()
 }
 
 pub fn largest_groups(tally: Tally, top: Size) -> Parts {
@@ -56,7 +48,7 @@ pub fn ranks_of(shards: [Shard], side: Side, groups: [Address]) -> Map<Standing,
   var ranker = Ranker(groups.map(group => standing_of(shards, side, group)))
   by_shard = parallel.map(shards, shard => {
     var part = copy ranker
-    for group in side.groups_in(shard).all { part.count(group.members.standing()) }
+    for group in shard.groups_of(side).all { part.count(group.members.standing()) }
     part
   })
 
@@ -70,12 +62,12 @@ pub fn shown_group(
   group: Address,
   ranks: Map<Standing, Int>,
 ) -> listing.Group {
-  shards = tally.shards
-  standing = standing_of(shards, side, group)
+  groups = tally.shards[group.shard].groups_of(side)
+  standing = groups.all[group.id].members.standing()
   listing.Group {
     rank: ranks.get(standing) else panic("every group that's shown has been ranked"),
     count: standing.count,
-    signature: side.groups_in(shards[group.shard]).signature(group.id),
+    signature: groups.signature(group.id, place => tally.job.recall(side, place)),
   }
 }
 

@@ -1,7 +1,8 @@
 // The groups are divided among a few shards by their hashes, so that each core can be adding
 // reports to a different one.
-import ./flows { Flow, GroupId, Target }
+import ./flows { Flow, GroupId, Side, Target }
 import ./groups { Groups, Members }
+import ./jobs { Job }
 import ./lines { Lines, Place }
 import ./queues { Entry, Queue }
 
@@ -11,8 +12,8 @@ type LaterExample { flow: Flow, place: Place }
 pub unique type Shard {
   index: u8,
   max_examples: Size,
-  pub readonly groups: Groups = Groups(),
-  pub readonly new_groups: Groups = Groups(),
+  pub readonly groups: Groups,
+  pub readonly new_groups: Groups,
 
   // Most groups are one flow, and hold its target themselves. These are the flows of the others.
   split_flows: Map<Flow, Members> = Map(),
@@ -24,14 +25,21 @@ pub unique type Shard {
   likely: List<u32> = [],  // This is only here to be reused.
 }
 
-pub fn Shard.new(index: u8, max_examples: Size) -> Shard { Shard { index, max_examples } }
+pub fn Shard.new(index: u8, job: Job) -> Shard {
+  groups = Groups(if job.file is none { none } else { job.settings.trial_groups })
+  Shard { index, max_examples: job.settings.max_examples, groups, new_groups: groups }
+}
+
+pub inline fn Shard.groups_of(self, side: Side) -> read Groups {
+  if side is :before { @groups } else { @new_groups }
+}
 
 // Counts reports by their new signatures, and sets each one's target.
-pub simd fn Shard.add_arrivals(edit self, edit queue: Queue) {
+pub simd fn Shard.add_arrivals(edit self, edit queue: Queue, job: Job) {
   @new_groups.prefetch(queue, edit @likely)
   for index in 0..queue.entries.size {
     entry = queue.entries[index]
-    id = @new_groups.find_or_insert(queue, entry)
+    id = @new_groups.find_or_insert(queue, entry, place => job.recall(:after, place))
     _ = @new_groups.all[id].members.add(entry.place, 0)
     queue.entries[index].target = Target { kind: :changed, shard: @index, id }
   }
@@ -40,14 +48,14 @@ pub simd fn Shard.add_arrivals(edit self, edit queue: Queue) {
 // Counts reports by their signatures under the rules in use, and by their targets. Those whose
 // signatures change have been through `add_arrivals`. The target of one that keeps its signature
 // only has a kind, and `finish` counts it there.
-pub simd fn Shard.add(edit self, queue: Queue) {
+pub simd fn Shard.add(edit self, queue: Queue, job: Job) {
   @groups.prefetch(queue, edit @likely)
   for index, entry in queue.entries {
-    id = @groups.find_or_insert(queue, entry)
+    id = @groups.find_or_insert(queue, entry, place => job.recall(:before, place))
     edit group = @groups.all[id]
     first = group.members.first
     if not is_same_flow(group.target, entry.target) {
-      @add_to_other_flow(id, queue, index)
+      @add_to_other_flow(id, queue, index, job)
     } else if group.members.add(entry.place, @max_examples) {
       @keep_example(Flow { source: id, target: group.target }, first, queue, index)
     }
@@ -59,9 +67,9 @@ inline fn is_same_flow(known: Target, next: Target) -> Bool {
 }
 
 // Adds a report to a group that has no target yet, or that splits.
-fn Shard.add_to_other_flow(edit self, id: GroupId, queue: Queue, index: Size) {
+fn Shard.add_to_other_flow(edit self, id: GroupId, queue: Queue, index: Size, job: Job) {
   entry = queue.entries[index]
-  flow = Flow { source: id, target: @full_target(queue, entry) }
+  flow = Flow { source: id, target: @full_target(queue, entry, job) }
   edit group = @groups.all[id]
   if group.members.count == 0 {
     group.target = flow.target
@@ -82,9 +90,10 @@ fn Shard.add_to_other_flow(edit self, id: GroupId, queue: Queue, index: Size) {
 }
 
 // The same signature has the same hash, so a report that keeps it stays in this shard.
-fn Shard.full_target(edit self, queue: Queue, entry: Entry) -> Target {
+fn Shard.full_target(edit self, queue: Queue, entry: Entry, job: Job) -> Target {
   if entry.target.kind is not :kept { return entry.target }
-  Target { kind: :kept, shard: @index, id: @new_groups.find_or_insert(queue, entry) }
+  id = @new_groups.find_or_insert(queue, entry, place => job.recall(:after, place))
+  Target { kind: :kept, shard: @index, id }
 }
 
 // `first` was the flow's first report, until this one came.

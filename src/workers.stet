@@ -1,32 +1,12 @@
 // Turns lines into signatures, and hands those to the shards.
-import cores
 import ./flows { Kind, Target }
+import ./jobs { Job, Settings }
 import ./lines { Place }
 import ./queues { Entry, Hasher, Queue }
-import ./rules { Rules }
 import ./scanner
 import ./shards { Shard }
-import ./squeezer { Signatures, Span, Squeezer }
+import ./squeezer { Signatures, Span }
 import ./strips { Cursor, Strip }
-
-pub data Settings {
-  squeezer: Squeezer,
-  new_squeezer: Squeezer?,  // A preview has one.
-  hasher: Hasher,
-  max_examples: Size,
-  shard_count: Int where 1 <= it <= 256,
-  queue_size: Size = 256,  // A queue waits for this many reports.
-}
-
-pub fn Settings.new(rules: Rules, new_rules: Rules?, max_examples: Size) -> Settings {
-  Settings {
-    squeezer: Squeezer(rules),
-    new_squeezer: new_rules.map(each => Squeezer(each)),
-    hasher: Hasher(u64(Random.below(Int.max_value()))),
-    max_examples,
-    shard_count: min(2 * cores.count(), 256),
-  }
-}
 
 // Holds the shards and the workers that no core is using. A core takes one, uses it without a lock
 // and puts it back. So one that's slow, as when a table grows, holds up no other.
@@ -34,13 +14,8 @@ pub unique type Depot { shards: List<Box<Shard>?>, workers: List<Box<Worker>> = 
 
 pub locked port Shelf = Depot { take_shard, put_shard, take_worker, put_worker }
 
-pub fn Depot.new(settings: Settings) -> Depot {
-  Depot {
-    shards: List.filled_by(
-      settings.shard_count,
-      index => Box.of(Shard(u8(index), settings.max_examples)),
-    ),
-  }
+pub fn Depot.new(job: Job) -> Depot {
+  Depot { shards: List.filled_by(job.settings.shard_count, index => Box.of(Shard(u8(index), job))) }
 }
 
 fn Depot.take_shard(edit self, index: Size) -> Box<Shard>? { @shards[index].take() }
@@ -77,25 +52,12 @@ pub fn with_worker<T, E>(settings: Settings, work: fn(edit Worker) -> T fails E)
   result
 }
 
-// Where some text came from. In a file, that's its offset.
-pub type Origin = file(Place) | stream
-
 // Adds the reports of `text`, as `scanner.read_strip` wants it, which follows `lines_before` lines.
-// Returns the number of its last line.
-pub fn Worker.add_lines(
-  edit self,
-  text: [u8],
-  lines_before: Int,
-  origin: Origin,
-  settings: Settings,
-) -> Int {
-  batch = Batch {
-    text,
-    origin,
-    hasher: settings.hasher,
-    keeps_text: origin is :stream and settings.max_examples > 0,
-  }
-
+// If it's from a file, it begins at `offset`. Returns the number of its last line.
+pub fn Worker.add_lines(edit self, text: [u8], lines_before: Int, offset: Place?, job: Job) -> Int {
+  settings = job.settings
+  keeps_text = offset is none and settings.max_examples > 0
+  batch = Batch { text, offset, hasher: settings.hasher, keeps_text }
   var cursor = Cursor { line: lines_before + 1 }
   while cursor.at < text.size - scanner.padding {
     scanner.read_strip(text, edit cursor, edit @strip)
@@ -107,14 +69,14 @@ pub fn Worker.add_lines(
       @queue_reports(batch)
     }
 
-    @deliver(settings.queue_size)
+    @deliver(settings.queue_size, job)
   }
 
   cursor.line - 1
 }
 
 // What it takes to queue the reports of one text.
-type Batch { text: [u8], origin: Origin, hasher: read Hasher, keeps_text: Bool }
+type Batch { text: [u8], offset: Place?, hasher: read Hasher, keeps_text: Bool }
 
 inline fn Batch.entry(
   self,
@@ -128,7 +90,7 @@ inline fn Batch.entry(
     hash: @hasher.hash(signatures.frames.slots, start, end - start),
     size: u32(end - start),
     start,
-    place: if @origin is :file(offset) { offset + cursor.at } else { cursor.line },
+    place: if @offset is some(offset) { offset + cursor.at } else { cursor.line },
     target: Target { kind },
   }
 }
@@ -181,11 +143,11 @@ simd fn Worker.queue_flows(edit self, batch: Batch) {
 }
 
 // Empties each queue that has at least `size` reports, unless another core has its shard.
-fn Worker.deliver(edit self, size: Size) {
+fn Worker.deliver(edit self, size: Size, job: Job) {
   for index in 0..@queues.size {
     if @queues[index].arrivals.entries.size < size { continue }
     var shard = Shelf.take_shard(index) else continue
-    shard.add_arrivals(edit @queues[index].arrivals)
+    shard.add_arrivals(edit @queues[index].arrivals, job)
     Shelf.put_shard(index, shard)
     @forward_departures(index)
   }
@@ -193,7 +155,7 @@ fn Worker.deliver(edit self, size: Size) {
   for index, edit queues in @queues {
     if queues.reports.entries.size < size { continue }
     var shard = Shelf.take_shard(index) else continue
-    shard.add(queues.reports)
+    shard.add(queues.reports, job)
     Shelf.put_shard(index, shard)
     queues.reports.clear()
   }
@@ -216,13 +178,13 @@ simd fn Worker.forward_departures(edit self, from: Size) {
 }
 
 // Call this once every core has stopped. It delivers the reports that are still in queues.
-pub fn finish(settings: Settings) -> List<Shard> {
+pub fn finish(job: Job) -> List<Shard> {
   loop {
     var worker = Shelf.take_worker() else break
-    worker.deliver(1)
+    worker.deliver(1, job)
   }
 
-  var shards = List.filled_by(settings.shard_count, index => {
+  var shards = List.filled_by(job.settings.shard_count, index => {
     boxed = Shelf.take_shard(index) else panic("every shard has been put back")
     take boxed.value
   })

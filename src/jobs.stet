@@ -1,0 +1,51 @@
+// What every core needs to know in order to count reports.
+import cores
+import ./files { ReportFile }
+import ./flows { Side }
+import ./lines { Place }
+import ./queues { Hasher }
+import ./reports { BadLine, Frame }
+import ./rules { Rules }
+import ./scanner
+import ./squeezer { Signatures, Squeezer }
+import ./strips { Cursor, Strip }
+
+pub data Settings {
+  squeezer: Squeezer,
+  new_squeezer: Squeezer?,  // A preview has one.
+  hasher: Hasher,
+  max_examples: Size,
+  shard_count: Int where 1 <= it <= 256,
+  queue_size: Size = 256,     // A queue waits for this many reports.
+  trial_groups: Size = 1024,  // A table stores at least this many signatures.
+}
+
+pub fn Settings.new(rules: Rules, new_rules: Rules?, max_examples: Size) -> Settings {
+  Settings {
+    squeezer: Squeezer(rules),
+    new_squeezer: new_rules.map(each => Squeezer(each)),
+    hasher: Hasher(u64(Random.below(Int.max_value()))),
+    max_examples,
+    shard_count: min(2 * cores.count(), 256),
+  }
+}
+
+// `file` is none if the input is a stream, which can't be read again.
+pub data Job { settings: Settings, file: ReportFile? }
+
+// Works out a report's signature again, from its line.
+pub fn Job.recall(self, side: Side, place: Place) -> List<Frame> {
+  file = @file else panic("the signatures of a stream are all stored")
+  var text = List<u8>(), cursor = Cursor {}, strip = Strip {}, signatures = Signatures()
+  size = file.read_lines(place, place + 1, edit text)
+  scanner.read_strip(text[..size + scanner.padding], edit cursor, edit strip) catch BadLine(_) {}
+  if strip.reports.is_empty() { fail file.file.error(:changed) }
+
+  if side is :after and @settings.new_squeezer is some(new_squeezer) {
+    new_squeezer.squeeze(strip, edit signatures)
+  } else {
+    @settings.squeezer.squeeze(strip, edit signatures)
+  }
+
+  copy signatures.get(0)
+}
