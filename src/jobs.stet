@@ -10,9 +10,13 @@ import ./scanner
 import ./squeezer { Signatures, Squeezer }
 import ./strips { Cursor, Strip }
 
+// Squeezes by what both of a preview's sets of rules have in common.
+pub data CommonSqueezer { squeezer: Squeezer, marker: Frame? }
+
 pub data Settings {
   squeezer: Squeezer,
   new_squeezer: Squeezer?,  // A preview has one.
+  common: CommonSqueezer?,
   hasher: Hasher,
   max_examples: Size,
   shard_count: Int where 1 <= it <= 256,
@@ -20,10 +24,15 @@ pub data Settings {
   trial_groups: Size = 1024,  // A table stores at least this many signatures.
 }
 
-pub fn Settings.new(rules: Rules, new_rules: Rules?, max_examples: Size) -> Settings {
+pub fn Settings.new(old_rules: Rules, new_rules: Rules?, max_examples: Size) -> Settings {
+  common = if new_rules is some(other) { rules.common(old_rules, other) } else { none }
   Settings {
-    squeezer: Squeezer(rules),
+    squeezer: Squeezer(old_rules),
     new_squeezer: new_rules.map(each => Squeezer(each)),
+    common: common.map(each => CommonSqueezer {
+      squeezer: Squeezer(each.rules),
+      marker: each.marker,
+    }),
     hasher: Hasher(u64(Random.below(Int.max_value()))),
     max_examples,
     shard_count: min(2 * cores.count(), 256),

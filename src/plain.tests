@@ -62,3 +62,20 @@ test "an emptied stack shares its group only with its exact copies" (rule_set: m
     expect stacks.size == 1 or not has_emptied
   }
 }
+
+test "a signature under the common rules is the one under both, unless it has the marker" (
+  old_set: model.RuleSet,
+  added: model.RuleList,
+  seed: u64,
+) {
+  var rng = random.new(seed)
+  new_set = model.RuleSet { ..old_set, rules: (old_set.rules.last_items(5) + added).first_items(6) }
+  (old_rules, new_rules) = (parse(old_set.file_text()), parse(new_set.file_text()))
+  both = rules.common(old_rules, new_rules) else panic("they fold the same cycles")
+  for _ in 0..20 {
+    stack = model.recursive_stack(edit rng, 0).first_items(rng.below(12)).list()
+    signature = squeeze(stack, both.rules)
+    if both.marker is some(marker) and signature.has(marker) { continue }
+    expect signature == squeeze(stack, old_rules) and signature == squeeze(stack, new_rules)
+  }
+}

@@ -36,8 +36,34 @@ pub type Rules {
 type BadRule { problem: Text }
 
 pub fn Rules.treat(self, frame: Frame) -> Treatment {
-  span = @spans[@starts.partition_point(start => start <= frame) - 1]
+  span = @span_of(frame)
   Treatment { name: span.alias else frame, fate: span.fate }
+}
+
+fn Rules.span_of(self, frame: Frame) -> Span {
+  @spans[@starts.partition_point(start => start <= frame) - 1]
+}
+
+// What two sets of rules have in common. Every function that they treat differently is renamed to
+// `marker`, and neither ignoring nor folding makes that vanish. So a signature under these rules
+// that doesn't have it is the signature under both.
+pub data Common { rules: Rules, marker: Frame? }
+
+// Returns none if they differ in how they fold cycles, which can change any signature.
+pub fn common(a: Rules, b: Rules) -> Common? {
+  if a.cycle_limit != b.cycle_limit { return none }
+
+  var starts = a.starts + b.starts, marker: Frame? = none
+  starts.sort()
+  starts.dedup()
+  spans = starts.map(start => {
+    (in_a, in_b) = (a.span_of(start), b.span_of(start))
+    if in_a == in_b or (in_a.fate is :ignored and in_b.fate is :ignored) { return in_a }
+    marker = marker else start
+    Span { alias: marker, fate: :ordinary }
+  })
+
+  Common { rules: Rules { starts, spans, cycle_limit: a.cycle_limit }, marker }
 }
 
 // Returns the first number after the span, which for the last one is 2^32.

@@ -40,3 +40,17 @@ test problem_in {
   "cycles 1 2"         => "1: cycles takes one length from 0 to 8"
   "cycles 1\ncycles 1" => "2: cycles is set twice"
 }
+
+test "the common rules mark only the functions that a change is about" {
+  old_rules = parse("ignore 10-19\nsame 1 2\nretain 3")
+  both = common(old_rules, parse("ignore 10-20\nsame 1 2\nretain 4")) else panic("they fold alike")
+  expect both.marker == 3
+  for frame in 0..30 {
+    marked = Treatment { name: 3, fate: :ordinary }
+    expected = if frame is 3 | 4 | 20 { marked } else { old_rules.treat(u32(frame)) }
+    expect both.rules.treat(u32(frame)) == expected
+  }
+
+  expect common(old_rules, old_rules) is some(same) and same.marker is none
+  expect common(parse("cycles 2"), parse("cycles 3")) is none
+}

@@ -34,6 +34,22 @@ pub inline fn Signatures.get(self, index: Size) -> [Frame] {
   @frames.slots[@spans[index].start..@spans[index].end]
 }
 
+pub inline fn Signatures.has(self, index: Size, name: Frame) -> Bool {
+  Span { start, end } = @spans[index]
+  var at = start
+  loop {
+    var found: u64 = 0
+    for step in 0..3 {
+      row = load(@frames.slots, at + step * width)
+      found |= u64(mask_of(k => row[k] == name)) << (step * width)
+    }
+
+    first = at + found.trailing_zeros()
+    at += 3 * width
+    if (found != 0) | (at >= end) { return (found != 0) & (first < end) }
+  }
+}
+
 pub fn Squeezer.squeeze(self, strip: Strip, edit out: Signatures) {
   out.remove_ignored(strip, @lookup)
   cycles.mark_suspects(out.frames, edit out.suspects)

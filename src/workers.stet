@@ -3,6 +3,7 @@ import ./flows { Kind, Target }
 import ./jobs { Job, Settings }
 import ./lines { Place }
 import ./queues { Entry, Hasher, Queue }
+import ./reports { Frame }
 import ./scanner
 import ./shards { Shard }
 import ./squeezer { Signatures, Span }
@@ -36,6 +37,8 @@ pub unique type Worker {
   queues: List<Queues>,
   pub spare_text: List<u8> = [],
   strip: Strip = Strip {},
+  marked: Strip = Strip {},  // In a preview, the reports that have to be squeezed by both rules.
+  do_most_change: Bool = false,  // If so, squeezing by the common rules first would be wasted.
   signatures: Signatures = Signatures(),
   new_signatures: Signatures = Signatures(),
 }
@@ -61,18 +64,37 @@ pub fn Worker.add_lines(edit self, text: [u8], lines_before: Int, offset: Place?
   var cursor = Cursor { line: lines_before + 1 }
   while cursor.at < text.size - scanner.padding {
     scanner.read_strip(text, edit cursor, edit @strip)
-    settings.squeezer.squeeze(@strip, edit @signatures)
-    if settings.new_squeezer is some(new_squeezer) {
-      new_squeezer.squeeze(@strip, edit @new_signatures)
-      @queue_flows(batch)
-    } else {
+    if settings.new_squeezer is none {
+      settings.squeezer.squeeze(@strip, edit @signatures)
       @queue_reports(batch)
+    } else if settings.common is some(common) and not @do_most_change {
+      common.squeezer.squeeze(@strip, edit @signatures)
+      @do_most_change = 2 * @queue_unmarked(batch, common.marker) < @strip.reports.size
+      if @marked.is_full() { @queue_marked(batch, settings) }
+    } else {
+      @do_most_change = 2 * @squeeze_twice(batch, settings) < @strip.reports.size
     }
 
     @deliver(settings.queue_size, job)
   }
 
+  if not @marked.reports.is_empty() { @queue_marked(batch, settings) }
   cursor.line - 1
+}
+
+fn Worker.queue_marked(edit self, batch: Batch, settings: Settings) {
+  swap(edit @strip, edit @marked)
+  _ = @squeeze_twice(batch, settings)
+  swap(edit @strip, edit @marked)
+  @marked.clear()
+}
+
+// Queues the strip's reports, and returns how many keep their signatures.
+fn Worker.squeeze_twice(edit self, batch: Batch, settings: Settings) -> Size {
+  new_squeezer = settings.new_squeezer else panic("this is a preview")
+  settings.squeezer.squeeze(@strip, edit @signatures)
+  new_squeezer.squeeze(@strip, edit @new_signatures)
+  @queue_flows(batch)
 }
 
 // What it takes to queue the reports of one text.
@@ -111,35 +133,48 @@ inline fn shard_of(entry: Entry, shard_count: Size) -> Size {
   (Int(entry.hash) * shard_count) >> 32
 }
 
-simd fn Worker.queue_reports(edit self, batch: Batch) {
-  for index, report in @strip.reports {
-    entry = batch.entry(@signatures, index, report.cursor, :nowhere)
-    batch.push(
-      edit @queues[shard_of(entry, @queues.size)].reports,
-      @signatures,
-      entry,
-      report.cursor,
-    )
-  }
+inline fn Worker.queue_report(edit self, batch: Batch, index: Size, kind: Kind) {
+  cursor = @strip.reports[index].cursor
+  entry = batch.entry(@signatures, index, cursor, kind)
+  batch.push(edit @queues[shard_of(entry, @queues.size)].reports, @signatures, entry, cursor)
 }
 
-simd fn Worker.queue_flows(edit self, batch: Batch) {
-  for index, report in @strip.reports {
-    entry = batch.entry(@signatures, index, report.cursor, :kept)
+simd fn Worker.queue_reports(edit self, batch: Batch) {
+  for index in 0..@strip.reports.size { @queue_report(batch, index, :nowhere) }
+}
+
+simd fn Worker.queue_flows(edit self, batch: Batch) -> Size {
+  var kept_count: Size = 0
+  for index in 0..@strip.reports.size {
     if @signatures.get(index) == @new_signatures.get(index) {
-      batch.push(
-        edit @queues[shard_of(entry, @queues.size)].reports,
-        @signatures,
-        entry,
-        report.cursor,
-      )
+      @queue_report(batch, index, :kept)
+      kept_count += 1
+      continue
+    }
+
+    cursor = @strip.reports[index].cursor
+    arrival = batch.entry(@new_signatures, index, cursor, :changed)
+    departure = batch.entry(@signatures, index, cursor, :changed)
+    edit queues = @queues[shard_of(arrival, @queues.size)]
+    queues.arrivals.push(@new_signatures.frames.slots, arrival)
+    batch.push(edit queues.departures, @signatures, departure, cursor)
+  }
+
+  kept_count
+}
+
+// Queues the reports whose signatures don't have the marker, and returns how many that was.
+simd fn Worker.queue_unmarked(edit self, batch: Batch, marker: Frame?) -> Size {
+  marked_before = @marked.reports.size
+  for index in 0..@strip.reports.size {
+    if marker is some(name) and @signatures.has(index, name) {
+      @marked.add(@strip.stack(index), @strip.reports[index].cursor)
     } else {
-      arrival = batch.entry(@new_signatures, index, report.cursor, :changed)
-      edit queues = @queues[shard_of(arrival, @queues.size)]
-      queues.arrivals.push(@new_signatures.frames.slots, arrival)
-      batch.push(edit queues.departures, @signatures, entry, report.cursor)
+      @queue_report(batch, index, :kept)
     }
   }
+
+  @strip.reports.size - (@marked.reports.size - marked_before)
 }
 
 // Empties each queue that has at least `size` reports, unless another core has its shard.
