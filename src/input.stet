@@ -12,6 +12,9 @@ import ./scanner
 import ./shards { Shard }
 import ./workers { Depot, Shelf, Worker }
 
+// For a smaller file, huge pages would cost more to clear than they save.
+const huge_page_bytes = 64 << 20
+
 type Stream { reader: io.Reader, lines: streams.LineReader, line_count: Int = 0 }
 
 // Some whole lines, as `scanner.read_strip` wants them.
@@ -69,6 +72,7 @@ pub fn tally(take input: Input, take settings: Settings) -> Tally {
     }
   }
 
+  if file is some(large) and large.size >= huge_page_bytes { cores.use_huge_pages() }
   job = Job { settings, file }
   with Shelf = Depot(job) {
     if take stream is some(source) { add_stream(source, job) }
