@@ -4,7 +4,8 @@
 // group has an allocation of its own. Where hardly any group gets a second report, the signatures
 // would fill most of the memory and never be read. So if the input can be read again, a table stops
 // storing them, and *recalls* one from the group's first report when it meets the same hash.
-import ./flows { GroupId, Target }
+import ./buckets { Buckets }
+import ./flows { GroupId }
 import ./lines { Place }
 import ./queues { Entry, Queue }
 import ./ranking { Standing }
@@ -33,32 +34,26 @@ pub fn Members.absorb(edit self, other: Members) {
   @first = min(@first, other.first)
 }
 
-// The signature's size is at `key` in the table's frames, and the signature follows it. `key` is
-// `not_stored` if it has to be recalled.
-pub data Group { members: Members, key: Size, target: Target = Target {} }
+// `key` says where the signature is stored, or is `not_stored` if it has to be recalled. A group
+// takes 32 bytes, so it never lies across two cache lines.
+pub data Group { members: Members, key: Size }
 
 const not_stored = 0
 
 // Recalling a signature takes about as long as storing this many.
 const recall_cost = 32
 
-// It repeats the hash, so that a search seldom reads the wrong group. `number` is the id plus one,
-// or 0 in a slot that's free.
-type Slot { hash: u32, number: u32 }
-
-const free_slot = Slot { hash: 0, number: 0 }
+const reports_per_pass = 128
 
 pub type Groups {
-  slots: List<Slot>,  // Open addressing. The size is a power of two, and a quarter are free.
+  buckets: Buckets = Buckets(),
   pub all: List<Group> = [],
-  frames: List<Frame>,  // It begins with a spare row, so that a row can end at any signature's end.
-  trial_size: Size?,  // It stores the signatures of this many groups, or with none, of all.
+  signatures: Store = Store {},
+  trial_size: Size?,         // It stores the signatures of this many groups, or with none, of all.
   repeated_count: Size = 0,  // About how many groups have had a second report.
 }
 
-pub fn Groups.new(trial_size: Size?) -> Groups {
-  Groups { trial_size, slots: List.filled(16, free_slot), frames: List.filled(width, 0) }
-}
+pub fn Groups.new(trial_size: Size?) -> Groups { Groups { trial_size } }
 
 pub fn Groups.signature<E>(
   self,
@@ -66,65 +61,84 @@ pub fn Groups.signature<E>(
   recall: fn(Place) -> List<Frame> fails E,
 ) -> List<Frame> fails E {
   key = @all[id].key
-  if key == not_stored { return recall(@all[id].members.first) }
-  copy @frames[key + 1..key + 1 + @frames[key]]
+  if key == not_stored { recall(@all[id].members.first) } else { copy @signatures.get(key) }
 }
 
-// Fetches into the cache what finding the queue's groups will read. Each loop asks for what the
-// next one needs, so that many fetches are under way at once. `likely` is only there to be reused.
-pub fn Groups.prefetch(self, queue: Queue, edit likely: List<u32>) {
-  last = @slots.size - 1
-  for entry in queue.entries { @slots.prefetch(Int(entry.hash) & last) }
+// Sets `known` to the group of each report of the queue, or to none where that takes more than a
+// quick look. Nearly all that it reads is in main memory or another core's cache. So each step is a
+// short loop of its own, which keeps many fetches under way at once.
+pub simd fn Groups.find_known(self, queue: Queue, edit known: List<GroupId?>) {
+  entries = queue.entries
+  known.clear()
+  known.grow_to(entries.size, none)
+  if @all.is_empty() { return }
 
-  likely.clear()
-  for entry in queue.entries {
-    number = @slots[@next_slot(entry.hash, Int(entry.hash))].number
-    @all.prefetch(Int(number) - 1)
-    likely.push(number)
+  var guesses = [u32(0); reports_per_pass], keys = [0; reports_per_pass]
+  for first in 0..entries.size by reports_per_pass {
+    part = entries[first..].first_items(reports_per_pass)
+    for entry in part { @buckets.prefetch(entry.hash) }
+    for at, entry in part { guesses[at] = @buckets.guess(entry.hash) }
+    for at in 0..part.size { keys[at] = @all[guesses[at]].key }
+    for at, entry in part { @signatures.prefetch(keys[at], entry.size) }
+    for at, entry in part {
+      if @signatures.matches(keys[at], queue, entry) { known[first + at] = guesses[at] }
+    }
   }
-
-  for at, entry in queue.entries {
-    if likely[at] == 0 { continue }
-    key = @all[likely[at] - 1].key
-    for line in 0..3 { @frames.prefetch(key + min(line * width, Int(entry.size))) }
-    @frames.prefetch(key + entry.size)
-  }
 }
 
-// Returns the first slot from `from` on that's free or has this hash.
-inline fn Groups.next_slot(self, hash: u32, from: Size) -> Size {
-  last = @slots.size - 1
-  var at = from & last
-  while (@slots[at].number != 0) & (@slots[at].hash != hash) { at = (at + 1) & last }
-  at
-}
-
-// A new group has no members yet.
+// `known` is what `find_known` said of the report, or none. A new group has no members yet.
 pub inline fn Groups.find_or_insert<E>(
   edit self,
+  known: GroupId?,
   queue: Queue,
   entry: Entry,
   recall: fn(Place) -> List<Frame> fails E,
 ) -> GroupId fails E {
-  var at = @next_slot(entry.hash, Int(entry.hash))
-  while @slots[at].number != 0 {
-    id = @slots[at].number - 1
-    if @all[id].key == not_stored { @all[id].key = @store(recall(@all[id].members.first)) }
-    if @has_signature(@all[id].key, queue, entry) {
-      @repeated_count += Int(@all[id].members.count == 1)
-      return id
-    }
+  id = known
+    else @buckets.find(entry.hash, id => {
+      edit group = @all[id]
+      if group.key == not_stored { group.key = @signatures.add(recall(group.members.first)) }
+      @signatures.get(group.key) == queue.signature(entry)
+    })
+    else return @insert(queue, entry)
 
-    at = @next_slot(entry.hash, at + 1)
-  }
+  @repeated_count += Int(@all[id].members.count == 1)
+  id
+}
 
-  @insert(at, queue, entry)
+inline fn Groups.insert(edit self, queue: Queue, entry: Entry) -> GroupId {
+  key = if @is_worth_storing() { @signatures.add(queue.signature(entry)) } else { not_stored }
+  @all.push(Group { members: Members(entry.place), key })
+  @buckets.add(entry.hash)
+}
+
+inline fn Groups.is_worth_storing(self) -> Bool {
+  trial_size = @trial_size else return true
+  @all.size < trial_size or @all.size < recall_cost * @repeated_count
+}
+
+// Signatures, end to end. Each has its size at its *key*, and its frames after that. A spare row
+// comes first, so that a row can end wherever a signature does.
+type Store { frames: List<Frame> = List.filled(width, 0) }
+
+inline fn Store.get(self, key: Size) -> [Frame] { @frames[key + 1..key + 1 + @frames[key]] }
+
+fn Store.add(edit self, signature: [Frame]) -> Size {
+  key = @frames.size
+  @frames.push(u32(signature.size))
+  @frames.extend(signature)
+  key
+}
+
+// Covers a signature of up to three rows. The processor fetches a longer one by itself.
+inline fn Store.prefetch(self, key: Size, size: Size) {
+  for line in 0..4 { @frames.prefetch(key + min(line * width, size)) }
 }
 
 // Compares by rows that end inside the signature, so it reads nothing that wasn't prefetched.
-inline fn Groups.has_signature(self, key: Size, queue: Queue, entry: Entry) -> Bool {
+inline fn Store.matches(self, key: Size, queue: Queue, entry: Entry) -> Bool {
   size = Int(entry.size)
-  if @frames[key] != size { return false }
+  if (key == not_stored) | (@frames[key] != size) { return false }
 
   ours = @frames[key + 1 - width..key + 1 + size]
   theirs = queue.frames.slots[entry.start - width..entry.start + size]
@@ -140,39 +154,4 @@ inline fn Groups.has_signature(self, key: Size, queue: Queue, entry: Entry) -> B
 inline fn differences_at(ours: [Frame], theirs: [Frame], at: Size) -> rows.Mask {
   (a, b) = (load(ours, at), load(theirs, at))
   mask_of(k => a[k] != b[k])
-}
-
-fn Groups.insert(edit self, slot: Size, queue: Queue, entry: Entry) -> GroupId {
-  number = u32.of(@all.size + 1) else panic("there are more groups than a GroupId can number")
-  @slots[slot] = Slot { hash: entry.hash, number }
-  key = if @is_worth_storing() { @store(queue.signature(entry)) } else { not_stored }
-  @all.push(Group { members: Members(entry.place), key })
-  if 4 * @all.size > 3 * @slots.size { @slots = doubled(@slots) }
-  number - 1
-}
-
-fn Groups.is_worth_storing(self) -> Bool {
-  trial_size = @trial_size else return true
-  @all.size < trial_size or @all.size < recall_cost * @repeated_count
-}
-
-// Returns the signature's key.
-fn Groups.store(edit self, signature: [Frame]) -> Size {
-  key = @frames.size
-  @frames.push(u32(signature.size))
-  @frames.extend(signature)
-  key
-}
-
-fn doubled(slots: [Slot]) -> List<Slot> {
-  var wider = List.filled(2 * slots.size, free_slot)
-  last = wider.size - 1
-  for slot in slots {
-    if slot.number == 0 { continue }
-    var at = Int(slot.hash) & last
-    while wider[at].number != 0 { at = (at + 1) & last }
-    wider[at] = slot
-  }
-
-  wider
 }

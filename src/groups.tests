@@ -14,12 +14,14 @@ fn queue_of(signatures: [List<Frame>], hash: fn(Int) -> u32) -> Queue {
 
 // Each signature is given twice, and has a different one before it the second time.
 fn expect_kept_apart(signatures: [List<Frame>]) {
-  var groups = Groups(each(none, some(0), some(20))), likely = List<u32>()
+  var groups = Groups(each(none, some(0), some(20))), known = List<GroupId?>()
   reports = signatures + signatures.reversed()
   queue = queue_of(reports, _ => u32.max_value())
-  groups.prefetch(queue, edit likely)
-  ids = queue.entries.map(entry => Int(groups.find_or_insert(queue, entry, at => reports[at])))
-  groups.prefetch(queue, edit likely)
+  ids = queue.entries.map(
+    entry => Int(groups.find_or_insert(none, queue, entry, at => reports[at]))
+  )
+  groups.find_known(queue, edit known)
+  for at, id in known { expect id is none or id == u32(ids[at]) }
 
   expected = List.filled_by(signatures.size, id => id)
   expect ids == expected + expected.reversed()
@@ -28,12 +30,22 @@ fn expect_kept_apart(signatures: [List<Frame>]) {
   }
 }
 
+test "a quick look finds a signature of any size, and none that differs from it in one frame" {
+  size = each(0, 1, 15, 16, 17, 32, 33, 48, 49, 64, 65)
+  signatures = List.filled_by(size + 1, odd => List.filled_by(size, at => u32(Int(at == odd))))
+  queue = queue_of(signatures + [List.filled(size + 1, u32(0))], _ => 5)
+  var groups = Groups(none), known = List<GroupId?>()
+  _ = groups.find_or_insert(none, queue, queue.entries[size], _ => panic("it's stored"))
+  groups.find_known(queue, edit known)
+  expect known == List.filled_by(size + 2, at => if at == size { some(u32(0)) } else { none })
+}
+
 test "signatures are only stored while enough of them come again" {
   var groups = Groups(4), recalled = List<Place>()
   frames = List.filled_by(40, at => u32(at)) + [38, 39, 40, 40]
   queue = queue_of(frames.map(frame => [frame]), at => frames[at])
   for entry in queue.entries {
-    id = groups.find_or_insert(queue, entry, at => {
+    id = groups.find_or_insert(none, queue, entry, at => {
       recalled.push(at)
       [frames[at]]
     })

@@ -15,14 +15,16 @@ pub unique type Shard {
   pub readonly groups: Groups,
   pub readonly new_groups: Groups,
 
-  // Most groups are one flow, and hold its target themselves. These are the flows of the others.
+  targets: List<Target> = [],  // In a preview, there's one for each of `groups`.
+
+  // Most groups are one flow. These are the flows of the others.
   split_flows: Map<Flow, Members> = Map(),
 
   // These may also hold reports that turned out not to be among their flow's first few.
   later_examples: List<LaterExample> = [],
   pub readonly lines: Lines = Lines(),
 
-  likely: List<u32> = [],  // This is only here to be reused.
+  known: List<GroupId?> = [],  // This is only here to be reused.
 }
 
 pub fn Shard.new(index: u8, job: Job) -> Shard {
@@ -36,10 +38,10 @@ pub inline fn Shard.groups_of(self, side: Side) -> read Groups {
 
 // Counts reports by their new signatures, and sets each one's target.
 pub simd fn Shard.add_arrivals(edit self, edit queue: Queue, job: Job) {
-  @new_groups.prefetch(queue, edit @likely)
+  @new_groups.find_known(queue, edit @known)
   for index in 0..queue.entries.size {
     entry = queue.entries[index]
-    id = @new_groups.find_or_insert(queue, entry, place => job.recall(:after, place))
+    id = @new_groups.find_or_insert(@known[index], queue, entry, at => job.recall(:after, at))
     _ = @new_groups.all[id].members.add(entry.place, 0)
     queue.entries[index].target = Target { kind: :changed, shard: @index, id }
   }
@@ -49,41 +51,46 @@ pub simd fn Shard.add_arrivals(edit self, edit queue: Queue, job: Job) {
 // signatures change have been through `add_arrivals`. The target of one that keeps its signature
 // only has a kind, and `finish` counts it there.
 pub simd fn Shard.add(edit self, queue: Queue, job: Job) {
-  @groups.prefetch(queue, edit @likely)
+  @groups.find_known(queue, edit @known)
+  if not @targets.is_empty() {
+    for id in @known { @targets.prefetch(id else 0) }
+  }
+
   for index, entry in queue.entries {
-    id = @groups.find_or_insert(queue, entry, place => job.recall(:before, place))
-    edit group = @groups.all[id]
-    first = group.members.first
-    if not is_same_flow(group.target, entry.target) {
-      @add_to_other_flow(id, queue, index, job)
-    } else if group.members.add(entry.place, @max_examples) {
-      @keep_example(Flow { source: id, target: group.target }, first, queue, index)
+    id = @groups.find_or_insert(@known[index], queue, entry, at => job.recall(:before, at))
+    if entry.target.kind is not :nowhere and id == @targets.size {
+      @targets.push(@full_target(queue, entry, job))
+    }
+
+    edit members = @groups.all[id].members
+    first = members.first
+    target = target_of(@targets, id)
+    if not is_same_flow(target, entry.target) {
+      @add_to_split(id, queue, index, job)
+    } else if members.add(entry.place, @max_examples) {
+      @keep_example(Flow { source: id, target }, first, queue, index)
     }
   }
+}
+
+inline fn target_of(targets: [Target], id: GroupId) -> Target {
+  if targets.is_empty() { Target {} } else { targets[id] }
 }
 
 inline fn is_same_flow(known: Target, next: Target) -> Bool {
   known.kind == next.kind and (next.kind is not :changed or known == next)
 }
 
-// Adds a report to a group that has no target yet, or that splits.
-fn Shard.add_to_other_flow(edit self, id: GroupId, queue: Queue, index: Size, job: Job) {
+// Adds a report to a group that has another flow than the report's.
+fn Shard.add_to_split(edit self, id: GroupId, queue: Queue, index: Size, job: Job) {
+  if @targets[id].kind is not :several {
+    @split_flows[Flow { source: id, target: @targets[id] }] = @groups.all[id].members
+    @targets[id] = Target { kind: :several }
+  }
+
   entry = queue.entries[index]
+  _ = @groups.all[id].members.add(entry.place, 0)
   flow = Flow { source: id, target: @full_target(queue, entry, job) }
-  edit group = @groups.all[id]
-  if group.members.count == 0 {
-    group.target = flow.target
-    _ = group.members.add(entry.place, @max_examples)
-    @keep_example(flow, entry.place, queue, index)
-    return
-  }
-
-  if group.target.kind is not :several {
-    @split_flows[Flow { source: id, target: group.target }] = group.members
-    group.target = Target { kind: :several }
-  }
-
-  _ = group.members.add(entry.place, 0)
   edit members = @split_flows.get_or_insert(flow, Members(entry.place))
   first = members.first
   if members.add(entry.place, @max_examples) { @keep_example(flow, first, queue, index) }
@@ -92,7 +99,7 @@ fn Shard.add_to_other_flow(edit self, id: GroupId, queue: Queue, index: Size, jo
 // The same signature has the same hash, so a report that keeps it stays in this shard.
 fn Shard.full_target(edit self, queue: Queue, entry: Entry, job: Job) -> Target {
   if entry.target.kind is not :kept { return entry.target }
-  id = @new_groups.find_or_insert(queue, entry, place => job.recall(:after, place))
+  id = @new_groups.find_or_insert(none, queue, entry, at => job.recall(:after, at))
   Target { kind: :kept, shard: @index, id }
 }
 
@@ -108,24 +115,23 @@ inline fn Shard.keep_example(edit self, flow: Flow, first: Place, queue: Queue, 
 
 // Call this after the last report. It counts those that kept their signatures in their new groups.
 pub fn Shard.finish(edit self) {
-  if @new_groups.all.is_empty() { return }
-  for_each_flow(@groups, @split_flows, (flow, members) => {
-    if flow.target.kind is :kept { @new_groups.all[flow.target.id].members.absorb(members) }
+  if @targets.is_empty() { return }
+
+  var new_groups = @new_groups.all.take()
+  @for_each_flow((flow, members) => {
+    if flow.target.kind is :kept { new_groups[flow.target.id].members.absorb(members) }
   })
+
+  @new_groups.all = new_groups
 }
 
 pub inline fn Shard.for_each_flow(self, visit: fn(Flow, Members)) {
-  for_each_flow(@groups, @split_flows, visit)
-}
-
-inline fn for_each_flow(groups: Groups, split_flows: Map<Flow, Members>, visit: fn(Flow, Members)) {
-  for id, group in groups.all {
-    if group.target.kind is not :several {
-      visit(Flow { source: u32(id), target: group.target }, group.members)
-    }
+  for id, group in @groups.all {
+    target = target_of(@targets, u32(id))
+    if target.kind is not :several { visit(Flow { source: u32(id), target }, group.members) }
   }
 
-  for flow, members in split_flows { visit(flow, members) }
+  for flow, members in @split_flows { visit(flow, members) }
 }
 
 // Returns the places of the first few reports of each of these flows.
