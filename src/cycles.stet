@@ -30,15 +30,13 @@ inline fn suspects_in(before: Row, row: Row) -> Mask {
   previous = shifted(before, row, 1)
   pairs = pair_codes(previous, row)
   pairs_before = pair_codes(shifted(before, before, 1), before)
-  var least_difference = row_of(k => row[k] ^ previous[k])
+  var suspects = mask_of(k => row[k] == previous[k])
   for distance in 2..=longest_cycle {
     earlier = shifted(pairs_before, pairs, distance)
-    for k in 0..width {
-      least_difference[k] = min(least_difference[k], pairs[k] ^ earlier[k])
-    }
+    suspects |= mask_of(k => pairs[k] == earlier[k])
   }
 
-  mask_of(k => least_difference[k] == 0)
+  suspects
 }
 
 // Equal pairs have equal codes, and others seldom do.

@@ -6,7 +6,7 @@ import ./queues { Entry, Hasher, Queue }
 import ./reports { Frame }
 import ./scanner
 import ./shards { Shard }
-import ./squeezer { Signatures, Span }
+import ./squeezer { Signatures, Span, Squeezer }
 import ./strips { Cursor, Strip }
 
 // Holds the shards and the workers that no core is using. A core takes one, uses it without a lock
@@ -39,8 +39,8 @@ pub unique type Worker {
   strip: Strip = Strip {},
   marked: Strip = Strip {},  // In a preview, the reports that have to be squeezed by both rules.
   do_most_change: Bool = false,  // If so, squeezing by the common rules first would be wasted.
-  signatures: Signatures = Signatures(),
-  new_signatures: Signatures = Signatures(),
+  before: Squeezed = Squeezed {},
+  after: Squeezed = Squeezed {},
 }
 
 fn Worker.new(settings: Settings) -> Worker {
@@ -60,15 +60,15 @@ pub fn with_worker<T, E>(settings: Settings, work: fn(edit Worker) -> T fails E)
 pub fn Worker.add_lines(edit self, text: [u8], lines_before: Int, offset: Place?, job: Job) -> Int {
   settings = job.settings
   keeps_text = offset is none and settings.max_examples > 0
-  batch = Batch { text, offset, hasher: settings.hasher, keeps_text }
+  batch = Batch { text, offset, keeps_text }
   var cursor = Cursor { line: lines_before + 1 }
   while cursor.at < text.size - scanner.padding {
     scanner.read_strip(text, edit cursor, edit @strip)
     if settings.new_squeezer is none {
-      settings.squeezer.squeeze(@strip, edit @signatures)
+      @before.fill(@strip, settings.squeezer, settings.hasher)
       @queue_reports(batch)
     } else if settings.common is some(common) and not @do_most_change {
-      common.squeezer.squeeze(@strip, edit @signatures)
+      @before.fill(@strip, common.squeezer, settings.hasher)
       @do_most_change = 2 * @queue_unmarked(batch, common.marker) < @strip.reports.size
       if @marked.is_full() { @queue_marked(batch, settings) }
     } else {
@@ -92,24 +92,29 @@ fn Worker.queue_marked(edit self, batch: Batch, settings: Settings) {
 // Queues the strip's reports, and returns how many keep their signatures.
 fn Worker.squeeze_twice(edit self, batch: Batch, settings: Settings) -> Size {
   new_squeezer = settings.new_squeezer else panic("this is a preview")
-  settings.squeezer.squeeze(@strip, edit @signatures)
-  new_squeezer.squeeze(@strip, edit @new_signatures)
+  @before.fill(@strip, settings.squeezer, settings.hasher)
+  @after.fill(@strip, new_squeezer, settings.hasher)
   @queue_flows(batch)
 }
 
 // What it takes to queue the reports of one text.
-type Batch { text: [u8], offset: Place?, hasher: read Hasher, keeps_text: Bool }
+type Batch { text: [u8], offset: Place?, keeps_text: Bool }
 
-inline fn Batch.entry(
-  self,
-  signatures: Signatures,
-  index: Size,
-  cursor: Cursor,
-  kind: Kind,
-) -> Entry {
-  Span { start, end } = signatures.spans[index]
+// The signatures of a strip under one set of rules, and their hashes.
+type Squeezed { signatures: Signatures = Signatures(), hashes: List<u32> = [] }
+
+simd fn Squeezed.fill(edit self, strip: Strip, squeezer: Squeezer, hasher: Hasher) {
+  squeezer.squeeze(strip, edit @signatures)
+  @hashes.grow_to(@signatures.spans.size, 0)
+  for index, span in @signatures.spans {
+    @hashes[index] = hasher.hash(@signatures.frames.slots, span.start, span.end - span.start)
+  }
+}
+
+inline fn Batch.entry(self, squeezed: Squeezed, index: Size, cursor: Cursor, kind: Kind) -> Entry {
+  Span { start, end } = squeezed.signatures.spans[index]
   Entry {
-    hash: @hasher.hash(signatures.frames.slots, start, end - start),
+    hash: squeezed.hashes[index],
     size: u32(end - start),
     start,
     place: if @offset is some(offset) { offset + cursor.at } else { cursor.line },
@@ -135,8 +140,8 @@ inline fn shard_of(entry: Entry, shard_count: Size) -> Size {
 
 inline fn Worker.queue_report(edit self, batch: Batch, index: Size, kind: Kind) {
   cursor = @strip.reports[index].cursor
-  entry = batch.entry(@signatures, index, cursor, kind)
-  batch.push(edit @queues[shard_of(entry, @queues.size)].reports, @signatures, entry, cursor)
+  entry = batch.entry(@before, index, cursor, kind)
+  batch.push(edit @queues[shard_of(entry, @queues.size)].reports, @before.signatures, entry, cursor)
 }
 
 simd fn Worker.queue_reports(edit self, batch: Batch) {
@@ -146,18 +151,18 @@ simd fn Worker.queue_reports(edit self, batch: Batch) {
 simd fn Worker.queue_flows(edit self, batch: Batch) -> Size {
   var kept_count: Size = 0
   for index in 0..@strip.reports.size {
-    if @signatures.get(index) == @new_signatures.get(index) {
+    if @before.signatures.get(index) == @after.signatures.get(index) {
       @queue_report(batch, index, :kept)
       kept_count += 1
       continue
     }
 
     cursor = @strip.reports[index].cursor
-    arrival = batch.entry(@new_signatures, index, cursor, :changed)
-    departure = batch.entry(@signatures, index, cursor, :changed)
+    arrival = batch.entry(@after, index, cursor, :changed)
+    departure = batch.entry(@before, index, cursor, :changed)
     edit queues = @queues[shard_of(arrival, @queues.size)]
-    queues.arrivals.push(@new_signatures.frames.slots, arrival)
-    batch.push(edit queues.departures, @signatures, departure, cursor)
+    queues.arrivals.push(@after.signatures.frames.slots, arrival)
+    batch.push(edit queues.departures, @before.signatures, departure, cursor)
   }
 
   kept_count
@@ -167,7 +172,7 @@ simd fn Worker.queue_flows(edit self, batch: Batch) -> Size {
 simd fn Worker.queue_unmarked(edit self, batch: Batch, marker: Frame?) -> Size {
   marked_before = @marked.reports.size
   for index in 0..@strip.reports.size {
-    if marker is some(name) and @signatures.has(index, name) {
+    if marker is some(name) and @before.signatures.has(index, name) {
       @marked.add(@strip.stack(index), @strip.reports[index].cursor)
     } else {
       @queue_report(batch, index, :kept)
