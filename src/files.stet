@@ -8,7 +8,7 @@ import ./reports { byte_order_mark }
 import ./scanner
 
 // A read is about this long, so that the text is still in the cache when it's scanned.
-const read_bytes = 1 << 18
+const read_bytes = 1 << 17
 
 // How far to read ahead for the end of a line, at the first try.
 const line_bytes = 640

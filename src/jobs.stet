@@ -20,7 +20,7 @@ pub data Settings {
   hasher: Hasher,
   max_examples: Size,
   shard_count: Int where 1 <= it <= 256,
-  queue_size: Size = 256,     // A queue waits for this many reports.
+  queue_size: Size = 512,     // A queue waits for this many reports.
   trial_groups: Size = 1024,  // A table stores at least this many signatures.
 }
 

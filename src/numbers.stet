@@ -20,7 +20,9 @@ const head_weights: Row =
   row_of(pattern => [u32(0), 0x01, 0x010a, 0x01_0a64, 0][head_size(pattern)])
 
 const head_scales: Row = row_of(pattern => u32(10.pow(head_size(pattern))))
-const tail_masks: Row = row_of(pattern => ~u32(Int(u32.max_value()) >> (8 * tail_size(pattern))))
+
+const tail_weights: Row =
+  row_of(pattern => 0x010a_010a & ~u32(Int(u32.max_value()) >> (8 * tail_size(pattern))))
 
 // A lane is in doubt if the digits before it come to this much, as the number may then overflow.
 // One that holds a whole number after a separator is always in doubt, since that number is missed.
@@ -55,11 +57,11 @@ pub inline fn Carry.advance(edit self, bytes: Block) -> Found {
 
   patterns = weighted_sums(flags, [0x0804_0201; width])
   heads = weighted_sums(digits, row_of(k => head_weights[patterns[k] & 15]))
-  tails = four_digits(digits, row_of(k => tail_masks[patterns[k] & 15]))
+  tails = four_digits(digits, row_of(k => tail_weights[patterns[k] & 15]))
 
   // These wrap only in or after a lane that's in doubt.
   scales = row_of(k => if patterns[k] == all_digits { 10_000 } else { 0 })
-  up_to_8 = multiply_add(shifted(@tails, tails, 1), scales, tails)
+  up_to_8 = short_multiply_add(shifted(@tails, tails, 1), scales, tails)
   up_to_12 = multiply_add(shifted(@up_to_8, up_to_8, 1), scales, tails)
   before = shifted(@up_to_12, up_to_12, 1)
   values = multiply_add(before, row_of(k => head_scales[patterns[k] & 15]), heads)
@@ -74,6 +76,15 @@ pub inline fn Carry.advance(edit self, bytes: Block) -> Found {
 }
 
 inline fn multiply_add(a: Row, b: Row, c: Row) -> Row { row_of(k => a[k] *% b[k] +% c[k]) }
+
+// The same for factors below 2^15, in one instruction, which multiplies both halves of each lane.
+inline fn short_multiply_add(a: Row, b: Row, c: Row) -> Row {
+  row_of(k => c[k] +% u32.wrap(halves(a[k], b[k], 0) +% halves(a[k], b[k], 16)))
+}
+
+inline fn halves(a: u32, b: u32, shift: Int) -> i32 {
+  i32(i16.wrap(a >> shift)) * i32(i16.wrap(b >> shift))
+}
 
 inline fn bytes_of(row: Row) -> Block {
   var bytes = [u8(0); block]
@@ -94,14 +105,18 @@ inline fn weighted_sums(bytes: Block, weights: Row) -> Row {
   )
 }
 
-// Reads the bytes that `keep` selects in each lane as a number, by pairs and then by fours.
-inline fn four_digits(digits: Block, keep: Row) -> Row {
-  by = bytes_of(keep)
-  var kept = [u8(0); block], pairs = [u16(0); 2 * width]
-  for k in 0..block { kept[k] = digits[k] & by[k] }
-  for k in 0..2 * width { pairs[k] = u16(kept[2 * k]) | (u16(kept[2 * k + 1]) << 8) }
-  for k in 0..2 * width { pairs[k] = (pairs[k] *% (10 * 0x100 + 1)) >> 8 }
-  row_of(k => u32.wrap(i32(i16.wrap(pairs[2 * k])) * 100 + i32(i16.wrap(pairs[2 * k + 1]))))
+// Adds up each pair of bytes by its weights, and reads a lane's two pairs as a number in base 100.
+// No pair comes near the clamp, which is how the instruction for this is spelled.
+inline fn four_digits(digits: Block, weights: Row) -> Row {
+  by = bytes_of(weights)
+  var pairs = [i16(0); 2 * width]
+  for k in 0..2 * width {
+    sum = i32(digits[2 * k]) * i32(i8.wrap(by[2 * k]))
+      + i32(digits[2 * k + 1]) * i32(i8.wrap(by[2 * k + 1]))
+    pairs[k] = i16(sum.clamp(-32_768, 32_767))
+  }
+
+  row_of(k => u32.wrap(i32(pairs[2 * k]) * 100 + i32(pairs[2 * k + 1])))
 }
 
 // Serves a block that's in doubt. It stores the numbers that a byte of `text[at..at + size]` ends,
