@@ -24,34 +24,43 @@ pub fn Folder.new(rules: Rules) -> Folder {
   Folder { rules, may_retain }
 }
 
-// Selects each frame of `row` at which a repeat may end: one that equals the frame before it, or
-// that makes a pair with it which occurred within the longest cycle.
-inline fn suspects_in(before: Row, row: Row) -> Mask {
-  previous = shifted(before, row, 1)
-  pairs = pair_codes(previous, row)
-  pairs_before = pair_codes(shifted(before, before, 1), before)
-  var suspects = mask_of(k => row[k] == previous[k])
-  for distance in 2..=longest_cycle {
-    earlier = shifted(pairs_before, pairs, distance)
-    suspects |= mask_of(k => pairs[k] == earlier[k])
+// A code for each run of one to four frames that ends in a row. Equal runs have equal codes, and
+// others seldom do.
+type Codes = [Row; 4]
+
+const no_codes: Codes = [[0; width]; 4]
+
+inline fn codes_of(before: Codes, row: Row) -> Codes {
+  twos = joined(shifted(before[0], row, 1), row, 13)
+  earlier_twos = shifted(before[1], twos, 2)
+  [row, twos, joined(shifted(before[0], row, 2), twos, 26), joined(earlier_twos, twos, 26)]
+}
+
+inline fn joined(firsts: Row, seconds: Row, bits: Int) -> Row {
+  row_of(k => firsts[k].rotate_left(bits) ^ seconds[k])
+}
+
+// Selects each frame of a row at which a repeat may end. Of a longer cycle than four frames, it
+// only looks at the last four.
+inline fn suspects_in(before: Codes, codes: Codes) -> Mask {
+  var suspects: Mask = 0
+  for length in 1..=longest_cycle {
+    run = min(length, 4) - 1
+    earlier = shifted(before[run], codes[run], length)
+    suspects |= mask_of(k => codes[run][k] == earlier[k])
   }
 
   suspects
 }
 
-// Equal pairs have equal codes, and others seldom do.
-inline fn pair_codes(firsts: Row, seconds: Row) -> Row {
-  row_of(k => firsts[k].rotate_left(13) ^ seconds[k])
-}
-
 // Sets a bit of `suspects` for each slot at which a repeat may end.
 pub simd fn mark_suspects(frames: Buffer, edit suspects: List<u8>) {
   suspects.grow_to(frames.end / 8 + 16, 0)
-  var before = [u32(0); width]
+  var before = no_codes
   for at in margin..frames.end by width {
-    row = load(frames.slots, at)
-    suspects.store_le16(at / 8, suspects_in(before, row))
-    before = row
+    codes = codes_of(before, load(frames.slots, at))
+    suspects.store_le16(at / 8, suspects_in(before, codes))
+    before = codes
   }
 }
 
@@ -68,11 +77,12 @@ pub simd fn Folder.append_folded(self, edit frames: Buffer, from: Size, to: Size
   frames.make_room(to - from)
   edit slots = frames.slots[..]
   start = frames.end
-  var at = from, end = start, before = [u32(0); width]
+  var at = from, end = start, before = no_codes
   while at < to {
     row = load(slots, at)
     store(edit slots, end, row)
-    var suspects = suspects_in(before, row) & first_lanes(to - at)
+    codes = codes_of(before, row)
+    var suspects = suspects_in(before, codes) & first_lanes(to - at)
     var taken = min(width, to - at), length = 0
     while suspects != 0 {
       through = suspects.trailing_zeros() + 1
@@ -88,9 +98,9 @@ pub simd fn Folder.append_folded(self, edit frames: Buffer, from: Size, to: Size
     at += taken
     end += taken - length
     if length == 0 {
-      before = row
+      before = codes
     } else {
-      before = load(slots, end - width)
+      before = codes_of(no_codes, load(slots, end - width))
       at += further_turns(slots, at, to, end, length)
     }
   }
