@@ -78,21 +78,28 @@ fn ReportFile.read(self, start: Place, wanted: Size, edit text: List<u8>) -> Siz
 // before each piece.
 pub fn ReportFile.examples(self, places: [Place], lines_before: [Int]) -> List<Example> {
   by_piece = places.chunks_by(place => place / @piece_bytes)
-  cores
-    .map(by_piece, in_piece => {
-      piece = in_piece[0] / @piece_bytes
-      var text = List<u8>(), line = lines_before[piece] + 1
-      var at = @first_line_of(piece, edit text)
-      in_piece.map(place => {
-        while at < place {
-          size = @read_lines(at, place, edit text)
-          line += text[..size].count(byte => byte == '\n')
-          at += size
-        }
+  cores.map(by_piece, in_piece => @examples_in_piece(in_piece, lines_before)).flatten()
+}
 
-        size = @read_lines(place, place + 1, edit text)
-        Example { line, text: text[..size].trim() }
-      })
-    })
-    .flatten()
+fn ReportFile.examples_in_piece(self, places: [Place], lines_before: [Int]) -> List<Example> {
+  piece = places[0] / @piece_bytes
+  var text = List<u8>(), examples = List<Example>(), line = lines_before[piece] + 1
+  var start = @first_line_of(piece, edit text)
+  while examples.size < places.size {
+    if start > places[examples.size] { fail @file.error(:changed) }
+    size = @read_lines(start, places[places.size - 1] + 1, edit text)
+    var at = 0
+    while at < size and examples.size < places.size {
+      end = at + (text[at..size].find('\n') else size - at) + 1
+      if start + at == places[examples.size] {
+        examples.push(Example { line, text: text[at..end].trim() })
+      }
+
+      (at, line) = (end, line + 1)
+    }
+
+    start += size
+  }
+
+  examples
 }

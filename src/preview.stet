@@ -86,9 +86,9 @@ fn changes(
   own_ranks = results.ranks_of(shards, own, groups)
   other_ranks = results.ranks_of(shards, other, flows.map(flow => flow.item.group(other)))
   var parts = results.parts(tally, other, flows, other_ranks), shown = List<Change>()
-  for at, address in reverse groups {
-    group = results.shown_group(tally, own, address, own_ranks)
-    part_count = part_counts[at]
+  var own_groups = results.shown_groups(tally, own, groups, own_ranks)
+  while own_groups.pop() is some(group) {
+    part_count = part_counts[own_groups.size]
     largest = parts.split_off(parts.size - min(part_count, top))
     shown.push(Change { parts: Parts { count: group.count, part_count, shown: largest }, group })
   }

@@ -4,8 +4,11 @@ import ./reports { Frame }
 
 fn reports_text(count: Int) -> Text { count.with_noun("report") }
 
-fn stack_text(stack: [Frame]) -> Text {
-  if stack.is_empty() { "(no frames)" } else { stack.map(frame => "{frame}").join(" ") }
+// Ends the line.
+fn add_stack(edit out: Text, stack: [Frame]) {
+  if stack.is_empty() { out.add(" (no frames)") }
+  for frame in stack { out.add(" {frame}") }
+  out.add("\n")
 }
 
 // Rounds to a tenth of a percent.
@@ -32,8 +35,8 @@ pub fn groups_text(groups: Parts) -> Text {
   var out = "{reports_text(groups.count)} in {groups.part_count.with_noun("group")}\n"
   for part in groups.shown {
     share = percent_text(part.count, groups.count)
-    out.add("\n#{part.group.rank}  {reports_text(part.count)} ({share}): ")
-    out.add("{stack_text(part.group.signature)}\n")
+    out.add("\n#{part.group.rank}  {reports_text(part.count)} ({share}):")
+    add_stack(edit out, part.group.signature)
     add_examples(edit out, part.examples)
   }
 
@@ -58,16 +61,18 @@ pub fn preview_text(preview: Preview) -> Text {
   out
 }
 
-fn group_text(group: Group) -> Text {
-  "#{group.rank} ({reports_text(group.count)}): {stack_text(group.signature)}"
+fn add_group(edit out: Text, group: Group) {
+  out.add("#{group.rank} ({reports_text(group.count)}):")
+  add_stack(edit out, group.signature)
 }
 
 fn add_changes(edit out: Text, wording: Wording, changes: Changes) {
   for change in changes.shown {
-    out.add("\n{wording.title} {wording.own} {group_text(change.group)}\n")
+    out.add("\n{wording.title} {wording.own} ")
+    add_group(edit out, change.group)
     for part in change.parts.shown {
       out.add("  {part.count.with_commas()} {wording.link} {wording.other} ")
-      out.add("{group_text(part.group)}\n")
+      add_group(edit out, part.group)
       add_examples(edit out, part.examples)
     }
 

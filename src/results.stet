@@ -1,10 +1,13 @@
 // Picks what to show from a finished count. Each pass over the groups runs on all cores.
+import cores
 import parallel
 import ./flows { Address, Flow, Side }
 import ./input { Tally }
 import ./listing { Example, Part, Parts }
 import ./ranking { Entrant, Leaders, Ranker, Standing }
 import ./shards { Shard }
+
+const groups_per_task = 1024
 
 // A flow, and the shard that has it.
 pub data FlowAddress { shard: u8, flow: Flow }
@@ -37,15 +40,15 @@ pub fn largest_groups(tally: Tally, top: Size) -> Parts {
 
   part_count = leaders.offered
   largest = leaders.finish()
-  ranks = Map.of_pairs(List.filled_by(largest.size, at => (largest[at].standing, at + 1)))
+  ranks = List.filled_by(largest.size, at => at + 1)
   Parts { count, part_count, shown: parts(tally, :before, largest, ranks) }
 }
 
-// Returns the ranks of these groups, by their standings.
-pub fn ranks_of(shards: [Shard], side: Side, groups: [Address]) -> Map<Standing, Int> {
-  if groups.is_empty() { return Map() }
+pub fn ranks_of(shards: [Shard], side: Side, groups: [Address]) -> List<Int> {
+  if groups.is_empty() { return [] }
 
-  var ranker = Ranker(groups.map(group => standing_of(shards, side, group)))
+  standings = groups.map(group => standing_of(shards, side, group))
+  var ranker = Ranker(copy standings)
   by_shard = parallel.map(shards, shard => {
     var part = copy ranker
     for group in shard.groups_of(side).all { part.count(group.members.standing()) }
@@ -53,42 +56,49 @@ pub fn ranks_of(shards: [Shard], side: Side, groups: [Address]) -> Map<Standing,
   })
 
   for part in by_shard { ranker.absorb(part) }
-  ranker.ranks()
+  ranks = ranker.ranks()
+  standings.map(standing => ranks.get(standing) else panic("it was asked for"))
 }
 
-pub fn shown_group(
+// A signature may have to be recalled from the file, so a long list is shared among the cores.
+pub fn shown_groups(
   tally: Tally,
   side: Side,
-  group: Address,
-  ranks: Map<Standing, Int>,
-) -> listing.Group {
-  groups = tally.shards[group.shard].groups_of(side)
-  standing = groups.all[group.id].members.standing()
-  listing.Group {
-    rank: ranks.get(standing) else panic("every group that's shown has been ranked"),
-    count: standing.count,
-    signature: groups.signature(group.id, place => tally.job.recall(side, place)),
-  }
+  addresses: [Address],
+  ranks: [Int],
+) -> List<listing.Group> {
+  tasks = List.filled_by(addresses.size.ceil_div(groups_per_task), task => task * groups_per_task)
+  by_task = cores.map(tasks, first => {
+    List.filled_by(min(groups_per_task, addresses.size - first), offset => {
+      address = addresses[first + offset]
+      groups = tally.shards[address.shard].groups_of(side)
+      listing.Group {
+        rank: ranks[first + offset],
+        count: groups.all[address.id].members.count,
+        signature: groups.signature(address.id, place => tally.job.recall(side, place)),
+      }
+    })
+  })
+
+  var shown = List<listing.Group>()
+  for some_groups in take by_task { shown.append(some_groups) }
+  shown
 }
 
 // Shows each flow as a part of its group on this side.
-pub fn parts(
-  tally: Tally,
-  side: Side,
-  flows: [Entrant<FlowAddress>],
-  ranks: Map<Standing, Int>,
-) -> List<Part> {
-  var examples = examples_of(tally, flows.map(flow => flow.item))
-  List.filled_by(flows.size, at => Part {
-    group: shown_group(tally, side, flows[at].item.group(side), ranks),
-    count: flows[at].standing.count,
-    examples: examples[at].take(),
-  })
+pub fn parts(tally: Tally, side: Side, flows: [Entrant<FlowAddress>], ranks: [Int]) -> List<Part> {
+  var examples = examples_of(tally, flows.map(flow => flow.item)), shown = List<Part>()
+  groups = shown_groups(tally, side, flows.map(flow => flow.item.group(side)), ranks)
+  for at, group in take groups {
+    shown.push(Part { group, count: flows[at].standing.count, examples: examples[at].take() })
+  }
+
+  shown
 }
 
 // Returns the first few reports of each of these flows.
 fn examples_of(tally: Tally, wanted: [FlowAddress]) -> List<List<Example>> {
-  if wanted.is_empty() { return [] }
+  if wanted.is_empty() or tally.job.settings.max_examples == 0 { return wanted.map(_ => []) }
 
   shards = tally.shards
   by_shard = parallel.filled_by(shards.size, shard => {
