@@ -99,12 +99,42 @@ def test_a_group_for_each_report():
     assert len(groups_in(output)[0][0].split()) == 7
 
 
+def test_late_repeats():
+    """Nothing comes twice until the end, so those signatures have to be recalled from the file."""
+    first_times = [f"{2 * at} 7 1" for at in range(1, 500_001)]
+    repeats = first_times[::100]
+    stacks = "".join(f"{stack}\n" for stack in first_times + repeats)
+    write("late", stacks.splitlines())
+    output = run("group late --top 6000")
+    assert output.startswith("505,000 reports in 500,000 groups\n")
+    singles = [stack for at, stack in enumerate(first_times) if at % 100][:1000]
+    assert groups_in(output) == [(each, 2) for each in repeats] + [(each, 1) for each in singles]
+    assert output == run("group --top 6000", stacks.encode())
+
+    write("pairs", (f"same {4 * at + 2} {4 * at + 4}" for at in range(3000)))
+    output = run("preview late --new pairs --top 2000")
+    assert "\n3,000 merges, 0 splits, 494,000 groups with the same reports as before\n" in output
+    assert output == run("preview --new pairs --top 2000", stacks.encode())
+
+
+def test_a_late_bad_line():
+    """The cores read the file's pieces at once, and the first of the bad lines is the one named."""
+    write("bad", ["1 2 3"] * 2_000_000 + ["4 x", "5 6"] * 1_000_000)
+    done = subprocess.run([PROGRAM, "group", "bad"], capture_output=True, text=True)
+    assert (done.returncode, done.stdout) == (1, "")
+    assert "bad, line 2000001: 'x' isn't a function number" in done.stderr
+
+
 def test_a_very_deep_stack():
-    """It's longer than a batch, and comes through a pipe."""
+    """It's longer than a piece of the input, whether that's a pipe or a file."""
     stacks = f"1 {'2 3 4 ' * 3_000_000}5\n1 2 3 4 5"
     assert groups_in(run("group --examples 0", stacks.encode())) == [("1 2 3 4 5", 2)]
+    write("deep", [stacks])
+    assert groups_in(run("group deep --examples 0")) == [("1 2 3 4 5", 2)]
 
 
 test_planted_bugs()
 test_a_group_for_each_report()
+test_late_repeats()
+test_a_late_bad_line()
 test_a_very_deep_stack()
