@@ -48,8 +48,8 @@ pub fn open(path: Path?, piece_bytes: Size = 2 << 20) -> Input {
   file = take regular_file else return :stream(io.reader_or_stdin(path), piece_bytes)
   size = file.size()
 
-  // Some files, such as those in /proc, have contents though their size is 0.
-  if size == 0 { return :stream(file.into_reader(), piece_bytes) }
+  // Files in /proc and /sys give these sizes, whatever they hold.
+  if size == 0 or size == 4096 { return :stream(file.into_reader(), piece_bytes) }
   :file(ReportFile { file, size, piece_bytes })
 }
 
