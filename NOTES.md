@@ -35,3 +35,6 @@ SPEC.md is a brief, so these were decided here. The owner may want another answe
 - Examples are printed without the blanks around them, with a space for each tab, and with U+FFFD
   for each control character or invalid byte.
 - Lines may end in LF or CR LF, and a byte-order mark at the start of a file is dropped.
+- A file of stacks is read more than once, so it mustn't be rewritten during a run. What's added to
+  its end after it's opened is left out. If a part that's needed has gone, the run stops with exit
+  code 2, but other changes aren't noticed.

@@ -61,15 +61,25 @@ left to right, leaving out the ignored ones. Whenever the last few repeat the on
 the shortest such repeat is dropped. A stack whose frames are all ignored stays exactly as it was.
 
 ## Speed
-Lines are read 64 bytes at a time, and frames are handled eight at a time: ignored ones go by mask
-compaction, and cycles are found by vector comparisons. Batches of lines run on all cores. Memory
-grows with the groups and their examples, and not with the reports. On four cores of an AMD EPYC:
+Lines are read 64 bytes at a time, and frames are handled sixteen at a time: ignored ones go by mask
+compaction, and cycles are found by vector comparisons. All cores read the input, and take turns
+with the shards of one table of groups. Memory grows with the groups, and not with the reports.
 
-| Input | Time | Memory |
+These times are for four cores of an AMD EPYC with AVX-512, and a file that's in the page cache. With
+AVX2 alone they're about a third longer. bench/week.py writes the inputs, and bench/compare.py times
+a program on them.
+
+| Input | Numbers below 400,000 | Numbers over all 32 bits |
 |-|-|-|
-| 3 million reports (680 MB) in 4,000 groups | 0.25 s, against 0.96 s without the vector code | 35 MB |
-| 2 million reports that all differ, with 100,000 rules | 0.35 s | 570 MB |
-| A preview of those 2 million | 1.5 s | 1 GB |
+| 15 million reports (4.7 and 6.9 GB), with rules | 0.80 s, 270 MB | 0.86 s, 280 MB |
+| A preview of 30 more wrappers | 1.0 s, 330 MB | 1.1 s, 340 MB |
+| 3 million reports that nearly all differ, with no rules | 0.17 s, 160 MB | 0.18 s, 160 MB |
+| A preview of those, from no rules to the full ones | 0.32 s, 240 MB | 0.33 s, 230 MB |
+
+A file is better than a pipe. The program goes back to a file for the examples that it shows, and for
+the signatures of groups that hardly ever get a second report. From a pipe it has to keep them all,
+which can take several times the memory. Signatures are always compared in full, and never by their
+hashes alone.
 
 ## What's proved, and what's only tested
 **Proved of the plain squeezer** (src/plain.stet), for any stack and any treatment of its frames:
@@ -81,9 +91,11 @@ grows with the groups and their examples, and not with the reports. On four core
 **Only tested:**
 - That the vector code, which is what the program runs, gives the plain squeezer's results and reads
   lines as the plain parser does.
-- Reading the rules, and finding how they treat each function.
+- Reading the rules, finding how they treat each function, and finding which reports a change of
+  rules can't affect.
 - That every report is in exactly one group, and the ranking, examples and previews. The whole output
   is compared with a separate slow model (src/model.tests) on generated inputs, and
   test/millions.py checks millions of reports whose groups are known.
+- That the output is the same from a file as from a pipe, however the cores share the work.
 
 Indexes and arithmetic that the compiler couldn't prove safe are checked at run time.
