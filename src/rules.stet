@@ -1,4 +1,6 @@
 // Reads a file of rules, and says how they treat each function.
+part proofs/rules
+
 import graph
 import ./reports { BadLine, Frame }
 
@@ -13,7 +15,7 @@ pub type Fate = ordinary | ignored | retained
 pub data Treatment { name: Frame, fate: Fate }
 
 // Both ends are included.
-data Range { low: Int, high: Int }
+data Range { low: Frame, high: Frame } where low <= high
 
 // The rules as they were written.
 type Source {
@@ -32,15 +34,50 @@ pub type Rules {
   pub readonly spans: List<Span>,
   pub readonly cycle_limit: CycleLimit,
 }
+  claim are_cuts(@starts) and @spans.size == @starts.size
+
+  // A name that can appear in a signature is treated as the functions that it stands for are.
+  claim every span in @spans {
+    if span.fate is not :ignored and span.alias is some(name) {
+      @spans[span_at(@starts, name)] == span
+    }
+  }
+
+pub spec fn are_cuts(starts: [Frame]) -> Bool {
+  starts.size > 0 and starts[0] == 0 and every later in 0..starts.size {
+    every earlier in 0..later { starts[earlier] < starts[later] }
+  }
+}
+
+// The last span that starts at or before the frame.
+pub spec fn span_at(starts: [Frame], frame: Int) -> Int {
+  opaque
+
+  claim result == 0 or (0 < result < starts.size and starts[result] <= frame)
+  claim every later in result + 1..starts.size { frame < starts[later] }
+
+  last = starts.size - 1
+  if last <= 0 { 0 } else if starts[last] <= frame { last } else { span_at(starts[..last], frame) }
+}
+
+pub spec fn Rules.name_of(self, frame: Frame) -> Frame {
+  @spans[span_at(@starts, frame)].alias else frame
+}
+
+pub spec fn Rules.fate_of(self, frame: Frame) -> Fate { @spans[span_at(@starts, frame)].fate }
 
 type BadRule { problem: Text }
 
 pub fn Rules.treat(self, frame: Frame) -> Treatment {
+  claim result == Treatment { name: @name_of(frame), fate: @fate_of(frame) }
+
   span = @span_of(frame)
   Treatment { name: span.alias else frame, fate: span.fate }
 }
 
 fn Rules.span_of(self, frame: Frame) -> Span {
+  claim result == @spans[span_at(@starts, frame)]
+
   @spans[@starts.partition_point(start => start <= frame) - 1]
 }
 
@@ -53,18 +90,33 @@ pub data Common { rules: Rules, marker: Frame? }
 pub fn common(a: Rules, b: Rules) -> Common? {
   if a.cycle_limit != b.cycle_limit { return none }
 
-  var starts = a.starts + b.starts, marker: Frame? = none
+  var starts = a.starts + b.starts
   starts.sort()
   starts.dedup()
+  prove are_cuts(starts)
+  prove (every start in a.starts { starts.has(start) })
+    and every start in b.starts { starts.has(start) }
+  marker: Frame? = starts.first_where(start => not is_alike(a.span_of(start), b.span_of(start)))
   spans = starts.map(start => {
-    (in_a, in_b) = (a.span_of(start), b.span_of(start))
-    if in_a == in_b or (in_a.fate is :ignored and in_b.fate is :ignored) { return in_a }
-    marker = marker else start
-    Span { alias: marker, fate: :ordinary }
+    in_a = a.span_of(start)
+    if is_alike(in_a, b.span_of(start)) { in_a } else { Span { alias: marker, fate: :ordinary } }
   })
+
+  prove every function: Frame {
+    spans[span_at(starts, function)] == common_span(
+      a.spans[span_at(a.starts, function)],
+      b.spans[span_at(b.starts, function)],
+      marker,
+    )
+  } by {
+    finer_cuts(a.starts, starts, function)
+    finer_cuts(b.starts, starts, function)
+  }
 
   Common { rules: Rules { starts, spans, cycle_limit: a.cycle_limit }, marker }
 }
+
+fn is_alike(a: Span, b: Span) -> Bool { a == b or (a.fate is :ignored and b.fate is :ignored) }
 
 // Returns the first number after the span, which for the last one is 2^32.
 pub fn Rules.end_of_span(self, at: Size) -> Int {
@@ -112,52 +164,167 @@ fn parse_ranges(words: [[u8]]) -> List<Range> {
 }
 
 fn parse_range(word: [u8]) -> Range {
-  (low, high) = word.cut('-')
-  range = Range {
-    low: reports.parse_frame(low),
-    high: reports.parse_frame(high else low),
-  } catch _ {
+  (first, last) = word.cut('-')
+  (low, high) = (reports.parse_frame(first), reports.parse_frame(last else first)) catch _ {
     problem = reports.NotAFrame { word: reports.printable(word) }.problem()
     fail BadRule { problem: "{problem}, or a range of them" }
   }
 
-  if range.low > range.high {
-    fail BadRule { problem: "the range {range.low}-{range.high} is backward" }
+  if low > high {
+    fail BadRule { problem: "the range {low}-{high} is backward" }
   }
 
-  range
+  Range { low, high }
+}
+
+spec fn mentions(ranges: [Range], function: Int) -> Bool {
+  any range in ranges { range.low <= function <= range.high }
+}
+
+// Whether the ranges mention the function, or one that has the same name.
+spec fn applies(ranges: [Range], rules: Rules, function: Frame) -> Bool {
+  any other: Frame {
+    mentions(ranges, other) and rules.name_of(other) == rules.name_of(function)
+  }
+}
+
+// No `same` rule ties a function of the family to one outside it.
+spec fn is_closed(family: [Frame], same: [List<Range>]) -> Bool {
+  opaque
+  every rule in same {
+    every a: Frame {
+      every b: Frame {
+        if mentions(rule, a) and mentions(rule, b) and family.has(a) { family.has(b) }
+      }
+    }
+  }
 }
 
 // The work depends on how many ranges there are, and not on how wide they are or how they overlap.
 fn compile(source: Source) -> Rules {
+  // The functions of a `same` rule have one name, and so do all those along a chain of such rules.
+  claim every rule in source.same {
+    every a: Frame {
+      every b: Frame {
+        if mentions(rule, a) and mentions(rule, b) { result.name_of(a) == result.name_of(b) }
+      }
+    }
+  }
+
+  // A function only takes the name of one that a chain leads to, and that's the lowest of them.
+  claim every family: List<Frame> {
+    every function: Frame {
+      if is_closed(family, source.same) {
+        family.has(function) == family.has(result.name_of(function))
+      }
+    }
+  }
+
+  claim every function: Frame {
+    result.name_of(function) <= function
+      and result.name_of(result.name_of(function)) == result.name_of(function)
+  }
+
+  // A rule about one function is about all its equivalents, and `retain` beats `ignore`.
+  claim every function: Frame {
+    (result.fate_of(function) is :retained) == applies(source.retained, result, function)
+  }
+
+  claim every function: Frame {
+    (result.fate_of(function) is :ignored)
+      == (applies(source.ignored, result, function) and result.fate_of(function) is not :retained)
+  }
+
+  claim result.cycle_limit == (source.cycle_limit else 8)
+
   same = source.same.flatten()
+  proof flattened(source.same)
   starts = span_starts(source.ignored + source.retained + same)
-  is_ignored = covered(starts, source.ignored)
-  is_retained = covered(starts, source.retained)
+  prove is_cut_for(starts, source.ignored)
+    and is_cut_for(starts, source.retained)
+    and is_cut_for(starts, same)
+  prove every rule in source.same { is_cut_for(starts, rule) }
   has_alias = covered(starts, same)
   classes = equivalence_classes(starts, source.same)
+  is_ignored = covered(starts, source.ignored)
+  is_retained = covered(starts, source.retained)
+  fates = class_fates(classes, is_ignored, is_retained)
+  proof marked_by_class(starts, classes, source.ignored, is_ignored)
+  proof marked_by_class(starts, classes, source.retained, is_retained)
+  spans = List.filled_by(starts.size, at => Span {
+    alias: if has_alias[at] { starts[classes[at]] } else { none },
+    fate: fates[classes[at]],
+  })
 
-  var lowest = Map<Size, Frame>(), fates = List.filled(starts.size, Fate.ordinary)
+  prove every at in 0..starts.size { span_at(starts, starts[at]) == at }
+  rules = Rules { starts, spans, cycle_limit: source.cycle_limit else longest_cycle }
+  prove is_named_by(rules, classes, source.same)
+  proof names_follow_rules(rules, classes, source.same)
+  prove every function: Frame {
+    class = classes[span_at(rules.starts, function)]
+    rules.fate_of(function)
+      == if is_class_covered(rules.starts, classes, source.retained, class) {
+        Fate.retained
+      } else if is_class_covered(rules.starts, classes, source.ignored, class) {
+        Fate.ignored
+      } else {
+        Fate.ordinary
+      }
+  }
+
+  prove every function: Frame {
+    applies(source.ignored, rules, function) == is_class_covered(
+      rules.starts,
+      classes,
+      source.ignored,
+      classes[span_at(rules.starts, function)],
+    )
+  } by {
+    applies_by_class(rules, classes, source.same, source.ignored, function)
+  }
+
+  prove every function: Frame {
+    applies(source.retained, rules, function) == is_class_covered(
+      rules.starts,
+      classes,
+      source.retained,
+      classes[span_at(rules.starts, function)],
+    )
+  } by {
+    applies_by_class(rules, classes, source.same, source.retained, function)
+  }
+
+  rules
+}
+
+// Returns the fate of each class, at the index that labels it.
+fn class_fates(classes: [Size], is_ignored: [Bool], is_retained: [Bool]) -> List<Fate> {
+  require is_ignored.size == classes.size, is_retained.size == classes.size
+  claim result.size == classes.size
+  claim are_fates(result, classes, is_ignored, is_retained, classes.size)
+
+  var fates = List.filled(classes.size, Fate.ordinary)
   for at, class in classes {
-    _ = lowest.get_or_insert(class, starts[at])
+    invariant fates.size == classes.size
+    invariant are_fates(fates, classes, is_ignored, is_retained, at)
+
     if is_retained[at] { fates[class] = :retained }
     if is_ignored[at] and fates[class] is :ordinary { fates[class] = :ignored }
   }
 
-  spans = List.filled_by(starts.size, at => Span {
-    alias: if has_alias[at] { lowest.get(classes[at]) } else { none },
-    fate: fates[classes[at]],
-  })
-
-  Rules { starts, spans, cycle_limit: source.cycle_limit else longest_cycle }
+  fates
 }
 
 // Cuts the function numbers wherever a range begins or ends.
 fn span_starts(ranges: [Range]) -> List<Frame> {
+  claim are_cuts(result) and is_cut_for(result, ranges)
+
   var starts: List<Frame> = [0]
-  for range in ranges {
-    starts.push(u32(range.low))
-    if u32.of(range.high + 1) is some(after) { starts.push(after) }
+  for at, range in ranges {
+    invariant starts.has(0) and is_cut_for(starts, ranges[..at])
+
+    starts.push(range.low)
+    if range.high.checked_add(1) is some(after) { starts.push(after) }
   }
 
   starts.sort()
@@ -165,38 +332,104 @@ fn span_starts(ranges: [Range]) -> List<Frame> {
   starts
 }
 
-fn count_below(starts: [Frame], limit: Int) -> Int {
+fn count_below(starts: [Frame], limit: Int) -> Size {
+  proved require are_cuts(starts)
+  claim result <= starts.size and every at, start in starts { (at < result) == (start < limit) }
+
   starts.partition_point(start => start < limit)
 }
 
-// Says of each start whether any of the ranges holds it.
-fn covered(starts: [Frame], ranges: [Range]) -> List<Bool> {
-  var changes = List.filled(starts.size + 1, 0), depth = 0
-  for range in ranges {
-    changes[count_below(starts, range.low)] += 1
-    changes[count_below(starts, range.high + 1)] -= 1
+// Says of each start whether a range holds it, after that range's first `skipped` functions.
+fn covered(starts: [Frame], ranges: [Range], skipped: Int = 0) -> List<Bool> {
+  require 0 <= skipped <= 1
+  proved require are_cuts(starts)
+  claim result.size == starts.size
+  claim every at, start in starts {
+    result[at] == any range in ranges { range.low + skipped <= start <= range.high }
   }
 
-  List.filled_by(starts.size, at => {
+  var changes = List.filled(starts.size + 1, 0)
+  for done, range in ranges {
+    invariant changes.size == starts.size + 1
+    invariant every at in 0..starts.size {
+      changes[..at + 1].sum() == depth_at(ranges[..done], skipped, starts[at])
+    }
+
+    changes[count_below(starts, Int(range.low) + skipped)] += 1
+    changes[count_below(starts, Int(range.high) + 1)] -= 1
+  }
+
+  var is_covered = List<Bool>(), depth = 0
+  for at in 0..starts.size {
+    invariant is_covered.size == at and depth == changes[..at].sum()
+    invariant every i in 0..at { is_covered[i] == (depth_at(ranges, skipped, starts[i]) > 0) }
+
     depth += changes[at]
-    depth > 0
-  })
+    is_covered.push(depth > 0)
+  }
+
+  is_covered
 }
 
-// Labels the spans, so that those that a chain of `same` rules connects have the same label.
+// Labels each span with the first one that a chain of `same` rules connects it to.
 fn equivalence_classes(starts: [Frame], same: [List<Range>]) -> List<Size> {
+  proved require are_cuts(starts), every rule in same { is_cut_for(starts, rule) }
+  claim are_classes(result, starts, same)
+
   var classes = graph.UnionFind.new()
-  for rule in same {
-    for range in rule {
-      _ = classes.union(count_below(starts, rule[0].low), count_below(starts, range.low))
+  for done, rule in same {
+    invariant is_sound(classes, starts, same)
+    invariant every earlier in same[..done] { are_lows_joined(classes, starts, earlier) }
+
+    for step, range in rule {
+      invariant is_sound(classes, starts, same)
+      invariant every earlier in same[..done] { are_lows_joined(classes, starts, earlier) }
+      invariant are_lows_joined(classes, starts, rule[..step])
+
+      (first, next) = (count_below(starts, rule[0].low), count_below(starts, range.low))
+      prove first == span_at(starts, rule[0].low) and starts[first] == rule[0].low
+      prove next == span_at(starts, range.low) and starts[next] == range.low
+      spec before = classes
+      _ = classes.union(first, next)
+      proof stays_sound(before, classes, starts, same, rule, first, next)
     }
   }
 
   // A span that starts inside a range, and not at its beginning, continues the span before it.
-  insides = same.flatten().map(range => Range { ..range, low: range.low + 1 })
-  for at, continues in covered(starts, insides) {
-    if continues { _ = classes.union(at - 1, at) }
+  proof flattened(same)
+  continues = covered(starts, same.flatten(), skipped: 1)
+  for at in 0..starts.size {
+    invariant is_sound(classes, starts, same)
+    invariant every rule in same { are_lows_joined(classes, starts, rule) }
+    invariant every i in 0..at {
+      if continues[i] { classes.smallest_in_set(i - 1) == classes.smallest_in_set(i) }
+    }
+
+    if not continues[at] { continue }
+    spec before = classes
+    _ = classes.union(at - 1, at)
+    prove every rule in same {
+      every range in rule {
+        if range.low < starts[at] <= range.high { is_sound(classes, starts, same) }
+      }
+    } by {
+      prove range.low <= starts[at - 1]
+      stays_sound(before, classes, starts, same, rule, at - 1, at)
+    }
   }
 
-  classes.labels(starts.size)
+  labels = classes.labels(starts.size)
+  prove every rule in same {
+    every range in rule {
+      every at in 0..starts.size {
+        if range.low <= starts[at] <= range.high {
+          labels[at] == labels[span_at(starts, range.low)]
+        }
+      }
+    }
+  } by {
+    one_label_in_range(labels, starts, range)
+  }
+
+  labels
 }

@@ -1,0 +1,290 @@
+// Why the spans that `compile` makes treat each function as the rules say.
+part of rules
+
+// Each range is made of whole spans.
+spec fn is_cut_for(starts: [Frame], ranges: [Range]) -> Bool {
+  every range in ranges {
+    starts.has(range.low) and (range.high == u32.max_value() or starts.has(range.high + 1))
+  }
+}
+
+proof fn span_is_alike(starts: [Frame], ranges: [Range], function: Frame) {
+  require are_cuts(starts), is_cut_for(starts, ranges)
+  claim mentions(ranges, function) == mentions(ranges, starts[span_at(starts, function)])
+
+  start = starts[span_at(starts, function)]
+  prove every range in ranges {
+    (range.low <= function <= range.high) == (range.low <= start <= range.high)
+  }
+}
+
+proof fn flattened(same: [List<Range>]) {
+  claim every rule in same {
+    every range in rule { same.flat_map(list => list).has(range) }
+  }
+
+  claim every range in same.flat_map(list => list) {
+    any rule in same { rule.has(range) }
+  }
+}
+
+spec fn depth_at(ranges: [Range], skipped: Int, function: Int) -> Int {
+  ranges.count(range => range.low + skipped <= function <= range.high)
+}
+
+// Whether one of the first `count` spans is marked and is in this class.
+spec fn is_marked(classes: [Size], marks: [Bool], count: Int, class: Int) -> Bool {
+  any at in 0..min(count, min(classes.size, marks.size)) { marks[at] and classes[at] == class }
+}
+
+spec fn are_fates(
+  fates: [Fate],
+  classes: [Size],
+  is_ignored: [Bool],
+  is_retained: [Bool],
+  count: Int,
+) -> Bool {
+  every class, fate in fates {
+    fate
+      == if is_marked(classes, is_retained, count, class) {
+        :retained
+      } else if is_marked(classes, is_ignored, count, class) {
+        :ignored
+      } else {
+        :ordinary
+      }
+  }
+}
+
+spec fn is_aliased(same: [List<Range>], function: Int) -> Bool {
+  any rule in same { mentions(rule, function) }
+}
+
+// Two functions that the rules give a reason to treat as one.
+spec fn are_tied(same: [List<Range>], a: Frame, b: Frame) -> Bool {
+  opaque
+  is_aliased(same, a) and is_aliased(same, b) and every family: List<Frame> {
+    if is_closed(family, same) { family.has(a) == family.has(b) }
+  }
+}
+
+proof fn ties_chain(same: [List<Range>], a: Frame, b: Frame, c: Frame) {
+  require a == b or are_tied(same, a, b), b == c or are_tied(same, b, c)
+  claim a == c or (are_tied(same, a, c) and are_tied(same, c, a))
+}
+
+// No two spans have been joined without a reason.
+spec fn is_sound(classes: graph.UnionFind, starts: [Frame], same: [List<Range>]) -> Bool {
+  every at in 0..starts.size {
+    root = classes.smallest_in_set(at)
+    0 <= root <= at
+      and classes.smallest_in_set(root) == root
+      and (root == at or are_tied(same, starts[at], starts[root]))
+  }
+}
+
+proof fn stays_sound(
+  before: graph.UnionFind,
+  after: graph.UnionFind,
+  starts: [Frame],
+  same: [List<Range>],
+  rule: List<Range>,
+  a: Int,
+  b: Int,
+) {
+  require are_cuts(starts),
+    0 <= a < starts.size,
+    0 <= b < starts.size,
+    is_sound(before, starts, same)
+  require same.has(rule), mentions(rule, starts[a]), mentions(rule, starts[b])
+  require every at in 0..starts.size {
+    (root, of_a, of_b) =
+      (before.smallest_in_set(at), before.smallest_in_set(a), before.smallest_in_set(b))
+    after.smallest_in_set(at) == if root == of_a or root == of_b { min(of_a, of_b) } else { root }
+  }
+
+  claim is_sound(after, starts, same)
+
+  (of_a, of_b) = (before.smallest_in_set(a), before.smallest_in_set(b))
+  prove are_tied(same, starts[a], starts[b]) by { unfold are_tied(same, starts[a], starts[b]) }
+  ties_chain(same, starts[a], starts[a], starts[of_a])
+  ties_chain(same, starts[a], starts[b], starts[of_b])
+  ties_chain(same, starts[of_a], starts[a], starts[of_b])
+  prove every at in 0..starts.size {
+    after.smallest_in_set(at) == at or are_tied(same, starts[at], starts[after.smallest_in_set(at)])
+  } by {
+    ties_chain(
+      same,
+      starts[at],
+      starts[before.smallest_in_set(at)],
+      starts[after.smallest_in_set(at)],
+    )
+  }
+}
+
+spec fn are_lows_joined(classes: graph.UnionFind, starts: [Frame], rule: [Range]) -> Bool {
+  every range in rule {
+    classes.smallest_in_set(span_at(starts, range.low))
+      == classes.smallest_in_set(span_at(starts, rule[0].low))
+  }
+}
+
+proof fn one_label_in_range(labels: [Size], starts: [Frame], range: Range) {
+  require are_cuts(starts), labels.size == starts.size, starts.has(range.low)
+  require every at in 1..starts.size {
+    if range.low < starts[at] <= range.high { labels[at - 1] == labels[at] }
+  }
+
+  claim every at in 0..starts.size {
+    if range.low <= starts[at] <= range.high { labels[at] == labels[span_at(starts, range.low)] }
+  }
+
+  prove starts[span_at(starts, range.low)] == range.low
+  prove every at in span_at(starts, range.low)..starts.size {
+    if starts[at] <= range.high { labels[at] == labels[span_at(starts, range.low)] }
+  }
+}
+
+spec fn are_classes(classes: [Size], starts: [Frame], same: [List<Range>]) -> Bool {
+  classes.size == starts.size
+    and starts.size > 0
+    and (every at, class in classes {
+      class <= at
+        and classes[class] == class
+        and (class == at or are_tied(same, starts[at], starts[class]))
+    })
+    and every rule in same {
+      every at in 0..starts.size {
+        if mentions(rule, starts[at]) { classes[at] == classes[span_at(starts, rule[0].low)] }
+      }
+    }
+}
+
+spec fn is_named_by(rules: Rules, classes: [Size], same: [List<Range>]) -> Bool {
+  are_classes(classes, rules.starts, same)
+    and (every rule in same { is_cut_for(rules.starts, rule) })
+    and every at, span in rules.spans {
+      span.alias
+        == if is_aliased(same, rules.starts[at]) { some(rules.starts[classes[at]]) } else { none }
+    }
+}
+
+proof fn name_by_class(rules: Rules, classes: [Size], same: [List<Range>], function: Frame) {
+  require is_named_by(rules, classes, same)
+
+  spec at = span_at(rules.starts, function)
+  spec name = rules.name_of(function)
+  claim classes[span_at(rules.starts, name)] == classes[at]
+  claim name <= function and rules.name_of(name) == name
+  claim name == function or are_tied(same, function, name)
+  claim if is_aliased(same, function) or classes[at] != at or is_aliased(same, rules.starts[at]) {
+    name == rules.starts[classes[at]] and is_aliased(same, name)
+  }
+
+  claim is_aliased(same, function) == is_aliased(same, rules.starts[at])
+
+  start = rules.starts[at]
+  lowest = rules.starts[classes[at]]
+  prove every rule in same { mentions(rule, function) == mentions(rule, start) } by {
+    span_is_alike(rules.starts, rule, function)
+  }
+
+  prove span_at(rules.starts, lowest) == classes[at]
+  unfold are_tied(same, start, lowest)
+  if is_aliased(same, start) {
+    prove are_tied(same, function, start) by { unfold are_tied(same, function, start) }
+    ties_chain(same, function, start, lowest)
+  }
+}
+
+proof fn names_follow_rules(rules: Rules, classes: [Size], same: [List<Range>]) {
+  require is_named_by(rules, classes, same)
+  claim every rule in same {
+    every a: Frame {
+      if mentions(rule, a) {
+        rules.name_of(a) == rules.starts[classes[span_at(rules.starts, rule[0].low)]]
+      }
+    }
+  } by {
+    name_by_class(rules, classes, same, a)
+    span_is_alike(rules.starts, rule, a)
+  }
+
+  claim every function: Frame {
+    name = rules.name_of(function)
+    name <= function and rules.name_of(name) == name
+  } by {
+    name_by_class(rules, classes, same, function)
+  }
+
+  claim every function: Frame {
+    every family: List<Frame> {
+      if is_closed(family, same) { family.has(function) == family.has(rules.name_of(function)) }
+    }
+  } by {
+    name_by_class(rules, classes, same, function)
+    unfold are_tied(same, function, rules.name_of(function))
+  }
+}
+
+spec fn is_class_covered(starts: [Frame], classes: [Size], ranges: [Range], class: Int) -> Bool {
+  any at in 0..min(starts.size, classes.size) {
+    mentions(ranges, starts[at]) and classes[at] == class
+  }
+}
+
+proof fn applies_by_class(
+  rules: Rules,
+  classes: [Size],
+  same: [List<Range>],
+  ranges: [Range],
+  function: Frame,
+) {
+  require is_named_by(rules, classes, same), is_cut_for(rules.starts, ranges)
+
+  spec own = span_at(rules.starts, function)
+  claim applies(ranges, rules, function)
+    == is_class_covered(rules.starts, classes, ranges, classes[own])
+
+  name_by_class(rules, classes, same, function)
+  span_is_alike(rules.starts, ranges, function)
+  prove every other: Frame {
+    if mentions(ranges, other) and rules.name_of(other) == rules.name_of(function) {
+      is_class_covered(rules.starts, classes, ranges, classes[own])
+    }
+  } by {
+    name_by_class(rules, classes, same, other)
+    span_is_alike(rules.starts, ranges, other)
+  }
+
+  prove every at in 0..classes.size {
+    if classes[at] == classes[own] and at != own {
+      rules.name_of(rules.starts[at]) == rules.name_of(function)
+    }
+  } by {
+    prove span_at(rules.starts, rules.starts[at]) == at
+    name_by_class(rules, classes, same, rules.starts[at])
+  }
+}
+
+proof fn marked_by_class(starts: [Frame], classes: [Size], ranges: [Range], marks: [Bool]) {
+  require classes.size == starts.size, marks.size == starts.size
+  require every at, start in starts { marks[at] == mentions(ranges, start) }
+  claim every class in 0..classes.size {
+    is_marked(classes, marks, classes.size, class)
+      == is_class_covered(starts, classes, ranges, class)
+  }
+}
+
+// Cutting a span in two changes nothing.
+proof fn finer_cuts(coarse: [Frame], fine: [Frame], function: Frame) {
+  require are_cuts(coarse), are_cuts(fine), every start in coarse { fine.has(start) }
+  claim span_at(coarse, fine[span_at(fine, function)]) == span_at(coarse, function)
+
+  prove fine.has(coarse[span_at(coarse, function)])
+  prove coarse[span_at(coarse, function)] <= fine[span_at(fine, function)]
+}
+
+spec fn common_span(in_a: Span, in_b: Span, marker: Frame?) -> Span {
+  if is_alike(in_a, in_b) { in_a } else { Span { alias: marker, fate: :ordinary } }
+}
