@@ -1,34 +1,42 @@
 // What it means to squeeze a stack, written to be read and not to be fast. The program runs
-// squeezer.stet instead, whose tests hold it to this.
+// squeezer.stet instead.
+part proofs/plain
+
+import ./meaning
 import ./reports { Frame }
 import ./rules { CycleLimit, Rules, Treatment }
 
 // Returns the stack's signature. Reports with the same signature make up a group.
 pub fn squeeze(stack: [Frame], rules: Rules) -> List<Frame> {
-  signature(stack, stack.map(frame => rules.treat(frame)), rules.cycle_limit)
+  claim result == meaning.signature(stack, rules)
+
+  frames = stack.map(frame => rules.treat(frame))
+  proof same_names(stack, frames, rules)
+  proof unfold meaning.signature(stack, rules)
+  signature(stack, frames, rules)
 }
 
 // `frames` says how the rules treat each frame of `stack`.
-fn signature(stack: [Frame], frames: [Treatment], cycle_limit: CycleLimit) -> List<Frame> {
+fn signature(stack: [Frame], frames: [Treatment], rules: Rules) -> List<Frame> {
   require frames.size == stack.size
 
   // A stack that the rules would empty keeps its original frames.
   claim if frames.all(frame => frame.fate is :ignored) {
     result == stack
   } else {
-    result == kept_positions(frames, cycle_limit).map(at => frames[at].name)
+    result == kept_positions(frames, rules).map(at => frames[at].name)
   }
 
   // No crash ends up among those that have no frames.
   claim result.is_empty() == stack.is_empty()
 
-  kept = kept_positions(frames, cycle_limit)
+  kept = kept_positions(frames, rules)
   if kept.is_empty() { copy stack } else { kept.map(at => frames[at].name) }
 }
 
 // Takes the frames that aren't ignored one by one. Whenever the last few that were kept repeat the
 // ones just before them, it drops that repeat, trying the shortest first.
-fn kept_positions(frames: [Treatment], cycle_limit: CycleLimit) -> List<Size> {
+fn kept_positions(frames: [Treatment], rules: Rules) -> List<Size> {
   // The frames that stay are in their original order, and none of them is ignored.
   claim every i in 1..result.size { result[i - 1] < result[i] }
   claim every at in result { at < frames.size and frames[at].fate is not :ignored }
@@ -38,16 +46,32 @@ fn kept_positions(frames: [Treatment], cycle_limit: CycleLimit) -> List<Size> {
   claim keeps_functions(frames, frames.size, result)
 
   // Nothing that could be folded is left.
-  claim is_folded(frames, result, cycle_limit)
+  claim is_folded(frames, result, rules.cycle_limit)
+
+  claim if are_from(frames, rules) {
+    names_at(frames, result) == meaning.folded(names_of(frames), rules)
+  }
 
   var kept = List<Size>()
   for at, frame in frames {
     invariant every earlier in kept { earlier < at and frames[earlier].fate is not :ignored }
-    invariant is_folded(frames, kept, cycle_limit)
+    invariant is_folded(frames, kept, rules.cycle_limit)
+    invariant if are_from(frames, rules) {
+      names_at(frames, kept) == meaning.folded(names_of(frames[..at]), rules)
+    }
 
     if frame.fate is :ignored { continue }
+    spec earlier = names_at(frames, kept)
     kept.push(at)
-    if shortest_repeat(frames, kept, cycle_limit) is some(length) {
+    prove names_at(frames, kept) == earlier + [frame.name]
+    prove names_of(frames[..at + 1]) == names_of(frames[..at]) + [frame.name]
+    proof meaning.one_more_name(names_of(frames[..at]), frame.name, rules)
+    proof if are_from(frames, rules) { same_repeats(frames, kept, rules) }
+    if shortest_repeat(frames, kept, rules.cycle_limit) is some(length) {
+      prove if are_from(frames, rules) {
+        length == meaning.repeat_length(names_at(frames, kept), rules)
+      }
+
       kept.truncate(kept.size - length)
     }
   }
@@ -60,6 +84,10 @@ fn shortest_repeat(frames: [Treatment], kept: [Size], cycle_limit: CycleLimit) -
   claim match result {
     some(length) => 1 <= length <= cycle_limit and repeats(frames, kept, kept.size, length)
     none => every length in 1..=cycle_limit { not repeats(frames, kept, kept.size, length) }
+  }
+
+  claim if result is some(length) {
+    every shorter in 1..length { not repeats(frames, kept, kept.size, shorter) }
   }
 
   for length in 1..cycle_limit + 1 {

@@ -1,0 +1,77 @@
+// What a stack's signature is, for claims to use. None of this is ever run. Both the plain squeezer
+// and the fast one are proved to give this signature, so what's proved of it holds of them.
+part proofs/meaning
+
+import ./reports { Frame }
+import ./rules { Rules }
+
+pub spec fn signature(stack: [Frame], rules: Rules) -> [Frame] {
+  opaque
+  names = names_in(stack, rules)
+  if names.is_empty() { stack } else { folded(names, rules) }
+}
+
+// The names of the frames that aren't ignored.
+pub spec fn names_in(stack: [Frame], rules: Rules) -> [Frame] {
+  stack.filter(frame => rules.fate_of(frame) is not :ignored).map(frame => rules.name_of(frame))
+}
+
+// Takes the names one by one, and drops the shortest repeat that each completes.
+pub spec fn folded(names: [Frame], rules: Rules) -> [Frame] {
+  opaque
+
+  claim min(names.size, 1) <= result.size <= names.size
+
+  last = names.last() else return []
+  so_far = folded(names[..names.size - 1], rules) + [last]
+  so_far[..so_far.size - repeat_length(so_far, rules)]
+}
+
+// The length of the shortest repeat that may be dropped from the end, or 0 if there's none.
+pub spec fn repeat_length(names: [Frame], rules: Rules) -> Int {
+  opaque
+
+  claim result == 0 or ends_in_repeat(names, result, rules)
+  claim every length in 1..9 {
+    if ends_in_repeat(names, length, rules) { 1 <= result <= length }
+  }
+
+  range_list(1, 9).first_where(length => ends_in_repeat(names, length, rules)) else 0
+}
+
+pub spec fn ends_in_repeat(names: [Frame], length: Int, rules: Rules) -> Bool {
+  1 <= length <= rules.cycle_limit
+    and 2 * length <= names.size
+    and every i in names.size - length..names.size {
+      names[i] == names[i - length] and rules.fate_of(names[i]) is not :retained
+    }
+}
+
+// Every retained frame is in the signature, as many times as in the stack and in the same order.
+pub proof fn retained_frames_stay(stack: [Frame], rules: Rules) {
+  claim retained_in(signature(stack, rules), rules)
+    == retained_in(stack, rules).map(frame => rules.name_of(frame))
+
+  unfold signature(stack, rules)
+  names_keep_retained(stack, rules)
+  folding_keeps_retained(names_in(stack, rules), rules)
+}
+
+spec fn retained_in(frames: [Frame], rules: Rules) -> [Frame] {
+  frames.filter(frame => rules.fate_of(frame) is :retained)
+}
+
+// A stack that the rules would empty shares its group only with its exact copies.
+pub proof fn emptied_stacks_stay_apart(emptied: [Frame], other: [Frame], rules: Rules) {
+  require every frame in emptied { rules.fate_of(frame) is :ignored }
+  claim if signature(emptied, rules) == signature(other, rules) { emptied == other }
+
+  unfold signature(emptied, rules)
+  unfold signature(other, rules)
+  prove names_in(emptied, rules).is_empty()
+  names = names_in(other, rules)
+  if not names.is_empty() {
+    folding_keeps_names(names, rules, names[0])
+    prove rules.fate_of(names[0]) is not :ignored
+  }
+}
