@@ -71,6 +71,36 @@ test "a count that's divided gives the model's output" (
     == model.preview_output(stacks, old_rules, new_rules)
 }
 
+// A small change leaves most reports to the common rules. The numbers are far apart, so that those
+// rules are hashed or searched, and a run of functions is a range of up to 660 million.
+test "so does a preview of one more rule, or one fewer, about scattered functions" (
+  rule_set: model.RuleSet,
+  is_added: Bool,
+  is_wide: Bool,
+  seed: u64,
+) {
+  set_time_limit(120s)
+  var rng = random.new(seed), fewer = copy rule_set.rules
+  if not fewer.is_empty() { _ = fewer.remove(rng.below(fewer.size)) }
+  other_set = model.RuleSet { ..rule_set, rules: fewer }
+  (old_set, new_set) = if is_added { (other_set, rule_set) } else { (rule_set, other_set) }
+  (base, step) = if is_wide { (rng.below(1000), 330_000_000) } else { (rng.below(1 << 31), 1000) }
+  stacks = List.filled_by(30, _ => {
+    model.recursive_stack(edit rng, 0).first_items(rng.below(7)).map(frame => Int(frame) % 14)
+  })
+
+  settings = Settings(
+    rules.parse(old_set.file_text(base, step)),
+    rules.parse(new_set.file_text(base, step)),
+    99,
+  )
+
+  text = model.renumbered(model.input_text(stacks), base, step)
+  counted = tally_text(text, Division { is_file: true, piece_bytes: 300 }, settings)
+  expect printing.preview_text(preview.preview(counted, 99))
+    == model.renumbered(model.preview_output(stacks, old_set, new_set), base, step)
+}
+
 test "the first bad line is reported, by its number in the whole input" {
   division = Division { is_file: each(true, false), piece_bytes: each(1, 5, 1000) }
   simulate(only: [], () => {

@@ -3,7 +3,7 @@
 part proofs/meaning
 
 import ./reports { Frame }
-import ./rules { Rules }
+import ./rules { Common, Rules }
 
 pub spec fn signature(stack: [Frame], rules: Rules) -> [Frame] {
   opaque
@@ -73,5 +73,28 @@ pub proof fn emptied_stacks_stay_apart(emptied: [Frame], other: [Frame], rules: 
   if not names.is_empty() {
     folding_keeps_names(names, rules, names[0])
     prove rules.fate_of(names[0]) is not :ignored
+  }
+}
+
+// This is why a preview needn't squeeze most reports twice.
+pub proof fn unmarked_signature_is_shared(stack: [Frame], common: Common, a: Rules, b: Rules) {
+  require common.is_shared_by(a, b)
+
+  spec shared = signature(stack, common.rules)
+  claim (common.marker is some(marker) and shared.has(marker))
+    or (shared == signature(stack, a) and shared == signature(stack, b))
+
+  if common.marker is some(marker) and names_in(stack, common.rules).has(marker) {
+    unfold signature(stack, common.rules)
+    folding_keeps_names(names_in(stack, common.rules), common.rules, marker)
+  } else {
+    prove every frame in stack {
+      common.rules.agrees_with(a, frame) and common.rules.agrees_with(b, frame)
+    } by {
+      name_is_listed(stack, common.rules, frame)
+    }
+
+    same_signature(stack, common.rules, a)
+    same_signature(stack, common.rules, b)
   }
 }

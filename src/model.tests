@@ -16,14 +16,14 @@ pub type RuleList = List<Rule> where it.size <= 6
 pub type Cycles = Int where 0 <= it <= 8
 pub data RuleSet { rules: RuleList, cycles: Cycles? }
 
-// `base` is added to every function's number.
-pub fn RuleSet.file_text(self, base: Int = 0) -> Text {
+// Function n is written as `base + n * step`.
+pub fn RuleSet.file_text(self, base: Int = 0, step: Int = 1) -> Text {
   var text = if @cycles is some(limit) { "cycles {limit}\n" } else { "" }
   for rule in @rules {
     text.add(rule.kind.name)
     for run in rule.runs {
-      text.add(" {base + run.first}")
-      if run.extra > 0 { text.add("-{base + run.first + run.extra}") }
+      text.add(" {base + run.first * step}")
+      if run.extra > 0 { text.add("-{base + (run.first + run.extra) * step}") }
     }
 
     text.add("\n")
@@ -112,6 +112,18 @@ fn line_text(stack: [Int]) -> Text { "r: {spelled(stack)}".trim() }
 
 pub fn input_text(stacks: [List<Int>]) -> Text {
   stacks.map(stack => "{line_text(stack)}\n").join("")
+}
+
+// Writes the stacks of an input or an output with the numbers that `file_text` gives them.
+pub fn renumbered(text: Str, base: Int, step: Int) -> Text {
+  text.lines()
+    .map(line => {
+      (front, some(stack)) = line.cut_last(':') else return "{line}\n"
+      frames = stack.words()
+        .map(word => if word.to_int() is some(n) { " {base + n * step}" } else { " {word}" })
+      "{front}:{frames.join("")}\n"
+    })
+    .join("")
 }
 
 // `members` are positions in the input.

@@ -86,8 +86,24 @@ fn Rules.span_of(self, frame: Frame) -> Span {
 // that doesn't have it is the signature under both.
 pub data Common { rules: Rules, marker: Frame? }
 
+pub spec fn Common.is_shared_by(self, a: Rules, b: Rules) -> Bool {
+  @rules.cycle_limit == a.cycle_limit
+    and @rules.cycle_limit == b.cycle_limit
+    and every frame: Frame {
+      (@rules.agrees_with(a, frame) and @rules.agrees_with(b, frame))
+        or (@rules.fate_of(frame) is :ordinary and @marker == @rules.name_of(frame))
+    }
+}
+
+pub spec fn Rules.agrees_with(self, other: Rules, frame: Frame) -> Bool {
+  @fate_of(frame) == other.fate_of(frame)
+    and (@fate_of(frame) is :ignored or @name_of(frame) == other.name_of(frame))
+}
+
 // Returns none if they differ in how they fold cycles, which can change any signature.
 pub fn common(a: Rules, b: Rules) -> Common? {
+  claim if result is some(both) { both.is_shared_by(a, b) } else { a.cycle_limit != b.cycle_limit }
+
   if a.cycle_limit != b.cycle_limit { return none }
 
   var starts = a.starts + b.starts

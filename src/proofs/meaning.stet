@@ -50,3 +50,52 @@ proof fn folding_keeps_names(names: [Frame], rules: Rules, name: Frame) {
     }
   }
 }
+
+proof fn name_is_listed(stack: [Frame], rules: Rules, frame: Frame) {
+  require stack.has(frame)
+  claim rules.fate_of(frame) is :ignored or names_in(stack, rules).has(rules.name_of(frame))
+}
+
+proof fn same_signature(stack: [Frame], a: Rules, b: Rules) {
+  require a.cycle_limit == b.cycle_limit, every frame in stack { a.agrees_with(b, frame) }
+  claim signature(stack, a) == signature(stack, b)
+
+  unfold signature(stack, a)
+  unfold signature(stack, b)
+  same_names(stack, a, b)
+  same_folding(names_in(stack, a), a, b)
+}
+
+proof fn same_names(stack: [Frame], a: Rules, b: Rules) {
+  require every frame in stack { a.agrees_with(b, frame) }
+  claim names_in(stack, a) == names_in(stack, b)
+  claim every name in names_in(stack, a) { a.fate_of(name) == b.fate_of(name) }
+
+  if stack.last() is some(last) {
+    front = stack[..stack.size - 1]
+    same_names(front, a, b)
+    prove stack == front + [last]
+  }
+}
+
+proof fn same_folding(names: [Frame], a: Rules, b: Rules) {
+  require a.cycle_limit == b.cycle_limit, every name in names { a.fate_of(name) == b.fate_of(name) }
+  claim folded(names, a) == folded(names, b)
+
+  unfold folded(names, a)
+  unfold folded(names, b)
+  if names.last() is some(last) {
+    front = names[..names.size - 1]
+    same_folding(front, a, b)
+    so_far = folded(front, a) + [last]
+    prove every name in so_far { a.fate_of(name) == b.fate_of(name) } by {
+      folding_keeps_names(front, a, name)
+    }
+
+    prove every length in 1..9 {
+      ends_in_repeat(so_far, length, a) == ends_in_repeat(so_far, length, b)
+    }
+
+    prove repeat_length(so_far, a) == repeat_length(so_far, b)
+  }
+}
