@@ -1,9 +1,11 @@
 // The rules, laid out to rename many frames at once. Equivalent functions get the lowest of their
 // numbers, and all the ignored ones share one name, so one comparison then finds those.
+part proofs/lookup
+
 import ./perfect_hash { Renaming }
 import ./reports { Frame }
 import ./rows { row_of, width }
-import ./rules { Rules, Span }
+import ./rules { Rules, Span, are_cuts, span_at }
 
 // A table of names that's this small stays in the cache, and is faster than hashing.
 const small_table_size = 1 << 16
@@ -15,6 +17,22 @@ const bucket_shift = 16
 
 pub type Lookup { layout: Layout, pub readonly ignored_name: Frame? }
 
+// Each function gets its name under the rules, unless it's ignored, and only then `ignored_name`.
+pub spec fn Lookup.follows(self, rules: Rules) -> Bool {
+  every frame: Frame {
+    if rules.fate_of(frame) is :ignored {
+      @ignored_name == @name_for(frame)
+    } else {
+      @name_for(frame) == rules.name_of(frame) and @ignored_name != @name_for(frame)
+    }
+  }
+}
+
+pub spec fn Lookup.name_for(self, frame: Frame) -> Frame {
+  opaque
+  @layout.name_for(frame)
+}
+
 type Layout =
   | unchanged                   // No function is renamed.
   | direct(Direct)              // The rules only name low numbers.
@@ -23,30 +41,64 @@ type Layout =
 
 // A frame's name is `(frame & keep) | alias`.
 type Effect { keep: u32, alias: u32 }
+  claim @keep == 0 or (@keep == u32.max_value() and @alias == 0)
 
 // `names` has an entry for each function before the last span, and a spare one.
 type Direct { names: List<Frame>, last_span: Effect }
+  claim 1 <= @names.size <= 1 << 32
 
 // For each bucket of 65,536 numbers, `first_spans` has the span of the number just before it, or
 // span 0. A binary search from there that begins with `first_stride` reaches any in the bucket.
 type Search { first_spans: List<u32>, first_stride: u32, starts: List<Frame>, spans: List<Effect> }
+  claim are_cuts(@starts) and @spans.size == @starts.size and is_stride(@first_stride)
+  claim @first_spans.size == 1 << (32 - bucket_shift)
+  claim every frame: Frame {
+    is_in_reach(@first_spans[frame >> bucket_shift], @first_stride, span_at(@starts, frame))
+  }
 
 pub fn Lookup.new(rules: Rules) -> Lookup {
+  claim result.follows(rules)
+
   ignored_name = rules.spans.find_where(span => span.fate is :ignored).map(at => rules.starts[at])
   effects = rules.spans.map(span => effect_of(span, ignored_name))
-  Lookup { layout: fastest_layout(rules, effects), ignored_name }
+  prove every at, effect in effects { is_effect_of(effect, rules.spans[at], ignored_name) }
+  prove if ignored_name is some(name) {
+    rules.fate_of(name) is :ignored
+  } else {
+    every span in rules.spans { span.fate is not :ignored }
+  }
+
+  lookup = Lookup { layout: fastest_layout(rules, effects), ignored_name }
+  prove every frame: Frame {
+    lookup.name_for(frame) == name_by(rules.starts, effects, frame)
+  } by {
+    unfold lookup.name_for(frame)
+  }
+
+  lookup
 }
 
 fn effect_of(span: Span, ignored_name: Frame?) -> Effect {
+  claim is_effect_of(result, span, ignored_name)
+
   match if span.fate is :ignored { ignored_name } else { span.alias } {
     some(alias) => Effect { keep: 0, alias }
     none => Effect { keep: u32.max_value(), alias: 0 }
   }
 }
 
-inline fn Effect.name(self, frame: Frame) -> Frame { (frame & @keep) | @alias }
+inline fn Effect.name(self, frame: Frame) -> Frame {
+  claim result == if @keep == 0 { @alias } else { frame }
+
+  (frame & @keep) | @alias
+}
 
 fn fastest_layout(rules: Rules, effects: [Effect]) -> Layout {
+  proved require effects.size == rules.starts.size
+  claim every frame: Frame {
+    result.name_for(frame) == name_by(rules.starts, effects, frame)
+  }
+
   if effects.all(effect => effect.keep != 0) { return :unchanged }
 
   starts = rules.starts
@@ -58,12 +110,25 @@ fn fastest_layout(rules: Rules, effects: [Effect]) -> Layout {
 }
 
 fn hashed_table(rules: Rules, effects: [Effect]) -> perfect_hash.Table? {
+  proved require effects.size == rules.starts.size
+  claim if result is some(table) {
+    every frame: Frame {
+      table.name_for(frame) == name_by(rules.starts, effects, frame)
+    }
+  }
+
   var renamings = List<Renaming>()
   for at, effect in effects {
-    if effect.keep != 0 { continue }
+    invariant are_renamings(renamings, rules.starts, effects, start_of(rules.starts, at))
+
     (start, end) = (Int(rules.starts[at]), rules.end_of_span(at))
+    prove end == start_of(rules.starts, at + 1)
+    prove every frame in start..end { span_at(rules.starts, frame) == at }
+    if effect.keep != 0 { continue }
     if renamings.size + (end - start) > perfect_hash.max_renamings { return none }
     for frame in start..end {
+      invariant are_renamings(renamings, rules.starts, effects, frame)
+
       renamings.push(Renaming { frame: u32(frame), name: effect.alias })
     }
   }
@@ -72,10 +137,22 @@ fn hashed_table(rules: Rules, effects: [Effect]) -> perfect_hash.Table? {
 }
 
 fn Direct.new(starts: [Frame], effects: [Effect]) -> Direct {
+  proved require are_cuts(starts), effects.size == starts.size
+  claim every frame: Frame { result.name_for(frame) == name_by(starts, effects, frame) }
+
   last = starts.size - 1
   var names = List<Frame>()
   for at in 0..last {
-    for frame in starts[at]..starts[at + 1] { names.push(effects[at].name(frame)) }
+    invariant names.size == starts[at]
+    invariant every i, name in names { name == name_by(starts, effects, u32(i)) }
+
+    for frame in starts[at]..starts[at + 1] {
+      invariant names.size == frame
+      invariant every i, name in names { name == name_by(starts, effects, u32(i)) }
+
+      prove span_at(starts, frame) == at
+      names.push(effects[at].name(frame))
+    }
   }
 
   names.push(0)
@@ -83,21 +160,50 @@ fn Direct.new(starts: [Frame], effects: [Effect]) -> Direct {
 }
 
 fn Search.new(starts: [Frame], effects: [Effect]) -> Search {
+  proved require are_cuts(starts), effects.size == starts.size
+  claim result.starts == starts and result.spans == effects
+
   var first_spans = List<u32>(), widest = 0, span = 0
   for bucket in 0..1 << (32 - bucket_shift) {
+    invariant first_spans.size == bucket and 0 <= widest <= span < starts.size
+    invariant span == span_before(starts, bucket)
+    invariant every i, first in first_spans {
+      first == span_before(starts, i) and span_before(starts, i + 1) - first <= widest
+    }
+
     first = span
-    while starts.get(span + 1) is some(start) and start >> bucket_shift == bucket { span += 1 }
+    while starts.get(span + 1) is some(start) and start >> bucket_shift == bucket {
+      invariant first <= span < starts.size and starts[span] < (bucket + 1) << bucket_shift
+
+      span += 1
+    }
+
+    prove span == span_before(starts, bucket + 1)
     first_spans.push(u32(first))
     widest = max(widest, span - first)
   }
 
-  first_stride = u32((1 << u64(widest).bit_width()) / 2)
+  first_stride = stride_for(u32(widest))
+  prove every frame: Frame {
+    is_in_reach(first_spans[frame >> bucket_shift], first_stride, span_at(starts, frame))
+  } by {
+    bucket = Int(frame >> bucket_shift)
+    prove span_before(starts, bucket) <= span_at(starts, frame) <= span_before(starts, bucket + 1)
+  }
+
   Search { first_spans, first_stride, starts: copy starts, spans: copy effects }
+}
+
+fn stride_for(distance: u32) -> u32 {
+  claim is_stride(result) and is_in_reach(0, result, distance)
+
+  u32((u64(1) << distance.bit_width()) / 2)
 }
 
 // Works on whole rows.
 pub fn Lookup.rename(self, frames: [Frame], edit names: [Frame]) {
   require names.size == frames.size, frames.size % width == 0
+  claim every i in 0..frames.size { names[i] == @name_for(frames[i]) }
 
   match @layout {
     :unchanged => names.copy_from(frames)
@@ -108,29 +214,45 @@ pub fn Lookup.rename(self, frames: [Frame], edit names: [Frame]) {
 }
 
 simd fn Direct.rename(self, frames: [Frame], edit names: [Frame]) {
+  proved require names.size == frames.size
+  claim every i in 0..frames.size { names[i] == @name_for(frames[i]) }
+
   last = u32(@names.size - 1)
   for at in 0..frames.size by width {
+    invariant every i in 0..min(at, frames.size) { names[i] == @name_for(frames[i]) }
+
     row = rows.load(frames, at)
     indexes = row_of(k => min(row[k], last))
     found = row_of(k => @names[indexes[k]])
     renamed = row_of(k => if row[k] < last { found[k] } else { @last_span.name(row[k]) })
+    prove every k in 0..width { renamed[k] == @name_for(row[k]) }
     rows.store(edit names, at, renamed)
   }
 }
 
 // All the lanes search in step, so that no branch depends on a frame.
 simd fn Search.rename(self, frames: [Frame], edit names: [Frame]) {
+  proved require names.size == frames.size
+  claim every i in 0..frames.size { names[i] == name_by(@starts, @spans, frames[i]) }
+
   last = u32(@starts.size - 1)
   for at in 0..frames.size by width {
+    invariant every i in 0..min(at, frames.size) { names[i] == name_by(@starts, @spans, frames[i]) }
+
     row = rows.load(frames, at)
     var found = row_of(k => @first_spans[row[k] >> bucket_shift]), stride = @first_stride
     while stride > 0 {
+      invariant is_stride(stride)
+      invariant every k in 0..width { is_in_reach(found[k], stride, span_at(@starts, row[k])) }
+
       tried = row_of(k => min(found[k] + stride, last))
       starts = row_of(k => @starts[tried[k]])
-      for k in 0..width {
-        found[k] = if starts[k] <= row[k] { tried[k] } else { found[k] }
+      prove every k in 0..width {
+        (starts[k] <= row[k]) == (tried[k] <= span_at(@starts, row[k]))
       }
 
+      found = row_of(k => if starts[k] <= row[k] { tried[k] } else { found[k] })
+      proof stride_halves(stride)
       stride /= 2
     }
 

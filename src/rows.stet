@@ -45,11 +45,18 @@ pub inline fn shifted(before: Row, row: Row, distance: Lane) -> Row {
 }
 
 pub inline fn load(slots: [Frame], at: Size) -> Row {
+  claim at + width <= slots.size and every k in 0..width { result[k] == slots[at + k] }
+
   part = slots[at..at + width]
   row_of(k => part[k])
 }
 
 pub inline fn store(edit slots: [Frame], at: Size, row: Row) {
+  claim at + width <= slots.size
+  claim every i in 0..slots.size {
+    slots[i] == if at <= i < at + width { row[i - at] } else { (old slots)[i] }
+  }
+
   edit part = slots[at..at + width]
   for k in 0..width { part[k] = row[k] }
 }
