@@ -9,7 +9,7 @@ const filter_size = 1 << 12
 
 // `may_retain` is indexed by the low bits of a frame, and rules out nearly all that aren't
 // retained.
-pub type Folder { rules: Rules, may_retain: [Bool; filter_size] }
+pub type Folder { pub readonly rules: Rules, may_retain: [Bool; filter_size] }
 
 pub fn Folder.new(rules: Rules) -> Folder {
   var may_retain = [false; filter_size]

@@ -1,4 +1,6 @@
 // Sixteen frames at a time. In a `simd fn`, each loop here becomes a vector instruction or two.
+part proofs/rows
+
 import masks
 import ./reports { Frame }
 
@@ -13,6 +15,14 @@ pub type Mask = u16
 
 // For each mask of half a row, the lanes that it selects, in order.
 const selected_lanes: List<[u32; half]> = List.filled_by(1 << half, mask => lanes_of(mask))
+
+// The build tests the whole table, so that a proof can rely on it.
+const are_lanes_in_order: Bool =
+  List.filled_by(half << half, at => at).all(at => is_in_order(u8(at / half), at % half))
+
+fn is_in_order(mask: u8, lane: Int) -> Bool {
+  (mask >> lane) & 1 == 0 or selected_lanes[mask][count_before(mask, lane)] == lane
+}
 
 fn lanes_of(mask: Int) -> [u32; half] {
   var lanes = [u32(0); half], count = 0
@@ -35,6 +45,11 @@ pub inline fn mask_of(is_set: fn(Lane) -> Bool) -> Mask { masks.bitmask_x16(is_s
 
 // Selects the first `count` lanes, or all of them if there are fewer.
 pub inline fn first_lanes(count: Size) -> Mask { u16((u32(1) << min(count, width)) - 1) }
+
+// How many of the first `count` lanes are selected.
+pub inline fn count_before(mask: Mask, count: Size) -> Size {
+  (mask & first_lanes(count)).count_ones()
+}
 
 // Moves `row` up by `distance` lanes, and fills the gap with the last lanes of `before`.
 pub inline fn shifted(before: Row, row: Row, distance: Lane) -> Row {
@@ -63,6 +78,12 @@ pub inline fn store(edit slots: [Frame], at: Size, row: Row) {
 
 // Mask compaction: stores the selected lanes in order. The rest of the row at `at` gets leftovers.
 pub inline fn store_selected(edit slots: [Frame], at: Size, row: Row, mask: Mask) {
+  claim at + width <= slots.size and every i in 0..at { slots[i] == (old slots)[i] }
+  claim every k in 0..width {
+    if has_bit(mask, k) { slots[at + count_before(mask, k)] == row[k] }
+  }
+
+  proof halves_add_up(mask)
   edit part = slots[at..at + width]
   low = compact_half(row, 0, u8.wrap(mask))
   high = compact_half(row, half, u8(mask >> half))
@@ -72,6 +93,11 @@ pub inline fn store_selected(edit slots: [Frame], at: Size, row: Row, mask: Mask
 }
 
 inline fn compact_half(row: Row, first: Lane, mask: u8) -> [u32; half] {
+  claim every k in 0..half {
+    if has_bit(mask, k) { result[count_before(mask, k)] == row[first + k] }
+  }
+
+  proof lanes_are_in_order(mask)
   lanes = selected_lanes[mask]
   var source = [u32(0); half], packed = [u32(0); half]
   for k in 0..half { source[k] = row[first + k] }
@@ -95,6 +121,10 @@ pub inline fn Buffer.make_room(edit self, more: Size) {
 }
 
 pub fn Buffer.extend(edit self, frames: [Frame]) {
+  claim @end == old @end + frames.size and @end <= @slots.size and @slots.size >= old @slots.size
+  claim @slots[old @end..@end] == frames
+  claim every i in 0..min(old @end, old @slots.size) { @slots[i] == (old @slots)[i] }
+
   @make_room(frames.size)
   @slots[@end..@end + frames.size].copy_from(frames)
   @end += frames.size

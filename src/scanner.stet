@@ -13,9 +13,13 @@ pub const padding = block
 // Replaces the strip with the next reports, and moves the cursor past them. Apart from its padding,
 // `text` is whole lines that each end in LF.
 pub fn read_strip(text: [u8], edit cursor: Cursor, edit strip: Strip) {
+  claim strip.is_valid()
+
   end = text.size - padding
   strip.clear()
   while cursor.at < end and not strip.is_full() {
+    invariant strip.is_valid()
+
     strip.frames.make_room((end - cursor.at) / 2)
     if scan_lines(text, edit cursor, edit strip) { return }
 
@@ -32,8 +36,13 @@ pub fn read_strip(text: [u8], edit cursor: Cursor, edit strip: Strip) {
 // Adds reports until the strip is full or the text ends. Returns false if it stopped at an unusual
 // line instead.
 simd fn scan_lines(text: [u8], edit cursor: Cursor, edit strip: Strip) -> Bool {
+  proved require strip.is_valid()
+  claim strip.is_valid()
+
   var at = cursor.at, line = cursor.line
   while at < text.size - padding and not strip.is_full() {
+    invariant strip.is_valid()
+
     if text[at] <= ' ' or text[at] == '#' { break }
     start = start_of_frames(text, at)
     (stop, end) = scan_frames(text, start, edit strip.frames.slots, strip.frames.end) else break
@@ -76,6 +85,8 @@ const separators: [u8; 16] = [' ', 0, 0, 0, 0, 0, 0, 0, 0, '\t', 0, 0, ',', 0, 0
 // Stores numbers from `slots[first]` on, until it comes to a byte that's neither a digit nor a
 // separator. Returns where that byte is and where the numbers end, or none if one is too long.
 inline fn scan_frames(text: [u8], start: Size, edit slots: [Frame], first: Size) -> (Size, Size)? {
+  claim if result is some((_, end)) { first <= end <= slots.size }
+
   var at = start, end = first, carry = Carry {}
   loop {
     window = text[at..at + block]

@@ -1,15 +1,23 @@
 // Squeezes a strip of stacks, a row of frames at a time. It gives the same signatures as
 // plain.stet.
+part proofs/squeezer
+
 import ./cycles { Folder }
 import ./lookup { Lookup }
+import ./meaning
 import ./reports { Frame }
-import ./rows { Buffer, Mask, first_lanes, load, margin, mask_of, width }
+import ./rows { Buffer, Mask, count_before, load, margin, mask_of, width }
 import ./rules { Rules }
 import ./strips { Strip }
 
 pub type Squeezer { lookup: Lookup, folder: Folder }
+  claim @lookup.follows(@folder.rules)
+
+pub spec fn Squeezer.rules(self) -> Rules { @folder.rules }
 
 pub fn Squeezer.new(rules: Rules) -> Squeezer {
+  claim result.rules() == rules
+
   Squeezer { lookup: Lookup(rules), folder: Folder(rules) }
 }
 
@@ -51,7 +59,9 @@ pub inline fn Signatures.has(self, index: Size, name: Frame) -> Bool {
 }
 
 pub fn Squeezer.squeeze(self, strip: Strip, edit out: Signatures) {
-  out.remove_ignored(strip, @lookup)
+  proved require strip.is_valid()
+
+  out.remove_ignored(strip, self)
   cycles.mark_suspects(out.frames, edit out.suspects)
 
   // Most signatures are finished by now. The others are written again, after them.
@@ -71,7 +81,14 @@ pub fn Squeezer.squeeze(self, strip: Strip, edit out: Signatures) {
 }
 
 // Sets each signature to the names of the stack's frames that aren't ignored.
-fn Signatures.remove_ignored(edit self, strip: Strip, lookup: Lookup) {
+fn Signatures.remove_ignored(edit self, strip: Strip, squeezer: Squeezer) {
+  proved require strip.is_valid()
+  claim @spans.size == strip.reports.size and are_inside(@spans, @frames)
+  claim every index, span in @spans {
+    @frames.slots[span.start..span.end] == meaning.names_in(strip.stack_at(index), squeezer.rules())
+  }
+
+  lookup = squeezer.lookup
   whole_rows = strip.frames.slots[margin..(strip.frames.end + 1).round_up(width)]
   @frames.clear()
   @frames.make_room(whole_rows.size)
@@ -80,8 +97,20 @@ fn Signatures.remove_ignored(edit self, strip: Strip, lookup: Lookup) {
   ignored_name = lookup.ignored_name else {
     lookup.rename(whole_rows, edit @frames.slots[margin..margin + whole_rows.size])
     for index, report in strip.reports {
+      invariant @frames.end == strip.start_of(index) and @spans.size == strip.reports.size
+      invariant every i in 0..index {
+        @spans[i].start == strip.start_of(i) and @spans[i].end == strip.reports[i].end
+      }
+
       @spans[index] = Span { start: @frames.end, end: report.end }
       @frames.end = report.end
+    }
+
+    prove every index, span in @spans {
+      @frames.slots[span.start..span.end]
+        == meaning.names_in(strip.stack_at(index), squeezer.rules())
+    } by {
+      all_renamed(strip.stack_at(index), @frames.slots[span.start..span.end], squeezer)
     }
 
     return
@@ -90,15 +119,39 @@ fn Signatures.remove_ignored(edit self, strip: Strip, lookup: Lookup) {
   @names.grow_to(whole_rows.size, 0)
   @kept_rows.grow_to(whole_rows.size / width, KeptRow { mask: 0, start: 0 })
   lookup.rename(whole_rows, edit @names[..whole_rows.size])
+  spec names = @names[..whole_rows.size]
   compact(@names[..whole_rows.size], ignored_name, edit @frames.slots, edit @kept_rows)
   @frames.end = find_spans(strip, @kept_rows, edit @spans)
+  prove every index in 0..@spans.size + 1 {
+    start_by(strip, @kept_rows, index)
+      == slot_for(names, ignored_name, strip.start_of(index) - margin)
+  }
+
+  proof slots_rise(names, ignored_name, strip.frames.end - margin)
+  prove every index, span in @spans {
+    margin <= span.start <= span.end <= @frames.end
+      and @frames.slots[span.start..span.end]
+        == meaning.names_in(strip.stack_at(index), squeezer.rules())
+  } by {
+    (from, to) = (strip.start_of(index) - margin, strip.reports[index].end - margin)
+    prove strip.stack_at(index) == whole_rows[from..to]
+    compacted_stack(whole_rows, names, ignored_name, @frames.slots, @kept_rows, squeezer, from, to)
+  }
 }
 
 simd fn compact(names: [Frame], ignored_name: Frame, edit slots: [Frame], edit kept: [KeptRow]) {
+  proved require names.size % width == 0
+  claim is_compacted(names, ignored_name, slots, kept, names.size)
+
   var end: Size = margin
   for index in 0..names.size / width {
+    invariant end == slot_for(names, ignored_name, index * width)
+    invariant is_compacted(names, ignored_name, slots, kept, index * width)
+
     row = load(names, index * width)
     mask = mask_of(k => row[k] != ignored_name)
+    proof slots_by_mask(names, ignored_name, index * width, mask)
+    proof slots_rise(names, ignored_name, index * width)
     rows.store_selected(edit slots, end, row, mask)
     kept[index] = KeptRow { mask, start: end }
     end += mask.count_ones()
@@ -107,11 +160,24 @@ simd fn compact(names: [Frame], ignored_name: Frame, edit slots: [Frame], edit k
 
 // Returns where the last span ends.
 simd fn find_spans(strip: Strip, kept_rows: [KeptRow], edit spans: [Span]) -> Size {
+  proved require spans.size == strip.reports.size
+  claim result == start_by(strip, kept_rows, spans.size)
+  claim every index, span in spans {
+    span.start == start_by(strip, kept_rows, index)
+      and span.end == start_by(strip, kept_rows, index + 1)
+  }
+
   var start: Size = margin
   for index, report in strip.reports {
+    invariant start == start_by(strip, kept_rows, index)
+    invariant every i in 0..index {
+      spans[i].start == start_by(strip, kept_rows, i)
+        and spans[i].end == start_by(strip, kept_rows, i + 1)
+    }
+
     position = report.end - margin
     row = kept_rows[position / width]
-    end = row.start + (row.mask & first_lanes(position % width)).count_ones()
+    end = row.start + count_before(row.mask, position % width)
     spans[index] = Span { start, end }
     start = end
   }

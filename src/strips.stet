@@ -15,7 +15,23 @@ pub data Report { end: Size, cursor: Cursor }
 
 pub data Strip { frames: Buffer = Buffer {}, reports: List<Report> = [] }
 
+// The stacks lie end to end, and fill the frames.
+pub spec fn Strip.is_valid(self) -> Bool {
+  @start_of(@reports.size) == @frames.end
+    and margin <= @frames.end <= max(@frames.slots.size, margin)
+    and every index, report in @reports { margin <= @start_of(index) <= report.end <= @frames.end }
+}
+
+pub spec fn Strip.start_of(self, index: Int) -> Int { @reports.get(index - 1)?.end else margin }
+
+pub spec fn Strip.stack_at(self, index: Int) -> [Frame] {
+  report = @reports.get(index) else return []
+  @frames.slots.slice(@start_of(index), report.end) else []
+}
+
 pub fn Strip.stack(self, index: Size) -> [Frame] {
+  claim result == @stack_at(index)
+
   start = if index == 0 { margin } else { @reports[index - 1].end }
   @frames.slots[start..@reports[index].end]
 }
@@ -26,6 +42,8 @@ pub fn Strip.clear(edit self) {
 }
 
 pub fn Strip.add(edit self, stack: [Frame], cursor: Cursor) {
+  claim if (old self).is_valid() { @is_valid() }
+
   @frames.extend(stack)
   @reports.push(Report { end: @frames.end, cursor })
 }

@@ -42,6 +42,7 @@ pub unique type Worker {
   before: Squeezed = Squeezed {},
   after: Squeezed = Squeezed {},
 }
+  claim @strip.is_valid() and @marked.is_valid()
 
 fn Worker.new(settings: Settings) -> Worker {
   Worker { queues: List.filled(settings.shard_count, Queues {}) }
@@ -104,6 +105,8 @@ type Batch { text: [u8], offset: Place?, keeps_text: Bool }
 type Squeezed { signatures: Signatures = Signatures(), hashes: List<u32> = [] }
 
 simd fn Squeezed.fill(edit self, strip: Strip, squeezer: Squeezer, hasher: Hasher) {
+  proved require strip.is_valid()
+
   squeezer.squeeze(strip, edit @signatures)
   @hashes.grow_to(@signatures.spans.size, 0)
   for index, span in @signatures.spans {
