@@ -1,23 +1,44 @@
 // Finds and folds recursion, by comparing each row of frames with the frames just before it.
+part proofs/cycles
+
+import ./meaning { ends_in_repeat, folded, is_folded }
 import ./reports { Frame }
 import ./rows {
   Buffer, Mask, Row, first_lanes, load, margin, mask_of, row_of, shifted, store, width,
 }
-import ./rules { CycleLimit, Rules, longest_cycle }
+import ./rules { CycleLimit, Rules, longest_cycle, span_at }
 
 const filter_size = 1 << 12
 
 // `may_retain` is indexed by the low bits of a frame, and rules out nearly all that aren't
 // retained.
 pub type Folder { pub readonly rules: Rules, may_retain: [Bool; filter_size] }
+  claim every frame: Frame {
+    if @rules.fate_of(frame) is :retained { @may_retain[frame % filter_size] }
+  }
 
 pub fn Folder.new(rules: Rules) -> Folder {
+  claim result.rules == rules
+
   var may_retain = [false; filter_size]
   for at, span in rules.spans {
+    invariant has_retained(may_retain, rules, at)
+
     if span.fate is not :retained { continue }
     start = Int(rules.starts[at])
-    for frame in start..min(rules.end_of_span(at), start + filter_size) {
+    end = min(rules.end_of_span(at), start + filter_size)
+    for frame in start..end {
+      invariant has_retained(may_retain, rules, at)
+      invariant every earlier in start..frame { may_retain[earlier % filter_size] }
+
       may_retain[frame % filter_size] = true
+    }
+
+    prove every frame: Frame {
+      if span_at(rules.starts, frame) == at { may_retain[frame % filter_size] }
+    } by {
+      first_alike = start + (frame - start) % filter_size
+      prove start <= first_alike < end and first_alike % filter_size == frame % filter_size
     }
   }
 
@@ -31,18 +52,30 @@ type Codes = [Row; 4]
 const no_codes: Codes = [[0; width]; 4]
 
 inline fn codes_of(before: Codes, row: Row) -> Codes {
+  claim if are_codes(before) {
+    result[0] == row and are_codes(result) and follow(before, result)
+  }
+
   twos = joined(shifted(before[0], row, 1), row, 13)
   earlier_twos = shifted(before[1], twos, 2)
   [row, twos, joined(shifted(before[0], row, 2), twos, 26), joined(earlier_twos, twos, 26)]
 }
 
 inline fn joined(firsts: Row, seconds: Row, bits: Int) -> Row {
+  claim every k in 0..width { result[k] == join(firsts[k], seconds[k], bits) }
+
   row_of(k => firsts[k].rotate_left(bits) ^ seconds[k])
 }
 
 // Selects each frame of a row at which a repeat may end. Of a longer cycle than four frames, it
 // only looks at the last four.
 inline fn suspects_in(before: Codes, codes: Codes) -> Mask {
+  claim every k in 0..width {
+    every length in 1..9 {
+      if are_codes_alike(before, codes, k, length) { has_bit(result, k) }
+    }
+  }
+
   var suspects: Mask = 0
   for length in 1..=longest_cycle {
     run = min(length, 4) - 1
@@ -55,44 +88,86 @@ inline fn suspects_in(before: Codes, codes: Codes) -> Mask {
 
 // Sets a bit of `suspects` for each slot at which a repeat may end.
 pub simd fn mark_suspects(frames: Buffer, edit suspects: List<u8>) {
+  claim marks_repeats(suspects, frames.slots, frames.end)
+
   suspects.grow_to(frames.end / 8 + 16, 0)
   var before = no_codes
   for at in margin..frames.end by width {
+    invariant describes(before, frames.slots, margin, at) and suspects.size >= frames.end / 8 + 16
+    invariant marks_repeats(suspects, frames.slots, min(at, frames.end))
+
     codes = codes_of(before, load(frames.slots, at))
-    suspects.store_le16(at / 8, suspects_in(before, codes))
+    mask = suspects_in(before, codes)
+    proof repeats_are_suspects(frames.slots, margin, at, before, codes, mask)
+    mark_row(edit suspects, at, mask)
     before = codes
+  }
+}
+
+inline fn mark_row(edit suspects: [u8], at: Size, mask: Mask) {
+  proved require at % 8 == 0
+  claim every slot in 0..at + width {
+    is_marked(suspects, slot)
+      == if slot < at { is_marked(old suspects, slot) } else { has_bit(mask, slot - at) }
+  }
+
+  suspects.store_le16(at / 8, mask)
+  prove suspects[at / 8] == u8.wrap(mask) and suspects[at / 8 + 1] == mask >> 8
+}
+
+// Each slot before `end` at which a repeat ends is marked, wherever its stack begins.
+pub spec fn marks_repeats(suspects: [u8], slots: [Frame], end: Int) -> Bool {
+  every slot in margin..end {
+    if may_end_repeat(slots, margin, slot) { is_marked(suspects, slot) }
   }
 }
 
 // Whether a repeat may end in `start..end`. A stack that's too long for one load is always suspect.
 pub inline fn has_suspect(suspects: [u8], start: Size, end: Size) -> Bool {
+  claim result or is_unmarked(suspects, start, end)
+
+  proof bits_of_word(suspects, start / 8)
   size = end - start
-  bits = suspects.load_le64(start / 8) >> (start % 8)
-  (size > 56) | ((bits & ((u64(1) << min(size, 56)) - 1)) != 0)
+  word = suspects.load_le64(start / 8)
+  bits = (word >> (start % 8)) & ((u64(1) << min(size, 56)) - 1)
+  proof clear_field(word, start % 8, min(size, 56))
+  prove every slot in start..min(end, start + 56) {
+    is_marked(suspects, slot) == has_bit(word, start % 8 + (slot - start))
+  }
+
+  (size > 56) | (bits != 0)
 }
 
 // Appends the frames in `slots[from..to]` without their repeats. It copies a row, and keeps that up
 // to the first frame that completes a repeat.
 pub simd fn Folder.append_folded(self, edit frames: Buffer, from: Size, to: Size) {
+  proved require margin <= from <= to <= frames.end <= frames.slots.size
+  claim old frames.end <= frames.end <= frames.slots.size
+  claim frames.slots[old frames.end..frames.end] == folded((old frames.slots)[from..to], @rules)
+  claim every i in 0..old frames.end { frames.slots[i] == (old frames.slots)[i] }
+
+  spec given = frames.slots
   frames.make_room(to - from)
   edit slots = frames.slots[..]
   start = frames.end
   var at = from, end = start, before = no_codes
+  proof unfold folded(given[from..at], @rules)
   while at < to {
+    invariant from <= at <= to and start <= end <= slots.size
+    invariant every i in 0..start { slots[i] == given[i] }
+    invariant slots[start..end] == folded(given[from..at], @rules)
+    invariant at == to or describes(before, slots, start, end)
+
     row = load(slots, at)
     store(edit slots, end, row)
     codes = codes_of(before, row)
-    var suspects = suspects_in(before, codes) & first_lanes(to - at)
-    var taken = min(width, to - at), length = 0
-    while suspects != 0 {
-      through = suspects.trailing_zeros() + 1
-      length = @repeat_length(slots, start, end + through)
-      if length > 0 {
-        taken = through
-        break
-      }
-
-      suspects &= suspects - 1
+    suspects = suspects_in(before, codes)
+    proof repeats_are_suspects(slots, start, end, before, codes, suspects)
+    (taken, length) = @first_repeat(slots, start, end, suspects, min(width, to - at))
+    prove slots[start..end] == folded(given[from..at], @rules)
+    proof copied_row(given, from, at, slots, start, end, taken, @rules)
+    proof if length > 0 {
+      nothing_before_repeat(given[from..at], slots, start, end, end + taken, @rules)
     }
 
     at += taken
@@ -101,23 +176,78 @@ pub simd fn Folder.append_folded(self, edit frames: Buffer, from: Size, to: Size
       before = codes
     } else {
       before = codes_of(no_codes, load(slots, end - width))
-      at += further_turns(slots, at, to, end, length)
+      turns = further_turns(slots, at, to, end, length)
+      proof dropped_turns(given, from, at, turns, slots, start, end, length, @rules)
+      at += turns
     }
   }
 
   frames.end = end
 }
 
+// Of the `count` frames from `end` on, returns how many it takes to complete a repeat, and that
+// repeat's length. If none does, it's all of them and 0.
+inline fn Folder.first_repeat(
+  self,
+  slots: [Frame],
+  start: Size,
+  end: Size,
+  suspects: Mask,
+  count: Size,
+) -> (Size, Int) {
+  proved require start <= end and 1 <= count <= width and end + count <= slots.size
+  proved require every k in 0..width {
+    if may_end_repeat(slots, start, end + k) { has_bit(suspects, k) }
+  }
+
+  claim 1 <= result.0 <= count and (result.0 == count or result.1 > 0)
+  claim result.1 == meaning.repeat_length(slots[start..end + result.0], @rules)
+  claim has_no_repeat(slots, start, end, end + result.0 - 1, @rules)
+
+  var left = suspects & first_lanes(count)
+  spec var passed = 0
+  prove every k in 0..width { has_bit(left, k) == (k < count and has_bit(suspects, k)) }
+  while left != 0 {
+    invariant 0 <= passed <= count and has_no_repeat(slots, start, end, end + passed, @rules)
+    invariant every k in 0..width {
+      has_bit(left, k) == (passed <= k < count and has_bit(suspects, k))
+    }
+
+    through = left.trailing_zeros() + 1
+    proof lowest_bit(left)
+    prove every k in passed..through - 1 { not may_end_repeat(slots, start, end + k) }
+    proof no_repeat_without_suspect(slots, start, end + passed, end + through - 1, @rules)
+    length = @repeat_length(slots, start, end + through)
+    if length > 0 { return (through, length) }
+    left &= left - 1
+    spec passed = through
+  }
+
+  prove every k in passed..count { not may_end_repeat(slots, start, end + k) }
+  proof no_repeat_without_suspect(slots, start, end + passed, end + count, @rules)
+  (count, 0)
+}
+
 // Each further turn of the cycle that ends at `end` would be dropped too. Returns how many frames
 // from `at` on make up such turns.
 inline fn further_turns(slots: [Frame], at: Size, to: Size, end: Size, length: Int) -> Size {
+  proved require 1 <= length <= longest_cycle and at <= to
+  claim at + result <= to and result % length == 0
+  claim result == 0 or are_turns(slots, at, at + result, end, length)
+
   if at + length > to or not are_equal(slots, at, end - length, length) { return 0 }
 
   var next = at + length
   loop {
+    invariant next <= to and are_turns(slots, at, next, end, length)
+
     row = load(slots, next)
     turn_before = load(slots, next - length)
-    alike = (~(mask_of(k => row[k] == turn_before[k]) & first_lanes(to - next))).trailing_zeros()
+    alike = rows.leading_lanes(mask_of(k => row[k] == turn_before[k]), to - next)
+    prove every i in next..next + alike { slots[i] == slots[i - length] } by {
+      prove row[i - next] == turn_before[i - next]
+    }
+
     next += alike
     if alike < width { return (next - at).round_down(length) }
   }
@@ -126,19 +256,34 @@ inline fn further_turns(slots: [Frame], at: Size, to: Size, end: Size, length: I
 // Returns the length of the shortest repeat that may be dropped from the end of
 // `slots[start..end]`, or 0 if there's none.
 inline fn Folder.repeat_length(self, slots: [Frame], start: Size, end: Size) -> Int {
+  proved require start < end <= slots.size
+  claim result == meaning.repeat_length(slots[start..end], @rules)
+
   longest = min(@rules.cycle_limit, (end - start) / 2)
   last = slots[end - 1]
   before = load(slots, end - 1 - width)
 
   // The highest lane is the nearest, and stands for a length of 1.
-  var lengths = mask_of(k => before[k] == last) & ~first_lanes(width - longest)
+  matches = mask_of(k => before[k] == last)
+  var lengths = matches & ~first_lanes(width - longest)
+  spec shortest = meaning.repeat_length(slots[start..end], @rules)
+  proof repeat_in_slots(slots, start, end, shortest, @rules)
+  proof last_lanes(matches, longest)
+  prove shortest == 0 or has_bit(matches, width - shortest)
   while lengths != 0 {
+    invariant shortest == 0 or has_bit(lengths, width - shortest)
+    invariant every k in 0..width - longest { not has_bit(lengths, k) }
+
     length = lengths.leading_zeros() + 1
+    proof highest_bit(lengths)
+    prove length <= longest and (shortest == 0 or length <= shortest)
+    proof repeat_in_slots(slots, start, end, length, @rules)
     if are_equal(slots, end - length, end - 2 * length, length) {
       // A longer repeat would hold the same retained frame.
       return if @retains_any(slots[end - length..end]) { 0 } else { length }
     }
 
+    prove length != shortest
     lengths ^= u16(1) << (width - length)
   }
 
@@ -147,11 +292,23 @@ inline fn Folder.repeat_length(self, slots: [Frame], start: Size, end: Size) -> 
 
 // A name has the same fate as the frames that it stands for.
 inline fn Folder.retains_any(self, names: [Frame]) -> Bool {
+  claim result == any name in names { @rules.fate_of(name) is :retained }
+
   names.any(name => @may_retain[name % filter_size] and @rules.treat(name).fate is :retained)
 }
 
 inline fn are_equal(slots: [Frame], a: Size, b: Size, count: Size) -> Bool {
+  proved require count <= width
+  claim a + count <= slots.size and b + count <= slots.size
+  claim result == (slots[a..a + count] == slots[b..b + count])
+
   first = load(slots, a)
   second = load(slots, b)
-  (mask_of(k => first[k] != second[k]) & first_lanes(count)) == 0
+  differences = mask_of(k => first[k] != second[k])
+  proof rows.none_selected(differences, count)
+  prove every k in 0..count {
+    has_bit(differences, k) == (slots[a..a + count][k] != slots[b..b + count][k])
+  }
+
+  (differences & first_lanes(count)) == 0
 }

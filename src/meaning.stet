@@ -47,6 +47,11 @@ pub spec fn ends_in_repeat(names: [Frame], length: Int, rules: Rules) -> Bool {
     }
 }
 
+// Nothing that could be folded is left.
+pub spec fn is_folded(names: [Frame], rules: Rules) -> Bool {
+  every end in 0..names.size + 1 { repeat_length(names[..end], rules) == 0 }
+}
+
 // Every retained frame is in the signature, as many times as in the stack and in the same order.
 pub proof fn retained_frames_stay(stack: [Frame], rules: Rules) {
   claim retained_in(signature(stack, rules), rules)

@@ -51,12 +51,26 @@ pub inline fn count_before(mask: Mask, count: Size) -> Size {
   (mask & first_lanes(count)).count_ones()
 }
 
+// How many lanes are selected before the first that isn't, up to `limit`.
+pub inline fn leading_lanes(mask: Mask, limit: Size) -> Size {
+  claim result <= min(limit, width) and every k in 0..width { k >= result or has_bit(mask, k) }
+
+  (~(mask & first_lanes(limit))).trailing_zeros()
+}
+
 // Moves `row` up by `distance` lanes, and fills the gap with the last lanes of `before`.
 pub inline fn shifted(before: Row, row: Row, distance: Lane) -> Row {
+  claim every k in 0..width { result[k] == lane_of(before, row, k - distance) }
+
   var both = [u32(0); 2 * width]
   for k in 0..width { both[k] = before[k] }
   for k in 0..width { both[width + k] = row[k] }
   row_of(k => both[width + k - distance])
+}
+
+// A lane below 0 is one of the last of `before`.
+pub spec fn lane_of(before: Row, row: Row, k: Int) -> u32 {
+  (if k < 0 { before.get(width + k) } else { row.get(k) }) else 0
 }
 
 pub inline fn load(slots: [Frame], at: Size) -> Row {

@@ -99,3 +99,16 @@ proof fn same_folding(names: [Frame], a: Rules, b: Rules) {
     prove repeat_length(so_far, a) == repeat_length(so_far, b)
   }
 }
+
+pub proof fn nothing_is_left(names: [Frame], rules: Rules) {
+  claim is_folded(folded(names, rules), rules)
+
+  unfold folded(names, rules)
+  if names.last() is some(last) {
+    front = folded(names[..names.size - 1], rules)
+    nothing_is_left(names[..names.size - 1], rules)
+    prove every end in 0..folded(names, rules).size + 1 {
+      folded(names, rules)[..end] == if end <= front.size { front[..end] } else { front + [last] }
+    }
+  }
+}
