@@ -38,46 +38,133 @@ pub type Signatures {
 
 pub fn Signatures.new() -> Signatures { Signatures {} }
 
+pub spec fn Signatures.signature_at(self, index: Int) -> [Frame] {
+  span = @spans.get(index) else return []
+  @frames.slots.slice(span.start, span.end) else []
+}
+
 pub inline fn Signatures.get(self, index: Size) -> [Frame] {
+  claim result == @signature_at(index)
+
   @frames.slots[@spans[index].start..@spans[index].end]
 }
 
 pub inline fn Signatures.has(self, index: Size, name: Frame) -> Bool {
+  claim if @is_valid() { result == @signature_at(index).has(name) }
+
   Span { start, end } = @spans[index]
   var at = start
   loop {
-    var found: u64 = 0
-    for step in 0..3 {
-      row = load(@frames.slots, at + step * width)
-      found |= u64(mask_of(k => row[k] == name)) << (step * width)
+    invariant at >= start and every i in start..at { @frames.slots.get(i) != name }
+
+    found = matches_from(@frames.slots, at, name)
+    proof first_match(found)
+    first = at + found.trailing_zeros()
+    prove every i in at..min(first, at + 3 * width) { @frames.slots.get(i) != name } by {
+      prove not has_bit(found, i - at)
     }
 
-    first = at + found.trailing_zeros()
+    prove if @is_valid() and found != 0 and first < end {
+      @signature_at(index)[first - start] == name
+    }
+
     at += 3 * width
     if (found != 0) | (at >= end) { return (found != 0) & (first < end) }
   }
 }
 
+// Sets a bit for each slot of three rows that holds the name.
+inline fn matches_from(slots: [Frame], at: Size, name: Frame) -> u64 {
+  claim every k in 0..64 {
+    has_bit(result, k) == (k < 3 * width and slots.get(at + k) == name)
+  }
+
+  var found: u64 = 0
+  for step in 0..3 {
+    invariant every k in 0..64 {
+      has_bit(found, k) == (k < step * width and slots.get(at + k) == name)
+    }
+
+    row = load(slots, at + step * width)
+    mask = mask_of(k => row[k] == name)
+    proof joined_masks(found, mask, step)
+    found |= u64(mask) << (step * width)
+  }
+
+  found
+}
+
+pub spec fn Signatures.is_valid(self) -> Bool { are_inside(@spans, @frames) }
+
 pub fn Squeezer.squeeze(self, strip: Strip, edit out: Signatures) {
   proved require strip.is_valid()
+
+  // Each report gets the signature that the plain squeezer gives it, whatever `out` held before.
+  claim out.is_valid() and out.spans.size == strip.reports.size
+  claim every index in 0..strip.reports.size {
+    out.signature_at(index) == meaning.signature(strip.stack_at(index), @rules())
+  }
 
   out.remove_ignored(strip, self)
   cycles.mark_suspects(out.frames, edit out.suspects)
 
   // Most signatures are finished by now. The others are written again, after them.
-  count = out.list_unfinished()
+  count = list_unfinished(out.spans, out.suspects, edit out.unfinished)
+  spec listed = out.unfinished[..count]
+  prove every index, span in out.spans {
+    listed.has(index)
+      or out.signature_at(index) == meaning.signature(strip.stack_at(index), @rules())
+  } by {
+    cycles.unmarked_is_folded(
+      out.suspects,
+      out.frames.slots,
+      out.frames.end,
+      span.start,
+      span.end,
+      @rules(),
+    )
+    unfold meaning.signature(strip.stack_at(index), @rules())
+  }
+
   for at in 0..count {
-    index = out.unfinished[at]
-    span = out.spans[index]
-    start = out.frames.end
-    if span.start == span.end {
-      out.frames.extend(strip.stack(index))
-    } else {
-      @folder.append_folded(edit out.frames, span.start, span.end)
+    invariant out.is_valid()
+      and out.spans.size == strip.reports.size
+      and out.unfinished[..count] == listed
+    invariant every i in at..count {
+      out.signature_at(listed[i]) == meaning.names_in(strip.stack_at(listed[i]), @rules())
     }
 
-    out.spans[index] = Span { start, end: out.frames.end }
+    invariant every index in 0..out.spans.size {
+      listed[at..].has(index)
+        or out.signature_at(index) == meaning.signature(strip.stack_at(index), @rules())
+    }
+
+    @finish(strip, out.unfinished[at], edit out)
   }
+}
+
+// Replaces a stack's names with its signature.
+inline fn Squeezer.finish(self, strip: Strip, index: Size, edit out: Signatures) {
+  proved require out.is_valid()
+  proved require out.signature_at(index) == meaning.names_in(strip.stack_at(index), @rules())
+  claim out.is_valid()
+    and out.spans.size == old out.spans.size
+    and out.unfinished == old out.unfinished
+  claim out.signature_at(index) == meaning.signature(strip.stack_at(index), @rules())
+  claim every other in 0..out.spans.size {
+    other == index or out.signature_at(other) == (old out).signature_at(other)
+  }
+
+  proof unfold meaning.signature(strip.stack_at(index), @rules())
+  span = out.spans[index]
+  start = out.frames.end
+  if span.start == span.end {
+    out.frames.extend(strip.stack(index))
+  } else {
+    @folder.append_folded(edit out.frames, span.start, span.end)
+  }
+
+  out.spans[index] = Span { start, end: out.frames.end }
 }
 
 // Sets each signature to the names of the stack's frames that aren't ignored.
@@ -186,12 +273,20 @@ simd fn find_spans(strip: Strip, kept_rows: [KeptRow], edit spans: [Span]) -> Si
 }
 
 // Lists the stacks that were emptied or may have a cycle, and returns how many there are.
-simd fn Signatures.list_unfinished(edit self) -> Size {
-  @unfinished.grow_to(@spans.size, 0)
+simd fn list_unfinished(spans: [Span], suspects: [u8], edit unfinished: List<Size>) -> Size {
+  claim result <= unfinished.size
+    and lists_unfinished(unfinished[..result], spans, suspects, spans.size)
+
+  unfinished.grow_to(spans.size, 0)
   var count: Size = 0
-  for index, span in @spans {
-    @unfinished[count] = index
-    count += Int((span.start == span.end) | cycles.has_suspect(@suspects, span.start, span.end))
+  for index, span in spans {
+    invariant count <= index and unfinished.size >= spans.size
+    invariant lists_unfinished(unfinished[..count], spans, suspects, index)
+
+    spec earlier = unfinished[..count]
+    unfinished[count] = index
+    count += Int((span.start == span.end) | cycles.has_suspect(suspects, span.start, span.end))
+    prove unfinished[..count] == earlier or unfinished[..count] == earlier + [index]
   }
 
   count

@@ -109,3 +109,29 @@ proof fn compacted_stack(
     prove frames[from..to] == frames[from..to - 1] + [frames[to - 1]]
   }
 }
+
+// Of the first `count` stacks, it lists each that's empty or has a suspect, and none twice.
+spec fn lists_unfinished(listed: [Size], spans: [Span], suspects: [u8], count: Int) -> Bool {
+  count <= spans.size
+    and (every later, index in listed {
+      index < count and every earlier in 0..later { listed[earlier] < index }
+    })
+    and every index in 0..count {
+      span = spans[index]
+      listed.has(index)
+        or (span.start != span.end and cycles.is_unmarked(suspects, span.start, span.end))
+    }
+}
+
+proof fn joined_masks(found: u64, mask: Mask, step: Int) {
+  require 0 <= step < 3
+  claim every k in 0..64 {
+    has_bit(found | (u64(mask) << (step * width)), k)
+      == (has_bit(found, k) or has_bit(mask, k - step * width))
+  } by bits
+}
+
+proof fn first_match(found: u64) {
+  claim found == 0 or has_bit(found, found.trailing_zeros())
+  claim every k in 0..64 { k >= found.trailing_zeros() or not has_bit(found, k) }
+}
