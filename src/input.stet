@@ -10,7 +10,7 @@ import ./listing { Example }
 import ./reports { BadLine, byte_order_mark }
 import ./scanner
 import ./shards { Shard }
-import ./workers { Depot, Shelf, Worker }
+import ./workers { Depot, Progress, Shelf, Worker }
 
 // For a smaller file, huge pages would cost more to clear than they save.
 const huge_page_bytes = 64 << 20
@@ -59,7 +59,17 @@ fn is_regular(path: Path) -> Bool {
 }
 
 // For a file, `lines_before` counts the lines that come before each piece.
-pub data Tally { shards: List<Shard>, job: Job, lines_before: List<Int> }
+pub data Tally { shards: List<Shard>, job: Job, report_count: Int, lines_before: List<Int> }
+
+// Reports are counted as they're read, before any queue or shard has them. If one were then lost or
+// counted twice, the run would stop here, and not print wrong numbers.
+pub fn Tally.check_total(self, total: Int) {
+  claim total == @report_count
+
+  if total != @report_count {
+    panic("the groups don't add up to the reports that were read")
+  }
+}
 
 pub fn tally(take input: Input, take settings: Settings) -> Tally {
   (file, stream): (ReportFile?, Stream?) = match take input {
@@ -75,44 +85,51 @@ pub fn tally(take input: Input, take settings: Settings) -> Tally {
   if file is some(large) and large.size >= huge_page_bytes { cores.use_huge_pages() }
   job = Job { settings, file }
   with Shelf = Depot(job) {
-    if take stream is some(source) { add_stream(source, job) }
-    lines_before = if job.file is some(source) { add_file(source, job) } else { [] }
-    Tally { shards: workers.finish(job), job, lines_before }
+    var totals = Totals {}
+    if take stream is some(source) { totals.report_count = add_stream(source, job) }
+    if job.file is some(source) { totals = add_file(source, job) }
+    Totals { report_count, lines_before } = take totals
+    Tally { shards: workers.finish(job), job, report_count, lines_before }
   }
 }
 
-// If several pieces have a bad line, the fold fails with the first.
-fn add_stream(take stream: Stream, job: Job) {
-  _ = cores.fold_stream(
+// Returns the number of reports. If several pieces have a bad line, the fold fails with the first.
+fn add_stream(take stream: Stream, job: Job) -> Int {
+  (report_count, _) = cores.fold_stream(
     stream,
     Stream.next,
     :in_order,
-    (),
+    0,
     piece => workers.with_worker(job.settings, (edit worker) => {
-      _ = worker.add_lines(piece.text, piece.lines_before, none, job)
+      worker.add_lines(piece.text, Progress { lines: piece.lines_before }, none, job).reports
     }),
-    (edit _, take _) => {},
+    (edit total, take count) => { total += count },
   )
+
+  report_count
 }
 
 // A piece of a file doesn't know how many lines come before it. So it holds a bad line until its
 // turn comes, when that line's number is known.
-type Outcome = line_count(Int) | bad_line(BadLine)
+type Outcome = added(Progress) | bad_line(BadLine)
 
-// Returns the number of lines before each piece.
-fn add_file(file: ReportFile, job: Job) -> List<Int> {
-  start: List<Int> = [0]
+type Totals { report_count: Int = 0, lines_before: List<Int> = [0] }
+
+fn add_file(file: ReportFile, job: Job) -> Totals {
   cores.fold(
     List.filled_by(file.piece_count(), piece => piece),
     :in_order,
-    start,
+    Totals {},
     piece => workers.with_worker(job.settings, (edit worker) => {
       add_piece(file, piece, edit worker, job)
     }),
-    (edit lines_before, take outcome) => {
-      so_far = lines_before[lines_before.size - 1]
+    (edit totals, take outcome) => {
+      so_far = totals.lines_before[totals.lines_before.size - 1]
       match outcome {
-        :line_count(count) => lines_before.push(so_far + count)
+        :added(added) => {
+          totals.lines_before.push(so_far + added.lines)
+          totals.report_count += added.reports
+        }
         :bad_line(bad) => fail BadLine { ..bad, line: so_far + bad.line }
       }
     },
@@ -120,16 +137,11 @@ fn add_file(file: ReportFile, job: Job) -> List<Int> {
 }
 
 fn add_piece(file: ReportFile, piece: Size, edit worker: Worker, job: Job) -> Outcome {
-  var text = worker.spare_text.take(), line_count = 0
+  var text = worker.spare_text.take(), added = Progress {}
   var at = file.first_line_of(piece, edit text)
   while at < file.end_of_piece(piece) {
     size = file.read_lines(at, file.end_of_piece(piece), edit text)
-    line_count = worker.add_lines(
-      text[..size + scanner.padding],
-      line_count,
-      at,
-      job,
-    ) catch BadLine(bad) {
+    added = worker.add_lines(text[..size + scanner.padding], added, at, job) catch BadLine(bad) {
       return :bad_line(bad)
     }
 
@@ -137,7 +149,7 @@ fn add_piece(file: ReportFile, piece: Size, edit worker: Worker, job: Job) -> Ou
   }
 
   worker.spare_text = text
-  :line_count(line_count)
+  :added(added)
 }
 
 // Returns the reports at these places.

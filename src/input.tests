@@ -1,5 +1,7 @@
 import random
+import sim
 import system { FakeDisk }
+import tasks
 import ./model
 import ./preview
 import ./printing
@@ -99,6 +101,17 @@ test "so does a preview of one more rule, or one fewer, about scattered function
   counted = tally_text(text, Division { is_file: true, piece_bytes: 300 }, settings)
   expect printing.preview_text(preview.preview(counted, 99))
     == model.renumbered(model.preview_output(stacks, old_set, new_set), base, step)
+}
+
+test "nothing is shown if the groups have a report more or fewer than were read" {
+  division = Division { is_file: each(true, false), piece_bytes: 4 }
+  var counted =
+    tally_text("1\n\n2\n# 3\n1\n", division, Settings(rules.defaults(), rules.defaults(), 1))
+  expect counted.report_count == 3
+  counted.report_count += each(-1, 1)
+  sim.allow_panics(2)
+  expect tasks.isolated(() => results.largest_groups(counted, 9)) fails tasks.StopReport { .. }
+  expect tasks.isolated(() => preview.preview(counted, 9)) fails tasks.StopReport { .. }
 }
 
 test "the first bad line is reported, by its number in the whole input" {

@@ -8,8 +8,14 @@ import ./results { FlowAddress, standing_of }
 import ./shards { Shard }
 
 pub fn preview(tally: Tally, top: Size) -> Preview {
+  claim if succeeds { result.report_count == tally.report_count }
+
   shards = tally.shards
   surveys = parallel.filled_by(shards.size, shard => survey(shards, u8(shard)))
+  report_count = surveys.sum(each_survey => each_survey.report_count)
+  tally.check_total(report_count)
+  tally.check_total(surveys.sum(each_survey => each_survey.new_report_count))
+
   var is_merge = shards.map(shard => List.filled(shard.new_groups.all.size, true))
   for each_survey in surveys {
     for group in each_survey.unmerged { is_merge[group.shard][group.id] = false }
@@ -26,7 +32,7 @@ pub fn preview(tally: Tally, top: Size) -> Preview {
   }
 
   Preview {
-    report_count: surveys.sum(each_survey => each_survey.report_count),
+    report_count,
     old_group_count: shards.sum(shard => shard.groups.all.size),
     new_group_count: shards.sum(shard => shard.new_groups.all.size),
     unchanged_count: surveys.sum(each_survey => each_survey.unchanged_count),
@@ -39,13 +45,17 @@ pub fn preview(tally: Tally, top: Size) -> Preview {
 // unchanged one keeps exactly its reports, even if its signature changes.
 type Survey {
   report_count: Int = 0,
+  new_report_count: Int,  // Those in the shard's new groups, wherever their flows are.
   unchanged_count: Int = 0,
   unmerged: List<Address> = [],
   splits: List<Address> = [],
 }
 
 fn survey(shards: [Shard], shard: u8) -> Survey {
-  var found = Survey {}
+  var found = Survey {
+    new_report_count: shards[shard].new_groups.all.sum(group => group.members.count),
+  }
+
   groups = shards[shard].groups.all
   shards[shard].for_each_flow((flow, members) => {
     found.report_count += members.count
@@ -77,9 +87,9 @@ fn changes(
   groups = leaders.finish().map(leader => leader.item)
   if groups.is_empty() { return Changes { count, shown: [] } }
 
-  var part_counts = List<Int>(), flows = List<Entrant<FlowAddress>>()
+  var totals = List<(Int, Int)>(), flows = List<Entrant<FlowAddress>>()
   for group_flows in take flows_of(shards, own, groups, top) {
-    part_counts.push(group_flows.offered)
+    totals.push((group_flows.total, group_flows.offered))
     flows.append(group_flows.finish())
   }
 
@@ -88,9 +98,9 @@ fn changes(
   var parts = results.parts(tally, other, flows, other_ranks), shown = List<Change>()
   var own_groups = results.shown_groups(tally, own, groups, own_ranks)
   while own_groups.pop() is some(group) {
-    part_count = part_counts[own_groups.size]
+    (total, part_count) = totals[own_groups.size]
     largest = parts.split_off(parts.size - min(part_count, top))
-    shown.push(Change { parts: Parts { count: group.count, part_count, shown: largest }, group })
+    shown.push(Change { parts: Parts { count: total, part_count, shown: largest }, group })
   }
 
   shown.reverse()

@@ -15,6 +15,7 @@ pub data Entrant<T> { standing: Standing, item: T }
 pub type Leaders<T: Copy> {
   top: Size,
   pub readonly offered: Size = 0,
+  pub readonly total: Int = 0,  // The sum of the counts that were offered.
   candidates: List<Entrant<T>> = [],
   bar: Standing = Standing { count: 0, first: 0 },
 }
@@ -23,6 +24,7 @@ pub fn Leaders.new<T: Copy>(top: Size) -> Leaders<T> { Leaders { top } }
 
 pub inline fn Leaders.offer(edit self, standing: Standing, take item: T) {
   @offered += 1
+  @total += standing.count
   if not standing.is_ahead_of(@bar) { return }
   @candidates.push(Entrant { standing, item })
   if @candidates.size > 2 * @top + 16 { @drop_losers() }
@@ -37,6 +39,7 @@ fn Leaders.drop_losers(edit self) {
 // Takes over what another was offered.
 pub fn Leaders.absorb(edit self, take other: Leaders<T>) {
   @offered += other.offered
+  @total += other.total
   @candidates.append(other.candidates)
 }
 

@@ -20,6 +20,7 @@ test "the leaders of two parts are the front of a full sort" (seed: u64) {
   for at, standing in standings { parts[at % 2].offer(standing, standing.first) }
   for part in take parts { whole.absorb(part) }
   expect whole.offered == standings.size
+  expect whole.total == standings.sum(standing => standing.count)
   expect whole.finish().map(leader => leader.item)
     == ranked(standings).first_items(top).map(standing => standing.first)
 }

@@ -21,24 +21,22 @@ pub inline fn standing_of(shards: [Shard], side: Side, group: Address) -> Standi
 }
 
 pub fn largest_groups(tally: Tally, top: Size) -> Parts {
+  claim if succeeds { result.count == tally.report_count }
+
   shards = tally.shards
   by_shard = parallel.filled_by(shards.size, shard => {
-    var leaders = Leaders<FlowAddress>.new(top), count = 0
+    var leaders = Leaders<FlowAddress>.new(top)
     shards[shard].for_each_flow((flow, members) => {
       leaders.offer(members.standing(), FlowAddress { shard: u8(shard), flow })
-      count += members.count
     })
 
-    (leaders, count)
+    leaders
   })
 
-  var leaders = Leaders<FlowAddress>.new(top), count = 0
-  for (part, part_count) in take by_shard {
-    leaders.absorb(part)
-    count += part_count
-  }
-
-  part_count = leaders.offered
+  var leaders = Leaders<FlowAddress>.new(top)
+  for part in take by_shard { leaders.absorb(part) }
+  tally.check_total(leaders.total)
+  (count, part_count) = (leaders.total, leaders.offered)
   largest = leaders.finish()
   ranks = List.filled_by(largest.size, at => at + 1)
   Parts { count, part_count, shown: parts(tally, :before, largest, ranks) }

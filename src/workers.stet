@@ -56,15 +56,25 @@ pub fn with_worker<T, E>(settings: Settings, work: fn(edit Worker) -> T fails E)
   result
 }
 
-// Adds the reports of `text`, as `scanner.read_strip` wants it, which follows `lines_before` lines.
-// If it's from a file, it begins at `offset`. Returns the number of its last line.
-pub fn Worker.add_lines(edit self, text: [u8], lines_before: Int, offset: Place?, job: Job) -> Int {
+// How much of some input has been read.
+pub data Progress { lines: Int = 0, reports: Int = 0 }
+
+// Adds the reports of `text`, as `scanner.read_strip` wants it, and counts on from `before`. If the
+// text is from a file, it begins at `offset`.
+pub fn Worker.add_lines(
+  edit self,
+  text: [u8],
+  before: Progress,
+  offset: Place?,
+  job: Job,
+) -> Progress {
   settings = job.settings
   keeps_text = offset is none and settings.max_examples > 0
   batch = Batch { text, offset, keeps_text }
-  var cursor = Cursor { line: lines_before + 1 }
+  var cursor = Cursor { line: before.lines + 1 }, reports = before.reports
   while cursor.at < text.size - scanner.padding {
     scanner.read_strip(text, edit cursor, edit @strip)
+    reports += @strip.reports.size
     if settings.new_squeezer is none {
       @before.fill(@strip, settings.squeezer, settings.hasher)
       @queue_reports(batch)
@@ -80,7 +90,7 @@ pub fn Worker.add_lines(edit self, text: [u8], lines_before: Int, offset: Place?
   }
 
   if not @marked.reports.is_empty() { @queue_marked(batch, settings) }
-  cursor.line - 1
+  Progress { lines: cursor.line - 1, reports }
 }
 
 fn Worker.queue_marked(edit self, batch: Batch, settings: Settings) {
