@@ -95,15 +95,28 @@ pub inline fn Groups.find_or_insert<E>(
   recall: fn(Place) -> List<Frame> fails E,
 ) -> GroupId fails E {
   id = known
-    else @buckets.find(entry.hash, id => {
-      edit group = @all[id]
-      if group.key == not_stored { group.key = @signatures.add(recall(group.members.first)) }
-      @signatures.get(group.key) == queue.signature(entry)
-    })
+    else @find(queue.signature(entry), entry.hash, recall)
     else return @insert(queue, entry)
-
   @repeated_count += Int(@all[id].members.count == 1)
   id
+}
+
+// A group that has the same hash gets its signature stored, so that the two can be compared.
+inline fn Groups.find<E>(
+  edit self,
+  signature: [Frame],
+  hash: u32,
+  recall: fn(Place) -> List<Frame> fails E,
+) -> GroupId? fails E {
+  loop {
+    id = try @buckets.find(
+      hash,
+      id => @all[id].key == not_stored or @signatures.get(@all[id].key) == signature,
+    )
+    edit group = @all[id]
+    if group.key != not_stored { return id }
+    group.key = @signatures.add(recall(group.members.first))
+  }
 }
 
 inline fn Groups.insert(edit self, queue: Queue, entry: Entry) -> GroupId {
