@@ -2,7 +2,7 @@ import random
 import ./rows { Buffer }
 
 fn queue_of(signatures: [List<Frame>], hash: fn(Int) -> u32) -> Queue {
-  var queue = Queue {}, source = Buffer {}
+  var queue = Queue(), source = Buffer {}
   for at, signature in signatures {
     start = source.end
     source.extend(signature)

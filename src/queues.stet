@@ -1,9 +1,11 @@
 // Hashes signatures, and collects them until there are enough to look up together.
+part proofs/queues
+
 import random
 import ./flows { Target }
 import ./lines { Lines, Place }
 import ./reports { Frame }
-import ./rows { Buffer, Row, load, row_of, store, width }
+import ./rows { Buffer, Row, load, margin, row_of, store, width }
 
 // Signatures are hashed and copied this many frames at a time. Most fit in one stride, so the loops
 // over them are easy to predict.
@@ -21,26 +23,56 @@ pub fn Hasher.new(seed: u64) -> Hasher {
 // Hashes the `size` frames from `start` on, and reads up to a stride past them. Within a stride it
 // adds up the products of pairs of frames, as UMAC's NH does.
 pub inline fn Hasher.hash(self, slots: [Frame], start: Size, size: Size) -> u32 {
+  // Nothing but the signature counts, so its reports all go to one shard and one bucket.
+  claim start + size <= slots.size and result == @hash_of(slots[start..start + size])
+
+  spec signature = slots.slice(start, start + size) else []
   var state = @start +% u64(size), done: Size = 0
+  proof unfold @hash_of(signature)
   loop {
+    invariant done <= size
+    invariant start + size > slots.size or @hash_from(signature, done, state) == @hash_of(signature)
+
     part = slots[start + done..start + done + stride]
     left = u32(min(size - done, stride))
-    var sums = [u64(0); width / 2]
-    for index in 0..3 {
-      row = load(part, index * width)
-      kept = row_of(k => if u32(index * width + k) < left { row[k] } else { 0 })
-      salted = row_of(k => kept[k] +% @secrets[index][k])
-      for k in 0..width / 2 {
-        sums[k] = sums[k] +% u64(salted[2 * k]) * u64(salted[2 * k + 1])
-      }
-    }
-
-    var sum: u64 = 0
-    for k in 0..width / 2 { sum = sum +% sums[k] }
-    state = mix(state ^ sum, 0xa076_1d64_78bd_642f)
+    kept = [kept_row(part, 0, left), kept_row(part, width, left), kept_row(part, 2 * width, left)]
+    prove start + size > slots.size
+      or every index in 0..3 { kept[index] == padded_row(signature, done + index * width) }
+    prove start + size > slots.size or kept == padded_stride(signature, done)
+    proof unfold @hash_from(signature, done, state)
+    state = @mixed_in(state, kept)
     done += stride
     if done >= size { return u32.wrap(state) }
   }
+}
+
+// The row at `first`, with zeros for the frames from `left` on.
+inline fn kept_row(part: [Frame], first: Size, left: u32) -> Row {
+  claim every k in 0..width {
+    result[k] == if first + k < left { part[first + k] } else { 0 }
+  }
+
+  row = load(part, first)
+  row_of(k => if u32(first + k) < left { row[k] } else { 0 })
+}
+
+inline fn Hasher.mixed_in(self, state: u64, kept: [Row; 3]) -> u64 {
+  var sums = [u64(0); width / 2]
+  for index in 0..3 {
+    salted = row_of(k => kept[index][k] +% @secrets[index][k])
+    for k in 0..width / 2 {
+      sums[k] = sums[k] +% u64(salted[2 * k]) * u64(salted[2 * k + 1])
+    }
+  }
+
+  var sum: u64 = 0
+  for k in 0..width / 2 { sum = sum +% sums[k] }
+  mix(state ^ sum, 0xa076_1d64_78bd_642f)
+}
+
+pub spec fn Hasher.hash_of(self, signature: [Frame]) -> u32 {
+  opaque
+  @hash_from(signature, 0, @start +% u64.wrap(min(signature.size, 1 << 56)))
 }
 
 inline fn mix(a: u64, b: u64) -> u64 { (a *% b) ^ a.mul_high(b) }
@@ -49,30 +81,115 @@ inline fn mix(a: u64, b: u64) -> u64 { (a *% b) ^ a.mul_high(b) }
 pub data Entry { hash: u32, size: u32, start: Size, place: Place, target: Target = Target {} }
 
 // `lines` has the text of every entry, or of none.
-pub data Queue { entries: List<Entry> = [], frames: Buffer = Buffer {}, lines: Lines = Lines() }
+pub type Queue {
+  pub readonly entries: List<Entry> = [],
+  pub readonly frames: Buffer = Buffer {},
+  pub lines: Lines = Lines(),
+}
+  claim margin <= @frames.end <= @frames.slots.size
+  claim every entry in @entries {
+    margin <= entry.start
+      and entry.start + entry.size <= @frames.end
+      and entry.target.kind is not :several
+  }
+
+// A report in a queue, as claims see it.
+pub spec data Item { place: Int, signature: List<Frame>, hash: u32, target: Target }
+
+pub spec fn Entry.item(self, slots: [Frame]) -> Item {
+  Item {
+    place: @place,
+    signature: slots.slice(@start, @start + @size) else [],
+    hash: @hash,
+    target: @target,
+  }
+}
+
+pub spec fn Queue.items(self) -> [Item] { items_in(@entries, @frames.slots) }
+
+pub spec fn items_in(entries: [Entry], slots: [Frame]) -> [Item] {
+  opaque
+
+  claim result.size == entries.size
+    and every at, entry in entries { result[at] == entry.item(slots) }
+
+  entries.map(entry => entry.item(slots))
+}
+
+pub fn Queue.new() -> Queue {
+  claim result.entries.is_empty()
+
+  Queue {}
+}
 
 pub inline fn Queue.signature(self, entry: Entry) -> [Frame] {
+  claim result == entry.item(@frames.slots).signature
+
   @frames.slots[entry.start..entry.start + entry.size]
 }
 
 // Adds a report whose signature is in `slots`, where `entry` says.
 pub inline fn Queue.push(edit self, slots: [Frame], entry: Entry) {
+  proved require entry.target.kind is not :several
+  claim @items() == (old self).items() + [entry.item(slots)]
+
+  spec before = self
   start = @frames.end
-  @frames.make_room(entry.size)
-  var done: Size = 0
-  loop {
-    from = slots[entry.start + done..entry.start + done + stride]
-    edit to = @frames.slots[start + done..start + done + stride]
-    for index in 0..3 { store(edit to, index * width, load(from, index * width)) }
-    done += stride
-    if done >= entry.size { break }
+  append(edit @frames, slots, entry.start, entry.size)
+  @entries.push(Entry { ..entry, start })
+  prove every earlier in before.entries {
+    earlier.item(@frames.slots) == earlier.item(before.frames.slots)
+  }
+}
+
+// Like `Buffer.extend`, but it copies whole strides.
+inline fn append(edit frames: Buffer, slots: [Frame], first: Size, size: Size) {
+  claim frames.end == old frames.end + size
+    and frames.end <= frames.slots.size
+    and first + size <= slots.size
+  claim frames.slots[old frames.end..frames.end] == slots[first..first + size]
+  claim every i in 0..min(old frames.end, old frames.slots.size) {
+    frames.slots[i] == (old frames.slots)[i]
   }
 
-  @frames.end += entry.size
-  @entries.push(Entry { ..entry, start })
+  spec before = frames.slots
+  start = frames.end
+  frames.make_room(size)
+  var done: Size = 0
+  loop {
+    invariant start + done <= frames.slots.size and (done == 0 or first + done <= slots.size)
+    invariant every i in 0..min(start, before.size) { frames.slots[i] == before[i] }
+    invariant every i in start..start + done { frames.slots[i] == slots[first + i - start] }
+
+    copy_stride(
+      slots[first + done..first + done + stride],
+      edit frames.slots[start + done..start + done + stride],
+    )
+    done += stride
+    if done >= size { break }
+  }
+
+  frames.end += size
+}
+
+inline fn copy_stride(from: [Frame], edit to: [Frame]) {
+  claim every i in 0..stride { to[i] == from[i] }
+
+  for index in 0..3 { store(edit to, index * width, load(from, index * width)) }
+}
+
+pub inline fn Queue.set_target(edit self, index: Size, target: Target) {
+  proved require target.kind is not :several
+  claim index < @entries.size
+  claim @items()
+    == (old self).items().with_item_at(index, Item { ..(old self).items()[index], target })
+
+  @entries[index].target = target
 }
 
 pub fn Queue.clear(edit self) {
+  claim @entries.is_empty()
+
   @entries.clear()
   @frames.clear()
   @lines.clear()

@@ -43,7 +43,7 @@ pub simd fn Shard.add_arrivals(edit self, edit queue: Queue, job: Job) {
     entry = queue.entries[index]
     id = @new_groups.find_or_insert(@known[index], queue, entry, at => job.recall(:after, at))
     _ = @new_groups.all[id].members.add(entry.place, 0)
-    queue.entries[index].target = Target { kind: :changed, shard: @index, id }
+    queue.set_target(index, Target { kind: :changed, shard: @index, id })
   }
 }
 

@@ -30,7 +30,7 @@ fn Depot.put_worker(edit self, take worker: Box<Worker>) { @workers.push(worker)
 // The reports that wait for one shard. One whose signature changes waits twice. It's first among
 // the `arrivals` of its new signature's shard, with its old one at the same index of `departures`.
 // Once it has a target, it joins the `reports` of its old signature's shard.
-type Queues { reports: Queue = Queue {}, arrivals: Queue = Queue {}, departures: Queue = Queue {} }
+type Queues { reports: Queue = Queue(), arrivals: Queue = Queue(), departures: Queue = Queue() }
 
 // Only the queues hold anything between uses. The other fields are here to be reused.
 pub unique type Worker {
@@ -142,6 +142,8 @@ inline fn Batch.push(
   entry: Entry,
   cursor: Cursor,
 ) {
+  proved require entry.target.kind is not :several
+
   queue.push(signatures.frames.slots, entry)
   if @keeps_text { queue.lines.add(entry.place, @text[cursor.at..].cut('\n').0) }
 }
@@ -152,6 +154,8 @@ inline fn shard_of(entry: Entry, shard_count: Size) -> Size {
 }
 
 inline fn Worker.queue_report(edit self, batch: Batch, index: Size, kind: Kind) {
+  proved require kind is not :several
+
   cursor = @strip.reports[index].cursor
   entry = batch.entry(@before, index, cursor, kind)
   batch.push(edit @queues[shard_of(entry, @queues.size)].reports, @before.signatures, entry, cursor)
@@ -215,7 +219,7 @@ fn Worker.deliver(edit self, size: Size, job: Job) {
 }
 
 simd fn Worker.forward_departures(edit self, from: Size) {
-  var departures = replace(edit @queues[from].departures, Queue {})
+  var departures = replace(edit @queues[from].departures, Queue())
   for index, entry in departures.entries {
     target = @queues[from].arrivals.entries[index].target
     edit reports = @queues[shard_of(entry, @queues.size)].reports
