@@ -4,6 +4,8 @@
 // group has an allocation of its own. Where hardly any group gets a second report, the signatures
 // would fill most of the memory and never be read. So if the input can be read again, a table stops
 // storing them, and *recalls* one from the group's first report when it meets the same hash.
+part proofs/groups
+
 import ./buckets { Buckets }
 import ./flows { GroupId }
 import ./lines { Place }
@@ -34,9 +36,9 @@ pub fn Members.absorb(edit self, other: Members) {
   @first = min(@first, other.first)
 }
 
-// `key` says where the signature is stored, or is `not_stored` if it has to be recalled. A group
-// takes 32 bytes, so it never lies across two cache lines.
-pub data Group { members: Members, key: Size }
+// `key` says where the signature is stored, or is `not_stored` if it has to be recalled. Proofs
+// know it either way. A group takes 32 bytes, so it never lies across two cache lines.
+pub data Group { members: Members, key: Size, signature: ProofOnly<List<Frame>> }
 
 const not_stored = 0
 
@@ -47,13 +49,95 @@ const reports_per_pass = 128
 
 pub type Groups {
   buckets: Buckets = Buckets(),
-  pub all: List<Group> = [],
+  pub readonly all: List<Group> = [],
   signatures: Store = Store {},
   trial_size: Size?,         // It stores the signatures of this many groups, or with none, of all.
   repeated_count: Size = 0,  // About how many groups have had a second report.
+
+  // Each signature that was recalled was the one that its group began with.
+  pub readonly is_faithful: ProofOnly<Bool> = proof_only(true),
+}
+  claim @buckets.hashes.size == @all.size and @signatures.frames.size >= width
+  claim every group in @all { group.key == not_stored or @signatures.has_key(group.key) }
+  claim every group in @all {
+    if @is_faithful and group.key != not_stored { @signatures.at(group.key) == group.signature }
+  }
+
+  // No signature has two groups, as long as it always comes with the same hash.
+  claim every later, group in @all {
+    every earlier in 0..later {
+      if @is_faithful and @buckets.hashes[earlier] == @buckets.hashes[later] {
+        @all[earlier].signature != group.signature
+      }
+    }
+  }
+
+  // A table for a stream never recalls anything.
+  claim if @trial_size is none {
+    @is_faithful and every group in @all { group.key != not_stored }
+  }
+
+pub spec fn Groups.report_count(self) -> Int { @all.sum(group => group.members.count) }
+
+pub spec fn Groups.count_with(self, signature: [Frame]) -> Int {
+  @all.sum(group => if group.signature == signature { group.members.count } else { 0 })
 }
 
-pub fn Groups.new(trial_size: Size?) -> Groups { Groups { trial_size } }
+// Whether the group is one for this signature.
+pub spec fn Groups.is_for(self, id: Int, signature: [Frame]) -> Bool {
+  @all.get(id) is some(group) and (not @is_faithful or group.signature == signature)
+}
+
+// It has the groups that `earlier` had, in the same places, and maybe more.
+pub spec fn Groups.extends(self, earlier: Groups) -> Bool {
+  earlier.all.size <= @all.size
+    and (earlier.is_faithful or not @is_faithful)
+    and every id, group in earlier.all { @all[id].signature == group.signature }
+}
+
+// The same, and no report has been added or taken away.
+pub spec fn Groups.counts_as(self, earlier: Groups) -> Bool {
+  @extends(earlier)
+    and @report_count() == earlier.report_count()
+    and (every id, group in @all {
+      group.members.count == (earlier.all.get(id)?.members.count else 0)
+    })
+    and every signature: List<Frame> { @count_with(signature) == earlier.count_with(signature) }
+}
+
+pub fn Groups.new(trial_size: Size?) -> Groups {
+  claim result.all.is_empty() and result.is_faithful
+
+  Groups { trial_size }
+}
+
+// Counts a report, and returns whether it may be one of its group's first `few`.
+pub inline fn Groups.add_member(edit self, id: GroupId, place: Place, few: Size) -> Bool {
+  claim @has_added(old self, id, 1)
+
+  @all[id].members.add(place, few)
+}
+
+pub fn Groups.add_members(edit self, id: GroupId, members: Members) {
+  claim @has_added(old self, id, members.count)
+
+  @all[id].members.absorb(members)
+}
+
+pub spec fn Groups.has_added(self, earlier: Groups, id: Int, count: Int) -> Bool {
+  @extends(earlier)
+    and 0 <= id < @all.size
+    and @all.size == earlier.all.size
+    and @is_faithful == earlier.is_faithful
+    and @report_count() == earlier.report_count() + count
+    and (every other, group in @all {
+      group.members.count == earlier.all[other].members.count + if other == id { count } else { 0 }
+    })
+    and every signature: List<Frame> {
+      @count_with(signature)
+        == earlier.count_with(signature) + if @all[id].signature == signature { count } else { 0 }
+    }
+}
 
 pub fn Groups.signature<E>(
   self,
@@ -68,6 +152,8 @@ pub fn Groups.signature<E>(
 // quick look. Nearly all that it reads is in main memory or another core's cache. So each step is a
 // short loop of its own, which keeps many fetches under way at once.
 pub simd fn Groups.find_known(self, queue: Queue, edit known: List<GroupId?>) {
+  claim @are_known(known, queue)
+
   entries = queue.entries
   known.clear()
   known.grow_to(entries.size, none)
@@ -75,14 +161,29 @@ pub simd fn Groups.find_known(self, queue: Queue, edit known: List<GroupId?>) {
 
   var guesses = [u32(0); reports_per_pass], keys = [0; reports_per_pass]
   for first in 0..entries.size by reports_per_pass {
+    invariant @are_known(known, queue)
+
     part = entries[first..].first_items(reports_per_pass)
     for entry in part { @buckets.prefetch(entry.hash) }
     for at, entry in part { guesses[at] = @buckets.guess(entry.hash) }
-    for at in 0..part.size { keys[at] = @all[guesses[at]].key }
+    for at in 0..part.size {
+      invariant every i in 0..at { @all.get(guesses[i])?.key == keys[i] }
+
+      keys[at] = @all[guesses[at]].key
+    }
+
     for at, entry in part { @signatures.prefetch(keys[at], entry.size) }
     for at, entry in part {
+      invariant @are_known(known, queue)
+
       if @signatures.matches(keys[at], queue, entry) { known[first + at] = guesses[at] }
     }
+  }
+}
+
+pub spec fn Groups.are_known(self, known: [GroupId?], queue: Queue) -> Bool {
+  known.size == queue.entries.size and every index, item in queue.items() {
+    if known[index] is some(id) { @is_for(id, item.signature) }
   }
 }
 
@@ -94,9 +195,19 @@ pub inline fn Groups.find_or_insert<E>(
   entry: Entry,
   recall: fn(Place) -> List<Frame> fails E,
 ) -> GroupId fails E {
+  spec signature = entry.item(queue.frames.slots).signature
+  proved require if known is some(id) { @is_for(id, signature) }
+  claim @counts_as(old self)
+  claim if succeeds {
+    @is_for(result, signature)
+      and @all.size == max(old @all.size, result + 1)
+      and result <= old @all.size
+  }
+
   id = known
     else @find(queue.signature(entry), entry.hash, recall)
-    else return @insert(queue, entry)
+    else return @insert(queue.signature(entry), entry)
+
   @repeated_count += Int(@all[id].members.count == 1)
   id
 }
@@ -108,20 +219,39 @@ inline fn Groups.find<E>(
   hash: u32,
   recall: fn(Place) -> List<Frame> fails E,
 ) -> GroupId? fails E {
+  claim @counts_as(old self) and @all.size == old @all.size
+  claim if succeeds {
+    if result is some(id) { @is_for(id, signature) } else { @lacks(signature, hash) }
+  }
+
   loop {
-    id = try @buckets.find(
-      hash,
-      id => @all[id].key == not_stored or @signatures.get(@all[id].key) == signature,
-    )
-    edit group = @all[id]
-    if group.key != not_stored { return id }
-    group.key = @signatures.add(recall(group.members.first))
+    invariant @counts_as(old self) and @all.size == old @all.size
+
+    found = @buckets.find(hash, id => {
+      @all[id].key == not_stored or @signatures.get(@all[id].key) == signature
+    })
+
+    id = try found
+    if @all[id].key != not_stored { return id }
+    @restore(id, recall(@all[id].members.first))
   }
 }
 
-inline fn Groups.insert(edit self, queue: Queue, entry: Entry) -> GroupId {
-  key = if @is_worth_storing() { @signatures.add(queue.signature(entry)) } else { not_stored }
-  @all.push(Group { members: Members(entry.place), key })
+inline fn Groups.restore(edit self, id: GroupId, recalled: [Frame]) {
+  proved require @all.get(id)?.key == not_stored
+  claim @counts_as(old self) and @all.size == old @all.size
+
+  @is_faithful = proof_only(@is_faithful and recalled == @all[id].signature)
+  @all[id].key = @signatures.add(recalled)
+}
+
+inline fn Groups.insert(edit self, signature: [Frame], entry: Entry) -> GroupId {
+  proved require @lacks(signature, entry.hash)
+  claim @counts_as(old self) and @is_for(result, signature)
+  claim result == old @all.size and @all.size == result + 1
+
+  key = if @is_worth_storing() { @signatures.add(signature) } else { not_stored }
+  @all.push(Group { members: Members(entry.place), key, signature: proof_only(signature) })
   @buckets.add(entry.hash)
 }
 
@@ -134,9 +264,19 @@ inline fn Groups.is_worth_storing(self) -> Bool {
 // comes first, so that a row can end wherever a signature does.
 type Store { frames: List<Frame> = List.filled(width, 0) }
 
-inline fn Store.get(self, key: Size) -> [Frame] { @frames[key + 1..key + 1 + @frames[key]] }
+inline fn Store.get(self, key: Size) -> [Frame] {
+  claim result == @at(key)
+
+  @frames[key + 1..key + 1 + @frames[key]]
+}
 
 fn Store.add(edit self, signature: [Frame]) -> Size {
+  claim result == old @frames.size and @frames.size > result and @at(result) == signature
+  claim result < width or @has_key(result)
+  claim every key: Size {
+    if (old self).has_key(key) { @has_key(key) and @at(key) == (old self).at(key) }
+  }
+
   key = @frames.size
   @frames.push(u32(signature.size))
   @frames.extend(signature)
@@ -150,21 +290,65 @@ inline fn Store.prefetch(self, key: Size, size: Size) {
 
 // Compares by rows that end inside the signature, so it reads nothing that wasn't prefetched.
 inline fn Store.matches(self, key: Size, queue: Queue, entry: Entry) -> Bool {
+  claim if result {
+    key != not_stored and @at(key) == entry.item(queue.frames.slots).signature
+  }
+
   size = Int(entry.size)
   if (key == not_stored) | (@frames[key] != size) { return false }
 
   ours = @frames[key + 1 - width..key + 1 + size]
   theirs = queue.frames.slots[entry.start - width..entry.start + size]
+  prove @at(key) == ours[width..] and entry.item(queue.frames.slots).signature == theirs[width..]
+  are_equal_after_a_row(ours, theirs, size)
+}
+
+inline fn are_equal_after_a_row(ours: [Frame], theirs: [Frame], size: Size) -> Bool {
+  proved require ours.size == width + size and theirs.size == width + size
+  claim if result { ours[width..] == theirs[width..] }
+
   var differences = differences_at(ours, theirs, size)
     | differences_at(ours, theirs, min(width, size))
     | differences_at(ours, theirs, min(2 * width, size))
-  for at in 3 * width..size by width { differences |= differences_at(ours, theirs, at) }
+  prove every k in 0..width {
+    has_bit(differences, k) or every at in [size, min(width, size), min(2 * width, size)] {
+      ours[at + k] == theirs[at + k]
+    }
+  }
+
+  spec first_rows = differences
+  for at in 3 * width..size by width {
+    invariant differences != 0
+      or (first_rows == 0 and every i in 3 * width..at { ours[i] == theirs[i] })
+    invariant size > 3 * width or differences == first_rows
+
+    more = differences_at(ours, theirs, at)
+    prove every i in at..at + width {
+      if more == 0 { ours[i] == theirs[i] }
+    } by {
+      prove not has_bit(more, i - at)
+    }
+
+    differences |= more
+  }
 
   // The rows of a short signature begin before it.
-  u32(differences) >> (width - min(size, width)) == 0
+  proof last_lanes_clear(differences, min(size, width))
+  is_equal = u32(differences) >> (width - min(size, width)) == 0
+  prove every i in width..width + size {
+    if is_equal { ours[i] == theirs[i] }
+  } by {
+    prove not has_bit(first_rows, i - size) and not has_bit(first_rows, i - width) or size < width
+    prove not has_bit(first_rows, i - size)
+      and (size < width or not has_bit(first_rows, i - 2 * width))
+  }
+
+  is_equal
 }
 
 inline fn differences_at(ours: [Frame], theirs: [Frame], at: Size) -> rows.Mask {
+  claim every k in 0..width { has_bit(result, k) == (ours[at + k] != theirs[at + k]) }
+
   (a, b) = (load(ours, at), load(theirs, at))
   mask_of(k => a[k] != b[k])
 }

@@ -51,7 +51,7 @@ test "signatures are only stored while enough of them come again" {
     })
 
     expect id == frames[entry.place]
-    _ = groups.all[id].members.add(entry.place, 0)
+    _ = groups.add_member(id, entry.place, 0)
   }
 
   expect recalled == [38, 39]

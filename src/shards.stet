@@ -40,9 +40,11 @@ pub inline fn Shard.groups_of(self, side: Side) -> read Groups {
 pub simd fn Shard.add_arrivals(edit self, edit queue: Queue, job: Job) {
   @new_groups.find_known(queue, edit @known)
   for index in 0..queue.entries.size {
+    invariant @new_groups.are_known(@known, queue)
+
     entry = queue.entries[index]
     id = @new_groups.find_or_insert(@known[index], queue, entry, at => job.recall(:after, at))
-    _ = @new_groups.all[id].members.add(entry.place, 0)
+    _ = @new_groups.add_member(id, entry.place, 0)
     queue.set_target(index, Target { kind: :changed, shard: @index, id })
   }
 }
@@ -57,17 +59,18 @@ pub simd fn Shard.add(edit self, queue: Queue, job: Job) {
   }
 
   for index, entry in queue.entries {
+    invariant @groups.are_known(@known, queue)
+
     id = @groups.find_or_insert(@known[index], queue, entry, at => job.recall(:before, at))
     if entry.target.kind is not :nowhere and id == @targets.size {
       @targets.push(@full_target(queue, entry, job))
     }
 
-    edit members = @groups.all[id].members
-    first = members.first
+    first = @groups.all[id].members.first
     target = target_of(@targets, id)
     if not is_same_flow(target, entry.target) {
       @add_to_split(id, queue, index, job)
-    } else if members.add(entry.place, @max_examples) {
+    } else if @groups.add_member(id, entry.place, @max_examples) {
       @keep_example(Flow { source: id, target }, first, queue, index)
     }
   }
@@ -89,7 +92,7 @@ fn Shard.add_to_split(edit self, id: GroupId, queue: Queue, index: Size, job: Jo
   }
 
   entry = queue.entries[index]
-  _ = @groups.all[id].members.add(entry.place, 0)
+  _ = @groups.add_member(id, entry.place, 0)
   flow = Flow { source: id, target: @full_target(queue, entry, job) }
   edit members = @split_flows.get_or_insert(flow, Members(entry.place))
   first = members.first
@@ -117,12 +120,12 @@ inline fn Shard.keep_example(edit self, flow: Flow, first: Place, queue: Queue, 
 pub fn Shard.finish(edit self) {
   if @targets.is_empty() { return }
 
-  var new_groups = @new_groups.all.take()
+  var new_groups = replace(edit @new_groups, Groups(none))
   @for_each_flow((flow, members) => {
-    if flow.target.kind is :kept { new_groups[flow.target.id].members.absorb(members) }
+    if flow.target.kind is :kept { new_groups.add_members(flow.target.id, members) }
   })
 
-  @new_groups.all = new_groups
+  @new_groups = new_groups
 }
 
 pub inline fn Shard.for_each_flow(self, visit: fn(Flow, Members)) {
