@@ -24,6 +24,8 @@ pub inline fn Members.standing(self) -> Standing { Standing { count: @count, fir
 
 // Counts a report, and returns whether it may be one of the first `few`.
 pub inline fn Members.add(edit self, place: Place, few: Size) -> Bool {
+  claim @count == old @count + 1
+
   @count += 1
   if @count > few and place > @last_example { return false }
   @first = min(@first, place)

@@ -96,6 +96,8 @@ pub type Queue {
 // A report in a queue, as claims see it.
 pub spec data Item { place: Int, signature: List<Frame>, hash: u32, target: Target }
 
+pub spec fn Item.untargeted(self) -> Item { Item { ..self, target: Target {} } }
+
 pub spec fn Entry.item(self, slots: [Frame]) -> Item {
   Item {
     place: @place,
