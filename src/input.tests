@@ -121,6 +121,27 @@ test "the first bad line is reported, by its number in the whole input" {
   })
 }
 
+// The first piece has a whole strip, whose last two reports wait to be squeezed by both rules, and
+// then a bad line. Its worker may go on to another piece before that line's turn comes.
+test "the reports before a bad line aren't taken for another piece's" {
+  first_piece = "10\n".repeat(126) + "2 9\n2 9\nx\n"
+  text = first_piece + "9\n".repeat(126)
+  io.save("stacks", text)
+  settings = Settings(rules.defaults(), rules.parse("ignore 9"), 0)
+  job = Job {
+    settings: Settings { ..settings, shard_count: 1, queue_size: 1, trial_groups: 0 },
+    file: ReportFile { file: io.open("stacks"), size: text.size, piece_bytes: first_piece.size },
+  }
+
+  file = job.file else panic("it was just set")
+  with Shelf = Depot(job) {
+    workers.with_worker(job.settings, (edit worker) => {
+      expect add_piece(file, 0, edit worker, job) is :bad_line(BadLine { line: 129, .. })
+      expect add_piece(file, 1, edit worker, job) == :added(Progress { lines: 126, reports: 126 })
+    })
+  }
+}
+
 test "a file is read as a stream is, wherever its pieces are cut" {
   set_time_limit(120s)
   long_line = "long: {"1234 ".repeat(300)}"

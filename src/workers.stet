@@ -72,6 +72,9 @@ pub fn Worker.add_lines(
   keeps_text = offset is none and settings.max_examples > 0
   batch = Batch { text, offset, keeps_text }
   var cursor = Cursor { line: before.lines + 1 }, reports = before.reports
+
+  // A text with a bad line may have left some, whose cursors mean nothing in this one.
+  @marked.clear()
   while cursor.at < text.size - scanner.padding {
     scanner.read_strip(text, edit cursor, edit @strip)
     reports += @strip.reports.size
