@@ -5,7 +5,7 @@ import ./flows { Side }
 import ./lines { Place }
 import ./queues { Hasher }
 import ./reports { BadLine, Frame }
-import ./rules { Rules }
+import ./rules { Common, Rules }
 import ./scanner
 import ./squeezer { Signatures, Squeezer }
 import ./strips { Cursor, Strip }
@@ -13,10 +13,38 @@ import ./strips { Cursor, Strip }
 // Squeezes by what both of a preview's sets of rules have in common.
 pub data CommonSqueezer { squeezer: Squeezer, marker: Frame? }
 
+pub type Squeezers {
+  pub readonly before: Squeezer,
+  pub readonly after: Squeezer?,  // A preview has one.
+  pub readonly common: CommonSqueezer?,
+}
+  claim if @common is some(shared) {
+    @after is some(new_squeezer)
+      and Common { rules: shared.squeezer.rules(), marker: shared.marker }.is_shared_by(
+        @before.rules(),
+        new_squeezer.rules(),
+      )
+  }
+
+pub fn Squeezers.new(old_rules: Rules, new_rules: Rules?) -> Squeezers {
+  claim result.rules(:before) == old_rules and result.rules(:after) == new_rules
+
+  other = new_rules else return Squeezers { before: Squeezer(old_rules), after: none, common: none }
+  Squeezers {
+    before: Squeezer(old_rules),
+    after: Squeezer(other),
+    common: rules.common(old_rules, other)
+      .map(each => CommonSqueezer { squeezer: Squeezer(each.rules), marker: each.marker }),
+  }
+}
+
+pub spec fn Squeezers.rules(self, side: Side) -> Rules? {
+  if side is :before { return @before.rules() }
+  if @after is some(squeezer) { squeezer.rules() } else { none }
+}
+
 pub data Settings {
-  squeezer: Squeezer,
-  new_squeezer: Squeezer?,  // A preview has one.
-  common: CommonSqueezer?,
+  squeezers: Squeezers,
   hasher: Hasher,
   max_examples: Size,
   shard_count: Int where 1 <= it <= 256,
@@ -25,14 +53,8 @@ pub data Settings {
 }
 
 pub fn Settings.new(old_rules: Rules, new_rules: Rules?, max_examples: Size) -> Settings {
-  common = if new_rules is some(other) { rules.common(old_rules, other) } else { none }
   Settings {
-    squeezer: Squeezer(old_rules),
-    new_squeezer: new_rules.map(each => Squeezer(each)),
-    common: common.map(each => CommonSqueezer {
-      squeezer: Squeezer(each.rules),
-      marker: each.marker,
-    }),
+    squeezers: Squeezers(old_rules, new_rules),
     hasher: Hasher(u64(Random.below(Int.max_value()))),
     max_examples,
     shard_count: min(2 * cores.count(), 256),
@@ -50,10 +72,10 @@ pub fn Job.recall(self, side: Side, place: Place) -> List<Frame> {
   scanner.read_strip(text[..size + scanner.padding], edit cursor, edit strip) catch BadLine(_) {}
   if strip.reports.is_empty() { fail file.file.error(:changed) }
 
-  if side is :after and @settings.new_squeezer is some(new_squeezer) {
+  if side is :after and @settings.squeezers.after is some(new_squeezer) {
     new_squeezer.squeeze(strip, edit signatures)
   } else {
-    @settings.squeezer.squeeze(strip, edit signatures)
+    @settings.squeezers.before.squeeze(strip, edit signatures)
   }
 
   copy signatures.get(0)

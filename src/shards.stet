@@ -45,7 +45,7 @@ spec fn count_with(items: [Item], signature: [Frame]) -> Int {
 
 // Each of these reports has been counted once more than in `earlier`, in the group for its
 // signature.
-spec fn has_counted(groups: Groups, earlier: Groups, items: [Item]) -> Bool {
+pub spec fn has_counted(groups: Groups, earlier: Groups, items: [Item]) -> Bool {
   groups.extends(earlier)
     and groups.report_count() == earlier.report_count() + items.size
     and every signature: List<Frame> {

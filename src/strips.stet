@@ -42,7 +42,12 @@ pub fn Strip.clear(edit self) {
 }
 
 pub fn Strip.add(edit self, stack: [Frame], cursor: Cursor) {
-  claim if (old self).is_valid() { @is_valid() }
+  claim @reports == old @reports + [Report { end: @frames.end, cursor }]
+  claim if (old self).is_valid() {
+    @is_valid()
+      and @stack_at(old @reports.size) == stack
+      and every index in 0..old @reports.size { @stack_at(index) == (old self).stack_at(index) }
+  }
 
   @frames.extend(stack)
   @reports.push(Report { end: @frames.end, cursor })

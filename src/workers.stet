@@ -1,9 +1,13 @@
 // Turns lines into signatures, and hands those to the shards.
-import ./flows { Kind, Target }
+part proofs/workers
+
+import ./flows { Kind, Side, Target }
 import ./jobs { Job, Settings }
 import ./lines { Place }
-import ./queues { Entry, Hasher, Queue }
+import ./meaning
+import ./queues { Entry, Hasher, Item, Queue }
 import ./reports { Frame }
+import ./rules { Common, Rules }
 import ./scanner
 import ./shards { Shard }
 import ./squeezer { Signatures, Span, Squeezer }
@@ -41,8 +45,52 @@ pub unique type Worker {
   do_most_change: Bool = false,  // If so, squeezing by the common rules first would be wasted.
   before: Squeezed = Squeezed {},
   after: Squeezed = Squeezed {},
+
+  last_read: ProofOnly<List<Crash>> = proof_only([]),  // The reports of the latest text.
+
+  // What has gone to the shards, to be counted under the old rules and under the new.
+  delivered: ProofOnly<List<Item>> = proof_only([]),
+  delivered_as_new: ProofOnly<List<Item>> = proof_only([]),
 }
   claim @strip.is_valid() and @marked.is_valid()
+
+  // A report waits for the shard that its hash belongs to.
+  claim every index, queues in @queues { queues.are_for(index, @queues.size) }
+  claim every queues in @queues { queues.are_paired() }
+
+// A report as it was read.
+spec data Crash { place: Int, stack: List<Frame> }
+
+// How many times the worker has queued this item for one side, whether or not it has left since.
+spec fn Worker.queued(self, side: Side, item: Item) -> Int {
+  gone = if side is :before { @delivered } else { @delivered_as_new }
+  gone.count_of(item) + waiting(@queues, side, item)
+}
+
+// How many times it should queue the item for these reports: once for each that has its place, and
+// whose stack has its signature under that side's rules.
+spec fn due(crashes: [Crash], settings: Settings, side: Side, item: Item) -> Int {
+  crashes.count(crash => item_for(crash, settings, side) == item)
+}
+
+spec fn item_for(crash: Crash, settings: Settings, side: Side) -> Item? {
+  side_rules = settings.squeezers.rules(side) else return none
+  signature = meaning.signature(crash.stack, side_rules)
+  Item {
+    place: crash.place,
+    signature,
+    hash: settings.hasher.hash_of(signature),
+    target: Target {},
+  }
+}
+
+spec fn Worker.has_queued(self, earlier: Worker, crashes: [Crash], settings: Settings) -> Bool {
+  every side: Side {
+    every item: Item {
+      @queued(side, item) == earlier.queued(side, item) + due(crashes, settings, side, item)
+    }
+  }
+}
 
 fn Worker.new(settings: Settings) -> Worker {
   Worker { queues: List.filled(settings.shard_count, Queues {}) }
@@ -68,27 +116,34 @@ pub fn Worker.add_lines(
   offset: Place?,
   job: Job,
 ) -> Progress {
+  // Each report that it reads is queued once for each set of rules, with its signature under them.
+  claim if succeeds {
+    @has_queued(old self, @last_read, job.settings)
+      and result.reports == before.reports + @last_read.size
+  }
+
   settings = job.settings
   keeps_text = offset is none and settings.max_examples > 0
   batch = Batch { text, offset, keeps_text }
   var cursor = Cursor { line: before.lines + 1 }, reports = before.reports
+  @last_read = proof_only([])
 
   // A text with a bad line may have left some, whose cursors mean nothing in this one.
   @marked.clear()
   while cursor.at < text.size - scanner.padding {
-    scanner.read_strip(text, edit cursor, edit @strip)
-    reports += @strip.reports.size
-    if settings.new_squeezer is none {
-      @before.fill(@strip, settings.squeezer, settings.hasher)
-      @queue_reports(batch)
-    } else if settings.common is some(common) and not @do_most_change {
-      @before.fill(@strip, common.squeezer, settings.hasher)
-      @do_most_change = 2 * @queue_unmarked(batch, common.marker) < @strip.reports.size
-      if @marked.is_full() { @queue_marked(batch, settings) }
-    } else {
-      @do_most_change = 2 * @squeeze_twice(batch, settings) < @strip.reports.size
+    invariant reports == before.reports + @last_read.size
+    invariant settings.squeezers.after is not none or @marked.reports.is_empty()
+    invariant every side: Side {
+      every item: Item {
+        @owed(offset, settings, side, item)
+          == (old self).queued(side, item) + due(@last_read, settings, side, item)
+      }
     }
 
+    scanner.read_strip(text, edit cursor, edit @strip)
+    reports += @strip.reports.size
+    @last_read = proof_only(@last_read + crashes_in(@strip, offset))
+    @queue_strip(batch, settings)
     @deliver(settings.queue_size, job)
   }
 
@@ -96,7 +151,36 @@ pub fn Worker.add_lines(
   Progress { lines: cursor.line - 1, reports }
 }
 
+// Queues each report of the strip, or moves it to `marked`.
+inline fn Worker.queue_strip(edit self, batch: Batch, settings: Settings) {
+  claim @last_read == old @last_read
+  claim settings.squeezers.after is not none or @marked == old @marked
+  claim every side: Side {
+    every item: Item {
+      @owed(batch.offset, settings, side, item)
+        == (old self).owed(batch.offset, settings, side, item)
+          + due(crashes_in(old @strip, batch.offset), settings, side, item)
+    }
+  }
+
+  squeezers = settings.squeezers
+  if squeezers.after is none {
+    @before.fill(@strip, squeezers.before, settings.hasher)
+    @queue_reports(batch, proof_only(settings))
+  } else if squeezers.common is some(common) and not @do_most_change {
+    @before.fill(@strip, common.squeezer, settings.hasher)
+    @do_most_change =
+      2 * @queue_unmarked(batch, common.marker, proof_only(settings)) < @strip.reports.size
+    if @marked.is_full() { @queue_marked(batch, settings) }
+  } else {
+    @do_most_change = 2 * @squeeze_twice(batch, settings) < @strip.reports.size
+  }
+}
+
 fn Worker.queue_marked(edit self, batch: Batch, settings: Settings) {
+  claim @has_queued(old self, crashes_in(old @marked, batch.offset), settings)
+  claim @marked.reports.is_empty() and @last_read == old @last_read
+
   swap(edit @strip, edit @marked)
   _ = @squeeze_twice(batch, settings)
   swap(edit @strip, edit @marked)
@@ -105,10 +189,13 @@ fn Worker.queue_marked(edit self, batch: Batch, settings: Settings) {
 
 // Queues the strip's reports, and returns how many keep their signatures.
 fn Worker.squeeze_twice(edit self, batch: Batch, settings: Settings) -> Size {
-  new_squeezer = settings.new_squeezer else panic("this is a preview")
-  @before.fill(@strip, settings.squeezer, settings.hasher)
+  claim @has_queued(old self, crashes_in(old @strip, batch.offset), settings)
+  claim @marked == old @marked and @last_read == old @last_read
+
+  new_squeezer = settings.squeezers.after else panic("this is a preview")
+  @before.fill(@strip, settings.squeezers.before, settings.hasher)
   @after.fill(@strip, new_squeezer, settings.hasher)
-  @queue_flows(batch)
+  @queue_flows(batch, proof_only(settings))
 }
 
 // What it takes to queue the reports of one text.
@@ -119,15 +206,23 @@ type Squeezed { signatures: Signatures = Signatures(), hashes: List<u32> = [] }
 
 simd fn Squeezed.fill(edit self, strip: Strip, squeezer: Squeezer, hasher: Hasher) {
   proved require strip.is_valid()
+  claim @is_of(strip, squeezer.rules(), hasher)
 
   squeezer.squeeze(strip, edit @signatures)
   @hashes.grow_to(@signatures.spans.size, 0)
   for index, span in @signatures.spans {
+    invariant every i in 0..index {
+      @hashes.get(i) == hasher.hash_of(@signatures.signature_at(i))
+    }
+
     @hashes[index] = hasher.hash(@signatures.frames.slots, span.start, span.end - span.start)
   }
 }
 
 inline fn Batch.entry(self, squeezed: Squeezed, index: Size, cursor: Cursor, kind: Kind) -> Entry {
+  claim result.item(squeezed.signatures.frames.slots)
+    == Item { ..squeezed.item(index, place_of(cursor, @offset)), target: Target { kind } }
+
   Span { start, end } = squeezed.signatures.spans[index]
   Entry {
     hash: squeezed.hashes[index],
@@ -146,55 +241,142 @@ inline fn Batch.push(
   cursor: Cursor,
 ) {
   proved require entry.target.kind is not :several
+  claim queue.items() == (old queue).items() + [entry.item(signatures.frames.slots)]
 
   queue.push(signatures.frames.slots, entry)
   if @keeps_text { queue.lines.add(entry.place, @text[cursor.at..].cut('\n').0) }
 }
 
 // A table goes by the low bits of a hash, so this goes by the high ones.
-inline fn shard_of(entry: Entry, shard_count: Size) -> Size {
-  (Int(entry.hash) * shard_count) >> 32
-}
+inline fn shard_of(hash: u32, shard_count: Size) -> Size { (Int(hash) * shard_count) >> 32 }
 
 inline fn Worker.queue_report(edit self, batch: Batch, index: Size, kind: Kind) {
-  proved require kind is not :several
+  proved require kind is :nowhere | :kept
+  claim @only_queues_differ(old self)
+  claim every side: Side {
+    every item: Item {
+      is_added = item == @before.item(index, place_at(@strip, index, batch.offset))
+        and (side is :before or kind is :kept)
+      @queued(side, item) == (old self).queued(side, item) + Int(is_added)
+    }
+  }
 
   cursor = @strip.reports[index].cursor
   entry = batch.entry(@before, index, cursor, kind)
-  batch.push(edit @queues[shard_of(entry, @queues.size)].reports, @before.signatures, entry, cursor)
+  shard = shard_of(entry.hash, @queues.size)
+  spec earlier = @queues
+  batch.push(edit @queues[shard].reports, @before.signatures, entry, cursor)
+  proof report_added(earlier, @queues, shard, entry.item(@before.signatures.frames.slots))
 }
 
-simd fn Worker.queue_reports(edit self, batch: Batch) {
-  for index in 0..@strip.reports.size { @queue_report(batch, index, :nowhere) }
+inline fn Worker.queue_change(edit self, batch: Batch, index: Size) {
+  claim @only_queues_differ(old self)
+  claim every side: Side {
+    every item: Item {
+      squeezed = if side is :before { @before } else { @after }
+      @queued(side, item)
+        == (old self).queued(side, item)
+          + Int(item == squeezed.item(index, place_at(@strip, index, batch.offset)))
+    }
+  }
+
+  cursor = @strip.reports[index].cursor
+  arrival = batch.entry(@after, index, cursor, :nowhere)
+  departure = batch.entry(@before, index, cursor, :changed)
+  shard = shard_of(arrival.hash, @queues.size)
+  spec earlier = @queues
+  edit queues = @queues[shard]
+  queues.arrivals.push(@after.signatures.frames.slots, arrival)
+  batch.push(edit queues.departures, @before.signatures, departure, cursor)
+  proof change_added(
+    earlier,
+    @queues,
+    shard,
+    departure.item(@before.signatures.frames.slots),
+    arrival.item(@after.signatures.frames.slots),
+  )
 }
 
-simd fn Worker.queue_flows(edit self, batch: Batch) -> Size {
+simd fn Worker.queue_reports(edit self, batch: Batch, settings: ProofOnly<Settings>) {
+  proved require settings.squeezers.after is none
+  proved require @before.is_of(@strip, settings.squeezers.before.rules(), settings.hasher)
+  spec crashes = crashes_in(old @strip, batch.offset)
+  claim @only_queues_differ(old self) and @has_queued(old self, crashes, settings)
+
+  for index in 0..@strip.reports.size {
+    invariant @only_queues_differ(old self) and @has_queued(old self, crashes[..index], settings)
+
+    @queue_report(batch, index, :nowhere)
+  }
+}
+
+simd fn Worker.queue_flows(edit self, batch: Batch, settings: ProofOnly<Settings>) -> Size {
+  proved require @before.is_of(@strip, settings.squeezers.before.rules(), settings.hasher)
+  proved require settings.squeezers.after is some(after)
+    and @after.is_of(@strip, after.rules(), settings.hasher)
+  spec crashes = crashes_in(old @strip, batch.offset)
+  claim @only_queues_differ(old self) and @has_queued(old self, crashes, settings)
+
   var kept_count: Size = 0
   for index in 0..@strip.reports.size {
+    invariant @only_queues_differ(old self) and @has_queued(old self, crashes[..index], settings)
+
     if @before.signatures.get(index) == @after.signatures.get(index) {
       @queue_report(batch, index, :kept)
       kept_count += 1
-      continue
+    } else {
+      @queue_change(batch, index)
     }
-
-    cursor = @strip.reports[index].cursor
-    arrival = batch.entry(@after, index, cursor, :changed)
-    departure = batch.entry(@before, index, cursor, :changed)
-    edit queues = @queues[shard_of(arrival, @queues.size)]
-    queues.arrivals.push(@after.signatures.frames.slots, arrival)
-    batch.push(edit queues.departures, @before.signatures, departure, cursor)
   }
 
   kept_count
 }
 
 // Queues the reports whose signatures don't have the marker, and returns how many that was.
-simd fn Worker.queue_unmarked(edit self, batch: Batch, marker: Frame?) -> Size {
+simd fn Worker.queue_unmarked(
+  edit self,
+  batch: Batch,
+  marker: Frame?,
+  settings: ProofOnly<Settings>,
+) -> Size {
+  proved require settings.squeezers.common is some(common)
+    and marker == common.marker
+    and @before.is_of(@strip, common.squeezer.rules(), settings.hasher)
+  spec crashes = crashes_in(old @strip, batch.offset)
+  claim @last_read == old @last_read
+  claim every side: Side {
+    every item: Item {
+      @owed(batch.offset, settings, side, item)
+        == (old self).owed(batch.offset, settings, side, item) + due(crashes, settings, side, item)
+    }
+  }
+
   marked_before = @marked.reports.size
   for index in 0..@strip.reports.size {
+    invariant @last_read == old @last_read and @strip == old @strip and @before == old @before
+    invariant every side: Side {
+      every item: Item {
+        @owed(batch.offset, settings, side, item)
+          == (old self).owed(batch.offset, settings, side, item)
+            + due(crashes[..index], settings, side, item)
+      }
+    }
+
     if marker is some(name) and @before.signatures.has(index, name) {
+      spec earlier = crashes_in(@marked, batch.offset)
       @marked.add(@strip.stack(index), @strip.reports[index].cursor)
+      prove crashes_in(@marked, batch.offset) == earlier + [crashes[index]]
     } else {
+      proof if settings.squeezers.common is some(common)
+          and settings.squeezers.after is some(after) {
+        meaning.unmarked_signature_is_shared(
+          crashes[index].stack,
+          Common { rules: common.squeezer.rules(), marker },
+          settings.squeezers.before.rules(),
+          after.rules(),
+        )
+      }
+
       @queue_report(batch, index, :kept)
     }
   }
@@ -204,7 +386,11 @@ simd fn Worker.queue_unmarked(edit self, batch: Batch, marker: Frame?) -> Size {
 
 // Empties each queue that has at least `size` reports, unless another core has its shard.
 fn Worker.deliver(edit self, size: Size, job: Job) {
+  claim if succeeds { @has_only_delivered(old self) }
+
   for index in 0..@queues.size {
+    invariant @has_only_delivered(old self)
+
     if @queues[index].arrivals.entries.size < size { continue }
     var shard = Shelf.take_shard(index) else continue
     shard.add_arrivals(edit @queues[index].arrivals, job)
@@ -212,29 +398,81 @@ fn Worker.deliver(edit self, size: Size, job: Job) {
     @forward_departures(index)
   }
 
-  for index, edit queues in @queues {
-    if queues.reports.entries.size < size { continue }
+  for index in 0..@queues.size {
+    invariant @has_only_delivered(old self)
+
+    if @queues[index].reports.entries.size < size { continue }
     var shard = Shelf.take_shard(index) else continue
-    shard.add(queues.reports, job)
+    @hand_over_reports(index, edit shard, job)
     Shelf.put_shard(index, shard)
-    queues.reports.clear()
   }
 }
 
+inline fn Worker.hand_over_reports(edit self, index: Size, edit shard: Shard, job: Job) {
+  claim if succeeds { @has_only_delivered(old self) }
+  claim if succeeds {
+    shards.has_counted(shard.groups, old shard.groups, (old @queues)[index].reports.items())
+  }
+
+  edit queue = @queues[index].reports
+  shard.add(queue, job)
+  @delivered = proof_only(@delivered + untargeted(queue.items()))
+  @delivered_as_new = proof_only(@delivered_as_new + kept_in(queue.items()))
+  queue.clear()
+}
+
 simd fn Worker.forward_departures(edit self, from: Size) {
+  spec arrived = (old @queues)[from].arrivals.items()
+  spec leaving = (old @queues)[from].departures.items()
+  proved require from < @queues.size
+    and every item in @queues[from].arrivals.items() { item.target.kind is :changed }
+  claim @has_only_delivered(old self)
+
+  // Each report goes on with the target that it got as an arrival.
+  claim are_forwarded(@queues, leaving, arrived, leaving.size)
+
+  spec given = @queues
   var departures = replace(edit @queues[from].departures, Queue())
   for index, entry in departures.entries {
+    invariant @queues.size == given.size and are_forwarded(@queues, leaving, arrived, index)
+    invariant every at, queues in @queues {
+      queues.are_for(at, @queues.size)
+        and queues.arrivals == given[at].arrivals
+        and if at == from {
+          queues.departures.entries.is_empty()
+        } else {
+          queues.departures == given[at].departures
+        }
+    }
+
+    invariant every item: Item {
+      waiting(@queues, :before, item) + untargeted(leaving).count_of(item)
+        == waiting(given, :before, item) + untargeted(leaving[..index]).count_of(item)
+    }
+
+    invariant every item: Item {
+      waiting(@queues, :after, item) == waiting(given, :after, item)
+    }
+
     target = @queues[from].arrivals.entries[index].target
-    edit reports = @queues[shard_of(entry, @queues.size)].reports
+    prove target == arrived[index].target and entry.item(departures.frames.slots) == leaving[index]
+    shard = shard_of(entry.hash, @queues.size)
+    spec earlier = @queues
+    edit reports = @queues[shard].reports
     reports.push(departures.frames.slots, Entry { ..entry, target })
     if not departures.lines.is_empty() {
       reports.lines.add(entry.place, departures.lines.text(index))
     }
+
+    proof report_added(earlier, @queues, shard, Item { ..leaving[index], target })
+    prove untargeted(leaving[..index + 1])
+      == untargeted(leaving[..index]) + [leaving[index].untargeted()]
   }
 
   departures.clear()
   @queues[from].departures = departures
   @queues[from].arrivals.clear()
+  @delivered_as_new = proof_only(@delivered_as_new + untargeted(arrived))
 }
 
 // Call this once every core has stopped. It delivers the reports that are still in queues.
