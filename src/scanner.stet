@@ -1,24 +1,30 @@
 // Reads lines of reports 64 bytes at a time. Whatever is unusual, which includes every mistake, is
 // left to `reports.parse_stack`.
+part proofs/scanner
+
 import masks
-import ./numbers { Carry, block }
+import ./numbers { Carry, Found, block, is_digit_at, numbers_in, value_before }
 import ./reports { BadLine, Frame }
-import ./rows { first_lanes }
+import ./rows { count_before, first_lanes, width }
 import ./strips { Cursor, Report, Strip }
 
 // How many bytes have to follow the last line, so that whole blocks can be loaded. What they hold
 // doesn't change the result.
 pub const padding = block
 
+pub spec fn is_line_start(text: [u8], at: Int) -> Bool { (text.get(at - 1) else '\n') == '\n' }
+
 // Replaces the strip with the next reports, and moves the cursor past them. Apart from its padding,
 // `text` is whole lines that each end in LF.
 pub fn read_strip(text: [u8], edit cursor: Cursor, edit strip: Strip) {
+  proved require strip.is_valid() and is_line_start(text, cursor.at)
+  claim is_line_start(text, cursor.at)
   claim strip.is_valid()
 
   end = text.size - padding
   strip.clear()
   while cursor.at < end and not strip.is_full() {
-    invariant strip.is_valid()
+    invariant strip.is_valid() and is_line_start(text, cursor.at)
 
     strip.frames.make_room((end - cursor.at) / 2)
     if scan_lines(text, edit cursor, edit strip) { return }
@@ -36,12 +42,13 @@ pub fn read_strip(text: [u8], edit cursor: Cursor, edit strip: Strip) {
 // Adds reports until the strip is full or the text ends. Returns false if it stopped at an unusual
 // line instead.
 simd fn scan_lines(text: [u8], edit cursor: Cursor, edit strip: Strip) -> Bool {
-  proved require strip.is_valid()
+  proved require strip.is_valid() and is_line_start(text, cursor.at)
+  claim is_line_start(text, cursor.at)
   claim strip.is_valid()
 
   var at = cursor.at, line = cursor.line
   while at < text.size - padding and not strip.is_full() {
-    invariant strip.is_valid()
+    invariant strip.is_valid() and is_line_start(text, at)
 
     if text[at] <= ' ' or text[at] == '#' { break }
     start = start_of_frames(text, at)
@@ -65,6 +72,8 @@ simd fn scan_lines(text: [u8], edit cursor: Cursor, edit strip: Strip) -> Bool {
 
 // Skips the name of the report at `at`, if it has one.
 inline fn start_of_frames(text: [u8], at: Size) -> Size {
+  claim result == at or text.get(result - 1) == ':'
+
   var from = at
   loop {
     part = text[from..from + 32]
@@ -85,18 +94,34 @@ const separators: [u8; 16] = [' ', 0, 0, 0, 0, 0, 0, 0, 0, '\t', 0, 0, ',', 0, 0
 // Stores numbers from `slots[first]` on, until it comes to a byte that's neither a digit nor a
 // separator. Returns where that byte is and where the numbers end, or none if one is too long.
 inline fn scan_frames(text: [u8], start: Size, edit slots: [Frame], first: Size) -> (Size, Size)? {
-  claim if result is some((_, end)) { first <= end <= slots.size }
+  proved require first <= slots.size and not is_digit_at(text, start - 1)
+  claim every i in 0..first { slots[i] == (old slots)[i] }
+  claim if result is some((stop, end)) {
+    are_frames(text, start, stop)
+      and numbers.holds(slots, first, end, numbers_in(text, start, stop + 1))
+  }
 
   var at = start, end = first, carry = Carry {}
+  proof unfold numbers_in(text, start, start)
+  proof unfold value_before(text, start)
   loop {
+    invariant every i in 0..first { slots[i] == (old slots)[i] }
+    invariant at >= start and every i in start..at { is_in_frames(text, i) }
+    invariant carry.is_at(text, at) and value_before(text, at) <= u32.max_value()
+    invariant numbers.holds(slots, first, end, numbers_in(text, start, at))
+
     window = text[at..at + block]
-    var bytes = [u8(0); block], if_separator = [u8(0); block]
+    var bytes = [u8(0); block]
     for k in 0..block { bytes[k] = window[k] }
-    for k in 0..block { if_separator[k] = separators[bytes[k] & 15] }
-    stops = masks.bitmask_x64(k => (bytes[k] -% '0' >= 10) & (bytes[k] != if_separator[k]))
+    stops = stops_in(bytes)
+    spec before = carry
     found = carry.advance(bytes)
     rows.store_selected(edit slots, end, found.values, found.ends)
+    proof first_stop(text, at, bytes, stops)
     if stops == 0 {
+      proof numbers.block_follows(text, at, bytes, before, carry, found, block)
+      proof numbers.numbers_join(text, start, at, at + block)
+      proof stored_lanes(slots, end, numbers_in(text, at, at + block), found, width)
       end = if found.doubts == 0 {
         end + found.ends.count_ones()
       } else {
@@ -108,13 +133,39 @@ inline fn scan_frames(text: [u8], start: Size, edit slots: [Frame], first: Size)
     }
 
     size = stops.trailing_zeros() + 1
-    inside = first_lanes(size.ceil_div(4))
-    end = if (found.doubts & inside) == 0 {
-      end + (found.ends & inside).count_ones()
+    lanes = size.ceil_div(4)
+    proof numbers.block_follows(text, at, bytes, before, carry, found, size)
+    proof numbers.numbers_join(text, start, at, at + size)
+    proof stored_lanes(slots, end, numbers_in(text, at, at + size), found, lanes)
+    end = if (found.doubts & first_lanes(lanes)) == 0 {
+      end + count_before(found.ends, lanes)
     } else {
       try numbers.read_singly(text, at, size, edit slots, end)
     }
 
     return (at + size - 1, end)
   }
+}
+
+// Selects the bytes that are neither digits nor separators.
+inline fn stops_in(bytes: numbers.Block) -> u64 {
+  claim every k in 0..64 { has_bit(result, k) != is_frame_byte(bytes[k]) }
+
+  var if_separator = [u8(0); block]
+  for k in 0..block { if_separator[k] = separators[bytes[k] & 15] }
+  proof separators_by_table()
+  masks.bitmask_x64(k => (bytes[k] -% '0' >= 10) & (bytes[k] != if_separator[k]))
+}
+
+spec fn is_frame_byte(byte: u8) -> Bool { byte is '0'..='9' | ' ' | '\t' | ',' }
+
+spec fn is_in_frames(text: [u8], at: Int) -> Bool {
+  text.get(at) is some(byte) and is_frame_byte(byte)
+}
+
+// Digits and separators go from `start` just up to `stop`.
+spec fn are_frames(text: [u8], start: Int, stop: Int) -> Bool {
+  start <= stop < text.size
+    and not is_in_frames(text, stop)
+    and every at in start..stop { is_in_frames(text, at) }
 }

@@ -18,7 +18,7 @@ pub data Strip { frames: Buffer = Buffer {}, reports: List<Report> = [] }
 // The stacks lie end to end, and fill the frames.
 pub spec fn Strip.is_valid(self) -> Bool {
   @start_of(@reports.size) == @frames.end
-    and margin <= @frames.end <= max(@frames.slots.size, margin)
+    and margin <= @frames.end <= @frames.slots.size
     and every index, report in @reports { margin <= @start_of(index) <= report.end <= @frames.end }
 }
 
@@ -37,6 +37,8 @@ pub fn Strip.stack(self, index: Size) -> [Frame] {
 }
 
 pub fn Strip.clear(edit self) {
+  claim @reports.is_empty() and if (old self).is_valid() { @is_valid() }
+
   @frames.clear()
   @reports.clear()
 }

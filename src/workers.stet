@@ -131,6 +131,7 @@ pub fn Worker.add_lines(
   // A text with a bad line may have left some, whose cursors mean nothing in this one.
   @marked.clear()
   while cursor.at < text.size - scanner.padding {
+    invariant scanner.is_line_start(text, cursor.at)
     invariant reports == before.reports + @last_read.size
     invariant settings.squeezers.after is not none or @marked.reports.is_empty()
     invariant every side: Side {
