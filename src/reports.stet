@@ -33,8 +33,16 @@ pub fn words(text: [u8]) -> List<[u8]> {
   text.split_in(separators).filter(word => not word.is_empty())
 }
 
+pub spec fn is_report(line: [u8]) -> Bool {
+  opaque
+  line.trim().first() is some(byte) and byte != '#'
+}
+
 // Returns the stack on a line, or none if the line is blank or a comment.
 pub fn parse_stack(line: [u8]) -> List<Frame>? {
+  claim if succeeds { (result is not none) == is_report(line) }
+
+  proof unfold is_report(line)
   text = line.trim()
   if text.is_empty() or text.starts_with("#") { return none }
 

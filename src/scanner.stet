@@ -14,45 +14,116 @@ pub const padding = block
 
 pub spec fn is_line_start(text: [u8], at: Int) -> Bool { (text.get(at - 1) else '\n') == '\n' }
 
+pub spec fn line_at(text: [u8], at: Int) -> [u8] { (text.slice(at, text.size) else []).cut('\n').0 }
+
+// Where the reports that begin in `from..to` do.
+pub spec fn report_starts(text: [u8], from: Int, to: Int) -> [Int] {
+  opaque
+
+  decreases to - from
+
+  if to <= from { return [] }
+  is_start = is_line_start(text, to - 1) and reports.is_report(line_at(text, to - 1))
+  report_starts(text, from, to - 1) + if is_start { [to - 1] } else { [] }
+}
+
+pub spec fn is_padded(text: [u8]) -> Bool {
+  text.size >= padding and is_line_start(text, text.size - padding)
+}
+
+pub spec fn starts_in(strip: Strip) -> [Int] { strip.reports.map(report => Int(report.cursor.at)) }
+
+// The report's frames are the numbers that are written after its name, or those of the plain
+// parser.
+pub spec fn is_read_from(text: [u8], at: Int, stack: [Frame]) -> Bool {
+  opaque
+  is_written_at(text, at, stack) or is_parsed_from(line_at(text, at), stack)
+}
+
+spec fn is_written_at(text: [u8], at: Int, stack: [Frame]) -> Bool {
+  line = line_at(text, at)
+  start = at + (line.find(':') else -1) + 1
+  stop = at + line.size - Int(line.last() == '\r')
+  are_frames(text, start, stop)
+    and numbers.holds(stack, 0, stack.size, numbers_in(text, start, stop + 1))
+}
+
+spec fn is_parsed_from(line: [u8], stack: [Frame]) -> Bool {
+  line.size <= 1 << 48 and parsed(line) is some(frames) and frames == stack
+}
+
+fn parsed(line: [u8]) -> List<Frame>? {
+  reports.parse_stack(line) catch _ { none }
+}
+
+// The strip has each report from `first` up to `next`, once and in order.
+pub spec fn has_reports(strip: Strip, text: [u8], first: Int, next: Int) -> Bool {
+  strip.is_valid()
+    and first <= next
+    and is_line_start(text, next)
+    and starts_in(strip) == report_starts(text, first, next)
+    and every index, report in strip.reports {
+      is_read_from(text, report.cursor.at, strip.stack_at(index))
+    }
+}
+
 // Replaces the strip with the next reports, and moves the cursor past them. Apart from its padding,
 // `text` is whole lines that each end in LF.
 pub fn read_strip(text: [u8], edit cursor: Cursor, edit strip: Strip) {
   proved require strip.is_valid() and is_line_start(text, cursor.at)
-  claim is_line_start(text, cursor.at)
-  claim strip.is_valid()
+  claim has_reports(strip, text, old cursor.at, cursor.at)
+  claim if is_padded(text) { cursor.at <= max(old cursor.at, text.size - padding) }
 
+  spec first = cursor.at
   end = text.size - padding
   strip.clear()
+  proof unfold report_starts(text, first, first)
   while cursor.at < end and not strip.is_full() {
-    invariant strip.is_valid() and is_line_start(text, cursor.at)
+    invariant has_reports(strip, text, first, cursor.at)
+    invariant if is_padded(text) { cursor.at <= max(first, end) }
 
+    spec before = strip
     strip.frames.make_room((end - cursor.at) / 2)
-    if scan_lines(text, edit cursor, edit strip) { return }
+    proof same_reports(before, strip, text, first, cursor.at)
+    if scan_lines(text, edit cursor, edit strip, proof_only(first)) { return }
 
     line = text[cursor.at..].cut('\n').0
     stack = reports.parse_stack(line) catch e {
       fail BadLine { line: cursor.line, problem: e.problem() }
     }
 
+    spec earlier = strip
+    proof one_more_line(text, first, cursor.at)
+    proof unfold is_read_from(text, cursor.at, stack else [])
     if stack is some(frames) { strip.add(frames, cursor) }
+    proof if stack is some(frames) { one_more_report(earlier, strip, text, first, cursor.at) }
     cursor = Cursor { at: cursor.at + line.size + 1, line: cursor.line + 1 }
   }
 }
 
 // Adds reports until the strip is full or the text ends. Returns false if it stopped at an unusual
 // line instead.
-simd fn scan_lines(text: [u8], edit cursor: Cursor, edit strip: Strip) -> Bool {
-  proved require strip.is_valid() and is_line_start(text, cursor.at)
-  claim is_line_start(text, cursor.at)
-  claim strip.is_valid()
+simd fn scan_lines(
+  text: [u8],
+  edit cursor: Cursor,
+  edit strip: Strip,
+  first: ProofOnly<Int>,
+) -> Bool {
+  proved require has_reports(strip, text, first, cursor.at)
+  claim has_reports(strip, text, first, cursor.at) and (result or cursor.at < text.size - padding)
+  claim if is_padded(text) { cursor.at <= max(old cursor.at, text.size - padding) }
 
   var at = cursor.at, line = cursor.line
   while at < text.size - padding and not strip.is_full() {
-    invariant strip.is_valid() and is_line_start(text, at)
+    invariant has_reports(strip, text, first, at)
+    invariant if is_padded(text) { at <= max(cursor.at, text.size - padding) }
 
     if text[at] <= ' ' or text[at] == '#' { break }
     start = start_of_frames(text, at)
-    (stop, end) = scan_frames(text, start, edit strip.frames.slots, strip.frames.end) else break
+    spec earlier = strip
+    scanned = scan_frames(text, start, edit strip.frames.slots, strip.frames.end)
+    proof same_reports(earlier, strip, text, first, at)
+    (stop, end) = scanned else break
 
     var next = stop + 1
     if text[stop] != '\n' {
@@ -60,8 +131,12 @@ simd fn scan_lines(text: [u8], edit cursor: Cursor, edit strip: Strip) -> Bool {
       next += 1
     }
 
+    spec scanned_strip = strip
     strip.frames.end = end
     strip.reports.push(Report { end, cursor: Cursor { at, line } })
+    proof usual_line(text, at, start, stop, next, strip.stack_at(strip.reports.size - 1))
+    proof one_more_line(text, first, at)
+    proof one_more_report(scanned_strip, strip, text, first, at)
     at = next
     line += 1
   }
@@ -72,17 +147,25 @@ simd fn scan_lines(text: [u8], edit cursor: Cursor, edit strip: Strip) -> Bool {
 
 // Skips the name of the report at `at`, if it has one.
 inline fn start_of_frames(text: [u8], at: Size) -> Size {
+  claim result == at + (line_at(text, at).find(':') else -1) + 1
   claim result == at or text.get(result - 1) == ':'
 
   var from = at
   loop {
+    invariant from >= at
+      and every i in at..from { text.get(i) is some(byte) and byte != ':' and byte != '\n' }
+
     part = text[from..from + 32]
     colons = masks.bitmask_x32(k => part[k] == ':')
     line_ends = masks.bitmask_x32(k => part[k] == '\n')
+    proof first_byte(text, from, colons, ':')
+    proof first_byte(text, from, line_ends, '\n')
     if colons.trailing_zeros() < line_ends.trailing_zeros() {
+      proof name_ends(text, at, from + colons.trailing_zeros())
       return from + colons.trailing_zeros() + 1
     }
 
+    proof if line_ends != 0 { name_ends(text, at, from + line_ends.trailing_zeros()) }
     if line_ends != 0 { return at }
     from += 32
   }

@@ -87,7 +87,7 @@ test "a number of each length, at each place in a block, is read without the pla
       strip.clear()
       var cursor = Cursor { at: preceding.size }
       text = "{preceding}a:{" ".repeat(lead)}{number}\n{following}"
-      expect scan_lines(text, edit cursor, edit strip)
+      expect scan_lines(text, edit cursor, edit strip, proof_only(preceding.size))
       expect strip.stack(0) == [reports.parse_frame(number)]
     }
   }

@@ -61,6 +61,15 @@ pub unique type Worker {
 // A report as it was read.
 spec data Crash { place: Int, stack: List<Frame> }
 
+// They're the reports that begin before `end`. In a stream, a place is a line's number instead.
+spec fn are_read(crashes: [Crash], text: [u8], end: Int, offset: Place?) -> Bool {
+  starts = scanner.report_starts(text, 0, end)
+  crashes.size == starts.size and every index, crash in crashes {
+    scanner.is_read_from(text, starts[index], crash.stack)
+      and (offset is none or offset == crash.place - starts[index])
+  }
+}
+
 // How many times the worker has queued this item for one side, whether or not it has left since.
 spec fn Worker.queued(self, side: Side, item: Item) -> Int {
   gone = if side is :before { @delivered } else { @delivered_as_new }
@@ -122,16 +131,24 @@ pub fn Worker.add_lines(
       and result.reports == before.reports + @last_read.size
   }
 
+  // It reads each report of the text once.
+  claim if succeeds and scanner.is_padded(text) {
+    are_read(@last_read, text, text.size - scanner.padding, offset)
+  }
+
   settings = job.settings
   keeps_text = offset is none and settings.max_examples > 0
   batch = Batch { text, offset, keeps_text }
   var cursor = Cursor { line: before.lines + 1 }, reports = before.reports
   @last_read = proof_only([])
+  proof unfold scanner.report_starts(text, 0, 0)
 
   // A text with a bad line may have left some, whose cursors mean nothing in this one.
   @marked.clear()
   while cursor.at < text.size - scanner.padding {
     invariant scanner.is_line_start(text, cursor.at)
+      and are_read(@last_read, text, cursor.at, offset)
+    invariant if scanner.is_padded(text) { cursor.at <= text.size - scanner.padding }
     invariant reports == before.reports + @last_read.size
     invariant settings.squeezers.after is not none or @marked.reports.is_empty()
     invariant every side: Side {
@@ -141,7 +158,9 @@ pub fn Worker.add_lines(
       }
     }
 
+    spec from = cursor.at
     scanner.read_strip(text, edit cursor, edit @strip)
+    proof one_more_strip(@last_read, @strip, text, from, cursor.at, offset)
     reports += @strip.reports.size
     @last_read = proof_only(@last_read + crashes_in(@strip, offset))
     @queue_strip(batch, settings)

@@ -1,4 +1,5 @@
-// Steps in the proof that a line's frames are the numbers that are written there.
+// Steps in the proof that a strip has each report once, with the numbers that are written on its
+// line.
 part of scanner
 
 proof fn separators_by_table() {
@@ -34,4 +35,116 @@ proof fn stored_lanes(slots: [Frame], end: Int, values: [Int], found: Found, lan
 
   rows.none_selected(found.doubts, lanes)
   rows.counts_by_lane(found.ends)
+}
+
+// ## Lines
+
+proof fn first_byte(text: [u8], from: Int, mask: u32, byte: u8) {
+  require 0 <= from,
+    from + 32 <= text.size,
+    every k in 0..32 { has_bit(mask, k) == (text[from + k] == byte) }
+
+  spec first = mask.trailing_zeros()
+  claim if mask == 0 { first == 32 } else { first < 32 and text[from + first] == byte }
+  claim every i in from..from + first { text[i] != byte } by { prove not has_bit(mask, i - from) }
+}
+
+pub proof fn line_is(text: [u8], at: Int) {
+  require 0 <= at <= text.size
+
+  spec end = at + line_at(text, at).size
+  claim end <= text.size and line_at(text, at) == text[at..end] and is_line_start(text, end + 1)
+  claim every i in at..end { text[i] != '\n' } by { prove text[i] == text[at..][i - at] }
+}
+
+proof fn name_ends(text: [u8], at: Int, end: Int) {
+  require 0 <= at <= end < text.size, text[end] == ':' or text[end] == '\n'
+  require every i in at..end { text[i] != ':' and text[i] != '\n' }
+  claim (line_at(text, at).find(':') else -1) == if text[end] == ':' { end - at } else { -1 }
+
+  line_is(text, at)
+  prove text[end] != ':' or line_at(text, at)[end - at] == ':'
+}
+
+proof fn usual_line(text: [u8], at: Int, start: Int, stop: Int, next: Int, stack: [Frame]) {
+  require 0 <= at < text.size,
+    text[at] > ' ',
+    text[at] != '#',
+    start == at + (line_at(text, at).find(':') else -1) + 1
+  require are_frames(text, start, stop),
+    numbers.holds(stack, 0, stack.size, numbers_in(text, start, stop + 1))
+  require text.get(next - 1) == '\n', next == stop + 1 or (next == stop + 2 and text[stop] == '\r')
+  claim next == at + line_at(text, at).size + 1
+    and reports.is_report(line_at(text, at))
+    and is_read_from(text, at, stack)
+
+  line_is(text, at)
+  line = line_at(text, at)
+  prove next == at + line.size + 1
+  prove line[0] == text[at]
+  prove line.trim().first() == line[0]
+  unfold reports.is_report(line)
+  prove stop == at + line.size - Int(line.last() == '\r')
+  unfold is_read_from(text, at, stack)
+}
+
+pub proof fn no_starts(text: [u8], from: Int, first: Int, to: Int) {
+  require from <= first <= to, every at in first..to { not is_line_start(text, at) }
+  decreases to - first
+  claim report_starts(text, from, to) == report_starts(text, from, first)
+
+  unfold report_starts(text, from, to)
+  if first < to { no_starts(text, from, first, to - 1) }
+}
+
+proof fn one_more_line(text: [u8], first: Int, at: Int) {
+  require first <= at, 0 <= at <= text.size, is_line_start(text, at)
+
+  spec next = at + line_at(text, at).size + 1
+  claim is_line_start(text, next)
+    and (not is_padded(text) or at >= text.size - padding or next <= text.size - padding)
+  claim report_starts(text, first, next)
+    == report_starts(text, first, at) + if reports.is_report(line_at(text, at)) { [at] } else { [] }
+
+  line_is(text, at)
+  no_starts(text, first, at + 1, next)
+  unfold report_starts(text, first, at + 1)
+}
+
+pub proof fn starts_join(text: [u8], from: Int, middle: Int, to: Int) {
+  require from <= middle <= to
+  decreases to - middle
+  claim report_starts(text, from, to)
+    == report_starts(text, from, middle) + report_starts(text, middle, to)
+
+  unfold report_starts(text, from, to)
+  unfold report_starts(text, middle, to)
+  if middle < to { starts_join(text, from, middle, to - 1) }
+}
+
+// Only the spare slots have changed.
+proof fn same_reports(before: Strip, after: Strip, text: [u8], first: Int, next: Int) {
+  require has_reports(before, text, first, next),
+    after.reports == before.reports,
+    after.frames.end == before.frames.end
+  require after.frames.slots.size >= before.frames.slots.size
+  require every i in 0..before.frames.end { after.frames.slots[i] == before.frames.slots[i] }
+  claim has_reports(after, text, first, next)
+
+  prove every index in 0..after.reports.size { after.stack_at(index) == before.stack_at(index) }
+}
+
+proof fn one_more_report(before: Strip, after: Strip, text: [u8], first: Int, at: Int) {
+  spec last = before.reports.size
+  spec next = at + line_at(text, at).size + 1
+
+  require has_reports(before, text, first, at), after.is_valid(), after.reports.size == last + 1
+  require after.reports[..last] == before.reports, after.reports[last].cursor.at == at
+  require every index in 0..last { after.stack_at(index) == before.stack_at(index) }
+  require is_read_from(text, at, after.stack_at(last)), is_line_start(text, next)
+  require report_starts(text, first, next) == report_starts(text, first, at) + [at]
+
+  claim has_reports(after, text, first, next)
+
+  prove starts_in(after) == starts_in(before) + [at]
 }

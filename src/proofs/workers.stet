@@ -111,6 +111,25 @@ spec fn crashes_in(strip: Strip, offset: Place?) -> [Crash] {
     .map(index => Crash { place: place_at(strip, index, offset), stack: strip.stack_at(index) })
 }
 
+proof fn one_more_strip(
+  crashes: [Crash],
+  strip: Strip,
+  text: [u8],
+  from: Int,
+  to: Int,
+  offset: Place?,
+) {
+  require 0 <= from,
+    are_read(crashes, text, from, offset),
+    scanner.has_reports(strip, text, from, to)
+  claim are_read(crashes + crashes_in(strip, offset), text, to, offset)
+
+  scanner.starts_join(text, 0, from, to)
+  prove every index, report in strip.reports {
+    scanner.report_starts(text, from, to)[index] == report.cursor.at
+  }
+}
+
 // What has been queued, and what will be for the marked reports.
 spec fn Worker.owed(self, offset: Place?, settings: Settings, side: Side, item: Item) -> Int {
   @queued(side, item) + due(crashes_in(@marked, offset), settings, side, item)
