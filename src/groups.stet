@@ -229,14 +229,15 @@ inline fn Groups.find<E>(
   loop {
     invariant @counts_as(old self) and @all.size == old @all.size
 
-    found = @buckets.find(hash, id => {
-      @all[id].key == not_stored or @signatures.get(@all[id].key) == signature
-    })
-
-    id = try found
+    id = try @buckets.find(hash, id => @may_have(id, signature))
     if @all[id].key != not_stored { return id }
     @restore(id, recall(@all[id].members.first))
   }
+}
+
+inline fn Groups.may_have(self, id: GroupId, signature: [Frame]) -> Bool {
+  group = @all.get(id) else return false
+  group.key == not_stored or @signatures.get(group.key) == signature
 }
 
 inline fn Groups.restore(edit self, id: GroupId, recalled: [Frame]) {

@@ -136,20 +136,39 @@ fn add_file(file: ReportFile, job: Job) -> Totals {
   )
 }
 
-fn add_piece(file: ReportFile, piece: Size, edit worker: Worker, job: Job) -> Outcome {
-  var text = worker.spare_text.take(), added = Progress {}
-  var at = file.first_line_of(piece, edit text)
-  while at < file.end_of_piece(piece) {
-    size = file.read_lines(at, file.end_of_piece(piece), edit text)
-    added = worker.add_lines(text[..size + scanner.padding], added, at, job) catch BadLine(bad) {
-      return :bad_line(bad)
-    }
-
-    at += size
+fn add_piece(file: ReportFile, index: Size, edit worker: Worker, job: Job) -> Outcome {
+  var text = worker.spare_text.take()
+  var piece = file.open_piece(index, edit text)
+  added = add_texts(file, edit piece, edit text, edit worker, job) catch BadLine(bad) {
+    return :bad_line(bad)
   }
 
   worker.spare_text = text
   :added(added)
+}
+
+fn add_texts(
+  file: ReportFile,
+  edit piece: files.Piece,
+  edit text: List<u8>,
+  edit worker: Worker,
+  job: Job,
+) -> Progress {
+  // The worker gets each text that the piece has left, once.
+  claim if succeeds {
+    piece.is_done() and result.reports == piece.handed_out.count - old piece.handed_out.count
+  }
+
+  var added = Progress {}
+  while not piece.is_done() {
+    invariant added.reports == piece.handed_out.count - old piece.handed_out.count
+
+    offset = piece.at
+    size = piece.read_more(file, edit text)
+    added = worker.add_lines(text[..size + scanner.padding], added, offset, job)
+  }
+
+  added
 }
 
 // Returns the reports at these places.

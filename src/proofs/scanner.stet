@@ -89,12 +89,13 @@ proof fn usual_line(text: [u8], at: Int, start: Int, stop: Int, next: Int, stack
 }
 
 pub proof fn no_starts(text: [u8], from: Int, first: Int, to: Int) {
-  require from <= first <= to, every at in first..to { not is_line_start(text, at) }
+  require from <= first <= to, every at in first..to { at < 0 or not is_line_start(text, at) }
   decreases to - first
   claim report_starts(text, from, to) == report_starts(text, from, first)
 
   unfold report_starts(text, from, to)
   if first < to { no_starts(text, from, first, to - 1) }
+  unfold reports.is_report(line_at(text, to - 1))
 }
 
 proof fn one_more_line(text: [u8], first: Int, at: Int) {
