@@ -77,10 +77,6 @@ pub inline fn Buckets.find(self, hash: u32, is_wanted: fn(GroupId) -> Bool) -> G
     bucket = @all[at]
     free = slots_with(bucket.numbers, 0)
     var matches = slots_with(bucket.hashes, hash) & ~free
-    prove every k in 0..8 {
-      has_bit(matches, k) == (bucket.numbers[k] != 0 and bucket.hashes[k] == hash)
-    }
-
     while matches != 0 {
       invariant matches < 256 and every k in 0..8 {
         is_match = bucket.numbers[k] != 0 and bucket.hashes[k] == hash
@@ -91,13 +87,11 @@ pub inline fn Buckets.find(self, hash: u32, is_wanted: fn(GroupId) -> Bool) -> G
         }
       }
 
-      proof lowest_slot(matches)
       id = bucket.numbers[matches.trailing_zeros()] - 1
       if is_wanted(id) { return id }
       matches &= matches - 1
     }
 
-    proof if free != 0 { lowest_slot(free) }
     if free != 0 { return none }
     at = following(at, @all.size)
   }
@@ -114,12 +108,12 @@ pub inline fn Buckets.add(edit self, hash: u32) -> GroupId {
   @hashes = proof_only(@hashes + [hash])
   var at = home(hash, @all.size)
   loop {
+    // Every bucket on the way here is full, so a search will get this far too.
     invariant @all == before and at < @all.size and is_path(@all, hash, at)
 
     edit bucket = @all[at]
     free = slots_with(bucket.numbers, 0)
     if free != 0 {
-      proof lowest_slot(free)
       slot = free.trailing_zeros()
       bucket.hashes[slot] = hash
       bucket.numbers[slot] = number
@@ -137,7 +131,6 @@ fn doubled(buckets: [Bucket], hashes: ProofOnly<List<u32>>) -> List<Bucket> {
 
   var wider = List.filled(2 * buckets.size, empty_bucket)
   var sizes = List.filled(2 * buckets.size, u8(0))
-  proof doubles(buckets.size)
   for done, bucket in buckets {
     invariant is_table(wider, hashes)
       and are_sizes(sizes, wider)
@@ -158,10 +151,8 @@ fn doubled(buckets: [Bucket], hashes: ProofOnly<List<u32>>) -> List<Bucket> {
         at = following(at, wider.size)
       }
 
-      spec before = wider
       wider[at].hashes[sizes[at]] = hash
       wider[at].numbers[sizes[at]] = number
-      proof slot_filled(before, wider, hashes, at, sizes[at], hash, number)
       sizes[at] += 1
     }
   }

@@ -28,7 +28,6 @@ pub fn Folder.new(rules: Rules) -> Folder {
     start = Int(rules.starts[at])
     end = min(rules.end_of_span(at), start + filter_size)
     for frame in start..end {
-      invariant has_retained(may_retain, rules, at)
       invariant every earlier in start..frame { may_retain[earlier % filter_size] }
 
       may_retain[frame % filter_size] = true
@@ -93,8 +92,8 @@ pub simd fn mark_suspects(frames: Buffer, edit suspects: List<u8>) {
   suspects.grow_to(frames.end / 8 + 16, 0)
   var before = no_codes
   for at in margin..frames.end by width {
-    invariant describes(before, frames.slots, margin, at) and suspects.size >= frames.end / 8 + 16
-    invariant marks_repeats(suspects, frames.slots, min(at, frames.end))
+    // A repeat may reach back into the last row, so its codes are carried over.
+    invariant describes(before, frames.slots, margin, at)
 
     codes = codes_of(before, load(frames.slots, at))
     mask = suspects_in(before, codes)
@@ -112,7 +111,6 @@ inline fn mark_row(edit suspects: [u8], at: Size, mask: Mask) {
   }
 
   suspects.store_le16(at / 8, mask)
-  prove suspects[at / 8] == u8.wrap(mask) and suspects[at / 8 + 1] == mask >> 8
 }
 
 // Each slot before `end` at which a repeat ends is marked, wherever its stack begins.
@@ -130,7 +128,6 @@ pub inline fn has_suspect(suspects: [u8], start: Size, end: Size) -> Bool {
   size = end - start
   word = suspects.load_le64(start / 8)
   bits = (word >> (start % 8)) & ((u64(1) << min(size, 56)) - 1)
-  proof clear_field(word, start % 8, min(size, 56))
   prove every slot in start..min(end, start + 56) {
     is_marked(suspects, slot) == has_bit(word, start % 8 + (slot - start))
   }
@@ -151,9 +148,7 @@ pub simd fn Folder.append_folded(self, edit frames: Buffer, from: Size, to: Size
   edit slots = frames.slots[..]
   start = frames.end
   var at = from, end = start, before = no_codes
-  proof unfold folded(given[from..at], @rules)
   while at < to {
-    invariant from <= at <= to and start <= end <= slots.size
     invariant every i in 0..start { slots[i] == given[i] }
     invariant slots[start..end] == folded(given[from..at], @rules)
     invariant at == to or describes(before, slots, start, end)
@@ -164,7 +159,6 @@ pub simd fn Folder.append_folded(self, edit frames: Buffer, from: Size, to: Size
     suspects = suspects_in(before, codes)
     proof repeats_are_suspects(slots, start, end, before, codes, suspects)
     (taken, length) = @first_repeat(slots, start, end, suspects, min(width, to - at))
-    prove slots[start..end] == folded(given[from..at], @rules)
     proof copied_row(given, from, at, slots, start, end, taken, @rules)
     proof if length > 0 {
       nothing_before_repeat(given[from..at], slots, start, end, end + taken, @rules)
@@ -206,7 +200,6 @@ inline fn Folder.first_repeat(
 
   var left = suspects & first_lanes(count)
   spec var passed = 0
-  prove every k in 0..width { has_bit(left, k) == (k < count and has_bit(suspects, k)) }
   while left != 0 {
     invariant 0 <= passed <= count and has_no_repeat(slots, start, end, end + passed, @rules)
     invariant every k in 0..width {
@@ -214,8 +207,6 @@ inline fn Folder.first_repeat(
     }
 
     through = left.trailing_zeros() + 1
-    proof lowest_bit(left)
-    prove every k in passed..through - 1 { not may_end_repeat(slots, start, end + k) }
     proof no_repeat_without_suspect(slots, start, end + passed, end + through - 1, @rules)
     length = @repeat_length(slots, start, end + through)
     if length > 0 { return (through, length) }
@@ -223,7 +214,6 @@ inline fn Folder.first_repeat(
     spec passed = through
   }
 
-  prove every k in passed..count { not may_end_repeat(slots, start, end + k) }
   proof no_repeat_without_suspect(slots, start, end + passed, end + count, @rules)
   (count, 0)
 }
@@ -244,10 +234,7 @@ inline fn further_turns(slots: [Frame], at: Size, to: Size, end: Size, length: I
     row = load(slots, next)
     turn_before = load(slots, next - length)
     alike = rows.leading_lanes(mask_of(k => row[k] == turn_before[k]), to - next)
-    prove every i in next..next + alike { slots[i] == slots[i - length] } by {
-      prove row[i - next] == turn_before[i - next]
-    }
-
+    prove every i in next..next + alike { slots[i] == slots[i - length] }
     next += alike
     if alike < width { return (next - at).round_down(length) }
   }
@@ -267,23 +254,19 @@ inline fn Folder.repeat_length(self, slots: [Frame], start: Size, end: Size) -> 
   matches = mask_of(k => before[k] == last)
   var lengths = matches & ~first_lanes(width - longest)
   spec shortest = meaning.repeat_length(slots[start..end], @rules)
-  proof repeat_in_slots(slots, start, end, shortest, @rules)
   proof last_lanes(matches, longest)
-  prove shortest == 0 or has_bit(matches, width - shortest)
   while lengths != 0 {
     invariant shortest == 0 or has_bit(lengths, width - shortest)
     invariant every k in 0..width - longest { not has_bit(lengths, k) }
 
     length = lengths.leading_zeros() + 1
     proof highest_bit(lengths)
-    prove length <= longest and (shortest == 0 or length <= shortest)
     proof repeat_in_slots(slots, start, end, length, @rules)
     if are_equal(slots, end - length, end - 2 * length, length) {
       // A longer repeat would hold the same retained frame.
       return if @retains_any(slots[end - length..end]) { 0 } else { length }
     }
 
-    prove length != shortest
     lengths ^= u16(1) << (width - length)
   }
 
@@ -305,10 +288,5 @@ inline fn are_equal(slots: [Frame], a: Size, b: Size, count: Size) -> Bool {
   first = load(slots, a)
   second = load(slots, b)
   differences = mask_of(k => first[k] != second[k])
-  proof rows.none_selected(differences, count)
-  prove every k in 0..count {
-    has_bit(differences, k) == (slots[a..a + count][k] != slots[b..b + count][k])
-  }
-
   (differences & first_lanes(count)) == 0
 }

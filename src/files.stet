@@ -183,8 +183,6 @@ pub fn ReportFile.read_lines(self, start: Place, end: Place, edit text: List<u8>
   last = end - start - 1
   var wanted = min(last + line_bytes, read_bytes)
   loop {
-    invariant wanted > 0
-
     var size = @read(start, wanted, edit text)
     if start + size == @size and text[size - 1] != '\n' {
       text[size] = '\n'

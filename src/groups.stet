@@ -168,16 +168,9 @@ pub simd fn Groups.find_known(self, queue: Queue, edit known: List<GroupId?>) {
     part = entries[first..].first_items(reports_per_pass)
     for entry in part { @buckets.prefetch(entry.hash) }
     for at, entry in part { guesses[at] = @buckets.guess(entry.hash) }
-    for at in 0..part.size {
-      invariant every i in 0..at { @all.get(guesses[i])?.key == keys[i] }
-
-      keys[at] = @all[guesses[at]].key
-    }
-
+    for at in 0..part.size { keys[at] = @all[guesses[at]].key }
     for at, entry in part { @signatures.prefetch(keys[at], entry.size) }
     for at, entry in part {
-      invariant @are_known(known, queue)
-
       if @signatures.matches(keys[at], queue, entry) { known[first + at] = guesses[at] }
     }
   }
@@ -227,8 +220,6 @@ inline fn Groups.find<E>(
   }
 
   loop {
-    invariant @counts_as(old self) and @all.size == old @all.size
-
     id = try @buckets.find(hash, id => @may_have(id, signature))
     if @all[id].key != not_stored { return id }
     @restore(id, recall(@all[id].members.first))
@@ -302,7 +293,6 @@ inline fn Store.matches(self, key: Size, queue: Queue, entry: Entry) -> Bool {
 
   ours = @frames[key + 1 - width..key + 1 + size]
   theirs = queue.frames.slots[entry.start - width..entry.start + size]
-  prove @at(key) == ours[width..] and entry.item(queue.frames.slots).signature == theirs[width..]
   are_equal_after_a_row(ours, theirs, size)
 }
 
@@ -313,11 +303,6 @@ inline fn are_equal_after_a_row(ours: [Frame], theirs: [Frame], size: Size) -> B
   var differences = differences_at(ours, theirs, size)
     | differences_at(ours, theirs, min(width, size))
     | differences_at(ours, theirs, min(2 * width, size))
-  prove every k in 0..width {
-    has_bit(differences, k) or every at in [size, min(width, size), min(2 * width, size)] {
-      ours[at + k] == theirs[at + k]
-    }
-  }
 
   spec first_rows = differences
   for at in 3 * width..size by width {
@@ -325,28 +310,12 @@ inline fn are_equal_after_a_row(ours: [Frame], theirs: [Frame], size: Size) -> B
       or (first_rows == 0 and every i in 3 * width..at { ours[i] == theirs[i] })
     invariant size > 3 * width or differences == first_rows
 
-    more = differences_at(ours, theirs, at)
-    prove every i in at..at + width {
-      if more == 0 { ours[i] == theirs[i] }
-    } by {
-      prove not has_bit(more, i - at)
-    }
-
-    differences |= more
+    differences |= differences_at(ours, theirs, at)
   }
 
   // The rows of a short signature begin before it.
   proof last_lanes_clear(differences, min(size, width))
-  is_equal = u32(differences) >> (width - min(size, width)) == 0
-  prove every i in width..width + size {
-    if is_equal { ours[i] == theirs[i] }
-  } by {
-    prove not has_bit(first_rows, i - size) and not has_bit(first_rows, i - width) or size < width
-    prove not has_bit(first_rows, i - size)
-      and (size < width or not has_bit(first_rows, i - 2 * width))
-  }
-
-  is_equal
+  u32(differences) >> (width - min(size, width)) == 0
 }
 
 inline fn differences_at(ours: [Frame], theirs: [Frame], at: Size) -> rows.Mask {

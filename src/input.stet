@@ -161,8 +161,6 @@ fn add_texts(
 
   var added = Progress {}
   while not piece.is_done() {
-    invariant added.reports == piece.handed_out.count - old piece.handed_out.count
-
     offset = piece.at
     size = piece.read_more(file, edit text)
     added = worker.add_lines(text[..size + scanner.padding], added, offset, job)

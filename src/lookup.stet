@@ -61,21 +61,7 @@ pub fn Lookup.new(rules: Rules) -> Lookup {
 
   ignored_name = rules.spans.find_where(span => span.fate is :ignored).map(at => rules.starts[at])
   effects = rules.spans.map(span => effect_of(span, ignored_name))
-  prove every at, effect in effects { is_effect_of(effect, rules.spans[at], ignored_name) }
-  prove if ignored_name is some(name) {
-    rules.fate_of(name) is :ignored
-  } else {
-    every span in rules.spans { span.fate is not :ignored }
-  }
-
-  lookup = Lookup { layout: fastest_layout(rules, effects), ignored_name }
-  prove every frame: Frame {
-    lookup.name_for(frame) == name_by(rules.starts, effects, frame)
-  } by {
-    unfold lookup.name_for(frame)
-  }
-
-  lookup
+  Lookup { layout: fastest_layout(rules, effects), ignored_name }
 }
 
 fn effect_of(span: Span, ignored_name: Frame?) -> Effect {
@@ -122,8 +108,6 @@ fn hashed_table(rules: Rules, effects: [Effect]) -> perfect_hash.Table? {
     invariant are_renamings(renamings, rules.starts, effects, start_of(rules.starts, at))
 
     (start, end) = (Int(rules.starts[at]), rules.end_of_span(at))
-    prove end == start_of(rules.starts, at + 1)
-    prove every frame in start..end { span_at(rules.starts, frame) == at }
     if effect.keep != 0 { continue }
     if renamings.size + (end - start) > perfect_hash.max_renamings { return none }
     for frame in start..end {
@@ -146,13 +130,7 @@ fn Direct.new(starts: [Frame], effects: [Effect]) -> Direct {
     invariant names.size == starts[at]
     invariant every i, name in names { name == name_by(starts, effects, u32(i)) }
 
-    for frame in starts[at]..starts[at + 1] {
-      invariant names.size == frame
-      invariant every i, name in names { name == name_by(starts, effects, u32(i)) }
-
-      prove span_at(starts, frame) == at
-      names.push(effects[at].name(frame))
-    }
+    for frame in starts[at]..starts[at + 1] { names.push(effects[at].name(frame)) }
   }
 
   names.push(0)
@@ -172,25 +150,12 @@ fn Search.new(starts: [Frame], effects: [Effect]) -> Search {
     }
 
     first = span
-    while starts.get(span + 1) is some(start) and start >> bucket_shift == bucket {
-      invariant first <= span < starts.size and starts[span] < (bucket + 1) << bucket_shift
-
-      span += 1
-    }
-
-    prove span == span_before(starts, bucket + 1)
+    while starts.get(span + 1) is some(start) and start >> bucket_shift == bucket { span += 1 }
     first_spans.push(u32(first))
     widest = max(widest, span - first)
   }
 
   first_stride = stride_for(u32(widest))
-  prove every frame: Frame {
-    is_in_reach(first_spans[frame >> bucket_shift], first_stride, span_at(starts, frame))
-  } by {
-    bucket = Int(frame >> bucket_shift)
-    prove span_before(starts, bucket) <= span_at(starts, frame) <= span_before(starts, bucket + 1)
-  }
-
   Search { first_spans, first_stride, starts: copy starts, spans: copy effects }
 }
 
@@ -219,13 +184,10 @@ simd fn Direct.rename(self, frames: [Frame], edit names: [Frame]) {
 
   last = u32(@names.size - 1)
   for at in 0..frames.size by width {
-    invariant every i in 0..min(at, frames.size) { names[i] == @name_for(frames[i]) }
-
     row = rows.load(frames, at)
     indexes = row_of(k => min(row[k], last))
     found = row_of(k => @names[indexes[k]])
     renamed = row_of(k => if row[k] < last { found[k] } else { @last_span.name(row[k]) })
-    prove every k in 0..width { renamed[k] == @name_for(row[k]) }
     rows.store(edit names, at, renamed)
   }
 }
@@ -237,20 +199,13 @@ simd fn Search.rename(self, frames: [Frame], edit names: [Frame]) {
 
   last = u32(@starts.size - 1)
   for at in 0..frames.size by width {
-    invariant every i in 0..min(at, frames.size) { names[i] == name_by(@starts, @spans, frames[i]) }
-
     row = rows.load(frames, at)
     var found = row_of(k => @first_spans[row[k] >> bucket_shift]), stride = @first_stride
     while stride > 0 {
-      invariant is_stride(stride)
       invariant every k in 0..width { is_in_reach(found[k], stride, span_at(@starts, row[k])) }
 
       tried = row_of(k => min(found[k] + stride, last))
       starts = row_of(k => @starts[tried[k]])
-      prove every k in 0..width {
-        (starts[k] <= row[k]) == (tried[k] <= span_at(@starts, row[k]))
-      }
-
       found = row_of(k => if starts[k] <= row[k] { tried[k] } else { found[k] })
       proof stride_halves(stride)
       stride /= 2

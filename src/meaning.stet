@@ -57,7 +57,6 @@ pub proof fn retained_frames_stay(stack: [Frame], rules: Rules) {
   claim retained_in(signature(stack, rules), rules)
     == retained_in(stack, rules).map(frame => rules.name_of(frame))
 
-  unfold signature(stack, rules)
   names_keep_retained(stack, rules)
   folding_keeps_retained(names_in(stack, rules), rules)
 }
@@ -71,10 +70,11 @@ pub proof fn emptied_stacks_stay_apart(emptied: [Frame], other: [Frame], rules: 
   require every frame in emptied { rules.fate_of(frame) is :ignored }
   claim if signature(emptied, rules) == signature(other, rules) { emptied == other }
 
-  unfold signature(emptied, rules)
   unfold signature(other, rules)
   prove names_in(emptied, rules).is_empty()
   names = names_in(other, rules)
+
+  // Any other signature has a name that isn't ignored, which `emptied` hasn't.
   if not names.is_empty() {
     folding_keeps_names(names, rules, names[0])
     prove rules.fate_of(names[0]) is not :ignored
@@ -90,15 +90,8 @@ pub proof fn unmarked_signature_is_shared(stack: [Frame], common: Common, a: Rul
     or (shared == signature(stack, a) and shared == signature(stack, b))
 
   if common.marker is some(marker) and names_in(stack, common.rules).has(marker) {
-    unfold signature(stack, common.rules)
     folding_keeps_names(names_in(stack, common.rules), common.rules, marker)
   } else {
-    prove every frame in stack {
-      common.rules.agrees_with(a, frame) and common.rules.agrees_with(b, frame)
-    } by {
-      name_is_listed(stack, common.rules, frame)
-    }
-
     same_signature(stack, common.rules, a)
     same_signature(stack, common.rules, b)
   }

@@ -208,9 +208,7 @@ pub inline fn read_singly(
 
   var ends = ends_in(text, at, size), end = first
   spec var passed = 0
-  proof unfold numbers_in(text, at, at)
   while ends != 0 {
-    invariant every i in 0..first { slots[i] == (old slots)[i] }
     invariant 0 <= passed <= size and holds(slots, first, end, numbers_in(text, at, at + passed))
     invariant every k in 0..64 {
       has_bit(ends, k) == (passed <= k < size and ends_number(text, at + k))
@@ -218,20 +216,11 @@ pub inline fn read_singly(
 
     spec next = ends.trailing_zeros()
     proof lowest_end(ends)
-    prove every i in at + passed..at + next { not ends_number(text, i) } by {
-      prove not has_bit(ends, i - at)
-    }
-
     proof no_ends(text, at, at + passed, at + next)
-    proof unfold numbers_in(text, at, at + next + 1)
     slots[end] = try number_before(text, at + ends.trailing_zeros())
     end += 1
     ends = masks.clear_first_set_bit(ends)
     spec passed = next + 1
-  }
-
-  prove every i in at + passed..at + size { not ends_number(text, i) } by {
-    prove not has_bit(ends, i - at)
   }
 
   proof no_ends(text, at, at + passed, at + size)
@@ -251,8 +240,6 @@ inline fn ends_in(text: [u8], at: Size, size: Int) -> u64 {
   window = text[at..at + block]
   digits = masks.bitmask_x64(k => window[k].is_digit())
   follows_digit = at > 0 and text[at - 1].is_digit()
-  prove every k in 0..64 { has_bit(digits, k) == is_digit_at(text, at + k) }
-  proof ends_by_bits(digits, follows_digit, size)
   ~digits & ((digits <<% 1) | u64(Int(follows_digit))) & (u64.max_value() >> (block - size))
 }
 

@@ -78,14 +78,7 @@ fn place(renamings: [Renaming], bucket_hash: Hash, slot_hash: Hash) -> Table? {
   var by_bucket = copy renamings
   by_bucket.sort_by_int(each => Int(bucket_hash.of(each.frame)))
   var buckets = by_bucket.chunks_by(each => bucket_hash.of(each.frame))
-  prove every bucket in buckets {
-    every each in bucket { renamings.has(each) }
-  }
-
   buckets.sort_by_int(bucket => -bucket.size)
-  prove every bucket in buckets {
-    every each in bucket { renamings.has(each) }
-  }
 
   // A free slot repeats a true entry, so it's right even for the frame that it matches.
   var entries = List.filled(table_size, renamings[0].entry())
@@ -96,8 +89,6 @@ fn place(renamings: [Renaming], bucket_hash: Hash, slot_hash: Hash) -> Table? {
     offset = try free_offset(bucket, slot_hash, is_taken)
     offsets[bucket_hash.of(bucket[0].frame)] = offset
     for renaming in bucket {
-      invariant every entry in entries { is_listed(entry, renamings) }
-
       slot = slot_hash.of(renaming.frame) ^ offset
       if is_taken[slot] { return none }
       is_taken[slot] = true
@@ -130,8 +121,6 @@ pub simd fn Table.rename(self, frames: [Frame], edit names: [Frame]) {
   var buckets = [u16(0); frames_per_pass], slots = [u16(0); frames_per_pass]
   var found = [u64(0); frames_per_pass]
   for start in 0..frames.size by frames_per_pass {
-    invariant every i in 0..min(start, frames.size) { names[i] == @name_for(frames[i]) }
-
     size = min(frames_per_pass, frames.size - start)
     for at in 0..size by width {
       invariant every i in 0..min(at, size) {
@@ -177,7 +166,6 @@ fn fetch(offsets: [u16], entries: [u64], buckets: [u16], slots: [u16], edit foun
   var at: Size = 0
   while at + width <= found.size {
     invariant at % width == 0 and at <= found.size
-    invariant every i in 0..at { found[i] == entries[slots[i] ^ offsets[buckets[i]]] }
 
     for k in 0..width {
       found[at + k] = entries[slots[at + k] ^ offsets[buckets[at + k]]]

@@ -28,9 +28,7 @@ pub inline fn Hasher.hash(self, slots: [Frame], start: Size, size: Size) -> u32 
 
   spec signature = slots.slice(start, start + size) else []
   var state = @start +% u64(size), done: Size = 0
-  proof unfold @hash_of(signature)
   loop {
-    invariant done <= size
     invariant start + size > slots.size or @hash_from(signature, done, state) == @hash_of(signature)
 
     part = slots[start + done..start + done + stride]
@@ -38,8 +36,6 @@ pub inline fn Hasher.hash(self, slots: [Frame], start: Size, size: Size) -> u32 
     kept = [kept_row(part, 0, left), kept_row(part, width, left), kept_row(part, 2 * width, left)]
     prove start + size > slots.size
       or every index in 0..3 { kept[index] == padded_row(signature, done + index * width) }
-    prove start + size > slots.size or kept == padded_stride(signature, done)
-    proof unfold @hash_from(signature, done, state)
     state = @mixed_in(state, kept)
     done += stride
     if done >= size { return u32.wrap(state) }
@@ -135,13 +131,9 @@ pub inline fn Queue.push(edit self, slots: [Frame], entry: Entry) {
   proved require entry.target.kind is not :several
   claim @items() == (old self).items() + [entry.item(slots)]
 
-  spec before = self
   start = @frames.end
   append(edit @frames, slots, entry.start, entry.size)
   @entries.push(Entry { ..entry, start })
-  prove every earlier in before.entries {
-    earlier.item(@frames.slots) == earlier.item(before.frames.slots)
-  }
 }
 
 // Like `Buffer.extend`, but it copies whole strides.
@@ -154,13 +146,10 @@ inline fn append(edit frames: Buffer, slots: [Frame], first: Size, size: Size) {
     frames.slots[i] == (old frames.slots)[i]
   }
 
-  spec before = frames.slots
   start = frames.end
   frames.make_room(size)
   var done: Size = 0
   loop {
-    invariant start + done <= frames.slots.size and (done == 0 or first + done <= slots.size)
-    invariant every i in 0..min(start, before.size) { frames.slots[i] == before[i] }
     invariant every i in start..start + done { frames.slots[i] == slots[first + i - start] }
 
     copy_stride(

@@ -42,7 +42,6 @@ pub spec fn is_report(line: [u8]) -> Bool {
 pub fn parse_stack(line: [u8]) -> List<Frame>? {
   claim if succeeds { (result is not none) == is_report(line) }
 
-  proof unfold is_report(line)
   text = line.trim()
   if text.is_empty() or text.starts_with("#") { return none }
 

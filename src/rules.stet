@@ -118,6 +118,7 @@ pub fn common(a: Rules, b: Rules) -> Common? {
     if is_alike(in_a, b.span_of(start)) { in_a } else { Span { alias: marker, fate: :ordinary } }
   })
 
+  // The new cuts include those of both, so a whole span is treated as its start is.
   prove every function: Frame {
     spans[span_at(starts, function)] == common_span(
       a.spans[span_at(a.starts, function)],
@@ -259,7 +260,6 @@ fn compile(source: Source) -> Rules {
   prove is_cut_for(starts, source.ignored)
     and is_cut_for(starts, source.retained)
     and is_cut_for(starts, same)
-  prove every rule in source.same { is_cut_for(starts, rule) }
   has_alias = covered(starts, same)
   classes = equivalence_classes(starts, source.same)
   is_ignored = covered(starts, source.ignored)
@@ -272,42 +272,18 @@ fn compile(source: Source) -> Rules {
     fate: fates[classes[at]],
   })
 
-  prove every at in 0..starts.size { span_at(starts, starts[at]) == at }
   rules = Rules { starts, spans, cycle_limit: source.cycle_limit else longest_cycle }
   prove is_named_by(rules, classes, source.same)
   proof names_follow_rules(rules, classes, source.same)
-  prove every function: Frame {
-    class = classes[span_at(rules.starts, function)]
-    rules.fate_of(function)
-      == if is_class_covered(rules.starts, classes, source.retained, class) {
-        Fate.retained
-      } else if is_class_covered(rules.starts, classes, source.ignored, class) {
-        Fate.ignored
-      } else {
-        Fate.ordinary
-      }
-  }
 
-  prove every function: Frame {
-    applies(source.ignored, rules, function) == is_class_covered(
-      rules.starts,
-      classes,
-      source.ignored,
-      classes[span_at(rules.starts, function)],
-    )
+  // A rule applies to a function just if it covers some span of that function's class.
+  prove every ranges in [source.ignored, source.retained] {
+    every function: Frame {
+      class = classes[span_at(rules.starts, function)]
+      applies(ranges, rules, function) == is_class_covered(rules.starts, classes, ranges, class)
+    }
   } by {
-    applies_by_class(rules, classes, source.same, source.ignored, function)
-  }
-
-  prove every function: Frame {
-    applies(source.retained, rules, function) == is_class_covered(
-      rules.starts,
-      classes,
-      source.retained,
-      classes[span_at(rules.starts, function)],
-    )
-  } by {
-    applies_by_class(rules, classes, source.same, source.retained, function)
+    applies_by_class(rules, classes, source.same, ranges, function)
   }
 
   rules
@@ -321,9 +297,6 @@ fn class_fates(classes: [Size], is_ignored: [Bool], is_retained: [Bool]) -> List
 
   var fates = List.filled(classes.size, Fate.ordinary)
   for at, class in classes {
-    invariant fates.size == classes.size
-    invariant are_fates(fates, classes, is_ignored, is_retained, at)
-
     if is_retained[at] { fates[class] = :retained }
     if is_ignored[at] and fates[class] is :ordinary { fates[class] = :ignored }
   }
@@ -395,16 +368,12 @@ fn equivalence_classes(starts: [Frame], same: [List<Range>]) -> List<Size> {
   var classes = graph.UnionFind.new()
   for done, rule in same {
     invariant is_sound(classes, starts, same)
-    invariant every earlier in same[..done] { are_lows_joined(classes, starts, earlier) }
 
     for step, range in rule {
-      invariant is_sound(classes, starts, same)
       invariant every earlier in same[..done] { are_lows_joined(classes, starts, earlier) }
       invariant are_lows_joined(classes, starts, rule[..step])
 
       (first, next) = (count_below(starts, rule[0].low), count_below(starts, range.low))
-      prove first == span_at(starts, rule[0].low) and starts[first] == rule[0].low
-      prove next == span_at(starts, range.low) and starts[next] == range.low
       spec before = classes
       _ = classes.union(first, next)
       proof stays_sound(before, classes, starts, same, rule, first, next)

@@ -116,14 +116,10 @@ simd fn scan_lines(
   var at = cursor.at, line = cursor.line
   while at < text.size - padding and not strip.is_full() {
     invariant has_reports(strip, text, first, at)
-    invariant if is_padded(text) { at <= max(cursor.at, text.size - padding) }
 
     if text[at] <= ' ' or text[at] == '#' { break }
     start = start_of_frames(text, at)
-    spec earlier = strip
-    scanned = scan_frames(text, start, edit strip.frames.slots, strip.frames.end)
-    proof same_reports(earlier, strip, text, first, at)
-    (stop, end) = scanned else break
+    (stop, end) = scan_frames(text, start, edit strip.frames.slots, strip.frames.end) else break
 
     var next = stop + 1
     if text[stop] != '\n' {
@@ -131,12 +127,10 @@ simd fn scan_lines(
       next += 1
     }
 
-    spec scanned_strip = strip
     strip.frames.end = end
     strip.reports.push(Report { end, cursor: Cursor { at, line } })
     proof usual_line(text, at, start, stop, next, strip.stack_at(strip.reports.size - 1))
     proof one_more_line(text, first, at)
-    proof one_more_report(scanned_strip, strip, text, first, at)
     at = next
     line += 1
   }
@@ -161,11 +155,9 @@ inline fn start_of_frames(text: [u8], at: Size) -> Size {
     proof first_byte(text, from, colons, ':')
     proof first_byte(text, from, line_ends, '\n')
     if colons.trailing_zeros() < line_ends.trailing_zeros() {
-      proof name_ends(text, at, from + colons.trailing_zeros())
       return from + colons.trailing_zeros() + 1
     }
 
-    proof if line_ends != 0 { name_ends(text, at, from + line_ends.trailing_zeros()) }
     if line_ends != 0 { return at }
     from += 32
   }
@@ -185,12 +177,10 @@ inline fn scan_frames(text: [u8], start: Size, edit slots: [Frame], first: Size)
   }
 
   var at = start, end = first, carry = Carry {}
-  proof unfold numbers_in(text, start, start)
-  proof unfold value_before(text, start)
   loop {
-    invariant every i in 0..first { slots[i] == (old slots)[i] }
-    invariant at >= start and every i in start..at { is_in_frames(text, i) }
+    // A number may go on from the last block, and has fitted so far.
     invariant carry.is_at(text, at) and value_before(text, at) <= u32.max_value()
+    invariant at >= start and every i in start..at { is_in_frames(text, i) }
     invariant numbers.holds(slots, first, end, numbers_in(text, start, at))
 
     window = text[at..at + block]
@@ -204,7 +194,6 @@ inline fn scan_frames(text: [u8], start: Size, edit slots: [Frame], first: Size)
     if stops == 0 {
       proof numbers.block_follows(text, at, bytes, before, carry, found, block)
       proof numbers.numbers_join(text, start, at, at + block)
-      proof stored_lanes(slots, end, numbers_in(text, at, at + block), found, width)
       end = if found.doubts == 0 {
         end + found.ends.count_ones()
       } else {
@@ -236,7 +225,6 @@ inline fn stops_in(bytes: numbers.Block) -> u64 {
 
   var if_separator = [u8(0); block]
   for k in 0..block { if_separator[k] = separators[bytes[k] & 15] }
-  proof separators_by_table()
   masks.bitmask_x64(k => (bytes[k] -% '0' >= 10) & (bytes[k] != if_separator[k]))
 }
 

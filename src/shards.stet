@@ -79,7 +79,6 @@ pub simd fn Shard.add_arrivals(edit self, edit queue: Queue, job: Job) {
   var known = @known.take()
   @new_groups.find_known(queue, edit known)
   for index in 0..queue.entries.size {
-    invariant @new_groups.are_known(known, queue) and identical(@groups, old @groups)
     invariant queue.entries.size == given.size
       and every i, item in queue.items() { item.untargeted() == given[i].untargeted() }
     invariant has_counted(@new_groups, old @new_groups, given[..index])
@@ -116,7 +115,6 @@ pub simd fn Shard.add(edit self, queue: Queue, job: Job) {
   }
 
   for index, entry in queue.entries {
-    invariant @groups.are_known(known, queue) and @new_groups.counts_as(old @new_groups)
     invariant has_counted(@groups, old @groups, queue.items()[..index])
 
     prove entry.item(queue.frames.slots) == queue.items()[index]

@@ -58,16 +58,7 @@ pub inline fn Signatures.has(self, index: Size, name: Frame) -> Bool {
     invariant at >= start and every i in start..at { @frames.slots.get(i) != name }
 
     found = matches_from(@frames.slots, at, name)
-    proof first_match(found)
     first = at + found.trailing_zeros()
-    prove every i in at..min(first, at + 3 * width) { @frames.slots.get(i) != name } by {
-      prove not has_bit(found, i - at)
-    }
-
-    prove if @is_valid() and found != 0 and first < end {
-      @signature_at(index)[first - start] == name
-    }
-
     at += 3 * width
     if (found != 0) | (at >= end) { return (found != 0) & (first < end) }
   }
@@ -87,7 +78,6 @@ inline fn matches_from(slots: [Frame], at: Size, name: Frame) -> u64 {
 
     row = load(slots, at + step * width)
     mask = mask_of(k => row[k] == name)
-    proof joined_masks(found, mask, step)
     found |= u64(mask) << (step * width)
   }
 
@@ -123,13 +113,9 @@ pub fn Squeezer.squeeze(self, strip: Strip, edit out: Signatures) {
       span.end,
       @rules(),
     )
-    unfold meaning.signature(strip.stack_at(index), @rules())
   }
 
   for at in 0..count {
-    invariant out.is_valid()
-      and out.spans.size == strip.reports.size
-      and out.unfinished[..count] == listed
     invariant every i in at..count {
       out.signature_at(listed[i]) == meaning.names_in(strip.stack_at(listed[i]), @rules())
     }
@@ -155,7 +141,6 @@ inline fn Squeezer.finish(self, strip: Strip, index: Size, edit out: Signatures)
     other == index or out.signature_at(other) == (old out).signature_at(other)
   }
 
-  proof unfold meaning.signature(strip.stack_at(index), @rules())
   span = out.spans[index]
   start = out.frames.end
   if span.start == span.end {
@@ -214,14 +199,12 @@ fn Signatures.remove_ignored(edit self, strip: Strip, squeezer: Squeezer) {
       == slot_for(names, ignored_name, strip.start_of(index) - margin)
   }
 
-  proof slots_rise(names, ignored_name, strip.frames.end - margin)
   prove every index, span in @spans {
     margin <= span.start <= span.end <= @frames.end
       and @frames.slots[span.start..span.end]
         == meaning.names_in(strip.stack_at(index), squeezer.rules())
   } by {
     (from, to) = (strip.start_of(index) - margin, strip.reports[index].end - margin)
-    prove strip.stack_at(index) == whole_rows[from..to]
     compacted_stack(whole_rows, names, ignored_name, @frames.slots, @kept_rows, squeezer, from, to)
   }
 }
@@ -257,10 +240,6 @@ simd fn find_spans(strip: Strip, kept_rows: [KeptRow], edit spans: [Span]) -> Si
   var start: Size = margin
   for index, report in strip.reports {
     invariant start == start_by(strip, kept_rows, index)
-    invariant every i in 0..index {
-      spans[i].start == start_by(strip, kept_rows, i)
-        and spans[i].end == start_by(strip, kept_rows, i + 1)
-    }
 
     position = report.end - margin
     row = kept_rows[position / width]
@@ -280,13 +259,8 @@ simd fn list_unfinished(spans: [Span], suspects: [u8], edit unfinished: List<Siz
   unfinished.grow_to(spans.size, 0)
   var count: Size = 0
   for index, span in spans {
-    invariant count <= index and unfinished.size >= spans.size
-    invariant lists_unfinished(unfinished[..count], spans, suspects, index)
-
-    spec earlier = unfinished[..count]
     unfinished[count] = index
     count += Int((span.start == span.end) | cycles.has_suspect(suspects, span.start, span.end))
-    prove unfinished[..count] == earlier or unfinished[..count] == earlier + [index]
   }
 
   count

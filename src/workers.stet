@@ -141,16 +141,11 @@ pub fn Worker.add_lines(
   batch = Batch { text, offset, keeps_text }
   var cursor = Cursor { line: before.lines + 1 }, reports = before.reports
   @last_read = proof_only([])
-  proof unfold scanner.report_starts(text, 0, 0)
 
   // A text with a bad line may have left some, whose cursors mean nothing in this one.
   @marked.clear()
   while cursor.at < text.size - scanner.padding {
-    invariant scanner.is_line_start(text, cursor.at)
-      and are_read(@last_read, text, cursor.at, offset)
     invariant if scanner.is_padded(text) { cursor.at <= text.size - scanner.padding }
-    invariant reports == before.reports + @last_read.size
-    invariant settings.squeezers.after is not none or @marked.reports.is_empty()
     invariant every side: Side {
       every item: Item {
         @owed(offset, settings, side, item)
@@ -231,10 +226,6 @@ simd fn Squeezed.fill(edit self, strip: Strip, squeezer: Squeezer, hasher: Hashe
   squeezer.squeeze(strip, edit @signatures)
   @hashes.grow_to(@signatures.spans.size, 0)
   for index, span in @signatures.spans {
-    invariant every i in 0..index {
-      @hashes.get(i) == hasher.hash_of(@signatures.signature_at(i))
-    }
-
     @hashes[index] = hasher.hash(@signatures.frames.slots, span.start, span.end - span.start)
   }
 }
@@ -419,8 +410,6 @@ fn Worker.deliver(edit self, size: Size, job: Job) {
   }
 
   for index in 0..@queues.size {
-    invariant @has_only_delivered(old self)
-
     if @queues[index].reports.entries.size < size { continue }
     var shard = Shelf.take_shard(index) else continue
     @hand_over_reports(index, edit shard, job)
@@ -455,15 +444,6 @@ simd fn Worker.forward_departures(edit self, from: Size) {
   var departures = replace(edit @queues[from].departures, Queue())
   for index, entry in departures.entries {
     invariant @queues.size == given.size and are_forwarded(@queues, leaving, arrived, index)
-    invariant every at, queues in @queues {
-      queues.are_for(at, @queues.size)
-        and queues.arrivals == given[at].arrivals
-        and if at == from {
-          queues.departures.entries.is_empty()
-        } else {
-          queues.departures == given[at].departures
-        }
-    }
 
     invariant every item: Item {
       waiting(@queues, :before, item) + untargeted(leaving).count_of(item)

@@ -90,22 +90,4 @@ proof fn slot_filled(
       }
     }
   }
-
-  prove holds(after[at], hash, number) and is_path(after, hash, at)
-}
-
-proof fn doubles(size: Size) {
-  require is_power_of_two(size), size <= 1 << 55
-  claim is_power_of_two(2 * size) by bits
-}
-
-proof fn lowest_slot(mask: u32) {
-  require 0 < mask < 256
-
-  spec lowest = mask.trailing_zeros()
-  claim lowest < 8 and has_bit(mask, lowest) and mask & (mask - 1) < 256 by bits
-  claim every k in 0..8 {
-    (k >= lowest or not has_bit(mask, k))
-      and has_bit(mask & (mask - 1), k) == (k > lowest and has_bit(mask, k))
-  } by bits
 }

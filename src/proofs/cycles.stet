@@ -83,7 +83,6 @@ proof fn repeats_are_suspects(
   claim every slot in at..at + width {
     if may_end_repeat(slots, start, slot) { has_bit(mask, slot - at) }
   } by {
-    unfold may_end_repeat(slots, start, slot)
     prove every length in 1..9 {
       if is_repeat(slots, start, slot + 1, length) { has_bit(mask, slot - at) }
     } by {
@@ -108,20 +107,9 @@ proof fn repeat_has_like_codes(
 
   prove every i in k - length + 1..k + 1 {
     rows.lane_of(before[0], codes[0], i) == rows.lane_of(before[0], codes[0], i - length)
-  } by {
-    prove slots[at + i] == slots[at + i - length]
-    prove rows.lane_of(before[0], codes[0], i) == slots[at + i]
-    prove rows.lane_of(before[0], codes[0], i - length) == slots[at + i - length]
   }
 
   prove has_codes(before[0], codes, k)
-  prove if k >= length {
-    has_codes(before[0], codes, k - length)
-  } else {
-    has_codes([0; width], before, width + k - length)
-  }
-
-  prove are_codes_alike(before, codes, k, length) by { cases length }
 }
 
 // ## Bits
@@ -138,26 +126,6 @@ proof fn bits_of_word(suspects: [u8], at: Size) {
   claim at + 8 > suspects.size or every k in 0..64 {
     has_bit(suspects.load_le64(at), k) == has_bit(suspects[at + k / 8], k % 8)
   }
-}
-
-proof fn clear_field(word: u64, shift: Int, size: Int) {
-  require 0 <= shift < 8, 0 <= size <= 56
-  claim every k in 0..64 {
-    if (word >> shift) & ((u64(1) << size) - 1) == 0 and shift <= k < shift + size {
-      not has_bit(word, k)
-    }
-  } by bits
-}
-
-proof fn lowest_bit(mask: Mask) {
-  require mask != 0
-
-  spec lowest = mask.trailing_zeros()
-  claim lowest < 16 and has_bit(mask, lowest) by bits
-  claim every k in 0..16 {
-    (k >= lowest or not has_bit(mask, k))
-      and has_bit(mask & (mask - 1), k) == (k > lowest and has_bit(mask, k))
-  } by bits
 }
 
 proof fn highest_bit(mask: Mask) {
@@ -190,8 +158,6 @@ proof fn repeat_in_slots(slots: [Frame], start: Int, end: Int, length: Int, rule
     is_repeat(slots, start, end, length)
       == (slots[end - length..end] == slots[end - 2 * length..end - length])
   }
-
-  prove every i in start..end { slots[i] == slots[start..end][i - start] }
 }
 
 // No repeat that may be dropped ends with a slot in `from..to`.
@@ -206,7 +172,6 @@ proof fn no_repeat_without_suspect(slots: [Frame], start: Int, from: Int, to: In
     to <= slots.size,
     every slot in from..to { not may_end_repeat(slots, start, slot) }
   claim every end in from + 1..to + 1 { meaning.repeat_length(slots[start..end], rules) == 0 } by {
-    unfold may_end_repeat(slots, start, end - 1)
     repeat_in_slots(slots, start, end, meaning.repeat_length(slots[start..end], rules), rules)
   }
 }
@@ -239,11 +204,6 @@ proof fn copied_row(
   if count > 1 {
     copied_row(names, from, at, slots, start, end, count - 1, rules)
   }
-
-  meaning.one_more_name(names[from..at + count - 1], names[at + count - 1], rules)
-  prove slots[end..end + count][count - 1] == names[at..at + count][count - 1]
-  prove names[from..at + count] == names[from..at + count - 1] + [names[at + count - 1]]
-  prove slots[start..end + count] == slots[start..end + count - 1] + [names[at + count - 1]]
 }
 
 proof fn nothing_before_repeat(
@@ -301,13 +261,8 @@ proof fn dropped_turns(
 
   if count > 0 {
     repeat_in_slots(slots, start, end + length, length, rules)
-    prove names[at..at + length] == slots[at..at + length]
     copied_row(names, from, at, slots, start, end, length, rules)
-    prove (count - length) % length == 0 and (count == length or count >= 2 * length) by {
-      cases length
-    }
 
-    prove count == length or slots[at + length..at + 2 * length] == slots[at..at + length]
     dropped_turns(names, from, at + length, count - length, slots, start, end, length, rules)
   }
 }
@@ -326,12 +281,6 @@ pub proof fn unmarked_is_folded(
     is_unmarked(suspects, start, end)
   claim folded(slots[start..end], rules) == slots[start..end]
 
-  prove every slot in start..end { not may_end_repeat(slots, start, slot) } by {
-    unfold may_end_repeat(slots, start, slot)
-    unfold may_end_repeat(slots, margin, slot)
-  }
-
   no_repeat_without_suspect(slots, start, start, end, rules)
-  unfold folded(slots[start..start], rules)
   copied_row(slots, start, start, slots, start, start, end - start, rules)
 }

@@ -27,14 +27,6 @@ proof fn before_first_line(contents: [u8], start: Int, at: Int, end: Int) {
     at == end or starts_line(contents, at)
   require end <= contents.size
   claim has_read(contents, start, at, end, 0)
-
-  (body, mark) = (body_of(contents), mark_size(contents))
-  prove every i in start - mark..at - mark { i < 0 or not scanner.is_line_start(body, i) } by {
-    prove not starts_line(contents, i + mark)
-  }
-
-  scanner.no_starts(body, start - mark, start - mark, at - mark)
-  unfold scanner.report_starts(body, start - mark, start - mark)
 }
 
 proof fn more_lines(
@@ -52,7 +44,6 @@ proof fn more_lines(
 
   (body, mark) = (body_of(contents), mark_size(contents))
   inside = min(size, end - at)
-  prove every i in 0..size { text[i] == body[at - mark + i] }
   scanner.no_starts(text, 0, inside, size)
   same_starts(text, size, body, at - mark, inside)
   scanner.starts_join(body, start - mark, at - mark, at - mark + inside)
@@ -67,22 +58,10 @@ proof fn same_starts(text: [u8], size: Int, body: [u8], offset: Int, count: Int)
   claim scanner.report_starts(text, 0, count).size
     == scanner.report_starts(body, offset, offset + count).size
 
-  unfold scanner.report_starts(text, 0, count)
-  unfold scanner.report_starts(body, offset, offset + count)
   if count > 0 {
     same_starts(text, size, body, offset, count - 1)
     at = count - 1
     scanner.line_is(text, at)
-    scanner.line_is(body, offset + at)
-    prove every i in 0..size { text[i] == body[offset + i] } by {
-      prove text[..size][i] == body[offset..offset + size][i]
-    }
-
-    prove at + scanner.line_at(text, at).size < size
-    prove body[offset + size - 1] == '\n' and at + scanner.line_at(body, offset + at).size < size
-    prove text[at + scanner.line_at(body, offset + at).size] == '\n'
-      and body[offset + at + scanner.line_at(text, at).size] == '\n'
-    prove scanner.line_at(text, at) == scanner.line_at(body, offset + at)
   }
 }
 
@@ -92,7 +71,6 @@ proof fn first_pieces_add_up(file: ReportFile, contents: [u8], count: Int) {
     == reports_in(contents, 0, min(count * file.piece_bytes, file.size))
 
   (body, mark) = (body_of(contents), mark_size(contents))
-  unfold scanner.report_starts(body, -mark, -mark)
   if count > 0 {
     first_pieces_add_up(file, contents, count - 1)
     scanner.starts_join(

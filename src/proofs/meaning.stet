@@ -4,9 +4,6 @@ part of meaning
 pub proof fn one_more_name(names: [Frame], name: Frame, rules: Rules) {
   spec so_far = folded(names, rules) + [name]
   claim folded(names + [name], rules) == so_far[..so_far.size - repeat_length(so_far, rules)]
-
-  unfold folded(names + [name], rules)
-  prove (names + [name])[..names.size] == names
 }
 
 proof fn names_keep_retained(stack: [Frame], rules: Rules) {
@@ -16,7 +13,6 @@ proof fn names_keep_retained(stack: [Frame], rules: Rules) {
   if stack.last() is some(last) {
     front = stack[..stack.size - 1]
     names_keep_retained(front, rules)
-    prove stack == front + [last]
   }
 }
 
@@ -38,30 +34,16 @@ proof fn folding_keeps_retained(names: [Frame], rules: Rules) {
 proof fn folding_keeps_names(names: [Frame], rules: Rules, name: Frame) {
   claim folded(names, rules).has(name) == names.has(name)
 
-  unfold folded(names, rules)
   if names.last() is some(last) {
     front = names[..names.size - 1]
     folding_keeps_names(front, rules, name)
-    so_far = folded(front, rules) + [last]
-    length = repeat_length(so_far, rules)
-    prove so_far.has(name) == names.has(name)
-    prove every i in so_far.size - length..so_far.size {
-      folded(names, rules)[i - length] == so_far[i]
-    }
   }
-}
-
-proof fn name_is_listed(stack: [Frame], rules: Rules, frame: Frame) {
-  require stack.has(frame)
-  claim rules.fate_of(frame) is :ignored or names_in(stack, rules).has(rules.name_of(frame))
 }
 
 proof fn same_signature(stack: [Frame], a: Rules, b: Rules) {
   require a.cycle_limit == b.cycle_limit, every frame in stack { a.agrees_with(b, frame) }
   claim signature(stack, a) == signature(stack, b)
 
-  unfold signature(stack, a)
-  unfold signature(stack, b)
   same_names(stack, a, b)
   same_folding(names_in(stack, a), a, b)
 }
@@ -74,7 +56,6 @@ proof fn same_names(stack: [Frame], a: Rules, b: Rules) {
   if stack.last() is some(last) {
     front = stack[..stack.size - 1]
     same_names(front, a, b)
-    prove stack == front + [last]
   }
 }
 
@@ -82,8 +63,6 @@ proof fn same_folding(names: [Frame], a: Rules, b: Rules) {
   require a.cycle_limit == b.cycle_limit, every name in names { a.fate_of(name) == b.fate_of(name) }
   claim folded(names, a) == folded(names, b)
 
-  unfold folded(names, a)
-  unfold folded(names, b)
   if names.last() is some(last) {
     front = names[..names.size - 1]
     same_folding(front, a, b)
@@ -95,20 +74,11 @@ proof fn same_folding(names: [Frame], a: Rules, b: Rules) {
     prove every length in 1..9 {
       ends_in_repeat(so_far, length, a) == ends_in_repeat(so_far, length, b)
     }
-
-    prove repeat_length(so_far, a) == repeat_length(so_far, b)
   }
 }
 
 pub proof fn nothing_is_left(names: [Frame], rules: Rules) {
   claim is_folded(folded(names, rules), rules)
 
-  unfold folded(names, rules)
-  if names.last() is some(last) {
-    front = folded(names[..names.size - 1], rules)
-    nothing_is_left(names[..names.size - 1], rules)
-    prove every end in 0..folded(names, rules).size + 1 {
-      folded(names, rules)[..end] == if end <= front.size { front[..end] } else { front + [last] }
-    }
-  }
+  if names.last() is some(last) { nothing_is_left(names[..names.size - 1], rules) }
 }

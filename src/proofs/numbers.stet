@@ -160,13 +160,6 @@ pub spec fn is_block_at(bytes: Block, text: [u8], at: Int) -> Bool {
   0 <= at and at + block <= text.size and every k in 0..block { bytes[k] == text[at + k] }
 }
 
-proof fn short_sum_is_exact(a: u32, b: u32, c: u32) {
-  require a < 10_000, b == 0 or b == 10_000, c < 10_000
-  claim short_sum(a, b, c) == (if b == 0 { 0 } else { a * 10_000 }) + c
-
-  unfold short_sum(a, b, c)
-}
-
 proof fn lane_follows(
   text: [u8],
   from: Int,
@@ -194,33 +187,21 @@ proof fn lane_follows(
     }
   }
 
-  unfold is_lane(bytes, k, lane.pattern, head, lane.tail)
   (a, b, c, d) = (text[at], text[at + 1], text[at + 2], text[at + 3])
   prove a == bytes[4 * k]
     and b == bytes[4 * k + 1]
     and c == bytes[4 * k + 2]
     and d == bytes[4 * k + 3]
-  unfold value_before(text, at + 4) 4
   so_far = value_before(text, at)
   prove lane.tail < 10_000 and lane.pattern < 16
   prove value_before(text, at + 4)
     == lane.tail + if lane.pattern == all_digits { 10_000 * so_far } else { 0 }
-  short_sum_is_exact(earlier.tail, if lane.pattern == all_digits { 10_000 } else { 0 }, lane.tail)
   prove lane.is_at(text, at + 4)
   if is_sure {
-    prove value_before(text, at + 4) <= u32.max_value() by { cases lane.pattern }
-    prove lane.pattern == all_digits or value == up_to_separator(so_far, a, b, c) by {
-      cases lane.pattern
-    }
+    prove value_before(text, at + 4) <= u32.max_value()
+    prove lane.pattern == all_digits or value == up_to_separator(so_far, a, b, c)
 
-    prove is_end == ((is_digit(a) or is_digit_at(text, at - 1)) and lane.pattern != all_digits) by {
-      cases lane.pattern
-    }
-
-    prove not (ends_number(text, at + 2) and not is_digit(a))
-        and not (ends_number(text, at + 3) and not (is_digit(a) and is_digit(b))) by {
-      cases lane.pattern
-    }
+    prove is_end == ((is_digit(a) or is_digit_at(text, at - 1)) and lane.pattern != all_digits)
 
     unfold numbers_in(text, from, at + 4) 4
   }
@@ -251,7 +232,6 @@ pub proof fn block_follows(
       and are_selected(numbers_in(text, at, at + size), found, lanes)
   }
 
-  unfold numbers_in(text, at, at)
   rows.counts_by_lane(found.ends)
   if size > 0 {
     k = lanes - 1
@@ -269,11 +249,6 @@ pub proof fn block_follows(
       has_bit(found.ends, k),
       has_bit(found.doubts, k),
     )
-    if every i in 0..lanes { not has_bit(found.doubts, i) } {
-      prove numbers_in(text, at, at + 4 * k + (size - 4 * k))
-        == numbers_in(text, at, at + 4 * k)
-          + if has_bit(found.ends, k) { [Int(found.values[k])] } else { [] }
-    }
   }
 }
 
@@ -293,8 +268,6 @@ pub proof fn numbers_join(text: [u8], from: Int, middle: Int, to: Int) {
   decreases to - middle
   claim numbers_in(text, from, to) == numbers_in(text, from, middle) + numbers_in(text, middle, to)
 
-  unfold numbers_in(text, from, to)
-  unfold numbers_in(text, middle, to)
   if middle < to { numbers_join(text, from, middle, to - 1) }
 }
 
@@ -305,7 +278,6 @@ proof fn no_ends(text: [u8], from: Int, first: Int, to: Int) {
   decreases to - first
   claim numbers_in(text, from, to) == numbers_in(text, from, first)
 
-  unfold numbers_in(text, from, to)
   if first < to { no_ends(text, from, first, to - 1) }
 }
 
@@ -318,19 +290,6 @@ proof fn lowest_end(ends: u64) {
   claim every k in 0..64 {
     has_bit(masks.clear_first_set_bit(ends), k) == (k > lowest and has_bit(ends, k))
   }
-}
-
-proof fn ends_by_bits(digits: u64, follows_digit: Bool, size: Int) {
-  require 1 <= size <= 64
-  claim every k in 0..64 {
-    has_bit(
-      ~digits & ((digits <<% 1) | u64(Int(follows_digit))) & (u64.max_value() >> (64 - size)),
-      k,
-    )
-      == (k < size
-        and not has_bit(digits, k)
-        and if k == 0 { follows_digit } else { has_bit(digits, k - 1) })
-  } by bits
 }
 
 spec fn byte_at(word: u64, k: Int) -> u8 {
@@ -367,6 +326,4 @@ proof fn value_by_word(text: [u8], end: Int, value: Int, count: Int) {
     == value + if count >= 8 { value_before(text, end - 8) * 100_000_000 } else { 0 }
 
   prove every k in 0..8 { byte_at(text.load_le64(end - 8), k) == text[end - 8 + k] }
-
-  unfold value_before(text, end) 8
 }

@@ -11,11 +11,6 @@ spec fn is_cut_for(starts: [Frame], ranges: [Range]) -> Bool {
 proof fn span_is_alike(starts: [Frame], ranges: [Range], function: Frame) {
   require are_cuts(starts), is_cut_for(starts, ranges)
   claim mentions(ranges, function) == mentions(ranges, starts[span_at(starts, function)])
-
-  start = starts[span_at(starts, function)]
-  prove every range in ranges {
-    (range.low <= function <= range.high) == (range.low <= start <= range.high)
-  }
 }
 
 proof fn flattened(same: [List<Range>]) {
@@ -68,11 +63,6 @@ spec fn are_tied(same: [List<Range>], a: Frame, b: Frame) -> Bool {
   }
 }
 
-proof fn ties_chain(same: [List<Range>], a: Frame, b: Frame, c: Frame) {
-  require a == b or are_tied(same, a, b), b == c or are_tied(same, b, c)
-  claim a == c or (are_tied(same, a, c) and are_tied(same, c, a))
-}
-
 // No two spans have been joined without a reason.
 spec fn is_sound(classes: graph.UnionFind, starts: [Frame], same: [List<Range>]) -> Bool {
   every at in 0..starts.size {
@@ -104,22 +94,6 @@ proof fn stays_sound(
   }
 
   claim is_sound(after, starts, same)
-
-  (of_a, of_b) = (before.smallest_in_set(a), before.smallest_in_set(b))
-  prove are_tied(same, starts[a], starts[b]) by { unfold are_tied(same, starts[a], starts[b]) }
-  ties_chain(same, starts[a], starts[a], starts[of_a])
-  ties_chain(same, starts[a], starts[b], starts[of_b])
-  ties_chain(same, starts[of_a], starts[a], starts[of_b])
-  prove every at in 0..starts.size {
-    after.smallest_in_set(at) == at or are_tied(same, starts[at], starts[after.smallest_in_set(at)])
-  } by {
-    ties_chain(
-      same,
-      starts[at],
-      starts[before.smallest_in_set(at)],
-      starts[after.smallest_in_set(at)],
-    )
-  }
 }
 
 spec fn are_lows_joined(classes: graph.UnionFind, starts: [Frame], rule: [Range]) -> Bool {
@@ -137,11 +111,6 @@ proof fn one_label_in_range(labels: [Size], starts: [Frame], range: Range) {
 
   claim every at in 0..starts.size {
     if range.low <= starts[at] <= range.high { labels[at] == labels[span_at(starts, range.low)] }
-  }
-
-  prove starts[span_at(starts, range.low)] == range.low
-  prove every at in span_at(starts, range.low)..starts.size {
-    if starts[at] <= range.high { labels[at] == labels[span_at(starts, range.low)] }
   }
 }
 
@@ -169,34 +138,6 @@ spec fn is_named_by(rules: Rules, classes: [Size], same: [List<Range>]) -> Bool 
     }
 }
 
-proof fn name_by_class(rules: Rules, classes: [Size], same: [List<Range>], function: Frame) {
-  require is_named_by(rules, classes, same)
-
-  spec at = span_at(rules.starts, function)
-  spec name = rules.name_of(function)
-  claim classes[span_at(rules.starts, name)] == classes[at]
-  claim name <= function and rules.name_of(name) == name
-  claim name == function or are_tied(same, function, name)
-  claim if is_aliased(same, function) or classes[at] != at or is_aliased(same, rules.starts[at]) {
-    name == rules.starts[classes[at]] and is_aliased(same, name)
-  }
-
-  claim is_aliased(same, function) == is_aliased(same, rules.starts[at])
-
-  start = rules.starts[at]
-  lowest = rules.starts[classes[at]]
-  prove every rule in same { mentions(rule, function) == mentions(rule, start) } by {
-    span_is_alike(rules.starts, rule, function)
-  }
-
-  prove span_at(rules.starts, lowest) == classes[at]
-  unfold are_tied(same, start, lowest)
-  if is_aliased(same, start) {
-    prove are_tied(same, function, start) by { unfold are_tied(same, function, start) }
-    ties_chain(same, function, start, lowest)
-  }
-}
-
 proof fn names_follow_rules(rules: Rules, classes: [Size], same: [List<Range>]) {
   require is_named_by(rules, classes, same)
   claim every rule in same {
@@ -206,24 +147,18 @@ proof fn names_follow_rules(rules: Rules, classes: [Size], same: [List<Range>]) 
       }
     }
   } by {
-    name_by_class(rules, classes, same, a)
     span_is_alike(rules.starts, rule, a)
   }
 
   claim every function: Frame {
     name = rules.name_of(function)
     name <= function and rules.name_of(name) == name
-  } by {
-    name_by_class(rules, classes, same, function)
   }
 
   claim every function: Frame {
     every family: List<Frame> {
       if is_closed(family, same) { family.has(function) == family.has(rules.name_of(function)) }
     }
-  } by {
-    name_by_class(rules, classes, same, function)
-    unfold are_tied(same, function, rules.name_of(function))
   }
 }
 
@@ -246,24 +181,10 @@ proof fn applies_by_class(
   claim applies(ranges, rules, function)
     == is_class_covered(rules.starts, classes, ranges, classes[own])
 
-  name_by_class(rules, classes, same, function)
-  span_is_alike(rules.starts, ranges, function)
   prove every other: Frame {
     if mentions(ranges, other) and rules.name_of(other) == rules.name_of(function) {
       is_class_covered(rules.starts, classes, ranges, classes[own])
     }
-  } by {
-    name_by_class(rules, classes, same, other)
-    span_is_alike(rules.starts, ranges, other)
-  }
-
-  prove every at in 0..classes.size {
-    if classes[at] == classes[own] and at != own {
-      rules.name_of(rules.starts[at]) == rules.name_of(function)
-    }
-  } by {
-    prove span_at(rules.starts, rules.starts[at]) == at
-    name_by_class(rules, classes, same, rules.starts[at])
   }
 }
 
@@ -280,9 +201,6 @@ proof fn marked_by_class(starts: [Frame], classes: [Size], ranges: [Range], mark
 proof fn finer_cuts(coarse: [Frame], fine: [Frame], function: Frame) {
   require are_cuts(coarse), are_cuts(fine), every start in coarse { fine.has(start) }
   claim span_at(coarse, fine[span_at(fine, function)]) == span_at(coarse, function)
-
-  prove fine.has(coarse[span_at(coarse, function)])
-  prove coarse[span_at(coarse, function)] <= fine[span_at(fine, function)]
 }
 
 spec fn common_span(in_a: Span, in_b: Span, marker: Frame?) -> Span {

@@ -2,19 +2,13 @@
 // line.
 part of scanner
 
-proof fn separators_by_table() {
-  claim every byte: u8 {
-    (byte -% '0' >= 10 and byte != separators[byte & 15]) != is_frame_byte(byte)
-  }
-}
-
 proof fn first_stop(text: [u8], at: Int, bytes: numbers.Block, stops: u64) {
   require numbers.is_block_at(bytes, text, at),
     every k in 0..64 { has_bit(stops, k) != is_frame_byte(bytes[k]) }
 
   spec first = stops.trailing_zeros()
   claim if stops == 0 { first == 64 } else { first < 64 and not is_in_frames(text, at + first) }
-  claim every i in at..at + first { is_in_frames(text, i) } by { prove not has_bit(stops, i - at) }
+  claim every i in at..at + first { is_in_frames(text, i) }
 }
 
 proof fn stored_lanes(slots: [Frame], end: Int, values: [Int], found: Found, lanes: Int) {
@@ -32,9 +26,6 @@ proof fn stored_lanes(slots: [Frame], end: Int, values: [Int], found: Found, lan
   claim if numbers.are_selected(values, found, lanes) {
     numbers.holds(slots, end, end + count_before(found.ends, lanes), values)
   }
-
-  rows.none_selected(found.doubts, lanes)
-  rows.counts_by_lane(found.ends)
 }
 
 // ## Lines
@@ -46,7 +37,7 @@ proof fn first_byte(text: [u8], from: Int, mask: u32, byte: u8) {
 
   spec first = mask.trailing_zeros()
   claim if mask == 0 { first == 32 } else { first < 32 and text[from + first] == byte }
-  claim every i in from..from + first { text[i] != byte } by { prove not has_bit(mask, i - from) }
+  claim every i in from..from + first { text[i] != byte }
 }
 
 pub proof fn line_is(text: [u8], at: Int) {
@@ -54,16 +45,7 @@ pub proof fn line_is(text: [u8], at: Int) {
 
   spec end = at + line_at(text, at).size
   claim end <= text.size and line_at(text, at) == text[at..end] and is_line_start(text, end + 1)
-  claim every i in at..end { text[i] != '\n' } by { prove text[i] == text[at..][i - at] }
-}
-
-proof fn name_ends(text: [u8], at: Int, end: Int) {
-  require 0 <= at <= end < text.size, text[end] == ':' or text[end] == '\n'
-  require every i in at..end { text[i] != ':' and text[i] != '\n' }
-  claim (line_at(text, at).find(':') else -1) == if text[end] == ':' { end - at } else { -1 }
-
-  line_is(text, at)
-  prove text[end] != ':' or line_at(text, at)[end - at] == ':'
+  claim every i in at..end { text[i] != '\n' }
 }
 
 proof fn usual_line(text: [u8], at: Int, start: Int, stop: Int, next: Int, stack: [Frame]) {
@@ -77,15 +59,6 @@ proof fn usual_line(text: [u8], at: Int, start: Int, stop: Int, next: Int, stack
   claim next == at + line_at(text, at).size + 1
     and reports.is_report(line_at(text, at))
     and is_read_from(text, at, stack)
-
-  line_is(text, at)
-  line = line_at(text, at)
-  prove next == at + line.size + 1
-  prove line[0] == text[at]
-  prove line.trim().first() == line[0]
-  unfold reports.is_report(line)
-  prove stop == at + line.size - Int(line.last() == '\r')
-  unfold is_read_from(text, at, stack)
 }
 
 pub proof fn no_starts(text: [u8], from: Int, first: Int, to: Int) {
@@ -93,9 +66,7 @@ pub proof fn no_starts(text: [u8], from: Int, first: Int, to: Int) {
   decreases to - first
   claim report_starts(text, from, to) == report_starts(text, from, first)
 
-  unfold report_starts(text, from, to)
   if first < to { no_starts(text, from, first, to - 1) }
-  unfold reports.is_report(line_at(text, to - 1))
 }
 
 proof fn one_more_line(text: [u8], first: Int, at: Int) {
@@ -106,10 +77,6 @@ proof fn one_more_line(text: [u8], first: Int, at: Int) {
     and (not is_padded(text) or at >= text.size - padding or next <= text.size - padding)
   claim report_starts(text, first, next)
     == report_starts(text, first, at) + if reports.is_report(line_at(text, at)) { [at] } else { [] }
-
-  line_is(text, at)
-  no_starts(text, first, at + 1, next)
-  unfold report_starts(text, first, at + 1)
 }
 
 pub proof fn starts_join(text: [u8], from: Int, middle: Int, to: Int) {
@@ -118,8 +85,6 @@ pub proof fn starts_join(text: [u8], from: Int, middle: Int, to: Int) {
   claim report_starts(text, from, to)
     == report_starts(text, from, middle) + report_starts(text, middle, to)
 
-  unfold report_starts(text, from, to)
-  unfold report_starts(text, middle, to)
   if middle < to { starts_join(text, from, middle, to - 1) }
 }
 
@@ -131,8 +96,6 @@ proof fn same_reports(before: Strip, after: Strip, text: [u8], first: Int, next:
   require after.frames.slots.size >= before.frames.slots.size
   require every i in 0..before.frames.end { after.frames.slots[i] == before.frames.slots[i] }
   claim has_reports(after, text, first, next)
-
-  prove every index in 0..after.reports.size { after.stack_at(index) == before.stack_at(index) }
 }
 
 proof fn one_more_report(before: Strip, after: Strip, text: [u8], first: Int, at: Int) {
@@ -146,6 +109,4 @@ proof fn one_more_report(before: Strip, after: Strip, text: [u8], first: Int, at
   require report_starts(text, first, next) == report_starts(text, first, at) + [at]
 
   claim has_reports(after, text, first, next)
-
-  prove starts_in(after) == starts_in(before) + [at]
 }

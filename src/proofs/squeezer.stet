@@ -49,7 +49,6 @@ proof fn slots_rise(names: [Frame], ignored_name: Frame, end: Int) {
       <= slot_for(names, ignored_name, end)
   }
 
-  unfold slot_for(names, ignored_name, end)
   if end > 0 { slots_rise(names, ignored_name, end - 1) }
 }
 
@@ -67,19 +66,12 @@ proof fn slots_by_mask(names: [Frame], ignored_name: Frame, first: Int, mask: Ma
   claim slot_for(names, ignored_name, first + width) == start + mask.count_ones()
 
   rows.counts_by_lane(mask)
-  prove every k in 0..width + 1 {
-    slot_for(names, ignored_name, first + k) == start + count_before(mask, k)
-  } by {
-    unfold slot_for(names, ignored_name, first + k)
-  }
 }
 
 proof fn all_renamed(stack: [Frame], names: [Frame], squeezer: Squeezer) {
   require squeezer.lookup.ignored_name is none, names.size == stack.size
   require every at, name in names { name == squeezer.lookup.name_for(stack[at]) }
   claim names == meaning.names_in(stack, squeezer.rules())
-
-  filter_all(stack, frame => squeezer.rules().fate_of(frame) is not :ignored)
 }
 
 proof fn compacted_stack(
@@ -105,8 +97,6 @@ proof fn compacted_stack(
 
   if from < to {
     compacted_stack(frames, names, ignored_name, slots, kept, squeezer, from, to - 1)
-    unfold slot_for(names, ignored_name, to)
-    prove frames[from..to] == frames[from..to - 1] + [frames[to - 1]]
   }
 }
 
@@ -121,17 +111,4 @@ spec fn lists_unfinished(listed: [Size], spans: [Span], suspects: [u8], count: I
       listed.has(index)
         or (span.start != span.end and cycles.is_unmarked(suspects, span.start, span.end))
     }
-}
-
-proof fn joined_masks(found: u64, mask: Mask, step: Int) {
-  require 0 <= step < 3
-  claim every k in 0..64 {
-    has_bit(found | (u64(mask) << (step * width)), k)
-      == (has_bit(found, k) or has_bit(mask, k - step * width))
-  } by bits
-}
-
-proof fn first_match(found: u64) {
-  claim found == 0 or has_bit(found, found.trailing_zeros())
-  claim every k in 0..64 { k >= found.trailing_zeros() or not has_bit(found, k) }
 }

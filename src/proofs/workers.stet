@@ -27,8 +27,6 @@ proof fn one_shard_differs(before: [Queues], after: [Queues], at: Int) {
       waiting(after, side, item) - after[at].count_of(side, item)
         == waiting(before, side, item) - before[at].count_of(side, item)
     }
-  } by {
-    sum_with(before, at, after[at], each => each.count_of(side, item))
   }
 }
 
@@ -51,7 +49,6 @@ proof fn report_added(before: [Queues], after: [Queues], at: Int, added: Item) {
     }
   }
 
-  one_shard_differs(before, after, at)
   one_more_item(before[at].reports.items(), added)
 }
 
@@ -125,9 +122,6 @@ proof fn one_more_strip(
   claim are_read(crashes + crashes_in(strip, offset), text, to, offset)
 
   scanner.starts_join(text, 0, from, to)
-  prove every index, report in strip.reports {
-    scanner.report_starts(text, from, to)[index] == report.cursor.at
-  }
 }
 
 // What has been queued, and what will be for the marked reports.
