@@ -53,6 +53,8 @@ pub data Settings {
 }
 
 pub fn Settings.new(old_rules: Rules, new_rules: Rules?, max_examples: Size) -> Settings {
+  claim result.squeezers.rules(:before) == old_rules and result.squeezers.rules(:after) == new_rules
+
   Settings {
     squeezers: Squeezers(old_rules, new_rules),
     hasher: Hasher(u64(Random.below(Int.max_value()))),
