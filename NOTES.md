@@ -21,7 +21,9 @@ SPEC.md is a brief, so these were decided here. The owner may want another answe
    together.
 5. A frame that the rules retain is never removed, and folding recursion never makes a function
    vanish from a stack.
-6. A preview shows the merges and splits that running with the new rules would really make.
+6. A preview shows the merges and splits that running with the new rules would really make, and the
+   parts of each add up to its group.
+7. `retain` beats `ignore` in any order, and `same` holds along a chain of rules.
 
 ## Other rules
 - A report's name ends at the first colon of its line. Names needn't be unique, and a line that
@@ -35,6 +37,8 @@ SPEC.md is a brief, so these were decided here. The owner may want another answe
 - Examples are printed without the blanks around them, with a space for each tab, and with U+FFFD
   for each control character or invalid byte.
 - Lines may end in LF or CR LF, and a byte-order mark at the start of a file is dropped.
+- If some of standard input has been read already, as by the shell's `read`, only the rest counts,
+  and its first line is line 1.
 - A file of stacks is read more than once, so it mustn't be rewritten during a run. What's added to
   its end after it's opened is left out. If a part that's needed has gone, the run stops with exit
   code 2, but other changes aren't noticed.

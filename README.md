@@ -82,20 +82,56 @@ which can take several times the memory. Signatures are always compared in full,
 hashes alone.
 
 ## What's proved, and what's only tested
-**Proved of the plain squeezer** (src/plain.stet), for any stack and any treatment of its frames:
-- A stack that the rules would empty keeps its original frames, so no stack loses them all.
+The proofs are about the code that runs, vector code included. They cover the calls that return, so
+they don't say that a good input is accepted, or that a run won't panic. Their longer steps are in
+src/proofs/.
+
+### Proved
+**Rules** (`compile` in src/rules.stet), once their text has been parsed:
+- `retain` beats `ignore` in any order, and a rule about one function is about all its equivalents.
+- `same` holds along a chain, joins nothing else, and shows the functions by their lowest number.
+
+**Squeezing** (`Squeezer.squeeze`). Renaming, mask compaction and folding give every stack the
+signature that src/meaning.stet defines, and so does the plain squeezer in src/plain.stet. So of
+both:
+- A stack that the rules would empty keeps its original frames, and no other stack gets that
+  signature.
 - Otherwise, the frames that stay are in their original order, and none of them is ignored.
 - A retained frame is never removed, and folding never makes a function vanish from a stack.
 - No cycle that could be folded is left.
 
-**Only tested:**
-- That the vector code, which is what the program runs, gives the plain squeezer's results and reads
-  lines as the plain parser does.
-- Reading the rules, finding how they treat each function, and finding which reports a change of
-  rules can't affect.
-- That every report is in exactly one group, and the ranking, examples and previews. The whole output
-  is compared with a separate slow model (src/model.tests) on generated inputs, and
-  test/millions.py checks millions of reports whose groups are known.
-- That the output is the same from a file as from a pipe, however the cores share the work.
+**A preview's shortcut.** A signature under the common rules that has no marker is the signature
+under both sets of rules.
 
-Indexes and arithmetic that the compiler couldn't prove safe are checked at run time.
+**That no report is lost or counted twice,** a stage at a time:
+- *A file's pieces* (src/files.stet). If the file isn't rewritten, a piece's worker reads as many
+  reports as begin in that piece, and those of all the pieces add up to the file's.
+- *Lines* (`read_strip`). Each line that isn't blank or a comment becomes one report, or stops the
+  reading. Its frames are either the numbers that are written after its name, or what the plain
+  parser returns for it.
+- *Queues* (`Worker.add_lines`). Each report is queued once for each set of rules, with its
+  signature under them, for the shard that this signature picks. It stays queued until it's handed
+  to a shard.
+- *Shards* (`Shard.add`, `Shard.add_arrivals`). Each report that a shard is given is counted once,
+  in a group with its signature, and a shard has no two groups with the same signature and hash. The
+  parts of a group that splits add up to it. From a file, the claims about signatures suppose that
+  one that's worked out again from its line is the same as the first time, which is only tested.
+
+No proof joins those stages across the cores. That's left to the checks and tests below.
+
+### Checked on every run
+If one of these fails, the run stops with exit code 101 and prints no groups.
+- The groups add up to the number of reports that were read. In a preview, so do the new groups.
+- The parts of each merge and split that's shown add up to its group.
+- Indexes and arithmetic that the compiler couldn't prove safe.
+
+### Only tested
+- Parsing the rules, the plain parser of stacks, that the vector code reads a line as that parser
+  would, and the numbers of lines.
+- Cutting a pipe into pieces, giving each piece to a core, and passing the shards between cores. The
+  output is the same from a file, a pipe and a redirected standard input, however the work is
+  shared.
+- Which new group each part of a preview goes to, which groups count as merged, split or unchanged,
+  and the ranking, examples and printing. The whole output is compared with a separate slow model
+  (src/model.tests) on generated inputs, and test/millions.py checks millions of reports whose
+  groups are known.

@@ -154,7 +154,7 @@ fn add_texts(
   edit worker: Worker,
   job: Job,
 ) -> Progress {
-  // The worker gets each text that the piece has left, once.
+  // The worker reads as many reports as the piece hands out.
   claim if succeeds {
     piece.is_done() and result.reports == piece.handed_out.count - old piece.handed_out.count
   }
