@@ -48,8 +48,9 @@ pub data Settings {
   hasher: Hasher,
   max_examples: Size,
   shard_count: Int where 1 <= it <= 256,
-  queue_size: Size = 512,     // A queue waits for this many reports.
-  trial_groups: Size = 1024,  // A table stores at least this many signatures.
+  queue_size: Size = 512,           // A queue waits for this many reports.
+  max_queue_bytes: Size = 2 << 20,  // Its worker reads no more until a longer one has been emptied.
+  trial_groups: Size = 1024,        // A table stores at least this many signatures.
 }
 
 pub fn Settings.new(old_rules: Rules, new_rules: Rules?, max_examples: Size) -> Settings {

@@ -12,6 +12,8 @@ pub fn Lines.new() -> Lines { Lines {} }
 
 pub fn Lines.is_empty(self) -> Bool { @lines.is_empty() }
 
+pub fn Lines.byte_count(self) -> Int { 16 * @lines.size + @bytes.size }
+
 pub fn Lines.add(edit self, place: Place, text: [u8]) {
   @lines.push(Line { place, start: @bytes.size })
   @bytes.extend(text)

@@ -120,6 +120,11 @@ pub fn Queue.new() -> Queue {
   Queue {}
 }
 
+// The memory that its reports take.
+pub inline fn Queue.byte_count(self) -> Int {
+  32 * @entries.size + 4 * (@frames.end - margin) + @lines.byte_count()
+}
+
 pub inline fn Queue.signature(self, entry: Entry) -> [Frame] {
   claim result == entry.item(@frames.slots).signature
 

@@ -36,6 +36,11 @@ fn Depot.put_worker(edit self, take worker: Box<Worker>) { @workers.push(worker)
 // Once it has a target, it joins the `reports` of its old signature's shard.
 type Queues { reports: Queue = Queue(), arrivals: Queue = Queue(), departures: Queue = Queue() }
 
+spec fn Queues.are_within(self, max_bytes: Int) -> Bool {
+  @reports.byte_count() <= max_bytes
+    and @arrivals.byte_count() + @departures.byte_count() <= max_bytes
+}
+
 // Only the queues hold anything between uses. The other fields are here to be reused.
 pub unique type Worker {
   queues: List<Queues>,
@@ -134,6 +139,11 @@ pub fn Worker.add_lines(
   // It reads each report of the text once.
   claim if succeeds and scanner.is_padded(text) {
     are_read(@last_read, text, text.size - scanner.padding, offset)
+  }
+
+  // What's left waiting is within a fixed size, whatever the text and the other cores do.
+  claim if succeeds {
+    every queues in @queues { queues.are_within(job.settings.max_queue_bytes) }
   }
 
   settings = job.settings
