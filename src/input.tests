@@ -11,20 +11,26 @@ import ./rules
 with Fs, Disk, FileInfo, FileControl = FakeDisk.new()
 
 // How the work is divided.
-type Division { is_file: Bool, piece_bytes: Size, shard_count: Int = 2, queue_size: Size = 1 }
+type Division {
+  is_file: Bool,
+  piece_bytes: Size,
+  shard_count: Int = 2,
+  queue_size: Size = 1,
+  max_queue_bytes: Size = 1 << 20,
+}
 
 const undivided = Division { is_file: false, piece_bytes: 1 << 20, shard_count: 1 }
 
 fn tally_text(text: Str, division: Division, settings: Settings) -> Tally {
   io.save("stacks", text)
-  Division { is_file, piece_bytes, shard_count, queue_size } = division
+  Division { is_file, piece_bytes, shard_count, queue_size, max_queue_bytes } = division
   input: Input = if is_file {
     :file(ReportFile { file: io.open("stacks"), size: text.size, piece_bytes })
   } else {
     :stream(io.reader("stacks"), piece_bytes)
   }
 
-  tally(input, Settings { ..settings, shard_count, queue_size, trial_groups: 0 })
+  tally(input, Settings { ..settings, shard_count, queue_size, max_queue_bytes, trial_groups: 0 })
 }
 
 fn groups_text(text: Str, division: Division) -> Text {
@@ -38,8 +44,9 @@ fn preview_text(text: Str, division: Division) -> Text {
 }
 
 fn each_division() -> Division {
-  (shard_count, queue_size) = each((1, 1), (3, 2))
-  Division { is_file: each(true, false), piece_bytes: each(1, 5, 12), shard_count, queue_size }
+  (shard_count, queue_size, max_queue_bytes) = each((1, 1, 1000), (3, 2, 1000), (2, 9, 0))
+  (is_file, piece_bytes) = (each(true, false), each(1, 5, 12))
+  Division { is_file, piece_bytes, shard_count, queue_size, max_queue_bytes }
 }
 
 test "neither how the work is divided nor the order in which cores do it changes the groups" {
@@ -172,4 +179,15 @@ test "a report that's gone by the time its signature is recalled is an error" {
   )
   io.open_to_write("stacks").write_at(0, each("x", "#"))
   expect results.largest_groups(counted, 9) fails io.Error { reason: :changed, .. }
+}
+
+// Every repeat is recalled, so a read can fail while other cores are waiting for that shard.
+test "a read that fails ends the run, and any run that ends well has the right output" {
+  text = "1 8\n1 9\n2\n1 8\n1 9\n2\n"
+  expected = preview_text(text, undivided)
+  division = Division { is_file: true, piece_bytes: 4, shard_count: 1, max_queue_bytes: 0 }
+  simulate(() => {
+    printed = preview_text(text, division) catch io.Error(_) { return }
+    expect printed == expected
+  })
 }

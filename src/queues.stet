@@ -184,7 +184,7 @@ pub inline fn Queue.set_target(edit self, index: Size, target: Target) {
 }
 
 pub fn Queue.clear(edit self) {
-  claim @entries.is_empty()
+  claim @entries.is_empty() and @byte_count() == 0
 
   @entries.clear()
   @frames.clear()

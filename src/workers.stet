@@ -1,6 +1,7 @@
 // Turns lines into signatures, and hands those to the shards.
 part proofs/workers
 
+import tasks
 import ./flows { Kind, Side, Target }
 import ./jobs { Job, Settings }
 import ./lines { Place }
@@ -14,7 +15,8 @@ import ./squeezer { Signatures, Span, Squeezer }
 import ./strips { Cursor, Strip }
 
 // Holds the shards and the workers that no core is using. A core takes one, uses it without a lock
-// and puts it back. So one that's slow, as when a table grows, holds up no other.
+// and puts it back. So one that's slow, as when a table grows, only holds up those whose queues
+// for it are full.
 pub unique type Depot { shards: List<Box<Shard>?>, workers: List<Box<Worker>> = [] }
 
 pub locked port Shelf = Depot { take_shard, put_shard, take_worker, put_worker }
@@ -35,6 +37,8 @@ fn Depot.put_worker(edit self, take worker: Box<Worker>) { @workers.push(worker)
 // the `arrivals` of its new signature's shard, with its old one at the same index of `departures`.
 // Once it has a target, it joins the `reports` of its old signature's shard.
 type Queues { reports: Queue = Queue(), arrivals: Queue = Queue(), departures: Queue = Queue() }
+
+inline fn Queues.change_bytes(self) -> Int { @arrivals.byte_count() + @departures.byte_count() }
 
 spec fn Queues.are_within(self, max_bytes: Int) -> Bool {
   @reports.byte_count() <= max_bytes
@@ -173,6 +177,7 @@ pub fn Worker.add_lines(
   }
 
   if not @marked.reports.is_empty() { @queue_marked(batch, settings) }
+  @deliver(settings.queue_size, job)
   Progress { lines: cursor.line - 1, reports }
 }
 
@@ -405,32 +410,100 @@ simd fn Worker.queue_unmarked(
   @strip.reports.size - (@marked.reports.size - marked_before)
 }
 
-// Empties each queue that has at least `size` reports, unless another core has its shard.
+// Empties each queue that has at least `size` reports, unless another core has its shard. For one
+// that takes too much memory, it waits for that core.
 fn Worker.deliver(edit self, size: Size, job: Job) {
+  spec max_bytes = job.settings.max_queue_bytes
   claim if succeeds { @has_only_delivered(old self) }
-
-  for index in 0..@queues.size {
-    invariant @has_only_delivered(old self)
-
-    if @queues[index].arrivals.entries.size < size { continue }
-    var shard = Shelf.take_shard(index) else continue
-    shard.add_arrivals(edit @queues[index].arrivals, job)
-    Shelf.put_shard(index, shard)
-    @forward_departures(index)
+  claim if succeeds {
+    every queues in @queues { queues.are_within(max_bytes) }
   }
 
   for index in 0..@queues.size {
-    if @queues[index].reports.entries.size < size { continue }
-    var shard = Shelf.take_shard(index) else continue
-    @hand_over_reports(index, edit shard, job)
-    Shelf.put_shard(index, shard)
+    invariant @has_only_delivered(old self) and @queues.size == old @queues.size
+    invariant every done in 0..index { @queues[done].change_bytes() <= max_bytes }
+
+    @deliver_changes(index, size, job)
+  }
+
+  for index in 0..@queues.size {
+    invariant @has_only_delivered(old self) and @queues.size == old @queues.size
+    invariant every queues in @queues { queues.change_bytes() <= max_bytes }
+    invariant every done in 0..index { @queues[done].reports.byte_count() <= max_bytes }
+
+    @deliver_reports(index, size, job)
   }
 }
+
+inline fn Worker.deliver_changes(edit self, index: Size, size: Size, job: Job) {
+  proved require index < @queues.size
+  claim if succeeds { @has_only_delivered(old self) }
+  claim if succeeds {
+    have_same_changes(@queues, old @queues, except: index)
+      and @queues[index].change_bytes() <= job.settings.max_queue_bytes
+  }
+
+  is_full = @queues[index].change_bytes() > job.settings.max_queue_bytes
+  if not is_full and @queues[index].arrivals.entries.size < size { return }
+  var shard = take_shard(index, must_wait: is_full) else return
+  spec earlier = @queues
+  shard.add_arrivals(edit @queues[index].arrivals, job) catch e {
+    replace_shard(index, job)
+    fail e
+  }
+
+  proof one_shard_differs(earlier, @queues, index)
+  Shelf.put_shard(index, shard)
+  @forward_departures(index)
+}
+
+inline fn Worker.deliver_reports(edit self, index: Size, size: Size, job: Job) {
+  proved require index < @queues.size
+  claim if succeeds { @has_only_delivered(old self) }
+  claim if succeeds {
+    differ_in_reports(@queues, old @queues, index)
+      and @queues[index].reports.byte_count() <= job.settings.max_queue_bytes
+  }
+
+  is_full = @queues[index].reports.byte_count() > job.settings.max_queue_bytes
+  if not is_full and @queues[index].reports.entries.size < size { return }
+  var shard = take_shard(index, must_wait: is_full) else return
+  @hand_over_reports(index, edit shard, job) catch e {
+    replace_shard(index, job)
+    fail e
+  }
+
+  Shelf.put_shard(index, shard)
+}
+
+// No core waits while it has a shard, so one always comes back soon, even in a run that's failing.
+fn take_shard(index: Size, must_wait: Bool) -> Box<Shard>? {
+  claim if must_wait { result is not none }
+
+  var shard = Shelf.take_shard(index)
+  while must_wait and shard is none {
+    tasks.uncanceled(forever, () => {
+      if tasks.sleep(50us) is :canceled { panic("this can't be canceled") }
+    })
+
+    shard = Shelf.take_shard(index)
+  }
+
+  shard
+}
+
+// A failure can leave a shard half changed, and ends the run. But that's only once the pieces
+// before this one are done, and their cores may be waiting for the shard. So they get an empty one.
+fn replace_shard(index: Size, job: Job) { Shelf.put_shard(index, Box.of(Shard(u8(index), job))) }
 
 inline fn Worker.hand_over_reports(edit self, index: Size, edit shard: Shard, job: Job) {
   claim if succeeds { @has_only_delivered(old self) }
   claim if succeeds {
     shards.has_counted(shard.groups, old shard.groups, (old @queues)[index].reports.items())
+  }
+
+  claim if succeeds {
+    differ_in_reports(@queues, old @queues, index) and @queues[index].reports.byte_count() == 0
   }
 
   edit queue = @queues[index].reports
@@ -447,6 +520,8 @@ simd fn Worker.forward_departures(edit self, from: Size) {
     and every item in @queues[from].arrivals.items() { item.target.kind is :changed }
   claim @has_only_delivered(old self)
 
+  claim have_same_changes(@queues, old @queues, except: from) and @queues[from].change_bytes() == 0
+
   // Each report goes on with the target that it got as an arrival.
   claim are_forwarded(@queues, leaving, arrived, leaving.size)
 
@@ -454,6 +529,7 @@ simd fn Worker.forward_departures(edit self, from: Size) {
   var departures = replace(edit @queues[from].departures, Queue())
   for index, entry in departures.entries {
     invariant @queues.size == given.size and are_forwarded(@queues, leaving, arrived, index)
+    invariant have_same_changes(@queues, given, except: from)
 
     invariant every item: Item {
       waiting(@queues, :before, item) + untargeted(leaving).count_of(item)

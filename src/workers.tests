@@ -1,4 +1,6 @@
-import tasks
+import io
+import system { FakeDisk }
+import ./files { ReportFile }
 
 // A worker that held this much for one group would be holding the input itself.
 const too_many_frames = 1 << 20
@@ -56,5 +58,22 @@ test "nor do many stacks, while another core has their shard" {
     )
 
     expect counted_reports(job) == 11_000
+  }
+}
+
+test "a shard comes back after a failure, since another core may be waiting for it"
+    with Fs, Disk, FileInfo, FileControl = FakeDisk.new() {
+  io.save("stacks", "xxx\nxxx\n")
+  new_rules = each(none, some(rules.parse("ignore 2")))
+  job = Job {
+    settings: Settings { ..stream_job(new_rules).settings, queue_size: 1, trial_groups: 0 },
+    file: ReportFile { file: io.open("stacks"), size: 8, piece_bytes: 8 },
+  }
+
+  with Shelf = Depot(job) {
+    var worker = Worker(job.settings)
+    text = "1 2\n1 2\n" + " ".repeat(scanner.padding)
+    expect worker.add_lines(text, Progress {}, 0, job) fails io.Error { reason: :changed, .. }
+    expect Shelf.take_shard(0) is not none
   }
 }

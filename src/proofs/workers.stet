@@ -158,3 +158,17 @@ spec fn Worker.has_only_delivered(self, earlier: Worker) -> Bool {
     every item: Item { @queued(side, item) == earlier.queued(side, item) }
   }
 }
+
+spec fn have_same_changes(queues: [Queues], earlier: [Queues], except: Int) -> Bool {
+  queues.size == earlier.size and every index in 0..queues.size {
+    index == except or queues[index].change_bytes() == earlier[index].change_bytes()
+  }
+}
+
+// Only that shard's queue of reports differs.
+spec fn differ_in_reports(queues: [Queues], earlier: [Queues], index: Int) -> Bool {
+  0 <= index < queues.size
+    and queues.size == earlier.size
+    and queues
+      == earlier.with_item_at(index, Queues { ..earlier[index], reports: queues[index].reports })
+}
