@@ -1,3 +1,4 @@
+import random
 import ./jobs { Settings }
 import ./rows { Buffer }
 import ./rules
@@ -7,11 +8,14 @@ fn stream_job(max_examples: Size) -> Job {
 }
 
 // Its signature is the one frame `group`.
-fn Shard.add_report(edit self, group: Frame, place: Place, job: Job) {
+type Report { group: Frame, target: Target = Target {}, place: Place, has_text: Bool = true }
+
+fn Shard.add_report(edit self, report: Report, job: Job) {
+  Report { group, target, place, has_text } = report
   var source = Buffer {}, queue = Queue()
   source.extend([group])
-  queue.push(source.slots, Entry { hash: group, size: 1, start: rows.margin, place })
-  queue.lines.add(place, "{place}: {group}")
+  queue.push(source.slots, Entry { hash: group, size: 1, start: rows.margin, place, target })
+  if has_text { queue.lines.add(place, "line {place}") }
   @add(queue, job)
 }
 
@@ -21,9 +25,48 @@ fn Shard.example_bytes(self) -> Int { 24 * @later_examples.size + @lines.byte_co
 test "a burst of one crash doesn't leave its reports in memory" {
   job = stream_job(3)
   var shard = Shard(0, job)
-  for place in 5000..10_000 { shard.add_report(7, place, job) }
-  for place in 0..5000 { shard.add_report(7, place, job) }
+  for place in 5000..10_000 { shard.add_report(Report { group: 7, place }, job) }
+  for place in 0..5000 { shard.add_report(Report { group: 7, place }, job) }
   flow = Flow { source: 0, target: Target {} }
   expect shard.examples_of([flow]).get(flow) == [0, 1, 2]
   expect shard.example_bytes() < 10_000
+}
+
+// There are at most 36 examples to keep, which take less than 2 KB.
+test "in whatever order pieces come, a shard keeps each flow's first reports, and little else" (
+  is_preview: Bool,
+  has_text: Bool,
+  seed: u64,
+) {
+  var rng = random.new(seed)
+  (job, group_count) = (stream_job(rng.below(5)), 1 + rng.below(3))
+  reports = List.filled_by(2000, place => Report {
+    group: u32(rng.below(group_count)),
+    target: if is_preview { Target { kind: :changed, id: u32(rng.below(3)) } } else { Target {} },
+    place,
+    has_text,
+  })
+
+  var pieces = reports.chunks(1 + rng.below(1000)).list(), shard = Shard(0, job)
+  rng.shuffle(edit pieces)
+  for piece in pieces {
+    for report in piece {
+      shard.add_report(report, job)
+      expect shard.example_bytes() < 10_000
+    }
+  }
+
+  var texts = Map<Place, List<u8>>()
+  shard.lines.for_each((place, text) => { texts[place] = text })
+  shard.for_each_flow((flow, _) => {
+    signature = shard.groups.signature(flow.source, _ => panic("it's stored"))
+    expected = reports
+      .filter(report => [report.group] == signature and report.target == flow.target)
+      .map(report => report.place)
+      .first_items(job.settings.max_examples)
+    expect shard.examples_of([flow]).get(flow) is some(places) and places == expected
+    for place in expected {
+      expect not has_text or texts.get(place) is some(text) and text == "line {place}"
+    }
+  })
 }
