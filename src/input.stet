@@ -178,7 +178,7 @@ pub fn Tally.examples(self, places: [Place]) -> Map<Place, Example> {
   }
 
   for shard in @shards {
-    shard.lines.for_each((place, text) => {
+    shard.examples.lines.for_each((place, text) => {
       if edit examples.get(place) is some(example) { example.text = text.trim() }
     })
   }

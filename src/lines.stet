@@ -27,6 +27,12 @@ pub fn Lines.for_each(self, visit: fn(Place, [u8])) {
   for index, line in @lines { visit(line.place, @text(index)) }
 }
 
+pub fn Lines.without(self, places: Set<Place>) -> Lines {
+  var kept = Lines {}
+  @for_each((place, text) => if not places.has(place) { kept.add(place, text) })
+  kept
+}
+
 pub fn Lines.clear(edit self) {
   @lines.clear()
   @bytes.clear()

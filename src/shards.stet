@@ -2,19 +2,16 @@
 // reports to a different one.
 part proofs/shards
 
+import ./examples { Examples }
 import ./flows { Flow, GroupId, Side, Target }
 import ./groups { Groups, Members }
 import ./jobs { Job }
-import ./lines { Lines, Place }
+import ./lines { Place }
 import ./queues { Entry, Item, Queue }
 import ./reports { Frame }
 
-// An example other than a flow's first report.
-type LaterExample { flow: Flow, place: Place }
-
 pub unique type Shard {
   pub readonly index: u8,
-  max_examples: Size,
   pub readonly groups: Groups,
   pub readonly new_groups: Groups,
 
@@ -23,9 +20,7 @@ pub unique type Shard {
   // Most groups are one flow. These are the flows of the others.
   split_flows: Map<Flow, Members> = Map(),
 
-  // These may also hold reports that turned out not to be among their flow's first few.
-  later_examples: List<LaterExample> = [],
-  pub readonly lines: Lines = Lines(),
+  pub readonly examples: Examples,
 
   known: List<GroupId?> = [],  // This is only here to be reused.
 }
@@ -59,7 +54,7 @@ pub fn Shard.new(index: u8, job: Job) -> Shard {
   claim result.groups.all.is_empty() and result.new_groups.all.is_empty()
 
   groups = Groups(if job.file is none { none } else { job.settings.trial_groups })
-  Shard { index, max_examples: job.settings.max_examples, groups, new_groups: groups }
+  Shard { index, groups, new_groups: groups, examples: Examples(job.settings.max_examples) }
 }
 
 pub inline fn Shard.groups_of(self, side: Side) -> read Groups {
@@ -149,12 +144,12 @@ inline fn Shard.add_to_group(edit self, id: GroupId, queue: Queue, index: Size, 
     @targets.push(@full_target(queue, entry, job))
   }
 
-  first = @groups.all[id].members.first
+  earlier = @groups.all[id].members
   target = target_of(@targets, id)
   if not is_same_flow(target, entry.target) {
     @add_to_split(id, queue, index, job)
-  } else if @groups.add_member(id, entry.place, @max_examples) {
-    @keep_example(Flow { source: id, target }, first, queue, index)
+  } else if @groups.add_member(id, entry.place, @examples.few) {
+    @keep_example(Flow { source: id, target }, earlier, queue, index)
   }
 }
 
@@ -192,8 +187,8 @@ fn Shard.add_to_split(edit self, id: GroupId, queue: Queue, index: Size, job: Jo
 
   _ = @groups.add_member(id, entry.place, 0)
   edit members = @split_flows.get_or_insert(flow, Members(entry.place))
-  first = members.first
-  if members.add(entry.place, @max_examples) { @keep_example(flow, first, queue, index) }
+  earlier = members
+  if members.add(entry.place, @examples.few) { @keep_example(flow, earlier, queue, index) }
 }
 
 // The same signature has the same hash, so a report that keeps it stays in this shard.
@@ -215,14 +210,9 @@ fn Shard.full_target(edit self, queue: Queue, entry: Entry, job: Job) -> Target 
   Target { kind: :kept, shard: @index, id }
 }
 
-// `first` was the flow's first report, until this one came.
-inline fn Shard.keep_example(edit self, flow: Flow, first: Place, queue: Queue, index: Size) {
-  place = queue.entries[index].place
-  if place != first and @max_examples > 1 {
-    @later_examples.push(LaterExample { flow, place: max(first, place) })
-  }
-
-  if not queue.lines.is_empty() { @lines.add(place, queue.lines.text(index)) }
+inline fn Shard.keep_example(edit self, flow: Flow, earlier: Members, queue: Queue, index: Size) {
+  text: [u8]? = if queue.lines.is_empty() { none } else { queue.lines.text(index) }
+  @examples.add(flow, earlier, queue.entries[index].place, text)
 }
 
 // Call this after the last report. It counts those that kept their signatures in their new groups.
@@ -250,20 +240,7 @@ pub inline fn Shard.for_each_flow(self, visit: fn(Flow, Members)) {
 
 // Returns the places of the first few reports of each of these flows.
 pub fn Shard.examples_of(self, flows: [Flow]) -> Map<Flow, List<Place>> {
-  var examples = Map<Flow, List<Place>>()
-  for flow in flows {
-    members = @split_flows.get(flow) else @groups.all[flow.source].members
-    examples[flow] = [members.first]
-  }
-
-  for later in @later_examples {
-    if edit examples.get(later.flow) is some(places) { places.push(later.place) }
-  }
-
-  for _, edit places in examples {
-    places.sort()
-    places.truncate(@max_examples)
-  }
-
-  examples
+  @examples.places(flows.map(flow => {
+    (flow, (@split_flows.get(flow) else @groups.all[flow.source].members).first)
+  }))
 }

@@ -19,8 +19,6 @@ fn Shard.add_report(edit self, report: Report, job: Job) {
   @add(queue, job)
 }
 
-fn Shard.example_bytes(self) -> Int { 24 * @later_examples.size + @lines.byte_count() }
-
 // The second half is a piece that another core got through sooner.
 test "a burst of one crash doesn't leave its reports in memory" {
   job = stream_job(3)
@@ -29,7 +27,7 @@ test "a burst of one crash doesn't leave its reports in memory" {
   for place in 0..5000 { shard.add_report(Report { group: 7, place }, job) }
   flow = Flow { source: 0, target: Target {} }
   expect shard.examples_of([flow]).get(flow) == [0, 1, 2]
-  expect shard.example_bytes() < 10_000
+  expect shard.examples.byte_count() < 10_000
 }
 
 // There are at most 36 examples to keep, which take less than 2 KB.
@@ -52,12 +50,12 @@ test "in whatever order pieces come, a shard keeps each flow's first reports, an
   for piece in pieces {
     for report in piece {
       shard.add_report(report, job)
-      expect shard.example_bytes() < 10_000
+      expect shard.examples.byte_count() < 10_000
     }
   }
 
   var texts = Map<Place, List<u8>>()
-  shard.lines.for_each((place, text) => { texts[place] = text })
+  shard.examples.lines.for_each((place, text) => { texts[place] = text })
   shard.for_each_flow((flow, _) => {
     signature = shard.groups.signature(flow.source, _ => panic("it's stored"))
     expected = reports
