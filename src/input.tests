@@ -168,7 +168,7 @@ test "what's added to a file once it's open is left out, and a file that shrinks
   expect tally(
     :file(ReportFile { file: io.open("stacks"), size: 12, piece_bytes: 4 }),
     settings,
-  ) fails io.Error { reason: :busy, .. }
+  ) fails io.Error { reason: :changed, .. }
 }
 
 test "a report that's gone by the time its signature is recalled is an error" {
@@ -178,6 +178,20 @@ test "a report that's gone by the time its signature is recalled is an error" {
     Settings(rules.defaults(), none, 0),
   )
   io.open_to_write("stacks").write_at(0, each("x", "#"))
+  expect results.largest_groups(counted, 9) fails io.Error { reason: :changed, .. }
+}
+
+test "so is one that has become another report, whether it's a signature or an example" {
+  settings = Settings(rules.defaults(), none, each(0, 1))
+  counted = tally_text("1 2\n", Division { is_file: true, piece_bytes: 9 }, settings)
+  io.open_to_write("stacks").write_at(0, "3")
+  expect results.largest_groups(counted, 9) fails io.Error { reason: :changed, .. }
+}
+
+test "or the example of a group whose signature is stored" {
+  settings = Settings(rules.defaults(), none, 2)
+  counted = tally_text("1 2\n1 2\n", Division { is_file: true, piece_bytes: 9 }, settings)
+  io.open_to_write("stacks").write_at(4, "3")
   expect results.largest_groups(counted, 9) fails io.Error { reason: :changed, .. }
 }
 

@@ -61,9 +61,10 @@ test "nor do many stacks, while another core has their shard" {
   }
 }
 
-test "a shard comes back after a failure, since another core may be waiting for it"
+// The file no longer has the text that the worker read from it.
+test "a repeat of a rewritten report fails, and the shard comes back for any core that's waiting"
     with Fs, Disk, FileInfo, FileControl = FakeDisk.new() {
-  io.save("stacks", "xxx\nxxx\n")
+  io.save("stacks", each("xxx\nxxx\n", "3 4\n1 2\n"))
   new_rules = each(none, some(rules.parse("ignore 2")))
   job = Job {
     settings: Settings { ..stream_job(new_rules).settings, queue_size: 1, trial_groups: 0 },
