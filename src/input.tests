@@ -2,9 +2,12 @@ import random
 import sim
 import system { FakeDisk }
 import tasks
+import ./listing { Change, Preview }
 import ./model
+import ./plain
 import ./preview
 import ./printing
+import ./reports
 import ./results
 import ./rules
 
@@ -193,6 +196,46 @@ test "or the example of a group whose signature is stored" {
   counted = tally_text("1 2\n1 2\n", Division { is_file: true, piece_bytes: 9 }, settings)
   io.open_to_write("stacks").write_at(4, "3")
   expect results.largest_groups(counted, 9) fails io.Error { reason: :changed, .. }
+}
+
+fn without_examples(shown: Preview) -> List<Text> {
+  printing.preview_text(shown)
+    .lines()
+    .filter(line => not line.starts_with("    line "))
+    .map(line => "{line}")
+}
+
+fn expect_members(changes: [Change], own_rules: rules.Rules, other_rules: rules.Rules) {
+  for change in changes {
+    for part in change.parts.shown {
+      for example in part.examples {
+        stack = reports.parse_stack(example.text) else panic("an example is a report")
+        expect plain.squeeze(stack, own_rules) == change.group.signature
+        expect plain.squeeze(stack, other_rules) == part.group.signature
+      }
+    }
+  }
+}
+
+test "however a file is rewritten, what's shown is what was counted, or the run fails" (seed: u64) {
+  var rng = random.new(seed)
+  (old_rules, new_rules) = (rules.parse("ignore 1"), rules.parse("ignore 2"))
+  text = model.input_text(List.filled_by(12, _ => List.filled_by(2, _ => rng.below(4))))
+  division = Division { is_file: true, piece_bytes: 30 }
+  counted = tally_text(text, division, Settings(old_rules, new_rules, rng.below(3)))
+  expected = without_examples(preview.preview(counted, 9))
+  for _ in 0..20 {
+    at = rng.below(text.size)
+    io.open_to_write("stacks").write_at(at, ["0123 \n#x".bytes[rng.below(8)]])
+    shown = preview.preview(counted, 9) catch io.Error { reason: :changed, .. } {
+      io.open_to_write("stacks").write_at(0, text)
+      continue
+    }
+
+    expect without_examples(shown) == expected
+    expect_members(shown.merges.shown, new_rules, old_rules)
+    expect_members(shown.splits.shown, old_rules, new_rules)
+  }
 }
 
 // Every repeat is recalled, so a read can fail while other cores are waiting for that shard.
