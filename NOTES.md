@@ -40,5 +40,6 @@ SPEC.md is a brief, so these were decided here. The owner may want another answe
 - If some of standard input has been read already, as by the shell's `read`, only the rest counts,
   and its first line is line 1.
 - A file of stacks is read more than once, so it mustn't be rewritten during a run. What's added to
-  its end after it's opened is left out. If a part that's needed has gone, the run stops with exit
-  code 2, but other changes aren't noticed.
+  its end after it's opened is left out. If a part that's needed has gone, or a report that's read
+  again no longer has the signature that it was counted with, the run stops with exit code 2. A
+  change to any other report isn't noticed.

@@ -115,7 +115,8 @@ under both sets of rules.
 - *Shards* (`Shard.add`, `Shard.add_arrivals`). Each report that a shard is given is counted once,
   in a group with its signature, and a shard has no two groups with the same signature and hash. The
   parts of a group that splits add up to it. From a file, the claims about signatures suppose that
-  one that's worked out again from its line is the same as the first time, which is only tested.
+  one that's worked out again from its line is the same as the first time. That's
+  checked by its hash, and isn't proved.
 
 No proof joins those stages across the cores. That's left to the checks and tests below.
 
@@ -124,6 +125,9 @@ If one of these fails, the run stops with exit code 101 and prints no groups.
 - The groups add up to the number of reports that were read. In a preview, so do the new groups.
 - The parts of each merge and split that's shown add up to its group.
 - Indexes and arithmetic that the compiler couldn't prove safe.
+- Each example that's shown, and each signature that's worked out again from a file, has the 32-bit
+  hash of its group. From a file, one that hasn't means that the file has changed, so the exit code
+  is 2.
 
 ### Only tested
 - Parsing the rules, the plain parser of stacks, that the vector code reads a line as that parser

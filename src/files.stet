@@ -211,7 +211,7 @@ fn ReportFile.read(self, start: Place, wanted: Size, edit text: List<u8>) -> Siz
   text.grow_to(size + 1 + scanner.padding, 0)
 
   // The file has become shorter.
-  if @file.read_at(start, edit text[..size]) < size { fail @file.error(:busy) }
+  if @file.read_at(start, edit text[..size]) < size { fail @file.error(:changed) }
   size
 }
 

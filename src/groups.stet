@@ -141,6 +141,12 @@ pub spec fn Groups.has_added(self, earlier: Groups, id: Int, count: Int) -> Bool
     }
 }
 
+pub fn Groups.has_hash(self, id: GroupId, hash: u32) -> Bool {
+  claim result == (@buckets.hashes.get(id) == hash)
+
+  @buckets.find(hash, found => found == id) is not none
+}
+
 pub fn Groups.signature<E>(
   self,
   id: GroupId,

@@ -67,19 +67,36 @@ pub fn Settings.new(old_rules: Rules, new_rules: Rules?, max_examples: Size) -> 
 // `file` is none if the input is a stream, which can't be read again.
 pub data Job { settings: Settings, file: ReportFile? }
 
-// Works out a report's signature again, from its line.
-pub fn Job.recall(self, side: Side, place: Place) -> List<Frame> {
+// Works out a report's signature again, from its line. The file may have been rewritten, so it
+// fails unless `is_its_hash` says that the report was counted with this signature's hash.
+pub fn Job.recall(self, side: Side, place: Place, is_its_hash: fn(u32) -> Bool) -> List<Frame> {
   file = @file else panic("the signatures of a stream are all stored")
-  var text = List<u8>(), cursor = Cursor {}, strip = Strip {}, signatures = Signatures()
+  var text = List<u8>()
   size = file.read_lines(place, place + 1, edit text)
-  scanner.read_strip(text[..size + scanner.padding], edit cursor, edit strip) catch BadLine(_) {}
-  if strip.reports.is_empty() { fail file.file.error(:changed) }
+  @squeeze_again(side, text[..size + scanner.padding], is_its_hash)
+}
 
+// Fails likewise unless an example is what it was counted as.
+pub fn Job.check_example(self, side: Side, line: [u8], is_its_hash: fn(u32) -> Bool) {
+  var text = concat([line, "\n"])
+  text.grow_by(scanner.padding, 0)
+  _ = @squeeze_again(side, text, is_its_hash)
+}
+
+fn Job.squeeze_again(self, side: Side, text: [u8], is_its_hash: fn(u32) -> Bool) -> List<Frame> {
+  var cursor = Cursor {}, strip = Strip {}, signatures = Signatures()
+  scanner.read_strip(text, edit cursor, edit strip) catch BadLine(_) {}
   if side is :after and @settings.squeezers.after is some(new_squeezer) {
     new_squeezer.squeeze(strip, edit signatures)
   } else {
     @settings.squeezers.before.squeeze(strip, edit signatures)
   }
 
-  copy signatures.get(0)
+  if signatures.spans.first() is some(span) {
+    hash = @settings.hasher.hash(signatures.frames.slots, span.start, span.end - span.start)
+    if is_its_hash(hash) { return copy signatures.get(0) }
+  }
+
+  file = @file else panic("a report of a stream is kept as it was counted")
+  fail file.file.error(:changed)
 }

@@ -9,6 +9,10 @@ import ./shards { Shard }
 
 const groups_per_task = 1024
 
+fn task_starts(group_count: Size) -> List<Int> {
+  List.filled_by(group_count.ceil_div(groups_per_task), task => task * groups_per_task)
+}
+
 // A flow, and the shard that has it.
 pub data FlowAddress { shard: u8, flow: Flow }
 
@@ -65,15 +69,16 @@ pub fn shown_groups(
   addresses: [Address],
   ranks: [Int],
 ) -> List<listing.Group> {
-  tasks = List.filled_by(addresses.size.ceil_div(groups_per_task), task => task * groups_per_task)
-  by_task = cores.map(tasks, first => {
+  by_task = cores.map(task_starts(addresses.size), first => {
     List.filled_by(min(groups_per_task, addresses.size - first), offset => {
       address = addresses[first + offset]
       groups = tally.shards[address.shard].groups_of(side)
       listing.Group {
         rank: ranks[first + offset],
         count: groups.all[address.id].members.count,
-        signature: groups.signature(address.id, place => tally.job.recall(side, place)),
+        signature: groups.signature(address.id, place => {
+          tally.job.recall(side, place, hash => groups.has_hash(address.id, hash))
+        }),
       }
     })
   })
@@ -86,6 +91,7 @@ pub fn shown_groups(
 // Shows each flow as a part of its group on this side.
 pub fn parts(tally: Tally, side: Side, flows: [Entrant<FlowAddress>], ranks: [Int]) -> List<Part> {
   var examples = examples_of(tally, flows.map(flow => flow.item)), shown = List<Part>()
+  check_examples(tally, flows, examples)
   groups = shown_groups(tally, side, flows.map(flow => flow.item.group(side)), ranks)
   for at, group in take groups {
     shown.push(Part { group, count: flows[at].standing.count, examples: examples[at].take() })
@@ -109,4 +115,24 @@ fn examples_of(tally: Tally, wanted: [FlowAddress]) -> List<List<Example>> {
   places.map(some_places => some_places.map(place => {
     examples.swap_remove(place) else panic("a report is in one flow")
   }))
+}
+
+// Each example has to belong to its flow's group, under both sets of rules if there are two.
+fn check_examples(tally: Tally, flows: [Entrant<FlowAddress>], examples: [List<Example>]) {
+  _ = cores.map(task_starts(flows.size), first => {
+    for at in first..min(first + groups_per_task, flows.size) {
+      flow = flows[at].item
+      check_members(tally, :before, flow.group(:before), examples[at])
+      if flow.flow.target.kind is not :nowhere {
+        check_members(tally, :after, flow.group(:after), examples[at])
+      }
+    }
+  })
+}
+
+fn check_members(tally: Tally, side: Side, group: Address, examples: [Example]) {
+  groups = tally.shards[group.shard].groups_of(side)
+  for example in examples {
+    tally.job.check_example(side, example.text, hash => groups.has_hash(group.id, hash))
+  }
 }

@@ -61,6 +61,11 @@ pub inline fn Shard.groups_of(self, side: Side) -> read Groups {
   if side is :before { @groups } else { @new_groups }
 }
 
+// A table only recalls a group that has the same hash as the entry that it's looking for.
+fn recall(job: Job, side: Side, place: Place, entry: Entry) -> List<Frame> {
+  job.recall(side, place, hash => hash == entry.hash)
+}
+
 // Counts reports by their new signatures, and sets each one's target.
 pub simd fn Shard.add_arrivals(edit self, edit queue: Queue, job: Job) {
   spec given = (old queue).items()
@@ -81,7 +86,12 @@ pub simd fn Shard.add_arrivals(edit self, edit queue: Queue, job: Job) {
 
     entry = queue.entries[index]
     prove entry.item(queue.frames.slots) == queue.items()[index]
-    id = @new_groups.find_or_insert(known[index], queue, entry, at => job.recall(:after, at))
+    id = @new_groups.find_or_insert(
+      known[index],
+      queue,
+      entry,
+      at => recall(job, :after, at, entry),
+    )
     _ = @new_groups.add_member(id, entry.place, 0)
     queue.set_target(index, Target { kind: :changed, shard: @index, id })
   }
@@ -113,7 +123,7 @@ pub simd fn Shard.add(edit self, queue: Queue, job: Job) {
     invariant has_counted(@groups, old @groups, queue.items()[..index])
 
     prove entry.item(queue.frames.slots) == queue.items()[index]
-    id = @groups.find_or_insert(known[index], queue, entry, at => job.recall(:before, at))
+    id = @groups.find_or_insert(known[index], queue, entry, at => recall(job, :before, at, entry))
     @add_to_group(id, queue, index, job)
   }
 
@@ -206,7 +216,7 @@ fn Shard.full_target(edit self, queue: Queue, entry: Entry, job: Job) -> Target 
   }
 
   if entry.target.kind is not :kept { return entry.target }
-  id = @new_groups.find_or_insert(none, queue, entry, at => job.recall(:after, at))
+  id = @new_groups.find_or_insert(none, queue, entry, at => recall(job, :after, at, entry))
   Target { kind: :kept, shard: @index, id }
 }
 
