@@ -160,3 +160,12 @@ test "a reader that goes away ends the tool with 141" with scenarios {
     expect process.wait_for_exit(1m) == 141
   })
 }
+
+test "lines that end in a lone CR aren't swallowed by a comment or a name" with scenarios {
+  with_tool(() => {
+    stacks = each("# Monday\ra: 1 2\rb: 3 4\r", "1 2\r3 4\rc: 5 6\n")
+    expect run_command("group", input: stacks).exit_code == 1
+    write_file("rules", "# Wrappers\rignore 5\r")
+    expect run_command("group stacks --rules rules").exit_code == 1
+  })
+}
