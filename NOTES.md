@@ -36,7 +36,8 @@ SPEC.md is a brief, so these were decided here. The owner may want another answe
   signature changes. One group can take part in both a merge and a split.
 - Examples are printed without the blanks around them, with a space for each tab, and with U+FFFD
   for each control character or invalid byte.
-- Lines may end in LF or CR LF, and a byte-order mark at the start of a file is dropped.
+- Lines may end in LF or CR LF, and a CR in the middle of a line is an error, even in a comment or
+  a name. A byte-order mark at the start of a file is dropped.
 - If some of standard input has been read already, as by the shell's `read`, only the rest counts,
   and its first line is line 1.
 - A file of stacks is read more than once, so it mustn't be rewritten during a run. What's added to

@@ -9,6 +9,8 @@ pub data BadLine { line: Int, problem: Text }
 
 pub data NotAFrame { word: Text }
 
+pub data LoneCr {}
+
 // Some editors begin a file with this. It isn't part of the first line.
 pub const byte_order_mark = "\u{feff}"
 
@@ -21,6 +23,13 @@ pub fn printable(bytes: [u8]) -> Text {
 
 pub fn NotAFrame.problem(self) -> Text {
   "'{@word}' isn't a function number from 0 to {u32.max_value()}"
+}
+
+pub fn LoneCr.problem(self) -> Text { "lines have to end in LF or CR LF, and not in a lone CR" }
+
+// What follows a CR may be meant as another line, which a comment or a name would swallow.
+pub fn check_one_line(line: [u8]) {
+  if line.trim().has('\r') { fail LoneCr {} }
 }
 
 pub fn parse_frame(word: [u8]) -> Frame {
@@ -42,6 +51,7 @@ pub spec fn is_report(line: [u8]) -> Bool {
 pub fn parse_stack(line: [u8]) -> List<Frame>? {
   claim if succeeds { (result is not none) == is_report(line) }
 
+  check_one_line(line)
   text = line.trim()
   if text.is_empty() or text.starts_with("#") { return none }
 

@@ -13,8 +13,12 @@ test "blank lines and comments aren't reports" {
 }
 
 test "anything else in a stack is refused" {
-  word = each("4294967296", "99999999999999999999999", "-1", "+1", "0x10", "1.5", "b:", "#", "\r")
+  word = each("4294967296", "99999999999999999999999", "-1", "+1", "0x10", "1.5", "b:", "#")
   expect parse_stack("a: 1 {word} 2") fails NotAFrame { .. }
+}
+
+test "so is a CR anywhere inside a line" {
+  expect parse_stack(each("a: 1 \r 2", "1\ra: 2", "# a\r1")) fails LoneCr {}
 }
 
 test "control characters aren't shown" { expect printable("a\tb\u{1b}[0m") == "a b\u{fffd}[0m" }

@@ -154,6 +154,7 @@ pub fn parse(text: [u8]) -> Rules {
 }
 
 fn Source.add_line(edit self, line: [u8]) {
+  reports.check_one_line(line) catch e { fail BadRule { problem: e.problem() } }
   words = reports.words(line.cut('#').0.trim())
   first = words.first() else return
   arguments = words[1..]

@@ -89,7 +89,12 @@ pub fn read_strip(text: [u8], edit cursor: Cursor, edit strip: Strip) {
 
     line = text[cursor.at..].cut('\n').0
     stack = reports.parse_stack(line) catch e {
-      fail BadLine { line: cursor.line, problem: e.problem() }
+      problem = match e {
+        reports.NotAFrame(word) => word.problem()
+        reports.LoneCr(cr) => cr.problem()
+      }
+
+      fail BadLine { line: cursor.line, problem }
     }
 
     spec earlier = strip
@@ -139,9 +144,10 @@ simd fn scan_lines(
   at >= text.size - padding or strip.is_full()
 }
 
-// Skips the name of the report at `at`, if it has one.
+// Skips the name of the report at `at`, if it has one. One with a CR in it isn't skipped, so that
+// the line is left to the plain parser.
 inline fn start_of_frames(text: [u8], at: Size) -> Size {
-  claim result == at + (line_at(text, at).find(':') else -1) + 1
+  claim result == at or result == at + (line_at(text, at).find(':') else -1) + 1
   claim result == at or text.get(result - 1) == ':'
 
   var from = at
@@ -152,13 +158,14 @@ inline fn start_of_frames(text: [u8], at: Size) -> Size {
     part = text[from..from + 32]
     colons = masks.bitmask_x32(k => part[k] == ':')
     line_ends = masks.bitmask_x32(k => part[k] == '\n')
+    crs = masks.bitmask_x32(k => part[k] == '\r')
     proof first_byte(text, from, colons, ':')
     proof first_byte(text, from, line_ends, '\n')
-    if colons.trailing_zeros() < line_ends.trailing_zeros() {
+    if colons.trailing_zeros() < (line_ends | crs).trailing_zeros() {
       return from + colons.trailing_zeros() + 1
     }
 
-    if line_ends != 0 { return at }
+    if (line_ends | crs) != 0 { return at }
     from += 32
   }
 }

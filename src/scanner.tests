@@ -54,6 +54,8 @@ const beginnings: List<Text> = [
   "#",
   ",",
   "a long name ".repeat(7) + "1:",
+  "1\ra:",
+  "a long name ".repeat(7) + "\r1:",
 ]
 
 const endings: List<Text> = ["", "", "\r", " ", "\r\r"]

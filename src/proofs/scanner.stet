@@ -52,7 +52,7 @@ proof fn usual_line(text: [u8], at: Int, start: Int, stop: Int, next: Int, stack
   require 0 <= at < text.size,
     text[at] > ' ',
     text[at] != '#',
-    start == at + (line_at(text, at).find(':') else -1) + 1
+    start == at or start == at + (line_at(text, at).find(':') else -1) + 1
   require are_frames(text, start, stop),
     numbers.holds(stack, 0, stack.size, numbers_in(text, start, stop + 1))
   require text.get(next - 1) == '\n', next == stop + 1 or (next == stop + 2 and text[stop] == '\r')
