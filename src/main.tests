@@ -219,3 +219,14 @@ test "whatever ends its line, no report or rule is skipped" (lines: SomeLines) w
     expect_start(ruled, rule_lines, "7 reports in {7 - rule_count} group")
   })
 }
+
+test "a second file of rules is refused, and doesn't silently replace the first" with scenarios {
+  with_tool(() => {
+    write_file("a", "retain 1")
+    write_file("b", "ignore 1")
+    command = each("group --rules", "preview --new b --rules", "preview --new")
+    option = command.cut_last(' ').1 else panic("it ends in an option")
+    result = run_command("{command} a {option} b stacks")
+    expect result.exit_code == 2 and result.stderr.contains("{option} was given twice")
+  })
+}
