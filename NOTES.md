@@ -32,6 +32,7 @@ SPEC.md is a brief, so these were decided here. The owner may want another answe
 - Only whole repeats are folded, so `1 2 1 2 1` becomes `1 2 1`, which isn't grouped with `1 2`.
 - Without `--rules`, nothing is ignored, and cycles are still folded.
 - A rule that names no function, a backward range and a second `cycles` rule are errors.
+- An option that's given twice is an error, so a second `--rules` never replaces the first.
 - In a preview, a group that keeps exactly its reports is neither a merge nor a split, even if its
   signature changes. One group can take part in both a merge and a split.
 - Examples are printed without the blanks around them, with a space for each tab, and with U+FFFD

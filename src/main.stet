@@ -83,7 +83,7 @@ fn report_error(exit_code: u8, message: Str) -> u8 {
 }
 
 fn main() -> u8 {
-  command = cli.read<Command>("squeeze") catch e { return cli.report(e) }
+  command = cli.read<Command>("squeeze", reject_repeats: true) catch e { return cli.report(e) }
   run(command) catch failure {
     return match failure {
       :bad_input(message) => report_error(1, message)
