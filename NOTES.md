@@ -9,6 +9,15 @@ SPEC.md is a brief, so these were decided here. The owner may want another answe
 - **What if only one of several equivalent functions is ignored or retained?** Then all of them
   are, or they wouldn't be equivalent. `retain` beats `ignore`, whatever the order of the rules.
 - **How short is a short cycle?** Up to 8 frames, counted once the ignored frames are gone.
+- **Must one turn of a cycle be grouped with several?** It nearly always is, but not where folding
+  has joined that turn to the frames before it. `1`, followed by `2 1 2 3` once, becomes `1 2 3`,
+  and followed by it twice or more, `1 2 3 2 1 2 3`. Another way of folding would change other
+  groups too, so the rule in README.md stands.
+- **Can a report's name begin with `#`?** No. `#1234: 17 42` is a comment, and is left out without a
+  word. The alternative is to take only `#` and a blank as the start of a comment.
+- **Should any change to a file during a run stop it?** Only one that's seen does (see the last of
+  the other rules). Going by the file's time would catch more, but would refuse one that's being
+  added to.
 - **How large is a function number?** 0 to 4,294,967,295. A larger one is an error, and is never
   cut down to fit.
 
@@ -24,6 +33,7 @@ SPEC.md is a brief, so these were decided here. The owner may want another answe
 6. A preview shows the merges and splits that running with the new rules would really make, and the
    parts of each add up to its group.
 7. `retain` beats `ignore` in any order, and `same` holds along a chain of rules.
+8. Memory grows with the groups and the examples that are asked for, and not with the reports.
 
 ## Other rules
 - A report's name ends at the first colon of its line. Names needn't be unique, and a line that

@@ -41,7 +41,8 @@ first reports. `--top` and `--examples` set how many are shown. The file after `
 old rules, and doesn't add to them. With no file of stacks, or `-`, it reads standard input.
 
 It exits with 1 for a bad line of stacks or rules, which it names, with 2 for a wrong option or a
-file that it can't read, and with 3 if it couldn't write its output.
+file that it can't read or that has changed, and with 3 if it couldn't write its output. If its
+reader goes away, as `head` does, it ends quietly with 141.
 
 ## Stacks
 Each line is a report: an optional name and a colon, and then function numbers from 0 to
@@ -120,6 +121,9 @@ under both sets of rules.
 
 No proof joins those stages across the cores. That's left to the checks and tests below.
 
+**That reports don't pile up.** Once a worker has read a text, each of its queues has at most 2 MB
+of them, as `Queue.byte_count` measures it. That a wait for a shard ends is only tested.
+
 ### Checked on every run
 If one of these fails, the run stops with exit code 101 and prints no groups.
 - The groups add up to the number of reports that were read. In a preview, so do the new groups.
@@ -132,6 +136,8 @@ If one of these fails, the run stops with exit code 101 and prints no groups.
 ### Only tested
 - Parsing the rules, the plain parser of stacks, that the vector code reads a line as that parser
   would, and the numbers of lines.
+- That a recursion with no retained frame is in one group however deep it went, from two turns on.
+- That the reports kept as possible examples don't pile up.
 - Cutting a pipe into pieces, giving each piece to a core, and passing the shards between cores. The
   output is the same from a file, a pipe and a redirected standard input, however the work is
   shared.

@@ -75,3 +75,21 @@ test "a name is found anywhere in a signature, and not in its neighbors" {
   for name in 0..2 * size { expect signatures.has(1, u32(name)) == (name < size) }
   expect not signatures.has(1, u32(999 + size))
 }
+
+// One turn isn't always enough, which is an open question in NOTES.md.
+test "how deep a recursion went, from two turns on, doesn't change its group" (seed: u64) {
+  var rng = random.new(seed), strip = Strip {}, signatures = Signatures()
+  squeezer = Squeezer(parse("ignore 0\nsame 1 2"))
+  for _ in 0..50 {
+    functions = 2 + rng.below(6)
+    top = List.filled_by(rng.below(10), _ => u32(rng.below(functions)))
+    cycle = List.filled_by(1 + rng.below(8), _ => u32(rng.below(functions)))
+    strip.clear()
+    for turns in [2, 3 + rng.below(20)] {
+      strip.add(top + cycle.repeat(turns) + [99], strips.Cursor {})
+    }
+
+    squeezer.squeeze(strip, edit signatures)
+    expect signatures.get(0) == signatures.get(1)
+  }
+}
