@@ -27,11 +27,7 @@ pub fn Folder.new(rules: Rules) -> Folder {
     if span.fate is not :retained { continue }
     start = Int(rules.starts[at])
     end = min(rules.end_of_span(at), start + filter_size)
-    for frame in start..end {
-      invariant every earlier in start..frame { may_retain[earlier % filter_size] }
-
-      may_retain[frame % filter_size] = true
-    }
+    for frame in start..end { may_retain[frame % filter_size] = true }
 
     prove every frame: Frame {
       if span_at(rules.starts, frame) == at { may_retain[frame % filter_size] }
@@ -150,8 +146,10 @@ pub simd fn Folder.append_folded(self, edit frames: Buffer, from: Size, to: Size
   var at = from, end = start, before = no_codes
   while at < to {
     invariant every i in 0..start { slots[i] == given[i] }
-    invariant slots[start..end] == folded(given[from..at], @rules)
     invariant at == to or describes(before, slots, start, end)
+
+    // What has been written is the folded form of what has been read.
+    invariant slots[start..end] == folded(given[from..at], @rules)
 
     row = load(slots, at)
     store(edit slots, end, row)

@@ -169,8 +169,6 @@ pub simd fn Groups.find_known(self, queue: Queue, edit known: List<GroupId?>) {
 
   var guesses = [u32(0); reports_per_pass], keys = [0; reports_per_pass]
   for first in 0..entries.size by reports_per_pass {
-    invariant @are_known(known, queue)
-
     part = entries[first..].first_items(reports_per_pass)
     for entry in part { @buckets.prefetch(entry.hash) }
     for at, entry in part { guesses[at] = @buckets.guess(entry.hash) }

@@ -70,8 +70,6 @@ pub proof fn emptied_stacks_stay_apart(emptied: [Frame], other: [Frame], rules: 
   require every frame in emptied { rules.fate_of(frame) is :ignored }
   claim if signature(emptied, rules) == signature(other, rules) { emptied == other }
 
-  unfold signature(other, rules)
-  prove names_in(emptied, rules).is_empty()
   names = names_in(other, rules)
 
   // Any other signature has a name that isn't ignored, which `emptied` hasn't.

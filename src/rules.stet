@@ -126,6 +126,7 @@ pub fn common(a: Rules, b: Rules) -> Common? {
       marker,
     )
   } by {
+    // The same reason holds for each set of rules.
     finer_cuts(a.starts, starts, function)
     finer_cuts(b.starts, starts, function)
   }
@@ -258,9 +259,6 @@ fn compile(source: Source) -> Rules {
   same = source.same.flatten()
   proof flattened(source.same)
   starts = span_starts(source.ignored + source.retained + same)
-  prove is_cut_for(starts, source.ignored)
-    and is_cut_for(starts, source.retained)
-    and is_cut_for(starts, same)
   has_alias = covered(starts, same)
   classes = equivalence_classes(starts, source.same)
   is_ignored = covered(starts, source.ignored)

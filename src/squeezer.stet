@@ -194,10 +194,6 @@ fn Signatures.remove_ignored(edit self, strip: Strip, squeezer: Squeezer) {
   spec names = @names[..whole_rows.size]
   compact(@names[..whole_rows.size], ignored_name, edit @frames.slots, edit @kept_rows)
   @frames.end = find_spans(strip, @kept_rows, edit @spans)
-  prove every index in 0..@spans.size + 1 {
-    start_by(strip, @kept_rows, index)
-      == slot_for(names, ignored_name, strip.start_of(index) - margin)
-  }
 
   prove every index, span in @spans {
     margin <= span.start <= span.end <= @frames.end

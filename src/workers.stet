@@ -420,15 +420,12 @@ fn Worker.deliver(edit self, size: Size, job: Job) {
   }
 
   for index in 0..@queues.size {
-    invariant @has_only_delivered(old self) and @queues.size == old @queues.size
     invariant every done in 0..index { @queues[done].change_bytes() <= max_bytes }
 
     @deliver_changes(index, size, job)
   }
 
   for index in 0..@queues.size {
-    invariant @has_only_delivered(old self) and @queues.size == old @queues.size
-    invariant every queues in @queues { queues.change_bytes() <= max_bytes }
     invariant every done in 0..index { @queues[done].reports.byte_count() <= max_bytes }
 
     @deliver_reports(index, size, job)

@@ -44,7 +44,6 @@ proof fn more_lines(
 
   (body, mark) = (body_of(contents), mark_size(contents))
   inside = min(size, end - at)
-  scanner.no_starts(text, 0, inside, size)
   same_starts(text, size, body, at - mark, inside)
   scanner.starts_join(body, start - mark, at - mark, at - mark + inside)
 }

@@ -180,12 +180,6 @@ proof fn applies_by_class(
   spec own = span_at(rules.starts, function)
   claim applies(ranges, rules, function)
     == is_class_covered(rules.starts, classes, ranges, classes[own])
-
-  prove every other: Frame {
-    if mentions(ranges, other) and rules.name_of(other) == rules.name_of(function) {
-      is_class_covered(rules.starts, classes, ranges, classes[own])
-    }
-  }
 }
 
 proof fn marked_by_class(starts: [Frame], classes: [Size], ranges: [Range], marks: [Bool]) {
