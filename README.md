@@ -116,8 +116,8 @@ under both sets of rules.
 - *Shards* (`Shard.add`, `Shard.add_arrivals`). Each report that a shard is given is counted once,
   in a group with its signature, and a shard has no two groups with the same signature and hash. The
   parts of a group that splits add up to it. From a file, the claims about signatures suppose that
-  one that's worked out again from its line is the same as the first time. That's
-  checked by its hash, and isn't proved.
+  one that's worked out again from its line is the same as the first time. That's checked by its
+  hash, and isn't proved.
 
 No proof joins those stages across the cores. That's left to the checks and tests below.
 

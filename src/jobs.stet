@@ -49,7 +49,7 @@ pub data Settings {
   max_examples: Size,
   shard_count: Int where 1 <= it <= 256,
   queue_size: Size = 512,           // A queue waits for this many reports.
-  max_queue_bytes: Size = 2 << 20,  // Its worker reads no more until a longer one has been emptied.
+  max_queue_bytes: Size = 2 << 20,  // A worker with a larger queue waits to empty it.
   trial_groups: Size = 1024,        // A table stores at least this many signatures.
 }
 

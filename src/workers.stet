@@ -473,7 +473,7 @@ inline fn Worker.deliver_reports(edit self, index: Size, size: Size, job: Job) {
   Shelf.put_shard(index, shard)
 }
 
-// No core waits while it has a shard, so one always comes back soon, even in a run that's failing.
+// No core waits for a shard while it has another, so each comes back, even in a run that's failing.
 fn take_shard(index: Size, must_wait: Bool) -> Box<Shard>? {
   claim if must_wait { result is not none }
 
