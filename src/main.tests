@@ -230,3 +230,79 @@ test "a second file of rules is refused, and doesn't silently replace the first"
     expect result.exit_code == 2 and result.stderr.contains("{option} was given twice")
   })
 }
+
+// Runs the command on the stacks, from a file and from a pipe.
+fn expect_output(command: Str, stacks: Str, stdout: Text) {
+  write_file("stacks", stacks)
+  expect run_command("{command} stacks") == CommandResult { stdout }
+  expect run_command(command, input: stacks) == CommandResult { stdout }
+}
+
+// Likewise. `error` is the message from the line's number on.
+fn expect_error(command: Str, stacks: Str, error: Str) {
+  write_file("stacks", stacks)
+  expect run_command("{command} stacks")
+    == CommandResult { exit_code: 1, stderr: "squeeze: stacks, {error}\n" }
+  expect run_command(command, input: stacks)
+    == CommandResult { exit_code: 1, stderr: "squeeze: standard input, {error}\n" }
+}
+
+const not_a_frame = "isn't a function number from 0 to 4294967295"
+
+test "reports whose names begin with # are counted" with scenarios {
+  expected = """
+    3 reports in 2 groups
+
+    #1  2 reports (66.7%): 17 42
+        line 1: #1234: 17 42
+        line 2: #1235: 17 42
+
+    #2  1 report (33.3%): 5
+        line 3: b: 5
+
+    """
+  with_tool(() => expect_output("group", "#1234: 17 42\n#1235: 17 42\nb: 5\n", expected))
+}
+
+test "a comment in stacks has a blank or the line's end after its #s" with scenarios {
+  stacks = "#\r\n#####\n# 1234: 17 42\n  #a1f: 7\r\n## Monday: 1 2\n\t#\t9: 7\n#: 7 7\n##9:\n#"
+  expected = """
+    3 reports in 2 groups
+
+    #1  2 reports (66.7%): 7
+        line 4: #a1f: 7
+        line 7: #: 7 7
+
+    #2  1 report (33.3%): (no frames)
+        line 8: ##9:
+
+    """
+  with_tool(() => expect_output("group", stacks, expected))
+}
+
+test "so it does in a preview, while in rules any # begins a comment" with scenarios {
+  stacks = "#1: 17 900 42\n# 2: 17 42\n#3: 17 42\n#4: 17 901 42\n"
+  expected = """
+    3 reports in 3 groups under the old rules, and in 2 under the new
+    1 merge, 0 splits, 1 group with the same reports as before
+
+    Merge into new #1 (2 reports): 17 42
+      1 from old #1 (1 report): 17 900 42
+        line 1: #1: 17 900 42
+      1 from old #2 (1 report): 17 42
+        line 3: #3: 17 42
+
+    """
+  with_tool(() => {
+    write_file("new", "#wrappers\nignore 900#the first\n#ignore 901\n")
+    expect_output("preview --new new", stacks, expected)
+  })
+}
+
+test "a line that begins with #, and is neither a comment nor a report, stops the run"
+    with scenarios {
+  (line, word) = each(("#17 42", "#17"), ("#note", "#note"))
+  with_tool(() => {
+    expect_error("group", "a: 1 2\n{line}\nb: 1 2\n", "line 2: '{word}' {not_a_frame}")
+  })
+}
