@@ -306,3 +306,45 @@ test "a line that begins with #, and is neither a comment nor a report, stops th
     expect_error("group", "a: 1 2\n{line}\nb: 1 2\n", "line 2: '{word}' {not_a_frame}")
   })
 }
+
+// What may follow the `#`s at the start of a line.
+table Rest    | text: Str   | reading: Reading {
+  nothing     | ""          | :comment
+  space       | " 12: 7"    | :comment
+  tab         | "\t7"       | :comment
+  number      | "12: 7"     | :report
+  name        | "a # b: 7"  | :report
+  colon       | ": 7"       | :report
+  comma       | ", 1: 7"    | :report
+  accent      | "é: 7"      | :report
+  control     | "\u{c}1: 7" | :report
+  only_name   | "12:"       | :report
+  only_frames | "12 7"      | :error
+  word        | "note"      | :error
+}
+
+type Reading = comment | report | error
+data HashLine { is_indented: Bool, hashes: Int where 1 <= it <= 70, rest: Rest, has_cr: Bool }
+type HashLines = List<HashLine> where it.size <= 6
+
+fn HashLine.text(self) -> Text {
+  indent = if @is_indented { " \t" } else { "" }
+  "{indent}{"#".repeat(@hashes)}{@rest.text}{if @has_cr { "\r" } else { "" }}\n"
+}
+
+test "each line that begins with # is a comment, is counted, or stops the run" (lines: HashLines)
+    with scenarios {
+  stacks = lines.map(line => line.text()).join("")
+  count = lines.count(line => line.rest.reading is :report)
+  with_tool(() => {
+    write_file("stacks", stacks)
+    write_file("new", "ignore 7")
+    for result in [run_command("group stacks"), run_command("preview --new new", input: stacks)] {
+      if lines.find_where(line => line.rest.reading is :error) is some(at) {
+        expect result.exit_code == 1 and result.stderr.contains(", line {at + 1}: '#")
+      } else {
+        expect result.exit_code == 0 and result.stdout.starts_with("{count.with_noun("report")} in")
+      }
+    }
+  })
+}

@@ -15,6 +15,7 @@ pub data LoneCr {}
 pub const byte_order_mark = "\u{feff}"
 
 const separators = ascii_set(" \t,")
+const blanks = ascii_set(" \t\r")
 
 // Makes other people's bytes safe to show on a terminal.
 pub fn printable(bytes: [u8]) -> Text {
@@ -42,14 +43,28 @@ pub fn words(text: [u8]) -> List<[u8]> {
   text.split_in(separators).filter(word => not word.is_empty())
 }
 
+// After any blanks, it has one or more `#`, and then a space, a tab or its end, which may be a CR.
+spec fn is_comment(line: [u8]) -> Bool {
+  text = line.trim_start_chars(ascii_set(" \t\n\r\u{c}"))
+  any count in 1..=text.size {
+    (every at in 0..count { text[at] == '#' })
+      and (count == text.size or text[count] is ' ' | '\t' | '\r')
+  }
+}
+
 pub spec fn is_report(line: [u8]) -> Bool {
   opaque
-  line.trim().first() is some(byte) and byte != '#'
+  not line.trim().is_empty() and not is_comment(line)
 }
 
 // Returns the stack on a line, or none if the line is blank or a comment.
 pub fn parse_stack(line: [u8]) -> List<Frame>? {
   claim if succeeds { (result is not none) == is_report(line) }
+
+  // Whatever a report is named, its line isn't skipped if the first word has anything but `#`.
+  claim if succeeds and result is none {
+    every byte in line.trim_start().cut_in(blanks).0 { byte == '#' }
+  }
 
   check_one_line(line)
   text = line.trim()
