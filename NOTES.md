@@ -13,8 +13,6 @@ SPEC.md is a brief, so these were decided here. The owner may want another answe
   has joined that turn to the frames before it. `1`, followed by `2 1 2 3` once, becomes `1 2 3`,
   and followed by it twice or more, `1 2 3 2 1 2 3`. Another way of folding would change other
   groups too, so the rule in README.md stands.
-- **Can a report's name begin with `#`?** No. `#1234: 17 42` is a comment, and is left out without a
-  word. The alternative is to take only `#` and a blank as the start of a comment.
 - **Should any change to a file during a run stop it?** Only one that's seen does (see the last of
   the other rules). Going by the file's time would catch more, but would refuse one that's being
   added to.
@@ -22,8 +20,8 @@ SPEC.md is a brief, so these were decided here. The owner may want another answe
   cut down to fit.
 
 ## Rules that must always hold
-1. Every report is in exactly one group. Input that can't be read stops the run, and is never
-   skipped.
+1. Every line of stacks that isn't blank or a comment is counted in exactly one group, or stops the
+   run. Input that can't be read is never skipped.
 2. The groups are the ones that a plain, slow version finds, on any number of cores.
 3. The frames that stay are in their original order.
 4. A stack that the rules would empty keeps its original frames, so unrelated crashes aren't lumped

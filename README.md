@@ -46,8 +46,12 @@ reader goes away, as `head` does, it ends quietly with 141.
 
 ## Stacks
 Each line is a report: an optional name and a colon, and then function numbers from 0 to
-4,294,967,295, with spaces, tabs or commas between them. Blank lines and lines that begin with `#`
-aren't reports.
+4,294,967,295, with spaces, tabs or commas between them. Blank lines and comments aren't reports.
+
+A line is a comment only if, after any leading blanks, it begins with one or more `#` and then a
+space, a tab or the end of the line. So leaving a report out takes `#` and a blank, as in
+`# 1234: 17 42`. Any other line that begins with `#` is read like the rest: `#1234: 17 42` is a
+report, and `#17 42` and `#note` are errors.
 
 ## Rules
 | Rule | Meaning |
@@ -57,9 +61,11 @@ aren't reports.
 | `same 42 43 70-79` | Treat all these as one function, shown by its lowest number. A rule about one is about all. |
 | `cycles 4` | Fold cycles of up to 4 frames. The default and the most is 8, and 0 folds none. |
 
-Rules may come in any order, and `#` begins a comment. To squeeze a stack, its frames are taken from
-left to right, leaving out the ignored ones. Whenever the last few repeat the ones just before them,
-the shortest such repeat is dropped. A stack whose frames are all ignored stays exactly as it was.
+Rules may come in any order, and here `#` begins a comment anywhere.
+
+To squeeze a stack, its frames are taken from left to right, leaving out the ignored ones. Whenever
+the last few repeat the ones just before them, the shortest such repeat is dropped. A stack whose
+frames are all ignored stays exactly as it was.
 
 ## Speed
 Lines are read 64 bytes at a time, and frames are handled sixteen at a time: ignored ones go by mask

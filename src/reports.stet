@@ -68,8 +68,14 @@ pub fn parse_stack(line: [u8]) -> List<Frame>? {
 
   check_one_line(line)
   text = line.trim()
-  if text.is_empty() or text.starts_with("#") { return none }
+  if text.is_empty() or begins_comment(line.trim_start()) { return none }
 
   (before_colon, after_colon) = text.cut(':')
   words(after_colon else before_colon).map(word => parse_frame(word))
+}
+
+// A `#` that's joined to anything else may begin a name, as in `#1234: 17 42`.
+fn begins_comment(text: [u8]) -> Bool {
+  end = text.skip(0, "#")
+  end > 0 and (end == text.size or blanks.has(text[end]))
 }

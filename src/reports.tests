@@ -9,7 +9,12 @@ test "a name alone is a report with no frames" {
 }
 
 test "blank lines and comments aren't reports" {
-  expect parse_stack(each("", " \t\r", "# 1 2", "  # note: 1")) is none
+  expect parse_stack(each("", " \t\r", "# 1 2", "  # note: 1", "#", "##\r", "#\t1:")) is none
+}
+
+test "a # that's joined to anything else doesn't begin a comment" {
+  expect parse_stack(each("#1: 7", " ##a: 7", "#: 7", "#,: 7")) == [7]
+  expect parse_stack(each("#17 42", "#note", "#,", "#\u{c}")) fails NotAFrame { .. }
 }
 
 test "anything else in a stack is refused" {

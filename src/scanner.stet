@@ -122,7 +122,7 @@ simd fn scan_lines(
   while at < text.size - padding and not strip.is_full() {
     invariant has_reports(strip, text, first, at)
 
-    if text[at] <= ' ' or text[at] == '#' { break }
+    if text[at] <= ' ' or (text[at] == '#' and text[text.skip(at, "#")] <= ' ') { break }
     start = start_of_frames(text, at)
     (stop, end) = scan_frames(text, start, edit strip.frames.slots, strip.frames.end) else break
 

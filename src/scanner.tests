@@ -52,6 +52,10 @@ const beginnings: List<Text> = [
   ":",
   " ",
   "#",
+  "# ",
+  "#12: ",
+  "##\t12: ",
+  "#".repeat(70) + ":",
   ",",
   "a long name ".repeat(7) + "1:",
   "1\ra:",
@@ -93,6 +97,14 @@ test "a number of each length, at each place in a block, is read without the pla
       expect strip.stack(0) == [reports.parse_frame(number)]
     }
   }
+}
+
+test "so is a report whose name begins with #" {
+  var strip = Strip {}, cursor = Cursor { at: preceding.size }
+  strip.frames.make_room(block)
+  text = "{preceding}{each("#1234", "##9", "#")}: 17 42\n{following}"
+  expect scan_lines(text, edit cursor, edit strip, proof_only(preceding.size))
+  expect strip.stack(0) == [17, 42]
 }
 
 test "a number that's too large is refused at each place in a block" {

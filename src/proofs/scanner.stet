@@ -50,8 +50,7 @@ pub proof fn line_is(text: [u8], at: Int) {
 
 proof fn usual_line(text: [u8], at: Int, start: Int, stop: Int, next: Int, stack: [Frame]) {
   require 0 <= at < text.size,
-    text[at] > ' ',
-    text[at] != '#',
+    text.get(text.skip(at, "#")) is some(byte) and byte > ' ',
     start == at or start == at + (line_at(text, at).find(':') else -1) + 1
   require are_frames(text, start, stop),
     numbers.holds(stack, 0, stack.size, numbers_in(text, start, stop + 1))
