@@ -348,3 +348,46 @@ test "each line that begins with # is a comment, is counted, or stops the run" (
     }
   })
 }
+
+test "an error quotes a word of 40 characters whole, and no more of a longer one" with scenarios {
+  forty = "1234567890".repeat(4)
+  with_tool(() => {
+    expect_error("group", "a: 1 {forty} 2\n", "line 1: '{forty}' {not_a_frame}")
+    expect_error(
+      "group",
+      "a: 1\nb: {"17;".repeat(30)}42\n",
+      "line 2: '17;17;17;17;17;17;17;17;17;17;17;17;17;1...' {not_a_frame}",
+    )
+  })
+}
+
+const not_a_rule = "isn't ignore, retain, same or cycles"
+const not_a_range = "{not_a_frame}, or a range of them"
+
+fn expect_rules_error(command: Str, text: [u8], error: Str) {
+  write_file("rules", text)
+  expect run_command("{command} rules", input: "a: 1\n")
+    == CommandResult { exit_code: 1, stderr: "squeeze: rules, {error}\n" }
+}
+
+test "so does an error in rules" with scenarios {
+  with_tool(() => {
+    expect_rules_error(
+      "group --rules",
+      "ignore 5\n{"é".repeat(41)} 7\n",
+      "line 2: '{"é".repeat(40)}...' {not_a_rule}",
+    )
+    expect_rules_error(
+      "preview --new",
+      "ignore 1-{"9".repeat(60)}\n",
+      "line 1: '1-{"9".repeat(38)}...' {not_a_range}",
+    )
+  })
+}
+
+test "examples and signatures are never shortened" with scenarios {
+  name = "n".repeat(300)
+  stack = List.filled_by(100, at => "{at}").join(" ")
+  expected = "1 report in 1 group\n\n#1  1 report (100.0%): {stack}\n    line 1: {name}: {stack}\n"
+  with_tool(() => expect_output("group", "{name}: {stack}\n", expected))
+}

@@ -125,6 +125,18 @@ def test_a_late_bad_line():
     assert "bad, line 2000001: 'x' isn't a function number" in done.stderr
 
 
+def test_a_huge_bad_word():
+    """A damaged export, or a deep stack with the wrong separator, is one word of megabytes."""
+    for word, quoted in [("\0" * 10_000_000, "\ufffd" * 40), ("7;" * 500_000, "7;" * 20)]:
+        write("damaged", [word])
+        for arguments in ["group damaged", "group", "group --rules damaged"]:
+            command = [PROGRAM, *arguments.split()]
+            done = subprocess.run(command, input=word.encode(), capture_output=True)
+            assert (done.returncode, done.stdout) == (1, b"")
+            assert len(done.stderr) < 300, f"{arguments} printed {len(done.stderr):,} bytes"
+            assert f", line 1: '{quoted}...' isn't" in done.stderr.decode()
+
+
 def test_a_very_deep_stack():
     """It's longer than a piece of the input, whether that's a pipe or a file."""
     stacks = f"1 {'2 3 4 ' * 3_000_000}5\n1 2 3 4 5"
@@ -137,4 +149,5 @@ test_planted_bugs()
 test_a_group_for_each_report()
 test_late_repeats()
 test_a_late_bad_line()
+test_a_huge_bad_word()
 test_a_very_deep_stack()
