@@ -130,7 +130,7 @@ fn add_file(file: ReportFile, job: Job) -> Totals {
           totals.lines_before.push(so_far + added.lines)
           totals.report_count += added.reports
         }
-        :bad_line(bad) => fail BadLine { ..bad, line: so_far + bad.line }
+        :bad_line(bad) => fail BadLine(so_far + bad.line, bad.problem)
       }
     },
   )

@@ -391,3 +391,36 @@ test "examples and signatures are never shortened" with scenarios {
   expected = "1 report in 1 group\n\n#1  1 report (100.0%): {stack}\n    line 1: {name}: {stack}\n"
   with_tool(() => expect_output("group", "{name}: {stack}\n", expected))
 }
+
+// Some bytes of a word, and the characters that they're printed as, whatever is next to them.
+const glyphs: List<(List<u8>, Text)> = [
+  (['x'], "x"),
+  (['7'], "7"),
+  ([0xc3, 0xa9], "é"),
+  ([0xe2, 0x82, 0xac], "€"),
+  ([0xf0, 0x9f, 0x92, 0xa5], "💥"),
+  ([0], "\u{fffd}"),
+  ([0x1b], "\u{fffd}"),
+  ([0xff], "\u{fffd}"),
+  ([0xe2, 0x80, 0xae], "\u{fffd}"),
+  ([0xf0, 0x9f, 0x92], "\u{fffd}"),
+]
+
+test "wherever a bad word is, its first 40 printed characters are quoted" (seed: u64)
+    with scenarios {
+  var rng = random.new(seed)
+  size = if rng.below(2) == 0 { 39 + rng.below(4) } else { 1 + rng.below(300) }
+  kinds = List.filled_by(1 + rng.below(3), _ => glyphs[rng.below(glyphs.size)])
+  var drawn = List.filled_by(size, _ => kinds[rng.below(kinds.size)])
+  if drawn.all(glyph => glyph.1 == "7") { drawn[0] = glyphs[0] }
+  word = drawn.flat_map(glyph => copy glyph.0)
+  shown = drawn.first_items(40).map(glyph => copy glyph.1).join("")
+  quote = if size > 40 { "'{shown}...'" } else { "'{shown}'" }
+  with_tool(() => {
+    write_file("stacks", concat(["1\na: 2 ", word, " 3\n"]))
+    expect run_command("group stacks")
+      == CommandResult { exit_code: 1, stderr: "squeeze: stacks, line 2: {quote} {not_a_frame}\n" }
+    expect_rules_error("group --rules", concat([word, " 1"]), "line 1: {quote} {not_a_rule}")
+    expect_rules_error("preview --new", concat(["same 1 ", word]), "line 1: {quote} {not_a_range}")
+  })
+}

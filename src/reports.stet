@@ -4,8 +4,18 @@ import printf
 // A call of a function, known by that function's number.
 pub type Frame = u32
 
+// A message has to leave the file's name and the line's number in sight, however long the line is.
+pub const max_problem_bytes = 256
+
 // `line` counts from 1.
-pub data BadLine { line: Int, problem: Text }
+pub type BadLine { pub line: Int, pub readonly problem: Text }
+  claim @problem.size <= max_problem_bytes
+
+pub fn BadLine.new(line: Int, take problem: Text) -> BadLine {
+  proved require problem.size <= max_problem_bytes
+
+  BadLine { line, problem }
+}
 
 pub data NotAFrame { word: Text }
 

@@ -67,6 +67,7 @@ pub spec fn Rules.name_of(self, frame: Frame) -> Frame {
 pub spec fn Rules.fate_of(self, frame: Frame) -> Fate { @spans[span_at(@starts, frame)].fate }
 
 type BadRule { problem: Text }
+  claim @problem.size <= reports.max_problem_bytes
 
 pub fn Rules.treat(self, frame: Frame) -> Treatment {
   claim result == Treatment { name: @name_of(frame), fate: @fate_of(frame) }
@@ -148,7 +149,7 @@ pub fn parse(text: [u8]) -> Rules {
   var source = Source {}
   content = text.strip_prefix(reports.byte_order_mark) else text
   for at, line in content.lines() {
-    source.add_line(line) catch bad { fail BadLine { line: at + 1, problem: bad.problem } }
+    source.add_line(line) catch bad { fail BadLine(at + 1, bad.problem) }
   }
 
   compile(source)

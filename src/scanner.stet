@@ -94,7 +94,7 @@ pub fn read_strip(text: [u8], edit cursor: Cursor, edit strip: Strip) {
         reports.LoneCr(cr) => cr.problem()
       }
 
-      fail BadLine { line: cursor.line, problem }
+      fail BadLine(cursor.line, problem)
     }
 
     spec earlier = strip
