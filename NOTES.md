@@ -32,6 +32,7 @@ SPEC.md is a brief, so these were decided here. The owner may want another answe
    parts of each add up to its group.
 7. `retain` beats `ignore` in any order, and `same` holds along a chain of rules.
 8. Memory grows with the groups and the examples that are asked for, and not with the reports.
+9. An error about a bad line names that line and stays short, however long the line is.
 
 ## Other rules
 - A report's name ends at the first colon of its line. Names needn't be unique, and a line that
@@ -44,7 +45,8 @@ SPEC.md is a brief, so these were decided here. The owner may want another answe
 - In a preview, a group that keeps exactly its reports is neither a merge nor a split, even if its
   signature changes. One group can take part in both a merge and a split.
 - Examples are printed without the blanks around them, with a space for each tab, and with U+FFFD
-  for each control character or invalid byte.
+  for each control character or invalid byte. A bad word is shown the same way, and its 40
+  characters are the code points that are printed, so `é` and U+FFFD count as one each.
 - Lines may end in LF or CR LF, and a CR in the middle of a line is an error, even in a comment or
   a name. A byte-order mark at the start of a file is dropped.
 - If some of standard input has been read already, as by the shell's `read`, only the rest counts,

@@ -44,6 +44,9 @@ It exits with 1 for a bad line of stacks or rules, which it names, with 2 for a 
 file that it can't read or that has changed, and with 3 if it couldn't write its output. If its
 reader goes away, as `head` does, it ends quietly with 141.
 
+An error quotes at most the first 40 characters of a bad word, with `...` after them if there are
+more. Examples and signatures are never shortened.
+
 ## Stacks
 Each line is a report: an optional name and a colon, and then function numbers from 0 to
 4,294,967,295, with spaces, tabs or commas between them. Blank lines and comments aren't reports.
@@ -113,9 +116,9 @@ under both sets of rules.
 **That no report is lost or counted twice,** a stage at a time:
 - *A file's pieces* (src/files.stet). If the file isn't rewritten, a piece's worker reads as many
   reports as begin in that piece, and those of all the pieces add up to the file's.
-- *Lines* (`read_strip`). Each line that isn't blank or a comment becomes one report, or stops the
-  reading. Its frames are either the numbers that are written after its name, or what the plain
-  parser returns for it.
+- *Lines* (`read_strip`). Each line that isn't blank or a comment, by the rule under Stacks, becomes
+  one report, or stops the reading. Its frames are either the numbers that are written after its
+  name, or what the plain parser returns for it.
 - *Queues* (`Worker.add_lines`). Each report is queued once for each set of rules, with its
   signature under them, for the shard that this signature picks. It stays queued until it's handed
   to a shard.
@@ -130,6 +133,10 @@ No proof joins those stages across the cores. That's left to the checks and test
 **That reports don't pile up.** Once a worker has read a text, each of its queues has at most 2 MB
 of them, as `Queue.byte_count` measures it. That a wait for a shard ends is only tested.
 
+**That errors stay short** (`BadLine`). What's said to be wrong with a line of stacks or rules has at
+most 256 bytes, however long the line is. What it quotes, and the file's name and the line's number
+that are printed before it, are only tested.
+
 ### Checked on every run
 If one of these fails, the run stops with exit code 101 and prints no groups.
 - The groups add up to the number of reports that were read. In a preview, so do the new groups.
@@ -140,8 +147,8 @@ If one of these fails, the run stops with exit code 101 and prints no groups.
   is 2.
 
 ### Only tested
-- Parsing the rules, the plain parser of stacks, that the vector code reads a line as that parser
-  would, and the numbers of lines.
+- Parsing the rules, how the plain parser of stacks reads a report's frames, that the vector code
+  reads a line as that parser would, and the numbers of lines.
 - That a recursion with no retained frame is in one group however deep it went, from two turns on.
 - That the reports kept as possible examples don't pile up.
 - Cutting a pipe into pieces, giving each piece to a core, and passing the shards between cores. The

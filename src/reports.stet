@@ -17,7 +17,7 @@ pub fn BadLine.new(line: Int, take problem: Text) -> BadLine {
   BadLine { line, problem }
 }
 
-pub data NotAFrame { word: Text }
+pub data NotAFrame { word: List<u8> }
 
 pub data LoneCr {}
 
@@ -32,8 +32,18 @@ pub fn printable(bytes: [u8]) -> Text {
   printf.replace_control_chars(bytes.replace("\t", " ").utf8_lossy())
 }
 
+const max_quoted_chars = 40
+
+// Shows a bad word in a message, or just its start if it's long.
+pub fn quoted(word: [u8]) -> Text {
+  // No character is printed for more than four bytes, so this is enough to tell if there are more.
+  text = printable(word.first_items(4 * (max_quoted_chars + 1)))
+  start = text.first_chars(max_quoted_chars)
+  if start.size < text.size { "'{start}...'" } else { "'{start}'" }
+}
+
 pub fn NotAFrame.problem(self) -> Text {
-  "'{@word}' isn't a function number from 0 to {u32.max_value()}"
+  "{quoted(@word)} isn't a function number from 0 to {u32.max_value()}"
 }
 
 pub fn LoneCr.problem(self) -> Text { "lines have to end in LF or CR LF, and not in a lone CR" }
@@ -44,8 +54,8 @@ pub fn check_one_line(line: [u8]) {
 }
 
 pub fn parse_frame(word: [u8]) -> Frame {
-  number = word.parse_digits(10) else fail NotAFrame { word: printable(word) }
-  u32.of(number) else fail NotAFrame { word: printable(word) }
+  number = word.parse_digits(10) else fail NotAFrame { word }
+  u32.of(number) else fail NotAFrame { word }
 }
 
 // Returns the parts of `text` between spaces, tabs and commas.

@@ -160,7 +160,7 @@ fn Source.add_line(edit self, line: [u8]) {
   words = reports.words(line.cut('#').0.trim())
   first = words.first() else return
   arguments = words[1..]
-  match reports.printable(first) {
+  match first {
     "ignore" => @ignored.append(parse_ranges(arguments))
     "retain" => @retained.append(parse_ranges(arguments))
     "same" => @same.push(parse_ranges(arguments))
@@ -169,7 +169,7 @@ fn Source.add_line(edit self, line: [u8]) {
       @cycle_limit = parse_cycle_limit(arguments)
         else fail BadRule { problem: "cycles takes one length from 0 to {longest_cycle}" }
     }
-    other => fail BadRule { problem: "'{other}' isn't ignore, retain, same or cycles" }
+    else => fail BadRule { problem: "{reports.quoted(first)} isn't ignore, retain, same or cycles" }
   }
 }
 
@@ -186,7 +186,7 @@ fn parse_ranges(words: [[u8]]) -> List<Range> {
 fn parse_range(word: [u8]) -> Range {
   (first, last) = word.cut('-')
   (low, high) = (reports.parse_frame(first), reports.parse_frame(last else first)) catch _ {
-    problem = reports.NotAFrame { word: reports.printable(word) }.problem()
+    problem = reports.NotAFrame { word }.problem()
     fail BadRule { problem: "{problem}, or a range of them" }
   }
 
