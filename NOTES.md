@@ -1,23 +1,7 @@
 # Notes
 
 ## Open questions about the spec
-SPEC.md is a brief, so these were decided here. The owner may want another answer.
-
-- **Does `retain` also stop recursion from being folded?** Yes. A retained frame is never removed,
-  so a retained function that calls itself makes a group for each depth. To keep a function and
-  still fold it, leave it out of the `ignore` ranges instead.
-- **What if only one of several equivalent functions is ignored or retained?** Then all of them
-  are, or they wouldn't be equivalent. `retain` beats `ignore`, whatever the order of the rules.
-- **How short is a short cycle?** Up to 8 frames, counted once the ignored frames are gone.
-- **Must one turn of a cycle be grouped with several?** It nearly always is, but not where folding
-  has joined that turn to the frames before it. `1`, followed by `2 1 2 3` once, becomes `1 2 3`,
-  and followed by it twice or more, `1 2 3 2 1 2 3`. Another way of folding would change other
-  groups too, so the rule in README.md stands.
-- **Should any change to a file during a run stop it?** Only one that's seen does (see the last of
-  the other rules). Going by the file's time would catch more, but would refuse one that's being
-  added to.
-- **How large is a function number?** 0 to 4,294,967,295. A larger one is an error, and is never
-  cut down to fit.
+None.
 
 ## Rules that must always hold
 1. Every line of stacks that isn't blank or a comment is counted in exactly one group, or stops the
@@ -39,6 +23,13 @@ SPEC.md is a brief, so these were decided here. The owner may want another answe
   occurs twice is two reports.
 - A name with no frames is a report. All such reports are in one group, shown as `(no frames)`.
 - Only whole repeats are folded, so `1 2 1 2 1` becomes `1 2 1`, which isn't grouped with `1 2`.
+- One turn of a cycle isn't grouped with several where folding has joined that turn to the frames
+  before it. `1`, followed by `2 1 2 3` once, becomes `1 2 3`, and followed by it twice or more,
+  `1 2 3 2 1 2 3`.
+- A cycle's length is counted once the ignored frames are gone.
+- `retain` stops folding, so a retained function that calls itself makes a group for each depth. To
+  keep a function and still fold it, leave it out of the `ignore` ranges instead.
+- A function number above 4,294,967,295 is an error, and is never cut down to fit.
 - Without `--rules`, nothing is ignored, and cycles are still folded.
 - A rule that names no function, a backward range and a second `cycles` rule are errors.
 - An option that's given twice is an error, so a second `--rules` never replaces the first.
@@ -51,7 +42,7 @@ SPEC.md is a brief, so these were decided here. The owner may want another answe
   a name. A byte-order mark at the start of a file is dropped.
 - If some of standard input has been read already, as by the shell's `read`, only the rest counts,
   and its first line is line 1.
-- A file of stacks is read more than once, so it mustn't be rewritten during a run. What's added to
-  its end after it's opened is left out. If a part that's needed has gone, or a report that's read
-  again no longer has the signature that it was counted with, the run stops with exit code 2. A
-  change to any other report isn't noticed.
+- A file of stacks is read more than once, so it mustn't be rewritten during a run. It may be added
+  to, and what's added after it's opened is left out. Only a change that's seen stops the run, with
+  exit code 2: a part that's needed has gone, or a report that's read again no longer has the
+  signature that it was counted with. A change to any other report isn't noticed.
