@@ -9,14 +9,17 @@ None.
 2. The groups are the ones that a plain, slow version finds, on any number of cores.
 3. The frames that stay are in their original order.
 4. A stack that the rules would empty keeps its original frames, so unrelated crashes aren't lumped
-   together.
-5. A frame that the rules retain is never removed, and folding recursion never makes a function
-   vanish from a stack.
+   together. It's never cut, and is never an overflow.
+5. A frame that the rules retain is never removed, even past a cut or around an overflow, and
+   folding recursion never makes a function vanish from a stack.
 6. A preview shows the merges and splits that running with the new rules would really make, and the
    parts of each add up to its group.
 7. `retain` beats `ignore` in any order, and `same` holds along a chain of rules.
 8. Memory grows with the groups and the examples that are asked for, and not with the reports.
 9. An error about a bad line names that line and stays short, however long the line is.
+10. Adding or lowering `depth`, with the other rules unchanged, never splits a group.
+11. Overflows of one cycle with the same retained frames around it share a group, wherever in the
+    cycle they begin or end. No other report joins them, even if its frames match.
 
 ## Other rules
 - A report's name ends at the first colon of its line. Names needn't be unique, and a line that
@@ -27,11 +30,19 @@ None.
   before it. `1`, followed by `2 1 2 3` once, becomes `1 2 3`, and followed by it twice or more,
   `1 2 3 2 1 2 3`.
 - A cycle's length is counted once the ignored frames are gone.
+- `depth` counts frames after folding, and `overflow` before it. Neither counts ignored ones.
+- A stack with exactly as many counted frames as `depth` is still cut after the last of them, so
+  under `depth 2` and `through 9`, `1 2 9` becomes `1 2`.
+- Of two runs that overlap, the one that begins first decides an overflow. A run whose cycle has a
+  retained frame is passed over, so a later one may decide.
+- A retained frame before an overflow's run isn't the same as one after it, so `950 7 (overflow)`
+  and `7 950 (overflow)` are two groups.
 - `retain` stops folding, so a retained function that calls itself makes a group for each depth. To
   keep a function and still fold it, leave it out of the `ignore` ranges instead.
 - A function number above 4,294,967,295 is an error, and is never cut down to fit.
 - Without `--rules`, nothing is ignored, and cycles are still folded.
-- A rule that names no function, a backward range and a second `cycles` rule are errors.
+- A rule that names no function, a backward range and a second `cycles`, `depth` or `overflow` rule
+  are errors, even if it gives the same number.
 - An option that's given twice is an error, so a second `--rules` never replaces the first.
 - In a preview, a group that keeps exactly its reports is neither a merge nor a split, even if its
   signature changes. One group can take part in both a merge and a split.
