@@ -63,12 +63,20 @@ report, and `#17 42` and `#note` are errors.
 | `retain 950` | Never remove these, whether they're ignored or part of a cycle. |
 | `same 42 43 70-79` | Treat all these as one function, shown by its lowest number. A rule about one is about all. |
 | `cycles 4` | Fold cycles of up to 4 frames. The default and the most is 8, and 0 folds none. |
+| `depth 4` | Cut each stack after its first 4 frames, to group by where it crashed. |
 
 Rules may come in any order, and here `#` begins a comment anywhere.
 
 To squeeze a stack, its frames are taken from left to right, leaving out the ignored ones. Whenever
 the last few repeat the ones just before them, the shortest such repeat is dropped. A stack whose
 frames are all ignored stays exactly as it was.
+
+### Grouping by where it crashed
+**A stack's first frame is where it crashed,** and its last is the outermost caller.
+
+`depth N` squeezes the whole stack, and then cuts it after its Nth frame. With fewer, it stays whole.
+Retained frames past the cut stay, in order, each as often as it occurs. A cut isn't marked, so under
+`depth 2`, `1 2 3` joins `1 2`.
 
 ## Speed
 Lines are read 64 bytes at a time, and frames are handled sixteen at a time: ignored ones go by mask

@@ -361,7 +361,7 @@ test "an error quotes a word of 40 characters whole, and no more of a longer one
   })
 }
 
-const not_a_rule = "isn't ignore, retain, same or cycles"
+const not_a_rule = "isn't ignore, retain, same, cycles or depth"
 const not_a_range = "{not_a_frame}, or a range of them"
 
 fn expect_rules_error(command: Str, text: [u8], error: Str) {
@@ -422,5 +422,64 @@ test "wherever a bad word is, its first 40 printed characters are quoted" (seed:
       == CommandResult { exit_code: 1, stderr: "squeeze: stacks, line 2: {quote} {not_a_frame}\n" }
     expect_rules_error("group --rules", concat([word, " 1"]), "line 1: {quote} {not_a_rule}")
     expect_rules_error("preview --new", concat(["same 1 ", word]), "line 1: {quote} {not_a_range}")
+  })
+}
+
+test "depth cuts a stack once it's squeezed, and keeps its retained frames" with scenarios {
+  stacks = """
+    a: 17 900 42 43 1
+    b: 17 17 42 17 42 43 8 9
+    c: 17 42 43
+    d: 17 42 43 5 950 6 950 1
+    e: 950 17 42 43
+    f: 900 901 902 903
+    g: 900 901 902 904
+    h: 17 42
+
+    """
+  expected = """
+    8 reports in 6 groups
+
+    #1  3 reports (37.5%): 17 42 43
+        line 1: a: 17 900 42 43 1
+        line 2: b: 17 17 42 17 42 43 8 9
+        line 3: c: 17 42 43
+
+    #2  1 report (12.5%): 17 42 43 950 950
+        line 4: d: 17 42 43 5 950 6 950 1
+
+    #3  1 report (12.5%): 950 17 42
+        line 5: e: 950 17 42 43
+
+    #4  1 report (12.5%): 900 901 902 903
+        line 6: f: 900 901 902 903
+
+    #5  1 report (12.5%): 900 901 902 904
+        line 7: g: 900 901 902 904
+
+    #6  1 report (12.5%): 17 42
+        line 8: h: 17 42
+
+    """
+  with_tool(() => {
+    write_file("rules", "depth 3\nignore 900-999\nretain 950\n")
+    expect_output("group --rules rules", stacks, expected)
+  })
+}
+
+test "a preview sees a change past the cut" with scenarios {
+  expected = """
+    2 reports in 1 group under the old rules, and in 2 under the new
+    0 merges, 1 split, 0 groups with the same reports as before
+
+    Split of old #1 (2 reports): 1 2
+      1 to new #1 (1 report): 1 2 9
+      1 to new #2 (1 report): 1 2
+
+    """
+  with_tool(() => {
+    write_file("old", "depth 2")
+    write_file("new", "depth 2\nretain 9")
+    expect_output("preview --rules old --new new --examples 0", "1 2 3 9\n1 2 3\n", expected)
   })
 }

@@ -8,7 +8,7 @@ import ./rules { Common, Rules }
 pub spec fn signature(stack: [Frame], rules: Rules) -> [Frame] {
   opaque
   names = names_in(stack, rules)
-  if names.is_empty() { stack } else { folded(names, rules) }
+  if names.is_empty() { stack } else { cut(folded(names, rules), rules) }
 }
 
 // The names of the frames that aren't ignored.
@@ -52,6 +52,22 @@ pub spec fn is_folded(names: [Frame], rules: Rules) -> Bool {
   every end in 0..names.size + 1 { repeat_length(names[..end], rules) == 0 }
 }
 
+// A name stays if it's retained, or if the cut doesn't come before it.
+pub spec fn cut(names: [Frame], rules: Rules) -> [Frame] {
+  opaque
+
+  claim min(names.size, 1) <= result.size <= names.size
+
+  last = names.last() else return []
+  front = names[..names.size - 1]
+  stays = rules.fate_of(last) is :retained or not reaches_depth(front, rules)
+  cut(front, rules) + if stays { [last] } else { [] }
+}
+
+pub spec fn reaches_depth(names: [Frame], rules: Rules) -> Bool {
+  rules.depth is some(depth) and names.size >= depth
+}
+
 // Every retained frame is in the signature, as many times as in the stack and in the same order.
 pub proof fn retained_frames_stay(stack: [Frame], rules: Rules) {
   claim retained_in(signature(stack, rules), rules)
@@ -61,7 +77,7 @@ pub proof fn retained_frames_stay(stack: [Frame], rules: Rules) {
   folding_keeps_retained(names_in(stack, rules), rules)
 }
 
-spec fn retained_in(frames: [Frame], rules: Rules) -> [Frame] {
+pub spec fn retained_in(frames: [Frame], rules: Rules) -> [Frame] {
   frames.filter(frame => rules.fate_of(frame) is :retained)
 }
 

@@ -14,7 +14,8 @@ pub type Runs = List<Run> where 1 <= it.size <= 2
 pub data Rule { kind: Kind, runs: Runs }
 pub type RuleList = List<Rule> where it.size <= 6
 pub type Cycles = Int where 0 <= it <= 8
-pub data RuleSet { rules: RuleList, cycles: Cycles? }
+pub type Depth = Int where 1 <= it <= 12
+pub data RuleSet { rules: RuleList, cycles: Cycles?, depth: Depth? }
 
 // Function n is written as `base + n * step`.
 pub fn RuleSet.file_text(self, base: Int = 0, step: Int = 1) -> Text {
@@ -29,6 +30,7 @@ pub fn RuleSet.file_text(self, base: Int = 0, step: Int = 1) -> Text {
     text.add("\n")
   }
 
+  if @depth is some(depth) { text.add("depth {depth}\n") }
   text
 }
 
@@ -90,7 +92,13 @@ pub fn RuleSet.signature(self, stack: [Int]) -> List<Int> {
   var frames = stack.filter(function => not @ignores(function)).map(function => @name(function))
   if frames.is_empty() { return copy stack }
   while @first_repeat(frames) is some((start, end)) { frames.remove_range(start, end) }
-  frames
+  @cut(frames)
+}
+
+fn RuleSet.cut(self, frames: [Int]) -> List<Int> {
+  depth = @depth else return copy frames
+  if frames.size < depth { return copy frames }
+  frames[..depth] + frames[depth..].filter(frame => @retains(frame))
 }
 
 // Finds the repeat that ends first, and of those the shortest.

@@ -13,11 +13,24 @@ pub fn squeeze(stack: [Frame], rules: Rules) -> List<Frame> {
   frames = stack.map(frame => rules.treat(frame))
   proof same_names(stack, frames, rules)
   proof unfold meaning.signature(stack, rules)
-  signature(stack, frames, rules)
+  whole = uncut(stack, frames, rules)
+  if frames.all(frame => frame.fate is :ignored) { whole } else { cut(whole, rules) }
+}
+
+fn cut(names: [Frame], rules: Rules) -> List<Frame> {
+  claim result == meaning.cut(names, rules)
+
+  var kept = List<Frame>()
+  for at, name in names {
+    is_past_cut = rules.depth is some(depth) and at >= depth
+    if not is_past_cut or rules.treat(name).fate is :retained { kept.push(name) }
+  }
+
+  kept
 }
 
 // `frames` says how the rules treat each frame of `stack`.
-fn signature(stack: [Frame], frames: [Treatment], rules: Rules) -> List<Frame> {
+fn uncut(stack: [Frame], frames: [Treatment], rules: Rules) -> List<Frame> {
   require frames.size == stack.size
 
   // A stack that the rules would empty keeps its original frames.

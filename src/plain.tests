@@ -23,6 +23,11 @@ test squeezed {
   "retain 2", "1 1 2 1 2 2"                   => "1 2 1 2 2"
   "ignore 1-9\nsame 3 4", "4 4 3 9"           => "4 4 3 9"
   "ignore 1-9", "lost:"                       => ""
+  "depth 2", "1 2 3"                          => "1 2"
+  "depth 2", "1"                              => "1"
+  "depth 3", "1 2 1 2 3 4"                    => "1 2 3"
+  "depth 1\nretain 9", "1 9 2 9 9"            => "1 9 9 9"
+  "depth 1\nignore 1-9", "4 4 3"              => "4 4 3"
 }
 
 type Depth = Int where 1 <= it <= 20

@@ -134,6 +134,12 @@ pub inline fn Buffer.make_room(edit self, more: Size) {
   if @slots.size < @end + more + margin { @slots.grow_to(@end + more + margin, 0) }
 }
 
+pub inline fn Buffer.push(edit self, frame: Frame) {
+  @make_room(1)
+  @slots[@end] = frame
+  @end += 1
+}
+
 pub fn Buffer.extend(edit self, frames: [Frame]) {
   claim @end == old @end + frames.size and @end <= @slots.size and @slots.size >= old @slots.size
   claim @slots[old @end..@end] == frames

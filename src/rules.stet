@@ -8,6 +8,9 @@ pub const longest_cycle = 8
 
 pub type CycleLimit = Int where 0 <= it <= longest_cycle
 
+// How many frames a signature is cut after.
+pub type Depth = Int where 1 <= it <= u32.max_value()
+
 // Where rules disagree about a function, the later case here wins.
 pub type Fate = ordinary | ignored | retained
 
@@ -23,6 +26,7 @@ type Source {
   retained: List<Range> = [],
   same: List<List<Range>> = [],
   cycle_limit: CycleLimit? = none,
+  depth: Depth? = none,
 }
 
 // A run of function numbers that are all treated alike.
@@ -33,6 +37,7 @@ pub type Rules {
   pub readonly starts: List<Frame>,
   pub readonly spans: List<Span>,
   pub readonly cycle_limit: CycleLimit,
+  pub readonly depth: Depth?,
 }
   claim are_cuts(@starts) and @spans.size == @starts.size
 
@@ -82,18 +87,29 @@ fn Rules.span_of(self, frame: Frame) -> Span {
   @spans[@starts.partition_point(start => start <= frame) - 1]
 }
 
+// Whether they have the same rules that name no function.
+pub fn Rules.has_limits_of(self, other: Rules) -> Bool {
+  @cycle_limit == other.cycle_limit and @depth == other.depth
+}
+
+// Whether a function that's neither ignored nor retained can vanish from a stack.
+pub fn Rules.can_drop_functions(self) -> Bool { @depth is not none }
+
 // What two sets of rules have in common. Every function that they treat differently is renamed to
-// `marker`, and neither ignoring nor folding makes that vanish. So a signature under these rules
-// that doesn't have it is the signature under both.
+// `marker`, which never vanishes from a stack. So a signature under these rules that doesn't have
+// it is the signature under both.
 pub data Common { rules: Rules, marker: Frame? }
 
 pub spec fn Common.is_shared_by(self, a: Rules, b: Rules) -> Bool {
-  @rules.cycle_limit == a.cycle_limit
-    and @rules.cycle_limit == b.cycle_limit
-    and every frame: Frame {
-      (@rules.agrees_with(a, frame) and @rules.agrees_with(b, frame))
-        or (@rules.fate_of(frame) is :ordinary and @marker == @rules.name_of(frame))
-    }
+  @rules.has_limits_of(a) and @rules.has_limits_of(b) and every frame: Frame {
+    (@rules.agrees_with(a, frame) and @rules.agrees_with(b, frame))
+      or (@rules.fate_of(frame) == marker_fate(@rules) and @marker == @rules.name_of(frame))
+  }
+}
+
+// The marker is only retained where it has to be, since a recursion that can't be folded is slow.
+fn marker_fate(rules: Rules) -> Fate {
+  if rules.can_drop_functions() { :retained } else { :ordinary }
 }
 
 pub spec fn Rules.agrees_with(self, other: Rules, frame: Frame) -> Bool {
@@ -101,11 +117,11 @@ pub spec fn Rules.agrees_with(self, other: Rules, frame: Frame) -> Bool {
     and (@fate_of(frame) is :ignored or @name_of(frame) == other.name_of(frame))
 }
 
-// Returns none if they differ in how they fold cycles, which can change any signature.
+// Returns none if they differ in a limit, which can change any signature.
 pub fn common(a: Rules, b: Rules) -> Common? {
-  claim if result is some(both) { both.is_shared_by(a, b) } else { a.cycle_limit != b.cycle_limit }
+  claim if result is some(both) { both.is_shared_by(a, b) } else { not a.has_limits_of(b) }
 
-  if a.cycle_limit != b.cycle_limit { return none }
+  if not a.has_limits_of(b) { return none }
 
   var starts = a.starts + b.starts
   starts.sort()
@@ -114,9 +130,10 @@ pub fn common(a: Rules, b: Rules) -> Common? {
   prove (every start in a.starts { starts.has(start) })
     and every start in b.starts { starts.has(start) }
   marker: Frame? = starts.first_where(start => not is_alike(a.span_of(start), b.span_of(start)))
+  marked = Span { alias: marker, fate: marker_fate(a) }
   spans = starts.map(start => {
     in_a = a.span_of(start)
-    if is_alike(in_a, b.span_of(start)) { in_a } else { Span { alias: marker, fate: :ordinary } }
+    if is_alike(in_a, b.span_of(start)) { in_a } else { marked }
   })
 
   // The new cuts include those of both, so a whole span is treated as its start is.
@@ -124,7 +141,7 @@ pub fn common(a: Rules, b: Rules) -> Common? {
     spans[span_at(starts, function)] == common_span(
       a.spans[span_at(a.starts, function)],
       b.spans[span_at(b.starts, function)],
-      marker,
+      marked,
     )
   } by {
     // The same reason holds for each set of rules.
@@ -132,10 +149,25 @@ pub fn common(a: Rules, b: Rules) -> Common? {
     finer_cuts(b.starts, starts, function)
   }
 
-  Common { rules: Rules { starts, spans, cycle_limit: a.cycle_limit }, marker }
+  Common { rules: Rules { ..a, starts, spans }, marker }
 }
 
 fn is_alike(a: Span, b: Span) -> Bool { a == b or (a.fate is :ignored and b.fate is :ignored) }
+
+// Rules that ignore the functions of the chosen spans, and treat every other as ordinary.
+pub fn Rules.ignoring_only(self, is_chosen: [Bool]) -> Rules {
+  require is_chosen.size == @spans.size
+  claim every frame: Frame {
+    (result.fate_of(frame) is :ignored) == is_chosen[span_at(@starts, frame)]
+  }
+
+  spans = is_chosen.map(is_ignored => Span {
+    alias: none,
+    fate: if is_ignored { :ignored } else { :ordinary },
+  })
+
+  Rules { ..self, spans }
+}
 
 // Returns the first number after the span, which for the last one is 2^32.
 pub fn Rules.end_of_span(self, at: Size) -> Int {
@@ -155,6 +187,8 @@ pub fn parse(text: [u8]) -> Rules {
   compile(source)
 }
 
+const rule_words = "ignore, retain, same, cycles or depth"
+
 fn Source.add_line(edit self, line: [u8]) {
   reports.check_one_line(line) catch e { fail BadRule { problem: e.problem() } }
   words = reports.words(line.cut('#').0.trim())
@@ -166,16 +200,24 @@ fn Source.add_line(edit self, line: [u8]) {
     "same" => @same.push(parse_ranges(arguments))
     "cycles" => {
       if @cycle_limit is not none { fail BadRule { problem: "cycles is set twice" } }
-      @cycle_limit = parse_cycle_limit(arguments)
+      @cycle_limit = parse_limit(arguments, 0, longest_cycle)
         else fail BadRule { problem: "cycles takes one length from 0 to {longest_cycle}" }
     }
-    else => fail BadRule { problem: "{reports.quoted(first)} isn't ignore, retain, same or cycles" }
+    "depth" => {
+      if @depth is not none { fail BadRule { problem: "depth is set twice" } }
+      @depth = parse_limit(arguments, 1, u32.max_value())
+        else fail BadRule { problem: "depth takes one number from 1 to {u32.max_value()}" }
+    }
+    else => fail BadRule { problem: "{reports.quoted(first)} isn't {rule_words}" }
   }
 }
 
-fn parse_cycle_limit(words: [[u8]]) -> CycleLimit? {
+fn parse_limit(words: [[u8]], low: Int, high: Int) -> Int? {
+  claim if result is some(limit) { low <= limit <= high }
+
   [word] = words else return none
-  CycleLimit.of(try word.parse_digits(10))
+  limit = try word.parse_digits(10)
+  if low <= limit <= high { limit } else { none }
 }
 
 fn parse_ranges(words: [[u8]]) -> List<Range> {
@@ -255,7 +297,7 @@ fn compile(source: Source) -> Rules {
       == (applies(source.ignored, result, function) and result.fate_of(function) is not :retained)
   }
 
-  claim result.cycle_limit == (source.cycle_limit else 8)
+  claim result.cycle_limit == (source.cycle_limit else 8) and result.depth == source.depth
 
   same = source.same.flatten()
   proof flattened(source.same)
@@ -272,7 +314,13 @@ fn compile(source: Source) -> Rules {
     fate: fates[classes[at]],
   })
 
-  rules = Rules { starts, spans, cycle_limit: source.cycle_limit else longest_cycle }
+  rules = Rules {
+    starts,
+    spans,
+    cycle_limit: source.cycle_limit else longest_cycle,
+    depth: source.depth,
+  }
+
   prove is_named_by(rules, classes, source.same)
   proof names_follow_rules(rules, classes, source.same)
 

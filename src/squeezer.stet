@@ -2,6 +2,7 @@
 // plain.stet.
 part proofs/squeezer
 
+import ./cuts { Cutter, Marks }
 import ./cycles { Folder }
 import ./lookup { Lookup }
 import ./meaning
@@ -10,7 +11,7 @@ import ./rows { Buffer, Mask, count_before, load, margin, mask_of, width }
 import ./rules { Rules }
 import ./strips { Strip }
 
-pub type Squeezer { lookup: Lookup, folder: Folder }
+pub type Squeezer { lookup: Lookup, folder: Folder, cutter: Cutter? }
   claim @lookup.follows(@folder.rules)
 
 pub spec fn Squeezer.rules(self) -> Rules { @folder.rules }
@@ -18,10 +19,15 @@ pub spec fn Squeezer.rules(self) -> Rules { @folder.rules }
 pub fn Squeezer.new(rules: Rules) -> Squeezer {
   claim result.rules() == rules
 
-  Squeezer { lookup: Lookup(rules), folder: Folder(rules) }
+  Squeezer { lookup: Lookup(rules), folder: Folder(rules), cutter: Cutter.of(rules) }
 }
 
-pub data Span { start: Size, end: Size }
+// What a signature is made of. Only a folded one may be cut.
+pub type Form =
+  | folded
+  | original  // The rules would have emptied the stack.
+
+pub data Span { start: Size, end: Size, form: Form = :folded }
 
 // Which frames of a row were kept, and where the first of those went.
 type KeptRow { mask: Mask, start: Size }
@@ -34,6 +40,7 @@ pub type Signatures {
   kept_rows: List<KeptRow> = [],
   suspects: List<u8> = [],  // A bit for each slot of `frames`, set if a repeat may end there.
   unfinished: List<Size> = [],
+  marks: Marks = Marks(),
 }
 
 pub fn Signatures.new() -> Signatures { Signatures {} }
@@ -52,7 +59,7 @@ pub inline fn Signatures.get(self, index: Size) -> [Frame] {
 pub inline fn Signatures.has(self, index: Size, name: Frame) -> Bool {
   claim if @is_valid() { result == @signature_at(index).has(name) }
 
-  Span { start, end } = @spans[index]
+  Span { start, end, .. } = @spans[index]
   var at = start
   loop {
     invariant at >= start and every i in start..at { @frames.slots.get(i) != name }
@@ -127,6 +134,18 @@ pub fn Squeezer.squeeze(self, strip: Strip, edit out: Signatures) {
 
     @finish(strip, out.unfinished[at], edit out)
   }
+
+  if @cutter is some(cutter) { out.cut(cutter) }
+}
+
+simd fn Signatures.cut(edit self, cutter: Cutter) {
+  cutter.mark(@frames, edit @marks)
+  for index in 0..@spans.size {
+    span = @spans[index]
+    if span.form is not :folded { continue }
+    (start, end) = cutter.cut(edit @frames, @marks, span.start, span.end)
+    @spans[index] = Span { start, end }
+  }
 }
 
 // Replaces a stack's names with its signature.
@@ -143,13 +162,15 @@ inline fn Squeezer.finish(self, strip: Strip, index: Size, edit out: Signatures)
 
   span = out.spans[index]
   start = out.frames.end
-  if span.start == span.end {
+  form: Form = if span.start == span.end {
     out.frames.extend(strip.stack(index))
+    :original
   } else {
     @folder.append_folded(edit out.frames, span.start, span.end)
+    :folded
   }
 
-  out.spans[index] = Span { start, end: out.frames.end }
+  out.spans[index] = Span { start, end: out.frames.end, form }
 }
 
 // Sets each signature to the names of the stack's frames that aren't ignored.

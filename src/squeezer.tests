@@ -93,3 +93,28 @@ test "how deep a recursion went, from two turns on, doesn't change its group" (s
     expect signatures.get(0) == signatures.get(1)
   }
 }
+
+test "a stack is cut at any depth, wherever its retained frames are" {
+  stacks = List.filled_by(70, size => List.filled_by(size, at => u32(1000 * (size - at))))
+  retained = each("1000", "20000 50000", "0-4294967295", "30000-3000000000")
+  expect_agreement("depth {each(1, 16, 49, 4_294_967_295)}\nretain {retained}", stacks)
+}
+
+test "adding or lowering depth never splits a group" (rule_set: model.RuleSet, seed: u64) {
+  var rng = random.new(seed), strip = Strip {}, before = Signatures(), after = Signatures()
+  lower = model.RuleSet { ..rule_set, depth: 1 + rng.below(rule_set.depth else 12) }
+  for _ in 0..10 {
+    stack = model.recursive_stack(edit rng, 0)
+    for _ in 0..6 {
+      strip.add(stack[..rng.below(stack.size + 1)], strips.Cursor {})
+    }
+  }
+
+  Squeezer(parse(rule_set.file_text())).squeeze(strip, edit before)
+  Squeezer(parse(lower.file_text())).squeeze(strip, edit after)
+  for a in 0..strip.reports.size {
+    for b in 0..a {
+      expect before.get(a) != before.get(b) or after.get(a) == after.get(b)
+    }
+  }
+}

@@ -249,7 +249,7 @@ inline fn Batch.entry(self, squeezed: Squeezed, index: Size, cursor: Cursor, kin
   claim result.item(squeezed.signatures.frames.slots)
     == Item { ..squeezed.item(index, place_of(cursor, @offset)), target: Target { kind } }
 
-  Span { start, end } = squeezed.signatures.spans[index]
+  Span { start, end, .. } = squeezed.signatures.spans[index]
   Entry {
     hash: squeezed.hashes[index],
     size: u32(end - start),
