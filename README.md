@@ -63,7 +63,8 @@ report, and `#17 42` and `#note` are errors.
 | `retain 950` | Never remove these, whether they're ignored or part of a cycle. |
 | `same 42 43 70-79` | Treat all these as one function, shown by its lowest number. A rule about one is about all. |
 | `cycles 4` | Fold cycles of up to 4 frames. The default and the most is 8, and 0 folds none. |
-| `depth 4` | Cut each stack after its first 4 frames, to group by where it crashed. |
+| `depth 4` | Cut each stack after its first 4 counted frames, to group by where it crashed. |
+| `through 10-19 25` | Keep these frames, but don't count them for `depth`. |
 
 Rules may come in any order, and here `#` begins a comment anywhere.
 
@@ -74,9 +75,13 @@ frames are all ignored stays exactly as it was.
 ### Grouping by where it crashed
 **A stack's first frame is where it crashed,** and its last is the outermost caller.
 
-`depth N` squeezes the whole stack, and then cuts it after its Nth frame. With fewer, it stays whole.
-Retained frames past the cut stay, in order, each as often as it occurs. A cut isn't marked, so under
-`depth 2`, `1 2 3` joins `1 2`.
+`depth N` squeezes the whole stack, and then cuts it after its Nth counted frame. With fewer, it
+stays whole. Retained frames past the cut stay, in order, each as often as it occurs. A cut isn't
+marked, so under `depth 2`, `1 2 3` joins `1 2`.
+
+`through` is for the abort or allocator that unrelated bugs end in. Its functions stay and fold as
+usual, but aren't counted. Every other frame is, retained or not. Past the cut, they go unless
+they're retained. `through` doesn't save a frame from `ignore`, and does nothing without `depth`.
 
 ## Speed
 Lines are read 64 bytes at a time, and frames are handled sixteen at a time: ignored ones go by mask

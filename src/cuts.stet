@@ -5,23 +5,30 @@ import ./reports { Frame }
 import ./rows { Buffer, margin, width }
 import ./rules { Depth, Rules }
 
-// `retained` ignores just the retained functions, so it finds them as fast as wrappers are found.
-pub type Cutter { depth: Depth, retained: Lookup }
+// Each lookup ignores just the functions that it's named for, so it finds them as fast as wrappers
+// are found.
+pub type Cutter { depth: Depth, through: Lookup, retained: Lookup }
 
 pub fn Cutter.of(rules: Rules) -> Cutter? {
   Cutter {
     depth: try rules.depth,
+    through: Lookup(rules.ignoring_only(rules.spans.map(span => span.is_through))),
     retained: Lookup(rules.ignoring_only(rules.spans.map(span => span.fate is :retained))),
   }
 }
 
 // What a cut needs to know about each slot of a buffer. `names` is only here to be reused.
-pub type Marks { is_retained: List<Bool> = [], names: List<Frame> = [] }
+pub type Marks {
+  is_through: List<Bool> = [],
+  is_retained: List<Bool> = [],
+  names: List<Frame> = [],
+}
 
 pub fn Marks.new() -> Marks { Marks {} }
 
 pub fn Cutter.mark(self, frames: Buffer, edit marks: Marks) {
   whole_rows = frames.slots[..frames.end.round_up(width)]
+  mark_ignored(@through, whole_rows, edit marks.names, edit marks.is_through)
   mark_ignored(@retained, whole_rows, edit marks.names, edit marks.is_retained)
 }
 
@@ -48,7 +55,12 @@ pub inline fn Cutter.cut(
   from: Size,
   to: Size,
 ) -> (Size, Size) {
-  cut = min(from + @depth, to)
+  var cut = from, counted = 0
+  while cut < to and counted < @depth {
+    counted += Int(not marks.is_through[cut])
+    cut += 1
+  }
+
   if not marks.is_retained[cut..to].has(true) { return (from, cut) }
 
   start = frames.end

@@ -65,7 +65,11 @@ pub spec fn cut(names: [Frame], rules: Rules) -> [Frame] {
 }
 
 pub spec fn reaches_depth(names: [Frame], rules: Rules) -> Bool {
-  rules.depth is some(depth) and names.size >= depth
+  rules.depth is some(depth) and counted_in(names, rules) >= depth
+}
+
+pub spec fn counted_in(names: [Frame], rules: Rules) -> Int {
+  names.count(name => not rules.is_through(name))
 }
 
 // Every retained frame is in the signature, as many times as in the stack and in the same order.

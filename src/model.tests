@@ -5,7 +5,7 @@ import random
 pub const function_count = 12
 
 pub type Function = Int where 0 <= it < function_count
-pub type Kind = ignore | retain | same
+pub type Kind = ignore | retain | same | through
 
 // A function and up to two that follow it.
 pub data Run { first: Function, extra: Extra }
@@ -60,6 +60,8 @@ pub fn RuleSet.name(self, function: Int) -> Int { @equivalents(function).sorted(
 
 pub fn RuleSet.retains(self, function: Int) -> Bool { @says(:retain, function) }
 
+pub fn RuleSet.is_through(self, function: Int) -> Bool { @says(:through, function) }
+
 pub fn RuleSet.ignores(self, function: Int) -> Bool {
   @says(:ignore, function) and not @retains(function)
 }
@@ -97,8 +99,9 @@ pub fn RuleSet.signature(self, stack: [Int]) -> List<Int> {
 
 fn RuleSet.cut(self, frames: [Int]) -> List<Int> {
   depth = @depth else return copy frames
-  if frames.size < depth { return copy frames }
-  frames[..depth] + frames[depth..].filter(frame => @retains(frame))
+  counted = List.filled_by(frames.size, at => at).filter(at => not @is_through(frames[at]))
+  last = counted.get(depth - 1) else return copy frames
+  frames[..last + 1] + frames[last + 1..].filter(frame => @retains(frame))
 }
 
 // Finds the repeat that ends first, and of those the shortest.

@@ -20,10 +20,12 @@ pub fn squeeze(stack: [Frame], rules: Rules) -> List<Frame> {
 fn cut(names: [Frame], rules: Rules) -> List<Frame> {
   claim result == meaning.cut(names, rules)
 
-  var kept = List<Frame>()
-  for at, name in names {
-    is_past_cut = rules.depth is some(depth) and at >= depth
-    if not is_past_cut or rules.treat(name).fate is :retained { kept.push(name) }
+  var kept = List<Frame>(), counted = 0
+  for name in names {
+    treatment = rules.treat(name)
+    is_past_cut = rules.depth is some(depth) and counted >= depth
+    if not is_past_cut or treatment.fate is :retained { kept.push(name) }
+    if not treatment.is_through { counted += 1 }
   }
 
   kept

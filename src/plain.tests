@@ -28,6 +28,10 @@ test squeezed {
   "depth 3", "1 2 1 2 3 4"                    => "1 2 3"
   "depth 1\nretain 9", "1 9 2 9 9"            => "1 9 9 9"
   "depth 1\nignore 1-9", "4 4 3"              => "4 4 3"
+  "depth 2\nthrough 9", "9 9 1 9 2 9"         => "9 1 9 2"
+  "depth 1\nthrough 8 9\nignore 8", "8 9 1 2" => "9 1"
+  "depth 1\nthrough 9\nretain 9", "9 1 2 9"   => "9 1 9"
+  "through 9", "9 1 2 9"                      => "9 1 2 9"
 }
 
 type Depth = Int where 1 <= it <= 20

@@ -8,14 +8,15 @@ pub const longest_cycle = 8
 
 pub type CycleLimit = Int where 0 <= it <= longest_cycle
 
-// How many frames a signature is cut after.
+// How many counted frames a signature is cut after.
 pub type Depth = Int where 1 <= it <= u32.max_value()
 
 // Where rules disagree about a function, the later case here wins.
 pub type Fate = ordinary | ignored | retained
 
-// `name` is the lowest number among the function and its equivalents.
-pub data Treatment { name: Frame, fate: Fate }
+// `name` is the lowest number among the function and its equivalents. A frame `is_through` if it
+// isn't counted for the depth.
+pub data Treatment { name: Frame, fate: Fate, is_through: Bool = false }
 
 // Both ends are included.
 data Range { low: Frame, high: Frame } where low <= high
@@ -24,13 +25,14 @@ data Range { low: Frame, high: Frame } where low <= high
 type Source {
   ignored: List<Range> = [],
   retained: List<Range> = [],
+  through: List<Range> = [],
   same: List<List<Range>> = [],
   cycle_limit: CycleLimit? = none,
   depth: Depth? = none,
 }
 
 // A run of function numbers that are all treated alike.
-pub data Span { alias: Frame?, fate: Fate }
+pub data Span { alias: Frame?, fate: Fate, is_through: Bool = false }
 
 // Span i has the functions from `starts[i]` up to the next start. The first starts at 0.
 pub type Rules {
@@ -71,14 +73,19 @@ pub spec fn Rules.name_of(self, frame: Frame) -> Frame {
 
 pub spec fn Rules.fate_of(self, frame: Frame) -> Fate { @spans[span_at(@starts, frame)].fate }
 
+pub spec fn Rules.is_through(self, frame: Frame) -> Bool {
+  @spans[span_at(@starts, frame)].is_through
+}
+
 type BadRule { problem: Text }
   claim @problem.size <= reports.max_problem_bytes
 
 pub fn Rules.treat(self, frame: Frame) -> Treatment {
-  claim result == Treatment { name: @name_of(frame), fate: @fate_of(frame) }
+  claim result
+    == Treatment { name: @name_of(frame), fate: @fate_of(frame), is_through: @is_through(frame) }
 
   span = @span_of(frame)
-  Treatment { name: span.alias else frame, fate: span.fate }
+  Treatment { name: span.alias else frame, fate: span.fate, is_through: span.is_through }
 }
 
 fn Rules.span_of(self, frame: Frame) -> Span {
@@ -114,7 +121,9 @@ fn marker_fate(rules: Rules) -> Fate {
 
 pub spec fn Rules.agrees_with(self, other: Rules, frame: Frame) -> Bool {
   @fate_of(frame) == other.fate_of(frame)
-    and (@fate_of(frame) is :ignored or @name_of(frame) == other.name_of(frame))
+    and (@fate_of(frame) is :ignored
+      or (@name_of(frame) == other.name_of(frame)
+        and @is_through(frame) == other.is_through(frame)))
 }
 
 // Returns none if they differ in a limit, which can change any signature.
@@ -187,7 +196,7 @@ pub fn parse(text: [u8]) -> Rules {
   compile(source)
 }
 
-const rule_words = "ignore, retain, same, cycles or depth"
+const rule_words = "ignore, retain, same, cycles, depth or through"
 
 fn Source.add_line(edit self, line: [u8]) {
   reports.check_one_line(line) catch e { fail BadRule { problem: e.problem() } }
@@ -197,6 +206,7 @@ fn Source.add_line(edit self, line: [u8]) {
   match first {
     "ignore" => @ignored.append(parse_ranges(arguments))
     "retain" => @retained.append(parse_ranges(arguments))
+    "through" => @through.append(parse_ranges(arguments))
     "same" => @same.push(parse_ranges(arguments))
     "cycles" => {
       if @cycle_limit is not none { fail BadRule { problem: "cycles is set twice" } }
@@ -297,21 +307,29 @@ fn compile(source: Source) -> Rules {
       == (applies(source.ignored, result, function) and result.fate_of(function) is not :retained)
   }
 
+  claim every function: Frame {
+    result.is_through(function) == applies(source.through, result, function)
+  }
+
   claim result.cycle_limit == (source.cycle_limit else 8) and result.depth == source.depth
 
   same = source.same.flatten()
   proof flattened(source.same)
-  starts = span_starts(source.ignored + source.retained + same)
+  starts = span_starts(source.ignored + source.retained + source.through + same)
   has_alias = covered(starts, same)
   classes = equivalence_classes(starts, source.same)
   is_ignored = covered(starts, source.ignored)
   is_retained = covered(starts, source.retained)
   fates = class_fates(classes, is_ignored, is_retained)
+  is_through = covered(starts, source.through)
+  is_class_through = class_marks(classes, is_through)
+  proof marked_by_class(starts, classes, source.through, is_through)
   proof marked_by_class(starts, classes, source.ignored, is_ignored)
   proof marked_by_class(starts, classes, source.retained, is_retained)
   spans = List.filled_by(starts.size, at => Span {
     alias: if has_alias[at] { starts[classes[at]] } else { none },
     fate: fates[classes[at]],
+    is_through: is_class_through[classes[at]],
   })
 
   rules = Rules {
@@ -325,7 +343,7 @@ fn compile(source: Source) -> Rules {
   proof names_follow_rules(rules, classes, source.same)
 
   // A rule applies to a function just if it covers some span of that function's class.
-  prove every ranges in [source.ignored, source.retained] {
+  prove every ranges in [source.ignored, source.retained, source.through] {
     every function: Frame {
       class = classes[span_at(rules.starts, function)]
       applies(ranges, rules, function) == is_class_covered(rules.starts, classes, ranges, class)
@@ -350,6 +368,20 @@ fn class_fates(classes: [Size], is_ignored: [Bool], is_retained: [Bool]) -> List
   }
 
   fates
+}
+
+// Likewise says of each class whether any of its spans is marked.
+fn class_marks(classes: [Size], marks: [Bool]) -> List<Bool> {
+  require marks.size == classes.size
+  claim result.size == classes.size
+  claim every class, mark in result { mark == is_marked(classes, marks, classes.size, class) }
+
+  var has_mark = List.filled(classes.size, false)
+  for at, class in classes {
+    if marks[at] { has_mark[class] = true }
+  }
+
+  has_mark
 }
 
 // Cuts the function numbers wherever a range begins or ends.

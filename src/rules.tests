@@ -10,6 +10,7 @@ test "each function is treated as the model says" (rule_set: model.RuleSet) {
     expect treatment.name == base + rule_set.name(function)
     expect (treatment.fate is :ignored) == rule_set.ignores(function)
     expect (treatment.fate is :retained) == rule_set.retains(function)
+    expect treatment.is_through == rule_set.is_through(function)
   }
 }
 
@@ -32,8 +33,9 @@ fn problem_in(text: Str) -> Text {
 }
 
 test problem_in {
-  "# a\n\nskip 1"      => "3: 'skip' isn't ignore, retain, same, cycles or depth"
+  "# a\n\nskip 1"      => "3: 'skip' isn't ignore, retain, same, cycles, depth or through"
   "ignore # 1"         => "1: the rule names no function"
+  "through , # 1"      => "1: the rule names no function"
   "same 9-3"           => "1: the range 9-3 is backward"
   "retain 1-"          => "1: '1-' isn't a function number from 0 to 4294967295, or a range of them"
   "cycles 9"           => "1: cycles takes one length from 0 to 8"

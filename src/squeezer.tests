@@ -94,10 +94,11 @@ test "how deep a recursion went, from two turns on, doesn't change its group" (s
   }
 }
 
-test "a stack is cut at any depth, wherever its retained frames are" {
+test "a stack is cut at any depth, whichever frames are retained or aren't counted" {
   stacks = List.filled_by(70, size => List.filled_by(size, at => u32(1000 * (size - at))))
-  retained = each("1000", "20000 50000", "0-4294967295", "30000-3000000000")
-  expect_agreement("depth {each(1, 16, 49, 4_294_967_295)}\nretain {retained}", stacks)
+  choices = ["1000", "20000 50000 70000", "0-4294967295", "30000-3000000000"]
+  depth = each(1, 16, 49, 4_294_967_295)
+  expect_agreement("depth {depth}\nretain {each(choices)}\nthrough {each(choices)}", stacks)
 }
 
 test "adding or lowering depth never splits a group" (rule_set: model.RuleSet, seed: u64) {
