@@ -11,7 +11,7 @@ import ./flows { GroupId }
 import ./lines { Place }
 import ./queues { Entry, Queue }
 import ./ranking { Standing }
-import ./reports { Frame }
+import ./reports { Frame, Signature, SpecSignature }
 import ./rows { load, mask_of, width }
 
 // Some reports, which may be added in any order. No report after `last_example` is one of the
@@ -40,7 +40,7 @@ pub fn Members.absorb(edit self, other: Members) {
 
 // `key` says where the signature is stored, or is `not_stored` if it has to be recalled. Proofs
 // know it either way. A group takes 32 bytes, so it never lies across two cache lines.
-pub data Group { members: Members, key: Size, signature: ProofOnly<List<Frame>> }
+pub data Group { members: Members, key: Size, signature: ProofOnly<SpecSignature> }
 
 const not_stored = 0
 
@@ -81,12 +81,12 @@ pub type Groups {
 
 pub spec fn Groups.report_count(self) -> Int { @all.sum(group => group.members.count) }
 
-pub spec fn Groups.count_with(self, signature: [Frame]) -> Int {
+pub spec fn Groups.count_with(self, signature: SpecSignature) -> Int {
   @all.sum(group => if group.signature == signature { group.members.count } else { 0 })
 }
 
 // Whether the group is one for this signature.
-pub spec fn Groups.is_for(self, id: Int, signature: [Frame]) -> Bool {
+pub spec fn Groups.is_for(self, id: Int, signature: SpecSignature) -> Bool {
   @all.get(id) is some(group) and (not @is_faithful or group.signature == signature)
 }
 
@@ -104,7 +104,7 @@ pub spec fn Groups.counts_as(self, earlier: Groups) -> Bool {
     and (every id, group in @all {
       group.members.count == (earlier.all.get(id)?.members.count else 0)
     })
-    and every signature: List<Frame> { @count_with(signature) == earlier.count_with(signature) }
+    and every signature: SpecSignature { @count_with(signature) == earlier.count_with(signature) }
 }
 
 pub fn Groups.new(trial_size: Size?) -> Groups {
@@ -135,7 +135,7 @@ pub spec fn Groups.has_added(self, earlier: Groups, id: Int, count: Int) -> Bool
     and (every other, group in @all {
       group.members.count == earlier.all[other].members.count + if other == id { count } else { 0 }
     })
-    and every signature: List<Frame> {
+    and every signature: SpecSignature {
       @count_with(signature)
         == earlier.count_with(signature) + if @all[id].signature == signature { count } else { 0 }
     }
@@ -147,13 +147,10 @@ pub fn Groups.has_hash(self, id: GroupId, hash: u32) -> Bool {
   @buckets.find(hash, found => found == id) is not none
 }
 
-pub fn Groups.signature<E>(
-  self,
-  id: GroupId,
-  recall: fn(Place) -> List<Frame> fails E,
-) -> List<Frame> fails E {
+pub fn Groups.signature<E>(self, id: GroupId, recall: fn(Place) -> Signature fails E) -> Signature
+    fails E {
   key = @all[id].key
-  if key == not_stored { recall(@all[id].members.first) } else { copy @signatures.get(key) }
+  if key == not_stored { recall(@all[id].members.first) } else { @signatures.get(key) }
 }
 
 // Sets `known` to the group of each report of the queue, or to none where that takes more than a
@@ -192,7 +189,7 @@ pub inline fn Groups.find_or_insert<E>(
   known: GroupId?,
   queue: Queue,
   entry: Entry,
-  recall: fn(Place) -> List<Frame> fails E,
+  recall: fn(Place) -> Signature fails E,
 ) -> GroupId fails E {
   spec signature = entry.item(queue.frames.slots).signature
   proved require if known is some(id) { @is_for(id, signature) }
@@ -204,8 +201,8 @@ pub inline fn Groups.find_or_insert<E>(
   }
 
   id = known
-    else @find(queue.signature(entry), entry.hash, recall)
-    else return @insert(queue.signature(entry), entry)
+    else @find(queue.frames_of(entry), entry, recall)
+    else return @insert(queue.frames_of(entry), entry)
 
   @repeated_count += Int(@all[id].members.count == 1)
   id
@@ -214,41 +211,45 @@ pub inline fn Groups.find_or_insert<E>(
 // A group that has the same hash gets its signature stored, so that the two can be compared.
 inline fn Groups.find<E>(
   edit self,
-  signature: [Frame],
-  hash: u32,
-  recall: fn(Place) -> List<Frame> fails E,
+  frames: [Frame],
+  entry: Entry,
+  recall: fn(Place) -> Signature fails E,
 ) -> GroupId? fails E {
+  spec signature = SpecSignature { frames, is_overflow: entry.is_overflow }
   claim @counts_as(old self) and @all.size == old @all.size
   claim if succeeds {
-    if result is some(id) { @is_for(id, signature) } else { @lacks(signature, hash) }
+    if result is some(id) { @is_for(id, signature) } else { @lacks(signature, entry.hash) }
   }
 
   loop {
-    id = try @buckets.find(hash, id => @may_have(id, signature))
+    id = try @buckets.find(entry.hash, id => @may_have(id, frames, entry.is_overflow))
     if @all[id].key != not_stored { return id }
     @restore(id, recall(@all[id].members.first))
   }
 }
 
-inline fn Groups.may_have(self, id: GroupId, signature: [Frame]) -> Bool {
+inline fn Groups.may_have(self, id: GroupId, frames: [Frame], is_overflow: Bool) -> Bool {
   group = @all.get(id) else return false
-  group.key == not_stored or @signatures.get(group.key) == signature
+  group.key == not_stored
+    or (@signatures.is_overflow(group.key) == is_overflow
+      and @signatures.frames_of(group.key) == frames)
 }
 
-inline fn Groups.restore(edit self, id: GroupId, recalled: [Frame]) {
+inline fn Groups.restore(edit self, id: GroupId, recalled: Signature) {
   proved require @all.get(id)?.key == not_stored
   claim @counts_as(old self) and @all.size == old @all.size
 
-  @is_faithful = proof_only(@is_faithful and recalled == @all[id].signature)
-  @all[id].key = @signatures.add(recalled)
+  @is_faithful = proof_only(@is_faithful and recalled.as_spec() == @all[id].signature)
+  @all[id].key = @signatures.add(recalled.frames, recalled.is_overflow)
 }
 
-inline fn Groups.insert(edit self, signature: [Frame], entry: Entry) -> GroupId {
+inline fn Groups.insert(edit self, frames: [Frame], entry: Entry) -> GroupId {
+  spec signature = SpecSignature { frames, is_overflow: entry.is_overflow }
   proved require @lacks(signature, entry.hash)
   claim @counts_as(old self) and @is_for(result, signature)
   claim result == old @all.size and @all.size == result + 1
 
-  key = if @is_worth_storing() { @signatures.add(signature) } else { not_stored }
+  key = if @is_worth_storing() { @signatures.add(frames, entry.is_overflow) } else { not_stored }
   @all.push(Group { members: Members(entry.place), key, signature: proof_only(signature) })
   @buckets.add(entry.hash)
 }
@@ -258,32 +259,50 @@ inline fn Groups.is_worth_storing(self) -> Bool {
   @all.size < trial_size or @all.size < recall_cost * @repeated_count
 }
 
-// Signatures, end to end. Each has its size at its *key*, and its frames after that. A spare row
+// Signatures, end to end. Each has a header at its *key*, and its frames after that. A spare row
 // comes first, so that a row can end wherever a signature does.
 type Store { frames: List<Frame> = List.filled(width, 0) }
 
-inline fn Store.get(self, key: Size) -> [Frame] {
-  claim result == @at(key)
+// A header has the number of frames, and then 1 for an overflow or else 0.
+const header_size = 2
 
-  @frames[key + 1..key + 1 + @frames[key]]
+fn Store.get(self, key: Size) -> Signature {
+  Signature { frames: copy @frames_of(key), is_overflow: @is_overflow(key) }
 }
 
-fn Store.add(edit self, signature: [Frame]) -> Size {
-  claim result == old @frames.size and @frames.size > result and @at(result) == signature
+inline fn Store.frames_of(self, key: Size) -> [Frame] {
+  claim result == @at(key).frames
+
+  @frames[key + header_size..key + header_size + @frames[key]]
+}
+
+inline fn Store.is_overflow(self, key: Size) -> Bool {
+  claim result == @at(key).is_overflow
+
+  @frames[key + 1] == 1
+}
+
+fn Store.add(edit self, frames: [Frame], is_overflow: Bool) -> Size {
+  claim result == old @frames.size
+    and @frames.size > result
+    and @at(result) == SpecSignature { frames, is_overflow }
   claim result < width or @has_key(result)
   claim every key: Size {
     if (old self).has_key(key) { @has_key(key) and @at(key) == (old self).at(key) }
   }
 
   key = @frames.size
-  @frames.push(u32(signature.size))
-  @frames.extend(signature)
+  @frames.push(u32(frames.size))
+  @frames.push(u32(Int(is_overflow)))
+  @frames.extend(frames)
   key
 }
 
 // Covers a signature of up to three rows. The processor fetches a longer one by itself.
 inline fn Store.prefetch(self, key: Size, size: Size) {
-  for line in 0..4 { @frames.prefetch(key + min(line * width, size)) }
+  for line in 0..4 {
+    @frames.prefetch(key + min(line * width, header_size + size - 1))
+  }
 }
 
 // Compares by rows that end inside the signature, so it reads nothing that wasn't prefetched.
@@ -293,9 +312,11 @@ inline fn Store.matches(self, key: Size, queue: Queue, entry: Entry) -> Bool {
   }
 
   size = Int(entry.size)
-  if (key == not_stored) | (@frames[key] != size) { return false }
+  if (key == not_stored) | (@frames[key] != size) | (@is_overflow(key) != entry.is_overflow) {
+    return false
+  }
 
-  ours = @frames[key + 1 - width..key + 1 + size]
+  ours = @frames[key + header_size - width..key + header_size + size]
   theirs = queue.frames.slots[entry.start - width..entry.start + size]
   are_equal_after_a_row(ours, theirs, size)
 }

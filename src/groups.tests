@@ -1,19 +1,23 @@
 import random
 import ./rows { Buffer }
 
-fn queue_of(signatures: [List<Frame>], hash: fn(Int) -> u32) -> Queue {
+fn queue_of(signatures: [Signature], hash: fn(Int) -> u32) -> Queue {
   var queue = Queue(), source = Buffer {}
   for at, signature in signatures {
-    start = source.end
-    source.extend(signature)
-    queue.push(source.slots, Entry { hash: hash(at), size: u32(signature.size), start, place: at })
+    (start, size, is_overflow) = (source.end, u32(signature.frames.size), signature.is_overflow)
+    source.extend(signature.frames)
+    queue.push(source.slots, Entry { hash: hash(at), size, start, is_overflow, place: at })
   }
 
   queue
 }
 
+fn signatures_of(stacks: [List<Frame>]) -> List<Signature> {
+  stacks.map(frames => Signature { frames })
+}
+
 // Each signature is given twice, and has a different one before it the second time.
-fn expect_kept_apart(signatures: [List<Frame>]) {
+fn expect_kept_apart(signatures: [Signature]) {
   var groups = Groups(each(none, some(0), some(20))), known = List<GroupId?>()
   reports = signatures + signatures.reversed()
   queue = queue_of(reports, _ => u32.max_value())
@@ -33,7 +37,7 @@ fn expect_kept_apart(signatures: [List<Frame>]) {
 test "a quick look finds a signature of any size, and none that differs from it in one frame" {
   size = each(0, 1, 15, 16, 17, 32, 33, 48, 49, 64, 65)
   signatures = List.filled_by(size + 1, odd => List.filled_by(size, at => u32(Int(at == odd))))
-  queue = queue_of(signatures + [List.filled(size + 1, u32(0))], _ => 5)
+  queue = queue_of(signatures_of(signatures + [List.filled(size + 1, u32(0))]), _ => 5)
   var groups = Groups(none), known = List<GroupId?>()
   _ = groups.find_or_insert(none, queue, queue.entries[size], _ => panic("it's stored"))
   groups.find_known(queue, edit known)
@@ -43,11 +47,11 @@ test "a quick look finds a signature of any size, and none that differs from it 
 test "signatures are only stored while enough of them come again" {
   var groups = Groups(4), recalled = List<Place>()
   frames = List.filled_by(40, at => u32(at)) + [38, 39, 40, 40]
-  queue = queue_of(frames.map(frame => [frame]), at => frames[at])
+  queue = queue_of(frames.map(frame => Signature { frames: [frame] }), at => frames[at])
   for entry in queue.entries {
     id = groups.find_or_insert(none, queue, entry, at => {
       recalled.push(at)
-      [frames[at]]
+      Signature { frames: [frames[at]] }
     })
 
     expect id == frames[entry.place]
@@ -59,14 +63,22 @@ test "signatures are only stored while enough of them come again" {
 }
 
 test "signatures with the same hash stay apart, as the table wraps around and grows" {
-  expect_kept_apart(List.filled_by(50, size => List.filled(size, u32(7))))
+  expect_kept_apart(signatures_of(List.filled_by(50, size => List.filled(size, u32(7)))))
 }
 
 test "so do those that differ in any one frame" {
   size = each(1, 15, 16, 17, 32, 33, 48, 49, 64, 65)
   expect_kept_apart(
-    List.filled_by(size + 1, odd => List.filled_by(size, at => u32(Int(at == odd))))
+    signatures_of(List.filled_by(size + 1, odd => List.filled_by(size, at => u32(Int(at == odd)))))
   )
+}
+
+test "so do an overflow and another signature with the same frames" {
+  (frames, is_overflow) = (List.filled(each(1, 16, 49), u32(1)), each(true, false))
+  expect_kept_apart([
+    Signature { frames, is_overflow },
+    Signature { frames, is_overflow: not is_overflow },
+  ])
 }
 
 test "in whatever order members come, the first few are among those picked" (seed: u64) {

@@ -4,7 +4,7 @@ import ./files { ReportFile }
 import ./flows { Side }
 import ./lines { Place }
 import ./queues { Hasher }
-import ./reports { BadLine, Frame }
+import ./reports { BadLine, Frame, Signature }
 import ./rules { Common, Rules }
 import ./scanner
 import ./squeezer { Signatures, Squeezer }
@@ -69,7 +69,7 @@ pub data Job { settings: Settings, file: ReportFile? }
 
 // Works out a report's signature again, from its line. The file may have been rewritten, so it
 // fails unless `is_its_hash` says that the report was counted with this signature's hash.
-pub fn Job.recall(self, side: Side, place: Place, is_its_hash: fn(u32) -> Bool) -> List<Frame> {
+pub fn Job.recall(self, side: Side, place: Place, is_its_hash: fn(u32) -> Bool) -> Signature {
   file = @file else panic("the signatures of a stream are all stored")
   var text = List<u8>()
   size = file.read_lines(place, place + 1, edit text)
@@ -83,7 +83,7 @@ pub fn Job.check_example(self, side: Side, line: [u8], is_its_hash: fn(u32) -> B
   _ = @squeeze_again(side, text, is_its_hash)
 }
 
-fn Job.squeeze_again(self, side: Side, text: [u8], is_its_hash: fn(u32) -> Bool) -> List<Frame> {
+fn Job.squeeze_again(self, side: Side, text: [u8], is_its_hash: fn(u32) -> Bool) -> Signature {
   var cursor = Cursor {}, strip = Strip {}, signatures = Signatures()
   scanner.read_strip(text, edit cursor, edit strip) catch BadLine(_) {}
   if side is :after and @settings.squeezers.after is some(new_squeezer) {
@@ -93,8 +93,13 @@ fn Job.squeeze_again(self, side: Side, text: [u8], is_its_hash: fn(u32) -> Bool)
   }
 
   if signatures.spans.first() is some(span) {
-    hash = @settings.hasher.hash(signatures.frames.slots, span.start, span.end - span.start)
-    if is_its_hash(hash) { return copy signatures.get(0) }
+    hash = @settings.hasher.hash(
+      signatures.frames.slots,
+      span.start,
+      span.end - span.start,
+      span.is_overflow(),
+    )
+    if is_its_hash(hash) { return signatures.get(0) }
   }
 
   file = @file else panic("a report of a stream is kept as it was counted")

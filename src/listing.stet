@@ -1,10 +1,10 @@
 // What the commands have to show, which is a small part of what they counted.
-import ./reports { Frame }
+import ./reports { Signature }
 
 // A report as it was written.
 pub data Example { line: Int, text: List<u8> }
 
-pub data Group { rank: Int, count: Int, signature: List<Frame> }
+pub data Group { rank: Int, count: Int, signature: Signature }
 
 // Some reports of `group`: all of them in a listing, and in a preview those that it shares with a
 // group under the other rules.

@@ -2,13 +2,14 @@
 // and the fast one are proved to give this signature, so what's proved of it holds of them.
 part proofs/meaning
 
-import ./reports { Frame }
+import ./reports { Frame, SpecSignature }
 import ./rules { Common, Rules }
 
-pub spec fn signature(stack: [Frame], rules: Rules) -> [Frame] {
+pub spec fn signature(stack: [Frame], rules: Rules) -> SpecSignature {
   opaque
   names = names_in(stack, rules)
-  if names.is_empty() { stack } else { cut(folded(names, rules), rules) }
+  if names.is_empty() { return SpecSignature { frames: stack } }
+  SpecSignature { frames: cut(folded(names, rules), rules) }
 }
 
 // The names of the frames that aren't ignored.
@@ -74,7 +75,7 @@ pub spec fn counted_in(names: [Frame], rules: Rules) -> Int {
 
 // Every retained frame is in the signature, as many times as in the stack and in the same order.
 pub proof fn retained_frames_stay(stack: [Frame], rules: Rules) {
-  claim retained_in(signature(stack, rules), rules)
+  claim retained_in(signature(stack, rules).frames, rules)
     == retained_in(stack, rules).map(frame => rules.name_of(frame))
 
   names_keep_retained(stack, rules)
@@ -104,7 +105,7 @@ pub proof fn unmarked_signature_is_shared(stack: [Frame], common: Common, a: Rul
   require common.is_shared_by(a, b)
 
   spec shared = signature(stack, common.rules)
-  claim (common.marker is some(marker) and shared.has(marker))
+  claim (common.marker is some(marker) and shared.frames.has(marker))
     or (shared == signature(stack, a) and shared == signature(stack, b))
 
   if common.marker is some(marker) and names_in(stack, common.rules).has(marker) {

@@ -3,18 +3,18 @@
 part proofs/plain
 
 import ./meaning
-import ./reports { Frame }
+import ./reports { Frame, Signature }
 import ./rules { CycleLimit, Rules, Treatment }
 
-// Returns the stack's signature. Reports with the same signature make up a group.
-pub fn squeeze(stack: [Frame], rules: Rules) -> List<Frame> {
-  claim result == meaning.signature(stack, rules)
+pub fn squeeze(stack: [Frame], rules: Rules) -> Signature {
+  claim result.as_spec() == meaning.signature(stack, rules)
 
   frames = stack.map(frame => rules.treat(frame))
   proof same_names(stack, frames, rules)
   proof unfold meaning.signature(stack, rules)
   whole = uncut(stack, frames, rules)
-  if frames.all(frame => frame.fate is :ignored) { whole } else { cut(whole, rules) }
+  if frames.all(frame => frame.fate is :ignored) { return Signature { frames: whole } }
+  Signature { frames: cut(whole, rules) }
 }
 
 fn cut(names: [Frame], rules: Rules) -> List<Frame> {

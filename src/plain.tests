@@ -5,7 +5,7 @@ import ./rules { parse }
 
 fn squeezed(rules_text: Str, line: Str) -> Text {
   stack = reports.parse_stack(line) else panic("the test's line is a report")
-  squeeze(stack, parse(rules_text)).map(frame => "{frame}").join(" ")
+  squeeze(stack, parse(rules_text)).frames.map(frame => "{frame}").join(" ")
 }
 
 test squeezed {
@@ -49,13 +49,13 @@ test "the depth of a recursion doesn't matter" (above: Outer, below: Outer, dept
 test "recursive stacks get the model's signatures" (rule_set: model.RuleSet, seed: u64) {
   var rng = random.new(seed)
   stack = model.recursive_stack(edit rng, 0)
-  expect squeeze(stack, parse(rule_set.file_text())).map(frame => Int(frame))
+  expect squeeze(stack, parse(rule_set.file_text())).frames.map(frame => Int(frame))
     == rule_set.signature(stack.map(frame => Int(frame)))
 }
 
 test "an emptied stack shares its group only with its exact copies" (rule_set: model.RuleSet) {
   rules = parse(rule_set.file_text())
-  var stacks_by_signature = Map<List<Frame>, List<List<Frame>>>()
+  var stacks_by_signature = Map<Signature, List<List<Frame>>>()
   for first in 0..model.function_count {
     for second in 0..model.function_count {
       stack: List<Frame> = [u32(first), u32(second)]
@@ -84,7 +84,7 @@ test "a signature under the common rules is the one under both, unless it has th
   for _ in 0..20 {
     stack = model.recursive_stack(edit rng, 0).first_items(rng.below(12)).list()
     signature = squeeze(stack, both.rules)
-    if both.marker is some(marker) and signature.has(marker) { continue }
+    if both.marker is some(marker) and signature.frames.has(marker) { continue }
     expect signature == squeeze(stack, old_rules) and signature == squeeze(stack, new_rules)
   }
 }

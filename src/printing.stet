@@ -1,13 +1,14 @@
 // The text that the commands print.
 import ./listing { Changes, Example, Group, Parts, Preview }
-import ./reports { Frame }
+import ./reports { Signature }
 
 fn reports_text(count: Int) -> Text { count.with_noun("report") }
 
 // Ends the line.
-fn add_stack(edit out: Text, stack: [Frame]) {
-  if stack.is_empty() { out.add(" (no frames)") }
-  for frame in stack { out.add(" {frame}") }
+fn add_signature(edit out: Text, signature: Signature) {
+  if signature.frames.is_empty() { out.add(" (no frames)") }
+  for frame in signature.frames { out.add(" {frame}") }
+  if signature.is_overflow { out.add(" (overflow)") }
   out.add("\n")
 }
 
@@ -36,7 +37,7 @@ pub fn groups_text(groups: Parts) -> Text {
   for part in groups.shown {
     share = percent_text(part.count, groups.count)
     out.add("\n#{part.group.rank}  {reports_text(part.count)} ({share}):")
-    add_stack(edit out, part.group.signature)
+    add_signature(edit out, part.group.signature)
     add_examples(edit out, part.examples)
   }
 
@@ -63,7 +64,7 @@ pub fn preview_text(preview: Preview) -> Text {
 
 fn add_group(edit out: Text, group: Group) {
   out.add("#{group.rank} ({reports_text(group.count)}):")
-  add_stack(edit out, group.signature)
+  add_signature(edit out, group.signature)
 }
 
 fn add_changes(edit out: Text, wording: Wording, changes: Changes) {

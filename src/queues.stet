@@ -4,7 +4,7 @@ part proofs/queues
 import random
 import ./flows { Target }
 import ./lines { Lines, Place }
-import ./reports { Frame }
+import ./reports { Frame, SpecSignature }
 import ./rows { Buffer, Row, load, margin, row_of, store, width }
 
 // Signatures are hashed and copied this many frames at a time. Most fit in one stride, so the loops
@@ -22,24 +22,30 @@ pub fn Hasher.new(seed: u64) -> Hasher {
 
 // Hashes the `size` frames from `start` on, and reads up to a stride past them. Within a stride it
 // adds up the products of pairs of frames, as UMAC's NH does.
-pub inline fn Hasher.hash(self, slots: [Frame], start: Size, size: Size) -> u32 {
+pub inline fn Hasher.hash(self, slots: [Frame], start: Size, size: Size, is_overflow: Bool) -> u32 {
   // Nothing but the signature counts, so its reports all go to one shard and one bucket.
-  claim start + size <= slots.size and result == @hash_of(slots[start..start + size])
+  claim start + size <= slots.size
+    and result == @hash_of(SpecSignature { frames: slots[start..start + size], is_overflow })
 
-  spec signature = slots.slice(start, start + size) else []
-  var state = @start +% u64(size), done: Size = 0
+  spec frames = slots.slice(start, start + size) else []
+  var state = @first_state(size, is_overflow), done: Size = 0
   loop {
-    invariant start + size > slots.size or @hash_from(signature, done, state) == @hash_of(signature)
+    invariant start + size > slots.size
+      or @hash_from(frames, done, state) == @hash_of(SpecSignature { frames, is_overflow })
 
     part = slots[start + done..start + done + stride]
     left = u32(min(size - done, stride))
     kept = [kept_row(part, 0, left), kept_row(part, width, left), kept_row(part, 2 * width, left)]
     prove start + size > slots.size
-      or every index in 0..3 { kept[index] == padded_row(signature, done + index * width) }
+      or every index in 0..3 { kept[index] == padded_row(frames, done + index * width) }
     state = @mixed_in(state, kept)
     done += stride
     if done >= size { return u32.wrap(state) }
   }
+}
+
+inline fn Hasher.first_state(self, size: Size, is_overflow: Bool) -> u64 {
+  @start +% u64(2 * size + Int(is_overflow))
 }
 
 // The row at `first`, with zeros for the frames from `left` on.
@@ -66,15 +72,23 @@ inline fn Hasher.mixed_in(self, state: u64, kept: [Row; 3]) -> u64 {
   mix(state ^ sum, 0xa076_1d64_78bd_642f)
 }
 
-pub spec fn Hasher.hash_of(self, signature: [Frame]) -> u32 {
+pub spec fn Hasher.hash_of(self, signature: SpecSignature) -> u32 {
   opaque
-  @hash_from(signature, 0, @start +% u64.wrap(min(signature.size, 1 << 56)))
+  size = min(signature.frames.size, 1 << 56)
+  @hash_from(signature.frames, 0, @first_state(size, signature.is_overflow))
 }
 
 inline fn mix(a: u64, b: u64) -> u64 { (a *% b) ^ a.mul_high(b) }
 
 // A report whose signature is the `size` frames from `start` on, in its queue's frames.
-pub data Entry { hash: u32, size: u32, start: Size, place: Place, target: Target = Target {} }
+pub data Entry {
+  hash: u32,
+  size: u32,
+  start: Size,
+  is_overflow: Bool = false,
+  place: Place,
+  target: Target = Target {},
+}
 
 // `lines` has the text of every entry, or of none.
 pub type Queue {
@@ -90,14 +104,17 @@ pub type Queue {
   }
 
 // A report in a queue, as claims see it.
-pub spec data Item { place: Int, signature: List<Frame>, hash: u32, target: Target }
+pub spec data Item { place: Int, signature: SpecSignature, hash: u32, target: Target }
 
 pub spec fn Item.untargeted(self) -> Item { Item { ..self, target: Target {} } }
 
 pub spec fn Entry.item(self, slots: [Frame]) -> Item {
   Item {
     place: @place,
-    signature: slots.slice(@start, @start + @size) else [],
+    signature: SpecSignature {
+      frames: slots.slice(@start, @start + @size) else [],
+      is_overflow: @is_overflow,
+    },
     hash: @hash,
     target: @target,
   }
@@ -122,11 +139,11 @@ pub fn Queue.new() -> Queue {
 
 // The memory that its reports take.
 pub inline fn Queue.byte_count(self) -> Int {
-  32 * @entries.size + 4 * (@frames.end - margin) + @lines.byte_count()
+  40 * @entries.size + 4 * (@frames.end - margin) + @lines.byte_count()
 }
 
-pub inline fn Queue.signature(self, entry: Entry) -> [Frame] {
-  claim result == entry.item(@frames.slots).signature
+pub inline fn Queue.frames_of(self, entry: Entry) -> [Frame] {
+  claim result == entry.item(@frames.slots).signature.frames
 
   @frames.slots[entry.start..entry.start + entry.size]
 }

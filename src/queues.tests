@@ -1,12 +1,13 @@
-fn hash_of(signature: [Frame], following: Frame) -> u32 {
-  Hasher(1).hash(signature + List.filled(stride, following), 0, signature.size)
+fn hash_of(signature: [Frame], following: Frame, is_overflow: Bool = false) -> u32 {
+  Hasher(1).hash(signature + List.filled(stride, following), 0, signature.size, is_overflow)
 }
 
-test "every frame and the length count in the hash, and what follows doesn't" {
+test "every frame, the length and being an overflow count in the hash, and what follows doesn't" {
   var hashes = Set<u32>()
   for size in [0, 1, 2, 15, 16, 17, 47, 48, 49, 100] {
     zeros = List.filled(size, u32(0))
     expect hashes.add(hash_of(zeros, 0))
+    expect hashes.add(hash_of(zeros, 0, is_overflow: true))
     expect hash_of(zeros, 9) == hash_of(zeros, 0)
     for at in 0..size {
       expect hashes.add(hash_of(List.filled_by(size, i => u32(Int(i == at))), 0))
@@ -23,6 +24,6 @@ test "a queue keeps signatures of any length apart" (sizes: List<u8>) {
 
   expect queue.entries.map(entry => entry.place) == List.filled_by(sizes.size, at => at)
   for at, entry in queue.entries {
-    expect queue.signature(entry) == source.frames()[at % 9..at % 9 + sizes[at]]
+    expect queue.frames_of(entry) == source.frames()[at % 9..at % 9 + sizes[at]]
   }
 }

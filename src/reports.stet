@@ -4,6 +4,17 @@ import printf
 // A call of a function, known by that function's number.
 pub type Frame = u32
 
+// Reports with the same signature make up a group. Every number can be a frame, so none is left to
+// mark an overflow.
+pub data Signature { frames: List<Frame>, is_overflow: Bool = false }
+
+// The same, for claims, whose lists may have any size.
+pub spec data SpecSignature { frames: List<Frame>, is_overflow: Bool = false }
+
+pub spec fn Signature.as_spec(self) -> SpecSignature {
+  SpecSignature { frames: @frames, is_overflow: @is_overflow }
+}
+
 // A message has to leave the file's name and the line's number in sight, however long the line is.
 pub const max_problem_bytes = 256
 

@@ -8,7 +8,7 @@ import ./groups { Groups, Members }
 import ./jobs { Job }
 import ./lines { Place }
 import ./queues { Entry, Item, Queue }
-import ./reports { Frame }
+import ./reports { Signature, SpecSignature }
 
 pub unique type Shard {
   pub readonly index: u8,
@@ -34,7 +34,7 @@ pub unique type Shard {
     }
   }
 
-spec fn count_with(items: [Item], signature: [Frame]) -> Int {
+spec fn count_with(items: [Item], signature: SpecSignature) -> Int {
   items.count(item => item.signature == signature)
 }
 
@@ -43,7 +43,7 @@ spec fn count_with(items: [Item], signature: [Frame]) -> Int {
 pub spec fn has_counted(groups: Groups, earlier: Groups, items: [Item]) -> Bool {
   groups.extends(earlier)
     and groups.report_count() == earlier.report_count() + items.size
-    and every signature: List<Frame> {
+    and every signature: SpecSignature {
       if groups.is_faithful {
         groups.count_with(signature) == earlier.count_with(signature) + count_with(items, signature)
       }
@@ -62,7 +62,7 @@ pub inline fn Shard.groups_of(self, side: Side) -> read Groups {
 }
 
 // A table only recalls a group that has the same hash as the entry that it's looking for.
-fn recall(job: Job, side: Side, place: Place, entry: Entry) -> List<Frame> {
+fn recall(job: Job, side: Side, place: Place, entry: Entry) -> Signature {
   job.recall(side, place, hash => hash == entry.hash)
 }
 

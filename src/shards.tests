@@ -1,5 +1,6 @@
 import random
 import ./jobs { Settings }
+import ./reports { Frame }
 import ./rows { Buffer }
 import ./rules
 
@@ -59,7 +60,7 @@ test "in whatever order pieces come, a shard keeps each flow's first reports, an
   shard.for_each_flow((flow, _) => {
     signature = shard.groups.signature(flow.source, _ => panic("it's stored"))
     expected = reports
-      .filter(report => [report.group] == signature and report.target == flow.target)
+      .filter(report => [report.group] == signature.frames and report.target == flow.target)
       .map(report => report.place)
       .first_items(job.settings.max_examples)
     expect shard.examples_of([flow]).get(flow) is some(places) and places == expected

@@ -6,7 +6,7 @@ import ./cuts { Cutter, Marks }
 import ./cycles { Folder }
 import ./lookup { Lookup }
 import ./meaning
-import ./reports { Frame }
+import ./reports { Frame, Signature, SpecSignature }
 import ./rows { Buffer, Mask, count_before, load, margin, mask_of, width }
 import ./rules { Rules }
 import ./strips { Strip }
@@ -26,8 +26,11 @@ pub fn Squeezer.new(rules: Rules) -> Squeezer {
 pub type Form =
   | folded
   | original  // The rules would have emptied the stack.
+  | overflow
 
 pub data Span { start: Size, end: Size, form: Form = :folded }
+
+pub inline fn Span.is_overflow(self) -> Bool { @form is :overflow }
 
 // Which frames of a row were kept, and where the first of those went.
 type KeptRow { mask: Mask, start: Size }
@@ -45,19 +48,36 @@ pub type Signatures {
 
 pub fn Signatures.new() -> Signatures { Signatures {} }
 
-pub spec fn Signatures.signature_at(self, index: Int) -> [Frame] {
+pub spec fn Signatures.signature_at(self, index: Int) -> SpecSignature {
+  SpecSignature { frames: @frames_at(index), is_overflow: @spans.get(index)?.form == :overflow }
+}
+
+spec fn Signatures.frames_at(self, index: Int) -> [Frame] {
   span = @spans.get(index) else return []
   @frames.slots.slice(span.start, span.end) else []
 }
 
-pub inline fn Signatures.get(self, index: Size) -> [Frame] {
-  claim result == @signature_at(index)
+pub fn Signatures.get(self, index: Size) -> Signature {
+  claim result.as_spec() == @signature_at(index)
+
+  Signature { frames: copy @frames_of(index), is_overflow: @spans[index].is_overflow() }
+}
+
+pub inline fn Signatures.agrees_with(self, other: Signatures, index: Size) -> Bool {
+  claim result == (@signature_at(index) == other.signature_at(index))
+
+  @spans[index].is_overflow() == other.spans[index].is_overflow()
+    and @frames_of(index) == other.frames_of(index)
+}
+
+inline fn Signatures.frames_of(self, index: Size) -> [Frame] {
+  claim result == @frames_at(index)
 
   @frames.slots[@spans[index].start..@spans[index].end]
 }
 
 pub inline fn Signatures.has(self, index: Size, name: Frame) -> Bool {
-  claim if @is_valid() { result == @signature_at(index).has(name) }
+  claim if @is_valid() { result == @signature_at(index).frames.has(name) }
 
   Span { start, end, .. } = @spans[index]
   var at = start
@@ -124,7 +144,7 @@ pub fn Squeezer.squeeze(self, strip: Strip, edit out: Signatures) {
 
   for at in 0..count {
     invariant every i in at..count {
-      out.signature_at(listed[i]) == meaning.names_in(strip.stack_at(listed[i]), @rules())
+      out.frames_at(listed[i]) == meaning.names_in(strip.stack_at(listed[i]), @rules())
     }
 
     invariant every index in 0..out.spans.size {
@@ -151,7 +171,7 @@ simd fn Signatures.cut(edit self, cutter: Cutter) {
 // Replaces a stack's names with its signature.
 inline fn Squeezer.finish(self, strip: Strip, index: Size, edit out: Signatures) {
   proved require out.is_valid()
-  proved require out.signature_at(index) == meaning.names_in(strip.stack_at(index), @rules())
+  proved require out.frames_at(index) == meaning.names_in(strip.stack_at(index), @rules())
   claim out.is_valid()
     and out.spans.size == old out.spans.size
     and out.unfinished == old out.unfinished

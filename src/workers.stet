@@ -11,7 +11,7 @@ import ./reports { Frame }
 import ./rules { Common, Rules }
 import ./scanner
 import ./shards { Shard }
-import ./squeezer { Signatures, Span, Squeezer }
+import ./squeezer { Signatures, Squeezer }
 import ./strips { Cursor, Strip }
 
 // Holds the shards and the workers that no core is using. A core takes one, uses it without a lock
@@ -241,7 +241,8 @@ simd fn Squeezed.fill(edit self, strip: Strip, squeezer: Squeezer, hasher: Hashe
   squeezer.squeeze(strip, edit @signatures)
   @hashes.grow_to(@signatures.spans.size, 0)
   for index, span in @signatures.spans {
-    @hashes[index] = hasher.hash(@signatures.frames.slots, span.start, span.end - span.start)
+    @hashes[index] =
+      hasher.hash(@signatures.frames.slots, span.start, span.end - span.start, span.is_overflow())
   }
 }
 
@@ -249,11 +250,12 @@ inline fn Batch.entry(self, squeezed: Squeezed, index: Size, cursor: Cursor, kin
   claim result.item(squeezed.signatures.frames.slots)
     == Item { ..squeezed.item(index, place_of(cursor, @offset)), target: Target { kind } }
 
-  Span { start, end, .. } = squeezed.signatures.spans[index]
+  span = squeezed.signatures.spans[index]
   Entry {
     hash: squeezed.hashes[index],
-    size: u32(end - start),
-    start,
+    size: u32(span.end - span.start),
+    start: span.start,
+    is_overflow: span.is_overflow(),
     place: if @offset is some(offset) { offset + cursor.at } else { cursor.line },
     target: Target { kind },
   }
@@ -347,7 +349,7 @@ simd fn Worker.queue_flows(edit self, batch: Batch, settings: ProofOnly<Settings
   for index in 0..@strip.reports.size {
     invariant @only_queues_differ(old self) and @has_queued(old self, crashes[..index], settings)
 
-    if @before.signatures.get(index) == @after.signatures.get(index) {
+    if @before.signatures.agrees_with(@after.signatures, index) {
       @queue_report(batch, index, :kept)
       kept_count += 1
     } else {

@@ -2,15 +2,18 @@
 part of groups
 
 spec fn Store.has_key(self, key: Int) -> Bool {
-  width <= key < @frames.size and key + 1 + @frames[key] <= @frames.size
+  width <= key < @frames.size and key + header_size + @frames[key] <= @frames.size
 }
 
-spec fn Store.at(self, key: Int) -> [Frame] {
-  size = @frames.get(key) else return []
-  @frames.slice(key + 1, key + 1 + size) else []
+spec fn Store.at(self, key: Int) -> SpecSignature {
+  start = key + header_size
+  SpecSignature {
+    frames: @frames.slice(start, start + (@frames.get(key) else 0)) else [],
+    is_overflow: @frames.get(key + 1) == 1,
+  }
 }
 
-spec fn Groups.lacks(self, signature: [Frame], hash: u32) -> Bool {
+spec fn Groups.lacks(self, signature: SpecSignature, hash: u32) -> Bool {
   every id, group in @all {
     if @is_faithful and @buckets.hashes[id] == hash { group.signature != signature }
   }

@@ -1,31 +1,31 @@
 // The hash, worked out from a signature alone.
 part of queues
 
-spec fn Hasher.hash_from(self, signature: [Frame], done: Int, state: u64) -> u32 {
+spec fn Hasher.hash_from(self, frames: [Frame], done: Int, state: u64) -> u32 {
   opaque
 
-  decreases signature.size - done
+  decreases frames.size - done
 
-  next = @mixed_in(state, padded_stride(signature, done))
-  if done + stride >= signature.size {
+  next = @mixed_in(state, padded_stride(frames, done))
+  if done + stride >= frames.size {
     u32.wrap(next)
   } else {
-    @hash_from(signature, done + stride, next)
+    @hash_from(frames, done + stride, next)
   }
 }
 
-spec fn padded_stride(signature: [Frame], first: Int) -> [Row; 3] {
+spec fn padded_stride(frames: [Frame], first: Int) -> [Row; 3] {
   [
-    padded_row(signature, first),
-    padded_row(signature, first + width),
-    padded_row(signature, first + 2 * width),
+    padded_row(frames, first),
+    padded_row(frames, first + width),
+    padded_row(frames, first + 2 * width),
   ]
 }
 
-spec fn padded_row(signature: [Frame], first: Int) -> Row {
+spec fn padded_row(frames: [Frame], first: Int) -> Row {
   opaque
 
-  claim every k in 0..width { result[k] == (signature.get(first + k) else 0) }
+  claim every k in 0..width { result[k] == (frames.get(first + k) else 0) }
 
-  row_of(k => signature.get(first + k) else 0)
+  row_of(k => frames.get(first + k) else 0)
 }
