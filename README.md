@@ -65,6 +65,7 @@ report, and `#17 42` and `#note` are errors.
 | `cycles 4` | Fold cycles of up to 4 frames. The default and the most is 8, and 0 folds none. |
 | `depth 4` | Cut each stack after its first 4 counted frames, to group by where it crashed. |
 | `through 10-19 25` | Keep these frames, but don't count them for `depth`. |
+| `overflow 100` | Group a stack by its cycle alone, if 100 or more frames in a row repeat it. |
 
 Rules may come in any order, and here `#` begins a comment anywhere.
 
@@ -82,6 +83,23 @@ marked, so under `depth 2`, `1 2 3` joins `1 2`.
 `through` is for the abort or allocator that unrelated bugs end in. Its functions stay and fold as
 usual, but aren't counted. Every other frame is, retained or not. Past the cut, they go unless
 they're retained. `through` doesn't save a frame from `ignore`, and does nothing without `depth`.
+
+`overflow N` looks at the stack after `ignore` and `same`, and before folding. It's an overflow if,
+anywhere in it, N or more frames in a row repeat one cycle. The last turn may be partial. The cycle
+can't be longer than `cycles` allows, or have a retained frame. Of several such runs, the first
+decides. **A recursion that doesn't repeat exactly isn't found as an overflow,** as when it walks a
+tree and its calls vary from level to level. An overflow's signature is:
+1. the retained frames before that run;
+2. one turn of its shortest cycle, not folded, begun where that gives the lowest list, so `3 1 3 2`
+   becomes `1 3 2 3`;
+3. the retained frames after that run.
+
+`depth` and `through` don't affect it. It's printed with ` (overflow)` after it, and never shares a
+group with a report that isn't an overflow. So this rule may split a group, by how deep its
+recursion went.
+
+`depth` takes one number from 1, and `overflow` one from 16, each up to 4,294,967,295. Each may be
+given once. A stack whose frames are all ignored is never cut, and is never an overflow.
 
 ## Speed
 Lines are read 64 bytes at a time, and frames are handled sixteen at a time: ignored ones go by mask

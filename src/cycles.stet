@@ -272,10 +272,16 @@ inline fn Folder.repeat_length(self, slots: [Frame], start: Size, end: Size) -> 
 }
 
 // A name has the same fate as the frames that it stands for.
-inline fn Folder.retains_any(self, names: [Frame]) -> Bool {
+pub inline fn Folder.retains_any(self, names: [Frame]) -> Bool {
   claim result == any name in names { @rules.fate_of(name) is :retained }
 
-  names.any(name => @may_retain[name % filter_size] and @rules.treat(name).fate is :retained)
+  names.any(name => @retains(name))
+}
+
+pub inline fn Folder.retains(self, name: Frame) -> Bool {
+  claim result == (@rules.fate_of(name) is :retained)
+
+  @may_retain[name % filter_size] and @rules.treat(name).fate is :retained
 }
 
 inline fn are_equal(slots: [Frame], a: Size, b: Size, count: Size) -> Bool {

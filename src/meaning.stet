@@ -9,6 +9,10 @@ pub spec fn signature(stack: [Frame], rules: Rules) -> SpecSignature {
   opaque
   names = names_in(stack, rules)
   if names.is_empty() { return SpecSignature { frames: stack } }
+  if first_run(names, rules) is some(run) {
+    return SpecSignature { frames: overflow_frames(names, run, rules), is_overflow: true }
+  }
+
   SpecSignature { frames: cut(folded(names, rules), rules) }
 }
 
@@ -71,6 +75,63 @@ pub spec fn reaches_depth(names: [Frame], rules: Rules) -> Bool {
 
 pub spec fn counted_in(names: [Frame], rules: Rules) -> Int {
   names.count(name => not rules.is_through(name))
+}
+
+// The names in `start..end` go round a cycle of `length` names.
+pub spec data Run { start: Int, end: Int, length: Int }
+
+// Whether the run is just long enough to make an overflow. Any longer one begins with such a run.
+pub spec fn Run.overflows(self, names: [Frame], rules: Rules) -> Bool {
+  rules.overflow is some(size)
+    and @end - @start == size
+    and 1 <= @length <= rules.cycle_limit
+    and 0 <= @start
+    and @end <= names.size
+    and (every i in @start + @length..@end { names[i] == names[i - @length] })
+    and every i in @start..@end { rules.fate_of(names[i]) is not :retained }
+}
+
+pub spec fn has_run_at(names: [Frame], start: Int, length: Int, rules: Rules) -> Bool {
+  Run { start, end: start + (rules.overflow else 0), length }.overflows(names, rules)
+}
+
+// The run that begins first, with its shortest cycle.
+pub spec fn first_run(names: [Frame], rules: Rules) -> Run? {
+  opaque
+
+  claim if result is some(run) { run.overflows(names, rules) }
+  claim every start in 0..names.size {
+    every length in 1..9 {
+      if has_run_at(names, start, length, rules) {
+        result is some(run) and (run.start < start or (run.start == start and run.length <= length))
+      }
+    }
+  }
+
+  size = try rules.overflow
+  start = try range_list(0, names.size)
+    .first_where(at => any length in 1..9 { has_run_at(names, at, length, rules) })
+  length = try range_list(1, 9).first_where(length => has_run_at(names, start, length, rules))
+  Run { start, end: start + size, length }
+}
+
+pub spec fn overflow_frames(names: [Frame], run: Run, rules: Rules) -> [Frame] {
+  require run.overflows(names, rules)
+
+  retained_in(names[..run.start], rules)
+    + lowest_turn(names[run.start..run.start + run.length])
+    + retained_in(names[run.end..], rules)
+}
+
+pub spec fn turn_from(cycle: [Frame], first: Int) -> [Frame] {
+  require 0 <= first <= cycle.size
+
+  cycle[first..] + cycle[..first]
+}
+
+pub spec fn lowest_turn(cycle: [Frame]) -> [Frame] {
+  opaque
+  range_list(0, cycle.size).map(first => turn_from(cycle, first)).min() else []
 }
 
 // Every retained frame is in the signature, as many times as in the stack and in the same order.

@@ -15,7 +15,8 @@ pub data Rule { kind: Kind, runs: Runs }
 pub type RuleList = List<Rule> where it.size <= 6
 pub type Cycles = Int where 0 <= it <= 8
 pub type Depth = Int where 1 <= it <= 12
-pub data RuleSet { rules: RuleList, cycles: Cycles?, depth: Depth? }
+pub type RunSize = Int where 16 <= it <= 24
+pub data RuleSet { rules: RuleList, cycles: Cycles?, depth: Depth?, overflow: RunSize? }
 
 // Function n is written as `base + n * step`.
 pub fn RuleSet.file_text(self, base: Int = 0, step: Int = 1) -> Text {
@@ -31,6 +32,7 @@ pub fn RuleSet.file_text(self, base: Int = 0, step: Int = 1) -> Text {
   }
 
   if @depth is some(depth) { text.add("depth {depth}\n") }
+  if @overflow is some(size) { text.add("overflow {size}\n") }
   text
 }
 
@@ -90,11 +92,60 @@ pub fn recursive_stack(edit rng: random.Rng, base: Int) -> List<u32> {
   stack
 }
 
-pub fn RuleSet.signature(self, stack: [Int]) -> List<Int> {
+// Has up to three runs, each of about the size of an overflow. The next may begin inside the last.
+pub fn deep_stack(edit rng: random.Rng, base: Int) -> List<u32> {
+  functions = 2 + rng.below(function_count + 2)
+  var stack = List<u32>()
+  for _ in 0..1 + rng.below(3) {
+    for _ in 0..1 + rng.below(5) { stack.push(u32(base + rng.below(functions))) }
+    length = 1 + rng.below(min(stack.size, 9))
+    for _ in 0..6 + rng.below(24) { stack.push(stack[stack.size - length]) }
+  }
+
+  for _ in 0..rng.below(3) { stack.push(u32(base + rng.below(functions))) }
+  stack
+}
+
+pub data Signature { frames: List<Int>, is_overflow: Bool = false }
+
+pub fn RuleSet.signature(self, stack: [Int]) -> Signature {
   var frames = stack.filter(function => not @ignores(function)).map(function => @name(function))
-  if frames.is_empty() { return copy stack }
+  if frames.is_empty() { return Signature { frames: copy stack } }
+  if @overflow_frames(frames) is some(kept) { return Signature { frames: kept, is_overflow: true } }
   while @first_repeat(frames) is some((start, end)) { frames.remove_range(start, end) }
-  @cut(frames)
+  Signature { frames: @cut(frames) }
+}
+
+fn RuleSet.overflow_frames(self, frames: [Int]) -> List<Int>? {
+  (start, end) = try @first_run(frames)
+  run = frames[start..end]
+  var length = 1
+  while run != repeated(run[..length], run.size) { length += 1 }
+  turns = List.filled_by(length, first => run[first..length] + run[..first])
+  (before, after) = (frames[..start], frames[end..])
+  before.filter(frame => @retains(frame))
+    + turns.sorted()[0]
+    + after.filter(frame => @retains(frame))
+}
+
+fn repeated(cycle: [Int], size: Int) -> List<Int> {
+  List.filled_by(size, at => cycle[at % cycle.size])
+}
+
+// Returns the whole of the run. It tries the longest cycle first, since any will do to find it.
+fn RuleSet.first_run(self, frames: [Int]) -> (Int, Int)? {
+  size = try @overflow
+  for start in 0..frames.size {
+    rest = frames[start..]
+    for length in reverse 1..min(@cycles else 8, rest.size) + 1 {
+      count = rest.common_prefix(repeated(rest[..length], rest.size)).size
+      if count >= size and not rest[..length].any(frame => @retains(frame)) {
+        return (start, start + count)
+      }
+    }
+  }
+
+  none
 }
 
 fn RuleSet.cut(self, frames: [Int]) -> List<Int> {
@@ -138,10 +189,11 @@ pub fn renumbered(text: Str, base: Int, step: Int) -> Text {
 }
 
 // `members` are positions in the input.
-data Group { signature: List<Int>, members: List<Int> }
+data Group { signature: Signature, members: List<Int> }
 
 fn Group.title(self) -> Text {
-  if @signature.is_empty() { "(no frames)" } else { spelled(@signature) }
+  if @signature.is_overflow { return "{spelled(@signature.frames)} (overflow)" }
+  if @signature.frames.is_empty() { "(no frames)" } else { spelled(@signature.frames) }
 }
 
 fn RuleSet.ranked_groups(self, stacks: [List<Int>]) -> List<Group> {

@@ -14,7 +14,38 @@ pub fn squeeze(stack: [Frame], rules: Rules) -> Signature {
   proof unfold meaning.signature(stack, rules)
   whole = uncut(stack, frames, rules)
   if frames.all(frame => frame.fate is :ignored) { return Signature { frames: whole } }
-  Signature { frames: cut(whole, rules) }
+
+  names = frames.filter(frame => frame.fate is not :ignored).map(frame => frame.name)
+  overflow(names, rules) else Signature { frames: cut(whole, rules) }
+}
+
+fn overflow(names: [Frame], rules: Rules) -> Signature? {
+  size = try rules.overflow
+  for start in 0..names.size - size + 1 {
+    run = names[start..start + size]
+    if not retained(run, rules).is_empty() { continue }
+    for length in 1..rules.cycle_limit + 1 {
+      if run[length..] != run[..size - length] { continue }
+      (before, after) = (retained(names[..start], rules), retained(names[start + size..], rules))
+      return Signature { frames: before + lowest_turn(run[..length]) + after, is_overflow: true }
+    }
+  }
+
+  none
+}
+
+fn retained(names: [Frame], rules: Rules) -> List<Frame> {
+  names.filter(name => rules.treat(name).fate is :retained)
+}
+
+fn lowest_turn(cycle: [Frame]) -> List<Frame> {
+  var lowest = copy cycle
+  for first in 1..cycle.size {
+    turn = cycle[first..] + cycle[..first]
+    if turn < lowest { lowest = turn }
+  }
+
+  lowest
 }
 
 fn cut(names: [Frame], rules: Rules) -> List<Frame> {

@@ -48,9 +48,11 @@ test "the depth of a recursion doesn't matter" (above: Outer, below: Outer, dept
 
 test "recursive stacks get the model's signatures" (rule_set: model.RuleSet, seed: u64) {
   var rng = random.new(seed)
-  stack = model.recursive_stack(edit rng, 0)
-  expect squeeze(stack, parse(rule_set.file_text())).frames.map(frame => Int(frame))
-    == rule_set.signature(stack.map(frame => Int(frame)))
+  for stack in [model.recursive_stack(edit rng, 0), model.deep_stack(edit rng, 0)] {
+    Signature { frames, is_overflow } = squeeze(stack, parse(rule_set.file_text()))
+    expect model.Signature { frames: frames.map(frame => Int(frame)), is_overflow }
+      == rule_set.signature(stack.map(frame => Int(frame)))
+  }
 }
 
 test "an emptied stack shares its group only with its exact copies" (rule_set: model.RuleSet) {

@@ -11,6 +11,11 @@ pub type CycleLimit = Int where 0 <= it <= longest_cycle
 // How many counted frames a signature is cut after.
 pub type Depth = Int where 1 <= it <= u32.max_value()
 
+// How many frames in a row make an overflow. That's at least two turns of any cycle.
+pub type RunSize = Int where min_run_size <= it <= u32.max_value()
+
+const min_run_size = 16
+
 // Where rules disagree about a function, the later case here wins.
 pub type Fate = ordinary | ignored | retained
 
@@ -29,6 +34,7 @@ type Source {
   same: List<List<Range>> = [],
   cycle_limit: CycleLimit? = none,
   depth: Depth? = none,
+  overflow: RunSize? = none,
 }
 
 // A run of function numbers that are all treated alike.
@@ -40,6 +46,7 @@ pub type Rules {
   pub readonly spans: List<Span>,
   pub readonly cycle_limit: CycleLimit,
   pub readonly depth: Depth?,
+  pub readonly overflow: RunSize?,
 }
   claim are_cuts(@starts) and @spans.size == @starts.size
 
@@ -96,11 +103,11 @@ fn Rules.span_of(self, frame: Frame) -> Span {
 
 // Whether they have the same rules that name no function.
 pub fn Rules.has_limits_of(self, other: Rules) -> Bool {
-  @cycle_limit == other.cycle_limit and @depth == other.depth
+  @cycle_limit == other.cycle_limit and @depth == other.depth and @overflow == other.overflow
 }
 
 // Whether a function that's neither ignored nor retained can vanish from a stack.
-pub fn Rules.can_drop_functions(self) -> Bool { @depth is not none }
+pub fn Rules.can_drop_functions(self) -> Bool { @depth is not none or @overflow is not none }
 
 // What two sets of rules have in common. Every function that they treat differently is renamed to
 // `marker`, which never vanishes from a stack. So a signature under these rules that doesn't have
@@ -196,7 +203,7 @@ pub fn parse(text: [u8]) -> Rules {
   compile(source)
 }
 
-const rule_words = "ignore, retain, same, cycles, depth or through"
+const rule_words = "ignore, retain, same, cycles, depth, through or overflow"
 
 fn Source.add_line(edit self, line: [u8]) {
   reports.check_one_line(line) catch e { fail BadRule { problem: e.problem() } }
@@ -217,6 +224,12 @@ fn Source.add_line(edit self, line: [u8]) {
       if @depth is not none { fail BadRule { problem: "depth is set twice" } }
       @depth = parse_limit(arguments, 1, u32.max_value())
         else fail BadRule { problem: "depth takes one number from 1 to {u32.max_value()}" }
+    }
+    "overflow" => {
+      if @overflow is not none { fail BadRule { problem: "overflow is set twice" } }
+      @overflow = parse_limit(arguments, min_run_size, u32.max_value()) else fail BadRule {
+        problem: "overflow takes one number from {min_run_size} to {u32.max_value()}",
+      }
     }
     else => fail BadRule { problem: "{reports.quoted(first)} isn't {rule_words}" }
   }
@@ -311,7 +324,8 @@ fn compile(source: Source) -> Rules {
     result.is_through(function) == applies(source.through, result, function)
   }
 
-  claim result.cycle_limit == (source.cycle_limit else 8) and result.depth == source.depth
+  claim result.cycle_limit == (source.cycle_limit else 8)
+  claim result.depth == source.depth and result.overflow == source.overflow
 
   same = source.same.flatten()
   proof flattened(source.same)
@@ -337,6 +351,7 @@ fn compile(source: Source) -> Rules {
     spans,
     cycle_limit: source.cycle_limit else longest_cycle,
     depth: source.depth,
+    overflow: source.overflow,
   }
 
   prove is_named_by(rules, classes, source.same)

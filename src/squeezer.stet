@@ -6,6 +6,7 @@ import ./cuts { Cutter, Marks }
 import ./cycles { Folder }
 import ./lookup { Lookup }
 import ./meaning
+import ./overflows { append_overflow }
 import ./reports { Frame, Signature, SpecSignature }
 import ./rows { Buffer, Mask, count_before, load, margin, mask_of, width }
 import ./rules { Rules }
@@ -185,6 +186,10 @@ inline fn Squeezer.finish(self, strip: Strip, index: Size, edit out: Signatures)
   form: Form = if span.start == span.end {
     out.frames.extend(strip.stack(index))
     :original
+  } else if @folder.rules.overflow is some(size)
+      and span.end - span.start >= size
+      and append_overflow(edit out.frames, span.start, span.end, size, @folder) {
+    :overflow
   } else {
     @folder.append_folded(edit out.frames, span.start, span.end)
     :folded

@@ -119,3 +119,13 @@ test "adding or lowering depth never splits a group" (rule_set: model.RuleSet, s
     }
   }
 }
+
+test "deep stacks get the plain version's signatures" (rule_set: model.RuleSet, seed: u64) {
+  var rng = random.new(seed)
+  base = if rng.below(8) == 0 { 3_000_000_000 } else { 0 }
+  with_overflow = model.RuleSet { ..rule_set, overflow: rule_set.overflow else 16 }
+  expect_agreement(
+    with_overflow.file_text(base),
+    List.filled_by(20, _ => model.deep_stack(edit rng, base)),
+  )
+}
