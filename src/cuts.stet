@@ -1,6 +1,5 @@
 // Cuts folded stacks to the depth that the rules give.
 import ./lookup { Lookup }
-import ./meaning
 import ./reports { Frame }
 import ./rows { Buffer, margin, width }
 import ./rules { Depth, Rules }
@@ -17,33 +16,32 @@ pub fn Cutter.of(rules: Rules) -> Cutter? {
   }
 }
 
-// What a cut needs to know about each slot of a buffer. `names` is only here to be reused.
-pub type Marks {
-  is_through: List<Bool> = [],
-  is_retained: List<Bool> = [],
-  names: List<Frame> = [],
+// The slots of a buffer whose functions a lookup ignores. They're the ones that have `name` here.
+type Found { names: List<Frame> = [], name: Frame? = none }
+
+fn Found.fill(edit self, frames: Buffer, lookup: Lookup) {
+  @name = lookup.ignored_name
+  if @name is none { return }
+
+  end = frames.end.round_up(width)
+  @names.grow_to(end + margin, 0)
+  lookup.rename(frames.slots[margin..end], edit @names[margin..end])
 }
+
+inline fn Found.has(self, at: Size) -> Bool { @name is some(name) and @names[at] == name }
+
+inline fn Found.has_any(self, from: Size, to: Size) -> Bool {
+  @name is some(name) and rows.has(@names, from, to, name)
+}
+
+// What a cut needs to know about each slot of a buffer.
+pub type Marks { through: Found = Found {}, retained: Found = Found {} }
 
 pub fn Marks.new() -> Marks { Marks {} }
 
 pub fn Cutter.mark(self, frames: Buffer, edit marks: Marks) {
-  whole_rows = frames.slots[..frames.end.round_up(width)]
-  mark_ignored(@through, whole_rows, edit marks.names, edit marks.is_through)
-  mark_ignored(@retained, whole_rows, edit marks.names, edit marks.is_retained)
-}
-
-simd fn mark_ignored(
-  lookup: Lookup,
-  frames: [Frame],
-  edit names: List<Frame>,
-  edit marks: List<Bool>,
-) {
-  marks.clear()
-  marks.grow_to(frames.size, false)
-  ignored_name = lookup.ignored_name else return
-  names.grow_to(frames.size, 0)
-  lookup.rename(frames, edit names[..frames.size])
-  for at, name in names[..frames.size] { marks[at] = name == ignored_name }
+  marks.through.fill(frames, @through)
+  marks.retained.fill(frames, @retained)
 }
 
 // Cuts the stack in `slots[from..to]`, and returns where its signature starts and ends. One that
@@ -55,18 +53,25 @@ pub inline fn Cutter.cut(
   from: Size,
   to: Size,
 ) -> (Size, Size) {
-  var cut = from, counted = 0
-  while cut < to and counted < @depth {
-    counted += Int(not marks.is_through[cut])
-    cut += 1
-  }
-
-  if not marks.is_retained[cut..to].has(true) { return (from, cut) }
+  cut = @cut_point(marks, from, to)
+  if not marks.retained.has_any(cut, to) { return (from, cut) }
 
   start = frames.end
   for at in from..to {
-    if at < cut or marks.is_retained[at] { frames.push(frames.slots[at]) }
+    if at < cut or marks.retained.has(at) { frames.push(frames.slots[at]) }
   }
 
   (start, frames.end)
+}
+
+inline fn Cutter.cut_point(self, marks: Marks, from: Size, to: Size) -> Size {
+  if to - from <= @depth { return to }
+
+  var at = from, counted = 0
+  while at < to and counted < @depth {
+    counted += Int(not marks.through.has(at))
+    at += 1
+  }
+
+  at
 }

@@ -29,59 +29,41 @@ pub simd fn append_overflow(
   true
 }
 
-// A longer cycle only wins if its run begins sooner, so the search for it stops short of that.
-inline fn first_run(slots: [Frame], from: Size, to: Size, size: RunSize, folder: Folder) -> Run? {
-  var first: Run? = none, limit = to
-  for length in 1..folder.rules.cycle_limit + 1 {
-    start = first_start(slots, from, limit, size, length, folder) else continue
-    first = Run { start, length }
-    limit = start + size - 1
-  }
-
-  first
-}
-
 // It checks each candidate from its end, so that a miss nearly always rules out most of its frames
 // as starts too. The work is linear, however many runs fall just short.
-inline fn first_start(
-  slots: [Frame],
-  from: Size,
-  to: Size,
-  size: RunSize,
-  length: Length,
-  folder: Folder,
-) -> Size? {
+inline fn first_run(slots: [Frame], from: Size, to: Size, size: RunSize, folder: Folder) -> Run? {
   var start = from
   while start + size <= to {
     end = start + size
-    if last_break(slots, start + length, end, length) is some(at) {
-      start = at - length + 1
-    } else if folder.retains_any(slots[end - length..end]) {
-      start = end - length + 1
-    } else {
-      return start
+    var next = end
+    for length in 1..folder.rules.cycle_limit + 1 {
+      earliest = periodic_from(slots, start, end, length)
+      if earliest > start {
+        next = min(next, earliest)
+      } else if folder.retains_any(slots[end - length..end]) {
+        next = min(next, end - length + 1)
+      } else {
+        return Run { start, length }
+      }
     }
+
+    start = next
   }
 
   none
 }
 
-// The last slot in `from..to` that differs from the one a turn before it.
-inline fn last_break(slots: [Frame], from: Size, to: Size, length: Length) -> Size? {
+// Going back from `to`, returns where the frames stop repeating a cycle of this length. If that's
+// before `from`, it may return any slot up to `from`.
+inline fn periodic_from(slots: [Frame], from: Size, to: Size, length: Length) -> Size {
   var end = to
-  while end > from {
+  loop {
     row = load(slots, end - width)
     turn_before = load(slots, end - width - length)
-    breaks = mask_of(k => row[k] != turn_before[k])
-    if breaks != 0 {
-      at = end - 1 - breaks.leading_zeros()
-      return if at >= from { at } else { none }
-    }
-
-    end -= width
+    alike = mask_of(k => row[k] != turn_before[k]).leading_zeros()
+    end -= alike
+    if alike < width or end - length <= from { return end - length }
   }
-
-  none
 }
 
 // A run has two whole turns, so each way to begin one is there as it stands.

@@ -119,6 +119,41 @@ inline fn compact_half(row: Row, first: Lane, mask: u8) -> [u32; half] {
   packed
 }
 
+// Whether `slots[start..end]` has the name. It reads up to a margin past them.
+pub inline fn has(slots: [Frame], start: Size, end: Size, name: Frame) -> Bool {
+  claim if start <= end <= slots.size { result == slots[start..end].has(name) }
+
+  var at = start
+  loop {
+    invariant at >= start and every i in start..at { slots.get(i) != name }
+
+    found = matches_from(slots, at, name)
+    first = at + found.trailing_zeros()
+    at += 3 * width
+    if (found != 0) | (at >= end) { return (found != 0) & (first < end) }
+  }
+}
+
+// Sets a bit for each slot of three rows that holds the name.
+inline fn matches_from(slots: [Frame], at: Size, name: Frame) -> u64 {
+  claim every k in 0..64 {
+    has_bit(result, k) == (k < 3 * width and slots.get(at + k) == name)
+  }
+
+  var found: u64 = 0
+  for step in 0..3 {
+    invariant every k in 0..64 {
+      has_bit(found, k) == (k < step * width and slots.get(at + k) == name)
+    }
+
+    row = load(slots, at + step * width)
+    mask = mask_of(k => row[k] == name)
+    found |= u64(mask) << (step * width)
+  }
+
+  found
+}
+
 // A list of frames with spare slots at both ends, so that whole rows can be read and written at its
 // edges. Those slots hold leftovers, which every reader has to mask out. The frames are in
 // `slots[margin..end]`, and `Buffer.make_room` keeps another margin after them.

@@ -80,36 +80,7 @@ inline fn Signatures.frames_of(self, index: Size) -> [Frame] {
 pub inline fn Signatures.has(self, index: Size, name: Frame) -> Bool {
   claim if @is_valid() { result == @signature_at(index).frames.has(name) }
 
-  Span { start, end, .. } = @spans[index]
-  var at = start
-  loop {
-    invariant at >= start and every i in start..at { @frames.slots.get(i) != name }
-
-    found = matches_from(@frames.slots, at, name)
-    first = at + found.trailing_zeros()
-    at += 3 * width
-    if (found != 0) | (at >= end) { return (found != 0) & (first < end) }
-  }
-}
-
-// Sets a bit for each slot of three rows that holds the name.
-inline fn matches_from(slots: [Frame], at: Size, name: Frame) -> u64 {
-  claim every k in 0..64 {
-    has_bit(result, k) == (k < 3 * width and slots.get(at + k) == name)
-  }
-
-  var found: u64 = 0
-  for step in 0..3 {
-    invariant every k in 0..64 {
-      has_bit(found, k) == (k < step * width and slots.get(at + k) == name)
-    }
-
-    row = load(slots, at + step * width)
-    mask = mask_of(k => row[k] == name)
-    found |= u64(mask) << (step * width)
-  }
-
-  found
+  rows.has(@frames.slots, @spans[index].start, @spans[index].end, name)
 }
 
 pub spec fn Signatures.is_valid(self) -> Bool { are_inside(@spans, @frames) }
