@@ -113,6 +113,34 @@ test "so does a preview of one more rule, or one fewer, about scattered function
     == model.renumbered(model.preview_output(stacks, old_set, new_set), base, step)
 }
 
+// The stacks are parts of a few, so that groups have several reports.
+test "so does a preview of deep stacks, when just one rule comes, changes or goes" (
+  rule_set: model.RuleSet,
+  other: model.RuleSet,
+  is_file: Bool,
+  seed: u64,
+) {
+  set_time_limit(120s)
+  var rng = random.new(seed)
+  old_set = model.RuleSet { ..rule_set, overflow: rule_set.overflow else 16 }
+  new_set = match rng.below(3) {
+    0 => model.RuleSet { ..old_set, depth: other.depth }
+    1 => model.RuleSet { ..old_set, overflow: other.overflow }
+    else => model.RuleSet {
+      ..old_set,
+      rules: old_set.rules.first_items(5) + other.rules.first_items(1),
+    }
+  }
+
+  wholes = List.filled_by(3, _ => model.deep_stack(edit rng, 0).map(frame => Int(frame)))
+  stacks = List.filled_by(12, at => copy wholes[at % 3][rng.below(6)..].first_items(rng.below(40)))
+  (before, after) = if rng.below(2) == 0 { (old_set, new_set) } else { (new_set, old_set) }
+  settings = Settings(rules.parse(before.file_text()), rules.parse(after.file_text()), 99)
+  counted = tally_text(model.input_text(stacks), Division { is_file, piece_bytes: 300 }, settings)
+  expect printing.preview_text(preview.preview(counted, 99))
+    == model.preview_output(stacks, before, after)
+}
+
 test "nothing is shown if the groups have a report more or fewer than were read" {
   division = Division { is_file: each(true, false), piece_bytes: 4 }
   var counted =
@@ -188,6 +216,14 @@ test "so is one that has become another report, whether it's a signature or an e
   settings = Settings(rules.defaults(), none, each(0, 1))
   counted = tally_text("1 2\n", Division { is_file: true, piece_bytes: 9 }, settings)
   io.open_to_write("stacks").write_at(0, "3")
+  expect results.largest_groups(counted, 9) fails io.Error { reason: :changed, .. }
+}
+
+test "or is no longer an overflow, though its signature has the same frames" {
+  text = "7 ".repeat(16) + "\n"
+  settings = Settings(rules.parse("overflow 16"), none, 0)
+  counted = tally_text(text, Division { is_file: true, piece_bytes: 99 }, settings)
+  io.open_to_write("stacks").write_at(0, " ")
   expect results.largest_groups(counted, 9) fails io.Error { reason: :changed, .. }
 }
 

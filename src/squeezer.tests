@@ -105,7 +105,8 @@ test "adding or lowering depth never splits a group" (rule_set: model.RuleSet, s
   var rng = random.new(seed), strip = Strip {}, before = Signatures(), after = Signatures()
   lower = model.RuleSet { ..rule_set, depth: 1 + rng.below(rule_set.depth else 12) }
   for _ in 0..10 {
-    stack = model.recursive_stack(edit rng, 0)
+    is_deep = rng.below(2) == 0
+    stack = if is_deep { model.deep_stack(edit rng, 0) } else { model.recursive_stack(edit rng, 0) }
     for _ in 0..6 {
       strip.add(stack[..rng.below(stack.size + 1)], strips.Cursor {})
     }
@@ -128,4 +129,51 @@ test "deep stacks get the plain version's signatures" (rule_set: model.RuleSet, 
     with_overflow.file_text(base),
     List.filled_by(20, _ => model.deep_stack(edit rng, base)),
   )
+}
+
+test "a run overflows from just its size on, in each lane, and under each limit" {
+  (size, limit) = each((16, 0), (16, 3), (16, 8), (17, 8), (33, 7), (100, 8))
+  squeezer = Squeezer(parse("overflow {size}\ncycles {limit}"))
+  var strip = Strip {}, signatures = Signatures()
+  for length in 1..=9 {
+    for lead in 0..=width {
+      // Each run follows one that it mustn't be joined to.
+      strip.clear()
+      for (first, count) in [(lead, size - 1), (0, size - 1), (0, size), (lead, size)] {
+        run = List.filled_by(count, at => u32.max_value() - u32(at % length))
+        strip.add(List.filled_by(first, at => u32(at)) + run, strips.Cursor {})
+      }
+
+      squeezer.squeeze(strip, edit signatures)
+      for at in 0..4 {
+        expect signatures.get(at).is_overflow == (at >= 2 and length <= limit)
+      }
+    }
+  }
+}
+
+test "overflows of one cycle share a group, wherever they begin or end" (seed: u64) {
+  var rng = random.new(seed), strip = Strip {}, signatures = Signatures()
+  cycle = List.filled_by(1 + rng.below(8), _ => u32(rng.below(3)))
+  (above, below) = (List.filled(rng.below(3), u32(50)), List.filled(rng.below(3), u32(51)))
+  for _ in 0..20 {
+    first = rng.below(cycle.size)
+    run = List.filled_by(16 + rng.below(40), at => cycle[(first + at) % cycle.size])
+    top = List.filled_by(rng.below(20), at => u32(10 + at))
+    bottom = List.filled_by(rng.below(30), _ => u32(rng.below(9)))
+    strip.add(above + top + run + bottom + below, strips.Cursor {})
+  }
+
+  squeezer = Squeezer(parse("overflow 16\nretain 50 51\ndepth 12"))
+  squeezer.squeeze(strip, edit signatures)
+  shared = signatures.get(0)
+  expect shared.is_overflow
+  for at in 0..20 { expect signatures.get(at) == shared }
+
+  // Neither a report with just those frames joins them, nor an overflow with other retained ones.
+  strip.clear()
+  strip.add(shared.frames, strips.Cursor {})
+  strip.add(above + [51] + cycle.repeat(16) + below, strips.Cursor {})
+  squeezer.squeeze(strip, edit signatures)
+  expect signatures.get(0) != shared and signatures.get(1) != shared
 }

@@ -87,6 +87,32 @@ def test_planted_bugs():
     )
 
 
+def test_where_it_crashed():
+    """Each bug has many callers, or overflows at any point of its cycle, and may end in abort."""
+    looks = []
+    for bug in range(BUGS):
+        own = list(range(10 + 8 * bug, 18 + 8 * bug))
+        for _ in range(10):
+            callers = rng.sample(range(50_000, 60_000), rng.randint(0, 20))
+            retained = [9] * rng.randint(0, 1)
+            if bug % 50 == 49:
+                cycle, first = own[: 1 + bug // 50 % 8], rng.randrange(8)
+                stack = [1, 2] + (cycle * 300)[first : first + rng.randint(100, 250)]
+                signature = f"{spelled(cycle + retained)} (overflow)"
+            else:
+                stack = [1, 2] * (bug % 2) + own[:4]
+                signature = spelled(stack + retained)
+            looks.append((signature, spelled(stack + callers + retained)))
+    reports = rng.choices(looks, k=REPORTS)
+    write("callers", (stack for _, stack in reports))
+    write("by-crash", ["depth 4", "through 1-2", "overflow 100", "retain 9"])
+    expected = collections.Counter(signature for signature, _ in reports).most_common()
+    assert groups_in(run(f"group callers --rules by-crash --top {2 * BUGS}")) == expected
+
+    summary = run("preview callers --new by-crash").splitlines()
+    assert summary[0].endswith(f"and in {len(expected):,} under the new")
+
+
 def test_a_group_for_each_report():
     """The function numbers are scattered, as hashes would be, and 100,000 are wrappers."""
     wrappers = [2 * half + 1 for half in rng.sample(range(1 << 31), 100_000)]
@@ -144,10 +170,27 @@ def test_a_very_deep_stack():
     write("deep", [stacks])
     assert groups_in(run("group deep --examples 0")) == [("1 2 3 4 5", 2)]
 
+    # The run is 9 million frames, so the second limit is just missed wherever the search begins.
+    write("reached", ["overflow 9000000", "depth 2"])
+    output = run("group deep --rules reached --examples 0")
+    assert groups_in(output) == [("2 3 4 (overflow)", 1), ("1 2", 1)]
+    write("missed", ["overflow 9000001", "depth 2"])
+    assert groups_in(run("group deep --rules missed --examples 0")) == [("1 2", 2)]
+
+
+def test_runs_that_fall_short():
+    """A search that started again at each frame of these would take hours."""
+    write("short", [("7 " * 999_999 + "8 ") * 4, "9 " * 3_000_000 + "7 " * 1_000_000])
+    write("million", ["overflow 1000000", "depth 1", "retain 9"])
+    output = run("group short --rules million --examples 0")
+    assert groups_in(output) == [("7", 1), ("9 " * 3_000_000 + "7 (overflow)", 1)]
+
 
 test_planted_bugs()
+test_where_it_crashed()
 test_a_group_for_each_report()
 test_late_repeats()
 test_a_late_bad_line()
 test_a_huge_bad_word()
 test_a_very_deep_stack()
+test_runs_that_fall_short()
