@@ -1,5 +1,6 @@
 // Cuts folded stacks to the depth that the rules give.
 import ./lookup { Lookup }
+import ./meaning { counted_in, retained_in }
 import ./reports { Frame }
 import ./rows { Buffer, margin, width }
 import ./rules { Depth, Rules }
@@ -8,7 +9,16 @@ import ./rules { Depth, Rules }
 // are found.
 pub type Cutter { depth: Depth, through: Lookup, retained: Lookup }
 
+pub spec fn Cutter.follows(self, rules: Rules) -> Bool {
+  rules.depth == @depth and every frame: Frame {
+    @through.ignores(frame) == rules.is_through(frame)
+      and @retained.ignores(frame) == (rules.fate_of(frame) is :retained)
+  }
+}
+
 pub fn Cutter.of(rules: Rules) -> Cutter? {
+  claim if result is some(cutter) { cutter.follows(rules) } else { rules.depth is none }
+
   Cutter {
     depth: try rules.depth,
     through: Lookup(rules.ignoring_only(rules.spans.map(span => span.is_through))),
@@ -19,7 +29,12 @@ pub fn Cutter.of(rules: Rules) -> Cutter? {
 // The slots of a buffer whose functions a lookup ignores. They're the ones that have `name` here.
 type Found { names: List<Frame> = [], name: Frame? = none }
 
+spec fn Found.is_at(self, at: Int) -> Bool { @name is some(name) and @names.get(at) == name }
+
 fn Found.fill(edit self, frames: Buffer, lookup: Lookup) {
+  proved require frames.end <= frames.slots.size
+  claim every at in margin..frames.end { @is_at(at) == lookup.ignores(frames.slots[at]) }
+
   @name = lookup.ignored_name
   if @name is none { return }
 
@@ -28,9 +43,15 @@ fn Found.fill(edit self, frames: Buffer, lookup: Lookup) {
   lookup.rename(frames.slots[margin..end], edit @names[margin..end])
 }
 
-inline fn Found.has(self, at: Size) -> Bool { @name is some(name) and @names[at] == name }
+inline fn Found.has(self, at: Size) -> Bool {
+  claim result == @is_at(at)
+
+  @name is some(name) and @names[at] == name
+}
 
 inline fn Found.has_any(self, from: Size, to: Size) -> Bool {
+  claim result or every at in from..to { not @is_at(at) }
+
   @name is some(name) and rows.has(@names, from, to, name)
 }
 
@@ -39,7 +60,17 @@ pub type Marks { through: Found = Found {}, retained: Found = Found {} }
 
 pub fn Marks.new() -> Marks { Marks {} }
 
-pub fn Cutter.mark(self, frames: Buffer, edit marks: Marks) {
+pub spec fn Marks.describe(self, slots: [Frame], from: Int, to: Int, rules: Rules) -> Bool {
+  0 <= from and to <= slots.size and every at in from..to {
+    @through.is_at(at) == rules.is_through(slots[at])
+      and @retained.is_at(at) == (rules.fate_of(slots[at]) is :retained)
+  }
+}
+
+pub fn Cutter.mark(self, frames: Buffer, edit marks: Marks, rules: ProofOnly<Rules>) {
+  proved require @follows(rules) and frames.end <= frames.slots.size
+  claim marks.describe(frames.slots, margin, frames.end, rules)
+
   marks.through.fill(frames, @through)
   marks.retained.fill(frames, @retained)
 }
@@ -52,23 +83,61 @@ pub inline fn Cutter.cut(
   marks: Marks,
   from: Size,
   to: Size,
+  rules: ProofOnly<Rules>,
 ) -> (Size, Size) {
-  cut = @cut_point(marks, from, to)
-  if not marks.retained.has_any(cut, to) { return (from, cut) }
+  proved require @follows(rules) and from <= to <= frames.end <= frames.slots.size
+  proved require marks.describe(frames.slots, from, to, rules)
+  claim frames.extends(old frames) and from <= result.0 <= result.1 <= frames.end
+  claim frames.slots[result.0..result.1] == meaning.cut((old frames.slots)[from..to], rules)
+
+  spec given = frames
+  cut = @cut_point(marks, from, to, proof_only(frames.slots), rules)
+  proof meaning.cut_at(given.slots[from..to], cut - from, rules)
+  prove given.slots[from..to][..cut - from] == given.slots[from..cut]
+    and given.slots[from..to][cut - from..] == given.slots[cut..to]
+  if not marks.retained.has_any(cut, to) {
+    prove retained_in(given.slots[cut..to], rules).is_empty()
+    return (from, cut)
+  }
 
   start = frames.end
-  for at in from..to {
-    if at < cut or marks.retained.has(at) { frames.push(frames.slots[at]) }
+  for at in from..cut {
+    invariant frames.extends(given) and frames.slots[start..frames.end] == given.slots[from..at]
+
+    frames.push(frames.slots[at])
+  }
+
+  for at in cut..to {
+    invariant frames.extends(given)
+    invariant frames.slots[start..frames.end]
+      == given.slots[from..cut] + retained_in(given.slots[cut..at], rules)
+
+    prove given.slots[cut..at + 1] == given.slots[cut..at] + [given.slots[at]]
+    if marks.retained.has(at) { frames.push(frames.slots[at]) }
   }
 
   (start, frames.end)
 }
 
-inline fn Cutter.cut_point(self, marks: Marks, from: Size, to: Size) -> Size {
+inline fn Cutter.cut_point(
+  self,
+  marks: Marks,
+  from: Size,
+  to: Size,
+  slots: ProofOnly<List<Frame>>,
+  rules: ProofOnly<Rules>,
+) -> Size {
+  proved require rules.depth == @depth and from <= to and marks.describe(slots, from, to, rules)
+  claim meaning.is_cut_at(slots[from..to], result - from, rules)
+
   if to - from <= @depth { return to }
 
   var at = from, counted = 0
   while at < to and counted < @depth {
+    invariant from <= at <= to and counted == counted_in(slots[from..at], rules)
+    invariant at == from or counted_in(slots[from..at - 1], rules) < @depth
+
+    prove slots[from..at + 1] == slots[from..at] + [slots[at]]
     counted += Int(not marks.through.has(at))
     at += 1
   }

@@ -28,6 +28,8 @@ pub spec fn Lookup.follows(self, rules: Rules) -> Bool {
   }
 }
 
+pub spec fn Lookup.ignores(self, frame: Frame) -> Bool { @ignored_name == @name_for(frame) }
+
 pub spec fn Lookup.name_for(self, frame: Frame) -> Frame {
   opaque
   @layout.name_for(frame)

@@ -62,6 +62,8 @@ pub spec fn cut(names: [Frame], rules: Rules) -> [Frame] {
   opaque
 
   claim min(names.size, 1) <= result.size <= names.size
+  claim every name in result { names.has(name) }
+  claim if rules.depth is none { result == names }
 
   last = names.last() else return []
   front = names[..names.size - 1]
@@ -131,7 +133,23 @@ pub spec fn turn_from(cycle: [Frame], first: Int) -> [Frame] {
 
 pub spec fn lowest_turn(cycle: [Frame]) -> [Frame] {
   opaque
-  range_list(0, cycle.size).map(first => turn_from(cycle, first)).min() else []
+
+  claim result.size == cycle.size
+  claim cycle.is_empty() or any first in 0..cycle.size { result == turn_from(cycle, first) }
+  claim every first in 0..cycle.size { not turn_from(cycle, first) < result }
+
+  turn_from(cycle, lowest_first(cycle, cycle.size))
+}
+
+// Of the first `count` places to begin a turn, the one that gives the lowest.
+spec fn lowest_first(cycle: [Frame], count: Int) -> Int {
+  require 0 <= count <= cycle.size
+  claim 0 <= result < max(count, 1)
+  claim every first in 0..count { not turn_from(cycle, first) < turn_from(cycle, result) }
+
+  if count <= 1 { return 0 }
+  earlier = lowest_first(cycle, count - 1)
+  if turn_from(cycle, count - 1) < turn_from(cycle, earlier) { count - 1 } else { earlier }
 }
 
 // Every retained frame is in the signature, as many times as in the stack and in the same order.
@@ -139,8 +157,15 @@ pub proof fn retained_frames_stay(stack: [Frame], rules: Rules) {
   claim retained_in(signature(stack, rules).frames, rules)
     == retained_in(stack, rules).map(frame => rules.name_of(frame))
 
+  names = names_in(stack, rules)
+  unfold signature(stack, rules)
   names_keep_retained(stack, rules)
-  folding_keeps_retained(names_in(stack, rules), rules)
+  if first_run(names, rules) is some(run) {
+    overflow_keeps_retained(names, run, rules)
+  } else {
+    folding_keeps_retained(names, rules)
+    cut_keeps_retained(folded(names, rules), rules)
+  }
 }
 
 pub spec fn retained_in(frames: [Frame], rules: Rules) -> [Frame] {
@@ -155,9 +180,13 @@ pub proof fn emptied_stacks_stay_apart(emptied: [Frame], other: [Frame], rules: 
   names = names_in(other, rules)
 
   // Any other signature has a name that isn't ignored, which `emptied` hasn't.
-  if not names.is_empty() {
-    folding_keeps_names(names, rules, names[0])
-    prove rules.fate_of(names[0]) is not :ignored
+  unfold signature(emptied, rules)
+  unfold signature(other, rules)
+  prove names_in(emptied, rules).is_empty()
+  if not names.is_empty() and first_run(names, rules) is none {
+    first = cut(folded(names, rules), rules)[0]
+    folding_keeps_names(names, rules, first)
+    prove rules.fate_of(first) is not :ignored
   }
 }
 
@@ -169,8 +198,12 @@ pub proof fn unmarked_signature_is_shared(stack: [Frame], common: Common, a: Rul
   claim (common.marker is some(marker) and shared.frames.has(marker))
     or (shared == signature(stack, a) and shared == signature(stack, b))
 
-  if common.marker is some(marker) and names_in(stack, common.rules).has(marker) {
-    folding_keeps_names(names_in(stack, common.rules), common.rules, marker)
+  disputed = stack.first_where(frame => {
+    not (common.rules.agrees_with(a, frame) and common.rules.agrees_with(b, frame))
+  })
+
+  if disputed is some(frame) {
+    marker_stays(stack, common.rules, common.rules.name_of(frame))
   } else {
     same_signature(stack, common.rules, a)
     same_signature(stack, common.rules, b)

@@ -20,12 +20,27 @@ pub fn squeeze(stack: [Frame], rules: Rules) -> Signature {
 }
 
 fn overflow(names: [Frame], rules: Rules) -> Signature? {
+  claim match meaning.first_run(names, rules) {
+    some(run) => result is some(found)
+      and found.is_overflow
+      and found.frames == meaning.overflow_frames(names, run, rules)
+    none => result is none
+  }
+
   size = try rules.overflow
   for start in 0..names.size - size + 1 {
+    invariant if meaning.first_run(names, rules) is some(first) { first.start >= start }
+
     run = names[start..start + size]
     if not retained(run, rules).is_empty() { continue }
     for length in 1..rules.cycle_limit + 1 {
+      invariant if meaning.first_run(names, rules) is some(first) {
+        first.start > start or first.length >= length
+      }
+
       if run[length..] != run[..size - length] { continue }
+      prove meaning.has_run_at(names, start, length, rules)
+      prove run[..length] == names[start..start + length]
       (before, after) = (retained(names[..start], rules), retained(names[start + size..], rules))
       return Signature { frames: before + lowest_turn(run[..length]) + after, is_overflow: true }
     }
@@ -35,12 +50,21 @@ fn overflow(names: [Frame], rules: Rules) -> Signature? {
 }
 
 fn retained(names: [Frame], rules: Rules) -> List<Frame> {
+  claim result == meaning.retained_in(names, rules)
+
   names.filter(name => rules.treat(name).fate is :retained)
 }
 
 fn lowest_turn(cycle: [Frame]) -> List<Frame> {
+  require not cycle.is_empty()
+  claim result == meaning.lowest_turn(cycle)
+
   var lowest = copy cycle
+  prove lowest == meaning.turn_from(cycle, 0)
   for first in 1..cycle.size {
+    invariant any at in 0..first { lowest == meaning.turn_from(cycle, at) }
+    invariant every at in 0..first { not meaning.turn_from(cycle, at) < lowest }
+
     turn = cycle[first..] + cycle[..first]
     if turn < lowest { lowest = turn }
   }
@@ -52,7 +76,10 @@ fn cut(names: [Frame], rules: Rules) -> List<Frame> {
   claim result == meaning.cut(names, rules)
 
   var kept = List<Frame>(), counted = 0
-  for name in names {
+  for at, name in names {
+    invariant kept == meaning.cut(names[..at], rules)
+      and counted == meaning.counted_in(names[..at], rules)
+
     treatment = rules.treat(name)
     is_past_cut = rules.depth is some(depth) and counted >= depth
     if not is_past_cut or treatment.fate is :retained { kept.push(name) }

@@ -161,6 +161,13 @@ pub data Buffer { slots: List<Frame> = List.filled(2 * margin, 0), end: Size = m
 
 pub const margin = 3 * width
 
+// It has the frames that `earlier` had, in the same slots, and maybe more after them.
+pub spec fn Buffer.extends(self, earlier: Buffer) -> Bool {
+  earlier.end <= min(@end, earlier.slots.size)
+    and @end <= @slots.size
+    and every i in 0..earlier.end { @slots[i] == earlier.slots[i] }
+}
+
 pub fn Buffer.frames(self) -> [Frame] { @slots[margin..@end] }
 
 pub fn Buffer.clear(edit self) { @end = margin }
@@ -170,6 +177,9 @@ pub inline fn Buffer.make_room(edit self, more: Size) {
 }
 
 pub inline fn Buffer.push(edit self, frame: Frame) {
+  claim @end == old @end + 1 and @end <= @slots.size and @slots[old @end] == frame
+  claim every i in 0..min(old @end, old @slots.size) { @slots[i] == (old @slots)[i] }
+
   @make_room(1)
   @slots[@end] = frame
   @end += 1

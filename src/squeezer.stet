@@ -14,6 +14,11 @@ import ./strips { Strip }
 
 pub type Squeezer { lookup: Lookup, folder: Folder, cutter: Cutter? }
   claim @lookup.follows(@folder.rules)
+  claim if @cutter is some(cutter) {
+    cutter.follows(@folder.rules)
+  } else {
+    @folder.rules.depth is none
+  }
 
 pub spec fn Squeezer.rules(self) -> Rules { @folder.rules }
 
@@ -101,8 +106,7 @@ pub fn Squeezer.squeeze(self, strip: Strip, edit out: Signatures) {
   count = list_unfinished(out.spans, out.suspects, edit out.unfinished)
   spec listed = out.unfinished[..count]
   prove every index, span in out.spans {
-    listed.has(index)
-      or out.signature_at(index) == meaning.signature(strip.stack_at(index), @rules())
+    listed.has(index) or out.draft_at(index) == uncut(strip.stack_at(index), @rules())
   } by {
     cycles.unmarked_is_folded(
       out.suspects,
@@ -112,44 +116,63 @@ pub fn Squeezer.squeeze(self, strip: Strip, edit out: Signatures) {
       span.end,
       @rules(),
     )
+    meaning.overflow_has_repeat(out.frames_at(index), @rules())
   }
 
   for at in 0..count {
     invariant every i in at..count {
-      out.frames_at(listed[i]) == meaning.names_in(strip.stack_at(listed[i]), @rules())
+      out.draft_at(listed[i]).frames == meaning.names_in(strip.stack_at(listed[i]), @rules())
     }
 
     invariant every index in 0..out.spans.size {
-      listed[at..].has(index)
-        or out.signature_at(index) == meaning.signature(strip.stack_at(index), @rules())
+      listed[at..].has(index) or out.draft_at(index) == uncut(strip.stack_at(index), @rules())
     }
 
     @finish(strip, out.unfinished[at], edit out)
   }
 
-  if @cutter is some(cutter) { out.cut(cutter) }
-}
-
-simd fn Signatures.cut(edit self, cutter: Cutter) {
-  cutter.mark(@frames, edit @marks)
-  for index in 0..@spans.size {
-    span = @spans[index]
-    if span.form is not :folded { continue }
-    (start, end) = cutter.cut(edit @frames, @marks, span.start, span.end)
-    @spans[index] = Span { start, end }
+  if @cutter is some(cutter) { out.cut(cutter, proof_only(@rules())) }
+  prove every index in 0..strip.reports.size {
+    out.signature_at(index) == meaning.signature(strip.stack_at(index), @rules())
+  } by {
+    cut_completes(strip.stack_at(index), @rules())
   }
 }
 
-// Replaces a stack's names with its signature.
+simd fn Signatures.cut(edit self, cutter: Cutter, rules: ProofOnly<Rules>) {
+  proved require @is_valid() and cutter.follows(rules)
+  claim @is_valid() and @spans.size == old @spans.size
+  claim every index in 0..@spans.size {
+    @signature_at(index) == (old self).draft_at(index).cut(rules)
+  }
+
+  cutter.mark(@frames, edit @marks, rules)
+  spec given = self
+  for index in 0..@spans.size {
+    invariant @is_valid() and @spans.size == given.spans.size and @frames.extends(given.frames)
+    invariant every i in index..@spans.size { @spans[i] == given.spans[i] }
+    invariant every i in 0..index { @signature_at(i) == given.draft_at(i).cut(rules) }
+
+    span = @spans[index]
+    prove @frames_at(index) == given.frames_at(index)
+    if span.form is not :folded { continue }
+    spec earlier = self
+    (start, end) = cutter.cut(edit @frames, @marks, span.start, span.end, rules)
+    @spans[index] = Span { start, end }
+    prove every i in 0..index { @signature_at(i) == earlier.signature_at(i) }
+  }
+}
+
+// Replaces a stack's names with its signature, as that is before any cut.
 inline fn Squeezer.finish(self, strip: Strip, index: Size, edit out: Signatures) {
   proved require out.is_valid()
   proved require out.frames_at(index) == meaning.names_in(strip.stack_at(index), @rules())
   claim out.is_valid()
     and out.spans.size == old out.spans.size
     and out.unfinished == old out.unfinished
-  claim out.signature_at(index) == meaning.signature(strip.stack_at(index), @rules())
+  claim out.draft_at(index) == uncut(strip.stack_at(index), @rules())
   claim every other in 0..out.spans.size {
-    other == index or out.signature_at(other) == (old out).signature_at(other)
+    other == index or out.draft_at(other) == (old out).draft_at(other)
   }
 
   span = out.spans[index]
@@ -173,6 +196,7 @@ inline fn Squeezer.finish(self, strip: Strip, index: Size, edit out: Signatures)
 fn Signatures.remove_ignored(edit self, strip: Strip, squeezer: Squeezer) {
   proved require strip.is_valid()
   claim @spans.size == strip.reports.size and are_inside(@spans, @frames)
+  claim every span in @spans { span.form is :folded }
   claim every index, span in @spans {
     @frames.slots[span.start..span.end] == meaning.names_in(strip.stack_at(index), squeezer.rules())
   }
@@ -188,7 +212,9 @@ fn Signatures.remove_ignored(edit self, strip: Strip, squeezer: Squeezer) {
     for index, report in strip.reports {
       invariant @frames.end == strip.start_of(index) and @spans.size == strip.reports.size
       invariant every i in 0..index {
-        @spans[i].start == strip.start_of(i) and @spans[i].end == strip.reports[i].end
+        @spans[i].start == strip.start_of(i)
+          and @spans[i].end == strip.reports[i].end
+          and @spans[i].form is :folded
       }
 
       @spans[index] = Span { start: @frames.end, end: report.end }
@@ -248,6 +274,7 @@ simd fn find_spans(strip: Strip, kept_rows: [KeptRow], edit spans: [Span]) -> Si
   claim every index, span in spans {
     span.start == start_by(strip, kept_rows, index)
       and span.end == start_by(strip, kept_rows, index + 1)
+      and span.form is :folded
   }
 
   var start: Size = margin

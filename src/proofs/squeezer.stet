@@ -112,3 +112,31 @@ spec fn lists_unfinished(listed: [Size], spans: [Span], suspects: [u8], count: I
         or (span.start != span.end and cycles.is_unmarked(suspects, span.start, span.end))
     }
 }
+
+// A signature that has yet to be cut.
+spec data Draft { frames: List<Frame>, form: Form }
+
+spec fn Signatures.draft_at(self, index: Int) -> Draft {
+  Draft { frames: @frames_at(index), form: @spans.get(index)?.form else :folded }
+}
+
+spec fn uncut(stack: [Frame], rules: Rules) -> Draft {
+  opaque
+  names = meaning.names_in(stack, rules)
+  if names.is_empty() { return Draft { frames: stack, form: :original } }
+  match meaning.first_run(names, rules) {
+    some(run) => Draft { frames: meaning.overflow_frames(names, run, rules), form: :overflow }
+    none => Draft { frames: meaning.folded(names, rules), form: :folded }
+  }
+}
+
+spec fn Draft.cut(self, rules: Rules) -> SpecSignature {
+  SpecSignature {
+    frames: if @form is :folded { meaning.cut(@frames, rules) } else { @frames },
+    is_overflow: @form is :overflow,
+  }
+}
+
+proof fn cut_completes(stack: [Frame], rules: Rules) {
+  claim uncut(stack, rules).cut(rules) == meaning.signature(stack, rules)
+}
