@@ -82,6 +82,10 @@ pub spec fn counted_in(names: [Frame], rules: Rules) -> Int {
 // The names in `start..end` go round a cycle of `length` names.
 pub spec data Run { start: Int, end: Int, length: Int }
 
+pub spec fn Run.cycle(self, names: [Frame]) -> [Frame] {
+  names.slice(@start, @start + @length) else []
+}
+
 // Whether the run is just long enough to make an overflow. Any longer one begins with such a run.
 pub spec fn Run.overflows(self, names: [Frame], rules: Rules) -> Bool {
   rules.overflow is some(size)
@@ -121,7 +125,7 @@ pub spec fn overflow_frames(names: [Frame], run: Run, rules: Rules) -> [Frame] {
   require run.overflows(names, rules)
 
   retained_in(names[..run.start], rules)
-    + lowest_turn(names[run.start..run.start + run.length])
+    + lowest_turn(run.cycle(names))
     + retained_in(names[run.end..], rules)
 }
 
@@ -188,6 +192,81 @@ pub proof fn emptied_stacks_stay_apart(emptied: [Frame], other: [Frame], rules: 
     folding_keeps_names(names, rules, first)
     prove rules.fate_of(first) is not :ignored
   }
+}
+
+// A signature is the original stack, or some of its names in their order.
+pub proof fn frames_stay_in_order(stack: [Frame], rules: Rules) {
+  spec names = names_in(stack, rules)
+  claim names.is_empty() or is_subsequence(signature(stack, rules).frames, names)
+
+  unfold signature(stack, rules)
+  if first_run(names, rules) is some(run) {
+    overflow_keeps_order(names, run, rules)
+  } else {
+    folding_keeps_order(names, rules)
+    cut_keeps_order(folded(names, rules), rules)
+    subsequences_chain(cut(folded(names, rules), rules), folded(names, rules), names)
+  }
+}
+
+// Whether leaving out some of `whole` can give `part`.
+spec fn is_subsequence(part: [Frame], whole: [Frame]) -> Bool {
+  opaque
+
+  decreases whole.size
+
+  last = part.last() else return true
+  if whole.is_empty() { return false }
+  front = whole[..whole.size - 1]
+  is_subsequence(part, front)
+    or (whole.last() == last and is_subsequence(part[..part.size - 1], front))
+}
+
+// Adding or lowering `depth`, with the other rules unchanged, never splits a group.
+pub proof fn lower_depth_splits_nothing(a: [Frame], b: [Frame], rules: Rules, lower: Rules) {
+  require is_lowered(rules, lower)
+  claim if signature(a, rules) == signature(b, rules) { signature(a, lower) == signature(b, lower) }
+
+  lowered_signature(a, rules, lower)
+  lowered_signature(b, rules, lower)
+  if names_in(a, rules).is_empty() { emptied_stacks_stay_apart(a, b, rules) }
+  if names_in(b, rules).is_empty() { emptied_stacks_stay_apart(b, a, rules) }
+}
+
+spec fn is_lowered(rules: Rules, lower: Rules) -> Bool {
+  lower.depth is some(depth)
+    and depth <= (rules.depth else depth)
+    and lower.cycle_limit == rules.cycle_limit
+    and lower.overflow == rules.overflow
+    and every frame: Frame { rules.agrees_with(lower, frame) }
+}
+
+// Another report is in an overflow's group just if it's an overflow too, with the same retained
+// frames around the same cycle, wherever in that cycle it begins.
+pub proof fn overflows_group_by_cycle(a: [Frame], b: [Frame], rules: Rules) {
+  require first_run(names_in(a, rules), rules) is not none
+  claim (signature(a, rules) == signature(b, rules))
+    == overflow_alike(names_in(a, rules), names_in(b, rules), rules)
+
+  unfold signature(a, rules)
+  unfold signature(b, rules)
+  (a_names, b_names) = (names_in(a, rules), names_in(b, rules))
+  if first_run(a_names, rules) is some(a_run) and first_run(b_names, rules) is some(b_run) {
+    overflow_parts(a_names, a_run, b_names, b_run, rules)
+    same_lowest_turn(a_run.cycle(a_names), b_run.cycle(b_names))
+  }
+}
+
+spec fn overflow_alike(a: [Frame], b: [Frame], rules: Rules) -> Bool {
+  first_run(a, rules) is some(a_run)
+    and first_run(b, rules) is some(b_run)
+    and retained_in(a[..a_run.start], rules) == retained_in(b[..b_run.start], rules)
+    and retained_in(a[a_run.end..], rules) == retained_in(b[b_run.end..], rules)
+    and is_turn_of(b_run.cycle(b), a_run.cycle(a))
+}
+
+spec fn is_turn_of(turn: [Frame], cycle: [Frame]) -> Bool {
+  any first in 0..cycle.size { turn == turn_from(cycle, first) }
 }
 
 // This is why a preview needn't squeeze most reports twice.

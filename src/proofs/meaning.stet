@@ -170,6 +170,45 @@ pub proof fn cut_at(names: [Frame], end: Int, rules: Rules) {
   }
 }
 
+proof fn cut_twice(names: [Frame], rules: Rules, lower: Rules) {
+  require is_lowered(rules, lower), are_alike(names, rules, lower)
+  claim cut(cut(names, rules), lower) == cut(names, lower)
+  claim reaches_depth(cut(names, rules), lower) == reaches_depth(names, lower)
+  claim counted_in(names, rules) == counted_in(names, lower)
+  claim reaches_depth(names, rules) or cut(names, rules) == names
+
+  unfold cut(names, rules)
+  unfold cut(names, lower)
+  if names.last() is some(last) {
+    front = names[..names.size - 1]
+    cut_twice(front, rules, lower)
+    prove names == front + [last]
+    unfold cut(cut(front, rules) + [last], lower)
+    prove (cut(front, rules) + [last])[..cut(front, rules).size] == cut(front, rules)
+  }
+}
+
+// The signature under a lower depth can be worked out from the other alone.
+proof fn lowered_signature(stack: [Frame], rules: Rules, lower: Rules) {
+  require is_lowered(rules, lower)
+
+  spec (names, before) = (names_in(stack, rules), signature(stack, rules))
+  claim signature(stack, lower)
+    == if names.is_empty() or before.is_overflow {
+      before
+    } else {
+      SpecSignature { frames: cut(before.frames, lower) }
+    }
+
+  same_names(stack, rules, lower)
+  same_run(names, rules, lower)
+  same_folding(names, rules, lower)
+  prove are_alike(folded(names, rules), rules, lower) by { folded_from_names(names, rules) }
+  cut_twice(folded(names, rules), rules, lower)
+  unfold signature(stack, rules)
+  unfold signature(stack, lower)
+}
+
 // ## Overflows
 
 proof fn overflow_keeps_retained(names: [Frame], run: Run, rules: Rules) {
@@ -179,7 +218,7 @@ proof fn overflow_keeps_retained(names: [Frame], run: Run, rules: Rules) {
   (before, after) = (names[..run.start], names[run.end..])
   prove names == before + names[run.start..run.end] + after
   prove retained_in(names[run.start..run.end], rules).is_empty()
-  prove retained_in(lowest_turn(names[run.start..run.start + run.length]), rules).is_empty()
+  prove retained_in(lowest_turn(run.cycle(names)), rules).is_empty()
   prove retained_in(retained_in(before, rules), rules) == retained_in(before, rules)
   prove retained_in(retained_in(after, rules), rules) == retained_in(after, rules)
 }
@@ -220,4 +259,193 @@ pub proof fn turns_in_run(names: [Frame], start: Int, length: Int) {
   claim every first in 0..length {
     turn_from(names[start..start + length], first) == names[start + first..start + first + length]
   }
+}
+
+// A turn has no retained frame, so a signature can be taken apart in just one way.
+proof fn overflow_parts(a: [Frame], a_run: Run, b: [Frame], b_run: Run, rules: Rules) {
+  require a_run.overflows(a, rules), b_run.overflows(b, rules)
+
+  spec (a_top, b_top) = (retained_in(a[..a_run.start], rules), retained_in(b[..b_run.start], rules))
+  spec (a_turn, b_turn) = (lowest_turn(a_run.cycle(a)), lowest_turn(b_run.cycle(b)))
+  spec (a_end, b_end) = (retained_in(a[a_run.end..], rules), retained_in(b[b_run.end..], rules))
+  claim if overflow_frames(a, a_run, rules) == overflow_frames(b, b_run, rules) {
+    a_top == b_top and a_turn == b_turn and a_end == b_end
+  }
+
+  (x, y) = (a_top + a_turn + a_end, b_top + b_turn + b_end)
+  prove every name in a_turn { rules.fate_of(name) is not :retained }
+  prove every name in b_turn { rules.fate_of(name) is not :retained }
+  prove every i in 0..x.size {
+    (rules.fate_of(x[i]) is not :retained) == (a_top.size <= i < a_top.size + a_turn.size)
+  }
+
+  prove every i in 0..y.size {
+    (rules.fate_of(y[i]) is not :retained) == (b_top.size <= i < b_top.size + b_turn.size)
+  }
+
+  if x == y {
+    prove x[a_top.size] == y[a_top.size] and x[b_top.size] == y[b_top.size]
+    prove a_top.size == b_top.size
+    (a_last, b_last) = (a_top.size + a_turn.size - 1, b_top.size + b_turn.size - 1)
+    prove x[a_last] == y[a_last] and x[b_last] == y[b_last]
+    prove a_turn.size == b_turn.size
+    prove a_top == x[..a_top.size] and b_top == y[..a_top.size]
+    prove a_turn == x[a_top.size..a_last + 1] and b_turn == y[a_top.size..a_last + 1]
+    prove a_end == x[a_last + 1..] and b_end == y[a_last + 1..]
+  }
+}
+
+proof fn turn_of_turn(cycle: [Frame], first: Int, second: Int) {
+  require 0 <= first < cycle.size, 0 <= second < cycle.size
+
+  spec sum = first + second
+  claim turn_from(turn_from(cycle, first), second)
+    == turn_from(cycle, if sum < cycle.size { sum } else { sum - cycle.size })
+}
+
+proof fn turns_chain(a: [Frame], b: [Frame], c: [Frame]) {
+  require is_turn_of(a, b), is_turn_of(b, c)
+  claim is_turn_of(a, c)
+
+  prove every first in 0..c.size {
+    every second in 0..c.size { is_turn_of(turn_from(turn_from(c, first), second), c) }
+  } by {
+    turn_of_turn(c, first, second)
+  }
+}
+
+proof fn turn_back(turn: [Frame], cycle: [Frame]) {
+  require is_turn_of(turn, cycle)
+  claim is_turn_of(cycle, turn)
+
+  prove every first in 0..cycle.size { is_turn_of(cycle, turn_from(cycle, first)) } by {
+    turn_of_turn(cycle, first, if first == 0 { 0 } else { cycle.size - first })
+  }
+}
+
+proof fn same_lowest_turn(a: [Frame], b: [Frame]) {
+  require not a.is_empty(), not b.is_empty()
+  claim (lowest_turn(a) == lowest_turn(b)) == is_turn_of(b, a)
+
+  if is_turn_of(b, a) {
+    turn_back(b, a)
+    turns_chain(lowest_turn(a), a, b)
+    turns_chain(lowest_turn(b), b, a)
+  } else if lowest_turn(a) == lowest_turn(b) {
+    turn_back(lowest_turn(b), b)
+    turns_chain(b, lowest_turn(a), a)
+  }
+}
+
+// ## Order
+
+proof fn subsequences_join(a: [Frame], a_whole: [Frame], b: [Frame], b_whole: [Frame]) {
+  require is_subsequence(a, a_whole), is_subsequence(b, b_whole)
+  decreases b_whole.size
+  claim is_subsequence(a + b, a_whole + b_whole)
+
+  unfold is_subsequence(b, b_whole)
+  unfold is_subsequence(a + b, a_whole + b_whole)
+  if not b_whole.is_empty() {
+    front = b_whole[..b_whole.size - 1]
+    unfold is_subsequence(b, front)
+    prove (a_whole + b_whole)[..a_whole.size + front.size] == a_whole + front
+    if is_subsequence(b, front) {
+      subsequences_join(a, a_whole, b, front)
+    } else {
+      subsequences_join(a, a_whole, b[..b.size - 1], front)
+      prove (a + b)[..a.size + b.size - 1] == a + b[..b.size - 1]
+    }
+  }
+}
+
+proof fn subsequences_chain(a: [Frame], b: [Frame], c: [Frame]) {
+  require is_subsequence(a, b), is_subsequence(b, c)
+  decreases c.size
+  claim is_subsequence(a, c)
+
+  unfold is_subsequence(a, b)
+  unfold is_subsequence(b, c)
+  unfold is_subsequence(a, c)
+  if not a.is_empty() {
+    (b_front, c_front) = (b[..b.size - 1], c[..c.size - 1])
+    if is_subsequence(b, c_front) {
+      subsequences_chain(a, b, c_front)
+    } else if is_subsequence(a, b_front) {
+      subsequences_chain(a, b_front, c_front)
+    } else {
+      subsequences_chain(a[..a.size - 1], b_front, c_front)
+    }
+  }
+}
+
+proof fn slice_keeps_order(names: [Frame], from: Int, to: Int) {
+  require 0 <= from <= to <= names.size
+  decreases names.size
+  claim is_subsequence(names[from..to], names)
+
+  unfold is_subsequence(names[from..to], names)
+  if from < to {
+    front = names[..names.size - 1]
+    slice_keeps_order(front, from, min(to, front.size))
+  }
+}
+
+proof fn folding_keeps_order(names: [Frame], rules: Rules) {
+  claim is_subsequence(folded(names, rules), names)
+
+  unfold folded(names, rules)
+  if names.last() is some(last) {
+    front = names[..names.size - 1]
+    folding_keeps_order(front, rules)
+    so_far = folded(front, rules) + [last]
+    prove is_subsequence(so_far, names) by { unfold is_subsequence(so_far, names) }
+    slice_keeps_order(so_far, 0, so_far.size - repeat_length(so_far, rules))
+    subsequences_chain(folded(names, rules), so_far, names)
+  }
+}
+
+proof fn cut_keeps_order(names: [Frame], rules: Rules) {
+  claim is_subsequence(cut(names, rules), names)
+
+  unfold cut(names, rules)
+  unfold is_subsequence(cut(names, rules), names)
+  if not names.is_empty() { cut_keeps_order(names[..names.size - 1], rules) }
+}
+
+proof fn retained_keep_order(names: [Frame], rules: Rules) {
+  claim is_subsequence(retained_in(names, rules), names)
+
+  unfold is_subsequence(retained_in(names, rules), names)
+  if names.last() is some(last) {
+    front = names[..names.size - 1]
+    retained_keep_order(front, rules)
+    prove names == front + [last]
+  }
+}
+
+proof fn overflow_keeps_order(names: [Frame], run: Run, rules: Rules) {
+  require run.overflows(names, rules)
+  claim is_subsequence(overflow_frames(names, run, rules), names)
+
+  (before, inside, after) = (names[..run.start], names[run.start..run.end], names[run.end..])
+  turn = lowest_turn(run.cycle(names))
+  turns_in_run(inside, 0, run.length)
+  prove run.cycle(names) == inside[..run.length]
+  prove every first in 0..run.length {
+    is_subsequence(turn_from(run.cycle(names), first), inside)
+  } by {
+    slice_keeps_order(inside, first, first + run.length)
+  }
+
+  retained_keep_order(before, rules)
+  retained_keep_order(after, rules)
+  subsequences_join(retained_in(before, rules), before, turn, inside)
+  subsequences_join(
+    retained_in(before, rules) + turn,
+    before + inside,
+    retained_in(after, rules),
+    after,
+  )
+  prove names == before + inside + after
 }
