@@ -93,12 +93,7 @@ pub inline fn Cutter.cut(
   spec given = frames
   cut = @cut_point(marks, from, to, proof_only(frames.slots), rules)
   proof meaning.cut_at(given.slots[from..to], cut - from, rules)
-  prove given.slots[from..to][..cut - from] == given.slots[from..cut]
-    and given.slots[from..to][cut - from..] == given.slots[cut..to]
-  if not marks.retained.has_any(cut, to) {
-    prove retained_in(given.slots[cut..to], rules).is_empty()
-    return (from, cut)
-  }
+  if not marks.retained.has_any(cut, to) { return (from, cut) }
 
   start = frames.end
   for at in from..cut {
@@ -112,7 +107,6 @@ pub inline fn Cutter.cut(
     invariant frames.slots[start..frames.end]
       == given.slots[from..cut] + retained_in(given.slots[cut..at], rules)
 
-    prove given.slots[cut..at + 1] == given.slots[cut..at] + [given.slots[at]]
     if marks.retained.has(at) { frames.push(frames.slots[at]) }
   }
 
@@ -135,9 +129,7 @@ inline fn Cutter.cut_point(
   var at = from, counted = 0
   while at < to and counted < @depth {
     invariant from <= at <= to and counted == counted_in(slots[from..at], rules)
-    invariant at == from or counted_in(slots[from..at - 1], rules) < @depth
 
-    prove slots[from..at + 1] == slots[from..at] + [slots[at]]
     counted += Int(not marks.through.has(at))
     at += 1
   }

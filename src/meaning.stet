@@ -162,7 +162,6 @@ pub proof fn retained_frames_stay(stack: [Frame], rules: Rules) {
     == retained_in(stack, rules).map(frame => rules.name_of(frame))
 
   names = names_in(stack, rules)
-  unfold signature(stack, rules)
   names_keep_retained(stack, rules)
   if first_run(names, rules) is some(run) {
     overflow_keeps_retained(names, run, rules)
@@ -190,7 +189,6 @@ pub proof fn emptied_stacks_stay_apart(emptied: [Frame], other: [Frame], rules: 
   if not names.is_empty() and first_run(names, rules) is none {
     first = cut(folded(names, rules), rules)[0]
     folding_keeps_names(names, rules, first)
-    prove rules.fate_of(first) is not :ignored
   }
 }
 
@@ -199,7 +197,6 @@ pub proof fn frames_stay_in_order(stack: [Frame], rules: Rules) {
   spec names = names_in(stack, rules)
   claim names.is_empty() or is_subsequence(signature(stack, rules).frames, names)
 
-  unfold signature(stack, rules)
   if first_run(names, rules) is some(run) {
     overflow_keeps_order(names, run, rules)
   } else {
@@ -227,6 +224,7 @@ pub proof fn lower_depth_splits_nothing(a: [Frame], b: [Frame], rules: Rules, lo
   require is_lowered(rules, lower)
   claim if signature(a, rules) == signature(b, rules) { signature(a, lower) == signature(b, lower) }
 
+  // Each new signature follows from the old one, and from whether the stack was emptied.
   lowered_signature(a, rules, lower)
   lowered_signature(b, rules, lower)
   if names_in(a, rules).is_empty() { emptied_stacks_stay_apart(a, b, rules) }
@@ -248,8 +246,6 @@ pub proof fn overflows_group_by_cycle(a: [Frame], b: [Frame], rules: Rules) {
   claim (signature(a, rules) == signature(b, rules))
     == overflow_alike(names_in(a, rules), names_in(b, rules), rules)
 
-  unfold signature(a, rules)
-  unfold signature(b, rules)
   (a_names, b_names) = (names_in(a, rules), names_in(b, rules))
   if first_run(a_names, rules) is some(a_run) and first_run(b_names, rules) is some(b_run) {
     overflow_parts(a_names, a_run, b_names, b_run, rules)

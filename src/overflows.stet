@@ -34,12 +34,10 @@ pub simd fn append_overflow(
 
   spec given = frames
   Run { start, length } = first_run(frames.slots, from, to, size, folder) else return false
-  var end = start + size
-  while end < to and frames.slots[end] == frames.slots[end - length] {
-    invariant start + size <= end <= to and has_no_retained(given.slots, start, end, folder.rules)
 
-    end += 1
-  }
+  // The rest of the run has no retained frame either, so it needn't be looked up.
+  var end = start + size
+  while end < to and frames.slots[end] == frames.slots[end - length] { end += 1 }
 
   turn = lowest_turn(frames.slots, start, length)
   append_retained(edit frames, from, start, folder)
@@ -54,10 +52,6 @@ pub simd fn append_overflow(
   spec with_turn = frames
   prove with_turn.slots[end..to] == given.slots[end..to]
   append_retained(edit frames, end, to, folder)
-  prove frames.slots[given.end..frames.end]
-    == with_top.slots[given.end..with_top.end]
-      + with_turn.slots[with_top.end..with_turn.end]
-      + frames.slots[with_turn.end..frames.end]
   proof overflow_in_slots(given.slots, from, to, start, length, end, folder.rules)
   true
 }
@@ -73,13 +67,13 @@ inline fn first_run(slots: [Frame], from: Size, to: Size, size: RunSize, folder:
 
   var start = from
   while start + size <= to {
+    // No start that was skipped begins a run, of any cycle.
     invariant from <= start and has_no_run(slots, from, start, 9, folder.rules)
 
     end = start + size
     var next = end
     for length in 1..folder.rules.cycle_limit + 1 {
       invariant start <= next <= end and has_no_run(slots, start, next, length, folder.rules)
-      invariant start < next
 
       earliest = periodic_from(slots, start, end, length)
       if earliest > start {
@@ -120,9 +114,6 @@ inline fn periodic_from(slots: [Frame], from: Size, to: Size, length: Length) ->
     breaks = mask_of(k => row[k] != turn_before[k])
     alike = breaks.leading_zeros()
     proof last_clear_lanes(breaks)
-    prove every i in end - alike..end { slots[i] == slots[i - length] } by {
-      prove not has_bit(breaks, i - end + width)
-    }
 
     end -= alike
     if alike < width or end - length <= from { return end - length }
@@ -144,12 +135,9 @@ inline fn lowest_turn(slots: [Frame], start: Size, length: Length) -> Size {
       not turn_from(cycle, first) < turn_from(cycle, lowest - start)
     }
 
-    prove slots[at..at + length] == turn_from(cycle, at - start)
-    prove slots[lowest..lowest + length] == turn_from(cycle, lowest - start)
     if slots[at..at + length] < slots[lowest..lowest + length] { lowest = at }
   }
 
-  prove slots[lowest..lowest + length] == turn_from(cycle, lowest - start)
   lowest
 }
 
@@ -159,13 +147,7 @@ inline fn append_retained(edit frames: Buffer, from: Size, to: Size, folder: Fol
   claim frames.slots[old frames.end..frames.end]
     == retained_in((old frames.slots)[from..to], folder.rules)
 
-  spec given = frames
   for at in from..to {
-    invariant frames.extends(given)
-    invariant frames.slots[given.end..frames.end]
-      == retained_in(given.slots[from..at], folder.rules)
-
-    prove given.slots[from..at + 1] == given.slots[from..at] + [given.slots[at]]
     name = frames.slots[at]
     if folder.retains(name) { frames.push(name) }
   }

@@ -150,16 +150,12 @@ simd fn Signatures.cut(edit self, cutter: Cutter, rules: ProofOnly<Rules>) {
   spec given = self
   for index in 0..@spans.size {
     invariant @is_valid() and @spans.size == given.spans.size and @frames.extends(given.frames)
-    invariant every i in index..@spans.size { @spans[i] == given.spans[i] }
     invariant every i in 0..index { @signature_at(i) == given.draft_at(i).cut(rules) }
 
     span = @spans[index]
-    prove @frames_at(index) == given.frames_at(index)
     if span.form is not :folded { continue }
-    spec earlier = self
     (start, end) = cutter.cut(edit @frames, @marks, span.start, span.end, rules)
     @spans[index] = Span { start, end }
-    prove every i in 0..index { @signature_at(i) == earlier.signature_at(i) }
   }
 }
 

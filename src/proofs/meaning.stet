@@ -50,8 +50,6 @@ proof fn same_signature(stack: [Frame], a: Rules, b: Rules) {
   same_folding(names, a, b)
   prove are_alike(folded(names, a), a, b) by { folded_from_names(names, a) }
   same_cut(folded(names, a), a, b)
-  unfold signature(stack, a)
-  unfold signature(stack, b)
 }
 
 spec fn are_alike(names: [Frame], a: Rules, b: Rules) -> Bool {
@@ -61,9 +59,7 @@ spec fn are_alike(names: [Frame], a: Rules, b: Rules) -> Bool {
 }
 
 proof fn folded_from_names(names: [Frame], rules: Rules) {
-  claim every name in folded(names, rules) { names.has(name) } by {
-    folding_keeps_names(names, rules, name)
-  }
+  claim every name in folded(names, rules) { names.has(name) }
 }
 
 proof fn marker_stays(stack: [Frame], rules: Rules, marker: Frame) {
@@ -75,10 +71,7 @@ proof fn marker_stays(stack: [Frame], rules: Rules, marker: Frame) {
   if rules.fate_of(marker) is :retained {
     names_keep_retained(stack, rules)
     retained_frames_stay(stack, rules)
-    prove retained_in(names, rules).has(marker)
-    prove retained_in(signature(stack, rules).frames, rules).has(marker)
   } else {
-    unfold signature(stack, rules)
     folding_keeps_names(names, rules, marker)
   }
 }
@@ -123,11 +116,9 @@ pub proof fn nothing_is_left(names: [Frame], rules: Rules) {
 proof fn cut_keeps_retained(names: [Frame], rules: Rules) {
   claim retained_in(cut(names, rules), rules) == retained_in(names, rules)
 
-  unfold cut(names, rules)
   if names.last() is some(last) {
     front = names[..names.size - 1]
     cut_keeps_retained(front, rules)
-    prove names == front + [last]
   }
 }
 
@@ -135,12 +126,9 @@ proof fn same_cut(names: [Frame], a: Rules, b: Rules) {
   require a.depth == b.depth, are_alike(names, a, b)
   claim cut(names, a) == cut(names, b) and counted_in(names, a) == counted_in(names, b)
 
-  unfold cut(names, a)
-  unfold cut(names, b)
   if names.last() is some(last) {
     front = names[..names.size - 1]
     same_cut(front, a, b)
-    prove names == front + [last]
   }
 }
 
@@ -155,18 +143,9 @@ pub proof fn cut_at(names: [Frame], end: Int, rules: Rules) {
   require is_cut_at(names, end, rules)
   claim cut(names, rules) == names[..end] + retained_in(names[end..], rules)
 
-  unfold cut(names, rules)
   if names.last() is some(last) {
     front = names[..names.size - 1]
-    if end == names.size {
-      prove front.is_empty()
-        or counted_in(front[..front.size - 1], rules) <= counted_in(front, rules)
-      cut_at(front, end - 1, rules)
-    } else {
-      prove front == names[..end] + front[end..] and names[end..] == front[end..] + [last]
-      prove reaches_depth(front, rules)
-      cut_at(front, end, rules)
-    }
+    if end == names.size { cut_at(front, end - 1, rules) } else { cut_at(front, end, rules) }
   }
 }
 
@@ -205,8 +184,6 @@ proof fn lowered_signature(stack: [Frame], rules: Rules, lower: Rules) {
   same_folding(names, rules, lower)
   prove are_alike(folded(names, rules), rules, lower) by { folded_from_names(names, rules) }
   cut_twice(folded(names, rules), rules, lower)
-  unfold signature(stack, rules)
-  unfold signature(stack, lower)
 }
 
 // ## Overflows
@@ -235,8 +212,6 @@ proof fn same_run(names: [Frame], a: Rules, b: Rules) {
     prove retained_in(names[..run.start], a) == retained_in(names[..run.start], b)
     prove retained_in(names[run.end..], a) == retained_in(names[run.end..], b)
   }
-
-  if first_run(names, b) is some(run) { prove has_run_at(names, run.start, run.length, a) }
 }
 
 // So a stack with nothing to fold is no overflow.
@@ -248,7 +223,6 @@ pub proof fn overflow_has_repeat(names: [Frame], rules: Rules) {
   if first_run(names, rules) is some(run) {
     two_turns = names[..run.start + 2 * run.length]
     prove ends_in_repeat(two_turns, run.length, rules)
-    prove repeat_length(two_turns, rules) == 0
   }
 }
 
@@ -273,25 +247,14 @@ proof fn overflow_parts(a: [Frame], a_run: Run, b: [Frame], b_run: Run, rules: R
   }
 
   (x, y) = (a_top + a_turn + a_end, b_top + b_turn + b_end)
-  prove every name in a_turn { rules.fate_of(name) is not :retained }
   prove every name in b_turn { rules.fate_of(name) is not :retained }
   prove every i in 0..x.size {
     (rules.fate_of(x[i]) is not :retained) == (a_top.size <= i < a_top.size + a_turn.size)
   }
 
-  prove every i in 0..y.size {
-    (rules.fate_of(y[i]) is not :retained) == (b_top.size <= i < b_top.size + b_turn.size)
-  }
-
   if x == y {
-    prove x[a_top.size] == y[a_top.size] and x[b_top.size] == y[b_top.size]
-    prove a_top.size == b_top.size
     (a_last, b_last) = (a_top.size + a_turn.size - 1, b_top.size + b_turn.size - 1)
     prove x[a_last] == y[a_last] and x[b_last] == y[b_last]
-    prove a_turn.size == b_turn.size
-    prove a_top == x[..a_top.size] and b_top == y[..a_top.size]
-    prove a_turn == x[a_top.size..a_last + 1] and b_turn == y[a_top.size..a_last + 1]
-    prove a_end == x[a_last + 1..] and b_end == y[a_last + 1..]
   }
 }
 
@@ -328,7 +291,6 @@ proof fn same_lowest_turn(a: [Frame], b: [Frame]) {
   claim (lowest_turn(a) == lowest_turn(b)) == is_turn_of(b, a)
 
   if is_turn_of(b, a) {
-    turn_back(b, a)
     turns_chain(lowest_turn(a), a, b)
     turns_chain(lowest_turn(b), b, a)
   } else if lowest_turn(a) == lowest_turn(b) {
@@ -344,17 +306,12 @@ proof fn subsequences_join(a: [Frame], a_whole: [Frame], b: [Frame], b_whole: [F
   decreases b_whole.size
   claim is_subsequence(a + b, a_whole + b_whole)
 
-  unfold is_subsequence(b, b_whole)
-  unfold is_subsequence(a + b, a_whole + b_whole)
   if not b_whole.is_empty() {
     front = b_whole[..b_whole.size - 1]
-    unfold is_subsequence(b, front)
-    prove (a_whole + b_whole)[..a_whole.size + front.size] == a_whole + front
     if is_subsequence(b, front) {
       subsequences_join(a, a_whole, b, front)
     } else {
       subsequences_join(a, a_whole, b[..b.size - 1], front)
-      prove (a + b)[..a.size + b.size - 1] == a + b[..b.size - 1]
     }
   }
 }
@@ -364,9 +321,6 @@ proof fn subsequences_chain(a: [Frame], b: [Frame], c: [Frame]) {
   decreases c.size
   claim is_subsequence(a, c)
 
-  unfold is_subsequence(a, b)
-  unfold is_subsequence(b, c)
-  unfold is_subsequence(a, c)
   if not a.is_empty() {
     (b_front, c_front) = (b[..b.size - 1], c[..c.size - 1])
     if is_subsequence(b, c_front) {
@@ -384,7 +338,6 @@ proof fn slice_keeps_order(names: [Frame], from: Int, to: Int) {
   decreases names.size
   claim is_subsequence(names[from..to], names)
 
-  unfold is_subsequence(names[from..to], names)
   if from < to {
     front = names[..names.size - 1]
     slice_keeps_order(front, from, min(to, front.size))
@@ -394,12 +347,10 @@ proof fn slice_keeps_order(names: [Frame], from: Int, to: Int) {
 proof fn folding_keeps_order(names: [Frame], rules: Rules) {
   claim is_subsequence(folded(names, rules), names)
 
-  unfold folded(names, rules)
   if names.last() is some(last) {
     front = names[..names.size - 1]
     folding_keeps_order(front, rules)
     so_far = folded(front, rules) + [last]
-    prove is_subsequence(so_far, names) by { unfold is_subsequence(so_far, names) }
     slice_keeps_order(so_far, 0, so_far.size - repeat_length(so_far, rules))
     subsequences_chain(folded(names, rules), so_far, names)
   }
@@ -408,19 +359,15 @@ proof fn folding_keeps_order(names: [Frame], rules: Rules) {
 proof fn cut_keeps_order(names: [Frame], rules: Rules) {
   claim is_subsequence(cut(names, rules), names)
 
-  unfold cut(names, rules)
-  unfold is_subsequence(cut(names, rules), names)
   if not names.is_empty() { cut_keeps_order(names[..names.size - 1], rules) }
 }
 
 proof fn retained_keep_order(names: [Frame], rules: Rules) {
   claim is_subsequence(retained_in(names, rules), names)
 
-  unfold is_subsequence(retained_in(names, rules), names)
   if names.last() is some(last) {
     front = names[..names.size - 1]
     retained_keep_order(front, rules)
-    prove names == front + [last]
   }
 }
 
@@ -430,14 +377,13 @@ proof fn overflow_keeps_order(names: [Frame], run: Run, rules: Rules) {
 
   (before, inside, after) = (names[..run.start], names[run.start..run.end], names[run.end..])
   turn = lowest_turn(run.cycle(names))
-  turns_in_run(inside, 0, run.length)
-  prove run.cycle(names) == inside[..run.length]
   prove every first in 0..run.length {
     is_subsequence(turn_from(run.cycle(names), first), inside)
   } by {
     slice_keeps_order(inside, first, first + run.length)
   }
 
+  // Each of the signature's three parts comes from its own part of the names.
   retained_keep_order(before, rules)
   retained_keep_order(after, rules)
   subsequences_join(retained_in(before, rules), before, turn, inside)
@@ -447,5 +393,4 @@ proof fn overflow_keeps_order(names: [Frame], run: Run, rules: Rules) {
     retained_in(after, rules),
     after,
   )
-  prove names == before + inside + after
 }

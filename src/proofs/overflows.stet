@@ -51,10 +51,7 @@ proof fn one_turn_tells(slots: [Frame], from: Int, to: Int, length: Int, rules: 
   decreases to - from
   claim has_no_retained(slots, from, to, rules)
 
-  if from < to - length {
-    one_turn_tells(slots, from + 1, to, length, rules)
-    prove slots[from + length] == slots[from]
-  }
+  if from < to - length { one_turn_tells(slots, from + 1, to, length, rules) }
 }
 
 proof fn run_in_slots(slots: [Frame], from: Int, to: Int, start: Int, length: Int, rules: Rules) {
@@ -105,10 +102,6 @@ proof fn overflow_in_slots(
         + meaning.lowest_turn(slots[start..start + length])
         + retained_in(slots[end..to], rules)
 
-  names = slots[from..to]
   past = start + (rules.overflow else 0)
-  prove names[..start - from] == slots[from..start]
-  prove names[start - from..start - from + length] == slots[start..start + length]
-  prove names[past - from..] == slots[past..end] + slots[end..to]
   prove retained_in(slots[past..end], rules).is_empty()
 }

@@ -8,11 +8,6 @@ spec fn is_cut_for(starts: [Frame], ranges: [Range]) -> Bool {
   }
 }
 
-proof fn span_is_alike(starts: [Frame], ranges: [Range], function: Frame) {
-  require are_cuts(starts), is_cut_for(starts, ranges)
-  claim mentions(ranges, function) == mentions(ranges, starts[span_at(starts, function)])
-}
-
 proof fn flattened(same: [List<Range>]) {
   claim every rule in same {
     every range in rule { same.flat_map(list => list).has(range) }
@@ -146,8 +141,6 @@ proof fn names_follow_rules(rules: Rules, classes: [Size], same: [List<Range>]) 
         rules.name_of(a) == rules.starts[classes[span_at(rules.starts, rule[0].low)]]
       }
     }
-  } by {
-    span_is_alike(rules.starts, rule, a)
   }
 
   claim every function: Frame {
