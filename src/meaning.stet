@@ -270,16 +270,10 @@ pub proof fn unmarked_signature_is_shared(stack: [Frame], common: Common, a: Rul
   require common.is_shared_by(a, b)
 
   spec shared = signature(stack, common.rules)
-  claim (common.marker is some(marker) and shared.frames.has(marker))
+  claim (common.marker is some(marker) and names_in(stack, common.rules).has(marker))
     or (shared == signature(stack, a) and shared == signature(stack, b))
 
-  disputed = stack.first_where(frame => {
-    not (common.rules.agrees_with(a, frame) and common.rules.agrees_with(b, frame))
-  })
-
-  if disputed is some(frame) {
-    marker_stays(stack, common.rules, common.rules.name_of(frame))
-  } else {
+  if not (common.marker is some(marker) and names_in(stack, common.rules).has(marker)) {
     same_signature(stack, common.rules, a)
     same_signature(stack, common.rules, b)
   }

@@ -74,7 +74,7 @@ test "an emptied stack shares its group only with its exact copies" (rule_set: m
   }
 }
 
-test "a signature under the common rules is the one under both, unless it has the marker" (
+test "a signature under the common rules is the one under both, unless the stack has the marker" (
   old_set: model.RuleSet,
   added: model.RuleList,
   seed: u64,
@@ -86,7 +86,8 @@ test "a signature under the common rules is the one under both, unless it has th
   for _ in 0..20 {
     stack = model.recursive_stack(edit rng, 0).first_items(rng.below(12)).list()
     signature = squeeze(stack, both.rules)
-    if both.marker is some(marker) and signature.frames.has(marker) { continue }
+    names = stack.map(frame => both.rules.treat(frame)).filter(each => each.fate is not :ignored)
+    if names.any(each => each.name == both.marker) { continue }
     expect signature == squeeze(stack, old_rules) and signature == squeeze(stack, new_rules)
   }
 }

@@ -106,24 +106,16 @@ pub fn Rules.has_limits_of(self, other: Rules) -> Bool {
   @cycle_limit == other.cycle_limit and @depth == other.depth and @overflow == other.overflow
 }
 
-// Whether a function that's neither ignored nor retained can vanish from a stack.
-pub fn Rules.can_drop_functions(self) -> Bool { @depth is not none or @overflow is not none }
-
 // What two sets of rules have in common. Every function that they treat differently is renamed to
-// `marker`, which never vanishes from a stack. So a signature under these rules that doesn't have
-// it is the signature under both.
+// `marker`. So if a stack doesn't have that name, its signature under these rules is the one under
+// both. Its signature can't tell, since a cut or an overflow may drop the marker.
 pub data Common { rules: Rules, marker: Frame? }
 
 pub spec fn Common.is_shared_by(self, a: Rules, b: Rules) -> Bool {
   @rules.has_limits_of(a) and @rules.has_limits_of(b) and every frame: Frame {
     (@rules.agrees_with(a, frame) and @rules.agrees_with(b, frame))
-      or (@rules.fate_of(frame) == marker_fate(@rules) and @marker == @rules.name_of(frame))
+      or (@rules.fate_of(frame) is :ordinary and @marker == @rules.name_of(frame))
   }
-}
-
-// The marker is only retained where it has to be, since a recursion that can't be folded is slow.
-fn marker_fate(rules: Rules) -> Fate {
-  if rules.can_drop_functions() { :retained } else { :ordinary }
 }
 
 pub spec fn Rules.agrees_with(self, other: Rules, frame: Frame) -> Bool {
@@ -146,10 +138,9 @@ pub fn common(a: Rules, b: Rules) -> Common? {
   prove (every start in a.starts { starts.has(start) })
     and every start in b.starts { starts.has(start) }
   marker: Frame? = starts.first_where(start => not is_alike(a.span_of(start), b.span_of(start)))
-  marked = Span { alias: marker, fate: marker_fate(a) }
   spans = starts.map(start => {
     in_a = a.span_of(start)
-    if is_alike(in_a, b.span_of(start)) { in_a } else { marked }
+    if is_alike(in_a, b.span_of(start)) { in_a } else { Span { alias: marker, fate: :ordinary } }
   })
 
   // The new cuts include those of both, so a whole span is treated as its start is.
@@ -157,7 +148,7 @@ pub fn common(a: Rules, b: Rules) -> Common? {
     spans[span_at(starts, function)] == common_span(
       a.spans[span_at(a.starts, function)],
       b.spans[span_at(b.starts, function)],
-      marked,
+      marker,
     )
   } by {
     // The same reason holds for each set of rules.

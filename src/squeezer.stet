@@ -45,6 +45,7 @@ type KeptRow { mask: Mask, start: Size }
 pub type Signatures {
   pub readonly frames: Buffer = Buffer {},
   pub readonly spans: List<Span> = [],
+  name_spans: List<Span> = [],  // Where each stack's names are, once the ignored ones have gone.
   names: List<Frame> = [],
   kept_rows: List<KeptRow> = [],
   suspects: List<u8> = [],  // A bit for each slot of `frames`, set if a repeat may end there.
@@ -82,13 +83,21 @@ inline fn Signatures.frames_of(self, index: Size) -> [Frame] {
   @frames.slots[@spans[index].start..@spans[index].end]
 }
 
-pub inline fn Signatures.has(self, index: Size, name: Frame) -> Bool {
-  claim if @is_valid() { result == @signature_at(index).frames.has(name) }
-
-  rows.has(@frames.slots, @spans[index].start, @spans[index].end, name)
+pub spec fn Signatures.names_at(self, index: Int) -> [Frame] {
+  span = @name_spans.get(index) else return []
+  @frames.slots.slice(span.start, span.end) else []
 }
 
-pub spec fn Signatures.is_valid(self) -> Bool { are_inside(@spans, @frames) }
+// Whether the stack had the name, even if its signature hasn't.
+pub inline fn Signatures.had(self, index: Size, name: Frame) -> Bool {
+  claim if @is_valid() { result == @names_at(index).has(name) }
+
+  rows.has(@frames.slots, @name_spans[index].start, @name_spans[index].end, name)
+}
+
+pub spec fn Signatures.is_valid(self) -> Bool {
+  are_inside(@spans, @frames) and are_inside(@name_spans, @frames)
+}
 
 pub fn Squeezer.squeeze(self, strip: Strip, edit out: Signatures) {
   proved require strip.is_valid()
@@ -99,7 +108,14 @@ pub fn Squeezer.squeeze(self, strip: Strip, edit out: Signatures) {
     out.signature_at(index) == meaning.signature(strip.stack_at(index), @rules())
   }
 
+  claim every index in 0..strip.reports.size {
+    out.names_at(index) == meaning.names_in(strip.stack_at(index), @rules())
+  }
+
   out.remove_ignored(strip, self)
+  out.name_spans.clear()
+  out.name_spans.extend(out.spans)
+  spec named = out
   cycles.mark_suspects(out.frames, edit out.suspects)
 
   // Most signatures are finished by now. The others are written again, after them.
@@ -120,6 +136,7 @@ pub fn Squeezer.squeeze(self, strip: Strip, edit out: Signatures) {
   }
 
   for at in 0..count {
+    invariant out.name_spans == named.name_spans and out.frames.extends(named.frames)
     invariant every i in at..count {
       out.draft_at(listed[i]).frames == meaning.names_in(strip.stack_at(listed[i]), @rules())
     }
@@ -142,6 +159,7 @@ pub fn Squeezer.squeeze(self, strip: Strip, edit out: Signatures) {
 simd fn Signatures.cut(edit self, cutter: Cutter, rules: ProofOnly<Rules>) {
   proved require @is_valid() and cutter.follows(rules)
   claim @is_valid() and @spans.size == old @spans.size
+  claim @name_spans == old @name_spans and @frames.extends(old @frames)
   claim every index in 0..@spans.size {
     @signature_at(index) == (old self).draft_at(index).cut(rules)
   }
@@ -166,6 +184,7 @@ inline fn Squeezer.finish(self, strip: Strip, index: Size, edit out: Signatures)
   claim out.is_valid()
     and out.spans.size == old out.spans.size
     and out.unfinished == old out.unfinished
+  claim out.name_spans == old out.name_spans and out.frames.extends(old out.frames)
   claim out.draft_at(index) == uncut(strip.stack_at(index), @rules())
   claim every other in 0..out.spans.size {
     other == index or out.draft_at(other) == (old out).draft_at(other)

@@ -64,16 +64,16 @@ test "so does a cycle that's far into a long stack, or that goes on for many row
   expect_agreement(each("", "ignore 7", "retain 100", "retain 4196"), stacks)
 }
 
-test "a name is found anywhere in a signature, and not in its neighbors" {
+test "a name is found anywhere in a stack, even past its cut, and not in its neighbors" {
   var strip = Strip {}, signatures = Signatures()
   size = each(0, 1, 16, 47, 48, 49, 100)
   for first in [1000, 0, size] {
     strip.add(List.filled_by(size, at => u32(first + at)), strips.Cursor {})
   }
 
-  Squeezer(parse("")).squeeze(strip, edit signatures)
-  for name in 0..2 * size { expect signatures.has(1, u32(name)) == (name < size) }
-  expect not signatures.has(1, u32(999 + size))
+  Squeezer(parse(each("", "depth 1"))).squeeze(strip, edit signatures)
+  for name in 0..2 * size { expect signatures.had(1, u32(name)) == (name < size) }
+  expect not signatures.had(1, u32(999 + size))
 }
 
 // One turn isn't always enough, which is an open question in NOTES.md.

@@ -360,7 +360,7 @@ simd fn Worker.queue_flows(edit self, batch: Batch, settings: ProofOnly<Settings
   kept_count
 }
 
-// Queues the reports whose signatures don't have the marker, and returns how many that was.
+// Queues the reports whose stacks don't have the marker, and returns how many that was.
 simd fn Worker.queue_unmarked(
   edit self,
   batch: Batch,
@@ -390,7 +390,7 @@ simd fn Worker.queue_unmarked(
       }
     }
 
-    if marker is some(name) and @before.signatures.has(index, name) {
+    if marker is some(name) and @before.signatures.had(index, name) {
       spec earlier = crashes_in(@marked, batch.offset)
       @marked.add(@strip.stack(index), @strip.reports[index].cursor)
       prove crashes_in(@marked, batch.offset) == earlier + [crashes[index]]

@@ -62,20 +62,6 @@ proof fn folded_from_names(names: [Frame], rules: Rules) {
   claim every name in folded(names, rules) { names.has(name) }
 }
 
-proof fn marker_stays(stack: [Frame], rules: Rules, marker: Frame) {
-  require names_in(stack, rules).has(marker)
-  require rules.fate_of(marker) is :retained or not rules.can_drop_functions()
-  claim signature(stack, rules).frames.has(marker)
-
-  names = names_in(stack, rules)
-  if rules.fate_of(marker) is :retained {
-    names_keep_retained(stack, rules)
-    retained_frames_stay(stack, rules)
-  } else {
-    folding_keeps_names(names, rules, marker)
-  }
-}
-
 proof fn same_names(stack: [Frame], a: Rules, b: Rules) {
   require every frame in stack { a.agrees_with(b, frame) }
   claim names_in(stack, a) == names_in(stack, b)

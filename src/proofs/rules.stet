@@ -190,6 +190,6 @@ proof fn finer_cuts(coarse: [Frame], fine: [Frame], function: Frame) {
   claim span_at(coarse, fine[span_at(fine, function)]) == span_at(coarse, function)
 }
 
-spec fn common_span(in_a: Span, in_b: Span, marked: Span) -> Span {
-  if is_alike(in_a, in_b) { in_a } else { marked }
+spec fn common_span(in_a: Span, in_b: Span, marker: Frame?) -> Span {
+  if is_alike(in_a, in_b) { in_a } else { Span { alias: marker, fate: :ordinary } }
 }

@@ -132,6 +132,7 @@ spec fn Worker.owed(self, offset: Place?, settings: Settings, side: Side, item: 
 spec fn Squeezed.is_of(self, strip: Strip, rules: Rules, hasher: Hasher) -> Bool {
   @signatures.is_valid() and every index in 0..strip.reports.size {
     @signatures.signature_at(index) == meaning.signature(strip.stack_at(index), rules)
+      and @signatures.names_at(index) == meaning.names_in(strip.stack_at(index), rules)
       and @hashes.get(index) == hasher.hash_of(@signatures.signature_at(index))
   }
 }
