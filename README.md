@@ -101,6 +101,30 @@ recursion went.
 `depth` takes one number from 1, and `overflow` one from 16, each up to 4,294,967,295. Each may be
 given once. A stack whose frames are all ignored is never cut, and is never an overflow.
 
+```console
+$ cat examples/depth-rules.txt
+ignore 900-999
+through 5
+depth 2
+overflow 16
+$ tmp/main group examples/deep-stacks.txt --rules examples/depth-rules.txt
+6 reports in 4 groups
+
+#1  2 reports (33.3%): 5 17 42
+    line 2: crash-1: 5 17 901 42 60 1
+    line 3: crash-2: 5 17 42 61 62 1
+
+#2  2 reports (33.3%): 70 71 (overflow)
+    line 5: crash-4: 70 71 70 71 70 71 70 71 70 71 70 71 70 71 70 71
+    line 6: crash-5: 30 71 70 902 71 70 71 70 71 70 71 70 71 70 71 70 71 70 71
+
+#3  1 report (16.7%): 5 17 43
+    line 4: crash-3: 5 17 43 60 1
+
+#4  1 report (16.7%): 70 71
+    line 7: crash-6: 70 71 70 71 1
+```
+
 ## Speed
 Lines are read 64 bytes at a time, and frames are handled sixteen at a time: ignored ones go by mask
 compaction, and cycles are found by vector comparisons. All cores read the input, and take turns
@@ -117,6 +141,10 @@ a program on them.
 | 3 million reports that nearly all differ, with no rules | 0.17 s, 160 MB | 0.18 s, 160 MB |
 | A preview of those, from no rules to the full ones | 0.32 s, 240 MB | 0.33 s, 230 MB |
 
+`depth` and `overflow` change these times little. With `through` and `retain` as well, a run takes
+about a fifth longer, and up to half longer if those cover most functions. A preview that changes
+`cycles`, `depth` or `overflow` squeezes every stack twice.
+
 A file is better than a pipe. The program goes back to a file for the examples that it shows, and for
 the signatures of groups that hardly ever get a second report. From a pipe it has to keep them all,
 which can take several times the memory. Signatures are always compared in full, and never by their
@@ -129,20 +157,26 @@ src/proofs/.
 
 ### Proved
 **Rules** (`compile` in src/rules.stet), once their text has been parsed:
-- `retain` beats `ignore` in any order, and a rule about one function is about all its equivalents.
+- `retain` beats `ignore` in any order, and a rule about one function, `through` included, is about
+  all its equivalents.
 - `same` holds along a chain, joins nothing else, and shows the functions by their lowest number.
 
-**Squeezing** (`Squeezer.squeeze`). Renaming, mask compaction and folding give every stack the
-signature that src/meaning.stet defines, and so does the plain squeezer in src/plain.stet. So of
-both:
+**Squeezing** (`Squeezer.squeeze`). Renaming, mask compaction, folding, cutting and the search for
+overflows give every stack the signature that src/meaning.stet defines, and so does the plain
+squeezer in src/plain.stet. So of both:
 - A stack that the rules would empty keeps its original frames, and no other stack gets that
   signature.
 - Otherwise, the frames that stay are in their original order, and none of them is ignored.
-- A retained frame is never removed, and folding never makes a function vanish from a stack.
-- No cycle that could be folded is left.
+- A retained frame is never removed, even past a cut or around an overflow.
+- Folding never makes a function vanish from a stack, and leaves no cycle that could be folded.
+- Adding or lowering `depth`, with the other rules unchanged, never splits a group.
+- Two overflows have one signature just if they have the same retained frames before and after their
+  runs, and the same cycle, begun anywhere. No report that isn't an overflow has it. Here a run's
+  cycle is the shortest that its first N frames repeat. That this is the same cycle wherever the run
+  begins or ends is only tested.
 
-**A preview's shortcut.** A signature under the common rules that has no marker is the signature
-under both sets of rules.
+**A preview's shortcut.** A stack that's squeezed just once, by what the two sets of rules have in
+common, gets the signature that it has under both.
 
 **That no report is lost or counted twice,** a stage at a time:
 - *A file's pieces* (src/files.stet). If the file isn't rewritten, a piece's worker reads as many
@@ -180,7 +214,8 @@ If one of these fails, the run stops with exit code 101 and prints no groups.
 ### Only tested
 - Parsing the rules, how the plain parser of stacks reads a report's frames, that the vector code
   reads a line as that parser would, and the numbers of lines.
-- That a recursion with no retained frame is in one group however deep it went, from two turns on.
+- That a recursion with no retained frame is in one group however deep it went, from two turns on,
+  unless `overflow` is given.
 - That the reports kept as possible examples don't pile up.
 - Cutting a pipe into pieces, giving each piece to a core, and passing the shards between cores. The
   output is the same from a file, a pipe and a redirected standard input, however the work is

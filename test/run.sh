@@ -30,6 +30,10 @@ expect_exit 0 "$PROGRAM" preview "$examples/stacks.txt" \
 expect_text out 'Merge into new #1 (5 reports): 17 42 1'
 expect_text out 'Split of old #3 (2 reports): 60 1'
 
+expect_exit 0 "$PROGRAM" group "$examples/deep-stacks.txt" --rules "$examples/depth-rules.txt"
+expect_text out '#1  2 reports (33.3%): 5 17 42'
+expect_text out '#2  2 reports (33.3%): 70 71 (overflow)'
+
 printf '1 2\n3 x\n' > bad
 expect_exit 1 "$PROGRAM" group bad
 expect_text err "bad, line 2: 'x' isn't a function number"
