@@ -267,6 +267,8 @@ type Store { frames: List<Frame> = List.filled(width, 0) }
 const header_size = 2
 
 fn Store.get(self, key: Size) -> Signature {
+  claim result.as_spec() == @at(key)
+
   Signature { frames: copy @frames_of(key), is_overflow: @is_overflow(key) }
 }
 
