@@ -1,7 +1,9 @@
 # Notes
 
 ## Open questions about the spec
-None.
+- Should `handler` drop retained frames too? Its ticket drops a handler frame and all before it, but
+  doesn't name rule 5, so that rule wins: under `handler 7` and `retain 950`, `50 950 7 17 42`
+  becomes `950 17 42`, and doesn't join `17 42`. A retained handler frame stays as well.
 
 ## Rules that must always hold
 1. Every line of stacks that isn't blank or a comment is counted in exactly one group, or stops the
@@ -9,9 +11,9 @@ None.
 2. The groups are the ones that a plain, slow version finds, on any number of cores.
 3. The frames that stay are in their original order.
 4. A stack that the rules would empty keeps its original frames, so unrelated crashes aren't lumped
-   together. It's never cut, and is never an overflow.
-5. A frame that the rules retain is never removed, even past a cut or around an overflow, and
-   folding recursion never makes a function vanish from a stack.
+   together. It's never cut, and is never an overflow. That includes one that `handler` would empty.
+5. A frame that the rules retain is never removed, even past a cut, around an overflow or among a
+   handler's frames, and folding recursion never makes a function vanish from a stack.
 6. A preview shows the merges and splits that running with the new rules would really make, and the
    parts of each add up to its group.
 7. `retain` beats `ignore` in any order, and `same` holds along a chain of rules.
@@ -20,6 +22,7 @@ None.
 10. Adding or lowering `depth`, with the other rules unchanged, never splits a group.
 11. Overflows of one cycle with the same retained frames around it share a group, wherever in the
     cycle they begin or end. No other report joins them, even if its frames match.
+12. A stack with no handler frame has the same signature with `handler` rules as without them.
 
 ## Other rules
 - A report's name ends at the first colon of its line. Names needn't be unique, and a line that
@@ -33,6 +36,10 @@ None.
 - `depth` counts frames after folding, and `overflow` before it. Neither counts ignored ones.
 - A stack with exactly as many counted frames as `depth` is still cut after the last of them, so
   under `depth 2` and `through 9`, `1 2 9` becomes `1 2`.
+- Retained frames that `handler` leaves count for `depth` like any others. Otherwise, adding `depth`
+  could split `950 7 17 42` from `950 17 42`, against rule 10.
+- A stack isn't emptied if a retained frame is left, so under `handler 7` and `retain 7`, both `50 7`
+  and `60 7` become `7`.
 - Of two runs that overlap, the one that begins first decides an overflow. A run whose cycle has a
   retained frame is passed over, so a later one may decide.
 - A retained frame before an overflow's run isn't the same as one after it, so `950 7 (overflow)`
