@@ -361,7 +361,7 @@ test "an error quotes a word of 40 characters whole, and no more of a longer one
   })
 }
 
-const not_a_rule = "isn't ignore, retain, same, cycles, depth, through or overflow"
+const not_a_rule = "isn't ignore, retain, same, cycles, depth, through, overflow or handler"
 const not_a_range = "{not_a_frame}, or a range of them"
 
 fn expect_rules_error(command: Str, text: [u8], error: Str) {
@@ -665,5 +665,17 @@ test "a bad depth or overflow stops the run" with scenarios {
       "overflow 16\ndepth 4\n# again\ndepth 4\n",
       "line 4: depth is set twice",
     )
+  })
+}
+
+test "a handler that names no function stops the run, and an unknown rule's error lists handler"
+    with scenarios {
+  with_tool(() => {
+    expect_rules_error(
+      "group --rules",
+      "handler 7\nhandler 7 8\nhandler # none yet\n",
+      "line 3: the rule names no function",
+    )
+    expect_rules_error("preview --new", "signal 7\n", "line 1: 'signal' {not_a_rule}")
   })
 }

@@ -20,8 +20,8 @@ const min_run_size = 16
 pub type Fate = ordinary | ignored | retained
 
 // `name` is the lowest number among the function and its equivalents. A frame `is_through` if it
-// isn't counted for the depth.
-pub data Treatment { name: Frame, fate: Fate, is_through: Bool = false }
+// isn't counted for the depth, and `is_handler` if a crash handler is entered by it.
+pub data Treatment { name: Frame, fate: Fate, is_through: Bool = false, is_handler: Bool = false }
 
 // Both ends are included.
 data Range { low: Frame, high: Frame } where low <= high
@@ -31,6 +31,7 @@ type Source {
   ignored: List<Range> = [],
   retained: List<Range> = [],
   through: List<Range> = [],
+  handlers: List<Range> = [],
   same: List<List<Range>> = [],
   cycle_limit: CycleLimit? = none,
   depth: Depth? = none,
@@ -38,7 +39,7 @@ type Source {
 }
 
 // A run of function numbers that are all treated alike.
-pub data Span { alias: Frame?, fate: Fate, is_through: Bool = false }
+pub data Span { alias: Frame?, fate: Fate, is_through: Bool = false, is_handler: Bool = false }
 
 // Span i has the functions from `starts[i]` up to the next start. The first starts at 0.
 pub type Rules {
@@ -56,6 +57,9 @@ pub type Rules {
       @spans[span_at(@starts, name)] == span
     }
   }
+
+  // A handler frame isn't ignored, since it has to be found among a stack's names first.
+  claim every span in @spans { not (span.is_handler and span.fate is :ignored) }
 
 pub spec fn are_cuts(starts: [Frame]) -> Bool {
   starts.size > 0 and starts[0] == 0 and every later in 0..starts.size {
@@ -84,15 +88,28 @@ pub spec fn Rules.is_through(self, frame: Frame) -> Bool {
   @spans[span_at(@starts, frame)].is_through
 }
 
+pub spec fn Rules.is_handler(self, frame: Frame) -> Bool {
+  @spans[span_at(@starts, frame)].is_handler
+}
+
 type BadRule { problem: Text }
   claim @problem.size <= reports.max_problem_bytes
 
 pub fn Rules.treat(self, frame: Frame) -> Treatment {
-  claim result
-    == Treatment { name: @name_of(frame), fate: @fate_of(frame), is_through: @is_through(frame) }
+  claim result == Treatment {
+    name: @name_of(frame),
+    fate: @fate_of(frame),
+    is_through: @is_through(frame),
+    is_handler: @is_handler(frame),
+  }
 
   span = @span_of(frame)
-  Treatment { name: span.alias else frame, fate: span.fate, is_through: span.is_through }
+  Treatment {
+    name: span.alias else frame,
+    fate: span.fate,
+    is_through: span.is_through,
+    is_handler: span.is_handler,
+  }
 }
 
 fn Rules.span_of(self, frame: Frame) -> Span {
@@ -122,7 +139,8 @@ pub spec fn Rules.agrees_with(self, other: Rules, frame: Frame) -> Bool {
   @fate_of(frame) == other.fate_of(frame)
     and (@fate_of(frame) is :ignored
       or (@name_of(frame) == other.name_of(frame)
-        and @is_through(frame) == other.is_through(frame)))
+        and @is_through(frame) == other.is_through(frame)
+        and @is_handler(frame) == other.is_handler(frame)))
 }
 
 // Returns none if they differ in a limit, which can change any signature.
@@ -194,7 +212,7 @@ pub fn parse(text: [u8]) -> Rules {
   compile(source)
 }
 
-const rule_words = "ignore, retain, same, cycles, depth, through or overflow"
+const rule_words = "ignore, retain, same, cycles, depth, through, overflow or handler"
 
 fn Source.add_line(edit self, line: [u8]) {
   reports.check_one_line(line) catch e { fail BadRule { problem: e.problem() } }
@@ -205,6 +223,7 @@ fn Source.add_line(edit self, line: [u8]) {
     "ignore" => @ignored.append(parse_ranges(arguments))
     "retain" => @retained.append(parse_ranges(arguments))
     "through" => @through.append(parse_ranges(arguments))
+    "handler" => @handlers.append(parse_ranges(arguments))
     "same" => @same.push(parse_ranges(arguments))
     "cycles" => {
       if @cycle_limit is not none { fail BadRule { problem: "cycles is set twice" } }
@@ -301,18 +320,24 @@ fn compile(source: Source) -> Rules {
       and result.name_of(result.name_of(function)) == result.name_of(function)
   }
 
-  // A rule about one function is about all its equivalents, and `retain` beats `ignore`.
+  // A rule about one function is about all its equivalents. `retain` and `handler` beat `ignore`.
   claim every function: Frame {
     (result.fate_of(function) is :retained) == applies(source.retained, result, function)
   }
 
   claim every function: Frame {
     (result.fate_of(function) is :ignored)
-      == (applies(source.ignored, result, function) and result.fate_of(function) is not :retained)
+      == (applies(source.ignored, result, function)
+        and result.fate_of(function) is not :retained
+        and not result.is_handler(function))
   }
 
   claim every function: Frame {
     result.is_through(function) == applies(source.through, result, function)
+  }
+
+  claim every function: Frame {
+    result.is_handler(function) == applies(source.handlers, result, function)
   }
 
   claim result.cycle_limit == (source.cycle_limit else 8)
@@ -320,7 +345,7 @@ fn compile(source: Source) -> Rules {
 
   same = source.same.flatten()
   proof flattened(source.same)
-  starts = span_starts(source.ignored + source.retained + source.through + same)
+  starts = span_starts(source.ignored + source.retained + source.through + source.handlers + same)
   has_alias = covered(starts, same)
   classes = equivalence_classes(starts, source.same)
   is_ignored = covered(starts, source.ignored)
@@ -328,13 +353,21 @@ fn compile(source: Source) -> Rules {
   fates = class_fates(classes, is_ignored, is_retained)
   is_through = covered(starts, source.through)
   is_class_through = class_marks(classes, is_through)
+  is_handler = covered(starts, source.handlers)
+  is_class_handler = class_marks(classes, is_handler)
+  proof marked_by_class(starts, classes, source.handlers, is_handler)
   proof marked_by_class(starts, classes, source.through, is_through)
   proof marked_by_class(starts, classes, source.ignored, is_ignored)
   proof marked_by_class(starts, classes, source.retained, is_retained)
   spans = List.filled_by(starts.size, at => Span {
     alias: if has_alias[at] { starts[classes[at]] } else { none },
-    fate: fates[classes[at]],
+    fate: if is_class_handler[classes[at]] and fates[classes[at]] is :ignored {
+      :ordinary
+    } else {
+      fates[classes[at]]
+    },
     is_through: is_class_through[classes[at]],
+    is_handler: is_class_handler[classes[at]],
   })
 
   rules = Rules {
@@ -349,7 +382,7 @@ fn compile(source: Source) -> Rules {
   proof names_follow_rules(rules, classes, source.same)
 
   // A rule applies to a function just if it covers some span of that function's class.
-  prove every ranges in [source.ignored, source.retained, source.through] {
+  prove every ranges in [source.ignored, source.retained, source.through, source.handlers] {
     every function: Frame {
       class = classes[span_at(rules.starts, function)]
       applies(ranges, rules, function) == is_class_covered(rules.starts, classes, ranges, class)

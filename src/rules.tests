@@ -27,15 +27,27 @@ test "equivalence carries through a chain, and so does a rule about one member" 
   expect rules.treat(21) == Treatment { name: 21, fate: :ordinary }
 }
 
+test "a handler is one under all its names, whatever else the rules say, and in any order" {
+  lines: List<Text> = ["handler 80, 11-12", "same 8 80", "ignore 1-99", "through 11", "retain 12"]
+  rules = parse(each(lines, lines.reversed()).join("\n") + "\nhandler 4294967295")
+  expect rules.treat(each(u32(8), 80)) == Treatment { name: 8, fate: :ordinary, is_handler: true }
+  expect rules.treat(11)
+    == Treatment { name: 11, fate: :ordinary, is_through: true, is_handler: true }
+  expect rules.treat(12) == Treatment { name: 12, fate: :retained, is_handler: true }
+  expect rules.treat(13) == Treatment { name: 13, fate: :ignored }
+  expect rules.treat(u32.max_value()).is_handler
+}
+
 fn problem_in(text: Str) -> Text {
   _ = parse(text) catch bad { return "{bad.line}: {bad.problem}" }
   "none"
 }
 
 test problem_in {
-  "# a\n\nskip 1"            => "3: 'skip' isn't ignore, retain, same, cycles, depth, through or overflow"
+  "# a\n\nskip 1"            => "3: 'skip' isn't ignore, retain, same, cycles, depth, through, overflow or handler"
   "ignore # 1"               => "1: the rule names no function"
   "through , # 1"            => "1: the rule names no function"
+  "handler 7\nhandler # 8"   => "2: the rule names no function"
   "same 9-3"                 => "1: the range 9-3 is backward"
   "retain 1-"                => "1: '1-' isn't a function number from 0 to 4294967295, or a range of them"
   "cycles 9"                 => "1: cycles takes one length from 0 to 8"
