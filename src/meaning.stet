@@ -7,13 +7,29 @@ import ./rules { Common, Rules }
 
 pub spec fn signature(stack: [Frame], rules: Rules) -> SpecSignature {
   opaque
-  names = names_in(stack, rules)
+  names = names_left(stack, rules)
   if names.is_empty() { return SpecSignature { frames: stack } }
   if first_run(names, rules) is some(run) {
     return SpecSignature { frames: overflow_frames(names, run, rules), is_overflow: true }
   }
 
   SpecSignature { frames: cut(folded(names, rules), rules) }
+}
+
+// The names that a signature is made from.
+pub spec fn names_left(stack: [Frame], rules: Rules) -> [Frame] {
+  names_in(past_handlers(stack, rules), rules)
+}
+
+// Drops the last handler frame and all before it, apart from those that are retained.
+pub spec fn past_handlers(frames: [Frame], rules: Rules) -> [Frame] {
+  opaque
+
+  claim result.size <= frames.size
+
+  last = frames.last() else return []
+  if rules.is_handler(last) { return retained_in(frames, rules) }
+  past_handlers(frames[..frames.size - 1], rules) + [last]
 }
 
 // The names of the frames that aren't ignored.

@@ -9,14 +9,22 @@ import ./rules { CycleLimit, Rules, Treatment }
 pub fn squeeze(stack: [Frame], rules: Rules) -> Signature {
   claim result.as_spec() == meaning.signature(stack, rules)
 
-  frames = stack.map(frame => rules.treat(frame))
-  proof same_names(stack, frames, rules)
+  left = past_handlers(stack, rules)
+  frames = left.map(frame => rules.treat(frame))
+  proof same_names(left, frames, rules)
   proof unfold meaning.signature(stack, rules)
   whole = uncut(stack, frames, rules)
   if frames.all(frame => frame.fate is :ignored) { return Signature { frames: whole } }
 
   names = frames.filter(frame => frame.fate is not :ignored).map(frame => frame.name)
   overflow(names, rules) else Signature { frames: cut(whole, rules) }
+}
+
+fn past_handlers(stack: [Frame], rules: Rules) -> List<Frame> {
+  claim result == meaning.past_handlers(stack, rules)
+
+  last = stack.find_last_where(frame => rules.treat(frame).is_handler) else return copy stack
+  retained(stack[..last + 1], rules) + stack[last + 1..]
 }
 
 fn overflow(names: [Frame], rules: Rules) -> Signature? {
@@ -89,9 +97,9 @@ fn cut(names: [Frame], rules: Rules) -> List<Frame> {
   kept
 }
 
-// `frames` says how the rules treat each frame of `stack`.
+// `frames` says how the rules treat each frame of `stack` that `handler` leaves.
 fn uncut(stack: [Frame], frames: [Treatment], rules: Rules) -> List<Frame> {
-  require frames.size == stack.size
+  require frames.size <= stack.size
 
   // A stack that the rules would empty keeps its original frames.
   claim if frames.all(frame => frame.fate is :ignored) {

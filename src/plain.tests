@@ -34,6 +34,24 @@ test squeezed {
   "through 9", "9 1 2 9"                      => "9 1 2 9"
 }
 
+test "a handler frame goes, with those before it, unless they're retained or nothing is left" {
+  (rules_text, line, expected) = each(
+    ("", "50 51 7 17 42", "17 42"),
+    ("", "50 7 51 7 17 42", "17 42"),
+    ("", "50 51 17", "50 51 17"),
+    ("ignore 1-9", "50 7 8 17", "17"),
+    ("same 7 8", "50 8 17", "17"),
+    ("depth 2", "50 51 7 17 17 42 1", "17 42"),
+    ("retain 950", "950 50 950 7 17", "950 950 17"),
+    ("retain 7", "50 7 51 7 17", "7 7 17"),
+    ("retain 7", "50 7", "7"),
+    ("retain 950\ndepth 2", "50 950 7 17 42", "950 17"),
+    ("depth 1", "50 50 7", "50 50 7"),
+    ("ignore 9", "50 7 9", "50 7 9"),
+  )
+  expect squeezed("handler 7\n{rules_text}", line) == expected
+}
+
 type Depth = Int where 1 <= it <= 20
 type Outer = List<OuterFrame> where it.size <= 10
 type OuterFrame = u32 where it < 3
