@@ -1,8 +1,8 @@
 // Cuts folded stacks to the depth that the rules give.
-import ./lookup { Lookup }
+import ./lookup { Found, Lookup }
 import ./meaning { counted_in, retained_in }
 import ./reports { Frame }
-import ./rows { Buffer, margin, width }
+import ./rows { Buffer, margin }
 import ./rules { Depth, Rules }
 
 // Each lookup ignores just the functions that it's named for, so it finds them as fast as wrappers
@@ -26,37 +26,8 @@ pub fn Cutter.of(rules: Rules) -> Cutter? {
   }
 }
 
-// The slots of a buffer whose functions a lookup ignores. They're the ones that have `name` here.
-type Found { names: List<Frame> = [], name: Frame? = none }
-
-spec fn Found.is_at(self, at: Int) -> Bool { @name is some(name) and @names.get(at) == name }
-
-fn Found.fill(edit self, frames: Buffer, lookup: Lookup) {
-  proved require frames.end <= frames.slots.size
-  claim every at in margin..frames.end { @is_at(at) == lookup.ignores(frames.slots[at]) }
-
-  @name = lookup.ignored_name
-  if @name is none { return }
-
-  end = frames.end.round_up(width)
-  @names.grow_to(end + margin, 0)
-  lookup.rename(frames.slots[margin..end], edit @names[margin..end])
-}
-
-inline fn Found.has(self, at: Size) -> Bool {
-  claim result == @is_at(at)
-
-  @name is some(name) and @names[at] == name
-}
-
-inline fn Found.has_any(self, from: Size, to: Size) -> Bool {
-  claim result or every at in from..to { not @is_at(at) }
-
-  @name is some(name) and rows.has(@names, from, to, name)
-}
-
 // What a cut needs to know about each slot of a buffer.
-pub type Marks { through: Found = Found {}, retained: Found = Found {} }
+pub type Marks { through: Found = Found(), retained: Found = Found() }
 
 pub fn Marks.new() -> Marks { Marks {} }
 

@@ -294,3 +294,16 @@ inline fn are_equal(slots: [Frame], a: Size, b: Size, count: Size) -> Bool {
   differences = mask_of(k => first[k] != second[k])
   (differences & first_lanes(count)) == 0
 }
+
+// Appends the retained names of `slots[from..to]`.
+pub inline fn append_retained(edit frames: Buffer, from: Size, to: Size, folder: Folder) {
+  proved require from <= to <= frames.end <= frames.slots.size
+  claim frames.extends(old frames)
+  claim frames.slots[old frames.end..frames.end]
+    == meaning.retained_in((old frames.slots)[from..to], folder.rules)
+
+  for at in from..to {
+    name = frames.slots[at]
+    if folder.retains(name) { frames.push(name) }
+  }
+}

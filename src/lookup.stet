@@ -4,7 +4,7 @@ part proofs/lookup
 
 import ./perfect_hash { Renaming }
 import ./reports { Frame }
-import ./rows { row_of, width }
+import ./rows { Buffer, margin, row_of, width }
 import ./rules { Rules, Span, are_cuts, span_at }
 
 // A table of names that's this small stays in the cache, and is faster than hashing.
@@ -215,4 +215,35 @@ simd fn Search.rename(self, frames: [Frame], edit names: [Frame]) {
 
     rows.store(edit names, at, row_of(k => @spans[found[k]].name(row[k])))
   }
+}
+
+// The slots of a buffer whose functions a lookup ignores. They're the ones that have `name` here.
+pub type Found { names: List<Frame> = [], name: Frame? = none }
+
+pub fn Found.new() -> Found { Found {} }
+
+pub spec fn Found.is_at(self, at: Int) -> Bool { @name is some(name) and @names.get(at) == name }
+
+pub fn Found.fill(edit self, frames: Buffer, lookup: Lookup) {
+  proved require frames.end <= frames.slots.size
+  claim every at in margin..frames.end { @is_at(at) == lookup.ignores(frames.slots[at]) }
+
+  @name = lookup.ignored_name
+  if @name is none { return }
+
+  end = frames.end.round_up(width)
+  @names.grow_to(end + margin, 0)
+  lookup.rename(frames.slots[margin..end], edit @names[margin..end])
+}
+
+pub inline fn Found.has(self, at: Size) -> Bool {
+  claim result == @is_at(at)
+
+  @name is some(name) and @names[at] == name
+}
+
+pub inline fn Found.has_any(self, from: Size, to: Size) -> Bool {
+  claim result or every at in from..to { not @is_at(at) }
+
+  @name is some(name) and rows.has(@names, from, to, name)
 }

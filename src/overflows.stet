@@ -1,7 +1,7 @@
 // Finds stack overflows: long runs of one cycle, among names that haven't been folded yet.
 part proofs/overflows
 
-import ./cycles { Folder }
+import ./cycles { Folder, append_retained }
 import ./meaning { retained_in, turn_from }
 import ./reports { Frame }
 import ./rows { Buffer, load, margin, mask_of, width }
@@ -139,16 +139,4 @@ inline fn lowest_turn(slots: [Frame], start: Size, length: Length) -> Size {
   }
 
   lowest
-}
-
-inline fn append_retained(edit frames: Buffer, from: Size, to: Size, folder: Folder) {
-  proved require from <= to <= frames.end <= frames.slots.size
-  claim frames.extends(old frames)
-  claim frames.slots[old frames.end..frames.end]
-    == retained_in((old frames.slots)[from..to], folder.rules)
-
-  for at in from..to {
-    name = frames.slots[at]
-    if folder.retains(name) { frames.push(name) }
-  }
 }
