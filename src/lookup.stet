@@ -247,3 +247,13 @@ pub inline fn Found.has_any(self, from: Size, to: Size) -> Bool {
 
   @name is some(name) and rows.has(@names, from, to, name)
 }
+
+// Returns the slot after the last one in `from..to`, or `from` if there's none.
+pub inline fn Found.after_last(self, from: Size, to: Size) -> Size {
+  proved require margin <= from <= to
+  claim from <= result <= to and (result == from or @is_at(result - 1))
+  claim every at in result..to { not @is_at(at) }
+
+  name = @name else return from
+  rows.after_last(@names, from, to, name)
+}

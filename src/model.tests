@@ -5,7 +5,7 @@ import random
 pub const function_count = 12
 
 pub type Function = Int where 0 <= it < function_count
-pub type Kind = ignore | retain | same | through
+pub type Kind = ignore | retain | same | through | handler
 
 // A function and up to two that follow it.
 pub data Run { first: Function, extra: Extra }
@@ -64,6 +64,8 @@ pub fn RuleSet.retains(self, function: Int) -> Bool { @says(:retain, function) }
 
 pub fn RuleSet.is_through(self, function: Int) -> Bool { @says(:through, function) }
 
+pub fn RuleSet.is_handler(self, function: Int) -> Bool { @says(:handler, function) }
+
 pub fn RuleSet.ignores(self, function: Int) -> Bool {
   @says(:ignore, function) and not @retains(function)
 }
@@ -108,8 +110,19 @@ pub fn deep_stack(edit rng: random.Rng, base: Int) -> List<u32> {
 
 pub data Signature { frames: List<Int>, is_overflow: Bool = false }
 
+// The frames that neither `handler` nor `ignore` removes.
+pub fn RuleSet.left_of(self, stack: [Int]) -> List<Int> {
+  var left = List<Int>()
+  for function in stack {
+    if not @ignores(function) { left.push(function) }
+    if @is_handler(function) { left.retain(frame => @retains(frame)) }
+  }
+
+  left
+}
+
 pub fn RuleSet.signature(self, stack: [Int]) -> Signature {
-  var frames = stack.filter(function => not @ignores(function)).map(function => @name(function))
+  var frames = @left_of(stack).map(function => @name(function))
   if frames.is_empty() { return Signature { frames: copy stack } }
   if @overflow_frames(frames) is some(kept) { return Signature { frames: kept, is_overflow: true } }
   while @first_repeat(frames) is some((start, end)) { frames.remove_range(start, end) }

@@ -87,7 +87,7 @@ test "an emptied stack shares its group only with its exact copies" (rule_set: m
   }
 
   for _, stacks in stacks_by_signature {
-    has_emptied = stacks.any(stack => stack.all(frame => rule_set.ignores(frame)))
+    has_emptied = stacks.any(stack => rule_set.left_of(stack.map(frame => Int(frame))).is_empty())
     expect stacks.size == 1 or not has_emptied
   }
 }

@@ -134,6 +134,23 @@ pub inline fn has(slots: [Frame], start: Size, end: Size, name: Frame) -> Bool {
   }
 }
 
+// Returns the slot after the last in `start..end` that has the name, or `start` if none has. It
+// reads up to a margin before them.
+pub inline fn after_last(slots: [Frame], start: Size, end: Size, name: Frame) -> Size {
+  proved require margin <= start <= end
+  claim start <= result <= end and (result == start or slots.get(result - 1) == name)
+  claim every i in result..end { slots.get(i) != name }
+
+  var at = end
+  loop {
+    invariant start <= at <= end and every i in at..end { slots.get(i) != name }
+
+    at -= 3 * width
+    found = matches_from(slots, at, name)
+    if (found != 0) | (at <= start) { return max(start, at + found.bit_width()) }
+  }
+}
+
 // Sets a bit for each slot of three rows that holds the name.
 inline fn matches_from(slots: [Frame], at: Size, name: Frame) -> u64 {
   claim every k in 0..64 {

@@ -8,9 +8,11 @@ test "each function is treated as the model says" (rule_set: model.RuleSet) {
   for function in 0..model.function_count + 2 {
     treatment = rules.treat(u32(base + function))
     expect treatment.name == base + rule_set.name(function)
-    expect (treatment.fate is :ignored) == rule_set.ignores(function)
+    expect (treatment.fate is :ignored)
+      == (rule_set.ignores(function) and not rule_set.is_handler(function))
     expect (treatment.fate is :retained) == rule_set.retains(function)
     expect treatment.is_through == rule_set.is_through(function)
+    expect treatment.is_handler == rule_set.is_handler(function)
   }
 }
 

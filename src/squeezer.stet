@@ -4,7 +4,8 @@ part proofs/squeezer
 
 import ./cuts { Cutter, Marks }
 import ./cycles { Folder }
-import ./lookup { Lookup }
+import ./handlers { Handlers }
+import ./lookup { Found, Lookup }
 import ./meaning
 import ./overflows { append_overflow }
 import ./reports { Frame, Signature, SpecSignature }
@@ -12,8 +13,14 @@ import ./rows { Buffer, Mask, count_before, load, margin, mask_of, width }
 import ./rules { Rules }
 import ./strips { Strip }
 
-pub type Squeezer { lookup: Lookup, folder: Folder, cutter: Cutter? }
+pub type Squeezer { lookup: Lookup, handlers: Handlers?, folder: Folder, cutter: Cutter? }
   claim @lookup.follows(@folder.rules)
+  claim if @handlers is some(entries) {
+    entries.follows(@folder.rules)
+  } else {
+    every frame: Frame { not @folder.rules.is_handler(frame) }
+  }
+
   claim if @cutter is some(cutter) {
     cutter.follows(@folder.rules)
   } else {
@@ -25,7 +32,12 @@ pub spec fn Squeezer.rules(self) -> Rules { @folder.rules }
 pub fn Squeezer.new(rules: Rules) -> Squeezer {
   claim result.rules() == rules
 
-  Squeezer { lookup: Lookup(rules), folder: Folder(rules), cutter: Cutter.of(rules) }
+  Squeezer {
+    lookup: Lookup(rules),
+    handlers: Handlers.of(rules),
+    folder: Folder(rules),
+    cutter: Cutter.of(rules),
+  }
 }
 
 // What a signature is made of. Only a folded one may be cut.
@@ -48,6 +60,7 @@ pub type Signatures {
   name_spans: List<Span> = [],  // Where each stack's names are, once the ignored ones have gone.
   names: List<Frame> = [],
   kept_rows: List<KeptRow> = [],
+  handler_slots: Found = Found(),
   suspects: List<u8> = [],  // A bit for each slot of `frames`, set if a repeat may end there.
   unfinished: List<Size> = [],
   marks: Marks = Marks(),
@@ -115,6 +128,7 @@ pub fn Squeezer.squeeze(self, strip: Strip, edit out: Signatures) {
   out.remove_ignored(strip, self)
   out.name_spans.clear()
   out.name_spans.extend(out.spans)
+  if @handlers is some(entries) { out.drop_handlers(entries, @folder) }
   spec named = out
   cycles.mark_suspects(out.frames, edit out.suspects)
 
@@ -138,7 +152,7 @@ pub fn Squeezer.squeeze(self, strip: Strip, edit out: Signatures) {
   for at in 0..count {
     invariant out.name_spans == named.name_spans and out.frames.extends(named.frames)
     invariant every i in at..count {
-      out.draft_at(listed[i]).frames == meaning.names_in(strip.stack_at(listed[i]), @rules())
+      out.draft_at(listed[i]).frames == meaning.names_left(strip.stack_at(listed[i]), @rules())
     }
 
     invariant every index in 0..out.spans.size {
@@ -153,6 +167,23 @@ pub fn Squeezer.squeeze(self, strip: Strip, edit out: Signatures) {
     out.signature_at(index) == meaning.signature(strip.stack_at(index), @rules())
   } by {
     cut_completes(strip.stack_at(index), @rules())
+  }
+}
+
+simd fn Signatures.drop_handlers(edit self, entries: Handlers, folder: Folder) {
+  proved require @is_valid() and entries.follows(folder.rules)
+  claim @is_valid() and @spans.size == old @spans.size
+  claim @name_spans == old @name_spans and @frames.extends(old @frames)
+  claim every index, span in @spans {
+    span.form is :folded
+      and @frames_at(index) == meaning.past_handlers((old self).frames_at(index), folder.rules)
+  }
+
+  entries.find(@frames, edit @handler_slots, proof_only(folder.rules))
+  for index in 0..@spans.size {
+    span = @spans[index]
+    (start, end) = handlers.drop(edit @frames, @handler_slots, span.start, span.end, folder)
+    @spans[index] = Span { start, end }
   }
 }
 
@@ -180,7 +211,7 @@ simd fn Signatures.cut(edit self, cutter: Cutter, rules: ProofOnly<Rules>) {
 // Replaces a stack's names with its signature, as that is before any cut.
 inline fn Squeezer.finish(self, strip: Strip, index: Size, edit out: Signatures) {
   proved require out.is_valid()
-  proved require out.frames_at(index) == meaning.names_in(strip.stack_at(index), @rules())
+  proved require out.frames_at(index) == meaning.names_left(strip.stack_at(index), @rules())
   claim out.is_valid()
     and out.spans.size == old out.spans.size
     and out.unfinished == old out.unfinished

@@ -34,7 +34,8 @@ test "so does every stack of up to seven frames from three functions" {
     at += 1
   }
 
-  expect_agreement(each("", "ignore 0", "retain 1", "same 0 2", "ignore 0-2", "cycles 0"), stacks)
+  others = each("", "ignore 0", "retain 1", "same 0 2", "ignore 0-2", "cycles 0")
+  expect_agreement(others + each("", "\nhandler 0", "\nhandler 1"), stacks)
 }
 
 test "so does a cycle of each length, in each lane, under each limit" {
@@ -176,4 +177,19 @@ test "overflows of one cycle share a group, wherever they begin or end" (seed: u
   strip.add(above + [51] + cycle.repeat(16) + below, strips.Cursor {})
   squeezer.squeeze(strip, edit signatures)
   expect signatures.get(0) != shared and signatures.get(1) != shared
+}
+
+test "the last handler frame is found anywhere in a stack, and not in its neighbors" {
+  var stacks = List<List<Frame>>()
+  for before in [0, 1, 15, 16, 47, 48, 100] {
+    top = List.filled_by(before, at => u32(if at % 9 == 4 { 7 } else { 100 + at }))
+    for after in 0..100 {
+      rest = List.filled_by(after, at => u32(1000 + at))
+      stacks.push(top + [7] + rest)
+      stacks.push(rest)
+    }
+  }
+
+  others = each("", "ignore 5-101", "retain 100 1001", "retain 7\ndepth 2", "handler 3000000000")
+  expect_agreement("handler 7\n{others}", stacks)
 }

@@ -122,7 +122,7 @@ spec fn Signatures.draft_at(self, index: Int) -> Draft {
 
 spec fn uncut(stack: [Frame], rules: Rules) -> Draft {
   opaque
-  names = meaning.names_in(stack, rules)
+  names = meaning.names_left(stack, rules)
   if names.is_empty() { return Draft { frames: stack, form: :original } }
   match meaning.first_run(names, rules) {
     some(run) => Draft { frames: meaning.overflow_frames(names, run, rules), form: :overflow }
