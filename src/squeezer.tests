@@ -193,3 +193,29 @@ test "the last handler frame is found anywhere in a stack, and not in its neighb
   others = each("", "ignore 5-101", "retain 100 1001", "retain 7\ndepth 2", "handler 3000000000")
   expect_agreement("handler 7\n{others}", stacks)
 }
+
+test "handler changes no stack that has no handler frame, and leaves no trace on one that has" (
+  rule_set: model.RuleSet,
+  runs: model.Runs,
+  seed: u64,
+) {
+  var rng = random.new(seed), strip = Strip {}, before = Signatures(), after = Signatures()
+  without = model.RuleSet {
+    ..rule_set,
+    rules: rule_set.rules.filter(rule => rule.kind is not :handler).first_items(5),
+  }
+
+  added = model.RuleSet { ..without, rules: without.rules + [model.Rule { kind: :handler, runs }] }
+  crash = model.deep_stack(edit rng, 0).filter(frame => not added.is_handler(frame))
+  top = model.deep_stack(edit rng, 0).filter(frame => not added.retains(frame))
+  entry = u32(runs[0].first)
+  strip.add(crash, strips.Cursor {})
+  strip.add(top + [entry] + crash, strips.Cursor {})
+
+  Squeezer(parse(without.file_text())).squeeze(strip, edit before)
+  Squeezer(parse(added.file_text())).squeeze(strip, edit after)
+  expect after.get(0) == before.get(0)
+  if not added.retains(entry) and crash.any(frame => not added.ignores(frame)) {
+    expect after.get(1) == before.get(0)
+  }
+}

@@ -113,6 +113,30 @@ def test_where_it_crashed():
     assert summary[0].endswith(f"and in {len(expected):,} under the new")
 
 
+def test_in_the_handler():
+    """Most stacks begin in the handler, which calls the bugs' own functions and may crash too."""
+    looks = []
+    for bug in range(BUGS):
+        own = list(range(10 + 4 * bug, 14 + 4 * bug))
+        for _ in range(10):
+            top = []
+            for _ in range(rng.choice([0, 1, 1, 2])):
+                top += rng.sample(range(10, 4 * BUGS), rng.randint(0, 8))
+                top.append(rng.choice([7, WRAPPERS[5]]))
+            callers = rng.sample(range(50_000, 60_000), rng.randint(0, 20))
+            looks.append((spelled(own), spelled(top + own + callers)))
+    reports = rng.choices(looks, k=REPORTS)
+    write("handled", (stack for _, stack in reports))
+    rules = ["depth 4", f"ignore {WRAPPERS[0]}-{WRAPPERS[-1]}"]
+    write("no-handler", rules)
+    write("handler", [*rules, f"handler 7 {WRAPPERS[5]}"])
+    expected = collections.Counter(signature for signature, _ in reports).most_common()
+    assert groups_in(run(f"group handled --rules handler --top {BUGS}")) == expected
+
+    summary = run("preview handled --rules no-handler --new handler").splitlines()
+    assert summary[0].endswith(f"and in {len(expected):,} under the new")
+
+
 def test_a_group_for_each_report():
     """The function numbers are scattered, as hashes would be, and 100,000 are wrappers."""
     wrappers = [2 * half + 1 for half in rng.sample(range(1 << 31), 100_000)]
@@ -177,6 +201,12 @@ def test_a_very_deep_stack():
     write("missed", ["overflow 9000001", "depth 2"])
     assert groups_in(run("group deep --rules missed --examples 0")) == [("1 2", 2)]
 
+    # The last handler frame is at one end of it or the other.
+    write("first", ["handler 1"])
+    assert groups_in(run("group deep --rules first --examples 0")) == [("2 3 4 5", 2)]
+    write("last", ["handler 3", "retain 1", "overflow 16"])
+    assert groups_in(run("group deep --rules last --examples 0")) == [("1 4 5", 2)]
+
 
 def test_runs_that_fall_short():
     """A search that started again at each frame of these would take hours."""
@@ -188,6 +218,7 @@ def test_runs_that_fall_short():
 
 test_planted_bugs()
 test_where_it_crashed()
+test_in_the_handler()
 test_a_group_for_each_report()
 test_late_repeats()
 test_a_late_bad_line()
