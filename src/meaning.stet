@@ -177,8 +177,9 @@ pub proof fn retained_frames_stay(stack: [Frame], rules: Rules) {
   claim retained_in(signature(stack, rules).frames, rules)
     == retained_in(stack, rules).map(frame => rules.name_of(frame))
 
-  names = names_in(stack, rules)
-  names_keep_retained(stack, rules)
+  names = names_left(stack, rules)
+  handlers_keep_retained(stack, rules)
+  names_keep_retained(past_handlers(stack, rules), rules)
   if first_run(names, rules) is some(run) {
     overflow_keeps_retained(names, run, rules)
   } else {
@@ -193,25 +194,30 @@ pub spec fn retained_in(frames: [Frame], rules: Rules) -> [Frame] {
 
 // A stack that the rules would empty shares its group only with its exact copies.
 pub proof fn emptied_stacks_stay_apart(emptied: [Frame], other: [Frame], rules: Rules) {
-  require every frame in emptied { rules.fate_of(frame) is :ignored }
+  require names_left(emptied, rules).is_empty()
   claim if signature(emptied, rules) == signature(other, rules) { emptied == other }
 
-  names = names_in(other, rules)
+  names = names_left(other, rules)
 
-  // Any other signature has a name that isn't ignored, which `emptied` hasn't.
+  // Any other signature ends in a name that stays, which `emptied` doesn't.
   unfold signature(emptied, rules)
   unfold signature(other, rules)
-  prove names_in(emptied, rules).is_empty()
+  unfold past_handlers(emptied, rules)
   if not names.is_empty() and first_run(names, rules) is none {
-    first = cut(folded(names, rules), rules)[0]
-    folding_keeps_names(names, rules, first)
+    frames = cut(folded(names, rules), rules)
+    last = frames[frames.size - 1]
+    folding_keeps_names(names, rules, last)
+    names_left_can_stay(other, rules)
+    prove can_stay(last, rules)
+    last_frame_stays(frames, rules)
   }
 }
 
 // A signature is the original stack, or some of its names in their order.
 pub proof fn frames_stay_in_order(stack: [Frame], rules: Rules) {
-  spec names = names_in(stack, rules)
+  spec names = names_left(stack, rules)
   claim names.is_empty() or is_subsequence(signature(stack, rules).frames, names)
+  claim names.is_empty() or is_subsequence(signature(stack, rules).frames, names_in(stack, rules))
 
   if first_run(names, rules) is some(run) {
     overflow_keeps_order(names, run, rules)
@@ -219,6 +225,12 @@ pub proof fn frames_stay_in_order(stack: [Frame], rules: Rules) {
     folding_keeps_order(names, rules)
     cut_keeps_order(folded(names, rules), rules)
     subsequences_chain(cut(folded(names, rules), rules), folded(names, rules), names)
+  }
+
+  names_past_handlers(stack, rules)
+  handlers_keep_order(names_in(stack, rules), rules)
+  if not names.is_empty() {
+    subsequences_chain(signature(stack, rules).frames, names, names_in(stack, rules))
   }
 }
 
@@ -243,8 +255,8 @@ pub proof fn lower_depth_splits_nothing(a: [Frame], b: [Frame], rules: Rules, lo
   // Each new signature follows from the old one, and from whether the stack was emptied.
   lowered_signature(a, rules, lower)
   lowered_signature(b, rules, lower)
-  if names_in(a, rules).is_empty() { emptied_stacks_stay_apart(a, b, rules) }
-  if names_in(b, rules).is_empty() { emptied_stacks_stay_apart(b, a, rules) }
+  if names_left(a, rules).is_empty() { emptied_stacks_stay_apart(a, b, rules) }
+  if names_left(b, rules).is_empty() { emptied_stacks_stay_apart(b, a, rules) }
 }
 
 spec fn is_lowered(rules: Rules, lower: Rules) -> Bool {
@@ -258,11 +270,11 @@ spec fn is_lowered(rules: Rules, lower: Rules) -> Bool {
 // Another report is in an overflow's group just if it's an overflow too, with the same retained
 // frames around the same cycle, wherever in that cycle it begins.
 pub proof fn overflows_group_by_cycle(a: [Frame], b: [Frame], rules: Rules) {
-  require first_run(names_in(a, rules), rules) is not none
+  require first_run(names_left(a, rules), rules) is not none
   claim (signature(a, rules) == signature(b, rules))
-    == overflow_alike(names_in(a, rules), names_in(b, rules), rules)
+    == overflow_alike(names_left(a, rules), names_left(b, rules), rules)
 
-  (a_names, b_names) = (names_in(a, rules), names_in(b, rules))
+  (a_names, b_names) = (names_left(a, rules), names_left(b, rules))
   if first_run(a_names, rules) is some(a_run) and first_run(b_names, rules) is some(b_run) {
     overflow_parts(a_names, a_run, b_names, b_run, rules)
     same_lowest_turn(a_run.cycle(a_names), b_run.cycle(b_names))
@@ -279,6 +291,24 @@ spec fn overflow_alike(a: [Frame], b: [Frame], rules: Rules) -> Bool {
 
 spec fn is_turn_of(turn: [Frame], cycle: [Frame]) -> Bool {
   any first in 0..cycle.size { turn == turn_from(cycle, first) }
+}
+
+// A stack with no handler frame has the same signature with `handler` rules as without them.
+pub proof fn handlers_spare_other_stacks(stack: [Frame], rules: Rules, without: Rules) {
+  require rules.adds_handlers_to(without), every frame in stack { not rules.is_handler(frame) }
+  claim signature(stack, rules) == signature(stack, without)
+
+  same_signature(stack, rules, without)
+}
+
+// A crash is in the same group whatever a handler's frames before it are, unless they're retained
+// or the rules would empty it.
+pub proof fn handler_frames_leave_no_trace(top: [Frame], crash: [Frame], rules: Rules) {
+  require top.last() is some(entry) and rules.is_handler(entry)
+  require retained_in(top, rules).is_empty(), not names_left(crash, rules).is_empty()
+  claim signature(top + crash, rules) == signature(crash, rules)
+
+  top_is_dropped(top, crash, rules)
 }
 
 // This is why a preview needn't squeeze most reports twice.

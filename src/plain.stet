@@ -23,8 +23,9 @@ pub fn squeeze(stack: [Frame], rules: Rules) -> Signature {
 fn past_handlers(stack: [Frame], rules: Rules) -> List<Frame> {
   claim result == meaning.past_handlers(stack, rules)
 
-  last = stack.find_last_where(frame => rules.treat(frame).is_handler) else return copy stack
-  retained(stack[..last + 1], rules) + stack[last + 1..]
+  rest = stack.find_last_where(frame => rules.treat(frame).is_handler).map(at => at + 1) else 0
+  proof meaning.past_last_handler(stack, rest, rules)
+  retained(stack[..rest], rules) + stack[rest..]
 }
 
 fn overflow(names: [Frame], rules: Rules) -> Signature? {

@@ -143,6 +143,11 @@ pub spec fn Rules.agrees_with(self, other: Rules, frame: Frame) -> Bool {
         and @is_handler(frame) == other.is_handler(frame)))
 }
 
+// They're the same rules, but for the functions that these make handlers.
+pub spec fn Rules.adds_handlers_to(self, other: Rules) -> Bool {
+  @has_limits_of(other) and every frame: Frame { @is_handler(frame) or @agrees_with(other, frame) }
+}
+
 // Returns none if they differ in a limit, which can change any signature.
 pub fn common(a: Rules, b: Rules) -> Common? {
   claim if result is some(both) { both.is_shared_by(a, b) } else { not a.has_limits_of(b) }
@@ -346,6 +351,8 @@ fn compile(source: Source) -> Rules {
   same = source.same.flatten()
   proof flattened(source.same)
   starts = span_starts(source.ignored + source.retained + source.through + source.handlers + same)
+  prove is_cut_for(starts, source.ignored) and is_cut_for(starts, source.retained)
+  prove is_cut_for(starts, source.through) and is_cut_for(starts, source.handlers)
   has_alias = covered(starts, same)
   classes = equivalence_classes(starts, source.same)
   is_ignored = covered(starts, source.ignored)
@@ -392,6 +399,21 @@ fn compile(source: Source) -> Rules {
   }
 
   rules
+}
+
+// `handler` rules change nothing about the functions that they don't make handlers.
+pub proof fn handlers_change_nothing_else(source: Source) {
+  spec others = Source { ..source, handlers: [] }
+  claim if compile(source) returns rules and compile(others) returns without {
+    rules.adds_handlers_to(without)
+  }
+
+  if compile(source) returns rules and compile(others) returns without {
+    prove every function: Frame { rules.name_of(function) == without.name_of(function) } by {
+      name_is_lowest(rules, without, source.same, function)
+      name_is_lowest(without, rules, source.same, function)
+    }
+  }
 }
 
 // Returns the fate of each class, at the index that labels it.

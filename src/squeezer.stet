@@ -129,6 +129,13 @@ pub fn Squeezer.squeeze(self, strip: Strip, edit out: Signatures) {
   out.name_spans.clear()
   out.name_spans.extend(out.spans)
   if @handlers is some(entries) { out.drop_handlers(entries, @folder) }
+  prove every index in 0..strip.reports.size {
+    out.frames_at(index) == meaning.names_left(strip.stack_at(index), @rules())
+  } by {
+    meaning.names_past_handlers(strip.stack_at(index), @rules())
+    if @handlers is none { meaning.past_last_handler(out.frames_at(index), 0, @rules()) }
+  }
+
   spec named = out
   cycles.mark_suspects(out.frames, edit out.suspects)
 
@@ -180,7 +187,15 @@ simd fn Signatures.drop_handlers(edit self, entries: Handlers, folder: Folder) {
   }
 
   entries.find(@frames, edit @handler_slots, proof_only(folder.rules))
+  spec given = self
   for index in 0..@spans.size {
+    invariant @is_valid() and @spans.size == given.spans.size and @frames.extends(given.frames)
+    invariant every i in index..@spans.size { @spans[i] == given.spans[i] }
+    invariant every i in 0..index {
+      @spans[i].form is :folded
+        and @frames_at(i) == meaning.past_handlers(given.frames_at(i), folder.rules)
+    }
+
     span = @spans[index]
     (start, end) = handlers.drop(edit @frames, @handler_slots, span.start, span.end, folder)
     @spans[index] = Span { start, end }

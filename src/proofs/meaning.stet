@@ -1,4 +1,4 @@
-// Facts about folding, cuts and overflows, most of them by induction on the names.
+// Facts about folding, handlers, cuts and overflows, most of them by induction on the names.
 part of meaning
 
 pub proof fn one_more_name(names: [Frame], name: Frame, rules: Rules) {
@@ -44,8 +44,9 @@ proof fn same_signature(stack: [Frame], a: Rules, b: Rules) {
   require a.has_limits_of(b), every frame in stack { a.agrees_with(b, frame) }
   claim signature(stack, a) == signature(stack, b)
 
-  names = names_in(stack, a)
-  same_names(stack, a, b)
+  names = names_left(stack, a)
+  same_handlers(stack, a, b)
+  same_names(past_handlers(stack, a), a, b)
   same_run(names, a, b)
   same_folding(names, a, b)
   prove are_alike(folded(names, a), a, b) by { folded_from_names(names, a) }
@@ -95,6 +96,96 @@ pub proof fn nothing_is_left(names: [Frame], rules: Rules) {
   claim is_folded(folded(names, rules), rules)
 
   if names.last() is some(last) { nothing_is_left(names[..names.size - 1], rules) }
+}
+
+// ## Handlers
+
+// The last handler frame is just before `rest`, or there's none and that's 0.
+pub proof fn past_last_handler(frames: [Frame], rest: Int, rules: Rules) {
+  require 0 <= rest <= frames.size, rest == 0 or rules.is_handler(frames[rest - 1])
+  require every at in rest..frames.size { not rules.is_handler(frames[at]) }
+  claim past_handlers(frames, rules) == retained_in(frames[..rest], rules) + frames[rest..]
+
+  unfold past_handlers(frames, rules)
+  if rest < frames.size { past_last_handler(frames[..frames.size - 1], rest, rules) }
+}
+
+// So the fast squeezer may rename the frames, and remove the ignored ones, first.
+pub proof fn names_past_handlers(stack: [Frame], rules: Rules) {
+  claim past_handlers(names_in(stack, rules), rules) == names_left(stack, rules)
+
+  unfold past_handlers(stack, rules)
+  unfold past_handlers(names_in(stack, rules), rules)
+  if stack.last() is some(last) {
+    front = stack[..stack.size - 1]
+    names_past_handlers(front, rules)
+    names_keep_retained(stack, rules)
+    prove stack == front + [last]
+    prove names_in(retained_in(stack, rules), rules)
+      == retained_in(stack, rules).map(frame => rules.name_of(frame))
+    if rules.fate_of(last) is not :ignored {
+      prove rules.is_handler(rules.name_of(last)) == rules.is_handler(last)
+      prove names_in(stack, rules) == names_in(front, rules) + [rules.name_of(last)]
+      prove names_in(stack, rules)[..names_in(front, rules).size] == names_in(front, rules)
+    }
+  }
+}
+
+proof fn handlers_keep_retained(frames: [Frame], rules: Rules) {
+  claim retained_in(past_handlers(frames, rules), rules) == retained_in(frames, rules)
+
+  unfold past_handlers(frames, rules)
+  if frames.last() is some(last) {
+    front = frames[..frames.size - 1]
+    handlers_keep_retained(front, rules)
+    prove frames == front + [last]
+  }
+}
+
+proof fn same_handlers(stack: [Frame], a: Rules, b: Rules) {
+  require every frame in stack { a.agrees_with(b, frame) }
+  claim past_handlers(stack, a) == past_handlers(stack, b)
+  claim every frame in past_handlers(stack, a) { a.agrees_with(b, frame) }
+
+  unfold past_handlers(stack, a)
+  unfold past_handlers(stack, b)
+  if stack.last() is some(last) {
+    same_handlers(stack[..stack.size - 1], a, b)
+    prove retained_in(stack, a) == retained_in(stack, b)
+  }
+}
+
+spec fn can_stay(frame: Frame, rules: Rules) -> Bool {
+  rules.fate_of(frame) is :retained
+    or (rules.fate_of(frame) is :ordinary and not rules.is_handler(frame))
+}
+
+proof fn names_left_can_stay(stack: [Frame], rules: Rules) {
+  claim every name in names_left(stack, rules) { can_stay(name, rules) }
+
+  unfold past_handlers(stack, rules)
+  if stack.last() is some(last) { names_left_can_stay(stack[..stack.size - 1], rules) }
+}
+
+proof fn last_frame_stays(stack: [Frame], rules: Rules) {
+  require stack.last() is some(last) and can_stay(last, rules)
+  claim not names_left(stack, rules).is_empty()
+
+  unfold past_handlers(stack, rules)
+  prove past_handlers(stack, rules).has(stack[stack.size - 1])
+}
+
+proof fn top_is_dropped(top: [Frame], crash: [Frame], rules: Rules) {
+  require top.last() is some(entry) and rules.is_handler(entry), retained_in(top, rules).is_empty()
+  claim past_handlers(top + crash, rules) == past_handlers(crash, rules)
+
+  unfold past_handlers(top + crash, rules)
+  unfold past_handlers(crash, rules)
+  if crash.last() is some(last) {
+    front = crash[..crash.size - 1]
+    top_is_dropped(top, front, rules)
+    prove (top + crash)[..top.size + front.size] == top + front
+  }
 }
 
 // ## Cuts
@@ -157,7 +248,7 @@ proof fn cut_twice(names: [Frame], rules: Rules, lower: Rules) {
 proof fn lowered_signature(stack: [Frame], rules: Rules, lower: Rules) {
   require is_lowered(rules, lower)
 
-  spec (names, before) = (names_in(stack, rules), signature(stack, rules))
+  spec (names, before) = (names_left(stack, rules), signature(stack, rules))
   claim signature(stack, lower)
     == if names.is_empty() or before.is_overflow {
       before
@@ -165,7 +256,8 @@ proof fn lowered_signature(stack: [Frame], rules: Rules, lower: Rules) {
       SpecSignature { frames: cut(before.frames, lower) }
     }
 
-  same_names(stack, rules, lower)
+  same_handlers(stack, rules, lower)
+  same_names(past_handlers(stack, rules), rules, lower)
   same_run(names, rules, lower)
   same_folding(names, rules, lower)
   prove are_alike(folded(names, rules), rules, lower) by { folded_from_names(names, rules) }
@@ -355,6 +447,14 @@ proof fn retained_keep_order(names: [Frame], rules: Rules) {
     front = names[..names.size - 1]
     retained_keep_order(front, rules)
   }
+}
+
+proof fn handlers_keep_order(names: [Frame], rules: Rules) {
+  claim is_subsequence(past_handlers(names, rules), names)
+
+  unfold past_handlers(names, rules)
+  retained_keep_order(names, rules)
+  if not names.is_empty() { handlers_keep_order(names[..names.size - 1], rules) }
 }
 
 proof fn overflow_keeps_order(names: [Frame], run: Run, rules: Rules) {

@@ -193,3 +193,40 @@ proof fn finer_cuts(coarse: [Frame], fine: [Frame], function: Frame) {
 spec fn common_span(in_a: Span, in_b: Span, marker: Frame?) -> Span {
   if is_alike(in_a, in_b) { in_a } else { Span { alias: marker, fate: :ordinary } }
 }
+
+// The functions that have one name are a closed family, so other rules with the same `same` rules
+// take their name from among them.
+proof fn name_is_lowest(rules: Rules, other: Rules, same: [List<Range>], function: Frame) {
+  require every rule in same {
+    every a: Frame {
+      every b: Frame {
+        if mentions(rule, a) and mentions(rule, b) { rules.name_of(a) == rules.name_of(b) }
+      }
+    }
+  }
+
+  require every frame: Frame { rules.name_of(frame) <= frame }
+  require every family: List<Frame> {
+    if is_closed(family, same) { family.has(function) == family.has(other.name_of(function)) }
+  }
+
+  claim rules.name_of(function) <= other.name_of(function)
+
+  family = named_below(rules, rules.name_of(function), 1 << 32)
+  prove is_closed(family, same) by { unfold is_closed(family, same) }
+  prove family.has(other.name_of(function))
+}
+
+spec fn named_below(rules: Rules, name: Frame, limit: Int) -> [Frame] {
+  opaque
+
+  require 0 <= limit <= 1 << 32
+  claim result.size <= limit
+  claim every frame: Frame {
+    result.has(frame) == (frame < limit and rules.name_of(frame) == name)
+  }
+
+  if limit == 0 { return [] }
+  last = u32(limit - 1)
+  named_below(rules, name, limit - 1) + if rules.name_of(last) == name { [last] } else { [] }
+}
