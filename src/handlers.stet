@@ -51,20 +51,12 @@ pub inline fn drop(
   claim frames.slots[result.0..result.1]
     == meaning.past_handlers((old frames.slots)[from..to], folder.rules)
 
-  spec given = frames
   rest = found.after_last(from, to)
-  proof meaning.past_last_handler(given.slots[from..to], rest - from, folder.rules)
+  proof meaning.past_last_handler(frames.slots[from..to], rest - from, folder.rules)
   start = frames.end
   cycles.append_retained(edit frames, from, rest, folder)
   if frames.end == start { return (rest, to) }
 
-  for at in rest..to {
-    invariant frames.extends(given)
-    invariant frames.slots[start..frames.end]
-      == meaning.retained_in(given.slots[from..rest], folder.rules) + given.slots[rest..at]
-
-    frames.push(frames.slots[at])
-  }
-
+  for at in rest..to { frames.push(frames.slots[at]) }
   (start, frames.end)
 }

@@ -201,15 +201,12 @@ pub proof fn emptied_stacks_stay_apart(emptied: [Frame], other: [Frame], rules: 
 
   // Any other signature ends in a name that stays, which `emptied` doesn't.
   unfold signature(emptied, rules)
-  unfold signature(other, rules)
   unfold past_handlers(emptied, rules)
   if not names.is_empty() and first_run(names, rules) is none {
     frames = cut(folded(names, rules), rules)
     last = frames[frames.size - 1]
     folding_keeps_names(names, rules, last)
     names_left_can_stay(other, rules)
-    prove can_stay(last, rules)
-    last_frame_stays(frames, rules)
   }
 }
 
@@ -230,6 +227,7 @@ pub proof fn frames_stay_in_order(stack: [Frame], rules: Rules) {
   names_past_handlers(stack, rules)
   handlers_keep_order(names_in(stack, rules), rules)
   if not names.is_empty() {
+    // What `handler` leaves is in its original order too.
     subsequences_chain(signature(stack, rules).frames, names, names_in(stack, rules))
   }
 }

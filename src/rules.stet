@@ -351,6 +351,8 @@ fn compile(source: Source) -> Rules {
   same = source.same.flatten()
   proof flattened(source.same)
   starts = span_starts(source.ignored + source.retained + source.through + source.handlers + same)
+
+  // Each kind of rule covers whole spans.
   prove is_cut_for(starts, source.ignored) and is_cut_for(starts, source.retained)
   prove is_cut_for(starts, source.through) and is_cut_for(starts, source.handlers)
   has_alias = covered(starts, same)

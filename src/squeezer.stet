@@ -190,7 +190,6 @@ simd fn Signatures.drop_handlers(edit self, entries: Handlers, folder: Folder) {
   spec given = self
   for index in 0..@spans.size {
     invariant @is_valid() and @spans.size == given.spans.size and @frames.extends(given.frames)
-    invariant every i in index..@spans.size { @spans[i] == given.spans[i] }
     invariant every i in 0..index {
       @spans[i].form is :folded
         and @frames_at(i) == meaning.past_handlers(given.frames_at(i), folder.rules)

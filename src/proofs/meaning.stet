@@ -74,6 +74,11 @@ proof fn same_names(stack: [Frame], a: Rules, b: Rules) {
   }
 }
 
+proof fn same_retained(frames: [Frame], a: Rules, b: Rules) {
+  require every frame in frames { a.fate_of(frame) == b.fate_of(frame) }
+  claim retained_in(frames, a) == retained_in(frames, b)
+}
+
 proof fn same_folding(names: [Frame], a: Rules, b: Rules) {
   require a.cycle_limit == b.cycle_limit, every name in names { a.fate_of(name) == b.fate_of(name) }
   claim folded(names, a) == folded(names, b)
@@ -106,7 +111,6 @@ pub proof fn past_last_handler(frames: [Frame], rest: Int, rules: Rules) {
   require every at in rest..frames.size { not rules.is_handler(frames[at]) }
   claim past_handlers(frames, rules) == retained_in(frames[..rest], rules) + frames[rest..]
 
-  unfold past_handlers(frames, rules)
   if rest < frames.size { past_last_handler(frames[..frames.size - 1], rest, rules) }
 }
 
@@ -147,11 +151,9 @@ proof fn same_handlers(stack: [Frame], a: Rules, b: Rules) {
   claim past_handlers(stack, a) == past_handlers(stack, b)
   claim every frame in past_handlers(stack, a) { a.agrees_with(b, frame) }
 
-  unfold past_handlers(stack, a)
-  unfold past_handlers(stack, b)
   if stack.last() is some(last) {
     same_handlers(stack[..stack.size - 1], a, b)
-    prove retained_in(stack, a) == retained_in(stack, b)
+    same_retained(stack, a, b)
   }
 }
 
@@ -163,28 +165,16 @@ spec fn can_stay(frame: Frame, rules: Rules) -> Bool {
 proof fn names_left_can_stay(stack: [Frame], rules: Rules) {
   claim every name in names_left(stack, rules) { can_stay(name, rules) }
 
-  unfold past_handlers(stack, rules)
   if stack.last() is some(last) { names_left_can_stay(stack[..stack.size - 1], rules) }
-}
-
-proof fn last_frame_stays(stack: [Frame], rules: Rules) {
-  require stack.last() is some(last) and can_stay(last, rules)
-  claim not names_left(stack, rules).is_empty()
-
-  unfold past_handlers(stack, rules)
-  prove past_handlers(stack, rules).has(stack[stack.size - 1])
 }
 
 proof fn top_is_dropped(top: [Frame], crash: [Frame], rules: Rules) {
   require top.last() is some(entry) and rules.is_handler(entry), retained_in(top, rules).is_empty()
   claim past_handlers(top + crash, rules) == past_handlers(crash, rules)
 
-  unfold past_handlers(top + crash, rules)
-  unfold past_handlers(crash, rules)
   if crash.last() is some(last) {
     front = crash[..crash.size - 1]
     top_is_dropped(top, front, rules)
-    prove (top + crash)[..top.size + front.size] == top + front
   }
 }
 
@@ -287,8 +277,8 @@ proof fn same_run(names: [Frame], a: Rules, b: Rules) {
 
   if first_run(names, a) is some(run) {
     prove has_run_at(names, run.start, run.length, b)
-    prove retained_in(names[..run.start], a) == retained_in(names[..run.start], b)
-    prove retained_in(names[run.end..], a) == retained_in(names[run.end..], b)
+    same_retained(names[..run.start], a, b)
+    same_retained(names[run.end..], a, b)
   }
 }
 
@@ -373,6 +363,8 @@ proof fn same_lowest_turn(a: [Frame], b: [Frame]) {
     turns_chain(lowest_turn(b), b, a)
   } else if lowest_turn(a) == lowest_turn(b) {
     turn_back(lowest_turn(b), b)
+
+    // The lowest turn links the two cycles.
     turns_chain(b, lowest_turn(a), a)
   }
 }
@@ -452,7 +444,6 @@ proof fn retained_keep_order(names: [Frame], rules: Rules) {
 proof fn handlers_keep_order(names: [Frame], rules: Rules) {
   claim is_subsequence(past_handlers(names, rules), names)
 
-  unfold past_handlers(names, rules)
   retained_keep_order(names, rules)
   if not names.is_empty() { handlers_keep_order(names[..names.size - 1], rules) }
 }
@@ -472,6 +463,8 @@ proof fn overflow_keeps_order(names: [Frame], run: Run, rules: Rules) {
   // Each of the signature's three parts comes from its own part of the names.
   retained_keep_order(before, rules)
   retained_keep_order(after, rules)
+
+  // They're joined from left to right.
   subsequences_join(retained_in(before, rules), before, turn, inside)
   subsequences_join(
     retained_in(before, rules) + turn,
