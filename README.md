@@ -66,6 +66,7 @@ report, and `#17 42` and `#note` are errors.
 | `depth 4` | Cut each stack after its first 4 counted frames, to group by where it crashed. |
 | `through 10-19 25` | Keep these frames, but don't count them for `depth`. |
 | `overflow 100` | Group a stack by its cycle alone, if 100 or more frames in a row repeat it. |
+| `handler 7 10-19` | A crash handler is entered by these. Drop such a frame and the frames before it. |
 
 Rules may come in any order, and here `#` begins a comment anywhere.
 
@@ -125,6 +126,32 @@ $ tmp/main group examples/deep-stacks.txt --rules examples/depth-rules.txt
     line 7: crash-6: 70 71 70 71 1
 ```
 
+### Stacks that begin in the crash handler
+`handler` drops a stack's last handler frame and all the frames before it, and the rest is squeezed
+as usual. So `depth` counts from what's left, and a recursion in the dropped part isn't an overflow.
+It may be given many times, and works for functions that are ignored or `through` too. The signature
+has no mark for it, and examples are still whole.
+
+**Retained frames are never dropped,** even a handler frame, and they count for `depth` as usual. A
+stack that would have nothing left, such as `50 51 7` under `handler 7`, stays exactly as it was, and
+is never cut or an overflow.
+
+```console
+$ cat examples/handler-rules.txt
+handler 7
+depth 2
+$ tmp/main group examples/handler-stacks.txt --rules examples/handler-rules.txt
+4 reports in 2 groups
+
+#1  3 reports (75.0%): 17 42
+    line 2: crash-1: 50 51 7 17 42 1
+    line 3: crash-2: 52 7 50 7 17 42 60 1
+    line 4: crash-3: 17 42 1
+
+#2  1 report (25.0%): 50 51
+    line 5: crash-4: 50 51 1
+```
+
 ## Speed
 Lines are read 64 bytes at a time, and frames are handled sixteen at a time: ignored ones go by mask
 compaction, and cycles are found by vector comparisons. All cores read the input, and take turns
@@ -143,7 +170,8 @@ a program on them.
 
 `depth` and `overflow` change these times little. With `through` and `retain` as well, a run takes
 about a fifth longer, and up to half longer if those cover most functions. A preview that changes
-`cycles`, `depth` or `overflow` squeezes every stack twice.
+`cycles`, `depth` or `overflow` squeezes every stack twice. `handler` adds about a tenth, and up to a
+half if most functions are retained.
 
 A file is better than a pipe. The program goes back to a file for the examples that it shows, and for
 the signatures of groups that hardly ever get a second report. From a pipe it has to keep them all,
@@ -157,17 +185,20 @@ src/proofs/.
 
 ### Proved
 **Rules** (`compile` in src/rules.stet), once their text has been parsed:
-- `retain` beats `ignore` in any order, and a rule about one function, `through` included, is about
-  all its equivalents.
+- `retain` beats `ignore` in any order, and a rule about one function, `through` and `handler`
+  included, is about all its equivalents. `ignore` never hides a handler frame.
 - `same` holds along a chain, joins nothing else, and shows the functions by their lowest number.
 
-**Squeezing** (`Squeezer.squeeze`). Renaming, mask compaction, folding, cutting and the search for
-overflows give every stack the signature that src/meaning.stet defines, and so does the plain
-squeezer in src/plain.stet. So of both:
+**Squeezing** (`Squeezer.squeeze`). Renaming, mask compaction, dropping a handler's frames, folding,
+cutting and the search for overflows give every stack the signature that src/meaning.stet defines,
+and so does the plain squeezer in src/plain.stet. So of both:
 - A stack that the rules would empty keeps its original frames, and no other stack gets that
   signature.
 - Otherwise, the frames that stay are in their original order, and none of them is ignored.
-- A retained frame is never removed, even past a cut or around an overflow.
+- A retained frame is never removed, even past a cut, around an overflow or among a handler's frames.
+- A stack with no handler frame has the same signature with `handler` rules as without them.
+- Putting frames that end in a handler frame before a stack doesn't change its signature, unless one
+  of them is retained or the rules would empty that stack.
 - Folding never makes a function vanish from a stack, and leaves no cycle that could be folded.
 - Adding or lowering `depth`, with the other rules unchanged, never splits a group.
 - Two overflows have one signature just if they have the same retained frames before and after their

@@ -34,6 +34,9 @@ expect_exit 0 "$PROGRAM" group "$examples/deep-stacks.txt" --rules "$examples/de
 expect_text out '#1  2 reports (33.3%): 5 17 42'
 expect_text out '#2  2 reports (33.3%): 70 71 (overflow)'
 
+expect_exit 0 "$PROGRAM" group "$examples/handler-stacks.txt" --rules "$examples/handler-rules.txt"
+expect_text out '#1  3 reports (75.0%): 17 42'
+
 printf '1 2\n3 x\n' > bad
 expect_exit 1 "$PROGRAM" group bad
 expect_text err "bad, line 2: 'x' isn't a function number"

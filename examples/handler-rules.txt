@@ -1,0 +1,2 @@
+handler 7
+depth 2
