@@ -201,33 +201,37 @@ and so does the plain squeezer in src/plain.stet. So of both:
   of them is retained or the rules would empty that stack.
 - Folding never makes a function vanish from a stack, and leaves no cycle that could be folded.
 - Adding or lowering `depth`, with the other rules unchanged, never splits a group.
-- Two overflows have one signature just if they have the same retained frames before and after their
-  runs, and the same cycle, begun anywhere. No report that isn't an overflow has it. Here a run's
-  cycle is the shortest that its first N frames repeat. That this is the same cycle wherever the run
-  begins or ends is only tested.
+- Two overflows have the same signature exactly when they have the same cycle, begun anywhere, and
+  the same retained frames before and after it. No other report has that signature. Under
+  `overflow N`, the cycle is the shortest that the run's first N frames repeat. That a recursion
+  gives the same cycle wherever it begins or ends is only tested.
 
-**A preview's shortcut.** A stack that's squeezed just once, by what the two sets of rules have in
-common, gets the signature that it has under both.
+**A preview's shortcut.** To save time, a preview may squeeze a stack just once, by what the two sets
+of rules have in common. When it does, the stack gets the signature that it has under both.
 
 **That no report is lost or counted twice,** a stage at a time:
 - *A file's pieces* (src/files.stet). If the file isn't rewritten, a piece's worker reads as many
   reports as begin in that piece, and those of all the pieces add up to the file's.
 - *Lines* (`read_strip`). Each line that isn't blank or a comment, by the rule under Stacks, becomes
-  one report, or stops the reading. Its frames are either the numbers that are written after its
-  name, or what the plain parser returns for it.
+  one report, or stops the reading. The vector code reads its frames as they're written, or leaves
+  the line to a plain parser, as it does an indented one. How that parser reads them is only tested.
 - *Queues* (`Worker.add_lines`). Each report is queued once for each set of rules, with its
-  signature under them, for the shard that this signature picks. It stays queued until it's handed
-  to a shard.
+  signature under them. It waits there until it's handed to a shard, which is the part of the table
+  of groups that its signature belongs in.
 - *Shards* (`Shard.add`, `Shard.add_arrivals`). Each report that a shard is given is counted once,
-  in a group with its signature, and a shard has no two groups with the same signature and hash. The
-  parts of a group that splits add up to it. From a file, the claims about signatures suppose that
-  one that's worked out again from its line is the same as the first time. That's checked by its
-  hash, and isn't proved.
+  in a group with its signature. Reports with the same signature and hash share a group, and the
+  parts of a group that splits add up to it.
 
-No proof joins those stages across the cores. That's left to the checks and tests below.
+Those stages leave three gaps, for the checks and tests below:
+- No proof joins the stages across the cores, or says that the queues are emptied at the end.
+- The sizes of a preview's new groups aren't proved. The reports whose signatures don't change are
+  added to them in a last step (`Shard.finish`), and no claim says that it counts them right.
+- To save memory, a signature may be worked out again from its line in the file. The proofs suppose
+  that it comes out the same as the first time.
 
-**That reports don't pile up.** Once a worker has read a text, each of its queues has at most 2 MB
-of them, as `Queue.byte_count` measures it. That a wait for a shard ends is only tested.
+**That the queues stay small.** After each batch of lines, a worker's queues are each within their
+limit, which is set to 2 MB. Nothing else about memory is proved, and a preview's can grow with the
+reports (bug 1 in REVIEWS.md). That a wait for a shard ends is only tested.
 
 **That errors stay short** (`BadLine`). What's said to be wrong with a line of stacks or rules has at
 most 256 bytes, however long the line is. What it quotes, and the file's name and the line's number
@@ -246,7 +250,7 @@ If one of these fails, the run stops with exit code 101 and prints no groups.
 - Parsing the rules, how the plain parser of stacks reads a report's frames, that the vector code
   reads a line as that parser would, and the numbers of lines.
 - That a recursion with no retained frame is in one group however deep it went, from two turns on,
-  unless `overflow` is given.
+  unless `overflow` is given. This has rare exceptions (bug 2 in REVIEWS.md).
 - That the reports kept as possible examples don't pile up.
 - Cutting a pipe into pieces, giving each piece to a core, and passing the shards between cores. The
   output is the same from a file, a pipe and a redirected standard input, however the work is
