@@ -78,3 +78,54 @@ Each of these was seen. They look deliberate or follow from the rules, but could
 7. **README.md's "up to half longer" doesn't hold for a wide `retain`.** On 3 million reports from
    bench/week.py, under its full rules and `depth 4`, adding `retain 0-2147483647` took a run from
    0.3 s to 0.7 or 0.9 s. It also took the groups from 50,000 to nearly 3 million.
+
+## 2027-01-09, a second look at the same code
+No new bug was found. The code hasn't changed, so the two bugs above are still open.
+
+### What was tried
+- About 280 random cases against a new model, with function numbers over all 32 bits and up to
+  thousands of rules, and four more of 2.4 million reports with every group shown. Each ran in
+  `group` and `preview`, from a file and a pipe, with or without AVX-512, and with `STET_CORES` from
+  1 to 256. Every output was the same as the model's.
+- 600 files with a good or bad line at the edge of a read or a piece, or after a line of megabytes.
+  Each line's number was right, from a pipe too.
+- Standard input that was closed, non-blocking, a socket or a terminal, a non-blocking output, named
+  pipes, odd file names, and huge values of `--top` and `--examples`.
+- Evenly spaced function numbers in rules, and chains of 500,000 `same` rules. None took 3 seconds.
+- The same 3 million reports twice in a file, and four times in a pipe. Rules without `handler` are
+  as fast as before it was added.
+
+### For the owner to decide
+Each of these was seen. They follow from the rules, or only cost time or memory, but could hurt.
+1. **A block of zero bytes in an export can lose reports, with exit code 0.** If the block begins in
+   one name and ends in another, it's read as part of a name. This prints `99,759 reports in 1 group`
+   with no warning:
+
+   ```sh
+   python3 -c 'for i in range(100_000): print(f"crash-{i}: 17 42")' > stacks
+   dd if=/dev/zero of=stacks bs=4096 seek=1 count=1 conv=notrunc
+   tmp/main group stacks
+   ```
+
+   Of the 460 blocks that were zeroed in turn, 130 went unnoticed. If such a line is an example, it's
+   printed whole, so 100 MB of zeros before `crash-9: 17 42` gave 300 MB of output. Should a zero
+   byte in a line be an error, as a lone CR is?
+2. **A note after a report that has no name can replace its frames.** `17 42 # see bug: 1234` is
+   counted as a crash in 1234, and `17 42 # TODO:` as one with no frames. In rules, both would be
+   comments. An empty row from a spreadsheet, `,,,`, is counted as a report too.
+3. **A preview can hide its largest change.** Merges are ranked by the size of the new group, and not
+   by how many reports move. Five groups of 1,000 that each gained one report were shown, and two
+   groups of 400 that became one were left as `and 1 more merge`.
+4. **A large export with no LF takes three to seven times its size in memory before it's refused.**
+   3 million reports (0.9 GB) are grouped in 70 MB. With CRs for line ends they took 2.7 GB, and with
+   spaces 6.8 GB. 3 GB of zero bytes took 12 GB. Each error was right, but at the sizes in README.md
+   a machine could run out of memory first.
+5. **`handler` brings the wrappers back in a stack that has only wrappers after its handler frame.**
+   Under `ignore 900-999`, the stacks `50 901 7`, `50 902 7` and `50 7 903` are one group. Adding
+   `handler 7` makes them three, since each would be emptied, and so stays exactly as it was.
+6. **Three costs are higher than README.md suggests.**
+   - A wide `handler` can double the time, and not add a tenth. On 3 million reports from
+     bench/week.py (`small`, full rules), `handler 4000000000-4000100000` took 0.3 s to over 0.6 s.
+   - With no rules, a pipe took 10 to 13 times a file's memory for 3 million reports, up to 2 GB.
+   - A preview that shows all of a million merges took 0.9 GB on 4 cores, and 8 GB with
+     `STET_CORES=64`.
