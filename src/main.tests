@@ -889,3 +889,36 @@ test "a preview sees a change among the frames that handler drops" with scenario
     expect run_command(command, input: "9 7 1\n8 7 1\n").stdout.contains(changes)
   })
 }
+
+const zero_byte = "the line has a zero byte, so the file may be damaged"
+
+test "a zero byte stops the run, even in a name or a comment" with scenarios {
+  zeros = "\u{0}".repeat(70)
+  with_tool(() => {
+    expect_error(
+      "group",
+      "crash-1: 17 42\ncra{zeros}sh-9: 17 42\ncrash-10: x\n",
+      "line 2: {zero_byte}",
+    )
+    expect_error(
+      "group",
+      "a: 17 42\n# Tues{zeros[..4]}sh-9: 17 42\nb: 17 42\n",
+      "line 2: {zero_byte}",
+    )
+    expect_rules_error(
+      "preview --new",
+      "ignore 900\nignore 901 # wrap{zeros[..4]} 902\n",
+      "line 2: {zero_byte}",
+    )
+  })
+}
+
+test "its error comes before any other of its line, and after an earlier line's" with scenarios {
+  with_tool(() => {
+    line = each("x \u{0}", "1\r2 \u{0}", "depth 2 #\u{0}", "1 # a\u{0}: 2", "\u{0}")
+    expect_error("group", "1\n{line}", "line 2: {zero_byte}")
+    expect_rules_error("group --rules", "depth 1\n{line}", "line 2: {zero_byte}")
+    expect_error("group", "y\n{line}", "line 1: 'y' {not_a_frame}")
+    expect_rules_error("group --rules", "y\n{line}", "line 1: 'y' {not_a_rule}")
+  })
+}

@@ -175,6 +175,18 @@ def test_a_late_bad_line():
     assert "bad, line 2000001: 'x' isn't a function number" in done.stderr
 
 
+def test_a_zeroed_block():
+    """The block begins in one report's name and ends in another's."""
+    stacks = bytearray("".join(f"crash-{at}: 17 42\n" for at in range(100_000)).encode())
+    stacks[4096:8192] = bytes(4096)
+    with open("zeroed", "wb") as file:
+        file.write(stacks)
+    for arguments in ["group zeroed", "group"]:
+        done = subprocess.run([PROGRAM, *arguments.split()], input=stacks, capture_output=True)
+        assert (done.returncode, done.stdout) == (1, b"")
+        assert b", line 248: the line has a zero byte" in done.stderr
+
+
 def test_a_huge_bad_word():
     """A damaged export, or a deep stack with the wrong separator, is one word of megabytes."""
     for word, quoted in [("\0" * 10_000_000, "\ufffd" * 40), ("7;" * 500_000, "7;" * 20)]:
@@ -222,6 +234,7 @@ test_in_the_handler()
 test_a_group_for_each_report()
 test_late_repeats()
 test_a_late_bad_line()
+test_a_zeroed_block()
 test_a_huge_bad_word()
 test_a_very_deep_stack()
 test_runs_that_fall_short()
