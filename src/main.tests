@@ -922,3 +922,50 @@ test "its error comes before any other of its line, and after an earlier line's"
     expect_rules_error("group --rules", "y\n{line}", "line 1: 'y' {not_a_rule}")
   })
 }
+
+// Good lines of each kind. The names and notes may be longer than what's scanned at once.
+fn any_stack_line(edit rng: random.Rng) -> Text {
+  name = "n".repeat(rng.below(80))
+  frames = List.filled_by(rng.below(30), _ => "{rng.below(3)}").join(" ")
+  match rng.below(8) {
+    0 => ""
+    1 => "# {name}: 2"
+    2 => frames
+    3 => " {name}: {frames}"
+    4 => "#{name}: {frames}\r"
+    else => "{name}: {frames}"
+  }
+}
+
+fn any_rule_line(edit rng: random.Rng) -> Text {
+  note = "n".repeat(rng.below(80))
+  match rng.below(4) {
+    0 => ""
+    1 => "# {note}"
+    2 => "ignore {rng.below(3)}\r"
+    else => "same 1 {rng.below(3)} # {note}"
+  }
+}
+
+// Overwrites a run of bytes. Returns the text, and the number of the line where that run begins.
+fn zeroed(edit rng: random.Rng, lines: [Text]) -> (Text, Int) {
+  text = lines.join("\n") + "\n"
+  start = rng.below(text.size)
+  end = min(start + 1 + rng.below(1 << rng.below(9)), text.size)
+  (text[..start] + "\u{0}".repeat(end - start) + text[end..], text[..start].count("\n") + 1)
+}
+
+test "whatever part of stacks or rules is zeroed, the run stops at that line" (seed: u64)
+    with scenarios {
+  var rng = random.new(seed)
+  (stacks, stack_line) = zeroed(edit rng, List.filled_by(6, _ => any_stack_line(edit rng)))
+  (rules, rule_line) = zeroed(edit rng, List.filled_by(6, _ => any_rule_line(edit rng)))
+  with_tool(() => {
+    write_file("new", "ignore 1")
+    expect_error("group", stacks, "line {stack_line}: {zero_byte}")
+    expect_error("preview --new new", stacks, "line {stack_line}: {zero_byte}")
+    for command in ["group --rules", "preview --new", "preview --new new --rules"] {
+      expect_rules_error(command, rules, "line {rule_line}: {zero_byte}")
+    }
+  })
+}

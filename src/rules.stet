@@ -208,6 +208,9 @@ pub fn Rules.end_of_span(self, at: Size) -> Int {
 pub fn defaults() -> Rules { compile(Source {}) }
 
 pub fn parse(text: [u8]) -> Rules {
+  // A damaged file is never accepted.
+  claim if succeeds { not text.has(0) }
+
   var source = Source {}
   content = text.strip_prefix(reports.byte_order_mark) else text
   for at, line in content.lines() {

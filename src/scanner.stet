@@ -56,6 +56,11 @@ fn parsed(line: [u8]) -> List<Frame>? {
   reports.parse_stack(line) catch _ { none }
 }
 
+// Zero bytes are what's left where a part of a file was lost.
+pub spec fn has_no_zero(text: [u8], from: Int, to: Int) -> Bool {
+  every at in from..to { text.get(at) != 0 }
+}
+
 // The strip has each report from `first` up to `next`, once and in order.
 pub spec fn has_reports(strip: Strip, text: [u8], first: Int, next: Int) -> Bool {
   strip.is_valid()
@@ -72,6 +77,7 @@ pub spec fn has_reports(strip: Strip, text: [u8], first: Int, next: Int) -> Bool
 pub fn read_strip(text: [u8], edit cursor: Cursor, edit strip: Strip) {
   proved require strip.is_valid() and is_line_start(text, cursor.at)
   claim has_reports(strip, text, old cursor.at, cursor.at)
+  claim has_no_zero(text, old cursor.at, cursor.at)
   claim if is_padded(text) { cursor.at <= max(old cursor.at, text.size - padding) }
 
   spec first = cursor.at

@@ -145,6 +145,9 @@ pub fn Worker.add_lines(
     are_read(@last_read, text, text.size - scanner.padding, offset)
   }
 
+  // A damaged text is never accepted.
+  claim if succeeds { scanner.has_no_zero(text, 0, text.size - scanner.padding) }
+
   // What's left waiting is within a fixed size, whatever the text and the other cores do.
   claim if succeeds {
     every queues in @queues { queues.are_within(job.settings.max_queue_bytes) }
