@@ -23,6 +23,7 @@
 11. Overflows of one cycle with the same retained frames around it share a group, wherever in the
     cycle they begin or end. No other report joins them, even if its frames match.
 12. A stack with no handler frame has the same signature with `handler` rules as without them.
+13. Input with a zero byte never gives groups or a preview.
 
 ## Other rules
 - A report's name ends at the first colon of its line. Names needn't be unique, and a line that

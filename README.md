@@ -44,6 +44,9 @@ It exits with 1 for a bad line of stacks or rules, which it names, with 2 for a 
 file that it can't read or that has changed, and with 3 if it couldn't write its output. If its
 reader goes away, as `head` does, it ends quietly with 141.
 
+A zero byte is a sign of a damaged file, so a line of stacks or rules that has one is bad, even if
+it's in a name or a comment. The error says `zero byte`, whatever else is wrong with that line.
+
 An error quotes at most the first 40 characters of a bad word, with `...` after them if there are
 more. Examples and signatures are never shortened.
 

@@ -399,7 +399,7 @@ const glyphs: List<(List<u8>, Text)> = [
   ([0xc3, 0xa9], "é"),
   ([0xe2, 0x82, 0xac], "€"),
   ([0xf0, 0x9f, 0x92, 0xa5], "💥"),
-  ([0], "\u{fffd}"),
+  ([1], "\u{fffd}"),
   ([0x1b], "\u{fffd}"),
   ([0xff], "\u{fffd}"),
   ([0xe2, 0x80, 0xae], "\u{fffd}"),

@@ -30,7 +30,11 @@ pub fn BadLine.new(line: Int, take problem: Text) -> BadLine {
 
 pub data NotAFrame { word: List<u8> }
 
-pub data LoneCr {}
+// What can be wrong with a line of stacks or rules, even in a comment or a name.
+pub table Flaw | problem: Str {
+  zero_byte    | "the line has a zero byte, so the file may be damaged"
+  lone_cr      | "lines have to end in LF or CR LF, and not in a lone CR"
+}
 
 // Some editors begin a file with this. It isn't part of the first line.
 pub const byte_order_mark = "\u{feff}"
@@ -57,11 +61,11 @@ pub fn NotAFrame.problem(self) -> Text {
   "{quoted(@word)} isn't a function number from 0 to {u32.max_value()}"
 }
 
-pub fn LoneCr.problem(self) -> Text { "lines have to end in LF or CR LF, and not in a lone CR" }
-
-// What follows a CR may be meant as another line, which a comment or a name would swallow.
+// Zero bytes may have replaced other lines, and what follows a CR may be meant as another. A
+// comment or a name would swallow those.
 pub fn check_one_line(line: [u8]) {
-  if line.trim().has('\r') { fail LoneCr {} }
+  if line.has(0) { fail Flaw.zero_byte }
+  if line.trim().has('\r') { fail Flaw.lone_cr }
 }
 
 pub fn parse_frame(word: [u8]) -> Frame {

@@ -23,7 +23,7 @@ test "anything else in a stack is refused" {
 }
 
 test "so is a CR anywhere inside a line" {
-  expect parse_stack(each("a: 1 \r 2", "1\ra: 2", "# a\r1")) fails LoneCr {}
+  expect parse_stack(each("a: 1 \r 2", "1\ra: 2", "# a\r1")) fails Flaw.lone_cr
 }
 
 test "control characters aren't shown" { expect printable("a\tb\u{1b}[0m") == "a b\u{fffd}[0m" }

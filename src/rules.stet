@@ -223,7 +223,7 @@ pub fn parse(text: [u8]) -> Rules {
 const rule_words = "ignore, retain, same, cycles, depth, through, overflow or handler"
 
 fn Source.add_line(edit self, line: [u8]) {
-  reports.check_one_line(line) catch e { fail BadRule { problem: e.problem() } }
+  reports.check_one_line(line) catch e { fail BadRule { problem: e.problem } }
   words = reports.words(line.cut('#').0.trim())
   first = words.first() else return
   arguments = words[1..]

@@ -97,7 +97,7 @@ pub fn read_strip(text: [u8], edit cursor: Cursor, edit strip: Strip) {
     stack = reports.parse_stack(line) catch e {
       problem = match e {
         reports.NotAFrame(word) => word.problem()
-        reports.LoneCr(cr) => cr.problem()
+        reports.Flaw(flaw) => flaw.problem
       }
 
       fail BadLine(cursor.line, problem)
@@ -150,8 +150,8 @@ simd fn scan_lines(
   at >= text.size - padding or strip.is_full()
 }
 
-// Skips the name of the report at `at`, if it has one. One with a CR in it isn't skipped, so that
-// the line is left to the plain parser.
+// Skips the name of the report at `at`, if it has one. One with a CR or a zero byte in it isn't
+// skipped, so that the line is left to the plain parser.
 inline fn start_of_frames(text: [u8], at: Size) -> Size {
   claim result == at or result == at + (line_at(text, at).find(':') else -1) + 1
   claim result == at or text.get(result - 1) == ':'
@@ -164,14 +164,14 @@ inline fn start_of_frames(text: [u8], at: Size) -> Size {
     part = text[from..from + 32]
     colons = masks.bitmask_x32(k => part[k] == ':')
     line_ends = masks.bitmask_x32(k => part[k] == '\n')
-    crs = masks.bitmask_x32(k => part[k] == '\r')
+    flaws = masks.bitmask_x32(k => (part[k] == '\r') | (part[k] == 0))
     proof first_byte(text, from, colons, ':')
     proof first_byte(text, from, line_ends, '\n')
-    if colons.trailing_zeros() < (line_ends | crs).trailing_zeros() {
+    if colons.trailing_zeros() < (line_ends | flaws).trailing_zeros() {
       return from + colons.trailing_zeros() + 1
     }
 
-    if (line_ends | crs) != 0 { return at }
+    if (line_ends | flaws) != 0 { return at }
     from += 32
   }
 }

@@ -60,6 +60,8 @@ const beginnings: List<Text> = [
   "a long name ".repeat(7) + "1:",
   "1\ra:",
   "a long name ".repeat(7) + "\r1:",
+  "1\u{0}a:",
+  "a long name ".repeat(7) + "\u{0}1:",
 ]
 
 const endings: List<Text> = ["", "", "\r", " ", "\r\r"]

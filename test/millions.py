@@ -189,14 +189,18 @@ def test_a_zeroed_block():
 
 def test_a_huge_bad_word():
     """A damaged export, or a deep stack with the wrong separator, is one word of megabytes."""
-    for word, quoted in [("\0" * 10_000_000, "\ufffd" * 40), ("7;" * 500_000, "7;" * 20)]:
+    for word, problem in [
+        ("\0" * 10_000_000, "the line has a zero byte"),
+        ("\1" * 10_000_000, "'" + "\ufffd" * 40 + "...' isn't"),
+        ("7;" * 500_000, "'" + "7;" * 20 + "...' isn't"),
+    ]:
         write("damaged", [word])
         for arguments in ["group damaged", "group", "group --rules damaged"]:
             command = [PROGRAM, *arguments.split()]
             done = subprocess.run(command, input=word.encode(), capture_output=True)
             assert (done.returncode, done.stdout) == (1, b"")
             assert len(done.stderr) < 300, f"{arguments} printed {len(done.stderr):,} bytes"
-            assert f", line 1: '{quoted}...' isn't" in done.stderr.decode()
+            assert f", line 1: {problem}" in done.stderr.decode()
 
 
 def test_a_very_deep_stack():
