@@ -284,3 +284,37 @@ test "a read that fails ends the run, and any run that ends well has the right o
     expect printed == expected
   })
 }
+
+// Stacks of two frames, the first of which says which group merges or splits. Some are far more
+// common than others, so a large group often moves few reports. There are more groups than a list
+// of leaders holds before it drops some.
+test "whatever top is, no merge or split that's left out moves more than one that's shown" (
+  is_merge: Bool,
+  is_file: Bool,
+  seed: u64,
+) {
+  var rng = random.new(seed)
+  parts = List.filled_by(rng.below(40), _ => {
+    List.filled_by(1 + rng.below(3), _ => 1 + rng.below(1 << rng.below(4)))
+  })
+
+  var lines = List<Text>(), moved = List<Int>()
+  for group, sizes in parts {
+    for at, size in sizes { lines.grow_by(size, "{group} {100 + at}\n") }
+    moved.push(sizes.sum() - (sizes.max() else panic("it has a part")))
+  }
+
+  rng.shuffle(edit lines)
+  (cut, whole) = (rules.parse("depth 1"), rules.defaults())
+  settings = if is_merge { Settings(whole, cut, 0) } else { Settings(cut, whole, 0) }
+  division = Division { is_file, piece_bytes: 300, shard_count: 3, queue_size: 50 }
+  counted = tally_text(lines.join(""), division, settings)
+  most_first = moved.filter(count => count > 0).sorted().reversed()
+  for top in [0, 1, 2, 5, 99] {
+    shown = preview.preview(counted, top)
+    changes = if is_merge { shown.merges } else { shown.splits }
+    expect changes.count == most_first.size
+    expect changes.shown.map(change => moved[change.group.signature.frames[0]])
+      == most_first.first_items(top)
+  }
+}

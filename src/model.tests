@@ -239,7 +239,8 @@ pub fn group_output(stacks: [List<Int>], rule_set: RuleSet) -> Text {
   out
 }
 
-// Lists each of `own` that shares reports with several of `others`.
+// Lists each of `own` that shares reports with several of `others`, by how many are outside its
+// largest part.
 fn changes(
   stacks: [List<Int>],
   own: [Group],
@@ -247,7 +248,7 @@ fn changes(
   others: [Group],
   link: Str,
 ) -> List<Text> {
-  var found = List<Text>()
+  var found = List<(Int, Text)>()
   for at, group in own {
     var parts = List<(List<Int>, Text)>()
     for other_at, other in others {
@@ -260,10 +261,11 @@ fn changes(
     if parts.size < 2 { continue }
     parts.sort_by(part => (-part.0.size, part.0[0]))
     heading = "\n{title} #{at + 1} ({group.members.size.with_noun("report")}): {group.title()}\n"
-    found.push(heading + parts.map(part => part.1 + examples_text(stacks, part.0)).join(""))
+    text = heading + parts.map(part => part.1 + examples_text(stacks, part.0)).join("")
+    found.push((parts[1..].sum(part => part.0.size), text))
   }
 
-  found
+  found.sorted_by(change => -change.0).map(change => copy change.1)
 }
 
 // What `preview` prints when it shows everything. It compares two separate runs.
