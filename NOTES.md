@@ -24,6 +24,7 @@
     cycle they begin or end. No other report joins them, even if its frames match.
 12. A stack with no handler frame has the same signature with `handler` rules as without them.
 13. Input with a zero byte never gives groups or a preview.
+14. No merge or split that's left out moves more reports than one of its kind that's shown.
 
 ## Other rules
 - A report's name ends at the first colon of its line. Names needn't be unique, and a line that

@@ -40,6 +40,10 @@ The largest group comes first, and of two that tie, the one seen first. A group'
 first reports. `--top` and `--examples` set how many are shown. The file after `--new` replaces the
 old rules, and doesn't add to them. With no file of stacks, or `-`, it reads standard input.
 
+A merge or a split *moves* the reports that are outside its largest part. A preview lists the merges,
+and then the splits, by how many they move, most first, and `--top` takes from that order. Those that
+tie are in the order of their groups' numbers.
+
 It exits with 1 for a bad line of stacks or rules, which it names, with 2 for a wrong option or a
 file that it can't read or that has changed, and with 3 if it couldn't write its output. If its
 reader goes away, as `head` does, it ends quietly with 141.

@@ -3,7 +3,7 @@ import parallel
 import ./flows { Address, Side }
 import ./input { Tally }
 import ./listing { Change, Changes, Parts, Preview }
-import ./ranking { Entrant, Leaders }
+import ./ranking { Entrant, Leaders, Standing }
 import ./results { FlowAddress, standing_of }
 import ./shards { Shard }
 
@@ -16,20 +16,9 @@ pub fn preview(tally: Tally, top: Size) -> Preview {
   tally.check_total(report_count)
   tally.check_total(surveys.sum(each_survey => each_survey.new_report_count))
 
-  var is_merge = shards.map(shard => List.filled(shard.new_groups.all.size, true))
-  for each_survey in surveys {
-    for group in each_survey.unmerged { is_merge[group.shard][group.id] = false }
-  }
-
-  var merges = Leaders<Address>.new(top), splits = Leaders<Address>.new(top)
-  for shard, marks in is_merge {
-    for id, is_marked in marks {
-      group = Address { shard: u8(shard), id: u32(id) }
-      if is_marked { merges.offer(standing_of(shards, :after, group), group) }
-    }
-
-    for group in surveys[shard].splits { splits.offer(standing_of(shards, :before, group), group) }
-  }
+  largest = parallel.map(Side.all, side => largest_flows(shards, side))
+  merges = leading_changes(shards, :after, largest[Int(Side.after)], top)
+  splits = leading_changes(shards, :before, largest[Int(Side.before)], top)
 
   Preview {
     report_count,
@@ -41,14 +30,12 @@ pub fn preview(tally: Tally, top: Size) -> Preview {
   }
 }
 
-// What the flows of one shard show. A new group is `unmerged` if one flow has all its reports. An
-// unchanged one keeps exactly its reports, even if its signature changes.
+// What the flows of one shard show. An unchanged group keeps exactly its reports, even if its
+// signature changes.
 type Survey {
   report_count: Int = 0,
   new_report_count: Int,  // Those in the shard's new groups, wherever their flows are.
   unchanged_count: Int = 0,
-  unmerged: List<Address> = [],
-  splits: List<Address> = [],
 }
 
 fn survey(shards: [Shard], shard: u8) -> Survey {
@@ -59,19 +46,52 @@ fn survey(shards: [Shard], shard: u8) -> Survey {
   groups = shards[shard].groups.all
   shards[shard].for_each_flow((flow, members) => {
     found.report_count += members.count
-    source = groups[flow.source].members
-    if members.count == standing_of(shards, :after, flow.target.address()).count {
-      found.unmerged.push(flow.target.address())
-      found.unchanged_count += Int(members.count == source.count)
-    }
-
-    // Only one of a group's flows has its first report.
-    if members.count < source.count and members.first == source.first {
-      found.splits.push(Address { shard, id: flow.source })
+    if members.count == groups[flow.source].members.count {
+      target = standing_of(shards, :after, flow.target.address())
+      found.unchanged_count += Int(members.count == target.count)
     }
   })
 
   found
+}
+
+// Returns the size of each group's largest flow, by shard, or 0 if that's a single report. Most
+// flows of a large preview are, and leaving them out saves time and memory.
+fn largest_flows(shards: [Shard], side: Side) -> List<List<Int>> {
+  var found = shards.map(shard => List.filled(shard.groups_of(side).all.size, 0))
+  for index, shard in shards {
+    shard.for_each_flow((flow, members) => if members.count > 1 {
+      group = FlowAddress { shard: u8(index), flow }.group(side)
+      edit largest = found[group.shard][group.id]
+      largest = max(largest, members.count)
+    })
+  }
+
+  found
+}
+
+// Ranks the groups that no one flow fills: new ones that merge, or old ones that split.
+fn leading_changes(
+  shards: [Shard],
+  side: Side,
+  largest: [List<Int>],
+  top: Size,
+) -> Leaders<Address> {
+  by_shard = parallel.filled_by(shards.size, shard => {
+    var leaders = Leaders<Address>.new(top)
+    for id, group in shards[shard].groups_of(side).all {
+      moved = group.members.count - max(largest[shard][id], 1)
+      if moved == 0 { continue }
+      standing = Standing { ..group.members.standing(), moved }
+      leaders.offer(standing, Address { shard: u8(shard), id: u32(id) })
+    }
+
+    leaders
+  })
+
+  var leaders = Leaders<Address>.new(top)
+  for part in take by_shard { leaders.absorb(part) }
+  leaders
 }
 
 // Lists the leading groups of the side `own`, each with its largest flows.
@@ -107,7 +127,7 @@ fn changes(
   Changes { count, shown }
 }
 
-// Returns the leading flows of each of these groups, which are sorted by rank.
+// Returns the leading flows of each of these groups.
 fn flows_of(
   shards: [Shard],
   side: Side,
@@ -115,7 +135,7 @@ fn flows_of(
   top: Size,
 ) -> List<Leaders<FlowAddress>> {
   positions = Map.of_pairs(List.filled_by(groups.size, at => (groups[at], at)))
-  smallest = standing_of(shards, side, groups[groups.size - 1]).count
+  smallest = groups.map(group => standing_of(shards, side, group).count).min() else return []
   by_shard = parallel.filled_by(shards.size, shard => {
     var found = List.filled(groups.size, Leaders<FlowAddress>.new(top))
     shards[shard].for_each_flow((flow, members) => {

@@ -1,10 +1,13 @@
 // Finds the few groups that are shown, and their ranks, without sorting the millions that aren't.
 
-// `first` says where in the input the group's first report is.
-pub data Standing { count: Int, first: Int }
+// `first` says where in the input the group's first report is. `moved` is only set among merges or
+// splits, and counts the reports that are outside the group's largest part.
+pub data Standing { moved: Int = 0, count: Int, first: Int }
 
-// The larger group leads. Of two that tie, it's the one that was seen first.
+// The group that moves more leads, and then the larger. Of two that tie, it's the one that was seen
+// first.
 pub inline fn Standing.is_ahead_of(self, other: Standing) -> Bool {
+  if @moved != other.moved { return @moved > other.moved }
   @count > other.count or (@count == other.count and @first < other.first)
 }
 
