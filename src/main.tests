@@ -1039,3 +1039,29 @@ test "splits are listed by the reports that they move, and then by rank" with sc
     expect_output("preview --rules old --new new", stacks, expected)
   })
 }
+
+const note_in_name = "a name can't have # between blanks, and a report can't have a note after it"
+
+test "a note after a report is refused, even if it has a colon" with scenarios {
+  names = "bug #12: 17\nC# app: 17\n#1234: 17\n  # a # b: 17\n17 42 #see: 1234\nbug #: 17\n"
+  with_tool(() => {
+    expect_error("group", names + "17 42 # see bug: 1234\n", "line 7: {note_in_name}")
+    expect_error("group", "a: 17 42\n17 42\t## TODO:\n", "line 2: {note_in_name}")
+    expect_error("group", "17 42 # note\n", "line 1: '#' {not_a_frame}")
+  })
+}
+
+test "all else before the first colon is a name" with scenarios {
+  stacks = "bug #12: 17\nC# app: 17\n#1234: 17\nbug #: 17\n17 42 #see: 1234\n12:30 17 42\n"
+  expected = """
+    6 reports in 3 groups
+
+    #1  4 reports (66.7%): 17
+
+    #2  1 report (16.7%): 1234
+
+    #3  1 report (16.7%): 30 17 42
+
+    """
+  with_tool(() => expect_output("group --examples 0", stacks, expected))
+}
