@@ -1065,3 +1065,25 @@ test "all else before the first colon is a name" with scenarios {
     """
   with_tool(() => expect_output("group --examples 0", stacks, expected))
 }
+
+// The name's odd part may lie across the end of what's scanned at once.
+test "a name is refused just if one of its inner words is all #" (seed: u64) with scenarios {
+  var rng = random.new(seed)
+  with_tool(() => {
+    for _ in 0..8 {
+      odd_part = List.filled_by(rng.below(7), _ => [" ", "\t", "#", "#", "7", ","][rng.below(6)])
+      name = "17".repeat(35)[..1 + rng.below(70)] + odd_part.join("")
+      words = name.replace("\t", " ").split(' ').list()
+      stacks = "5\n{["", " "][rng.below(2)]}{name}: 5\n"
+      if words[..words.size - 1].any(word => word.size > 0 and word.count("#") == word.size) {
+        expect_error("group", stacks, "line 2: {note_in_name}")
+      } else {
+        expect_output(
+          "group --top 0",
+          stacks,
+          "2 reports in 1 group\n\nand 1 more group with 2 reports\n",
+        )
+      }
+    }
+  })
+}

@@ -92,6 +92,18 @@ pub spec fn is_report(line: [u8]) -> Bool {
   not line.trim().is_empty() and not is_comment(line)
 }
 
+// What comes before the line's first colon has one or more `#` with a space or a tab on each side.
+pub spec fn has_note_in_name(line: [u8]) -> Bool {
+  opaque
+  line.find(':') is some(colon) and any end in 0..colon { ends_note_mark(line, end) }
+}
+
+pub spec fn ends_note_mark(text: [u8], end: Int) -> Bool {
+  text.get(end) is some(' ' | '\t') and any start in 1..end {
+    text[start - 1] is ' ' | '\t' and every at in start..end { text[at] == '#' }
+  }
+}
+
 // Returns the stack on a line, or none if the line is blank or a comment.
 pub fn parse_stack(line: [u8]) -> List<Frame>? {
   claim if succeeds { (result is not none) == is_report(line) }

@@ -34,10 +34,11 @@ pub spec fn is_padded(text: [u8]) -> Bool {
 pub spec fn starts_in(strip: Strip) -> [Int] { strip.reports.map(report => Int(report.cursor.at)) }
 
 // The report's frames are the numbers that are written after its name, or those of the plain
-// parser.
+// parser. They never come from a note.
 pub spec fn is_read_from(text: [u8], at: Int, stack: [Frame]) -> Bool {
   opaque
-  is_written_at(text, at, stack) or is_parsed_from(line_at(text, at), stack)
+  (is_written_at(text, at, stack) or is_parsed_from(line_at(text, at), stack))
+    and not reports.has_note_in_name(line_at(text, at))
 }
 
 spec fn is_written_at(text: [u8], at: Int, stack: [Frame]) -> Bool {
