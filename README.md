@@ -63,6 +63,11 @@ space, a tab or the end of the line. So leaving a report out takes `#` and a bla
 `# 1234: 17 42`. Any other line that begins with `#` is read like the rest: `#1234: 17 42` is a
 report, and `#17 42` and `#note` are errors.
 
+A report can't have a note after it. `17 42 # note` is an error, and so is a name that holds one or
+more `#` with a space or a tab on each side, as in `17 42 # see bug: 1234`. `bug #12: 17` and
+`C# app: 17` are reports. **All else before the first colon is a name,** so `17 42 #see: 1234` is a
+crash in 1234, and `12:30 17 42` has the frames `30 17 42`.
+
 ## Rules
 | Rule | Meaning |
 |-|-|

@@ -313,7 +313,8 @@ table Rest    | text: Str   | reading: Reading {
   space       | " 12: 7"    | :comment
   tab         | "\t7"       | :comment
   number      | "12: 7"     | :report
-  name        | "a # b: 7"  | :report
+  name        | "a #b: 7"   | :report
+  note        | "a # b: 7"  | :note
   colon       | ": 7"       | :report
   comma       | ", 1: 7"    | :report
   accent      | "é: 7"      | :report
@@ -323,7 +324,7 @@ table Rest    | text: Str   | reading: Reading {
   word        | "note"      | :error
 }
 
-type Reading = comment | report | error
+type Reading = comment | report | error | note
 data HashLine { is_indented: Bool, hashes: Int where 1 <= it <= 70, rest: Rest, has_cr: Bool }
 type HashLines = List<HashLine> where it.size <= 6
 
@@ -340,8 +341,9 @@ test "each line that begins with # is a comment, is counted, or stops the run" (
     write_file("stacks", stacks)
     write_file("new", "ignore 7")
     for result in [run_command("group stacks"), run_command("preview --new new", input: stacks)] {
-      if lines.find_where(line => line.rest.reading is :error) is some(at) {
-        expect result.exit_code == 1 and result.stderr.contains(", line {at + 1}: '#")
+      if lines.find_where(line => line.rest.reading is :error | :note) is some(at) {
+        problem = if lines[at].rest.reading is :note { note_in_name } else { "'#" }
+        expect result.exit_code == 1 and result.stderr.contains(", line {at + 1}: {problem}")
       } else {
         expect result.exit_code == 0 and result.stdout.starts_with("{count.with_noun("report")} in")
       }

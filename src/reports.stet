@@ -30,10 +30,11 @@ pub fn BadLine.new(line: Int, take problem: Text) -> BadLine {
 
 pub data NotAFrame { word: List<u8> }
 
-// What can be wrong with a line of stacks or rules, even in a comment or a name.
+// What can be wrong with a line, other than one of its words.
 pub table Flaw | problem: Str {
   zero_byte    | "the line has a zero byte, so the file may be damaged"
   lone_cr      | "lines have to end in LF or CR LF, and not in a lone CR"
+  note_in_name | "a name can't have # between blanks, and a report can't have a note after it"
 }
 
 // Some editors begin a file with this. It isn't part of the first line.
@@ -118,6 +119,7 @@ pub fn parse_stack(line: [u8]) -> List<Frame>? {
   if text.is_empty() or begins_comment(line.trim_start()) { return none }
 
   (before_colon, after_colon) = text.cut(':')
+  if after_colon is not none and has_note(before_colon) { fail Flaw.note_in_name }
   words(after_colon else before_colon).map(word => parse_frame(word))
 }
 
@@ -126,3 +128,19 @@ fn begins_comment(text: [u8]) -> Bool {
   end = text.skip(0, "#")
   end > 0 and (end == text.size or blanks.has(text[end]))
 }
+
+// A name such as `17 42 # see bug` is really a stack and the start of a note that has a colon.
+pub fn has_note(name: [u8]) -> Bool {
+  var end = 0
+  while name[end..].find('#') is some(found) {
+    start = end + found
+    end = name.skip(start, "#")
+    if start > 0 and end < name.size and is_gap(name[start - 1]) and is_gap(name[end]) {
+      return true
+    }
+  }
+
+  false
+}
+
+fn is_gap(byte: u8) -> Bool { byte is ' ' | '\t' }

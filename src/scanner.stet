@@ -151,25 +151,28 @@ simd fn scan_lines(
   at >= text.size - padding or strip.is_full()
 }
 
-// Skips the name of the report at `at`, if it has one. One with a CR or a zero byte in it isn't
-// skipped, so that the line is left to the plain parser.
+// Skips the name of the report at `at`, if it has one. One with a CR, a zero byte or a note in it
+// isn't skipped, so that the line is left to the plain parser.
 inline fn start_of_frames(text: [u8], at: Size) -> Size {
   claim result == at or result == at + (line_at(text, at).find(':') else -1) + 1
   claim result == at or text.get(result - 1) == ':'
 
-  var from = at
+  var from = at, may_have_note = false
   loop {
     invariant from >= at
       and every i in at..from { text.get(i) is some(byte) and byte != ':' and byte != '\n' }
 
-    part = text[from..from + 32]
+    part = text[from..from + 33]
     colons = masks.bitmask_x32(k => part[k] == ':')
     line_ends = masks.bitmask_x32(k => part[k] == '\n')
     flaws = masks.bitmask_x32(k => (part[k] == '\r') | (part[k] == 0))
+    last_hashes = masks.bitmask_x32(k => (part[k] == '#') & (part[k + 1] <= ' '))
+    may_have_note = may_have_note or last_hashes.trailing_zeros() < colons.trailing_zeros()
     proof first_byte(text, from, colons, ':')
     proof first_byte(text, from, line_ends, '\n')
     if colons.trailing_zeros() < (line_ends | flaws).trailing_zeros() {
-      return from + colons.trailing_zeros() + 1
+      colon = from + colons.trailing_zeros()
+      return if may_have_note and reports.has_note(text[at..colon]) { at } else { colon + 1 }
     }
 
     if (line_ends | flaws) != 0 { return at }

@@ -61,6 +61,8 @@ const beginnings: List<Text> = [
   "1\ra:",
   "a long name ".repeat(7) + "\r1:",
   "1\u{0}a:",
+  "1 # a:",
+  "1 {"#".repeat(70)}\t:",
   "a long name ".repeat(7) + "\u{0}1:",
 ]
 
@@ -101,10 +103,10 @@ test "a number of each length, at each place in a block, is read without the pla
   }
 }
 
-test "so is a report whose name begins with #" {
+test "so is a report whose name has a #" {
   var strip = Strip {}, cursor = Cursor { at: preceding.size }
   strip.frames.make_room(block)
-  text = "{preceding}{each("#1234", "##9", "#")}: 17 42\n{following}"
+  text = "{preceding}{each("#1234", "##9", "#", "bug #12", "C# app")}: 17 42\n{following}"
   expect scan_lines(text, edit cursor, edit strip, proof_only(preceding.size))
   expect strip.stack(0) == [17, 42]
 }
