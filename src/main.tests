@@ -1089,3 +1089,43 @@ test "a name is refused just if one of its inner words is all #" (seed: u64) wit
     }
   })
 }
+
+const mark = "\u{feff}"
+
+test "exports and rules that begin with byte-order marks can be joined" with scenarios {
+  stacks = "{mark}# week: 1\r\na: 17 900 42\r\n{mark}# week: 2\r\n{mark}17 42 901\n"
+    + "{mark}{mark}b: 17 42\n{mark}\n{mark} 5\n{mark}"
+  expected = """
+    4 reports in 2 groups
+
+    #1  3 reports (75.0%): 17 42
+        line 2: a: 17 900 42
+        line 4: 17 42 901
+        line 5: b: 17 42
+
+    #2  1 report (25.0%): 5
+        line 7: 5
+
+    """
+  with_tool(() => {
+    write_file("rules", "{mark}ignore 900\n{mark}# more\n{mark}{mark}ignore 901\n")
+    expect_output("group --rules rules", stacks, expected)
+  })
+}
+
+// An example is shown without its blanks, which mustn't bring its mark to the start of the line.
+test "a mark anywhere else is part of a name or a word" with scenarios {
+  expected = """
+    2 reports in 1 group
+
+    #1  2 reports (100.0%): 2
+        line 1: {mark}# week: 2
+        line 2: a{mark}: 2
+
+    """
+  with_tool(() => {
+    expect_output("group", " {mark}# week: 2\na{mark}: 2\n", expected)
+    expect_error("group", each(" {mark}1", "a:{mark}1"), "line 1: '{mark}1' {not_a_frame}")
+    expect_rules_error("group --rules", " {mark}1", "line 1: '{mark}1' {not_a_rule}")
+  })
+}
