@@ -191,6 +191,13 @@ test "a file is read as a stream is, wherever its pieces are cut" {
   }
 }
 
+test "a piece may begin or end anywhere among a line's byte-order marks" {
+  text = "~# a: 1\n~~1 2\n~\n~b: 1 2\n~ 3\n~~"
+  division = Division { is_file: each(true, false), piece_bytes: each(1..9) }
+  expect groups_text(text.replace("~", "\u{feff}"), division)
+    == groups_text(text.replace("~", ""), undivided)
+}
+
 test "what's added to a file once it's open is left out, and a file that shrinks is an error" {
   io.save("stacks", "1 2\n3 45\n")
   settings = Settings(rules.defaults(), none, 1)

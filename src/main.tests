@@ -1129,3 +1129,45 @@ test "a mark anywhere else is part of a name or a word" with scenarios {
     expect_rules_error("group --rules", " {mark}1", "line 1: '{mark}1' {not_a_rule}")
   })
 }
+
+// Most of these are errors, and a mark before them mustn't change which.
+const odd_lines: List<Text> = [
+  "#",
+  "#note",
+  "##\t1: 2",
+  "x",
+  "\r1",
+  "1\r2",
+  "1 # a: 2",
+  "\u{0}",
+  " {mark}# a: 2",
+  "\t{mark}",
+  "1{mark}",
+]
+
+// Returns the text without marks at the start of its lines, and with some.
+fn with_and_without_marks(edit rng: random.Rng, take lines: List<Text>) -> (Text, Text) {
+  lines.insert(rng.below(lines.size + 1), odd_lines.get(rng.below(2 * odd_lines.size)) else "")
+  marked = lines.map(line => mark.repeat([0, 1, 1, 2, 30][rng.below(5)]) + line)
+  (lines.join("\n"), marked.join("\n"))
+}
+
+fn results_for(stacks: Str, rules: Str) -> List<CommandResult> {
+  write_file("stacks", stacks)
+  write_file("rules", rules)
+  commands: List<Text> = ["group --examples 9", "group --rules rules", "preview --new rules"]
+  commands.flat_map(command => [
+    run_command("{command} stacks"),
+    run_command(command, input: stacks),
+  ])
+}
+
+test "byte-order marks at the start of any lines never change an answer" (seed: u64)
+    with scenarios {
+  var rng = random.new(seed)
+  stacks = with_and_without_marks(edit rng, List.filled_by(6, _ => any_stack_line(edit rng)))
+  rules = with_and_without_marks(edit rng, List.filled_by(3, _ => any_rule_line(edit rng)))
+  with_tool(() => {
+    expect results_for(stacks.1, rules.1) == results_for(stacks.0, rules.0)
+  })
+}
