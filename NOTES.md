@@ -25,6 +25,7 @@
 12. A stack with no handler frame has the same signature with `handler` rules as without them.
 13. Input with a zero byte never gives groups or a preview.
 14. No merge or split that's left out moves more reports than one of its kind that's shown.
+15. Byte-order marks at the start of a line never change an answer.
 
 ## Other rules
 - A report's name ends at the first colon of its line. Names needn't be unique, and a line that
@@ -59,7 +60,9 @@
   for each control character or invalid byte. A bad word is shown the same way, and its 40
   characters are the code points that are printed, so `é` and U+FFFD count as one each.
 - Lines may end in LF or CR LF, and a CR in the middle of a line is an error, even in a comment or
-  a name. A byte-order mark at the start of a file is dropped.
+  a name.
+- A byte-order mark that comes after anything else on its line, even a blank, is part of a name, a
+  comment or a bad word.
 - If some of standard input has been read already, as by the shell's `read`, only the rest counts,
   and its first line is line 1.
 - A file of stacks is read more than once, so it mustn't be rewritten during a run. It may be added

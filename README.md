@@ -51,6 +51,9 @@ reader goes away, as `head` does, it ends quietly with 141.
 A zero byte is a sign of a damaged file, so a line of stacks or rules that has one is bad, even if
 it's in a name or a comment. The error says `zero byte`, whatever else is wrong with that line.
 
+Byte-order marks at the very start of any line of stacks or rules are dropped, so files that begin
+with one can be joined. Examples are shown without them.
+
 An error quotes at most the first 40 characters of a bad word, with `...` after them if there are
 more. Examples and signatures are never shortened.
 

@@ -6,7 +6,6 @@ import cores
 import io
 import ./lines { Place }
 import ./listing { Example }
-import ./reports { byte_order_mark }
 import ./scanner
 
 // A read is about this long, so that the text is still in the cache when it's scanned.
@@ -28,25 +27,16 @@ pub spec fn ReportFile.holds(self, contents: [u8]) -> Bool {
   contents.size == @size and io.holds(@file.name, contents)
 }
 
-pub spec fn mark_size(contents: [u8]) -> Int {
-  if contents.starts_with(byte_order_mark) { 3 } else { 0 }
-}
-
 // The file's lines, the last of which ends in LF too.
-pub spec fn body_of(contents: [u8]) -> [u8] { contents[mark_size(contents)..] + ['\n'] }
+pub spec fn body_of(contents: [u8]) -> [u8] { contents + ['\n'] }
 
 pub spec fn starts_line(contents: [u8], at: Int) -> Bool {
-  at == mark_size(contents)
-    or (at > mark_size(contents) and body_of(contents).get(at - 1 - mark_size(contents)) == '\n')
+  at == 0 or body_of(contents).get(at - 1) == '\n'
 }
 
 // How many reports begin at an offset in `from..to`.
 pub spec fn reports_in(contents: [u8], from: Int, to: Int) -> Int {
-  scanner.report_starts(
-    body_of(contents),
-    from - mark_size(contents),
-    to - mark_size(contents),
-  ).size
+  scanner.report_starts(body_of(contents), from, to).size
 }
 
 pub spec fn ReportFile.reports_in_piece(self, contents: [u8], piece: Int) -> Int {
@@ -145,17 +135,13 @@ fn ReportFile.first_line_of(self, piece: Size, edit text: List<u8>) -> Place {
 
   start = piece * @piece_bytes
   end = @end_of_piece(piece)
-  if start <= byte_order_mark.size {
-    size = @read(0, byte_order_mark.size, edit text)
-    if text[..size] == byte_order_mark { return min(size, end) }
-    if start == 0 { return 0 }
-  }
+  if start == 0 { return 0 }
 
   var at = start - 1, wanted = line_bytes
   while at < end {
     invariant at >= start - 1 and every contents: List<u8> {
       if @holds(contents) {
-        start > mark_size(contents) and every i in start - 1..min(at, end) { contents[i] != '\n' }
+        every i in start - 1..min(at, end) { contents[i] != '\n' }
       }
     }
 
@@ -233,7 +219,7 @@ fn ReportFile.examples_in_piece(self, places: [Place], lines_before: [Int]) -> L
     while at < size and examples.size < places.size {
       end = at + (text[at..size].find('\n') else size - at) + 1
       if start + at == places[examples.size] {
-        examples.push(Example { line, text: text[at..end].trim() })
+        examples.push(Example { line, text: text[at..end - 1] })
       }
 
       (at, line) = (end, line + 1)

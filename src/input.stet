@@ -7,7 +7,7 @@ import ./files { ReportFile }
 import ./jobs { Job, Settings }
 import ./lines { Place }
 import ./listing { Example }
-import ./reports { BadLine, byte_order_mark }
+import ./reports { BadLine }
 import ./scanner
 import ./shards { Shard }
 import ./workers { Depot, Progress, Shelf, Worker }
@@ -21,14 +21,12 @@ type Stream { reader: io.Reader, lines: streams.LineReader, line_count: Int = 0 
 type Piece { text: List<u8>, lines_before: Int }
 
 fn Stream.next(edit self) -> Piece? {
-  is_first = @lines.at == 0
   has_more = @lines.next(() => @reader.next()) catch streams.LineTooLong(_) {
     panic("lines have no limit")
   }
 
   if not has_more { return none }
   var text = @lines.take_line_with_ending()
-  if is_first and text.starts_with(byte_order_mark) { text.remove_range(0, byte_order_mark.size) }
   if not text.ends_with("\n") { text.push('\n') }
   lines_before = @line_count
   @line_count += text.count(byte => byte == '\n')
@@ -179,7 +177,7 @@ pub fn Tally.examples(self, places: [Place]) -> Map<Place, Example> {
 
   for shard in @shards {
     shard.examples.lines.for_each((place, text) => {
-      if edit examples.get(place) is some(example) { example.text = text.trim() }
+      if edit examples.get(place) is some(example) { example.text = text }
     })
   }
 

@@ -1,7 +1,8 @@
 // What the commands have to show, which is a small part of what they counted.
 import ./reports { Signature }
 
-// A report as it was written.
+// A report's whole line. It's only trimmed when it's printed, since it's read again before that,
+// and a byte-order mark after a blank is part of its name.
 pub data Example { line: Int, text: List<u8> }
 
 pub data Group { rank: Int, count: Int, signature: Signature }

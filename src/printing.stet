@@ -20,7 +20,8 @@ fn percent_text(part: Int, whole: Int) -> Text {
 
 fn add_examples(edit out: Text, examples: [Example]) {
   for example in examples {
-    out.add("    line {example.line}: {reports.printable(example.text)}\n")
+    text = reports.printable(reports.without_marks(example.text).trim())
+    out.add("    line {example.line}: {text}\n")
   }
 }
 

@@ -37,8 +37,29 @@ pub table Flaw | problem: Str {
   note_in_name | "a name can't have # between blanks, and a report can't have a note after it"
 }
 
-// Some editors begin a file with this. It isn't part of the first line.
-pub const byte_order_mark = "\u{feff}"
+// Some editors begin a file with this, so where files are joined, any line may begin with some.
+const byte_order_mark = "\u{feff}"
+
+pub spec fn unmarked(line: [u8]) -> [u8] {
+  decreases line.size
+  claim result.size <= line.size and result == line[line.size - result.size..]
+
+  if line.starts_with(byte_order_mark) { unmarked(line[byte_order_mark.size..]) } else { line }
+}
+
+// Drops the byte-order marks at the very start.
+pub inline fn without_marks(line: [u8]) -> [u8] {
+  claim result == unmarked(line)
+
+  var rest = line
+  while rest.starts_with(byte_order_mark) {
+    invariant unmarked(rest) == unmarked(line)
+
+    rest = rest[byte_order_mark.size..]
+  }
+
+  rest
+}
 
 const separators = ascii_set(" \t,")
 const blanks = ascii_set(" \t\r")
@@ -90,7 +111,7 @@ spec fn is_comment(line: [u8]) -> Bool {
 
 pub spec fn is_report(line: [u8]) -> Bool {
   opaque
-  not line.trim().is_empty() and not is_comment(line)
+  not unmarked(line).trim().is_empty() and not is_comment(unmarked(line))
 }
 
 // What comes before the line's first colon has one or more `#` with a space or a tab on each side.
@@ -111,12 +132,13 @@ pub fn parse_stack(line: [u8]) -> List<Frame>? {
 
   // Whatever a report is named, its line isn't skipped if the first word has anything but `#`.
   claim if succeeds and result is none {
-    every byte in line.trim_start().cut_in(blanks).0 { byte == '#' }
+    every byte in unmarked(line).trim_start().cut_in(blanks).0 { byte == '#' }
   }
 
-  check_one_line(line)
-  text = line.trim()
-  if text.is_empty() or begins_comment(line.trim_start()) { return none }
+  content = without_marks(line)
+  check_one_line(content)
+  text = content.trim()
+  if text.is_empty() or begins_comment(content.trim_start()) { return none }
 
   (before_colon, after_colon) = text.cut(':')
   if after_colon is not none and has_note(before_colon) { fail Flaw.note_in_name }

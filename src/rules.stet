@@ -212,9 +212,8 @@ pub fn parse(text: [u8]) -> Rules {
   claim if succeeds { not text.has(0) }
 
   var source = Source {}
-  content = text.strip_prefix(reports.byte_order_mark) else text
-  for at, line in content.lines() {
-    source.add_line(line) catch bad { fail BadLine(at + 1, bad.problem) }
+  for at, line in text.lines() {
+    source.add_line(reports.without_marks(line)) catch bad { fail BadLine(at + 1, bad.problem) }
   }
 
   compile(source)

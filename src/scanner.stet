@@ -42,9 +42,10 @@ pub spec fn is_read_from(text: [u8], at: Int, stack: [Frame]) -> Bool {
 }
 
 spec fn is_written_at(text: [u8], at: Int, stack: [Frame]) -> Bool {
-  line = line_at(text, at)
-  start = at + (line.find(':') else -1) + 1
-  stop = at + line.size - Int(line.last() == '\r')
+  line = reports.unmarked(line_at(text, at))
+  lead = at + line_at(text, at).size - line.size
+  start = lead + (line.find(':') else -1) + 1
+  stop = lead + line.size - Int(line.last() == '\r')
   are_frames(text, start, stop)
     and numbers.holds(stack, 0, stack.size, numbers_in(text, start, stop + 1))
 }
@@ -129,8 +130,9 @@ simd fn scan_lines(
   while at < text.size - padding and not strip.is_full() {
     invariant has_reports(strip, text, first, at)
 
-    if text[at] <= ' ' or (text[at] == '#' and text[text.skip(at, "#")] <= ' ') { break }
-    start = start_of_frames(text, at)
+    lead = text.size - reports.without_marks(text[at..]).size
+    if text[lead] <= ' ' or (text[lead] == '#' and text[text.skip(lead, "#")] <= ' ') { break }
+    start = start_of_frames(text, lead)
     (stop, end) = scan_frames(text, start, edit strip.frames.slots, strip.frames.end) else break
 
     var next = stop + 1

@@ -62,6 +62,10 @@ const beginnings: List<Text> = [
   "a long name ".repeat(7) + "\r1:",
   "1\u{0}a:",
   "1 # a:",
+  "\u{feff}",
+  "\u{feff}# ",
+  " \u{feff}",
+  "\u{feff}".repeat(30) + "a:",
   "1 {"#".repeat(70)}\t:",
   "a long name ".repeat(7) + "\u{0}1:",
 ]
@@ -107,6 +111,14 @@ test "so is a report whose name has a #" {
   var strip = Strip {}, cursor = Cursor { at: preceding.size }
   strip.frames.make_room(block)
   text = "{preceding}{each("#1234", "##9", "#", "bug #12", "C# app")}: 17 42\n{following}"
+  expect scan_lines(text, edit cursor, edit strip, proof_only(preceding.size))
+  expect strip.stack(0) == [17, 42]
+}
+
+test "or that comes after byte-order marks" {
+  var strip = Strip {}, cursor = Cursor { at: preceding.size }
+  strip.frames.make_room(block)
+  text = "{preceding}{"\u{feff}".repeat(each(1, 2))}{each("", "a: ")}17 42\n{following}"
   expect scan_lines(text, edit cursor, edit strip, proof_only(preceding.size))
   expect strip.stack(0) == [17, 42]
 }

@@ -42,10 +42,10 @@ proof fn more_lines(
   require are_lines_at(text, size, contents, at, end), size >= 1, text[size - 1] == '\n'
   claim has_read(contents, start, at + size, end, count + scanner.report_starts(text, 0, size).size)
 
-  (body, mark) = (body_of(contents), mark_size(contents))
+  body = body_of(contents)
   inside = min(size, end - at)
-  same_starts(text, size, body, at - mark, inside)
-  scanner.starts_join(body, start - mark, at - mark, at - mark + inside)
+  same_starts(text, size, body, at, inside)
+  scanner.starts_join(body, start, at, at + inside)
 }
 
 proof fn same_starts(text: [u8], size: Int, body: [u8], offset: Int, count: Int) {
@@ -69,14 +69,13 @@ proof fn first_pieces_add_up(file: ReportFile, contents: [u8], count: Int) {
   claim range_list(0, count).sum(piece => file.reports_in_piece(contents, piece))
     == reports_in(contents, 0, min(count * file.piece_bytes, file.size))
 
-  (body, mark) = (body_of(contents), mark_size(contents))
   if count > 0 {
     first_pieces_add_up(file, contents, count - 1)
     scanner.starts_join(
-      body,
-      -mark,
-      min((count - 1) * file.piece_bytes, file.size) - mark,
-      min(count * file.piece_bytes, file.size) - mark,
+      body_of(contents),
+      0,
+      min((count - 1) * file.piece_bytes, file.size),
+      min(count * file.piece_bytes, file.size),
     )
   }
 }
