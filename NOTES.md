@@ -17,7 +17,9 @@
 6. A preview shows the merges and splits that running with the new rules would really make, and the
    parts of each add up to its group.
 7. `retain` beats `ignore` in any order, and `same` holds along a chain of rules.
-8. Memory grows with the groups and the examples that are asked for, and not with the reports.
+8. Memory grows with the groups and the examples that are asked for, and a preview's also with the
+   distinct pairs of an old and a new group that share a report. More reports of the same groups and
+   pairs don't make it grow.
 9. An error about a bad line names that line and stays short, however long the line is.
 10. Adding or lowering `depth`, with the other rules unchanged, never splits a group.
 11. Overflows of one cycle with the same retained frames around it share a group, wherever in the

@@ -170,7 +170,13 @@ $ tmp/main group examples/handler-stacks.txt --rules examples/handler-rules.txt
 ## Speed
 Lines are read 64 bytes at a time, and frames are handled sixteen at a time: ignored ones go by mask
 compaction, and cycles are found by vector comparisons. All cores read the input, and take turns
-with the shards of one table of groups. Memory grows with the groups, and not with the reports.
+with the shards of one table of groups.
+
+Memory grows with the groups and their examples. **A preview's also grows with the distinct pairs of
+an old and a new group that share a report,** since it counts each pair exactly. With 5,000 groups on
+each side, a million pairs take about 70 MB, and 12 million about 740 MB. More reports of the same
+pairs don't make it grow: those million, 16 or 256 times over, take about 90 MB, with the huge pages
+that are used for a large file. bench/pairs.py measures that.
 
 These times are for four cores of an AMD EPYC with AVX-512, and a file that's in the page cache. With
 AVX2 alone they're about a third longer. bench/week.py writes the inputs, and bench/compare.py times
@@ -245,8 +251,8 @@ Those stages leave three gaps, for the checks and tests below:
   that it comes out the same as the first time.
 
 **That the queues stay small.** After each batch of lines, a worker's queues are each within their
-limit, which is set to 2 MB. Nothing else about memory is proved, and a preview's can grow with the
-reports (bug 1 in REVIEWS.md). That a wait for a shard ends is only tested.
+limit, which is set to 2 MB. Nothing else about memory is proved. That a wait for a shard ends is only
+tested.
 
 **That errors stay short** (`BadLine`). What's said to be wrong with a line of stacks or rules has at
 most 256 bytes, however long the line is. What it quotes, and the file's name and the line's number
@@ -266,7 +272,8 @@ If one of these fails, the run stops with exit code 101 and prints no groups.
   reads a line as that parser would, and the numbers of lines.
 - That a recursion with no retained frame is in one group however deep it went, from two turns on,
   unless `overflow` is given. This has rare exceptions (bug 2 in REVIEWS.md).
-- That the reports kept as possible examples don't pile up.
+- That the reports kept as possible examples don't pile up, and that a shard takes no more memory for
+  more reports of the same pairs of groups.
 - Cutting a pipe into pieces, giving each piece to a core, and passing the shards between cores. The
   output is the same from a file, a pipe and a redirected standard input, however the work is
   shared.

@@ -1,4 +1,5 @@
 import random
+import sim
 import ./jobs { Settings }
 import ./reports { Frame }
 import ./rows { Buffer }
@@ -68,4 +69,39 @@ test "in whatever order pieces come, a shard keeps each flow's first reports, an
       expect not has_text or texts.get(place) is some(text) and text == "line {place}"
     }
   })
+}
+
+// One report for each pair of ten old groups and ten new ones, as a worker would queue them.
+fn queue_of_pairs(side: Side, round: Int) -> Queue {
+  var queue = Queue()
+  for pair in 0..100 {
+    group = u32(if side is :before { pair / 10 } else { pair % 10 })
+    target = Target { kind: :changed, id: u32(pair % 10) }
+    var source = Buffer {}
+    source.extend([group])
+    place = 100 * round + pair
+    queue.push(source.slots, Entry { hash: group, size: 1, start: rows.margin, place, target })
+    queue.lines.add(place, "line {place}")
+  }
+
+  queue
+}
+
+test "once each pair of groups has its examples, more of its reports take no memory" {
+  job = stream_job(each(0, 1, 3))
+  var shard = Shard(0, job)
+  for round in 0..50 {
+    var arrivals = queue_of_pairs(:after, round)
+    reports = queue_of_pairs(:before, round)
+    allocated = sim.bytes_allocated(() => {
+      shard.add_arrivals(edit arrivals, job)
+      shard.add(reports, job)
+    })
+
+    if round == 0 { expect allocated > 0 }
+    if round >= 3 { expect allocated == 0 }
+  }
+
+  expect shard.split_flows.size == 100
+    and shard.groups.all.sum(group => group.members.count) == 5000
 }
