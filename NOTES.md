@@ -1,9 +1,7 @@
 # Notes
 
 ## Open questions about the spec
-- Should `handler` drop retained frames too? Its ticket drops a handler frame and all before it, but
-  doesn't name rule 5, so that rule wins: under `handler 7` and `retain 950`, `50 950 7 17 42`
-  becomes `950 17 42`, and doesn't join `17 42`. A retained handler frame stays as well.
+None.
 
 ## Rules that must always hold
 1. Every line of stacks that isn't blank or a comment is counted in exactly one group, or stops the
@@ -41,8 +39,6 @@
 - `depth` counts frames after folding, and `overflow` before it. Neither counts ignored ones.
 - A stack with exactly as many counted frames as `depth` is still cut after the last of them, so
   under `depth 2` and `through 9`, `1 2 9` becomes `1 2`.
-- Retained frames that `handler` leaves count for `depth` like any others. Otherwise, adding `depth`
-  could split `950 7 17 42` from `950 17 42`, against rule 10.
 - A stack isn't emptied if a retained frame is left, so under `handler 7` and `retain 7`, both `50 7`
   and `60 7` become `7`.
 - Of two runs that overlap, the one that begins first decides an overflow. A run whose cycle has a

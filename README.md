@@ -147,9 +147,12 @@ as usual. So `depth` counts from what's left, and a recursion in the dropped par
 It may be given many times, and works for functions that are ignored or `through` too. The signature
 has no mark for it, and examples are still whole.
 
-**Retained frames are never dropped,** even a handler frame, and they count for `depth` as usual. A
-stack that would have nothing left, such as `50 51 7` under `handler 7`, stays exactly as it was, and
-is never cut or an overflow.
+**Retained frames are never dropped,** even a handler frame, and they count for `depth` as usual.
+`through` stops them from using it up. Under `handler 7`, `retain 950` and `depth 2`, the stack
+`950 50 950 7 17 42` becomes `950 950`, and with `through 950` as well, `950 950 17 42`.
+
+A stack that would have nothing left, such as `50 51 7` under `handler 7`, stays exactly as it was,
+and is never cut or an overflow.
 
 ```console
 $ cat examples/handler-rules.txt

@@ -1171,3 +1171,21 @@ test "byte-order marks at the start of any lines never change an answer" (seed: 
     expect results_for(stacks.1, rules.1) == results_for(stacks.0, rules.0)
   })
 }
+
+test "through stops the retained frames of a handler from using up the depth" with scenarios {
+  stacks = "950 50 950 7 17 42 1\n950 51 950 7 60 61 1\n"
+  lumped = "2 reports in 1 group\n\n#1  2 reports (100.0%): 950 950\n"
+  apart = """
+    2 reports in 2 groups
+
+    #1  1 report (50.0%): 950 950 17 42
+
+    #2  1 report (50.0%): 950 950 60 61
+
+    """
+  with_tool(() => {
+    (through, expected) = each(("", lumped), ("through 950", apart))
+    write_file("rules", "handler 7\nretain 950\ndepth 2\n{through}")
+    expect_output("group --rules rules --examples 0", stacks, expected)
+  })
+}
