@@ -43,6 +43,7 @@ const byte_order_mark = "\u{feff}"
 pub spec fn unmarked(line: [u8]) -> [u8] {
   decreases line.size
   claim result.size <= line.size and result == line[line.size - result.size..]
+  claim every at in 0..line.size - result.size { line[at] >= 0x80 }
 
   if line.starts_with(byte_order_mark) { unmarked(line[byte_order_mark.size..]) } else { line }
 }
@@ -114,21 +115,28 @@ pub spec fn is_report(line: [u8]) -> Bool {
   not unmarked(line).trim().is_empty() and not is_comment(unmarked(line))
 }
 
-// What comes before the line's first colon has one or more `#` with a space or a tab on each side.
-pub spec fn has_note_in_name(line: [u8]) -> Bool {
-  opaque
-  line.find(':') is some(colon) and any end in 0..colon { ends_note_mark(line, end) }
+pub spec fn name_of(line: [u8]) -> [u8] {
+  (before_colon, after_colon) = unmarked(line).trim().cut(':')
+  if after_colon is none { [] } else { before_colon }
 }
 
-pub spec fn ends_note_mark(text: [u8], end: Int) -> Bool {
-  text.get(end) is some(' ' | '\t') and any start in 1..end {
-    text[start - 1] is ' ' | '\t' and every at in start..end { text[at] == '#' }
+// It has one or more `#` with a space or a tab on each side.
+pub spec fn holds_note(name: [u8]) -> Bool {
+  any end in 0..name.size { ends_note_mark(name, end) }
+}
+
+spec fn ends_note_mark(name: [u8], end: Int) -> Bool {
+  name.get(end) is some(' ' | '\t') and any start in 1..end {
+    name[start - 1] is ' ' | '\t' and every at in start..end { name[at] == '#' }
   }
 }
 
 // Returns the stack on a line, or none if the line is blank or a comment.
 pub fn parse_stack(line: [u8]) -> List<Frame>? {
   claim if succeeds { (result is not none) == is_report(line) }
+  claim if succeeds {
+    not line.has(0) and (result is none or not holds_note(name_of(line)))
+  }
 
   // Whatever a report is named, its line isn't skipped if the first word has anything but `#`.
   claim if succeeds and result is none {
@@ -153,8 +161,13 @@ fn begins_comment(text: [u8]) -> Bool {
 
 // A name such as `17 42 # see bug` is really a stack and the start of a note that has a colon.
 pub fn has_note(name: [u8]) -> Bool {
+  claim result == holds_note(name)
+
   var end = 0
   while name[end..].find('#') is some(found) {
+    invariant end == 0 or name.get(end) != '#'
+    invariant every at in 0..=end { not ends_note_mark(name, at) }
+
     start = end + found
     end = name.skip(start, "#")
     if start > 0 and end < name.size and is_gap(name[start - 1]) and is_gap(name[end]) {

@@ -213,15 +213,20 @@ pub fn parse(text: [u8]) -> Rules {
 
   var source = Source {}
   for at, line in text.lines() {
+    invariant every done in text.line_list()[..at] { not done.has(0) }
+
     source.add_line(reports.without_marks(line)) catch bad { fail BadLine(at + 1, bad.problem) }
   }
 
+  proof zeros_are_in_lines(text)
   compile(source)
 }
 
 const rule_words = "ignore, retain, same, cycles, depth, through, overflow or handler"
 
 fn Source.add_line(edit self, line: [u8]) {
+  claim if succeeds { not line.has(0) }
+
   reports.check_one_line(line) catch e { fail BadRule { problem: e.problem } }
   words = reports.words(line.cut('#').0.trim())
   first = words.first() else return

@@ -38,7 +38,7 @@ pub spec fn starts_in(strip: Strip) -> [Int] { strip.reports.map(report => Int(r
 pub spec fn is_read_from(text: [u8], at: Int, stack: [Frame]) -> Bool {
   opaque
   (is_written_at(text, at, stack) or is_parsed_from(line_at(text, at), stack))
-    and not reports.has_note_in_name(line_at(text, at))
+    and not reports.holds_note(reports.name_of(line_at(text, at)))
 }
 
 spec fn is_written_at(text: [u8], at: Int, stack: [Frame]) -> Bool {
@@ -87,7 +87,7 @@ pub fn read_strip(text: [u8], edit cursor: Cursor, edit strip: Strip) {
   strip.clear()
   proof unfold report_starts(text, first, first)
   while cursor.at < end and not strip.is_full() {
-    invariant has_reports(strip, text, first, cursor.at)
+    invariant has_reports(strip, text, first, cursor.at) and has_no_zero(text, first, cursor.at)
     invariant if is_padded(text) { cursor.at <= max(first, end) }
 
     spec before = strip
@@ -124,11 +124,12 @@ simd fn scan_lines(
 ) -> Bool {
   proved require has_reports(strip, text, first, cursor.at)
   claim has_reports(strip, text, first, cursor.at) and (result or cursor.at < text.size - padding)
+  claim has_no_zero(text, old cursor.at, cursor.at)
   claim if is_padded(text) { cursor.at <= max(old cursor.at, text.size - padding) }
 
   var at = cursor.at, line = cursor.line
   while at < text.size - padding and not strip.is_full() {
-    invariant has_reports(strip, text, first, at)
+    invariant has_reports(strip, text, first, at) and has_no_zero(text, cursor.at, at)
 
     lead = text.size - reports.without_marks(text[at..]).size
     if text[lead] <= ' ' or (text[lead] == '#' and text[text.skip(lead, "#")] <= ' ') { break }
@@ -143,7 +144,7 @@ simd fn scan_lines(
 
     strip.frames.end = end
     strip.reports.push(Report { end, cursor: Cursor { at, line } })
-    proof usual_line(text, at, start, stop, next, strip.stack_at(strip.reports.size - 1))
+    proof usual_line(text, at, lead, start, stop, next, strip.stack_at(strip.reports.size - 1))
     proof one_more_line(text, first, at)
     at = next
     line += 1
@@ -158,11 +159,14 @@ simd fn scan_lines(
 inline fn start_of_frames(text: [u8], at: Size) -> Size {
   claim result == at or result == at + (line_at(text, at).find(':') else -1) + 1
   claim result == at or text.get(result - 1) == ':'
+  claim has_no_zero(text, at, result)
+  claim result == at or not reports.holds_note(text[at..result - 1])
 
   var from = at, may_have_note = false
   loop {
     invariant from >= at
       and every i in at..from { text.get(i) is some(byte) and byte != ':' and byte != '\n' }
+    invariant has_no_zero(text, at, from) and (may_have_note or has_no_last_hash(text, at, from))
 
     part = text[from..from + 33]
     colons = masks.bitmask_x32(k => part[k] == ':')
@@ -179,6 +183,12 @@ inline fn start_of_frames(text: [u8], at: Size) -> Size {
 
     if (line_ends | flaws) != 0 { return at }
     from += 32
+  }
+}
+
+spec fn has_no_last_hash(text: [u8], from: Int, to: Int) -> Bool {
+  every at in from..to {
+    not (text.get(at) == '#' and text.get(at + 1) is some(' ' | '\t'))
   }
 }
 

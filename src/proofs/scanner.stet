@@ -48,16 +48,48 @@ pub proof fn line_is(text: [u8], at: Int) {
   claim every i in at..end { text[i] != '\n' }
 }
 
-proof fn usual_line(text: [u8], at: Int, start: Int, stop: Int, next: Int, stack: [Frame]) {
-  require 0 <= at < text.size,
-    text.get(text.skip(at, "#")) is some(byte) and byte > ' ',
-    start == at or start == at + (line_at(text, at).find(':') else -1) + 1
+// The line's byte-order marks end at `lead`.
+proof fn marks_end(text: [u8], at: Int, lead: Int) {
+  require 0 <= at <= text.size, lead == text.size - reports.unmarked(text[at..]).size
+  decreases text.size - at
+  claim at <= lead <= text.size and has_no_zero(text, at, lead)
+  claim reports.unmarked(line_at(text, at)) == line_at(text, lead)
+  claim at + line_at(text, at).size == lead + line_at(text, lead).size
+
+  line_is(text, at)
+  if lead > at {
+    line_is(text, at + 3)
+    marks_end(text, at + 3, lead)
+  }
+}
+
+proof fn usual_line(
+  text: [u8],
+  at: Int,
+  lead: Int,
+  start: Int,
+  stop: Int,
+  next: Int,
+  stack: [Frame],
+) {
+  require 0 <= at < text.size, lead == text.size - reports.unmarked(text[at..]).size
+  require text.get(text.skip(lead, "#")) is some(byte) and byte > ' ',
+    start == lead or start == lead + (line_at(text, lead).find(':') else -1) + 1
   require are_frames(text, start, stop),
     numbers.holds(stack, 0, stack.size, numbers_in(text, start, stop + 1))
   require text.get(next - 1) == '\n', next == stop + 1 or (next == stop + 2 and text[stop] == '\r')
+  require has_no_zero(text, lead, start),
+    start == lead or not reports.holds_note(text[lead..start - 1])
   claim next == at + line_at(text, at).size + 1
     and reports.is_report(line_at(text, at))
     and is_read_from(text, at, stack)
+  claim has_no_zero(text, at, next)
+
+  marks_end(text, at, lead)
+  line_is(text, lead)
+  prove next == lead + line_at(text, lead).size + 1
+  prove reports.name_of(line_at(text, at)) == text[lead..max(lead, start - 1)]
+  prove is_written_at(text, at, stack)
 }
 
 pub proof fn no_starts(text: [u8], from: Int, first: Int, to: Int) {
