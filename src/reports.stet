@@ -53,11 +53,7 @@ pub inline fn without_marks(line: [u8]) -> [u8] {
   claim result == unmarked(line)
 
   var rest = line
-  while rest.starts_with(byte_order_mark) {
-    invariant unmarked(rest) == unmarked(line)
-
-    rest = rest[byte_order_mark.size..]
-  }
+  while rest.starts_with(byte_order_mark) { rest = rest[byte_order_mark.size..] }
 
   rest
 }

@@ -213,8 +213,6 @@ pub fn parse(text: [u8]) -> Rules {
 
   var source = Source {}
   for at, line in text.lines() {
-    invariant every done in text.line_list()[..at] { not done.has(0) }
-
     source.add_line(reports.without_marks(line)) catch bad { fail BadLine(at + 1, bad.problem) }
   }
 

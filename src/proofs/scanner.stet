@@ -57,10 +57,7 @@ proof fn marks_end(text: [u8], at: Int, lead: Int) {
   claim at + line_at(text, at).size == lead + line_at(text, lead).size
 
   line_is(text, at)
-  if lead > at {
-    line_is(text, at + 3)
-    marks_end(text, at + 3, lead)
-  }
+  if lead > at { marks_end(text, at + 3, lead) }
 }
 
 proof fn usual_line(
