@@ -52,7 +52,7 @@ A zero byte is a sign of a damaged file, so a line of stacks or rules that has o
 it's in a name or a comment. The error says `zero byte`, whatever else is wrong with that line.
 
 Byte-order marks at the very start of any line of stacks or rules are dropped, so files that begin
-with one can be joined. Examples are shown without them.
+with one can be joined, if each ends in a line end. Examples are shown without them.
 
 An error quotes at most the first 40 characters of a bad word, with `...` after them if there are
 more. Examples and signatures are never shortened.
@@ -193,14 +193,15 @@ a program on them.
 | A preview of those, from no rules to the full ones | 0.32 s, 240 MB | 0.33 s, 230 MB |
 
 `depth` and `overflow` change these times little. With `through` and `retain` as well, a run takes
-about a fifth longer, and up to half longer if those cover most functions. A preview that changes
-`cycles`, `depth` or `overflow` squeezes every stack twice. `handler` adds about a tenth, and up to a
-half if most functions are retained.
+about a fifth longer, and up to three times as long if `retain` covers most functions and so makes
+far more groups. A preview that changes `cycles`, `depth` or `overflow` squeezes every stack twice.
+`handler` adds about a tenth, and up to a half if most functions are retained. A wide range of
+handlers can double the time.
 
-A file is better than a pipe. The program goes back to a file for the examples that it shows, and for
-the signatures of groups that hardly ever get a second report. From a pipe it has to keep them all,
-which can take several times the memory. Signatures are always compared in full, and never by their
-hashes alone.
+A file is better than a pipe. The program goes back to a file for the examples that it shows, and
+for the signatures of groups that hardly ever get a second report. From a pipe it has to keep them
+all, which can take over ten times the memory. Signatures are always compared in full, and never by
+their hashes alone.
 
 ## What's proved, and what's only tested
 The proofs are about the code that runs, vector code included. They cover the calls that return, so
@@ -257,6 +258,11 @@ Those stages leave three gaps, for the checks and tests below:
 limit, which is set to 2 MB. Nothing else about memory is proved. That a wait for a shard ends is only
 tested.
 
+**That damage and notes aren't read as names.** Rules that have a zero byte are never accepted
+(`parse` in src/rules.stet), and nor is a batch of lines of stacks that has one
+(`Worker.add_lines`). No report that's read has a name with `#` between blanks. Which line the error
+names, and what it says, are only tested.
+
 **That errors stay short** (`BadLine`). What's said to be wrong with a line of stacks or rules has at
 most 256 bytes, however long the line is. What it quotes, and the file's name and the line's number
 that are printed before it, are only tested.
@@ -273,10 +279,12 @@ If one of these fails, the run stops with exit code 101 and prints no groups.
 ### Only tested
 - Parsing the rules, how the plain parser of stacks reads a report's frames, that the vector code
   reads a line as that parser would, and the numbers of lines.
+- That byte-order marks at the start of a line never change an answer.
+- That no merge or split that's left out moves more reports than one of its kind that's shown.
 - That a recursion with no retained frame is in one group however deep it went, from two turns on,
   unless `overflow` is given. This has rare exceptions (bug 2 in REVIEWS.md).
-- That the reports kept as possible examples don't pile up, and that a shard takes no more memory for
-  more reports of the same pairs of groups.
+- That the reports kept as possible examples don't pile up, and that a shard takes no more memory
+  for more reports of the same pairs of groups.
 - Cutting a pipe into pieces, giving each piece to a core, and passing the shards between cores. The
   output is the same from a file, a pipe and a redirected standard input, however the work is
   shared.

@@ -1,4 +1,9 @@
 # Reviews
+Each review describes the program as it was then. These have been dealt with since:
+- From the first, bug 1 (the promise about memory was corrected), question 1, and the byte-order
+  mark in question 4.
+- From the second, questions 1 and 3, and the notes in question 2.
+- README.md now gives the higher costs of a wide `retain`, a wide `handler` and a pipe.
 
 ## 2027-01-09, after `handler` was added
 Two bugs were found, both small. No report was lost or miscounted, and nothing panicked.
@@ -50,7 +55,8 @@ printf '%s\n' "$top $turn $turn 9" "$top $turn $turn $turn 9" | tmp/main group
 
 This should be one group. README.md says that a recursion with no retained frame is in one group
 however deep it went, from two turns on, and NOTES.md makes an exception only for one turn. The
-program prints two: `1 2 3 2 1 2 3 1 2 9` for two turns, and `1 2 3 1 2 9` for three, as for 4 or 50.
+program prints two: `1 2 3 2 1 2 3 1 2 9` for two turns, and `1 2 3 1 2 9` for three, as for 4 or
+50.
 
 README.md's own rule for folding gives those two signatures, so that rule and the promise can't both
 stand as they are. It's rare: the search found no case with fewer than 14 frames before the
