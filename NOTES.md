@@ -5,7 +5,8 @@ None.
 
 ## Rules that must always hold
 1. Every line of stacks that isn't blank or a comment is counted in exactly one group, or stops the
-   run. Input that can't be read is never skipped.
+   run. Input that can't be read is never skipped, and input with a zero byte never gives groups or
+   a preview.
 2. The groups are the ones that a plain, slow version finds, on any number of cores.
 3. The frames that stay are in their original order.
 4. A stack that the rules would empty keeps its original frames, so unrelated crashes aren't lumped
@@ -13,7 +14,8 @@ None.
 5. A frame that the rules retain is never removed, even past a cut, around an overflow or among a
    handler's frames, and folding recursion never makes a function vanish from a stack.
 6. A preview shows the merges and splits that running with the new rules would really make, and the
-   parts of each add up to its group.
+   parts of each add up to its group. None that's left out moves more reports than one of its kind
+   that's shown.
 7. `retain` beats `ignore` in any order, and `same` holds along a chain of rules.
 8. Memory grows with the groups and the examples that are asked for, and a preview's also with the
    distinct pairs of an old and a new group that share a report. More reports of the same groups and
@@ -23,30 +25,27 @@ None.
 11. Overflows of one cycle with the same retained frames around it share a group, wherever in the
     cycle they begin or end. No other report joins them, even if its frames match.
 12. A stack with no handler frame has the same signature with `handler` rules as without them.
-13. Input with a zero byte never gives groups or a preview.
-14. No merge or split that's left out moves more reports than one of its kind that's shown.
-15. Byte-order marks at the start of a line never change an answer.
+13. Byte-order marks at the start of a line never change an answer.
 
 ## Other rules
-- A report's name ends at the first colon of its line. Names needn't be unique, and a line that
-  occurs twice is two reports.
-- A name with no frames is a report. All such reports are in one group, shown as `(no frames)`.
-- Only whole repeats are folded, so `1 2 1 2 1` becomes `1 2 1`, which isn't grouped with `1 2`.
-- One turn of a cycle isn't grouped with several where folding has joined that turn to the frames
-  before it. `1`, followed by `2 1 2 3` once, becomes `1 2 3`, and followed by it twice or more,
-  `1 2 3 2 1 2 3`.
-- A cycle's length is counted once the ignored frames are gone.
-- `depth` counts frames after folding, and `overflow` before it. Neither counts ignored ones.
+- Names needn't be unique, and a line that occurs twice is two reports.
+- A name with no frames is a report, and so is a line of nothing but commas. All such reports are in
+  one group, shown as `(no frames)`.
+- One recursion can make several groups, in these ways:
+  - Only whole repeats are folded, so `1 2 1 2 1` becomes `1 2 1`, which isn't grouped with `1 2`.
+  - Folding can join the first turn to the frames before it. `1`, followed by `2 1 2 3` once,
+    becomes `1 2 3`, and followed by it twice or more, `1 2 3 2 1 2 3`.
+  - Rarely, that happens to two turns as well. Take `1 2 3 2 1 2 3 1 3 2 3 1 2 1`, then turns of
+    `3 2 3 1 3 1 2`, and then `9`. With two turns it becomes `1 2 3 2 1 2 3 1 2 9`, and with three
+    or more, `1 2 3 1 2 9`.
+  - `retain` stops folding, so a retained function that calls itself makes a group for each number
+    of calls. To keep a function and still fold it, leave it out of the `ignore` ranges instead.
 - A stack with exactly as many counted frames as `depth` is still cut after the last of them, so
   under `depth 2` and `through 9`, `1 2 9` becomes `1 2`.
 - A stack isn't emptied if a retained frame is left, so under `handler 7` and `retain 7`, both `50 7`
   and `60 7` become `7`.
 - Of two runs that overlap, the one that begins first decides an overflow. A run whose cycle has a
   retained frame is passed over, so a later one may decide.
-- A retained frame before an overflow's run isn't the same as one after it, so `950 7 (overflow)`
-  and `7 950 (overflow)` are two groups.
-- `retain` stops folding, so a retained function that calls itself makes a group for each depth. To
-  keep a function and still fold it, leave it out of the `ignore` ranges instead.
 - A function number above 4,294,967,295 is an error, and is never cut down to fit.
 - Without `--rules`, nothing is ignored, and cycles are still folded.
 - A rule that names no function, a backward range and a second `cycles`, `depth` or `overflow` rule
