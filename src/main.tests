@@ -5,8 +5,41 @@ import ./model
 
 const sample = "# Monday\na: 5 6\r\n\n1,2\n  b: 1\t2\nlost:\n7"
 
-fn with_tool(scene: fn()) {
+// How the program words its errors.
+pub const not_a_frame = "isn't a function number from 0 to 4294967295"
+pub const not_a_range = "{not_a_frame}, or a range of them"
+pub const not_a_rule = "isn't ignore, retain, same, cycles, depth, through, overflow or handler"
+pub const zero_byte = "the line has a zero byte, so the file may be damaged"
+pub const lone_cr = "lines have to end in LF or CR LF, and not in a lone CR"
+
+pub const note_in_name =
+  "a name can't have # between blanks, and a report can't have a note after it"
+
+pub fn with_tool(scene: fn()) {
   scenarios.run(main, autostart: false, files: [("stacks", sample)], scene)
+}
+
+// Runs the command on the stacks, from a file and from a pipe.
+pub fn expect_output(command: Str, stacks: Str, stdout: Text) {
+  write_file("stacks", stacks)
+  expect run_command("{command} stacks") == CommandResult { stdout }
+  expect run_command(command, input: stacks) == CommandResult { stdout }
+}
+
+// Likewise. `error` is the message from the line's number on.
+pub fn expect_error(command: Str, stacks: Str, error: Str) {
+  write_file("stacks", stacks)
+  expect run_command("{command} stacks")
+    == CommandResult { exit_code: 1, stderr: "squeeze: stacks, {error}\n" }
+  expect run_command(command, input: stacks)
+    == CommandResult { exit_code: 1, stderr: "squeeze: standard input, {error}\n" }
+}
+
+// The command ends in the option that `text` is the file of rules for.
+pub fn expect_rules_error(command: Str, text: [u8], error: Str) {
+  write_file("rules", text)
+  expect run_command("{command} rules", input: "a: 1\n")
+    == CommandResult { exit_code: 1, stderr: "squeeze: rules, {error}\n" }
 }
 
 test "groups are ranked by size and then by their first report" with scenarios {
@@ -28,8 +61,7 @@ test "groups are ranked by size and then by their first report" with scenarios {
 
     """
   with_tool(() => {
-    expect run_command("group stacks") == CommandResult { stdout: expected }
-    expect run_command("group", input: sample) == CommandResult { stdout: expected }
+    expect_output("group", sample, expected)
     expect run_command("group -", input: sample) == CommandResult { stdout: expected }
   })
 }
@@ -45,17 +77,13 @@ test "groups that aren't shown are still counted" with scenarios {
 
     """
   with_tool(() => {
-    expect run_command("group stacks --top 1 --examples 1") == CommandResult { stdout: expected }
-    expect run_command("group", input: "") == CommandResult { stdout: "0 reports in 0 groups\n" }
+    expect_output("group --top 1 --examples 1", sample, expected)
+    expect_output("group", "", "0 reports in 0 groups\n")
   })
 }
 
 test "a bad report stops the run, with no groups printed" with scenarios {
-  problem = "'x' isn't a function number from 0 to 4294967295"
-  with_tool(() => {
-    expect run_command("group", input: "1\n\n2 x\n3 y\n")
-      == CommandResult { exit_code: 1, stderr: "squeeze: standard input, line 3: {problem}\n" }
-  })
+  with_tool(() => expect_error("group", "1\n\n2 x\n3 y\n", "line 3: 'x' {not_a_frame}"))
 }
 
 test "group prints what the model does" (drawn: model.Stacks, rule_set: model.RuleSet)
@@ -63,8 +91,8 @@ test "group prints what the model does" (drawn: model.Stacks, rule_set: model.Ru
   stacks = model.numbers(drawn)
   with_tool(() => {
     write_file("rules", rule_set.file_text())
-    expect run_command("group --rules rules --examples 99", input: model.input_text(stacks))
-      == CommandResult { stdout: model.group_output(stacks, rule_set) }
+    expected = model.group_output(stacks, rule_set)
+    expect_output("group --rules rules --examples 99", model.input_text(stacks), expected)
   })
 }
 
@@ -73,8 +101,8 @@ fn expect_models_preview(stacks: [List<Int>], old_rules: model.RuleSet, new_rule
   with_tool(() => {
     write_file("old", old_rules.file_text())
     write_file("new", new_rules.file_text())
-    expect run_command(command, input: model.input_text(stacks))
-      == CommandResult { stdout: model.preview_output(stacks, old_rules, new_rules) }
+    expected = model.preview_output(stacks, old_rules, new_rules)
+    expect_output(command, model.input_text(stacks), expected)
   })
 }
 
@@ -97,7 +125,7 @@ test "so it does on many short stacks, where merges, splits and ties are common"
 }
 
 test "one group can take part in a merge and a split" with scenarios {
-  input = "1 8 2\n1 2\n1 9 2\n1 9 2\n5 9\n6 8\n6\n"
+  stacks = "1 8 2\n1 2\n1 9 2\n1 9 2\n5 9\n6 8\n6\n"
   expected = """
     7 reports in 4 groups under the old rules, and in 5 under the new
     1 merge, 2 splits, 1 group with the same reports as before
@@ -118,28 +146,22 @@ test "one group can take part in a merge and a split" with scenarios {
   with_tool(() => {
     write_file("old", "ignore 8")
     write_file("new", "ignore 9")
-    expect run_command("preview --rules old --new new --top 1", input: input)
-      == CommandResult { stdout: expected }
-    expect run_command("preview --rules old", input: input).exit_code == 2
+    expect_output("preview --rules old --new new --top 1", stacks, expected)
+    expect run_command("preview --rules old", input: stacks).exit_code == 2
   })
 }
 
 test "a byte-order mark isn't part of a file's first line" with scenarios {
+  expected = "1 report in 1 group\n\n#1  1 report (100.0%): 1\n    line 1: 1 2\n"
   with_tool(() => {
-    write_file("rules", "\u{feff}ignore 2")
-    expect run_command("group --rules rules", input: "\u{feff}1 2").stdout
-      == "1 report in 1 group\n\n#1  1 report (100.0%): 1\n    line 1: 1 2\n"
+    write_file("rules", "{mark}ignore 2")
+    expect_output("group --rules rules", "{mark}1 2", expected)
   })
 }
 
 test "a bad rule stops the run" with scenarios {
   with_tool(() => {
-    write_file("rules", "ignore 1\nsame 9-3\n")
-    expect run_command("group stacks --rules rules") == CommandResult {
-      exit_code: 1,
-      stderr: "squeeze: rules, line 2: the range 9-3 is backward\n",
-    }
-
+    expect_rules_error("group --rules", "ignore 1\nsame 9-3\n", "line 2: the range 9-3 is backward")
     expect run_command("group stacks --rules missing").exit_code == 2
   })
 }
@@ -164,9 +186,8 @@ test "a reader that goes away ends the tool with 141" with scenarios {
 test "lines that end in a lone CR aren't swallowed by a comment or a name" with scenarios {
   with_tool(() => {
     stacks = each("# Monday\ra: 1 2\rb: 3 4\r", "1 2\r3 4\rc: 5 6\n")
-    expect run_command("group", input: stacks).exit_code == 1
-    write_file("rules", "# Wrappers\rignore 5\r")
-    expect run_command("group stacks --rules rules").exit_code == 1
+    expect_error("group", stacks, "line 1: {lone_cr}")
+    expect_rules_error("group --rules", "# Wrappers\rignore 5\r", "line 1: {lone_cr}")
   })
 }
 
@@ -230,24 +251,6 @@ test "a second file of rules is refused, and doesn't silently replace the first"
     expect result.exit_code == 2 and result.stderr.contains("{option} was given twice")
   })
 }
-
-// Runs the command on the stacks, from a file and from a pipe.
-fn expect_output(command: Str, stacks: Str, stdout: Text) {
-  write_file("stacks", stacks)
-  expect run_command("{command} stacks") == CommandResult { stdout }
-  expect run_command(command, input: stacks) == CommandResult { stdout }
-}
-
-// Likewise. `error` is the message from the line's number on.
-fn expect_error(command: Str, stacks: Str, error: Str) {
-  write_file("stacks", stacks)
-  expect run_command("{command} stacks")
-    == CommandResult { exit_code: 1, stderr: "squeeze: stacks, {error}\n" }
-  expect run_command(command, input: stacks)
-    == CommandResult { exit_code: 1, stderr: "squeeze: standard input, {error}\n" }
-}
-
-const not_a_frame = "isn't a function number from 0 to 4294967295"
 
 test "reports whose names begin with # are counted" with scenarios {
   expected = """
@@ -361,15 +364,6 @@ test "an error quotes a word of 40 characters whole, and no more of a longer one
       "line 2: '17;17;17;17;17;17;17;17;17;17;17;17;17;1...' {not_a_frame}",
     )
   })
-}
-
-const not_a_rule = "isn't ignore, retain, same, cycles, depth, through, overflow or handler"
-const not_a_range = "{not_a_frame}, or a range of them"
-
-fn expect_rules_error(command: Str, text: [u8], error: Str) {
-  write_file("rules", text)
-  expect run_command("{command} rules", input: "a: 1\n")
-    == CommandResult { exit_code: 1, stderr: "squeeze: rules, {error}\n" }
 }
 
 test "so does an error in rules" with scenarios {
@@ -892,8 +886,6 @@ test "a preview sees a change among the frames that handler drops" with scenario
   })
 }
 
-const zero_byte = "the line has a zero byte, so the file may be damaged"
-
 test "a zero byte stops the run, even in a name or a comment" with scenarios {
   zeros = "\u{0}".repeat(70)
   with_tool(() => {
@@ -1041,8 +1033,6 @@ test "splits are listed by the reports that they move, and then by rank" with sc
     expect_output("preview --rules old --new new", stacks, expected)
   })
 }
-
-const note_in_name = "a name can't have # between blanks, and a report can't have a note after it"
 
 test "a note after a report is refused, even if it has a colon" with scenarios {
   names = "bug #12: 17\nC# app: 17\n#1234: 17\n  # a # b: 17\n17 42 #see: 1234\nbug #: 17\n"
