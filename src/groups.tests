@@ -66,14 +66,14 @@ test "signatures with the same hash stay apart, as the table wraps around and gr
   expect_kept_apart(signatures_of(List.filled_by(50, size => List.filled(size, u32(7)))))
 }
 
-test "so do those that differ in any one frame" {
+test "signatures with the same hash stay apart if they differ in any one frame" {
   size = each(1, 15, 16, 17, 32, 33, 48, 49, 64, 65)
   expect_kept_apart(
     signatures_of(List.filled_by(size + 1, odd => List.filled_by(size, at => u32(Int(at == odd)))))
   )
 }
 
-test "so do an overflow and another signature with the same frames" {
+test "an overflow stays apart from another signature with the same hash and frames" {
   (frames, is_overflow) = (List.filled(each(1, 16, 49), u32(1)), each(true, false))
   expect_kept_apart([
     Signature { frames, is_overflow },

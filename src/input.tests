@@ -60,7 +60,7 @@ test "neither how the work is divided nor the order in which cores do it changes
   simulate(only: [], () => { expect groups_text(text, division) == expected })
 }
 
-test "nor a preview" {
+test "neither how the work is divided nor the order in which cores do it changes a preview" {
   text = "1 8\n1\n1 9\n1\n1 8\n1 9\n1\n1 8\n2 9\n1 9\n3\n"
   expected = preview_text(text, undivided)
   expect expected.contains("1 merge, 1 split, 2 groups with the same")
@@ -68,7 +68,7 @@ test "nor a preview" {
   simulate(only: [], () => { expect preview_text(text, division) == expected })
 }
 
-test "a count that's divided gives the model's output" (
+test "a preview whose work is divided gives the model's output" (
   old_rules: model.RuleSet,
   new_rules: model.RuleSet,
   is_file: Bool,
@@ -85,7 +85,7 @@ test "a count that's divided gives the model's output" (
 
 // A small change leaves most reports to the common rules. The numbers are far apart, so that those
 // rules are hashed or searched, and a run of functions is a range of up to 660 million.
-test "so does a preview of one more rule, or one fewer, about scattered functions" (
+test "a preview of one more rule, or one fewer, about scattered functions gives the model's output" (
   rule_set: model.RuleSet,
   is_added: Bool,
   is_wide: Bool,
@@ -114,7 +114,7 @@ test "so does a preview of one more rule, or one fewer, about scattered function
 }
 
 // The stacks are parts of a few, so that groups have several reports.
-test "so does a preview of deep stacks, when just one rule comes, changes or goes" (
+test "a preview of deep stacks gives the model's output, when one rule comes, changes or goes" (
   rule_set: model.RuleSet,
   other: model.RuleSet,
   is_file: Bool,
@@ -219,14 +219,14 @@ test "a report that's gone by the time its signature is recalled is an error" {
   expect results.largest_groups(counted, 9) fails io.Error { reason: :changed, .. }
 }
 
-test "so is one that has become another report, whether it's a signature or an example" {
+test "a report that has become another is an error, when it's read for a signature or an example" {
   settings = Settings(rules.defaults(), none, each(0, 1))
   counted = tally_text("1 2\n", Division { is_file: true, piece_bytes: 9 }, settings)
   io.open_to_write("stacks").write_at(0, "3")
   expect results.largest_groups(counted, 9) fails io.Error { reason: :changed, .. }
 }
 
-test "or is no longer an overflow, though its signature has the same frames" {
+test "a report that's no longer an overflow is an error, though its signature has the same frames" {
   text = "7 ".repeat(16) + "\n"
   settings = Settings(rules.parse("overflow 16"), none, 0)
   counted = tally_text(text, Division { is_file: true, piece_bytes: 99 }, settings)
@@ -234,7 +234,7 @@ test "or is no longer an overflow, though its signature has the same frames" {
   expect results.largest_groups(counted, 9) fails io.Error { reason: :changed, .. }
 }
 
-test "or the example of a group whose signature is stored" {
+test "an example that has become another report is an error, even if its signature is stored" {
   settings = Settings(rules.defaults(), none, 2)
   counted = tally_text("1 2\n1 2\n", Division { is_file: true, piece_bytes: 9 }, settings)
   io.open_to_write("stacks").write_at(4, "3")

@@ -37,7 +37,7 @@ fn layout_name(lookup: Lookup) -> Str {
   }
 }
 
-test "the largest rules of each layout, and those that just miss it" {
+test "each layout renames right for its largest rules, and the next for those that just miss it" {
   set_time_limit(120s)
   (text, layout) = each(
     ("retain 5", "unchanged"),

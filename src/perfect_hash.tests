@@ -1,4 +1,4 @@
-test "it renames the functions that it was given, and no others" {
+test "a hashed table renames the functions that it was given, and no others" {
   count = each(1, 2, 3, 100, 5000)
   step = each(u32(2), 1 << 16, 0x9e37_79b2)
   renamings = List.filled_by(count, at => Renaming { frame: u32(at + 1) *% step, name: u32(at) })

@@ -17,12 +17,12 @@ test "a # that's joined to anything else doesn't begin a comment" {
   expect parse_stack(each("#17 42", "#note", "#,", "#\u{c}")) fails NotAFrame { .. }
 }
 
-test "anything else in a stack is refused" {
+test "a word of a stack that isn't a function number is refused" {
   word = each("4294967296", "99999999999999999999999", "-1", "+1", "0x10", "1.5", "b:", "#")
   expect parse_stack("a: 1 {word} 2") fails NotAFrame { .. }
 }
 
-test "so is a CR anywhere inside a line" {
+test "a CR anywhere inside a line is refused" {
   expect parse_stack(each("a: 1 \r 2", "1\ra: 2", "# a\r1")) fails Flaw.lone_cr
 }
 

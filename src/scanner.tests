@@ -107,7 +107,7 @@ test "a number of each length, at each place in a block, is read without the pla
   }
 }
 
-test "so is a report whose name has a #" {
+test "a report whose name has a # is read without the plain parser" {
   var strip = Strip {}, cursor = Cursor { at: preceding.size }
   strip.frames.make_room(block)
   text = "{preceding}{each("#1234", "##9", "#", "bug #12", "C# app")}: 17 42\n{following}"
@@ -115,7 +115,7 @@ test "so is a report whose name has a #" {
   expect strip.stack(0) == [17, 42]
 }
 
-test "or that comes after byte-order marks" {
+test "a report that comes after byte-order marks is read without the plain parser" {
   var strip = Strip {}, cursor = Cursor { at: preceding.size }
   strip.frames.make_room(block)
   text = "{preceding}{"\u{feff}".repeat(each(1, 2))}{each("", "a: ")}17 42\n{following}"
@@ -146,7 +146,7 @@ test "strips hold every report once, and say where its line is" {
   expect seen == lines.filter(line => not line.starts_with("#"))
 }
 
-test "a number that fills a block, and a line with as many frames as will fit" {
+test "a number that fills a block is read, and so is a line with as many frames as will fit" {
   expect_agreement("0".repeat(each(63, 64, 65, 200)) + "5")
   expect_agreement("1 ".repeat(200) + "2")
 }

@@ -27,7 +27,7 @@ test "recursive stacks get the plain version's signatures" (rule_set: model.Rule
   )
 }
 
-test "so does every stack of up to seven frames from three functions" {
+test "every stack of up to seven frames from three functions gets the plain version's signature" {
   var stacks: List<List<Frame>> = [[]], at = 0
   while stacks[at].size < 7 {
     for frame in 0..3 { stacks.push(stacks[at] + [u32(frame)]) }
@@ -38,7 +38,7 @@ test "so does every stack of up to seven frames from three functions" {
   expect_agreement(others + each("", "\nhandler 0", "\nhandler 1"), stacks)
 }
 
-test "so does a cycle of each length, in each lane, under each limit" {
+test "a cycle of each length, in each lane, under each limit, gets the plain version's signature" {
   var stacks = List<List<Frame>>()
   for length in 1..=9 {
     cycle = List.filled_by(length, step => u32.max_value() - u32(step))
@@ -54,7 +54,7 @@ test "so does a cycle of each length, in each lane, under each limit" {
   expect_agreement("cycles {each(0..9)}", stacks)
 }
 
-test "so does a cycle that's far into a long stack, or that goes on for many rows" {
+test "a cycle far into a long stack, or of many rows, gets the plain version's signature" {
   var stacks = List<List<Frame>>()
   for lead in 40..75 {
     distinct = List.filled_by(lead, step => u32(step))

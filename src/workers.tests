@@ -40,7 +40,7 @@ test "a few deep stacks don't pile up in a queue" {
   }
 }
 
-test "nor do many stacks, while another core has their shard" {
+test "many stacks don't pile up in a queue while another core has their shard" {
   set_time_limit(120s)
   job = stream_job(none)
   text = line_of_depth(100).repeat(1000)

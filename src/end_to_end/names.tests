@@ -3,7 +3,7 @@ import random
 import server/scenarios { run_command, write_file }
 import /src/main { expect_error, expect_output, not_a_frame, note_in_name, with_tool }
 
-test "all else before the first colon is a name" with scenarios {
+test "what comes before the first colon is a name, if it has no # between blanks" with scenarios {
   stacks = "bug #12: 17\nC# app: 17\n#1234: 17\nbug #: 17\n17 42 #see: 1234\n12:30 17 42\n"
   expected = """
     6 reports in 3 groups
