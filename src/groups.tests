@@ -1,14 +1,9 @@
 import random
-import ./rows { Buffer }
+import ./queues { push_report }
 
 fn queue_of(signatures: [Signature], hash: fn(Int) -> u32) -> Queue {
-  var queue = Queue(), source = Buffer {}
-  for at, signature in signatures {
-    (start, size, is_overflow) = (source.end, u32(signature.frames.size), signature.is_overflow)
-    source.extend(signature.frames)
-    queue.push(source.slots, Entry { hash: hash(at), size, start, is_overflow, place: at })
-  }
-
+  var queue = Queue()
+  for at, signature in signatures { push_report(edit queue, signature, hash(at), at) }
   queue
 }
 

@@ -68,6 +68,22 @@ test "neither how the work is divided nor the order in which cores do it changes
   simulate(only: [], () => { expect preview_text(text, division) == expected })
 }
 
+// Function n is written as `base + n * step`.
+fn expect_models_preview(
+  stacks: [List<Int>],
+  old_set: model.RuleSet,
+  new_set: model.RuleSet,
+  division: Division,
+  base: Int = 0,
+  step: Int = 1,
+) {
+  (old_text, new_text) = (old_set.file_text(base, step), new_set.file_text(base, step))
+  settings = Settings(rules.parse(old_text), rules.parse(new_text), 99)
+  counted = tally_text(model.renumbered(model.input_text(stacks), base, step), division, settings)
+  expect printing.preview_text(preview.preview(counted, 99))
+    == model.renumbered(model.preview_output(stacks, old_set, new_set), base, step)
+}
+
 test "a preview whose work is divided gives the model's output" (
   old_rules: model.RuleSet,
   new_rules: model.RuleSet,
@@ -77,10 +93,7 @@ test "a preview whose work is divided gives the model's output" (
   var rng = random.new(seed)
   stacks = List.filled_by(40, _ => List.filled_by(rng.below(4), _ => rng.below(6)))
   division = Division { is_file, piece_bytes: 60, shard_count: 3, queue_size: 1 + rng.below(5) }
-  settings = Settings(rules.parse(old_rules.file_text()), rules.parse(new_rules.file_text()), 99)
-  counted = tally_text(model.input_text(stacks), division, settings)
-  expect printing.preview_text(preview.preview(counted, 99))
-    == model.preview_output(stacks, old_rules, new_rules)
+  expect_models_preview(stacks, old_rules, new_rules, division)
 }
 
 // A small change leaves most reports to the common rules. The numbers are far apart, so that those
@@ -101,16 +114,8 @@ test "a preview of one more rule, or one fewer, about scattered functions gives 
     model.recursive_stack(edit rng, 0).first_items(rng.below(7)).map(frame => Int(frame) % 14)
   })
 
-  settings = Settings(
-    rules.parse(old_set.file_text(base, step)),
-    rules.parse(new_set.file_text(base, step)),
-    99,
-  )
-
-  text = model.renumbered(model.input_text(stacks), base, step)
-  counted = tally_text(text, Division { is_file: true, piece_bytes: 300 }, settings)
-  expect printing.preview_text(preview.preview(counted, 99))
-    == model.renumbered(model.preview_output(stacks, old_set, new_set), base, step)
+  division = Division { is_file: true, piece_bytes: 300 }
+  expect_models_preview(stacks, old_set, new_set, division, base, step)
 }
 
 // The stacks are parts of a few, so that groups have several reports.
@@ -135,10 +140,7 @@ test "a preview of deep stacks gives the model's output, when one rule comes, ch
   wholes = List.filled_by(3, _ => model.deep_stack(edit rng, 0).map(frame => Int(frame)))
   stacks = List.filled_by(12, at => copy wholes[at % 3][rng.below(6)..].first_items(rng.below(40)))
   (before, after) = if rng.below(2) == 0 { (old_set, new_set) } else { (new_set, old_set) }
-  settings = Settings(rules.parse(before.file_text()), rules.parse(after.file_text()), 99)
-  counted = tally_text(model.input_text(stacks), Division { is_file, piece_bytes: 300 }, settings)
-  expect printing.preview_text(preview.preview(counted, 99))
-    == model.preview_output(stacks, before, after)
+  expect_models_preview(stacks, before, after, Division { is_file, piece_bytes: 300 })
 }
 
 test "nothing is shown if the groups have a report more or fewer than were read" {

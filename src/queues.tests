@@ -1,3 +1,21 @@
+import ./reports { Signature }
+
+// Queues a report as a worker would, but with any hash.
+pub fn push_report(
+  edit queue: Queue,
+  signature: Signature,
+  hash: u32,
+  place: Place,
+  target: Target = Target {},
+  has_text: Bool = false,
+) {
+  var source = Buffer {}
+  source.extend(signature.frames)
+  (size, is_overflow) = (u32(signature.frames.size), signature.is_overflow)
+  queue.push(source.slots, Entry { hash, size, start: margin, is_overflow, place, target })
+  if has_text { queue.lines.add(place, "line {place}") }
+}
+
 fn hash_of(signature: [Frame], following: Frame, is_overflow: Bool = false) -> u32 {
   Hasher(1).hash(signature + List.filled(stride, following), 0, signature.size, is_overflow)
 }

@@ -1,8 +1,8 @@
 import random
 import sim
 import ./jobs { Settings }
+import ./queues { push_report }
 import ./reports { Frame }
-import ./rows { Buffer }
 import ./rules
 
 fn stream_job(max_examples: Size) -> Job {
@@ -12,21 +12,22 @@ fn stream_job(max_examples: Size) -> Job {
 // Its signature is the one frame `group`.
 type Report { group: Frame, target: Target = Target {}, place: Place, has_text: Bool = true }
 
-fn Shard.add_report(edit self, report: Report, job: Job) {
-  Report { group, target, place, has_text } = report
-  var source = Buffer {}, queue = Queue()
-  source.extend([group])
-  queue.push(source.slots, Entry { hash: group, size: 1, start: rows.margin, place, target })
-  if has_text { queue.lines.add(place, "line {place}") }
-  @add(queue, job)
+fn queue_of(reports: [Report]) -> Queue {
+  var queue = Queue()
+  for report in reports {
+    Report { group, target, place, has_text } = report
+    push_report(edit queue, Signature { frames: [group] }, group, place, target, has_text)
+  }
+
+  queue
 }
 
 // The second half is a piece that another core got through sooner.
 test "a burst of one crash doesn't leave its reports in memory" {
   job = stream_job(3)
   var shard = Shard(0, job)
-  for place in 5000..10_000 { shard.add_report(Report { group: 7, place }, job) }
-  for place in 0..5000 { shard.add_report(Report { group: 7, place }, job) }
+  for place in 5000..10_000 { shard.add(queue_of([Report { group: 7, place }]), job) }
+  for place in 0..5000 { shard.add(queue_of([Report { group: 7, place }]), job) }
   flow = Flow { source: 0, target: Target {} }
   expect shard.examples_of([flow]).get(flow) == [0, 1, 2]
   expect shard.examples.byte_count() < 10_000
@@ -51,7 +52,7 @@ test "in whatever order pieces come, a shard keeps each flow's first reports, an
   rng.shuffle(edit pieces)
   for piece in pieces {
     for report in piece {
-      shard.add_report(report, job)
+      shard.add(queue_of([report]), job)
       expect shard.examples.byte_count() < 10_000
     }
   }
@@ -72,27 +73,20 @@ test "in whatever order pieces come, a shard keeps each flow's first reports, an
 }
 
 // One report for each pair of ten old groups and ten new ones, as a worker would queue them.
-fn queue_of_pairs(side: Side, round: Int) -> Queue {
-  var queue = Queue()
-  for pair in 0..100 {
-    group = u32(if side is :before { pair / 10 } else { pair % 10 })
-    target = Target { kind: :changed, id: u32(pair % 10) }
-    var source = Buffer {}
-    source.extend([group])
-    place = 100 * round + pair
-    queue.push(source.slots, Entry { hash: group, size: 1, start: rows.margin, place, target })
-    queue.lines.add(place, "line {place}")
-  }
-
-  queue
+fn reports_of_pairs(side: Side, round: Int) -> List<Report> {
+  List.filled_by(100, pair => Report {
+    group: u32(if side is :before { pair / 10 } else { pair % 10 }),
+    target: Target { kind: :changed, id: u32(pair % 10) },
+    place: 100 * round + pair,
+  })
 }
 
 test "once each pair of groups has its examples, more of its reports take no memory" {
   job = stream_job(each(0, 1, 3))
   var shard = Shard(0, job)
   for round in 0..50 {
-    var arrivals = queue_of_pairs(:after, round)
-    reports = queue_of_pairs(:before, round)
+    var arrivals = queue_of(reports_of_pairs(:after, round))
+    reports = queue_of(reports_of_pairs(:before, round))
     allocated = sim.bytes_allocated(() => {
       shard.add_arrivals(edit arrivals, job)
       shard.add(reports, job)
