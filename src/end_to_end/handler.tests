@@ -133,6 +133,37 @@ test "through stops the retained frames of a handler from using up the depth" wi
   })
 }
 
+test "a handler's retained frames count for depth, and keep a stack from being emptied"
+    with scenarios {
+  stacks = """
+    a: 950 50 950 7 17 42
+    b: 950 51 950 7 60 61
+    c: 951 50 7 17 42 1
+    d: 50 51 52 7
+    e: 50 7 903
+    f: 50 950 7 903
+
+    """
+  expected = """
+    6 reports in 5 groups
+
+    #1  2 reports (33.3%): 950 950
+
+    #2  1 report (16.7%): 951 17 42
+
+    #3  1 report (16.7%): 50 51 52 7
+
+    #4  1 report (16.7%): 50 7 903
+
+    #5  1 report (16.7%): 950
+
+    """
+  with_tool(() => {
+    write_file("rules", "handler 7\nignore 900-999\nretain 950 951\nthrough 951\ndepth 2\n")
+    expect_output("group --rules rules --examples 0", stacks, expected)
+  })
+}
+
 test "a recursion among a handler's frames isn't an overflow" with scenarios {
   stacks = """
     a: 8 8 8 8 8 8 8 8 8 8 8 8 8 8 8 8 7 17 42

@@ -1,12 +1,44 @@
 // Where a line of stacks or rules ends.
 import server/scenarios { CommandResult, run_command, write_file }
-import /src/main { expect_error, expect_rules_error, lone_cr, with_tool }
+import /src/main { expect_error, expect_output, expect_rules_error, lone_cr, with_tool }
 
 test "lines that end in a lone CR aren't swallowed by a comment or a name" with scenarios {
   with_tool(() => {
     stacks = each("# Monday\ra: 1 2\rb: 3 4\r", "1 2\r3 4\rc: 5 6\n")
     expect_error("group", stacks, "line 1: {lone_cr}")
     expect_rules_error("group --rules", "# Wrappers\rignore 5\r", "line 1: {lone_cr}")
+  })
+}
+
+test "a lone CR is reported by its line, though an earlier one ends in CR LF" with scenarios {
+  stacks = "a: 1 2\r\n# Monday\rb: 3 4\nc: 4294967296\n"
+  with_tool(() => expect_error("group", stacks, "line 2: {lone_cr}"))
+}
+
+test "a last line with no line end is a whole report, and commas only separate numbers"
+    with scenarios {
+  stacks = "a: 0 17 1 42\nb: 017,042\nc: 1000 17 42\n,,,\nlost:\nd: 17 4"
+  expected = """
+    6 reports in 4 groups
+
+    #1  2 reports (33.3%): 17 42
+        line 1: a: 0 17 1 42
+        line 2: b: 017,042
+
+    #2  2 reports (33.3%): (no frames)
+        line 4: ,,,
+        line 5: lost:
+
+    #3  1 report (16.7%): 1000 17 42
+        line 3: c: 1000 17 42
+
+    #4  1 report (16.7%): 17 4
+        line 6: d: 17 4
+
+    """
+  with_tool(() => {
+    write_file("rules", "ignore 1,000\n")
+    expect_output("group --rules rules", stacks, expected)
   })
 }
 
