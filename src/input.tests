@@ -9,6 +9,7 @@ import ./preview
 import ./printing
 import ./reports
 import ./results
+import ./rule_files
 import ./rules
 
 with Fs, Disk, FileInfo, FileControl = FakeDisk.new()
@@ -42,7 +43,7 @@ fn groups_text(text: Str, division: Division) -> Text {
 }
 
 fn preview_text(text: Str, division: Division) -> Text {
-  settings = Settings(rules.parse("ignore 8"), rules.parse("ignore 9"), 2)
+  settings = Settings(rule_files.parse("ignore 8"), rule_files.parse("ignore 9"), 2)
   printing.preview_text(preview.preview(tally_text(text, division, settings), 9))
 }
 
@@ -78,7 +79,7 @@ fn expect_models_preview(
   step: Int = 1,
 ) {
   (old_text, new_text) = (old_set.file_text(base, step), new_set.file_text(base, step))
-  settings = Settings(rules.parse(old_text), rules.parse(new_text), 99)
+  settings = Settings(rule_files.parse(old_text), rule_files.parse(new_text), 99)
   counted = tally_text(model.renumbered(model.input_text(stacks), base, step), division, settings)
   expect printing.preview_text(preview.preview(counted, 99))
     == model.renumbered(model.preview_output(stacks, old_set, new_set), base, step)
@@ -167,7 +168,7 @@ test "the reports before a bad line aren't taken for another piece's" {
   first_piece = "10\n".repeat(126) + "2 9\n2 9\nx\n"
   text = first_piece + "9\n".repeat(126)
   io.save("stacks", text)
-  settings = Settings(rules.defaults(), rules.parse("ignore 9"), 0)
+  settings = Settings(rules.defaults(), rule_files.parse("ignore 9"), 0)
   job = Job {
     settings: Settings { ..settings, shard_count: 1, queue_size: 1, trial_groups: 0 },
     file: ReportFile { file: io.open("stacks"), size: text.size, piece_bytes: first_piece.size },
@@ -230,7 +231,7 @@ test "a report that has become another is an error, when it's read for a signatu
 
 test "a report that's no longer an overflow is an error, though its signature has the same frames" {
   text = "7 ".repeat(16) + "\n"
-  settings = Settings(rules.parse("overflow 16"), none, 0)
+  settings = Settings(rule_files.parse("overflow 16"), none, 0)
   counted = tally_text(text, Division { is_file: true, piece_bytes: 99 }, settings)
   io.open_to_write("stacks").write_at(0, " ")
   expect results.largest_groups(counted, 9) fails io.Error { reason: :changed, .. }
@@ -264,7 +265,7 @@ fn expect_members(changes: [Change], own_rules: rules.Rules, other_rules: rules.
 
 test "however a file is rewritten, what's shown is what was counted, or the run fails" (seed: u64) {
   var rng = random.new(seed)
-  (old_rules, new_rules) = (rules.parse("ignore 1"), rules.parse("ignore 2"))
+  (old_rules, new_rules) = (rule_files.parse("ignore 1"), rule_files.parse("ignore 2"))
   text = model.input_text(List.filled_by(12, _ => List.filled_by(2, _ => rng.below(4))))
   division = Division { is_file: true, piece_bytes: 30 }
   counted = tally_text(text, division, Settings(old_rules, new_rules, rng.below(3)))
@@ -314,7 +315,7 @@ test "whatever top is, no merge or split that's left out moves more than one tha
   }
 
   rng.shuffle(edit lines)
-  (cut, whole) = (rules.parse("depth 1"), rules.defaults())
+  (cut, whole) = (rule_files.parse("depth 1"), rules.defaults())
   settings = if is_merge { Settings(whole, cut, 0) } else { Settings(cut, whole, 0) }
   division = Division { is_file, piece_bytes: 300, shard_count: 3, queue_size: 50 }
   counted = tally_text(lines.join(""), division, settings)

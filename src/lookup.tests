@@ -1,5 +1,5 @@
 import ./model
-import ./rules { parse }
+import ./rule_files { parse }
 
 fn expect_agreement(rules: Rules, frames: [Frame]) {
   lookup = Lookup(rules)

@@ -8,6 +8,7 @@ import ./preview
 import ./printing
 import ./reports { BadLine }
 import ./results
+import ./rule_files
 import ./rules { Rules }
 
 // Squeezes wrapper frames and recursion out of call stacks, and groups the crashes.
@@ -42,7 +43,7 @@ fn bad_input(file_name: Str, bad: BadLine) -> Failure {
 fn read_rules(named: cli.File?) -> Rules {
   file = named else return rules.defaults()
   text = io.read(file.path()) catch e { fail Failure.read_failed("{e}") }
-  rules.parse(text) catch bad { fail bad_input(file.text(), bad) }
+  rule_files.parse(text) catch bad { fail bad_input(file.text(), bad) }
 }
 
 // Returns the text to print.

@@ -1,7 +1,7 @@
 import random
 import ./model
 import ./reports
-import ./rules { parse }
+import ./rule_files { parse }
 
 fn squeezed(rules_text: Str, line: Str) -> Text {
   stack = reports.parse_stack(line) else panic("the test's line is a report")

@@ -1,8 +1,8 @@
-// Reads a file of rules, and says how they treat each function.
+// Compiles the rules as they were written, to say how they treat each function.
 part proofs/rules
 
 import graph
-import ./reports { BadLine, Frame }
+import ./reports { Frame }
 
 pub const longest_cycle = 8
 
@@ -14,7 +14,7 @@ pub type Depth = Int where 1 <= it <= u32.max_value()
 // How many frames in a row make an overflow. That's at least two turns of any cycle.
 pub type RunSize = Int where min_run_size <= it <= u32.max_value()
 
-const min_run_size = 16
+pub const min_run_size = 16
 
 // Where rules disagree about a function, the later case here wins.
 pub type Fate = ordinary | ignored | retained
@@ -24,10 +24,10 @@ pub type Fate = ordinary | ignored | retained
 pub data Treatment { name: Frame, fate: Fate, is_through: Bool = false, is_handler: Bool = false }
 
 // Both ends are included.
-data Range { low: Frame, high: Frame } where low <= high
+pub data Range { low: Frame, high: Frame } where low <= high
 
 // The rules as they were written.
-type Source {
+pub data Source {
   ignored: List<Range> = [],
   retained: List<Range> = [],
   through: List<Range> = [],
@@ -91,9 +91,6 @@ pub spec fn Rules.is_through(self, frame: Frame) -> Bool {
 pub spec fn Rules.is_handler(self, frame: Frame) -> Bool {
   @spans[span_at(@starts, frame)].is_handler
 }
-
-type BadRule { problem: Text }
-  claim @problem.size <= reports.max_problem_bytes
 
 pub fn Rules.treat(self, frame: Frame) -> Treatment {
   claim result == Treatment {
@@ -207,81 +204,6 @@ pub fn Rules.end_of_span(self, at: Size) -> Int {
 // With no rules, recursion is still folded.
 pub fn defaults() -> Rules { compile(Source {}) }
 
-pub fn parse(text: [u8]) -> Rules {
-  // A damaged file is never accepted.
-  claim if succeeds { not text.has(0) }
-
-  var source = Source {}
-  for at, line in text.lines() {
-    source.add_line(reports.without_marks(line)) catch bad { fail BadLine(at + 1, bad.problem) }
-  }
-
-  proof zeros_are_in_lines(text)
-  compile(source)
-}
-
-const rule_words = "ignore, retain, same, cycles, depth, through, overflow or handler"
-
-fn Source.add_line(edit self, line: [u8]) {
-  claim if succeeds { not line.has(0) }
-
-  reports.check_one_line(line) catch e { fail BadRule { problem: e.problem } }
-  words = reports.words(line.cut('#').0.trim())
-  first = words.first() else return
-  arguments = words[1..]
-  match first {
-    "ignore" => @ignored.append(parse_ranges(arguments))
-    "retain" => @retained.append(parse_ranges(arguments))
-    "through" => @through.append(parse_ranges(arguments))
-    "handler" => @handlers.append(parse_ranges(arguments))
-    "same" => @same.push(parse_ranges(arguments))
-    "cycles" => {
-      if @cycle_limit is not none { fail BadRule { problem: "cycles is set twice" } }
-      @cycle_limit = parse_limit(arguments, 0, longest_cycle)
-        else fail BadRule { problem: "cycles takes one length from 0 to {longest_cycle}" }
-    }
-    "depth" => {
-      if @depth is not none { fail BadRule { problem: "depth is set twice" } }
-      @depth = parse_limit(arguments, 1, u32.max_value())
-        else fail BadRule { problem: "depth takes one number from 1 to {u32.max_value()}" }
-    }
-    "overflow" => {
-      if @overflow is not none { fail BadRule { problem: "overflow is set twice" } }
-      @overflow = parse_limit(arguments, min_run_size, u32.max_value()) else fail BadRule {
-        problem: "overflow takes one number from {min_run_size} to {u32.max_value()}",
-      }
-    }
-    else => fail BadRule { problem: "{reports.quoted(first)} isn't {rule_words}" }
-  }
-}
-
-fn parse_limit(words: [[u8]], low: Int, high: Int) -> Int? {
-  claim if result is some(limit) { low <= limit <= high }
-
-  [word] = words else return none
-  limit = try word.parse_digits(10)
-  if low <= limit <= high { limit } else { none }
-}
-
-fn parse_ranges(words: [[u8]]) -> List<Range> {
-  if words.is_empty() { fail BadRule { problem: "the rule names no function" } }
-  words.map(word => parse_range(word))
-}
-
-fn parse_range(word: [u8]) -> Range {
-  (first, last) = word.cut('-')
-  (low, high) = (reports.parse_frame(first), reports.parse_frame(last else first)) catch _ {
-    problem = reports.NotAFrame { word }.problem()
-    fail BadRule { problem: "{problem}, or a range of them" }
-  }
-
-  if low > high {
-    fail BadRule { problem: "the range {low}-{high} is backward" }
-  }
-
-  Range { low, high }
-}
-
 spec fn mentions(ranges: [Range], function: Int) -> Bool {
   any range in ranges { range.low <= function <= range.high }
 }
@@ -306,7 +228,7 @@ spec fn is_closed(family: [Frame], same: [List<Range>]) -> Bool {
 }
 
 // The work depends on how many ranges there are, and not on how wide they are or how they overlap.
-fn compile(source: Source) -> Rules {
+pub fn compile(source: Source) -> Rules {
   // The functions of a `same` rule have one name, and so do all those along a chain of such rules.
   claim every rule in source.same {
     every a: Frame {

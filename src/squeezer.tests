@@ -1,7 +1,7 @@
 import random
 import ./model
 import ./plain
-import ./rules { parse }
+import ./rule_files { parse }
 import ./strips
 
 // The buffers are reused from strip to strip, as they are in a run, so they hold leftovers. And

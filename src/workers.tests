@@ -1,6 +1,7 @@
 import io
 import system { FakeDisk }
 import ./files { ReportFile }
+import ./rule_files
 
 // A worker that held this much for one group would be holding the input itself.
 const too_many_frames = 1 << 20
@@ -65,7 +66,7 @@ test "many stacks don't pile up in a queue while another core has their shard" {
 test "a repeat of a rewritten report fails, and the shard comes back for any core that's waiting"
     with Fs, Disk, FileInfo, FileControl = FakeDisk.new() {
   io.save("stacks", each("xxx\nxxx\n", "3 4\n1 2\n"))
-  new_rules = each(none, some(rules.parse("ignore 2")))
+  new_rules = each(none, some(rule_files.parse("ignore 2")))
   job = Job {
     settings: Settings { ..stream_job(new_rules).settings, queue_size: 1, trial_groups: 0 },
     file: ReportFile { file: io.open("stacks"), size: 8, piece_bytes: 8 },

@@ -1,5 +1,4 @@
-// Why the spans that `compile` makes treat each function as the rules say, and why `parse` sees
-// every zero byte.
+// Why the spans that `compile` makes treat each function as the rules say.
 part of rules
 
 // Each range is made of whole spans.
@@ -230,13 +229,4 @@ spec fn named_below(rules: Rules, name: Frame, limit: Int) -> [Frame] {
   if limit == 0 { return [] }
   last = u32(limit - 1)
   named_below(rules, name, limit - 1) + if rules.name_of(last) == name { [last] } else { [] }
-}
-
-proof fn zeros_are_in_lines(text: [u8]) {
-  require every line in text.line_list() { not line.has(0) }
-  decreases text.size
-  claim not text.has(0)
-
-  end = text.find_or_end('\n')
-  if end < text.size { zeros_are_in_lines(text[end + 1..]) }
 }
