@@ -1,11 +1,12 @@
 // What every core needs to know in order to count reports.
 import cores
+import ./common_rules { Common }
 import ./files { ReportFile }
 import ./flows { Side }
 import ./lines { Place }
 import ./queues { Hasher }
 import ./reports { BadLine, Frame, Signature }
-import ./rules { Common, Rules }
+import ./rules { Rules }
 import ./scanner
 import ./squeezer { Signatures, Squeezer }
 import ./strips { Cursor, Strip }
@@ -33,7 +34,7 @@ pub fn Squeezers.new(old_rules: Rules, new_rules: Rules?) -> Squeezers {
   Squeezers {
     before: Squeezer(old_rules),
     after: Squeezer(other),
-    common: rules.common(old_rules, other)
+    common: common_rules.common(old_rules, other)
       .map(each => CommonSqueezer { squeezer: Squeezer(each.rules), marker: each.marker }),
   }
 }

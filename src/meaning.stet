@@ -2,8 +2,9 @@
 // and the fast one are proved to give this signature, so what's proved of it holds of them.
 part proofs/meaning
 
+import ./common_rules { Common }
 import ./reports { Frame, SpecSignature }
-import ./rules { Common, Rules }
+import ./rules { Rules }
 
 pub spec fn signature(stack: [Frame], rules: Rules) -> SpecSignature {
   opaque

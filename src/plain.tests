@@ -1,4 +1,5 @@
 import random
+import ./common_rules
 import ./model
 import ./reports
 import ./rule_files { parse }
@@ -100,7 +101,7 @@ test "a signature under the common rules is the one under both, unless the stack
   var rng = random.new(seed)
   new_set = model.RuleSet { ..old_set, rules: (old_set.rules.last_items(5) + added).first_items(6) }
   (old_rules, new_rules) = (parse(old_set.file_text()), parse(new_set.file_text()))
-  both = rules.common(old_rules, new_rules) else panic("they fold the same cycles")
+  both = common_rules.common(old_rules, new_rules) else panic("they fold the same cycles")
   for _ in 0..20 {
     stack = model.recursive_stack(edit rng, 0).first_items(rng.below(12)).list()
     signature = squeeze(stack, both.rules)

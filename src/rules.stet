@@ -50,16 +50,15 @@ pub type Rules {
   pub readonly overflow: RunSize?,
 }
   claim are_cuts(@starts) and @spans.size == @starts.size
+  claim every span in @spans { span.is_allowed_among(@starts, @spans) }
 
-  // A name that can appear in a signature is treated as the functions that it stands for are.
-  claim every span in @spans {
-    if span.fate is not :ignored and span.alias is some(name) {
-      @spans[span_at(@starts, name)] == span
-    }
-  }
-
-  // A handler frame isn't ignored, since it has to be found among a stack's names first.
-  claim every span in @spans { not (span.is_handler and span.fate is :ignored) }
+// A name that can appear in a signature is treated as the functions that it stands for are. And a
+// handler frame isn't ignored, since it has to be found among a stack's names first.
+pub spec fn Span.is_allowed_among(self, starts: [Frame], spans: [Span]) -> Bool {
+  if @fate is :ignored { return not @is_handler }
+  name = @alias else return true
+  spans.get(span_at(starts, name)) == self
+}
 
 pub spec fn are_cuts(starts: [Frame]) -> Bool {
   starts.size > 0 and starts[0] == 0 and every later in 0..starts.size {
@@ -109,7 +108,7 @@ pub fn Rules.treat(self, frame: Frame) -> Treatment {
   }
 }
 
-fn Rules.span_of(self, frame: Frame) -> Span {
+pub fn Rules.span_of(self, frame: Frame) -> Span {
   claim result == @spans[span_at(@starts, frame)]
 
   @spans[@starts.partition_point(start => start <= frame) - 1]
@@ -118,18 +117,6 @@ fn Rules.span_of(self, frame: Frame) -> Span {
 // Whether they have the same rules that name no function.
 pub fn Rules.has_limits_of(self, other: Rules) -> Bool {
   @cycle_limit == other.cycle_limit and @depth == other.depth and @overflow == other.overflow
-}
-
-// What two sets of rules have in common. Every function that they treat differently is renamed to
-// `marker`. So if a stack doesn't have that name, its signature under these rules is the one under
-// both. Its signature can't tell, since a cut or an overflow may drop the marker.
-pub data Common { rules: Rules, marker: Frame? }
-
-pub spec fn Common.is_shared_by(self, a: Rules, b: Rules) -> Bool {
-  @rules.has_limits_of(a) and @rules.has_limits_of(b) and every frame: Frame {
-    (@rules.agrees_with(a, frame) and @rules.agrees_with(b, frame))
-      or (@rules.fate_of(frame) is :ordinary and @marker == @rules.name_of(frame))
-  }
 }
 
 pub spec fn Rules.agrees_with(self, other: Rules, frame: Frame) -> Bool {
@@ -145,41 +132,14 @@ pub spec fn Rules.adds_handlers_to(self, other: Rules) -> Bool {
   @has_limits_of(other) and every frame: Frame { @is_handler(frame) or @agrees_with(other, frame) }
 }
 
-// Returns none if they differ in a limit, which can change any signature.
-pub fn common(a: Rules, b: Rules) -> Common? {
-  claim if result is some(both) { both.is_shared_by(a, b) } else { not a.has_limits_of(b) }
+// Rules that have these limits, and treat the functions in another way.
+pub fn Rules.with_spans(self, take starts: List<Frame>, take spans: List<Span>) -> Rules {
+  proved require are_cuts(starts) and spans.size == starts.size
+  proved require every span in spans { span.is_allowed_among(starts, spans) }
+  claim result.starts == starts and result.spans == spans and result.has_limits_of(self)
 
-  if not a.has_limits_of(b) { return none }
-
-  var starts = a.starts + b.starts
-  starts.sort()
-  starts.dedup()
-  prove are_cuts(starts)
-  prove (every start in a.starts { starts.has(start) })
-    and every start in b.starts { starts.has(start) }
-  marker: Frame? = starts.first_where(start => not is_alike(a.span_of(start), b.span_of(start)))
-  spans = starts.map(start => {
-    in_a = a.span_of(start)
-    if is_alike(in_a, b.span_of(start)) { in_a } else { Span { alias: marker, fate: :ordinary } }
-  })
-
-  // The new cuts include those of both, so a whole span is treated as its start is.
-  prove every function: Frame {
-    spans[span_at(starts, function)] == common_span(
-      a.spans[span_at(a.starts, function)],
-      b.spans[span_at(b.starts, function)],
-      marker,
-    )
-  } by {
-    // The same reason holds for each set of rules.
-    finer_cuts(a.starts, starts, function)
-    finer_cuts(b.starts, starts, function)
-  }
-
-  Common { rules: Rules { ..a, starts, spans }, marker }
+  Rules { ..self, starts, spans }
 }
-
-fn is_alike(a: Span, b: Span) -> Bool { a == b or (a.fate is :ignored and b.fate is :ignored) }
 
 // Rules that ignore the functions of the chosen spans, and treat every other as ordinary.
 pub fn Rules.ignoring_only(self, is_chosen: [Bool]) -> Rules {

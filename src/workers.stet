@@ -2,13 +2,14 @@
 part proofs/workers
 
 import tasks
+import ./common_rules { Common }
 import ./flows { Kind, Side, Target }
 import ./jobs { Job, Settings }
 import ./lines { Place }
 import ./meaning
 import ./queues { Entry, Hasher, Item, Queue }
 import ./reports { Frame }
-import ./rules { Common, Rules }
+import ./rules { Rules }
 import ./scanner
 import ./shards { Shard }
 import ./squeezer { Signatures, Squeezer }

@@ -184,16 +184,6 @@ proof fn marked_by_class(starts: [Frame], classes: [Size], ranges: [Range], mark
   }
 }
 
-// Cutting a span in two changes nothing.
-proof fn finer_cuts(coarse: [Frame], fine: [Frame], function: Frame) {
-  require are_cuts(coarse), are_cuts(fine), every start in coarse { fine.has(start) }
-  claim span_at(coarse, fine[span_at(fine, function)]) == span_at(coarse, function)
-}
-
-spec fn common_span(in_a: Span, in_b: Span, marker: Frame?) -> Span {
-  if is_alike(in_a, in_b) { in_a } else { Span { alias: marker, fate: :ordinary } }
-}
-
 // The functions that have one name are a closed family, so other rules with the same `same` rules
 // take their name from among them.
 proof fn name_is_lowest(rules: Rules, other: Rules, same: [List<Range>], function: Frame) {
