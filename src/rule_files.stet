@@ -37,32 +37,30 @@ fn add_line(edit source: Source, line: [u8]) {
     "through" => source.through.append(parse_ranges(arguments))
     "handler" => source.handlers.append(parse_ranges(arguments))
     "same" => source.same.push(parse_ranges(arguments))
-    "cycles" => {
-      if source.cycle_limit is not none { fail BadRule { problem: "cycles is set twice" } }
-      source.cycle_limit = parse_limit(arguments, 0, longest_cycle)
-        else fail BadRule { problem: "cycles takes one length from 0 to {longest_cycle}" }
-    }
-    "depth" => {
-      if source.depth is not none { fail BadRule { problem: "depth is set twice" } }
-      source.depth = parse_limit(arguments, 1, u32.max_value())
-        else fail BadRule { problem: "depth takes one number from 1 to {u32.max_value()}" }
-    }
-    "overflow" => {
-      if source.overflow is not none { fail BadRule { problem: "overflow is set twice" } }
-      source.overflow = parse_limit(arguments, min_run_size, u32.max_value()) else fail BadRule {
-        problem: "overflow takes one number from {min_run_size} to {u32.max_value()}",
-      }
-    }
+    "cycles" => source.cycle_limit = Limit.cycles.parse(arguments, source.cycle_limit)
+    "depth" => source.depth = Limit.depth.parse(arguments, source.depth)
+    "overflow" => source.overflow = Limit.overflow.parse(arguments, source.overflow)
     else => fail BadRule { problem: "{reports.quoted(first)} isn't {rule_words}" }
   }
 }
 
-fn parse_limit(words: [[u8]], low: Int, high: Int) -> Int? {
-  claim if result is some(limit) { low <= limit <= high }
+// The rules that take one number, and may be given once.
+table Limit | noun: Str | low: Int     | high: Int {
+  cycles    | "length"  | 0            | longest_cycle
+  depth     | "number"  | 1            | u32.max_value()
+  overflow  | "number"  | min_run_size | u32.max_value()
+}
 
-  [word] = words else return none
-  limit = try word.parse_digits(10)
-  if low <= limit <= high { limit } else { none }
+// `earlier` is the number that an earlier line gave, if any.
+fn Limit.parse(self, words: [[u8]], earlier: Int?) -> Int {
+  claim if succeeds { @low <= result <= @high }
+
+  if earlier is not none { fail BadRule { problem: "{@name} is set twice" } }
+  if words is [word] and word.parse_digits(10) is some(number) and @low <= number <= @high {
+    return number
+  }
+
+  fail BadRule { problem: "{@name} takes one {@noun} from {@low} to {@high}" }
 }
 
 fn parse_ranges(words: [[u8]]) -> List<Range> {
