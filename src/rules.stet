@@ -16,7 +16,7 @@ pub type RunSize = Int where min_run_size <= it <= u32.max_value()
 
 pub const min_run_size = 16
 
-// Where rules disagree about a function, the later case here wins.
+// What becomes of a function's frames. `fate_under` says which rule wins where they disagree.
 pub type Fate = ordinary | ignored | retained
 
 // `name` is the lowest number among the function and its equivalents. A frame `is_through` if it
@@ -244,26 +244,18 @@ pub fn compile(source: Source) -> Rules {
   prove is_cut_for(starts, source.through) and is_cut_for(starts, source.handlers)
   has_alias = covered(starts, same)
   classes = equivalence_classes(starts, source.same)
-  is_ignored = covered(starts, source.ignored)
-  is_retained = covered(starts, source.retained)
-  fates = class_fates(classes, is_ignored, is_retained)
-  is_through = covered(starts, source.through)
-  is_class_through = class_marks(classes, is_through)
-  is_handler = covered(starts, source.handlers)
-  is_class_handler = class_marks(classes, is_handler)
-  proof marked_by_class(starts, classes, source.handlers, is_handler)
-  proof marked_by_class(starts, classes, source.through, is_through)
-  proof marked_by_class(starts, classes, source.ignored, is_ignored)
-  proof marked_by_class(starts, classes, source.retained, is_retained)
-  spans = List.filled_by(starts.size, at => Span {
-    alias: if has_alias[at] { starts[classes[at]] } else { none },
-    fate: if is_class_handler[classes[at]] and fates[classes[at]] is :ignored {
-      :ordinary
-    } else {
-      fates[classes[at]]
-    },
-    is_through: is_class_through[classes[at]],
-    is_handler: is_class_handler[classes[at]],
+  is_ignored = covered_classes(starts, classes, source.ignored)
+  is_retained = covered_classes(starts, classes, source.retained)
+  is_through = covered_classes(starts, classes, source.through)
+  is_handler = covered_classes(starts, classes, source.handlers)
+  spans = List.filled_by(starts.size, at => {
+    class = classes[at]
+    Span {
+      alias: if has_alias[at] { starts[class] } else { none },
+      fate: fate_under(is_retained[class], is_handler[class], is_ignored[class]),
+      is_through: is_through[class],
+      is_handler: is_handler[class],
+    }
   })
 
   rules = Rules {
@@ -305,33 +297,35 @@ pub proof fn handlers_change_nothing_else(source: Source) {
   }
 }
 
-// Returns the fate of each class, at the index that labels it.
-fn class_fates(classes: [Size], is_ignored: [Bool], is_retained: [Bool]) -> List<Fate> {
-  require is_ignored.size == classes.size, is_retained.size == classes.size
-  claim result.size == classes.size
-  claim are_fates(result, classes, is_ignored, is_retained, classes.size)
-
-  var fates = List.filled(classes.size, Fate.ordinary)
-  for at, class in classes {
-    if is_retained[at] { fates[class] = :retained }
-    if is_ignored[at] and fates[class] is :ordinary { fates[class] = :ignored }
-  }
-
-  fates
+// `retain` beats `ignore`. So does `handler`, since a handler frame has to be found among a stack's
+// names. It's dropped afterward, with the frames before it.
+table fate_under(is_retained: Bool, is_handler: Bool, is_ignored: Bool) -> Fate {
+  true  | _     | _     => :retained
+  false | true  | _     => :ordinary
+  false | false | true  => :ignored
+  false | false | false => :ordinary
 }
 
-// Likewise says of each class whether any of its spans is marked.
-fn class_marks(classes: [Size], marks: [Bool]) -> List<Bool> {
-  require marks.size == classes.size
-  claim result.size == classes.size
-  claim every class, mark in result { mark == is_marked(classes, marks, classes.size, class) }
-
-  var has_mark = List.filled(classes.size, false)
-  for at, class in classes {
-    if marks[at] { has_mark[class] = true }
+// Says of each class, at the index that labels it, whether the ranges hold any of its functions.
+fn covered_classes(starts: [Frame], classes: [Size], ranges: [Range]) -> List<Bool> {
+  require classes.size == starts.size
+  proved require are_cuts(starts)
+  claim result.size == starts.size
+  claim every class in 0..result.size {
+    result[class] == is_class_covered(starts, classes, ranges, class)
   }
 
-  has_mark
+  is_covered = covered(starts, ranges)
+  var has_covered = List.filled(classes.size, false)
+  for at, class in classes {
+    invariant has_covered.size == classes.size and every label in 0..classes.size {
+      has_covered[label] == any done in 0..at { is_covered[done] and classes[done] == label }
+    }
+
+    if is_covered[at] { has_covered[class] = true }
+  }
+
+  has_covered
 }
 
 // Cuts the function numbers wherever a range begins or ends.

@@ -22,30 +22,6 @@ spec fn depth_at(ranges: [Range], skipped: Int, function: Int) -> Int {
   ranges.count(range => range.low + skipped <= function <= range.high)
 }
 
-// Whether one of the first `count` spans is marked and is in this class.
-spec fn is_marked(classes: [Size], marks: [Bool], count: Int, class: Int) -> Bool {
-  any at in 0..min(count, min(classes.size, marks.size)) { marks[at] and classes[at] == class }
-}
-
-spec fn are_fates(
-  fates: [Fate],
-  classes: [Size],
-  is_ignored: [Bool],
-  is_retained: [Bool],
-  count: Int,
-) -> Bool {
-  every class, fate in fates {
-    fate
-      == if is_marked(classes, is_retained, count, class) {
-        :retained
-      } else if is_marked(classes, is_ignored, count, class) {
-        :ignored
-      } else {
-        :ordinary
-      }
-  }
-}
-
 spec fn is_aliased(same: [List<Range>], function: Int) -> Bool {
   any rule in same { mentions(rule, function) }
 }
@@ -173,15 +149,6 @@ proof fn applies_by_class(
   spec own = span_at(rules.starts, function)
   claim applies(ranges, rules, function)
     == is_class_covered(rules.starts, classes, ranges, classes[own])
-}
-
-proof fn marked_by_class(starts: [Frame], classes: [Size], ranges: [Range], marks: [Bool]) {
-  require classes.size == starts.size, marks.size == starts.size
-  require every at, start in starts { marks[at] == mentions(ranges, start) }
-  claim every class in 0..classes.size {
-    is_marked(classes, marks, classes.size, class)
-      == is_class_covered(starts, classes, ranges, class)
-  }
 }
 
 // The functions that have one name are a closed family, so other rules with the same `same` rules
