@@ -4,8 +4,8 @@ part proofs/lookup
 
 import ./perfect_hash { Renaming }
 import ./reports { Frame }
-import ./rows { Buffer, margin, row_of, width }
-import ./rules { Rules, Span, are_cuts, span_at }
+import ./rows { row_of, width }
+import ./rules { Rules, are_cuts, span_at }
 
 // A table of names that's this small stays in the cache, and is faster than hashing.
 const small_table_size = 1 << 16
@@ -15,22 +15,32 @@ const max_table_size = 1 << 22
 
 const bucket_shift = 16
 
-pub type Lookup { layout: Layout, pub readonly ignored_name: Frame? }
+pub type Lookup { pub readonly renamer: Renamer, pub readonly ignored_name: Frame? }
 
 // Each function gets its name under the rules, unless it's ignored, and only then `ignored_name`.
 pub spec fn Lookup.follows(self, rules: Rules) -> Bool {
   every frame: Frame {
+    name = @renamer.name_for(frame)
     if rules.fate_of(frame) is :ignored {
-      @ignored_name == @name_for(frame)
+      @ignored_name == name
     } else {
-      @name_for(frame) == rules.name_of(frame) and @ignored_name != @name_for(frame)
+      name == rules.name_of(frame) and @ignored_name != name
     }
   }
 }
 
-pub spec fn Lookup.ignores(self, frame: Frame) -> Bool { @ignored_name == @name_for(frame) }
+pub fn Lookup.new(rules: Rules) -> Lookup {
+  claim result.follows(rules)
 
-pub spec fn Lookup.name_for(self, frame: Frame) -> Frame {
+  ignored_name = rules.spans.find_where(span => span.fate is :ignored).map(at => rules.starts[at])
+  aliases = rules.spans.map(span => if span.fate is :ignored { ignored_name } else { span.alias })
+  Lookup { renamer: Renamer(rules, aliases), ignored_name }
+}
+
+// Gives all the functions of some spans another name, by the fastest layout that they fit.
+pub type Renamer { layout: Layout }
+
+pub spec fn Renamer.name_for(self, frame: Frame) -> Frame {
   opaque
   @layout.name_for(frame)
 }
@@ -58,19 +68,25 @@ type Search { first_spans: List<u32>, first_stride: u32, starts: List<Frame>, sp
     is_in_reach(@first_spans[frame >> bucket_shift], @first_stride, span_at(@starts, frame))
   }
 
-pub fn Lookup.new(rules: Rules) -> Lookup {
-  claim result.follows(rules)
+// `aliases` has a name for each span of the rules, or none if its functions keep their own.
+pub fn Renamer.new(rules: Rules, aliases: [Frame?]) -> Renamer {
+  proved require aliases.size == rules.spans.size
+  claim every frame: Frame {
+    result.name_for(frame) == (aliases[span_at(rules.starts, frame)] else frame)
+  }
 
-  ignored_name = rules.spans.find_where(span => span.fate is :ignored).map(at => rules.starts[at])
-  effects = rules.spans.map(span => effect_of(span, ignored_name))
-  Lookup { layout: fastest_layout(rules, effects), ignored_name }
+  Renamer { layout: fastest_layout(rules, aliases.map(alias => effect_of(alias))) }
 }
 
-fn effect_of(span: Span, ignored_name: Frame?) -> Effect {
-  claim is_effect_of(result, span, ignored_name)
+fn effect_of(alias: Frame?) -> Effect {
+  claim if alias is some(name) {
+    result.keep == 0 and result.alias == name
+  } else {
+    result.keep != 0
+  }
 
-  match if span.fate is :ignored { ignored_name } else { span.alias } {
-    some(alias) => Effect { keep: 0, alias }
+  match alias {
+    some(name) => Effect { keep: 0, alias: name }
     none => Effect { keep: u32.max_value(), alias: 0 }
   }
 }
@@ -168,7 +184,7 @@ fn stride_for(distance: u32) -> u32 {
 }
 
 // Works on whole rows.
-pub fn Lookup.rename(self, frames: [Frame], edit names: [Frame]) {
+pub fn Renamer.rename(self, frames: [Frame], edit names: [Frame]) {
   require names.size == frames.size, frames.size % width == 0
   claim every i in 0..frames.size { names[i] == @name_for(frames[i]) }
 
@@ -215,45 +231,4 @@ simd fn Search.rename(self, frames: [Frame], edit names: [Frame]) {
 
     rows.store(edit names, at, row_of(k => @spans[found[k]].name(row[k])))
   }
-}
-
-// The slots of a buffer whose functions a lookup ignores. They're the ones that have `name` here.
-pub type Found { names: List<Frame> = [], name: Frame? = none }
-
-pub fn Found.new() -> Found { Found {} }
-
-pub spec fn Found.is_at(self, at: Int) -> Bool { @name is some(name) and @names.get(at) == name }
-
-pub fn Found.fill(edit self, frames: Buffer, lookup: Lookup) {
-  proved require frames.end <= frames.slots.size
-  claim every at in margin..frames.end { @is_at(at) == lookup.ignores(frames.slots[at]) }
-
-  @name = lookup.ignored_name
-  if @name is none { return }
-
-  end = frames.end.round_up(width)
-  @names.grow_to(end + margin, 0)
-  lookup.rename(frames.slots[margin..end], edit @names[margin..end])
-}
-
-pub inline fn Found.has(self, at: Size) -> Bool {
-  claim result == @is_at(at)
-
-  @name is some(name) and @names[at] == name
-}
-
-pub inline fn Found.has_any(self, from: Size, to: Size) -> Bool {
-  claim result or every at in from..to { not @is_at(at) }
-
-  @name is some(name) and rows.has(@names, from, to, name)
-}
-
-// Returns the slot after the last one in `from..to`, or `from` if there's none.
-pub inline fn Found.after_last(self, from: Size, to: Size) -> Size {
-  proved require margin <= from <= to
-  claim from <= result <= to and (result == from or @is_at(result - 1))
-  claim every at in result..to { not @is_at(at) }
-
-  name = @name else return from
-  rows.after_last(@names, from, to, name)
 }

@@ -5,7 +5,7 @@ fn expect_agreement(rules: Rules, frames: [Frame]) {
   lookup = Lookup(rules)
   whole_rows = List.filled_by(frames.size.round_up(width), at => frames[at % frames.size])
   var names = List.filled(whole_rows.size, u32(0))
-  lookup.rename(whole_rows, edit names)
+  lookup.renamer.rename(whole_rows, edit names)
   for at, frame in whole_rows {
     treatment = rules.treat(frame)
     expect (names[at] == lookup.ignored_name) == (treatment.fate is :ignored)
@@ -29,7 +29,7 @@ test "a row is treated as its frames are one by one" (rule_set: model.RuleSet) {
 }
 
 fn layout_name(lookup: Lookup) -> Str {
-  match lookup.layout {
+  match lookup.renamer.layout {
     :unchanged => "unchanged"
     :direct(_) => "direct"
     :hashed(_) => "hashed"

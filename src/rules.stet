@@ -141,21 +141,6 @@ pub fn Rules.with_spans(self, take starts: List<Frame>, take spans: List<Span>) 
   Rules { ..self, starts, spans }
 }
 
-// Rules that ignore the functions of the chosen spans, and treat every other as ordinary.
-pub fn Rules.ignoring_only(self, is_chosen: [Bool]) -> Rules {
-  require is_chosen.size == @spans.size
-  claim every frame: Frame {
-    (result.fate_of(frame) is :ignored) == is_chosen[span_at(@starts, frame)]
-  }
-
-  spans = is_chosen.map(is_ignored => Span {
-    alias: none,
-    fate: if is_ignored { :ignored } else { :ordinary },
-  })
-
-  Rules { ..self, spans }
-}
-
 // Returns the first number after the span, which for the last one is 2^32.
 pub fn Rules.end_of_span(self, at: Size) -> Int {
   if @starts.get(at + 1) is some(next) { Int(next) } else { 1 << 32 }

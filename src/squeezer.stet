@@ -2,10 +2,11 @@
 // plain.stet.
 part proofs/squeezer
 
-import ./cuts { Cutter, Marks }
+import ./cuts { Cutter }
 import ./cycles { Folder }
-import ./handlers { Handlers }
-import ./lookup { Found, Lookup }
+import ./finders { Finder, Hits }
+import ./handlers
+import ./lookup { Lookup }
 import ./meaning
 import ./overflows { append_overflow }
 import ./reports { Frame, Signature, SpecSignature }
@@ -13,10 +14,10 @@ import ./rows { Buffer, Mask, count_before, load, margin, mask_of, width }
 import ./rules { Rules }
 import ./strips { Strip }
 
-pub type Squeezer { lookup: Lookup, handlers: Handlers?, folder: Folder, cutter: Cutter? }
+pub type Squeezer { lookup: Lookup, handlers: Finder?, folder: Folder, cutter: Cutter? }
   claim @lookup.follows(@folder.rules)
-  claim if @handlers is some(entries) {
-    entries.follows(@folder.rules)
+  claim if @handlers is some(finder) {
+    finder.finds(:handler, @folder.rules)
   } else {
     every frame: Frame { not @folder.rules.is_handler(frame) }
   }
@@ -34,7 +35,7 @@ pub fn Squeezer.new(rules: Rules) -> Squeezer {
 
   Squeezer {
     lookup: Lookup(rules),
-    handlers: Handlers.of(rules),
+    handlers: handlers.finder(rules),
     folder: Folder(rules),
     cutter: Cutter.of(rules),
   }
@@ -60,10 +61,11 @@ pub type Signatures {
   name_spans: List<Span> = [],  // Where each stack's names are, once the ignored ones have gone.
   names: List<Frame> = [],
   kept_rows: List<KeptRow> = [],
-  handler_slots: Found = Found(),
   suspects: List<u8> = [],  // A bit for each slot of `frames`, set if a repeat may end there.
   unfinished: List<Size> = [],
-  marks: Marks = Marks(),
+  handler_hits: Hits = Hits(),
+  through_hits: Hits = Hits(),
+  retained_hits: Hits = Hits(),
 }
 
 pub fn Signatures.new() -> Signatures { Signatures {} }
@@ -128,7 +130,7 @@ pub fn Squeezer.squeeze(self, strip: Strip, edit out: Signatures) {
   out.remove_ignored(strip, self)
   out.name_spans.clear()
   out.name_spans.extend(out.spans)
-  if @handlers is some(entries) { out.drop_handlers(entries, @folder) }
+  if @handlers is some(finder) { out.drop_handlers(finder, @folder) }
   prove every index in 0..strip.reports.size {
     out.frames_at(index) == meaning.names_left(strip.stack_at(index), @rules())
   } by {
@@ -177,8 +179,8 @@ pub fn Squeezer.squeeze(self, strip: Strip, edit out: Signatures) {
   }
 }
 
-simd fn Signatures.drop_handlers(edit self, entries: Handlers, folder: Folder) {
-  proved require @is_valid() and entries.follows(folder.rules)
+simd fn Signatures.drop_handlers(edit self, finder: Finder, folder: Folder) {
+  proved require @is_valid() and finder.finds(:handler, folder.rules)
   claim @is_valid() and @spans.size == old @spans.size
   claim @name_spans == old @name_spans and @frames.extends(old @frames)
   claim every index, span in @spans {
@@ -186,7 +188,7 @@ simd fn Signatures.drop_handlers(edit self, entries: Handlers, folder: Folder) {
       and @frames_at(index) == meaning.past_handlers((old self).frames_at(index), folder.rules)
   }
 
-  entries.find(@frames, edit @handler_slots, proof_only(folder.rules))
+  finder.find(@frames, edit @handler_hits, proof_only(folder.rules))
   spec given = self
   for index in 0..@spans.size {
     invariant @is_valid() and @spans.size == given.spans.size and @frames.extends(given.frames)
@@ -196,7 +198,7 @@ simd fn Signatures.drop_handlers(edit self, entries: Handlers, folder: Folder) {
     }
 
     span = @spans[index]
-    (start, end) = handlers.drop(edit @frames, @handler_slots, span.start, span.end, folder)
+    (start, end) = handlers.drop(edit @frames, @handler_hits, span.start, span.end, folder)
     @spans[index] = Span { start, end }
   }
 }
@@ -209,7 +211,8 @@ simd fn Signatures.cut(edit self, cutter: Cutter, rules: ProofOnly<Rules>) {
     @signature_at(index) == (old self).draft_at(index).cut(rules)
   }
 
-  cutter.mark(@frames, edit @marks, rules)
+  cutter.through.find(@frames, edit @through_hits, rules)
+  cutter.retained.find(@frames, edit @retained_hits, rules)
   spec given = self
   for index in 0..@spans.size {
     invariant @is_valid() and @spans.size == given.spans.size and @frames.extends(given.frames)
@@ -217,7 +220,8 @@ simd fn Signatures.cut(edit self, cutter: Cutter, rules: ProofOnly<Rules>) {
 
     span = @spans[index]
     if span.form is not :folded { continue }
-    (start, end) = cutter.cut(edit @frames, @marks, span.start, span.end, rules)
+    (start, end) =
+      cutter.cut(edit @frames, @through_hits, @retained_hits, span.start, span.end, rules)
     @spans[index] = Span { start, end }
   }
 }
@@ -268,7 +272,7 @@ fn Signatures.remove_ignored(edit self, strip: Strip, squeezer: Squeezer) {
   @spans.grow_to(strip.reports.size, Span { start: 0, end: 0 })
   @spans.truncate(strip.reports.size)
   ignored_name = lookup.ignored_name else {
-    lookup.rename(whole_rows, edit @frames.slots[margin..margin + whole_rows.size])
+    lookup.renamer.rename(whole_rows, edit @frames.slots[margin..margin + whole_rows.size])
     for index, report in strip.reports {
       invariant @frames.end == strip.start_of(index) and @spans.size == strip.reports.size
       invariant every i in 0..index {
@@ -293,7 +297,7 @@ fn Signatures.remove_ignored(edit self, strip: Strip, squeezer: Squeezer) {
 
   @names.grow_to(whole_rows.size, 0)
   @kept_rows.grow_to(whole_rows.size / width, KeptRow { mask: 0, start: 0 })
-  lookup.rename(whole_rows, edit @names[..whole_rows.size])
+  lookup.renamer.rename(whole_rows, edit @names[..whole_rows.size])
   spec names = @names[..whole_rows.size]
   compact(@names[..whole_rows.size], ignored_name, edit @frames.slots, edit @kept_rows)
   @frames.end = find_spans(strip, @kept_rows, edit @spans)

@@ -7,13 +7,6 @@ spec fn name_by(starts: [Frame], effects: [Effect], frame: Frame) -> Frame {
   if effect.keep == 0 { effect.alias } else { frame }
 }
 
-spec fn is_effect_of(effect: Effect, span: Span, ignored_name: Frame?) -> Bool {
-  match if span.fate is :ignored { ignored_name } else { span.alias } {
-    some(alias) => effect.keep == 0 and effect.alias == alias
-    none => effect.keep != 0
-  }
-}
-
 spec fn Layout.name_for(self, frame: Frame) -> Frame {
   match self {
     :unchanged => frame

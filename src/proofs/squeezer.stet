@@ -70,7 +70,7 @@ proof fn slots_by_mask(names: [Frame], ignored_name: Frame, first: Int, mask: Ma
 
 proof fn all_renamed(stack: [Frame], names: [Frame], squeezer: Squeezer) {
   require squeezer.lookup.ignored_name is none, names.size == stack.size
-  require every at, name in names { name == squeezer.lookup.name_for(stack[at]) }
+  require every at, name in names { name == squeezer.lookup.renamer.name_for(stack[at]) }
   claim names == meaning.names_in(stack, squeezer.rules())
 }
 
@@ -87,7 +87,7 @@ proof fn compacted_stack(
   require squeezer.lookup.ignored_name == ignored_name,
     names.size == frames.size,
     0 <= from <= to < names.size
-  require every at, name in names { name == squeezer.lookup.name_for(frames[at]) }
+  require every at, name in names { name == squeezer.lookup.renamer.name_for(frames[at]) }
   require is_compacted(names, ignored_name, slots, kept, names.size)
   decreases to - from
 
