@@ -5,6 +5,7 @@ import ./reports { Frame }
 import ./rows { Buffer }
 import ./rules { Depth, Rules }
 
+// retain_filter.stet says why a cut has its own way to find retained frames.
 pub type Cutter { depth: Depth, pub readonly through: Finder, pub readonly retained: Finder }
 
 pub spec fn Cutter.follows(self, rules: Rules) -> Bool {

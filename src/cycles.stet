@@ -3,41 +3,21 @@ part proofs/cycles
 
 import ./meaning { ends_in_repeat, folded, is_folded }
 import ./reports { Frame }
+import ./retain_filter { RetainFilter }
 import ./rows {
   Buffer, Mask, Row, first_lanes, load, margin, mask_of, row_of, shifted, store, width,
 }
-import ./rules { CycleLimit, Rules, longest_cycle, span_at }
+import ./rules { CycleLimit, Rules, longest_cycle }
 
-const filter_size = 1 << 12
+pub type Folder { pub readonly cycle_limit: CycleLimit, pub readonly retained: RetainFilter }
+  claim @cycle_limit == @retained.rules.cycle_limit
 
-// `may_retain` is indexed by the low bits of a frame, and rules out nearly all that aren't
-// retained.
-pub type Folder { pub readonly rules: Rules, may_retain: [Bool; filter_size] }
-  claim every frame: Frame {
-    if @rules.fate_of(frame) is :retained { @may_retain[frame % filter_size] }
-  }
+pub spec fn Folder.rules(self) -> Rules { @retained.rules }
 
 pub fn Folder.new(rules: Rules) -> Folder {
-  claim result.rules == rules
+  claim result.rules() == rules
 
-  var may_retain = [false; filter_size]
-  for at, span in rules.spans {
-    invariant has_retained(may_retain, rules, at)
-
-    if span.fate is not :retained { continue }
-    start = Int(rules.starts[at])
-    end = min(rules.end_of_span(at), start + filter_size)
-    for frame in start..end { may_retain[frame % filter_size] = true }
-
-    prove every frame: Frame {
-      if span_at(rules.starts, frame) == at { may_retain[frame % filter_size] }
-    } by {
-      first_alike = start + (frame - start) % filter_size
-      prove start <= first_alike < end and first_alike % filter_size == frame % filter_size
-    }
-  }
-
-  Folder { rules, may_retain }
+  Folder { cycle_limit: rules.cycle_limit, retained: RetainFilter(rules) }
 }
 
 // A code for each run of one to four frames that ends in a row. Equal runs have equal codes, and
@@ -136,7 +116,7 @@ pub inline fn has_suspect(suspects: [u8], start: Size, end: Size) -> Bool {
 pub simd fn Folder.append_folded(self, edit frames: Buffer, from: Size, to: Size) {
   proved require margin <= from <= to <= frames.end <= frames.slots.size
   claim old frames.end <= frames.end <= frames.slots.size
-  claim frames.slots[old frames.end..frames.end] == folded((old frames.slots)[from..to], @rules)
+  claim frames.slots[old frames.end..frames.end] == folded((old frames.slots)[from..to], @rules())
   claim every i in 0..old frames.end { frames.slots[i] == (old frames.slots)[i] }
 
   spec given = frames.slots
@@ -149,7 +129,7 @@ pub simd fn Folder.append_folded(self, edit frames: Buffer, from: Size, to: Size
     invariant at == to or describes(before, slots, start, end)
 
     // What has been written is the folded form of what has been read.
-    invariant slots[start..end] == folded(given[from..at], @rules)
+    invariant slots[start..end] == folded(given[from..at], @rules())
 
     row = load(slots, at)
     store(edit slots, end, row)
@@ -157,9 +137,9 @@ pub simd fn Folder.append_folded(self, edit frames: Buffer, from: Size, to: Size
     suspects = suspects_in(before, codes)
     proof repeats_are_suspects(slots, start, end, before, codes, suspects)
     (taken, length) = @first_repeat(slots, start, end, suspects, min(width, to - at))
-    proof copied_row(given, from, at, slots, start, end, taken, @rules)
+    proof copied_row(given, from, at, slots, start, end, taken, @rules())
     proof if length > 0 {
-      nothing_before_repeat(given[from..at], slots, start, end, end + taken, @rules)
+      nothing_before_repeat(given[from..at], slots, start, end, end + taken, @rules())
     }
 
     at += taken
@@ -169,7 +149,7 @@ pub simd fn Folder.append_folded(self, edit frames: Buffer, from: Size, to: Size
     } else {
       before = codes_of(no_codes, load(slots, end - width))
       turns = further_turns(slots, at, to, end, length)
-      proof dropped_turns(given, from, at, turns, slots, start, end, length, @rules)
+      proof dropped_turns(given, from, at, turns, slots, start, end, length, @rules())
       at += turns
     }
   }
@@ -193,26 +173,26 @@ inline fn Folder.first_repeat(
   }
 
   claim 1 <= result.0 <= count and (result.0 == count or result.1 > 0)
-  claim result.1 == meaning.repeat_length(slots[start..end + result.0], @rules)
-  claim has_no_repeat(slots, start, end, end + result.0 - 1, @rules)
+  claim result.1 == meaning.repeat_length(slots[start..end + result.0], @rules())
+  claim has_no_repeat(slots, start, end, end + result.0 - 1, @rules())
 
   var left = suspects & first_lanes(count)
   spec var passed = 0
   while left != 0 {
-    invariant 0 <= passed <= count and has_no_repeat(slots, start, end, end + passed, @rules)
+    invariant 0 <= passed <= count and has_no_repeat(slots, start, end, end + passed, @rules())
     invariant every k in 0..width {
       has_bit(left, k) == (passed <= k < count and has_bit(suspects, k))
     }
 
     through = left.trailing_zeros() + 1
-    proof no_repeat_without_suspect(slots, start, end + passed, end + through - 1, @rules)
+    proof no_repeat_without_suspect(slots, start, end + passed, end + through - 1, @rules())
     length = @repeat_length(slots, start, end + through)
     if length > 0 { return (through, length) }
     left &= left - 1
     spec passed = through
   }
 
-  proof no_repeat_without_suspect(slots, start, end + passed, end + count, @rules)
+  proof no_repeat_without_suspect(slots, start, end + passed, end + count, @rules())
   (count, 0)
 }
 
@@ -242,16 +222,16 @@ inline fn further_turns(slots: [Frame], at: Size, to: Size, end: Size, length: I
 // `slots[start..end]`, or 0 if there's none.
 inline fn Folder.repeat_length(self, slots: [Frame], start: Size, end: Size) -> Int {
   proved require start < end <= slots.size
-  claim result == meaning.repeat_length(slots[start..end], @rules)
+  claim result == meaning.repeat_length(slots[start..end], @rules())
 
-  longest = min(@rules.cycle_limit, (end - start) / 2)
+  longest = min(@cycle_limit, (end - start) / 2)
   last = slots[end - 1]
   before = load(slots, end - 1 - width)
 
   // The highest lane is the nearest, and stands for a length of 1.
   matches = mask_of(k => before[k] == last)
   var lengths = matches & ~first_lanes(width - longest)
-  spec shortest = meaning.repeat_length(slots[start..end], @rules)
+  spec shortest = meaning.repeat_length(slots[start..end], @rules())
   proof last_lanes(matches, longest)
   while lengths != 0 {
     invariant shortest == 0 or has_bit(lengths, width - shortest)
@@ -259,29 +239,16 @@ inline fn Folder.repeat_length(self, slots: [Frame], start: Size, end: Size) -> 
 
     length = lengths.leading_zeros() + 1
     proof highest_bit(lengths)
-    proof repeat_in_slots(slots, start, end, length, @rules)
+    proof repeat_in_slots(slots, start, end, length, @rules())
     if are_equal(slots, end - length, end - 2 * length, length) {
       // A longer repeat would hold the same retained frame.
-      return if @retains_any(slots[end - length..end]) { 0 } else { length }
+      return if @retained.has_any(slots[end - length..end]) { 0 } else { length }
     }
 
     lengths ^= u16(1) << (width - length)
   }
 
   0
-}
-
-// A name has the same fate as the frames that it stands for.
-pub inline fn Folder.retains_any(self, names: [Frame]) -> Bool {
-  claim result == any name in names { @rules.fate_of(name) is :retained }
-
-  names.any(name => @retains(name))
-}
-
-pub inline fn Folder.retains(self, name: Frame) -> Bool {
-  claim result == (@rules.fate_of(name) is :retained)
-
-  @may_retain[name % filter_size] and @rules.treat(name).fate is :retained
 }
 
 inline fn are_equal(slots: [Frame], a: Size, b: Size, count: Size) -> Bool {
@@ -293,17 +260,4 @@ inline fn are_equal(slots: [Frame], a: Size, b: Size, count: Size) -> Bool {
   second = load(slots, b)
   differences = mask_of(k => first[k] != second[k])
   (differences & first_lanes(count)) == 0
-}
-
-// Appends the retained names of `slots[from..to]`.
-pub inline fn append_retained(edit frames: Buffer, from: Size, to: Size, folder: Folder) {
-  proved require from <= to <= frames.end <= frames.slots.size
-  claim frames.extends(old frames)
-  claim frames.slots[old frames.end..frames.end]
-    == meaning.retained_in((old frames.slots)[from..to], folder.rules)
-
-  for at in from..to {
-    name = frames.slots[at]
-    if folder.retains(name) { frames.push(name) }
-  }
 }

@@ -1,8 +1,8 @@
 // Drops the frames of a crash handler from the front of each stack.
-import ./cycles { Folder }
 import ./finders { Finder, Hits }
 import ./meaning
 import ./reports { Frame }
+import ./retain_filter { RetainFilter }
 import ./rows { Buffer }
 import ./rules { Rules }
 
@@ -23,18 +23,18 @@ pub inline fn drop(
   handlers: Hits,
   from: Size,
   to: Size,
-  folder: Folder,
+  filter: RetainFilter,
 ) -> (Size, Size) {
   proved require from <= to <= frames.end <= frames.slots.size
-  proved require handlers.are_for(:handler, frames.slots, from, to, folder.rules)
+  proved require handlers.are_for(:handler, frames.slots, from, to, filter.rules)
   claim frames.extends(old frames) and from <= result.0 <= result.1 <= frames.end
   claim frames.slots[result.0..result.1]
-    == meaning.past_handlers((old frames.slots)[from..to], folder.rules)
+    == meaning.past_handlers((old frames.slots)[from..to], filter.rules)
 
   rest = handlers.after_last(from, to)
-  proof meaning.past_last_handler(frames.slots[from..to], rest - from, folder.rules)
+  proof meaning.past_last_handler(frames.slots[from..to], rest - from, filter.rules)
   start = frames.end
-  cycles.append_retained(edit frames, from, rest, folder)
+  filter.append_retained(edit frames, from, rest)
   if frames.end == start { return (rest, to) }
 
   for at in rest..to { frames.push(frames.slots[at]) }

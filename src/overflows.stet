@@ -1,7 +1,7 @@
 // Finds stack overflows: long runs of one cycle, among names that haven't been folded yet.
 part proofs/overflows
 
-import ./cycles { Folder, append_retained }
+import ./cycles { Folder }
 import ./meaning { retained_in, turn_from }
 import ./reports { Frame }
 import ./rows { Buffer, load, margin, mask_of, width }
@@ -21,14 +21,14 @@ pub simd fn append_overflow(
   folder: Folder,
 ) -> Bool {
   proved require margin <= from <= to <= frames.end <= frames.slots.size
-  proved require folder.rules.overflow == size
+  proved require folder.rules().overflow == size
 
   spec names = (old frames.slots)[from..to]
   claim frames.extends(old frames)
-  claim match meaning.first_run(names, folder.rules) {
+  claim match meaning.first_run(names, folder.rules()) {
     some(run) => result
       and frames.slots[old frames.end..frames.end]
-        == meaning.overflow_frames(names, run, folder.rules)
+        == meaning.overflow_frames(names, run, folder.rules())
     none => not result and frames.end == old frames.end
   }
 
@@ -40,7 +40,7 @@ pub simd fn append_overflow(
   while end < to and frames.slots[end] == frames.slots[end - length] { end += 1 }
 
   turn = lowest_turn(frames.slots, start, length)
-  append_retained(edit frames, from, start, folder)
+  folder.retained.append_retained(edit frames, from, start)
   spec with_top = frames
   for at in turn..turn + length {
     invariant frames.extends(with_top)
@@ -51,38 +51,38 @@ pub simd fn append_overflow(
 
   spec with_turn = frames
   prove with_turn.slots[end..to] == given.slots[end..to]
-  append_retained(edit frames, end, to, folder)
-  proof overflow_in_slots(given.slots, from, to, start, length, end, folder.rules)
+  folder.retained.append_retained(edit frames, end, to)
+  proof overflow_in_slots(given.slots, from, to, start, length, end, folder.rules())
   true
 }
 
 // It checks each candidate from its end, so that a miss nearly always rules out most of its frames
 // as starts too. The work is linear, however many runs fall just short.
 inline fn first_run(slots: [Frame], from: Size, to: Size, size: RunSize, folder: Folder) -> Run? {
-  proved require margin <= from <= to <= slots.size and folder.rules.overflow == size
+  proved require margin <= from <= to <= slots.size and folder.rules().overflow == size
   claim match result {
-    some(run) => is_first_run(slots, from, to, run.start, run.length, folder.rules)
-    none => meaning.first_run(slots[from..to], folder.rules) is none
+    some(run) => is_first_run(slots, from, to, run.start, run.length, folder.rules())
+    none => meaning.first_run(slots[from..to], folder.rules()) is none
   }
 
   var start = from
   while start + size <= to {
     // No start that was skipped begins a run, of any cycle.
-    invariant from <= start and has_no_run(slots, from, start, 9, folder.rules)
+    invariant from <= start and has_no_run(slots, from, start, 9, folder.rules())
 
     end = start + size
     var next = end
-    for length in 1..folder.rules.cycle_limit + 1 {
-      invariant start <= next <= end and has_no_run(slots, start, next, length, folder.rules)
+    for length in 1..folder.cycle_limit + 1 {
+      invariant start <= next <= end and has_no_run(slots, start, next, length, folder.rules())
 
       earliest = periodic_from(slots, start, end, length)
       if earliest > start {
         next = min(next, earliest)
-      } else if folder.retains_any(slots[end - length..end]) {
+      } else if folder.retained.has_any(slots[end - length..end]) {
         next = min(next, end - length + 1)
       } else {
-        proof one_turn_tells(slots, start, end, length, folder.rules)
-        proof found_first(slots, from, to, start, length, folder.rules)
+        proof one_turn_tells(slots, start, end, length, folder.rules())
+        proof found_first(slots, from, to, start, length, folder.rules())
         return Run { start, length }
       }
     }
@@ -90,7 +90,7 @@ inline fn first_run(slots: [Frame], from: Size, to: Size, size: RunSize, folder:
     start = next
   }
 
-  proof found_none(slots, from, to, start, folder.rules)
+  proof found_none(slots, from, to, start, folder.rules())
   none
 }
 

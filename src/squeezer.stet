@@ -10,25 +10,32 @@ import ./lookup { Lookup }
 import ./meaning
 import ./overflows { append_overflow }
 import ./reports { Frame, Signature, SpecSignature }
+import ./retain_filter { RetainFilter }
 import ./rows { Buffer, Mask, count_before, load, margin, mask_of, width }
-import ./rules { Rules }
+import ./rules { Rules, RunSize }
 import ./strips { Strip }
 
-pub type Squeezer { lookup: Lookup, handlers: Finder?, folder: Folder, cutter: Cutter? }
-  claim @lookup.follows(@folder.rules)
+pub type Squeezer {
+  lookup: Lookup,
+  handlers: Finder?,
+  overflow: RunSize?,
+  folder: Folder,
+  cutter: Cutter?,
+}
+  claim @lookup.follows(@folder.rules()) and @overflow == @folder.rules().overflow
   claim if @handlers is some(finder) {
-    finder.finds(:handler, @folder.rules)
+    finder.finds(:handler, @folder.rules())
   } else {
-    every frame: Frame { not @folder.rules.is_handler(frame) }
+    every frame: Frame { not @folder.rules().is_handler(frame) }
   }
 
   claim if @cutter is some(cutter) {
-    cutter.follows(@folder.rules)
+    cutter.follows(@folder.rules())
   } else {
-    @folder.rules.depth is none
+    @folder.rules().depth is none
   }
 
-pub spec fn Squeezer.rules(self) -> Rules { @folder.rules }
+pub spec fn Squeezer.rules(self) -> Rules { @folder.rules() }
 
 pub fn Squeezer.new(rules: Rules) -> Squeezer {
   claim result.rules() == rules
@@ -36,6 +43,7 @@ pub fn Squeezer.new(rules: Rules) -> Squeezer {
   Squeezer {
     lookup: Lookup(rules),
     handlers: handlers.finder(rules),
+    overflow: rules.overflow,
     folder: Folder(rules),
     cutter: Cutter.of(rules),
   }
@@ -130,7 +138,7 @@ pub fn Squeezer.squeeze(self, strip: Strip, edit out: Signatures) {
   out.remove_ignored(strip, self)
   out.name_spans.clear()
   out.name_spans.extend(out.spans)
-  if @handlers is some(finder) { out.drop_handlers(finder, @folder) }
+  if @handlers is some(finder) { out.drop_handlers(finder, @folder.retained) }
   prove every index in 0..strip.reports.size {
     out.frames_at(index) == meaning.names_left(strip.stack_at(index), @rules())
   } by {
@@ -179,26 +187,26 @@ pub fn Squeezer.squeeze(self, strip: Strip, edit out: Signatures) {
   }
 }
 
-simd fn Signatures.drop_handlers(edit self, finder: Finder, folder: Folder) {
-  proved require @is_valid() and finder.finds(:handler, folder.rules)
+simd fn Signatures.drop_handlers(edit self, finder: Finder, filter: RetainFilter) {
+  proved require @is_valid() and finder.finds(:handler, filter.rules)
   claim @is_valid() and @spans.size == old @spans.size
   claim @name_spans == old @name_spans and @frames.extends(old @frames)
   claim every index, span in @spans {
     span.form is :folded
-      and @frames_at(index) == meaning.past_handlers((old self).frames_at(index), folder.rules)
+      and @frames_at(index) == meaning.past_handlers((old self).frames_at(index), filter.rules)
   }
 
-  finder.find(@frames, edit @handler_hits, proof_only(folder.rules))
+  finder.find(@frames, edit @handler_hits, proof_only(filter.rules))
   spec given = self
   for index in 0..@spans.size {
     invariant @is_valid() and @spans.size == given.spans.size and @frames.extends(given.frames)
     invariant every i in 0..index {
       @spans[i].form is :folded
-        and @frames_at(i) == meaning.past_handlers(given.frames_at(i), folder.rules)
+        and @frames_at(i) == meaning.past_handlers(given.frames_at(i), filter.rules)
     }
 
     span = @spans[index]
-    (start, end) = handlers.drop(edit @frames, @handler_hits, span.start, span.end, folder)
+    (start, end) = handlers.drop(edit @frames, @handler_hits, span.start, span.end, filter)
     @spans[index] = Span { start, end }
   }
 }
@@ -244,7 +252,7 @@ inline fn Squeezer.finish(self, strip: Strip, index: Size, edit out: Signatures)
   form: Form = if span.start == span.end {
     out.frames.extend(strip.stack(index))
     :original
-  } else if @folder.rules.overflow is some(size)
+  } else if @overflow is some(size)
       and span.end - span.start >= size
       and append_overflow(edit out.frames, span.start, span.end, size, @folder) {
     :overflow

@@ -1,15 +1,6 @@
 // Why no repeat escapes the suspects, and why folding a row at a time is folding a frame at a time.
 part of cycles
 
-// The filter has the retained frames of the first `count` spans.
-spec fn has_retained(may_retain: [Bool; filter_size], rules: Rules, count: Int) -> Bool {
-  every frame: Frame {
-    if span_at(rules.starts, frame) < count and rules.fate_of(frame) is :retained {
-      may_retain[frame % filter_size]
-    }
-  }
-}
-
 // ## Codes
 
 spec fn join(first: u32, second: u32, bits: Int) -> u32 {
