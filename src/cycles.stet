@@ -184,12 +184,12 @@ inline fn Folder.first_repeat(
       has_bit(left, k) == (passed <= k < count and has_bit(suspects, k))
     }
 
-    through = left.trailing_zeros() + 1
-    proof no_repeat_without_suspect(slots, start, end + passed, end + through - 1, @rules())
-    length = @repeat_length(slots, start, end + through)
-    if length > 0 { return (through, length) }
+    taken = left.trailing_zeros() + 1
+    proof no_repeat_without_suspect(slots, start, end + passed, end + taken - 1, @rules())
+    length = @repeat_length(slots, start, end + taken)
+    if length > 0 { return (taken, length) }
     left &= left - 1
-    spec passed = through
+    spec passed = taken
   }
 
   proof no_repeat_without_suspect(slots, start, end + passed, end + count, @rules())

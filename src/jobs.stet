@@ -93,12 +93,12 @@ fn Job.squeeze_again(self, side: Side, text: [u8], is_its_hash: fn(u32) -> Bool)
     @settings.squeezers.before.squeeze(strip, edit signatures)
   }
 
-  if signatures.spans.first() is some(span) {
+  if signatures.extents.first() is some(extent) {
     hash = @settings.hasher.hash(
       signatures.frames.slots,
-      span.start,
-      span.end - span.start,
-      span.is_overflow(),
+      extent.start,
+      extent.end - extent.start,
+      extent.is_overflow(),
     )
     if is_its_hash(hash) { return signatures.get(0) }
   }

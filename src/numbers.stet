@@ -77,7 +77,7 @@ fn tail_size(pattern: Int) -> Int { (~u8(pattern << 4)).leading_zeros() }
 
 // `ends` selects the lanes in which a number ends, and `values` has those numbers. From the first
 // lane in `doubts` on, they can't be trusted.
-pub data Found { values: Row, ends: Mask, doubts: Mask }
+pub data BlockNumbers { values: Row, ends: Mask, doubts: Mask }
 
 // What a block needs from the one before it. For each lane, `up_to_8` is the value of the digits
 // that end with it, as far as two lanes hold them, and `up_to_12` looks at three.
@@ -88,7 +88,7 @@ pub data Carry {
   up_to_12: Row = [0; width],
 }
 
-pub inline fn Carry.advance(edit self, bytes: Block) -> Found {
+pub inline fn Carry.advance(edit self, bytes: Block) -> BlockNumbers {
   claim are_steps(old self, bytes, self, result)
 
   Lanes { patterns, heads, tails } = lanes_of(bytes)
@@ -102,7 +102,7 @@ pub inline fn Carry.advance(edit self, bytes: Block) -> Found {
 
   earlier = shifted(@patterns, patterns, 1)
   self = Carry { patterns, tails, up_to_8, up_to_12 }
-  Found {
+  BlockNumbers {
     values,
     ends: mask_of(k => (((patterns[k] & 1) | (earlier[k] & 8)) != 0) & (patterns[k] != all_digits)),
     doubts: mask_of(k => before[k] >= limits[patterns[k] & 15]),

@@ -350,20 +350,22 @@ fn covered(starts: [Frame], ranges: [Range], skipped: Int = 0) -> List<Bool> {
   for done, range in ranges {
     invariant changes.size == starts.size + 1
     invariant every at in 0..starts.size {
-      changes[..at + 1].sum() == depth_at(ranges[..done], skipped, starts[at])
+      changes[..at + 1].sum() == count_holding(ranges[..done], skipped, starts[at])
     }
 
     changes[count_below(starts, Int(range.low) + skipped)] += 1
     changes[count_below(starts, Int(range.high) + 1)] -= 1
   }
 
-  var is_covered = List<Bool>(), depth = 0
+  var is_covered = List<Bool>(), open_ranges = 0
   for at in 0..starts.size {
-    invariant is_covered.size == at and depth == changes[..at].sum()
-    invariant every i in 0..at { is_covered[i] == (depth_at(ranges, skipped, starts[i]) > 0) }
+    invariant is_covered.size == at and open_ranges == changes[..at].sum()
+    invariant every i in 0..at {
+      is_covered[i] == (count_holding(ranges, skipped, starts[i]) > 0)
+    }
 
-    depth += changes[at]
-    is_covered.push(depth > 0)
+    open_ranges += changes[at]
+    is_covered.push(open_ranges > 0)
   }
 
   is_covered

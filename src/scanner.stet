@@ -3,7 +3,7 @@
 part proofs/scanner
 
 import masks
-import ./numbers { Carry, Found, block, is_digit_at, numbers_in, value_before }
+import ./numbers { Carry, BlockNumbers, block, is_digit_at, numbers_in, value_before }
 import ./reports { BadLine, Frame }
 import ./rows { count_before, first_lanes, width }
 import ./strips { Cursor, Report, Strip }

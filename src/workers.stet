@@ -243,10 +243,14 @@ simd fn Squeezed.fill(edit self, strip: Strip, squeezer: Squeezer, hasher: Hashe
   claim @is_of(strip, squeezer.rules(), hasher)
 
   squeezer.squeeze(strip, edit @signatures)
-  @hashes.grow_to(@signatures.spans.size, 0)
-  for index, span in @signatures.spans {
-    @hashes[index] =
-      hasher.hash(@signatures.frames.slots, span.start, span.end - span.start, span.is_overflow())
+  @hashes.grow_to(@signatures.extents.size, 0)
+  for index, extent in @signatures.extents {
+    @hashes[index] = hasher.hash(
+      @signatures.frames.slots,
+      extent.start,
+      extent.end - extent.start,
+      extent.is_overflow(),
+    )
   }
 }
 
@@ -254,12 +258,12 @@ inline fn Batch.entry(self, squeezed: Squeezed, index: Size, cursor: Cursor, kin
   claim result.item(squeezed.signatures.frames.slots)
     == Item { ..squeezed.item(index, place_of(cursor, @offset)), target: Target { kind } }
 
-  span = squeezed.signatures.spans[index]
+  extent = squeezed.signatures.extents[index]
   Entry {
     hash: squeezed.hashes[index],
-    size: u32(span.end - span.start),
-    start: span.start,
-    is_overflow: span.is_overflow(),
+    size: u32(extent.end - extent.start),
+    start: extent.start,
+    is_overflow: extent.is_overflow(),
     place: if @offset is some(offset) { offset + cursor.at } else { cursor.line },
     target: Target { kind },
   }

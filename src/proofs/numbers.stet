@@ -127,7 +127,7 @@ spec fn is_step(
     and is_doubt == (earlier.up_to_12 >= limits[lane.pattern & 15])
 }
 
-pub spec fn are_steps(before: Carry, bytes: Block, after: Carry, found: Found) -> Bool {
+pub spec fn are_steps(before: Carry, bytes: Block, after: Carry, found: BlockNumbers) -> Bool {
   heads = lanes_of(bytes).heads
   every k in 0..width {
     is_lane(bytes, k, after.patterns[k], heads[k], after.tails[k])
@@ -215,7 +215,7 @@ pub proof fn block_follows(
   bytes: Block,
   before: Carry,
   after: Carry,
-  found: Found,
+  found: BlockNumbers,
   size: Int,
 ) {
   require is_block_at(bytes, text, at),
@@ -253,7 +253,7 @@ pub proof fn block_follows(
 }
 
 // They're the values of those of the first few lanes in which a number ends.
-pub spec fn are_selected(numbers: [Int], found: Found, lanes: Int) -> Bool {
+pub spec fn are_selected(numbers: [Int], found: BlockNumbers, lanes: Int) -> Bool {
   0 <= lanes <= width
     and numbers.size == count_before(found.ends, lanes)
     and every at, number in numbers {

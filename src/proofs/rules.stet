@@ -18,7 +18,7 @@ proof fn flattened(same: [List<Range>]) {
   }
 }
 
-spec fn depth_at(ranges: [Range], skipped: Int, function: Int) -> Int {
+spec fn count_holding(ranges: [Range], skipped: Int, function: Int) -> Int {
   ranges.count(range => range.low + skipped <= function <= range.high)
 }
 

@@ -11,7 +11,7 @@ proof fn first_stop(text: [u8], at: Int, bytes: numbers.Block, stops: u64) {
   claim every i in at..at + first { is_in_frames(text, i) }
 }
 
-proof fn stored_lanes(slots: [Frame], end: Int, values: [Int], found: Found, lanes: Int) {
+proof fn stored_lanes(slots: [Frame], end: Int, values: [Int], found: BlockNumbers, lanes: Int) {
   require 0 <= end, end + width <= slots.size, 0 <= lanes <= width
   require every k in 0..width {
     if has_bit(found.ends, k) {

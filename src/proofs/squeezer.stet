@@ -1,9 +1,9 @@
 // Why mask compaction leaves each stack's names side by side, in order.
 part of squeezer
 
-spec fn are_inside(spans: [Span], frames: Buffer) -> Bool {
+spec fn are_inside(extents: [Extent], frames: Buffer) -> Bool {
   margin <= frames.end <= frames.slots.size
-    and every span in spans { margin <= span.start <= span.end <= frames.end }
+    and every extent in extents { margin <= extent.start <= extent.end <= frames.end }
 }
 
 // Where the name at this position goes, or if it's ignored, the next one that isn't.
@@ -101,15 +101,15 @@ proof fn compacted_stack(
 }
 
 // Of the first `count` stacks, it lists each that's empty or has a suspect, and none twice.
-spec fn lists_unfinished(listed: [Size], spans: [Span], suspects: [u8], count: Int) -> Bool {
-  count <= spans.size
+spec fn lists_unfinished(listed: [Size], extents: [Extent], suspects: [u8], count: Int) -> Bool {
+  count <= extents.size
     and (every later, index in listed {
       index < count and every earlier in 0..later { listed[earlier] < index }
     })
     and every index in 0..count {
-      span = spans[index]
+      extent = extents[index]
       listed.has(index)
-        or (span.start != span.end and cycles.is_unmarked(suspects, span.start, span.end))
+        or (extent.start != extent.end and cycles.is_unmarked(suspects, extent.start, extent.end))
     }
 }
 
@@ -117,7 +117,7 @@ spec fn lists_unfinished(listed: [Size], spans: [Span], suspects: [u8], count: I
 spec data Draft { frames: List<Frame>, form: Form }
 
 spec fn Signatures.draft_at(self, index: Int) -> Draft {
-  Draft { frames: @frames_at(index), form: @spans.get(index)?.form else :folded }
+  Draft { frames: @frames_at(index), form: @extents.get(index)?.form else :folded }
 }
 
 spec fn uncut(stack: [Frame], rules: Rules) -> Draft {
