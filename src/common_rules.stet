@@ -4,15 +4,15 @@ part proofs/common_rules
 import ./reports { Frame }
 import ./rules { Rules, Span, are_cuts, span_at }
 
-// Every function that the two sets of rules treat differently is renamed to `marker`. So if a stack
-// doesn't have that name, its signature under these rules is the one under both. Its signature
-// can't tell, since a cut or an overflow may drop that name.
-pub data Common { rules: Rules, marker: Frame? }
+// Every function that the two sets of rules treat differently is renamed to `stand_in`. A stack
+// that has that name is *affected*. Any other has the same signature under these rules as under
+// both. A signature can't tell which it is, since a cut or an overflow may drop that name.
+pub data Common { rules: Rules, stand_in: Frame? }
 
 pub spec fn Common.is_shared_by(self, a: Rules, b: Rules) -> Bool {
   @rules.has_limits_of(a) and @rules.has_limits_of(b) and every frame: Frame {
     (@rules.agrees_with(a, frame) and @rules.agrees_with(b, frame))
-      or (@rules.fate_of(frame) is :ordinary and @marker == @rules.name_of(frame))
+      or (@rules.fate_of(frame) is :ordinary and @stand_in == @rules.name_of(frame))
   }
 }
 
@@ -28,10 +28,10 @@ pub fn common(a: Rules, b: Rules) -> Common? {
   prove are_cuts(starts)
   prove (every start in a.starts { starts.has(start) })
     and every start in b.starts { starts.has(start) }
-  marker: Frame? = starts.first_where(start => not is_alike(a.span_of(start), b.span_of(start)))
+  stand_in: Frame? = starts.first_where(start => not is_alike(a.span_of(start), b.span_of(start)))
   spans = starts.map(start => {
     in_a = a.span_of(start)
-    if is_alike(in_a, b.span_of(start)) { in_a } else { Span { alias: marker, fate: :ordinary } }
+    if is_alike(in_a, b.span_of(start)) { in_a } else { Span { alias: stand_in, fate: :ordinary } }
   })
 
   // The new cuts include those of both, so a whole span is treated as its start is.
@@ -39,7 +39,7 @@ pub fn common(a: Rules, b: Rules) -> Common? {
     spans[span_at(starts, function)] == common_span(
       a.spans[span_at(a.starts, function)],
       b.spans[span_at(b.starts, function)],
-      marker,
+      stand_in,
     )
   } by {
     // The same reason holds for each set of rules.
@@ -47,7 +47,7 @@ pub fn common(a: Rules, b: Rules) -> Common? {
     finer_cuts(b.starts, starts, function)
   }
 
-  Common { rules: a.with_spans(starts, spans), marker }
+  Common { rules: a.with_spans(starts, spans), stand_in }
 }
 
 fn is_alike(a: Span, b: Span) -> Bool { a == b or (a.fate is :ignored and b.fate is :ignored) }

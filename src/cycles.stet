@@ -62,8 +62,8 @@ inline fn suspects_in(before: Codes, codes: Codes) -> Mask {
 }
 
 // Sets a bit of `suspects` for each slot at which a repeat may end.
-pub simd fn mark_suspects(frames: Buffer, edit suspects: List<u8>) {
-  claim marks_repeats(suspects, frames.slots, frames.end)
+pub simd fn find_suspects(frames: Buffer, edit suspects: List<u8>) {
+  claim covers_repeats(suspects, frames.slots, frames.end)
 
   suspects.grow_to(frames.end / 8 + 16, 0)
   var before = no_codes
@@ -74,38 +74,38 @@ pub simd fn mark_suspects(frames: Buffer, edit suspects: List<u8>) {
     codes = codes_of(before, load(frames.slots, at))
     mask = suspects_in(before, codes)
     proof repeats_are_suspects(frames.slots, margin, at, before, codes, mask)
-    mark_row(edit suspects, at, mask)
+    store_suspects(edit suspects, at, mask)
     before = codes
   }
 }
 
-inline fn mark_row(edit suspects: [u8], at: Size, mask: Mask) {
+inline fn store_suspects(edit suspects: [u8], at: Size, mask: Mask) {
   proved require at % 8 == 0
   claim every slot in 0..at + width {
-    is_marked(suspects, slot)
-      == if slot < at { is_marked(old suspects, slot) } else { has_bit(mask, slot - at) }
+    is_suspect(suspects, slot)
+      == if slot < at { is_suspect(old suspects, slot) } else { has_bit(mask, slot - at) }
   }
 
   suspects.store_le16(at / 8, mask)
 }
 
-// Each slot before `end` at which a repeat ends is marked, wherever its stack begins.
-pub spec fn marks_repeats(suspects: [u8], slots: [Frame], end: Int) -> Bool {
+// Each slot before `end` at which a repeat ends is a suspect, wherever its stack begins.
+pub spec fn covers_repeats(suspects: [u8], slots: [Frame], end: Int) -> Bool {
   every slot in margin..end {
-    if may_end_repeat(slots, margin, slot) { is_marked(suspects, slot) }
+    if may_end_repeat(slots, margin, slot) { is_suspect(suspects, slot) }
   }
 }
 
 // Whether a repeat may end in `start..end`. A stack that's too long for one load is always suspect.
 pub inline fn has_suspect(suspects: [u8], start: Size, end: Size) -> Bool {
-  claim result or is_unmarked(suspects, start, end)
+  claim result or has_no_suspect(suspects, start, end)
 
   proof bits_of_word(suspects, start / 8)
   size = end - start
   word = suspects.load_le64(start / 8)
   bits = (word >> (start % 8)) & ((u64(1) << min(size, 56)) - 1)
   prove every slot in start..min(end, start + 56) {
-    is_marked(suspects, slot) == has_bit(word, start % 8 + (slot - start))
+    is_suspect(suspects, slot) == has_bit(word, start % 8 + (slot - start))
   }
 
   (size > 56) | (bits != 0)

@@ -12,7 +12,7 @@ import ./squeezer { Signatures, Squeezer }
 import ./strips { Cursor, Strip }
 
 // Squeezes by what both of a preview's sets of rules have in common.
-pub data CommonSqueezer { squeezer: Squeezer, marker: Frame? }
+pub data CommonSqueezer { squeezer: Squeezer, stand_in: Frame? }
 
 pub type Squeezers {
   pub readonly before: Squeezer,
@@ -21,7 +21,7 @@ pub type Squeezers {
 }
   claim if @common is some(shared) {
     @after is some(new_squeezer)
-      and Common { rules: shared.squeezer.rules(), marker: shared.marker }.is_shared_by(
+      and Common { rules: shared.squeezer.rules(), stand_in: shared.stand_in }.is_shared_by(
         @before.rules(),
         new_squeezer.rules(),
       )
@@ -35,7 +35,7 @@ pub fn Squeezers.new(old_rules: Rules, new_rules: Rules?) -> Squeezers {
     before: Squeezer(old_rules),
     after: Squeezer(other),
     common: common_rules.common(old_rules, other)
-      .map(each => CommonSqueezer { squeezer: Squeezer(each.rules), marker: each.marker }),
+      .map(each => CommonSqueezer { squeezer: Squeezer(each.rules), stand_in: each.stand_in }),
   }
 }
 

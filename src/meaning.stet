@@ -311,14 +311,14 @@ pub proof fn handler_frames_leave_no_trace(top: [Frame], crash: [Frame], rules: 
 }
 
 // This is why a preview needn't squeeze most reports twice.
-pub proof fn unmarked_signature_is_shared(stack: [Frame], common: Common, a: Rules, b: Rules) {
+pub proof fn unaffected_signature_is_shared(stack: [Frame], common: Common, a: Rules, b: Rules) {
   require common.is_shared_by(a, b)
 
   spec shared = signature(stack, common.rules)
-  claim (common.marker is some(marker) and names_in(stack, common.rules).has(marker))
+  claim (common.stand_in is some(stand_in) and names_in(stack, common.rules).has(stand_in))
     or (shared == signature(stack, a) and shared == signature(stack, b))
 
-  if not (common.marker is some(marker) and names_in(stack, common.rules).has(marker)) {
+  if not (common.stand_in is some(stand_in) and names_in(stack, common.rules).has(stand_in)) {
     same_signature(stack, common.rules, a)
     same_signature(stack, common.rules, b)
   }

@@ -93,7 +93,7 @@ test "an emptied stack shares its group only with its exact copies" (rule_set: m
   }
 }
 
-test "a signature under the common rules is the one under both, unless the stack has the marker" (
+test "a signature under the common rules is the one under both, if the stack has no stand-in" (
   old_set: model.RuleSet,
   added: model.RuleList,
   seed: u64,
@@ -106,7 +106,7 @@ test "a signature under the common rules is the one under both, unless the stack
     stack = model.recursive_stack(edit rng, 0).first_items(rng.below(12)).list()
     signature = squeeze(stack, both.rules)
     names = stack.map(frame => both.rules.treat(frame)).filter(each => each.fate is not :ignored)
-    if names.any(each => each.name == both.marker) { continue }
+    if names.any(each => each.name == both.stand_in) { continue }
     expect signature == squeeze(stack, old_rules) and signature == squeeze(stack, new_rules)
   }
 }

@@ -5,7 +5,7 @@ import printf
 pub type Frame = u32
 
 // Reports with the same signature make up a group. Every number can be a frame, so none is left to
-// mark an overflow.
+// stand for an overflow.
 pub data Signature { frames: List<Frame>, is_overflow: Bool = false }
 
 // The same, for claims, whose lists may have any size.
@@ -40,17 +40,17 @@ pub table Flaw | problem: Str {
 // Some editors begin a file with this, so where files are joined, any line may begin with some.
 const byte_order_mark = "\u{feff}"
 
-pub spec fn unmarked(line: [u8]) -> [u8] {
+pub spec fn past_marks(line: [u8]) -> [u8] {
   decreases line.size
   claim result.size <= line.size and result == line[line.size - result.size..]
   claim every at in 0..line.size - result.size { line[at] >= 0x80 }
 
-  if line.starts_with(byte_order_mark) { unmarked(line[byte_order_mark.size..]) } else { line }
+  if line.starts_with(byte_order_mark) { past_marks(line[byte_order_mark.size..]) } else { line }
 }
 
 // Drops the byte-order marks at the very start.
 pub inline fn without_marks(line: [u8]) -> [u8] {
-  claim result == unmarked(line)
+  claim result == past_marks(line)
 
   var rest = line
   while rest.starts_with(byte_order_mark) { rest = rest[byte_order_mark.size..] }
@@ -108,20 +108,20 @@ spec fn is_comment(line: [u8]) -> Bool {
 
 pub spec fn is_report(line: [u8]) -> Bool {
   opaque
-  not unmarked(line).trim().is_empty() and not is_comment(unmarked(line))
+  not past_marks(line).trim().is_empty() and not is_comment(past_marks(line))
 }
 
 pub spec fn name_of(line: [u8]) -> [u8] {
-  (before_colon, after_colon) = unmarked(line).trim().cut(':')
+  (before_colon, after_colon) = past_marks(line).trim().cut(':')
   if after_colon is none { [] } else { before_colon }
 }
 
 // It has one or more `#` with a space or a tab on each side.
 pub spec fn holds_note(name: [u8]) -> Bool {
-  any end in 0..name.size { ends_note_mark(name, end) }
+  any end in 0..name.size { ends_note_sign(name, end) }
 }
 
-spec fn ends_note_mark(name: [u8], end: Int) -> Bool {
+spec fn ends_note_sign(name: [u8], end: Int) -> Bool {
   name.get(end) is some(' ' | '\t') and any start in 1..end {
     name[start - 1] is ' ' | '\t' and every at in start..end { name[at] == '#' }
   }
@@ -136,7 +136,7 @@ pub fn parse_stack(line: [u8]) -> List<Frame>? {
 
   // Whatever a report is named, its line isn't skipped if the first word has anything but `#`.
   claim if succeeds and result is none {
-    every byte in unmarked(line).trim_start().cut_in(blanks).0 { byte == '#' }
+    every byte in past_marks(line).trim_start().cut_in(blanks).0 { byte == '#' }
   }
 
   content = without_marks(line)
@@ -162,7 +162,7 @@ pub fn has_note(name: [u8]) -> Bool {
   var end = 0
   while name[end..].find('#') is some(found) {
     invariant end == 0 or name.get(end) != '#'
-    invariant every at in 0..=end { not ends_note_mark(name, at) }
+    invariant every at in 0..=end { not ends_note_sign(name, at) }
 
     start = end + found
     end = name.skip(start, "#")

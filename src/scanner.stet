@@ -42,7 +42,7 @@ pub spec fn is_read_from(text: [u8], at: Int, stack: [Frame]) -> Bool {
 }
 
 spec fn is_written_at(text: [u8], at: Int, stack: [Frame]) -> Bool {
-  line = reports.unmarked(line_at(text, at))
+  line = reports.past_marks(line_at(text, at))
   lead = at + line_at(text, at).size - line.size
   start = lead + (line.find(':') else -1) + 1
   stop = lead + line.size - Int(line.last() == '\r')

@@ -149,7 +149,7 @@ pub fn Squeezer.squeeze(self, strip: Strip, edit out: Signatures) {
   }
 
   spec named = out
-  cycles.mark_suspects(out.frames, edit out.suspects)
+  cycles.find_suspects(out.frames, edit out.suspects)
 
   // Most signatures are finished by now. The others are written again, after them.
   count = list_unfinished(out.extents, out.suspects, edit out.unfinished)
@@ -157,7 +157,7 @@ pub fn Squeezer.squeeze(self, strip: Strip, edit out: Signatures) {
   prove every index, extent in out.extents {
     listed.has(index) or out.draft_at(index) == uncut(strip.stack_at(index), @rules())
   } by {
-    cycles.unmarked_is_folded(
+    cycles.no_suspect_means_folded(
       out.suspects,
       out.frames.slots,
       out.frames.end,

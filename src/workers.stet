@@ -51,7 +51,7 @@ pub unique type Worker {
   queues: List<Queues>,
   pub spare_text: List<u8> = [],
   strip: Strip = Strip {},
-  marked: Strip = Strip {},  // In a preview, the reports that have to be squeezed by both rules.
+  affected: Strip = Strip {},  // In a preview, the reports that have to be squeezed by both rules.
   do_most_change: Bool = false,  // If so, squeezing by the common rules first would be wasted.
   before: Squeezed = Squeezed {},
   after: Squeezed = Squeezed {},
@@ -62,7 +62,7 @@ pub unique type Worker {
   delivered: ProofOnly<List<Item>> = proof_only([]),
   delivered_as_new: ProofOnly<List<Item>> = proof_only([]),
 }
-  claim @strip.is_valid() and @marked.is_valid()
+  claim @strip.is_valid() and @affected.is_valid()
 
   // A report waits for the shard that its hash belongs to.
   claim every index, queues in @queues { queues.are_for(index, @queues.size) }
@@ -161,7 +161,7 @@ pub fn Worker.add_lines(
   @last_read = proof_only([])
 
   // A text with a bad line may have left some, whose cursors mean nothing in this one.
-  @marked.clear()
+  @affected.clear()
   while cursor.at < text.size - scanner.padding {
     invariant if scanner.is_padded(text) { cursor.at <= text.size - scanner.padding }
     invariant every side: Side {
@@ -180,15 +180,15 @@ pub fn Worker.add_lines(
     @deliver(settings.queue_size, job)
   }
 
-  if not @marked.reports.is_empty() { @queue_marked(batch, settings) }
+  if not @affected.reports.is_empty() { @queue_affected(batch, settings) }
   @deliver(settings.queue_size, job)
   Progress { lines: cursor.line - 1, reports }
 }
 
-// Queues each report of the strip, or moves it to `marked`.
+// Queues each report of the strip, or moves it to `affected`.
 inline fn Worker.queue_strip(edit self, batch: Batch, settings: Settings) {
   claim @last_read == old @last_read
-  claim settings.squeezers.after is not none or @marked == old @marked
+  claim settings.squeezers.after is not none or @affected == old @affected
   claim every side: Side {
     every item: Item {
       @owed(batch.offset, settings, side, item)
@@ -204,27 +204,27 @@ inline fn Worker.queue_strip(edit self, batch: Batch, settings: Settings) {
   } else if squeezers.common is some(common) and not @do_most_change {
     @before.fill(@strip, common.squeezer, settings.hasher)
     @do_most_change =
-      2 * @queue_unmarked(batch, common.marker, proof_only(settings)) < @strip.reports.size
-    if @marked.is_full() { @queue_marked(batch, settings) }
+      2 * @queue_unaffected(batch, common.stand_in, proof_only(settings)) < @strip.reports.size
+    if @affected.is_full() { @queue_affected(batch, settings) }
   } else {
     @do_most_change = 2 * @squeeze_twice(batch, settings) < @strip.reports.size
   }
 }
 
-fn Worker.queue_marked(edit self, batch: Batch, settings: Settings) {
-  claim @has_queued(old self, crashes_in(old @marked, batch.offset), settings)
-  claim @marked.reports.is_empty() and @last_read == old @last_read
+fn Worker.queue_affected(edit self, batch: Batch, settings: Settings) {
+  claim @has_queued(old self, crashes_in(old @affected, batch.offset), settings)
+  claim @affected.reports.is_empty() and @last_read == old @last_read
 
-  swap(edit @strip, edit @marked)
+  swap(edit @strip, edit @affected)
   _ = @squeeze_twice(batch, settings)
-  swap(edit @strip, edit @marked)
-  @marked.clear()
+  swap(edit @strip, edit @affected)
+  @affected.clear()
 }
 
 // Queues the strip's reports, and returns how many keep their signatures.
 fn Worker.squeeze_twice(edit self, batch: Batch, settings: Settings) -> Size {
   claim @has_queued(old self, crashes_in(old @strip, batch.offset), settings)
-  claim @marked == old @marked and @last_read == old @last_read
+  claim @affected == old @affected and @last_read == old @last_read
 
   new_squeezer = settings.squeezers.after else panic("this is a preview")
   @before.fill(@strip, settings.squeezers.before, settings.hasher)
@@ -368,15 +368,15 @@ simd fn Worker.queue_flows(edit self, batch: Batch, settings: ProofOnly<Settings
   kept_count
 }
 
-// Queues the reports whose stacks don't have the marker, and returns how many that was.
-simd fn Worker.queue_unmarked(
+// Queues the reports whose stacks don't have the stand-in name, and returns how many that was.
+simd fn Worker.queue_unaffected(
   edit self,
   batch: Batch,
-  marker: Frame?,
+  stand_in: Frame?,
   settings: ProofOnly<Settings>,
 ) -> Size {
   proved require settings.squeezers.common is some(common)
-    and marker == common.marker
+    and stand_in == common.stand_in
     and @before.is_of(@strip, common.squeezer.rules(), settings.hasher)
   spec crashes = crashes_in(old @strip, batch.offset)
   claim @last_read == old @last_read
@@ -387,7 +387,7 @@ simd fn Worker.queue_unmarked(
     }
   }
 
-  marked_before = @marked.reports.size
+  affected_before = @affected.reports.size
   for index in 0..@strip.reports.size {
     invariant @last_read == old @last_read and @strip == old @strip and @before == old @before
     invariant every side: Side {
@@ -398,16 +398,16 @@ simd fn Worker.queue_unmarked(
       }
     }
 
-    if marker is some(name) and @before.signatures.had(index, name) {
-      spec earlier = crashes_in(@marked, batch.offset)
-      @marked.add(@strip.stack(index), @strip.reports[index].cursor)
-      prove crashes_in(@marked, batch.offset) == earlier + [crashes[index]]
+    if stand_in is some(name) and @before.signatures.had(index, name) {
+      spec earlier = crashes_in(@affected, batch.offset)
+      @affected.add(@strip.stack(index), @strip.reports[index].cursor)
+      prove crashes_in(@affected, batch.offset) == earlier + [crashes[index]]
     } else {
       proof if settings.squeezers.common is some(common)
           and settings.squeezers.after is some(after) {
-        meaning.unmarked_signature_is_shared(
+        meaning.unaffected_signature_is_shared(
           crashes[index].stack,
-          Common { rules: common.squeezer.rules(), marker },
+          Common { rules: common.squeezer.rules(), stand_in },
           settings.squeezers.before.rules(),
           after.rules(),
         )
@@ -417,7 +417,7 @@ simd fn Worker.queue_unmarked(
     }
   }
 
-  @strip.reports.size - (@marked.reports.size - marked_before)
+  @strip.reports.size - (@affected.reports.size - affected_before)
 }
 
 // Empties each queue that has at least `size` reports, unless another core has its shard. For one

@@ -7,6 +7,6 @@ proof fn finer_cuts(coarse: [Frame], fine: [Frame], function: Frame) {
   claim span_at(coarse, fine[span_at(fine, function)]) == span_at(coarse, function)
 }
 
-spec fn common_span(in_a: Span, in_b: Span, marker: Frame?) -> Span {
-  if is_alike(in_a, in_b) { in_a } else { Span { alias: marker, fate: :ordinary } }
+spec fn common_span(in_a: Span, in_b: Span, stand_in: Frame?) -> Span {
+  if is_alike(in_a, in_b) { in_a } else { Span { alias: stand_in, fate: :ordinary } }
 }

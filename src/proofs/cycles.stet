@@ -105,12 +105,12 @@ proof fn repeat_has_like_codes(
 
 // ## Bits
 
-spec fn is_marked(suspects: [u8], slot: Int) -> Bool {
+spec fn is_suspect(suspects: [u8], slot: Int) -> Bool {
   slot >= 0 and suspects.get(slot / 8) is some(byte) and has_bit(byte, slot % 8)
 }
 
-pub spec fn is_unmarked(suspects: [u8], start: Int, end: Int) -> Bool {
-  every slot in start..end { not is_marked(suspects, slot) }
+pub spec fn has_no_suspect(suspects: [u8], start: Int, end: Int) -> Bool {
+  every slot in start..end { not is_suspect(suspects, slot) }
 }
 
 proof fn bits_of_word(suspects: [u8], at: Size) {
@@ -259,7 +259,7 @@ proof fn dropped_turns(
 }
 
 // So a stack without a suspect is already folded.
-pub proof fn unmarked_is_folded(
+pub proof fn no_suspect_means_folded(
   suspects: [u8],
   slots: [Frame],
   limit: Int,
@@ -268,8 +268,8 @@ pub proof fn unmarked_is_folded(
   rules: Rules,
 ) {
   require margin <= start < end <= limit <= slots.size,
-    marks_repeats(suspects, slots, limit),
-    is_unmarked(suspects, start, end)
+    covers_repeats(suspects, slots, limit),
+    has_no_suspect(suspects, start, end)
   claim folded(slots[start..end], rules) == slots[start..end]
 
   no_repeat_without_suspect(slots, start, start, end, rules)

@@ -50,10 +50,10 @@ pub proof fn line_is(text: [u8], at: Int) {
 
 // The line's byte-order marks end at `lead`.
 proof fn marks_end(text: [u8], at: Int, lead: Int) {
-  require 0 <= at <= text.size, lead == text.size - reports.unmarked(text[at..]).size
+  require 0 <= at <= text.size, lead == text.size - reports.past_marks(text[at..]).size
   decreases text.size - at
   claim at <= lead <= text.size and has_no_zero(text, at, lead)
-  claim reports.unmarked(line_at(text, at)) == line_at(text, lead)
+  claim reports.past_marks(line_at(text, at)) == line_at(text, lead)
   claim at + line_at(text, at).size == lead + line_at(text, lead).size
 
   line_is(text, at)
@@ -69,7 +69,7 @@ proof fn usual_line(
   next: Int,
   stack: [Frame],
 ) {
-  require 0 <= at < text.size, lead == text.size - reports.unmarked(text[at..]).size
+  require 0 <= at < text.size, lead == text.size - reports.past_marks(text[at..]).size
   require text.get(text.skip(lead, "#")) is some(byte) and byte > ' ',
     start == lead or start == lead + (line_at(text, lead).find(':') else -1) + 1
   require are_frames(text, start, stop),

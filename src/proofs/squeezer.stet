@@ -109,7 +109,8 @@ spec fn lists_unfinished(listed: [Size], extents: [Extent], suspects: [u8], coun
     and every index in 0..count {
       extent = extents[index]
       listed.has(index)
-        or (extent.start != extent.end and cycles.is_unmarked(suspects, extent.start, extent.end))
+        or (extent.start != extent.end
+          and cycles.has_no_suspect(suspects, extent.start, extent.end))
     }
 }
 

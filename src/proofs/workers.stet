@@ -124,9 +124,9 @@ proof fn one_more_strip(
   scanner.starts_join(text, 0, from, to)
 }
 
-// What has been queued, and what will be for the marked reports.
+// What has been queued, and what will be for the affected reports.
 spec fn Worker.owed(self, offset: Place?, settings: Settings, side: Side, item: Item) -> Int {
-  @queued(side, item) + due(crashes_in(@marked, offset), settings, side, item)
+  @queued(side, item) + due(crashes_in(@affected, offset), settings, side, item)
 }
 
 spec fn Squeezed.is_of(self, strip: Strip, rules: Rules, hasher: Hasher) -> Bool {
@@ -148,7 +148,7 @@ spec fn Squeezed.item(self, index: Int, place: Int) -> Item {
 
 spec fn Worker.only_queues_differ(self, earlier: Worker) -> Bool {
   @strip == earlier.strip
-    and @marked == earlier.marked
+    and @affected == earlier.affected
     and @before == earlier.before
     and @after == earlier.after
     and @last_read == earlier.last_read
