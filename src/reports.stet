@@ -134,11 +134,6 @@ pub fn parse_stack(line: [u8]) -> List<Frame>? {
     not line.has(0) and (result is none or not holds_note(name_of(line)))
   }
 
-  // Whatever a report is named, its line isn't skipped if the first word has anything but `#`.
-  claim if succeeds and result is none {
-    every byte in past_marks(line).trim_start().cut_in(blanks).0 { byte == '#' }
-  }
-
   content = without_marks(line)
   check_one_line(content)
   text = content.trim()

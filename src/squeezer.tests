@@ -77,7 +77,8 @@ test "a name is found anywhere in a stack, even past its cut, and not in its nei
   expect not signatures.had(1, u32(999 + size))
 }
 
-// One turn isn't always enough, which is an open question in NOTES.md.
+// NOTES.md gives the exceptions: one turn often isn't enough, and two rarely aren't. No such case
+// of two is known with fewer than 14 frames before the recursion, and these have fewer than 10.
 test "how deep a recursion went, from two turns on, doesn't change its group" (seed: u64) {
   var rng = random.new(seed), strip = Strip {}, signatures = Signatures()
   squeezer = Squeezer(parse("ignore 0\nsame 1 2"))

@@ -32,9 +32,3 @@ pub proof fn counts_by_lane(mask: Mask) {
     count_before(mask, k + 1) == count_before(mask, k) + Int(has_bit(mask, k))
   } by bits
 }
-
-pub proof fn none_selected(mask: Mask, count: Size) {
-  require count <= width
-  claim ((mask & first_lanes(count)) == 0)
-    == every k in 0..16 { k >= count or not has_bit(mask, k) } by bits
-}
