@@ -131,6 +131,8 @@ simd fn scan_lines(
   while at < text.size - padding and not strip.is_full() {
     invariant has_reports(strip, text, first, at) and has_no_zero(text, cursor.at, at)
 
+    // This turns away the lines that may not be reports, and would be misread as ones below: blank
+    // lines, comments, and any that begins with a blank or a control byte, since it may be either.
     lead = text.size - reports.without_marks(text[at..]).size
     if text[lead] <= ' ' or (text[lead] == '#' and text[text.skip(lead, "#")] <= ' ') { break }
     start = start_of_frames(text, lead)
@@ -168,10 +170,14 @@ inline fn start_of_frames(text: [u8], at: Size) -> Size {
       and every i in at..from { text.get(i) is some(byte) and byte != ':' and byte != '\n' }
     invariant has_no_zero(text, at, from) and (may_have_note or has_no_last_hash(text, at, from))
 
+    // It goes 32 bytes at a time, and loads one more so that it can see what follows the last.
     part = text[from..from + 33]
     colons = masks.bitmask_x32(k => part[k] == ':')
     line_ends = masks.bitmask_x32(k => part[k] == '\n')
     flaws = masks.bitmask_x32(k => (part[k] == '\r') | (part[k] == 0))
+
+    // These are the `#`s that a blank or a control byte follows, so each is the last of its run. A
+    // name with a note has one, and few others do, so only those pay for `has_note`.
     last_hashes = masks.bitmask_x32(k => (part[k] == '#') & (part[k + 1] <= ' '))
     may_have_note = may_have_note or last_hashes.trailing_zeros() < colons.trailing_zeros()
     proof first_byte(text, from, colons, ':')
