@@ -3,7 +3,7 @@ import parallel
 import ./flows { Address, Side }
 import ./input { Tally }
 import ./listing { Change, Changes, Parts, Preview }
-import ./ranking { Entrant, Leaders, Standing }
+import ./ranking { Entrant, Leaders, Ranked, Standing }
 import ./results { FlowAddress, standing_of }
 import ./shards { Shard }
 
@@ -70,26 +70,38 @@ fn largest_flows(shards: [Shard], side: Side) -> List<List<Int>> {
   found
 }
 
+// A merge or a split has `moved` the reports that are outside its group's largest part.
+data ChangeStanding { moved: Int, group: Standing }
+
+ChangeStanding is Ranked {
+  // The one that moves more leads. Those that tie are in their groups' order.
+  inline fn is_ahead_of(self, other: ChangeStanding) -> Bool {
+    if @moved == other.moved { @group.is_ahead_of(other.group) } else { @moved > other.moved }
+  }
+
+  inline fn report_count(self) -> Int { @group.count }
+}
+
 // Ranks the groups that no one flow fills: new ones that merge, or old ones that split.
 fn leading_changes(
   shards: [Shard],
   side: Side,
   largest: [List<Int>],
   top: Size,
-) -> Leaders<Address> {
+) -> Leaders<ChangeStanding, Address> {
   by_shard = parallel.filled_by(shards.size, shard => {
-    var leaders = Leaders<Address>.new(top)
+    var leaders = Leaders<ChangeStanding, Address>.new(top)
     for id, group in shards[shard].groups_of(side).all {
       moved = group.members.count - max(largest[shard][id], 1)
       if moved == 0 { continue }
-      standing = Standing { ..group.members.standing(), moved }
+      standing = ChangeStanding { moved, group: group.members.standing() }
       leaders.offer(standing, Address { shard: u8(shard), id: u32(id) })
     }
 
     leaders
   })
 
-  var leaders = Leaders<Address>.new(top)
+  var leaders = Leaders<ChangeStanding, Address>.new(top)
   for part in take by_shard { leaders.absorb(part) }
   leaders
 }
@@ -99,7 +111,7 @@ fn changes(
   tally: Tally,
   own: Side,
   other: Side,
-  take leaders: Leaders<Address>,
+  take leaders: Leaders<ChangeStanding, Address>,
   top: Size,
 ) -> Changes {
   shards = tally.shards
@@ -107,7 +119,7 @@ fn changes(
   groups = leaders.finish().map(leader => leader.item)
   if groups.is_empty() { return Changes { count, shown: [] } }
 
-  var totals = List<(Int, Int)>(), flows = List<Entrant<FlowAddress>>()
+  var totals = List<(Int, Int)>(), flows = List<Entrant<Standing, FlowAddress>>()
   for group_flows in take flows_of(shards, own, groups, top) {
     totals.push((group_flows.total, group_flows.offered))
     flows.append(group_flows.finish())
@@ -133,11 +145,11 @@ fn flows_of(
   side: Side,
   groups: [Address],
   top: Size,
-) -> List<Leaders<FlowAddress>> {
+) -> List<Leaders<Standing, FlowAddress>> {
   positions = Map.of_pairs(List.filled_by(groups.size, at => (groups[at], at)))
   smallest = groups.map(group => standing_of(shards, side, group).count).min() else return []
   by_shard = parallel.filled_by(shards.size, shard => {
-    var found = List.filled(groups.size, Leaders<FlowAddress>.new(top))
+    var found = List.filled(groups.size, Leaders<Standing, FlowAddress>.new(top))
     shards[shard].for_each_flow((flow, members) => {
       address = FlowAddress { shard: u8(shard), flow }
       group = address.group(side)
@@ -149,7 +161,7 @@ fn flows_of(
     found
   })
 
-  var found = List.filled(groups.size, Leaders<FlowAddress>.new(top))
+  var found = List.filled(groups.size, Leaders<Standing, FlowAddress>.new(top))
   for in_shard in take by_shard {
     for at, part in take in_shard { found[at].absorb(part) }
   }

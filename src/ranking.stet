@@ -1,34 +1,41 @@
 // Finds the few groups that are shown, and their ranks, without sorting the millions that aren't.
 
-// `first` says where in the input the group's first report is. `moved` is only set among merges or
-// splits, and counts the reports that are outside the group's largest part.
-pub data Standing { moved: Int = 0, count: Int, first: Int }
-
-// The group that moves more leads, and then the larger. Of two that tie, it's the one that was seen
-// first.
-pub inline fn Standing.is_ahead_of(self, other: Standing) -> Bool {
-  if @moved != other.moved { return @moved > other.moved }
-  @count > other.count or (@count == other.count and @first < other.first)
+// What a list of leaders is ordered by. Each stands for some reports.
+pub trait Ranked {
+  is_ahead_of(self, other: Self) -> Bool
+  report_count(self) -> Int
 }
 
-pub data Entrant<T> { standing: Standing, item: T }
+// `first` says where in the input the first report of a group or a flow is.
+pub data Standing { count: Int, first: Int }
+
+pub Standing is Ranked {
+  // The larger leads. Of two that tie, it's the one that was seen first.
+  inline fn is_ahead_of(self, other: Standing) -> Bool {
+    @count > other.count or (@count == other.count and @first < other.first)
+  }
+
+  inline fn report_count(self) -> Int { @count }
+}
+
+pub data Entrant<S, T> { standing: S, item: T }
 
 // Keeps the best `top` of the items that it's offered. Only one that's ahead of `bar` can be among
 // them.
-pub type Leaders<T: Copy> {
+pub type Leaders<S: Ranked + Copy, T: Copy> {
   top: Size,
   pub readonly offered: Size = 0,
   pub readonly total: Int = 0,  // The sum of the counts that were offered.
-  candidates: List<Entrant<T>> = [],
-  bar: Standing = Standing { count: 0, first: 0 },
+  candidates: List<Entrant<S, T>> = [],
+  bar: S? = none,
 }
 
-pub fn Leaders.new<T: Copy>(top: Size) -> Leaders<T> { Leaders { top } }
+pub fn Leaders.new<S: Ranked + Copy, T: Copy>(top: Size) -> Leaders<S, T> { Leaders { top } }
 
-pub inline fn Leaders.offer(edit self, standing: Standing, take item: T) {
+pub inline fn Leaders.offer(edit self, take standing: S, take item: T) {
   @offered += 1
-  @total += standing.count
-  if not standing.is_ahead_of(@bar) { return }
+  @total += standing.report_count()
+  if @bar is some(bar) and not standing.is_ahead_of(bar) { return }
   @candidates.push(Entrant { standing, item })
   if @candidates.size > 2 * @top + 16 { @drop_losers() }
 }
@@ -40,14 +47,14 @@ fn Leaders.drop_losers(edit self) {
 }
 
 // Takes over what another was offered.
-pub fn Leaders.absorb(edit self, take other: Leaders<T>) {
+pub fn Leaders.absorb(edit self, take other: Leaders<S, T>) {
   @offered += other.offered
   @total += other.total
   @candidates.append(other.candidates)
 }
 
 // Returns the leaders, the best first.
-pub fn Leaders.finish(take self) -> List<Entrant<T>> {
+pub fn Leaders.finish(take self) -> List<Entrant<S, T>> {
   @drop_losers()
   @candidates
 }

@@ -16,7 +16,8 @@ fn ranked(standings: [Standing]) -> List<Standing> {
 test "the leaders of two parts are the front of a full sort" (seed: u64) {
   standings = any_standings(seed)
   top = each(0, 1, 5, 1000)
-  var parts = List.filled(2, Leaders<Int>.new(top)), whole = Leaders<Int>.new(top)
+  var parts = List.filled(2, Leaders<Standing, Int>.new(top))
+  var whole = Leaders<Standing, Int>.new(top)
   for at, standing in standings { parts[at % 2].offer(standing, standing.first) }
   for part in take parts { whole.absorb(part) }
   expect whole.offered == standings.size

@@ -29,7 +29,7 @@ pub fn largest_groups(tally: Tally, top: Size) -> Parts {
 
   shards = tally.shards
   by_shard = parallel.filled_by(shards.size, shard => {
-    var leaders = Leaders<FlowAddress>.new(top)
+    var leaders = Leaders<Standing, FlowAddress>.new(top)
     shards[shard].for_each_flow((flow, members) => {
       leaders.offer(members.standing(), FlowAddress { shard: u8(shard), flow })
     })
@@ -37,7 +37,7 @@ pub fn largest_groups(tally: Tally, top: Size) -> Parts {
     leaders
   })
 
-  var leaders = Leaders<FlowAddress>.new(top)
+  var leaders = Leaders<Standing, FlowAddress>.new(top)
   for part in take by_shard { leaders.absorb(part) }
   tally.check_total(leaders.total)
   (count, part_count) = (leaders.total, leaders.offered)
@@ -89,7 +89,12 @@ pub fn shown_groups(
 }
 
 // Shows each flow as a part of its group on this side.
-pub fn parts(tally: Tally, side: Side, flows: [Entrant<FlowAddress>], ranks: [Int]) -> List<Part> {
+pub fn parts(
+  tally: Tally,
+  side: Side,
+  flows: [Entrant<Standing, FlowAddress>],
+  ranks: [Int],
+) -> List<Part> {
   var examples = examples_of(tally, flows.map(flow => flow.item)), shown = List<Part>()
   check_examples(tally, flows, examples)
   groups = shown_groups(tally, side, flows.map(flow => flow.item.group(side)), ranks)
@@ -118,7 +123,11 @@ fn examples_of(tally: Tally, wanted: [FlowAddress]) -> List<List<Example>> {
 }
 
 // Each example has to belong to its flow's group, under both sets of rules if there are two.
-fn check_examples(tally: Tally, flows: [Entrant<FlowAddress>], examples: [List<Example>]) {
+fn check_examples(
+  tally: Tally,
+  flows: [Entrant<Standing, FlowAddress>],
+  examples: [List<Example>],
+) {
   _ = cores.map(task_starts(flows.size), first => {
     for at in first..min(first + groups_per_task, flows.size) {
       flow = flows[at].item
