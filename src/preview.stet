@@ -89,21 +89,14 @@ fn leading_changes(
   largest: [List<Int>],
   top: Size,
 ) -> Leaders<ChangeStanding, Address> {
-  by_shard = parallel.filled_by(shards.size, shard => {
-    var leaders = Leaders<ChangeStanding, Address>.new(top)
+  ranking.gather<ChangeStanding, Address>(shards.size, top, (shard, edit leaders) => {
     for id, group in shards[shard].groups_of(side).all {
       moved = group.members.count - max(largest[shard][id], 1)
       if moved == 0 { continue }
       standing = ChangeStanding { moved, group: group.members.standing() }
-      leaders.offer(standing, Address { shard: u8(shard), id: u32(id) })
+      leaders.offer(standing, Address { shard, id: u32(id) })
     }
-
-    leaders
   })
-
-  var leaders = Leaders<ChangeStanding, Address>.new(top)
-  for part in take by_shard { leaders.absorb(part) }
-  leaders
 }
 
 // Lists the leading groups of the side `own`, each with its largest flows.
@@ -148,23 +141,18 @@ fn flows_of(
 ) -> List<Leaders<Standing, FlowAddress>> {
   positions = Map.of_pairs(List.filled_by(groups.size, at => (groups[at], at)))
   smallest = groups.map(group => standing_of(shards, side, group).count).min() else return []
-  by_shard = parallel.filled_by(shards.size, shard => {
-    var found = List.filled(groups.size, Leaders<Standing, FlowAddress>.new(top))
-    shards[shard].for_each_flow((flow, members) => {
-      address = FlowAddress { shard: u8(shard), flow }
-      group = address.group(side)
-      if standing_of(shards, side, group).count >= smallest and positions.get(group) is some(at) {
-        found[at].offer(members.standing(), address)
-      }
-    })
-
-    found
-  })
-
-  var found = List.filled(groups.size, Leaders<Standing, FlowAddress>.new(top))
-  for in_shard in take by_shard {
-    for at, part in take in_shard { found[at].absorb(part) }
-  }
-
-  found
+  ranking.gather_lists<Standing, FlowAddress>(
+    shards.size,
+    groups.size,
+    top,
+    (shard, edit lists) => {
+      shards[shard].for_each_flow((flow, members) => {
+        address = FlowAddress { shard, flow }
+        group = address.group(side)
+        if standing_of(shards, side, group).count >= smallest and positions.get(group) is some(at) {
+          lists[at].offer(members.standing(), address)
+        }
+      })
+    },
+  )
 }

@@ -1,4 +1,5 @@
 // Finds the few groups that are shown, and their ranks, without sorting the millions that aren't.
+import parallel
 
 // What a list of leaders is ordered by. Each stands for some reports.
 pub trait Ranked {
@@ -30,7 +31,7 @@ pub type Leaders<S: Ranked + Copy, T: Copy> {
   bar: S? = none,
 }
 
-pub fn Leaders.new<S: Ranked + Copy, T: Copy>(top: Size) -> Leaders<S, T> { Leaders { top } }
+fn Leaders.new<S: Ranked + Copy, T: Copy>(top: Size) -> Leaders<S, T> { Leaders { top } }
 
 pub inline fn Leaders.offer(edit self, take standing: S, take item: T) {
   @offered += 1
@@ -47,10 +48,44 @@ fn Leaders.drop_losers(edit self) {
 }
 
 // Takes over what another was offered.
-pub fn Leaders.absorb(edit self, take other: Leaders<S, T>) {
+fn Leaders.absorb(edit self, take other: Leaders<S, T>) {
   @offered += other.offered
   @total += other.total
   @candidates.append(other.candidates)
+}
+
+// Gathers one list of leaders from all the shards. `offer_all` is called for each, on any core.
+pub fn gather<S: Ranked + Copy, T: Copy>(
+  shard_count: Size,
+  top: Size,
+  offer_all: pure fn(u8, edit Leaders<S, T>),
+) -> Leaders<S, T> {
+  var lists = gather_lists<S, T>(shard_count, 1, top, (shard, edit in_shard) => {
+    offer_all(shard, edit in_shard[0])
+  })
+
+  lists.remove(0)
+}
+
+// Likewise gathers several lists in one pass.
+pub fn gather_lists<S: Ranked + Copy, T: Copy>(
+  shard_count: Size,
+  list_count: Size,
+  top: Size,
+  offer_all: pure fn(u8, edit [Leaders<S, T>]),
+) -> List<Leaders<S, T>> {
+  by_shard = parallel.filled_by(shard_count, shard => {
+    var in_shard = List.filled(list_count, Leaders<S, T>.new(top))
+    offer_all(u8(shard), edit in_shard)
+    in_shard
+  })
+
+  var lists = List.filled(list_count, Leaders<S, T>.new(top))
+  for in_shard in take by_shard {
+    for at, part in take in_shard { lists[at].absorb(part) }
+  }
+
+  lists
 }
 
 // Returns the leaders, the best first.

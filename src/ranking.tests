@@ -13,13 +13,15 @@ fn ranked(standings: [Standing]) -> List<Standing> {
   standings.sorted_by(standing => (-standing.count, standing.first))
 }
 
-test "the leaders of two parts are the front of a full sort" (seed: u64) {
+test "the leaders of two shards are the front of a full sort" (seed: u64) {
   standings = any_standings(seed)
   top = each(0, 1, 5, 1000)
-  var parts = List.filled(2, Leaders<Standing, Int>.new(top))
-  var whole = Leaders<Standing, Int>.new(top)
-  for at, standing in standings { parts[at % 2].offer(standing, standing.first) }
-  for part in take parts { whole.absorb(part) }
+  whole = gather<Standing, Int>(2, top, (shard, edit leaders) => {
+    for at, standing in standings {
+      if at % 2 == shard { leaders.offer(standing, standing.first) }
+    }
+  })
+
   expect whole.offered == standings.size
   expect whole.total == standings.sum(standing => standing.count)
   expect whole.finish().map(leader => leader.item)

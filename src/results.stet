@@ -28,17 +28,12 @@ pub fn largest_groups(tally: Tally, top: Size) -> Parts {
   claim if succeeds { result.count == tally.report_count }
 
   shards = tally.shards
-  by_shard = parallel.filled_by(shards.size, shard => {
-    var leaders = Leaders<Standing, FlowAddress>.new(top)
+  leaders = ranking.gather<Standing, FlowAddress>(shards.size, top, (shard, edit in_shard) => {
     shards[shard].for_each_flow((flow, members) => {
-      leaders.offer(members.standing(), FlowAddress { shard: u8(shard), flow })
+      in_shard.offer(members.standing(), FlowAddress { shard, flow })
     })
-
-    leaders
   })
 
-  var leaders = Leaders<Standing, FlowAddress>.new(top)
-  for part in take by_shard { leaders.absorb(part) }
   tally.check_total(leaders.total)
   (count, part_count) = (leaders.total, leaders.offered)
   largest = leaders.finish()
