@@ -120,15 +120,18 @@ fn changes(
 
   own_ranks = results.ranks_of(shards, own, groups)
   other_ranks = results.ranks_of(shards, other, flows.map(flow => flow.item.group(other)))
-  var parts = results.parts(tally, other, flows, other_ranks), shown = List<Change>()
-  var own_groups = results.shown_groups(tally, own, groups, own_ranks)
-  while own_groups.pop() is some(group) {
-    (total, part_count) = totals[own_groups.size]
-    largest = parts.split_off(parts.size - min(part_count, top))
+
+  // The parts of all the groups are worked out in one pass, and each group takes its own in turn.
+  var parts = Deque.of(results.parts(tally, other, flows, other_ranks)), shown = List<Change>()
+  for at, group in take results.shown_groups(tally, own, groups, own_ranks) {
+    (total, part_count) = totals[at]
+    largest = List.filled_by(min(part_count, top), _ => {
+      parts.pop_front() else panic("each leading flow has a part")
+    })
+
     shown.push(Change { parts: Parts { count: total, part_count, shown: largest }, group })
   }
 
-  shown.reverse()
   Changes { count, shown }
 }
 
