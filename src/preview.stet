@@ -55,10 +55,10 @@ fn survey(shards: [Shard], shard: u8) -> Survey {
   found
 }
 
-// Returns the size of each group's largest flow, by shard, or 0 if that's a single report. Most
-// flows of a large preview are, and leaving them out saves time and memory.
+// Returns the size of each group's largest flow, by shard. Every group has a flow of at least one
+// report. Most flows of a large preview have no more, and passing over them saves time.
 fn largest_flows(shards: [Shard], side: Side) -> List<List<Int>> {
-  var found = shards.map(shard => List.filled(shard.groups_of(side).all.size, 0))
+  var found = shards.map(shard => List.filled(shard.groups_of(side).all.size, 1))
   for index, shard in shards {
     shard.for_each_flow((flow, members) => if members.count > 1 {
       group = FlowAddress { shard: u8(index), flow }.group(side)
@@ -91,7 +91,7 @@ fn leading_changes(
 ) -> Leaders<ChangeStanding, Address> {
   ranking.gather<ChangeStanding, Address>(shards.size, top, (shard, edit leaders) => {
     for id, group in shards[shard].groups_of(side).all {
-      moved = group.members.count - max(largest[shard][id], 1)
+      moved = group.members.count - largest[shard][id]
       if moved == 0 { continue }
       standing = ChangeStanding { moved, group: group.members.standing() }
       leaders.offer(standing, Address { shard, id: u32(id) })
