@@ -137,7 +137,7 @@ pub fn parse_stack(line: [u8]) -> List<Frame>? {
   content = without_marks(line)
   check_one_line(content)
   text = content.trim()
-  if text.is_empty() or begins_comment(content.trim_start()) { return none }
+  if text.is_empty() or begins_comment(content) { return none }
 
   (before_colon, after_colon) = text.cut(':')
   if after_colon is not none and has_note(before_colon) { fail Flaw.note_in_name }
@@ -145,7 +145,10 @@ pub fn parse_stack(line: [u8]) -> List<Frame>? {
 }
 
 // A `#` that's joined to anything else may begin a name, as in `#1234: 17 42`.
-fn begins_comment(text: [u8]) -> Bool {
+fn begins_comment(line: [u8]) -> Bool {
+  claim result == is_comment(line)
+
+  text = line.trim_start()
   end = text.skip(0, "#")
   end > 0 and (end == text.size or blanks.has(text[end]))
 }

@@ -131,8 +131,8 @@ simd fn scan_lines(
   while at < text.size - padding and not strip.is_full() {
     invariant has_reports(strip, text, first, at) and has_no_zero(text, cursor.at, at)
 
-    // This turns away the lines that may not be reports, and would be misread as ones below: blank
-    // lines, comments, and any that begins with a blank or a control byte, since it may be either.
+    // Blank lines and comments would pass for reports here, so they're left to the plain parser.
+    // So is any line that begins with a blank or a control byte, since it may be one of those.
     lead = text.size - reports.without_marks(text[at..]).size
     if text[lead] <= ' ' or (text[lead] == '#' and text[text.skip(lead, "#")] <= ' ') { break }
     start = start_of_frames(text, lead)
