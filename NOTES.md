@@ -40,17 +40,12 @@ None.
     or more, `1 2 3 1 2 9`.
   - `retain` stops folding, so a retained function that calls itself makes a group for each number
     of calls. To keep a function and still fold it, leave it out of the `ignore` ranges instead.
-- A stack with exactly as many counted frames as `depth` is still cut after the last of them, so
-  under `depth 2` and `through 9`, `1 2 9` becomes `1 2`.
-- A stack isn't emptied if a retained frame is left, so under `handler 7` and `retain 7`, both `50 7`
-  and `60 7` become `7`.
 - Of two runs that overlap, the one that begins first decides an overflow. A run whose cycle has a
   retained frame is passed over, so a later one may decide.
-- A function number above 4,294,967,295 is an error, and is never cut down to fit.
-- Without `--rules`, nothing is ignored, and cycles are still folded.
-- A rule that names no function, a backward range and a second `cycles`, `depth` or `overflow` rule
-  are errors, even if it gives the same number.
-- An option that's given twice is an error, so a second `--rules` never replaces the first.
+- A rule that names no function is an error, and so is a backward range.
+- Nothing is set twice. A second `cycles`, `depth` or `overflow` rule is an error even if it gives
+  the same number. So is an option that's given twice, so a second `--rules` never replaces the
+  first.
 - In a preview, a group that keeps exactly its reports is neither a merge nor a split, even if its
   signature changes. One group can take part in both a merge and a split.
 - Examples are printed without the blanks around them, with a space for each tab, and with U+FFFD
@@ -58,8 +53,6 @@ None.
   characters are the code points that are printed, so `é` and U+FFFD count as one each.
 - Lines may end in LF or CR LF, and a CR in the middle of a line is an error, even in a comment or
   a name.
-- A byte-order mark that comes after anything else on its line, even a blank, is part of a name, a
-  comment or a bad word.
 - If some of standard input has been read already, as by the shell's `read`, only the rest counts,
   and its first line is line 1.
 - A file of stacks is read more than once, so it mustn't be rewritten during a run. It may be added

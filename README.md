@@ -1,11 +1,33 @@
 # Crash Stack Squeezer
 
-`squeeze` takes wrapper frames and recursion out of call stacks, groups the crashes that are then
-alike, and shows how new rules would merge or split those groups.
+One bug can look like hundreds of different crashes, because wrappers and recursion make its call
+stacks differ. This command takes those frames out, groups the crashes that are then alike, and
+lists the groups from the largest down. You say which frames to take out in a file of rules, and it
+can show how new rules would merge or split the groups before you adopt them. It handles millions
+of stacks in about a second.
 
-Build it with `stet build`, which writes `tmp/main`.
+## Grouping crashes
+Build the program with `stet build`, which writes it to `tmp/main`. It calls itself `squeeze` in its
+messages.
+
+Its input has one *report* on each line, which is the name of a crash and then its stack. A stack is
+a list of *frames*, and each frame is the number of a function. **A stack's first frame is where it
+crashed,** and its last is the outermost caller.
 
 ```console
+$ cat examples/stacks.txt
+# The crashing frame comes first. 900 to 999 are wrappers, and 1 is main.
+crash-1: 17 901 42 902 1
+crash-2: 17 42 1
+crash-3: 17 42 43 42 43 42 43 1
+crash-4: 18 950 42 1
+crash-5: 17 903 42 903 42 1
+crash-6: 17 42 43 1
+crash-7: 60 950 1
+crash-8: 60 1
+crash-9: 901 902 902
+$ cat examples/rules.txt
+ignore 900-999  # wrappers
 $ tmp/main group examples/stacks.txt --rules examples/rules.txt --top 2
 9 reports in 5 groups
 
@@ -19,6 +41,26 @@ $ tmp/main group examples/stacks.txt --rules examples/rules.txt --top 2
     line 7: crash-6: 17 42 43 1
 
 and 3 more groups with 4 reports
+```
+
+What's left of a stack is its *signature*, and the reports with one signature make up a *group*.
+Here crash-1 loses the wrappers 901 and 902, which leaves `17 42 1`. So does crash-5, once its
+wrappers have gone and its repeat of 42 has been folded.
+
+The largest group comes first, and of two that tie, the one that was seen first. `--top` sets how
+many groups are shown, which is 20 by default. Each is shown with its first reports as examples, and
+`--examples` sets how many, which is 3 by default. Without `--rules`, no frame is ignored, but
+recursion is still folded. With no file of stacks, or with `-`, the program reads standard input.
+
+## Previewing new rules
+`preview` groups the same reports under two sets of rules, and shows what would change. The file
+after `--new` replaces the old rules, and doesn't add to them.
+
+```console
+$ cat examples/new-rules.txt
+ignore 900-999  # wrappers
+retain 950      # the sandbox's entry point matters
+same 42 43      # two copies of one function
 $ tmp/main preview examples/stacks.txt --rules examples/rules.txt --new examples/new-rules.txt
 9 reports in 5 groups under the old rules, and in 5 under the new
 1 merge, 1 split, 2 groups with the same reports as before
@@ -36,30 +78,15 @@ Split of old #3 (2 reports): 60 1
     line 9: crash-8: 60 1
 ```
 
-The largest group comes first, and of two that tie, the one seen first. A group's examples are its
-first reports. `--top` and `--examples` set how many are shown. The file after `--new` replaces the
-old rules, and doesn't add to them. With no file of stacks, or `-`, it reads standard input.
-
-A merge or a split *moves* the reports that are outside its largest part. A preview lists the merges,
-and then the splits, by how many they move, most first, and `--top` takes from that order. Those that
-tie are in the order of their groups' numbers.
-
-It exits with 1 for a bad line of stacks or rules, which it names, with 2 for a wrong option or a
-file that it can't read or that has changed, and with 3 if it couldn't write its output. If its
-reader goes away, as `head` does, it ends quietly with 141.
-
-A zero byte is a sign of a damaged file, so a line of stacks or rules that has one is bad, even if
-it's in a name or a comment. The error says `zero byte`, whatever else is wrong with that line.
-
-Byte-order marks at the very start of any line of stacks or rules are dropped, so files that begin
-with one can be joined, if each ends in a line end. Examples are shown without them.
-
-An error quotes at most the first 40 characters of a bad word, with `...` after them if there are
-more. Examples and signatures are never shortened.
+A merge or a split *moves* the reports that are outside its largest part. A preview lists the
+merges, and then the splits, by how many they move, most first. Those that tie are in the order of
+their groups' numbers. Here `--top` is 5 by default, and limits the merges, the splits and the parts
+of each. `--examples` is 1 by default, for each part.
 
 ## Stacks
-Each line is a report: an optional name and a colon, and then function numbers from 0 to
-4,294,967,295, with spaces, tabs or commas between them. Blank lines and comments aren't reports.
+A report is an optional name and a colon, and then function numbers from 0 to 4,294,967,295, with
+spaces, tabs or commas between them. A larger number is an error. Blank lines and comments aren't
+reports.
 
 A line is a comment only if, after any leading blanks, it begins with one or more `#` and then a
 space, a tab or the end of the line. So leaving a report out takes `#` and a blank, as in
@@ -71,7 +98,14 @@ more `#` with a space or a tab on each side, as in `17 42 # see bug: 1234`. `bug
 `C# app: 17` are reports. **All else before the first colon is a name,** so `17 42 #see: 1234` is a
 crash in 1234, and `12:30 17 42` has the frames `30 17 42`.
 
+Byte-order marks at the very start of any line of stacks or rules are dropped, so files that begin
+with one can be joined, if each ends in a line end. Examples are shown without those marks. Anywhere
+else, even after a blank, a mark is part of a name, a comment or a bad word.
+
 ## Rules
+A file of rules has one rule on each line. They may come in any order, and here `#` begins a comment
+anywhere.
+
 | Rule | Meaning |
 |-|-|
 | `ignore 900-999 12` | Remove these frames. |
@@ -83,22 +117,19 @@ crash in 1234, and `12:30 17 42` has the frames `30 17 42`.
 | `overflow 100` | Group a stack by its cycle alone, if 100 or more frames in a row repeat it. |
 | `handler 7 10-19` | A crash handler is entered by these. Drop such a frame and the frames before it. |
 
-Rules may come in any order, and here `#` begins a comment anywhere.
-
 To squeeze a stack, its frames are taken from left to right, leaving out the ignored ones. Whenever
-the last few repeat the ones just before them, the shortest such repeat is dropped. A stack whose
-frames are all ignored stays exactly as it was.
+the last few repeat the ones just before them, the shortest such repeat is dropped. That's called
+*folding*. A stack whose frames are all ignored stays exactly as it was.
 
 ### Grouping by where it crashed
-**A stack's first frame is where it crashed,** and its last is the outermost caller.
-
 `depth N` squeezes the whole stack, and then cuts it after its Nth counted frame. With fewer, it
-stays whole. Retained frames past the cut stay, in order, each as often as it occurs. A cut isn't
-marked, so under `depth 2`, `1 2 3` joins `1 2`.
+stays whole. Retained frames past the cut stay, in order, each as often as it occurs. Nothing shows
+that a stack was cut, so under `depth 2`, `1 2 3` joins `1 2`.
 
 `through` is for the abort or allocator that unrelated bugs end in. Its functions stay and fold as
 usual, but aren't counted. Every other frame is, retained or not. Past the cut, they go unless
-they're retained. `through` doesn't save a frame from `ignore`, and does nothing without `depth`.
+they're retained, so under `depth 2` and `through 9`, `1 2 9` becomes `1 2`. `through` doesn't save
+a frame from `ignore`, and does nothing without `depth`.
 
 `overflow N` looks at the stack after `ignore` and `same`, and before folding. It's an overflow if,
 anywhere in it, N or more frames in a row repeat one cycle. The last turn may be partial. The cycle
@@ -115,9 +146,18 @@ group with a report that isn't an overflow. So this rule may split a group, by h
 recursion went.
 
 `depth` takes one number from 1, and `overflow` one from 16, each up to 4,294,967,295. Each may be
-given once. A stack whose frames are all ignored is never cut, and is never an overflow.
+given once, as may `cycles`. A stack whose frames are all ignored is never cut, and is never an
+overflow.
 
 ```console
+$ cat examples/deep-stacks.txt
+# 5 is abort, 900 to 999 are wrappers, and 1 is main.
+crash-1: 5 17 901 42 60 1
+crash-2: 5 17 42 61 62 1
+crash-3: 5 17 43 60 1
+crash-4: 70 71 70 71 70 71 70 71 70 71 70 71 70 71 70 71
+crash-5: 30 71 70 902 71 70 71 70 71 70 71 70 71 70 71 70 71 70 71
+crash-6: 70 71 70 71 1
 $ cat examples/depth-rules.txt
 ignore 900-999
 through 5
@@ -145,16 +185,23 @@ $ tmp/main group examples/deep-stacks.txt --rules examples/depth-rules.txt
 `handler` drops a stack's last handler frame and all the frames before it, and the rest is squeezed
 as usual. So `depth` counts from what's left, and a recursion in the dropped part isn't an overflow.
 It may be given many times, and works for functions that are ignored or `through` too. The signature
-has no mark for it, and examples are still whole.
+doesn't show that frames were dropped, and examples are still whole.
 
 **Retained frames are never dropped,** even a handler frame, and they count for `depth` as usual.
 `through` stops them from using it up. Under `handler 7`, `retain 950` and `depth 2`, the stack
 `950 50 950 7 17 42` becomes `950 950`, and with `through 950` as well, `950 950 17 42`.
 
 A stack that would have nothing left, such as `50 51 7` under `handler 7`, stays exactly as it was,
-and is never cut or an overflow.
+and is never cut or an overflow. One retained frame is enough to be left, so with `retain 7` as
+well, both `50 7` and `60 7` become `7`.
 
 ```console
+$ cat examples/handler-stacks.txt
+# 7 enters the crash handler, 50 is the allocator, and 1 is main.
+crash-1: 50 51 7 17 42 1
+crash-2: 52 7 50 7 17 42 60 1
+crash-3: 17 42 1
+crash-4: 50 51 1
 $ cat examples/handler-rules.txt
 handler 7
 depth 2
@@ -170,10 +217,34 @@ $ tmp/main group examples/handler-stacks.txt --rules examples/handler-rules.txt
     line 5: crash-4: 50 51 1
 ```
 
+## Errors
+The program exits with 0 if all went well, and otherwise with one of these codes.
+
+| Code | What went wrong |
+|-|-|
+| 1 | A line of stacks or rules is bad. The error names that line, and no groups are printed. |
+| 2 | An option is wrong, or a file can't be read or has changed during the run. |
+| 3 | The output couldn't be written. |
+| 101 | One of the program's checks on itself failed. |
+| 141 | The output's reader went away, as `head` does. There's no message. |
+
+A zero byte is a sign of a damaged file, so a line of stacks or rules that has one is bad, even if
+it's in a name or a comment. The error says `zero byte`, whatever else is wrong with that line.
+
+An error quotes at most the first 40 characters of a bad word, with `...` after them if there are
+more. Examples and signatures are never shortened.
+
+## Limits to know of
+- Commas separate numbers in rules, as they do in stacks, so `ignore 1,000` ignores 1 and 0.
+- A last line with no line end is a whole report, even if it was cut short. If `17 42` was cut to
+  `17 4`, it's counted as `17 4` with no warning.
+- A line is held in memory whole, so a huge export with no LF takes several times its size in
+  memory.
+- One recursion can still make several groups. NOTES.md says when, and has the other finer points.
+
 ## Speed
 Lines are read 64 bytes at a time, and frames are handled sixteen at a time: ignored ones go by mask
-compaction, and cycles are found by vector comparisons. All cores read the input, and take turns
-with the shards of one table of groups.
+compaction, and cycles are found by vector comparisons. All the cores share the work.
 
 Memory grows with the groups and their examples. **A preview's also grows with the distinct pairs of
 an old and a new group that share a report,** since it counts each pair exactly. With 5,000 groups on
@@ -282,7 +353,7 @@ If one of these fails, the run stops with exit code 101 and prints no groups.
 - That byte-order marks at the start of a line never change an answer.
 - That no merge or split that's left out moves more reports than one of its kind that's shown.
 - That a recursion with no retained frame is in one group however deep it went, from two turns on,
-  unless `overflow` is given. This has rare exceptions (bug 2 in REVIEWS.md).
+  unless `overflow` is given. NOTES.md has an example of the rare exceptions.
 - That the reports kept as possible examples don't pile up, and that a shard takes no more memory
   for more reports of the same pairs of groups.
 - Cutting a pipe into pieces, giving each piece to a core, and passing the shards between cores. The
