@@ -275,19 +275,28 @@ all, which can take over ten times the memory. Signatures are always compared in
 their hashes alone.
 
 ## What's proved, and what's only tested
-The proofs are about the code that runs, vector code included. They cover the calls that return, so
-they don't say that a good input is accepted, or that a run won't panic. Their longer steps are in
-src/proofs/.
+In short:
+- **It's proved that every stack gets the signature that the rules call for.** Retained frames
+  always stay, frames keep their order, and a stack that the rules would empty keeps its frames.
+- **It's proved that no report is lost or counted twice within each main step of the work.** That
+  the steps fit together isn't proved, so every run checks that its groups add up to the reports
+  that it read.
+- **It's proved that input with a zero byte is never accepted.**
+- **Reading the text of rules, ranking, examples and printing are only tested,** and so is which
+  groups a preview says would merge or split.
+
+The proofs are about the code that runs, vector code included. They say that an answer is right if
+there is one, so they don't say that a good input is accepted, or that a run won't stop on a failed
+check.
 
 ### Proved
-**Rules** (`compile` in src/rules.stet), once their text has been parsed:
+**The rules work together as described,** once their text has been read:
 - `retain` beats `ignore` in any order, and a rule about one function, `through` and `handler`
   included, is about all its equivalents. `ignore` never hides a handler frame.
 - `same` holds along a chain, joins nothing else, and shows the functions by their lowest number.
 
-**Squeezing** (`Squeezer.squeeze`). Renaming, mask compaction, dropping a handler's frames, folding,
-cutting and the search for overflows give every stack the signature that src/meaning.stet defines,
-and so does the plain squeezer in src/plain.stet. So of both:
+**Every stack gets the right signature.** The fast code gives the same one as a plain, slow version,
+and these hold of both:
 - A stack that the rules would empty keeps its original frames, and no other stack gets that
   signature.
 - Otherwise, the frames that stay are in their original order, and none of them is ignored.
@@ -302,64 +311,82 @@ and so does the plain squeezer in src/plain.stet. So of both:
   `overflow N`, the cycle is the shortest that the run's first N frames repeat. That a recursion
   gives the same cycle wherever it begins or ends is only tested.
 
-**A preview's shortcut.** To save time, a preview may squeeze a stack just once, by what the two sets
-of rules have in common. When it does, the stack gets the signature that it has under both.
+**A preview gives each stack its true signatures,** under both the old rules and the new, even when
+it saves time by squeezing that stack just once.
 
-**That no report is lost or counted twice,** a stage at a time:
-- *A file's pieces* (src/files.stet). If the file isn't rewritten, a piece's worker reads as many
-  reports as begin in that piece, and those of all the pieces add up to the file's.
-- *Lines* (`read_strip`). Each line that isn't blank or a comment, by the rule under Stacks, becomes
-  one report, or stops the reading. The vector code reads its frames as they're written, or leaves
-  the line to a plain parser, as it does an indented one. How that parser reads them is only tested.
-- *Queues* (`Worker.add_lines`). Each report is queued once for each set of rules, with its
-  signature under them. It waits there until it's handed to a shard, which is the part of the table
-  of groups that its signature belongs in.
-- *Shards* (`Shard.add`, `Shard.add_arrivals`). Each report that a shard is given is counted once,
-  in a group with its signature. Reports with the same signature and hash share a group, and the
-  parts of a group that splits add up to it.
+**No report is lost or counted twice within any of these steps:**
+- When a file is divided among the cores, the reports that they read add up to the file's, as long
+  as it isn't rewritten.
+- Each line that isn't blank or a comment becomes one report, or stops the reading. The fast code
+  reads its frames as they're written, or leaves the line to a plain parser, as it does an indented
+  one. How that parser reads them is only tested.
+- Each report is passed on to be counted once for each set of rules, with its signature under them.
+- Each report that arrives to be counted is counted once, in a group with its signature. Reports
+  with the same signature and the same hash of it share a group, and the parts of a group that
+  splits add up to it.
 
-Those stages leave three gaps, for the checks and tests below:
-- No proof joins the stages across the cores, or says that the queues are emptied at the end.
+Those steps leave three gaps, for the checks and tests below:
+- No proof joins the steps across the cores, or says that no report is left waiting at the end.
 - The sizes of a preview's new groups aren't proved. The reports whose signatures don't change are
-  added to them in a last step (`Shard.finish`), and no claim says that it counts them right.
+  added to them in a last step, and no claim says that it counts them right.
 - To save memory, a signature may be worked out again from its line in the file. The proofs suppose
   that it comes out the same as the first time.
 
-**That the queues stay small.** After each batch of lines, a worker's queues are each within their
-limit, which is set to 2 MB. Nothing else about memory is proved. That a wait for a shard ends is only
-tested.
+**Reports don't pile up while they wait to be counted.** After each batch of lines, each queue that
+they wait in is within its limit, which is set to 2 MB. Nothing else about memory is proved. That a
+core never waits forever for another is only tested.
 
-**That damage and notes aren't read as names.** Rules that have a zero byte are never accepted
-(`parse` in src/rules.stet), and nor is a batch of lines of stacks that has one
-(`Worker.add_lines`). No report that's read has a name with `#` between blanks. Which line the error
-names, and what it says, are only tested.
+**Damage and notes aren't read as names.** Rules that have a zero byte are never accepted, and nor is
+a batch of lines of stacks that has one. No report that's read has a name with `#` between blanks.
+Which line the error names, and what it says, are only tested.
 
-**That errors stay short** (`BadLine`). What's said to be wrong with a line of stacks or rules has at
-most 256 bytes, however long the line is. What it quotes, and the file's name and the line's number
-that are printed before it, are only tested.
+**Errors stay short.** What's said to be wrong with a line of stacks or rules has at most 256 bytes,
+however long the line is. What it quotes, and the file's name and the line's number that are printed
+before it, are only tested.
 
 ### Checked on every run
 If one of these fails, the run stops with exit code 101 and prints no groups.
 - The groups add up to the number of reports that were read. In a preview, so do the new groups.
 - The parts of each merge and split that's shown add up to its group.
-- Indexes and arithmetic that the compiler couldn't prove safe.
+- Indexes and arithmetic that the compiler couldn't prove safe are in range.
 - Each example that's shown, and each signature that's worked out again from a file, has the 32-bit
   hash of its group. From a file, one that hasn't means that the file has changed, so the exit code
   is 2.
 
 ### Only tested
-- Parsing the rules, how the plain parser of stacks reads a report's frames, that the vector code
-  reads a line as that parser would, and the numbers of lines.
-- That byte-order marks at the start of a line never change an answer.
-- That no merge or split that's left out moves more reports than one of its kind that's shown.
-- That a recursion with no retained frame is in one group however deep it went, from two turns on,
-  unless `overflow` is given. NOTES.md has an example of the rare exceptions.
-- That the reports kept as possible examples don't pile up, and that a shard takes no more memory
-  for more reports of the same pairs of groups.
-- Cutting a pipe into pieces, giving each piece to a core, and passing the shards between cores. The
-  output is the same from a file, a pipe and a redirected standard input, however the work is
-  shared.
-- Which new group each part of a preview goes to, which groups count as merged, split or unchanged,
-  and the ranking, examples and printing. The whole output is compared with a separate slow model
-  (src/model.tests) on generated inputs, and test/millions.py checks millions of reports whose
+- Rules are read as they're written, and so are frames by the plain parser. The fast code reads a
+  line as that parser would, and lines get the right numbers.
+- Byte-order marks at the start of a line never change an answer.
+- No merge or split that's left out moves more reports than one of its kind that's shown.
+- A recursion with no retained frame is in one group however deep it went, from two turns on, unless
+  `overflow` is given. NOTES.md has an example of the rare exceptions.
+- The reports that are kept as possible examples don't pile up, and more reports of the same pairs of
+  groups take no more memory to count.
+- The output is the same from a file, a pipe and a redirected standard input, however the work is
+  shared among the cores.
+- Each part of a preview goes to the right new group, the right groups count as merged, split or
+  unchanged, and the ranking, examples and printing are right. The whole output is compared with a
+  separate slow model on generated inputs, and test/millions.py checks millions of reports whose
   groups are known.
+
+## Finding your way in the code
+The input is cut into *pieces*, and a *worker* on each core takes one at a time. It reads a *strip*
+of reports, squeezes them, and puts each in a *queue* for one *shard*, which is a part of the table
+of groups. The cores take turns with the shards.
+
+| Job | Files in src/ | Its main claims are on |
+|-|-|-|
+| Parse and compile rules | rule_files, rules | `parse`, `compile` |
+| Cut the input into pieces | input, files | the reading of a file's pieces |
+| Read lines | scanner, numbers, reports | `read_strip`, `parse_stack`, `BadLine` |
+| Say what a signature is | meaning, plain | the proofs in meaning.stet |
+| Squeeze | squeezer, lookup, finders, handlers, overflows, cycles, cuts | `Squeezer.squeeze` |
+| Squeeze just once in a preview | common_rules | `common` |
+| Queue reports | workers, queues | `Worker.add_lines` |
+| Count them | shards, groups | `Shard.add`, `Shard.add_arrivals` |
+| Rank and print | results, preview, ranking, printing | the check that the groups add up |
+
+The longer steps of the proofs are in src/proofs/. A module's tests are beside it, those of the
+whole command are in src/main.tests and src/end_to_end/, and the slow model is src/model.tests. The
+scripts in test/ run the built program. To check a change, run `stet prove --thorough` and then
+`stet test --thorough --scripts`.
