@@ -207,6 +207,7 @@ inline fn further_turns(slots: [Frame], at: Size, to: Size, end: Size, length: I
 
   var next = at + length
   loop {
+    // The frames up to `next` go on round the cycle, though the last turn may be partial.
     invariant next <= to and are_turns(slots, at, next, end, length)
 
     row = load(slots, next)

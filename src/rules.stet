@@ -225,8 +225,10 @@ pub fn compile(source: Source) -> Rules {
   starts = span_starts(source.ignored + source.retained + source.through + source.handlers + same)
 
   // Each kind of rule covers whole spans.
-  prove is_cut_for(starts, source.ignored) and is_cut_for(starts, source.retained)
-  prove is_cut_for(starts, source.through) and is_cut_for(starts, source.handlers)
+  prove every ranges in [source.ignored, source.retained, source.through, source.handlers] {
+    is_cut_for(starts, ranges)
+  }
+
   has_alias = covered(starts, same)
   classes = equivalence_classes(starts, source.same)
   is_ignored = covered_classes(starts, classes, source.ignored)
